@@ -1,0 +1,33 @@
+// The rules count in day numbers, so that an age is a subtraction and takes no notice of months.
+import time { Date, YearMonth }
+
+pub type Day = time.DayNumber
+
+// A run of days, which includes both of its ends.
+pub data Period { first: Day, last: Day } where first <= last
+
+pub fn Period.has(self, day: Int) -> Bool { @first <= day <= @last }
+
+pub fn Period.size(self) -> Int { @last - @first + 1 }
+
+pub fn period_of(month: YearMonth) -> Period {
+  Period { first: month.first_day().day_number(), last: month.last_day().day_number() }
+}
+
+pub fn date_of(day: Day) -> Date { Date.from_day_number(day) }
+
+pub fn month_after(month: YearMonth, count: Int = 1) -> YearMonth {
+  month.plus_months(count) else panic("the books stay far from the calendar's ends")
+}
+
+// A day is in its own month's period and in no other, so two invoices never share one.
+pub proof fn each_day_has_one_month(date: Date, month: YearMonth) {
+  claim period_of(month).has(date.day_number()) == (date.year_month() == month)
+}
+
+test "each month starts the day after the last one ends" {
+  month = month_after(YearMonth { year: 2000, month: 1 }, count: each(0..1200))
+  expect period_of(month_after(month)).first == period_of(month).last + 1
+}
+
+expect period_of(YearMonth { year: 2028, month: 2 }).size() == 29
