@@ -1,0 +1,18 @@
+// Short ways for the rules' tests to write entries.
+import time { Date, YearMonth }
+import ./entries { Arrival, Count, Entry, Source, Withdrawal }
+import ./tariff { FreeDays }
+
+pub fn date(text: Str) -> Date { Date.parse(text) else panic("that's not a date") }
+
+pub fn month(text: Str) -> YearMonth { YearMonth.parse(text) else panic("that's not a month") }
+
+// The lot is called L1, L2 and so on, after its id, and has ten cartons to a pallet.
+pub fn arrive(id: Int, day: Str, goods: Str, cartons: Count, free_days: FreeDays = 0) -> Entry {
+  arrival = Arrival { lot: "L{id}", goods, cartons, per_pallet: 10, free_days }
+  Entry { id, date: date(day), movement: :arrival(arrival) }
+}
+
+pub fn withdraw(id: Int, day: Str, source: Source, cartons: Count) -> Entry {
+  Entry { id, date: date(day), movement: :withdrawal(Withdrawal { source, cartons }) }
+}
