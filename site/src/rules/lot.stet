@@ -30,7 +30,7 @@ pub fn Lot.pick(edit self, pick: Pick) {
   @left -= pick.cartons
 }
 
-pub fn Lot.age_on(self, day: Int) -> Int { day - @arrived + 1 }
+pub fn Lot.age_on(self, day: Day) -> Int { day - @arrived + 1 }
 
 // The cartons that are in the warehouse for any part of a day, which includes those that leave on
 // it.
