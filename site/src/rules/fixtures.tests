@@ -1,7 +1,7 @@
 // Short ways for the rules' tests to write entries.
 import time { Date, YearMonth }
-import ./entries { Arrival, Count, Entry, Source, Withdrawal }
-import ./tariff { FreeDays }
+import ./entries { Arrival, Count, Entry, Service, Source, Withdrawal }
+import ./tariff { FreeDays, Price }
 
 pub fn date(text: Str) -> Date { Date.parse(text) else panic("that's not a date") }
 
@@ -15,4 +15,8 @@ pub fn arrive(id: Int, day: Str, goods: Str, cartons: Count, free_days: FreeDays
 
 pub fn withdraw(id: Int, day: Str, source: Source, cartons: Count) -> Entry {
   Entry { id, date: date(day), movement: :withdrawal(Withdrawal { source, cartons }) }
+}
+
+pub fn serve(id: Int, day: Str, quantity: Count, price: Price) -> Entry {
+  Entry { id, date: date(day), movement: :service(Service { name: "Relabeling", quantity, price }) }
 }

@@ -47,3 +47,10 @@ pub fn Line.parts(self) -> List<Charge> {
 }
 
 pub fn total_of(lines: [Line]) -> Aed { lines.sum(line => line.amount()) }
+
+// A line at one rate, for whatever `quantity_on` counts on each day.
+pub fn flat_line(subject: Subject, period: Period, rate: Aed, quantity_on: fn(Int) -> Int) -> Line {
+  days =
+    List.filled_by(period.size(), i => Charge { quantity: quantity_on(period.first + i), rate })
+  Line { subject, period, days }
+}
