@@ -1,7 +1,7 @@
 // A trader's entries in the order that they happened, with the stock that they leave.
 import ./entries { Entry }
 import ./lot { Lot }
-import ./stock { Order, Stock, wanted_from }
+import ./stock { Order, Shortage, Stock, wanted_from }
 
 pub type Journal { pub readonly entries: List<Entry>, pub readonly stock: Stock }
   // Every carton that came in has either been withdrawn or is still there.
@@ -60,4 +60,19 @@ pub fn Journal.shares_of(self, withdrawal: Int) -> List<Share> {
     pick = try lot.picks.first_where(it => it.withdrawal == withdrawal)
     Share { lot: lot.arrival.lot, cartons: pick.cartons }
   })
+}
+
+const max_id = 1_000_000_000
+
+pub fn Journal.next_id(self) -> Int { (@entries.map(entry => entry.id).max() else 0) + 1 }
+
+// Only the entries are saved. Loading plays them again, so it rejects any that overdraw the stock.
+pub Journal is StandIn {
+  fn stand_in(self) -> List<Entry> { @entries }
+
+  fn from_stand_in(take entries: List<Entry>) -> Journal? {
+    ids = entries.map(entry => entry.id)
+    if Set.of(ids).size != ids.size or ids.any(id => id > max_id) { return none }
+    Journal.of(entries) catch Shortage(_) { return none }
+  }
 }

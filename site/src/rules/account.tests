@@ -1,0 +1,74 @@
+import json
+import ./fixtures { arrive, date, month, serve, withdraw }
+import ./tariff { standard_tariff }
+
+fn account_with(entries: [Entry]) -> Account {
+  var account = Account("Noor", standard_tariff)
+  for entry in entries { account.add(entry.date, entry.movement) }
+  account
+}
+
+fn tea_account() -> Account {
+  account_with([
+    arrive(1, "2026-03-01", "Tea", 200),
+    withdraw(2, "2026-04-10", :oldest("Tea"), 150),
+  ])
+}
+
+test "an arrival can't be removed, shrunk or put off if that leaves a withdrawal short" {
+  var account = tea_account()
+  expect account.remove(1) fails :short(Shortage { available: 0, .. })
+  expect account.amend(arrive(1, "2026-03-01", "Tea", 149)) fails :short(_)
+  expect account.amend(arrive(1, "2026-04-11", "Tea", 200)) fails :short(_)
+  expect account == tea_account()
+  account.amend(arrive(1, "2026-04-10", "Tea", 150))
+}
+
+test "two lots can't share a code, and an entry that has gone can't be amended" {
+  var account = tea_account()
+  again = arrive(1, "2026-05-01", "Rice", 5)
+  expect account.add(again.date, again.movement) fails :lot_code_taken("L1")
+  expect account.amend(serve(9, "2026-05-01", 1, 1)) fails :entry_gone
+}
+
+test "months are issued in order, once each, and not before their last day" {
+  var account = tea_account()
+  expect not account.issue(month("2026-04"), date("2026-06-01"))
+  expect not account.issue(month("2026-03"), date("2026-03-30"))
+  expect account.issue(month("2026-03"), date("2026-03-31"))
+  expect not account.issue(month("2026-03"), date("2026-06-01"))
+  expect account.issue(month("2026-04"), date("2026-06-01"))
+
+  // May has no entries, but there's still stock to bill.
+  expect account.next_to_issue() == month("2026-05")
+  expect not account.reopen(month("2026-03"))
+  expect account.reopen(month("2026-04"))
+  expect account.closed_through() == month("2026-03")
+}
+
+test "months with nothing to bill are skipped" {
+  var account = account_with([serve(1, "2026-01-05", 1, 10), serve(2, "2026-06-05", 1, 10)])
+  expect account.issue(month("2026-01"), date("2026-09-01"))
+  expect account.next_to_issue() == month("2026-06")
+}
+
+test "an issued invoice outlasts a new tariff, and its entries can't be touched" {
+  var account = tea_account()
+  march = account.invoice(month("2026-03"))
+  expect account.issue(month("2026-03"), date("2026-04-01"))
+
+  account.tariff.minimum = 9000
+  late = serve(3, "2026-03-31", 1, 1)
+  expect account.add(late.date, late.movement) fails :month_closed(_)
+  expect account.amend(withdraw(2, "2026-03-31", :lot(1), 1)) fails :month_closed(_)
+  expect account.amend(arrive(1, "2026-04-01", "Tea", 200)) fails :month_closed(_)
+  expect account.invoice(month("2026-03")) == march
+  expect account.invoice(month("2026-04")).subtotal() == 9000
+}
+
+test "a saved account reads back, unless it has been made to break a rule" {
+  saved = json.encode(tea_account())
+  expect json.try_decode<Account>(saved) == tea_account()
+  expect json.try_decode<Account>(saved.replace("150", "201")) is none
+  expect json.try_decode<Account>(saved.replace(`"id":2`, `"id":1`)) is none
+}
