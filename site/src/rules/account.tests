@@ -1,12 +1,5 @@
 import json
-import ./fixtures { arrive, date, month, serve, withdraw }
-import ./tariff { standard_tariff }
-
-fn account_with(entries: [Entry]) -> Account {
-  var account = Account("Noor", standard_tariff)
-  for entry in entries { account.add(entry.date, entry.movement) }
-  account
-}
+import ./fixtures { account_with, arrive, date, month, serve, withdraw }
 
 fn tea_account() -> Account {
   account_with([

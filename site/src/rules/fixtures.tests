@@ -1,7 +1,8 @@
 // Short ways for the rules' tests to write entries.
 import time { Date, YearMonth }
+import ./account { Account }
 import ./entries { Arrival, Count, Entry, Service, Source, Withdrawal }
-import ./tariff { FreeDays, Price }
+import ./tariff { FreeDays, Price, standard_tariff }
 
 pub fn date(text: Str) -> Date { Date.parse(text) else panic("that's not a date") }
 
@@ -19,4 +20,10 @@ pub fn withdraw(id: Int, day: Str, source: Source, cartons: Count) -> Entry {
 
 pub fn serve(id: Int, day: Str, quantity: Count, price: Price) -> Entry {
   Entry { id, date: date(day), movement: :service(Service { name: "Relabeling", quantity, price }) }
+}
+
+pub fn account_with(entries: [Entry]) -> Account {
+  var account = Account("Noor", standard_tariff)
+  for entry in entries { account.add(entry.date, entry.movement) }
+  account
 }

@@ -1,0 +1,38 @@
+// What it would cost to leave the stock where it is.
+import time { YearMonth }
+import ./account { Account }
+import ./calendar { Day, month_after, period_of }
+import ./invoice { Invoice, invoice_for }
+import ./journal { Journal }
+import ./lot { Lot }
+import ./storage { rates_for }
+import ./tariff { Price, Rates }
+
+// The invoices for the `count` months after this one, if nothing came or went once it had ended.
+// Later entries are ignored, and the lots keep their ages and what's left of their free days.
+pub fn months_ahead(account: Account, month: YearMonth, count: Size) -> List<Invoice> {
+  last_day = period_of(month).last
+  standing = Journal.of(account.journal.entries.filter(entry => entry.day() <= last_day)) catch _ {
+    panic("dropping the latest entries can't leave an earlier one short")
+  }
+
+  List.filled_by(count, i => {
+    ahead = month_after(month, count: i + 1)
+    invoice_for(standing, account.tariff_for(ahead), ahead)
+  })
+}
+
+pub data Rise { day: Day, rate: Price }
+
+// The first day after `day` on which a pallet of this lot costs more.
+pub fn next_rise(lot: Lot, usual: Rates, day: Day) -> Rise? {
+  (rates, age) = (rates_for(lot, usual), lot.age_on(day))
+  first_paid = lot.arrival.free_days + 1
+  rises_at = if age < first_paid and rates.rate_at(first_paid) > 0 {
+    first_paid
+  } else {
+    (try rates.steps.first_where(step => step.from_age > max(age, first_paid))).from_age
+  }
+
+  Rise { day: lot.arrived + rises_at - 1, rate: rates.rate_at(rises_at) }
+}
