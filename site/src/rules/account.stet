@@ -14,6 +14,7 @@ pub data Issued { month: YearMonth, on: Date, tariff: Tariff } where is_bookable
 
 pub type Account {
   pub name: Text,
+  pub address: Text = "",
   pub tariff: Tariff,
   pub readonly journal: Journal,
   pub readonly issued: List<Issued>,

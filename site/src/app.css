@@ -1,0 +1,40 @@
+.top-bar {
+  display: flex;
+  align-items: center;
+  gap: 0.25rem;
+  min-height: 3.25rem;
+  padding-inline: max(1rem, (100% - 82rem) / 2 + 1.5rem);
+  background: var(--night);
+  color: #f6efdf;
+}
+
+.brand {
+  display: flex;
+  align-items: center;
+  gap: 0.6rem;
+  margin-inline-end: auto;
+  font-weight: 600;
+  white-space: nowrap;
+}
+
+.brand :global(svg) { color: #e8bd5a }
+
+main { max-width: 82rem; margin-inline: auto; padding: 1.25rem 1.5rem 4rem }
+
+.heading { display: flex; flex-wrap: wrap; align-items: center; gap: 0.75rem 1.25rem; margin-bottom: 0.75rem }
+h1 { margin: 0; font-size: 1.9rem; overflow-wrap: anywhere }
+
+.month-picker {
+  display: flex;
+  align-items: center;
+  border: 1px solid var(--rule);
+  border-radius: var(--radius);
+  background: var(--paper);
+}
+
+.month-picker strong { min-width: 8.5rem; text-align: center }
+
+@media print {
+  .top-bar, .heading { display: none }
+  main { padding: 0 }
+}

@@ -1,0 +1,38 @@
+// The clerk's desk: the saved books, and which trader and month are open.
+import locale
+import storage
+import time { Date, YearMonth }
+import ./rules/entries { is_bookable }
+import ./sample { sample_books }
+
+fn current_date() -> Date { locale.local_date(Clock.now()) else time.date(Clock.now()) }
+
+pub var today = current_date()
+
+// The page may be left open overnight.
+task follow_the_date {
+  loop {
+    await sleep(1m)
+    @today = current_date()
+  }
+}
+
+var first_books = sample_books(current_date())
+live store = storage.slot("books", @first_books)
+var chosen_month: YearMonth? = none
+
+pub live books = @store.value
+pub live position = 0
+pub live account = @books.accounts[@position]
+
+// Until a month is chosen, it's the one that's waiting to be issued.
+pub live month = @chosen_month else earlier(@account.next_to_issue(), @today.year_month())
+pub live invoice = @account.invoice(@month)
+
+fn earlier(due: YearMonth?, current: YearMonth) -> YearMonth {
+  if due is some(month) and month < current { month } else { current }
+}
+
+pub fn show_month(month: YearMonth) {
+  if is_bookable(month.first_day()) { @chosen_month = month }
+}

@@ -1,0 +1,45 @@
+// The invoice as it's sent, which is also what the page prints.
+import ../desk
+import ../rules/invoice { Invoice }
+import ../words/formats { aed, money, month_title }
+import ./line_row { Lines }
+
+pub view Sheet() {
+  live invoice = desk.invoice
+
+  <article class="sheet" aria-label="Invoice">
+    <header>
+      <div>
+        <h2>"Storage invoice"</h2>
+        <p class="reference">"{month_title(@invoice.month)} · No. {invoice_number()}"</p>
+      </div>
+    </header>
+    <div class="parties">
+      <Party role="From" name={desk.books.warehouse.name} address={desk.books.warehouse.address}/>
+      <Party role="To" name={desk.account.name} address={desk.account.address}/>
+    </div>
+    if @invoice.is_empty() {
+      <div class="empty">
+        <h3>"Nothing to bill for {month_title(@invoice.month)}"</h3>
+        <p>"No goods were here and no work was done, so the minimum doesn't apply either."</p>
+      </div>
+    } else {
+      <Lines invoice={@invoice} journal={desk.account.journal}/>
+      <Totals invoice={@invoice}/>
+    }
+  </article>
+}
+
+pub fn invoice_number() -> Text { "{desk.month}-{(desk.position + 1).zero_pad(3)}" }
+
+view Party(role: Str, name: Str, address: Str) {
+  <p class="party"><small>{role}</small><strong>{name}</strong><span>{address}</span></p>
+}
+
+pub view Totals(invoice: Invoice) {
+  <dl class="totals">
+    <div><dt>"Subtotal"</dt><dd>{money(invoice.subtotal())}</dd></div>
+    <div><dt>"VAT at {invoice.tariff.vat_percent}%"</dt><dd>{money(invoice.vat())}</dd></div>
+    <div class="total"><dt>"Total"</dt><dd>{aed(invoice.total())}</dd></div>
+  </dl>
+}

@@ -1,0 +1,37 @@
+// A page test's clock starts on 1 March 2027, so the sample opens at February. Its figures here
+// were worked out by hand.
+import test_tabs { css, open_tab }
+
+with test_tabs
+
+test "the first visit shows last month's invoice, line by line" {
+  tab = open_tab("/")
+  expect tab.texts(css(".reference")) == ["February 2027 · No. 2027-02-001"]
+  expect tab.texts(css(".subject strong")) == [
+    "Ceylon tea", "Air fryers", "Ceylon tea", "Medjool dates", "Solar lanterns",
+    "Handling in", "Handling out", "Relabeling in Arabic",
+  ]
+  expect tab.texts(css(".part")) == [
+    "83 pallet-days × 4.00", "55 pallet-days × 6.50",
+    "96 pallet-days × 2.50", "145 pallet-days × 4.00",
+    "80 pallet-days free", "158 pallet-days × 2.50", "36 pallet-days × 4.00",
+    "15 pallet-days free", "83 pallet-days × 5.00",
+    "63 pallet-days free", "36 pallet-days × 2.50",
+    "14 pallets × 18.00", "727 cartons × 0.60", "160 units × 1.25",
+  ]
+  expect tab.texts(css(".line .amount"))
+    == ["689.50", "820.00", "539.00", "415.00", "90.00", "252.00", "436.20", "200.00"]
+  expect tab.texts(css(".totals dd")) == ["3,441.70", "172.09", "AED 3,613.79"]
+}
+
+test "a quiet month is topped up, and an empty one isn't billed" {
+  tab = open_tab("/")
+  tab.click("Previous month")
+  tab.click("Previous month")
+  expect tab.texts(css(".line .amount")) == ["330.00", "216.00", "204.00"]
+  expect tab.texts(css(".part")).last() == "750.00 − 546.00"
+  expect tab.texts(css(".total dd")) == ["AED 787.50"]
+
+  tab.click("Previous month")
+  expect tab.is_visible("Nothing to bill for November 2026") and tab.count(css(".totals")) == 0
+}

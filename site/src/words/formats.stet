@@ -1,0 +1,31 @@
+// An invoice should read the same to whoever opens it, so these don't follow the browser's
+// language.
+import time { Date, YearMonth }
+import zone
+import ../rules/calendar { Day, date_of }
+import ../rules/tariff { Aed }
+
+pub fn money(amount: Aed) -> Text {
+  fils = amount.units.abs()
+  sign = if amount < 0 { "−" } else { "" }
+  "{sign}{(fils / 100).with_commas()}.{(fils % 100).zero_pad(2)}"
+}
+
+pub fn aed(amount: Aed) -> Text { "AED {money(amount)}" }
+
+pub fn counted(count: Int, noun: Str) -> Text {
+  "{count.with_commas()} {noun}{if count == 1 { "" } else { "s" }}"
+}
+
+pub fn full_date(date: Date) -> Text { zone.format("%-d %b %Y", date.start_of_day()) }
+
+pub fn short_day(day: Day) -> Text { zone.format("%-d %b", date_of(day).start_of_day()) }
+
+pub fn long_day(day: Day) -> Text { zone.format("%a %-d %b", date_of(day).start_of_day()) }
+
+pub fn month_name(month: YearMonth) -> Text { zone.format("%B", month.first_day().start_of_day()) }
+
+pub fn month_title(month: YearMonth) -> Text { "{month_name(month)} {month.year}" }
+
+expect [money(0), money(0.05), money(1234.5), money(-0.4)] == ["0.00", "0.05", "1,234.50", "−0.40"]
+expect [counted(1, "pallet"), counted(1200, "carton")] == ["1 pallet", "1,200 cartons"]
