@@ -2,6 +2,7 @@
 import locale
 import storage
 import time { Date, YearMonth }
+import ./rules/calendar { period_of }
 import ./rules/entries { is_bookable }
 import ./sample { sample_books }
 
@@ -20,6 +21,7 @@ task follow_the_date {
 var first_books = sample_books(current_date())
 live store = storage.slot("books", @first_books)
 var chosen_month: YearMonth? = none
+var chosen_day = 14
 
 pub live books = @store.value
 pub live position = 0
@@ -28,6 +30,11 @@ pub live account = @books.accounts[@position]
 // Until a month is chosen, it's the one that's waiting to be issued.
 pub live month = @chosen_month else earlier(@account.next_to_issue(), @today.year_month())
 pub live invoice = @account.invoice(@month)
+
+// The day that the strips point at, counted from 0. It's kept from one month to the next.
+pub live day_index = min(@chosen_day, period_of(@month).size() - 1)
+
+pub fn show_day(index: Int) { @chosen_day = index }
 
 fn earlier(due: YearMonth?, current: YearMonth) -> YearMonth {
   if due is some(month) and month < current { month } else { current }

@@ -41,6 +41,10 @@ pub fn Lot.cartons_on(self, day: Int) -> Int {
   @arrival.cartons - @picks.sum(pick => if pick.day < day { pick.cartons } else { 0 })
 }
 
+pub fn Lot.withdrawn_on(self, day: Int) -> Int {
+  @picks.sum(pick => if pick.day == day { pick.cartons } else { 0 })
+}
+
 // Pickers finish an opened pallet before they open another, so at most one is partly empty.
 pub fn pallets_for(cartons: Int, per_pallet: Count) -> Int {
   require cartons >= 0

@@ -7,7 +7,7 @@
 }
 
 header { display: flex; flex-wrap: wrap; align-items: start; justify-content: space-between; gap: 0.75rem }
-h2 { margin: 0; font-size: 1.6rem }
+h2 { margin: 0; font-family: var(--font-heading); font-size: 1.6rem }
 .reference { margin: 0; color: var(--muted-foreground) }
 
 .parties { display: grid; grid-template-columns: 1fr 1fr; gap: 1.5rem; margin-top: 1rem }
