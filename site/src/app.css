@@ -34,7 +34,16 @@ h1 { margin: 0; font-size: 1.9rem; overflow-wrap: anywhere }
 
 .month-picker strong { min-width: 8.5rem; text-align: center }
 
+.workspace { display: grid; grid-template-columns: minmax(0, 1fr) 27rem; align-items: start; gap: 1.25rem }
+aside { position: sticky; top: 1rem; display: grid; grid-template-columns: minmax(0, 1fr); gap: 1.25rem }
+
+@media (max-width: 64rem) {
+  .workspace { grid-template-columns: minmax(0, 1fr) }
+  aside { position: static }
+}
+
 @media print {
+  .workspace { display: block }
   .top-bar, .heading { display: none }
   main { padding: 0 }
 }

@@ -1,7 +1,9 @@
 // A warehouse's monthly storage invoice, worked out from the goods that move in and out.
 import icons { Icon }
+import widgets/tooltips
 import ./desk
 import ./rules/calendar { month_after }
+import ./views/floor { Floor }
 import ./views/sheet { Sheet }
 import ./words/formats { month_title }
 
@@ -15,8 +17,12 @@ view Page() {
         <h1>{desk.account.name}</h1>
         <MonthPicker/>
       </div>
-      <Sheet/>
+      <div class="workspace">
+        <Sheet/>
+        <aside class="screen-only"><Floor/></aside>
+      </div>
     </main>
+    <tooltips.Tooltips/>
   </div>
 }
 
