@@ -39,6 +39,12 @@ body { background: var(--desk); font-variant-numeric: tabular-nums }
   background: var(--paper);
 }
 
+.form-dialog { width: 34rem }
+.form-dialog h2 { font-family: var(--font-heading); font-size: 1.4rem }
+
+.fields { display: grid; grid-template-columns: repeat(2, minmax(0, 1fr)); align-items: start; gap: 0.85rem 1rem }
+.fields .across { grid-column: 1 / -1 }
+
 @media print {
   body { background: none }
   .screen-only { display: none !important }

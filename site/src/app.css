@@ -34,6 +34,10 @@ h1 { margin: 0; font-size: 1.9rem; overflow-wrap: anywhere }
 
 .month-picker strong { min-width: 8.5rem; text-align: center }
 
+.add-buttons { display: flex; gap: 0.5rem; margin-inline-start: auto }
+.add-buttons button { background: var(--primary); color: var(--primary-foreground) }
+.add-buttons button:hover { filter: brightness(1.15) }
+
 .workspace { display: grid; grid-template-columns: minmax(0, 1fr) 27rem; align-items: start; gap: 1.25rem }
 aside { position: sticky; top: 1rem; display: grid; grid-template-columns: minmax(0, 1fr); gap: 1.25rem }
 

@@ -1,7 +1,9 @@
 // A warehouse's monthly storage invoice, worked out from the goods that move in and out.
 import icons { Icon }
+import widgets/toasts
 import widgets/tooltips
 import ./desk
+import ./forms/forms { OpenForm }
 import ./rules/calendar { month_after }
 import ./views/floor { Floor }
 import ./views/sheet { Sheet }
@@ -16,13 +18,24 @@ view Page() {
       <div class="heading">
         <h1>{desk.account.name}</h1>
         <MonthPicker/>
+        <AddButtons/>
       </div>
       <div class="workspace">
         <Sheet/>
         <aside class="screen-only"><Floor/></aside>
       </div>
     </main>
+    <OpenForm/>
+    <toasts.ToastList/>
     <tooltips.Tooltips/>
+  </div>
+}
+
+view AddButtons() {
+  <div class="add-buttons">
+    <button aria-label="Add service" on.click={desk.open_form(:new_service)}>
+      <Icon name={icons.tag}/>"Service"
+    </button>
   </div>
 }
 

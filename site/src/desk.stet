@@ -2,6 +2,7 @@
 import locale
 import storage
 import time { Date, YearMonth }
+import ./rules/account { Account }
 import ./rules/calendar { period_of }
 import ./rules/entries { is_bookable }
 import ./sample { sample_books }
@@ -43,3 +44,27 @@ fn earlier(due: YearMonth?, current: YearMonth) -> YearMonth {
 pub fn show_month(month: YearMonth) {
   if is_bookable(month.first_day()) { @chosen_month = month }
 }
+
+pub fn show_date(date: Date) {
+  show_month(date.year_month())
+  show_day(date.day - 1)
+}
+
+// A new entry is for today, unless the clerk is looking at another month that's still open.
+pub fn suggested_date() -> Date {
+  if @month == @today.year_month() or @account.is_closed(@month) { return @today }
+  @month.first_day().with_day(@day_index + 1)
+}
+
+pub fn change_account<E>(make_change: pure fn(edit Account) fails E) fails E {
+  at = @position
+  @store.change(books => make_change(edit books.accounts[at]))
+}
+
+pub type Form = new_service
+
+pub var form: Form? = none
+
+pub fn open_form(take chosen: Form) { @form = chosen }
+
+pub fn close_form() { @form = none }

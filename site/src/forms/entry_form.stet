@@ -1,0 +1,79 @@
+// What the three kinds of entry share: a date, and a trial run that shows what saving would do.
+import time { Date }
+import widgets/toasts
+import ../desk
+import ../rules/account { Account }
+import ../rules/entries { Entry, Movement, is_bookable }
+import ../words/days { shares }
+import ../words/formats { aed, full_date, month_name }
+import ../words/refusals { explain }
+import ./frame { FormDialog, Problem }
+
+type Trial = incomplete | refused(why: Text) | accepted(effect: Text)
+
+// `movement` is none until the form's own fields are filled in.
+pub view EntryForm(
+  noun: Str,
+  editing: Entry?,
+  edit date: Date?,
+  movement: Movement?,
+  children: view(),
+) {
+  var was_sent = false
+  live trial = try_out(desk.account, editing?.id, @date, movement)
+
+  fn save() {
+    @was_sent = true
+    (:accepted(_), some(day), some(moved)) = (@trial, @date, movement) else return
+    id = editing?.id
+
+    // Another tab may have got in first. The trial then runs again, and says why it's refused.
+    desk.change_account(account => record(edit account, id, day, moved)) catch _ { return }
+    desk.show_date(day)
+    desk.close_form()
+    toasts.show("Saved the {noun} of {full_date(day)}.", kind: :success)
+  }
+
+  <FormDialog
+    title={if editing is none { "New {noun}" } else { "Edit {noun}" }}
+    submit="Save {noun}"
+    on.submit={save()}
+  >
+    <div class="fields">
+      <label>
+        "Date" <input type="date" required min="2000-01-01" max="2099-12-31" value={edit @date}/>
+      </label>
+      children()
+    </div>
+    match @trial {
+      :incomplete => if @was_sent { <Problem text="Something is still blank."/> }
+      :refused(why) => <Problem text={why}/>
+      :accepted(effect) => <p class="alert effect" role="status">{effect}</p>
+    }
+  </FormDialog>
+}
+
+fn record(edit account: Account, id: Int?, date: Date, movement: Movement) {
+  if id is some(known) {
+    account.amend(Entry { id: known, date, movement })
+  } else {
+    account.add(date, movement)
+  }
+}
+
+fn try_out(account: Account, editing: Int?, date: Date?, movement: Movement?) -> Trial {
+  (some(day), some(moved)) = (date, movement) else return :incomplete
+  if not is_bookable(day) { return :refused("Enter a date from 2000 to 2099.") }
+
+  id = editing else account.journal.next_id()
+  var changed = copy account
+  record(edit changed, editing, day, moved) catch refusal {
+    return :refused(explain(refusal, account.journal, id))
+  }
+
+  month = day.year_month()
+  (before, after) = (account.invoice(month).total(), changed.invoice(month).total())
+  taken = if moved is :withdrawal(_) { "Takes {shares(changed.journal, id)}. " } else { "" }
+  change = if before == after { "stays at" } else { "goes from {aed(before)} to" }
+  :accepted("{taken}{month_name(month)}'s total {change} {aed(after)}.")
+}

@@ -1,0 +1,18 @@
+// The dialog that every form is in. A stray click outside it doesn't throw away what was typed.
+import widgets/dialog
+import ../desk
+
+pub view FormDialog(title: Str, submit: Str, on.submit, children: view()) {
+  <dialog.AlertDialog class="form-dialog" aria-label={title} on.close={desk.close_form()}>
+    <form on.submit={on.submit()}>
+      <h2>{title}</h2>
+      children()
+      <footer>
+        <button type="button" on.click={desk.close_form()}>"Cancel"</button>
+        <button class="primary">{submit}</button>
+      </footer>
+    </form>
+  </dialog.AlertDialog>
+}
+
+pub view Problem(text: Str) { <p class="alert danger" role="alert">{text}</p> }

@@ -1,0 +1,46 @@
+import test_tabs { css, open_tab, role }
+
+with test_tabs
+
+test "a service is priced before it's saved, and is still there after a reload" {
+  tab = open_tab("/")
+  tab.click("Add service")
+  expect tab.value("Date") == "2027-02-15"
+  tab.type("Service", "Fumigation")
+  tab.type("Quantity", "4")
+  tab.type("Price each, AED", "25")
+  expect tab.texts(css(".effect")) == ["February's total goes from AED 3,613.79 to AED 3,718.79."]
+
+  tab.click("Save service")
+  tab.reload()
+  expect tab.texts(css(".part")).last() == "4 units × 25.00"
+  expect tab.texts(css(".total dd")) == ["AED 3,718.79"]
+}
+
+test "a service that was done before brings its price" {
+  tab = open_tab("/")
+  tab.click("Add service")
+  tab.type("Service", "arabic")
+  tab.click(role(:option, "Relabeling in Arabic"))
+  expect tab.value("Price each, AED") == "1.25"
+}
+
+test "a blank name or a closed month stops the form, and Cancel saves nothing" {
+  tab = open_tab("/")
+  tab.click("Add service")
+  tab.type("Service", "  ")
+  tab.type("Quantity", "1")
+  tab.type("Price each, AED", "9")
+  tab.click("Save service")
+  expect tab.is_visible("Something is still blank.")
+
+  tab.type("Service", "Fumigation")
+  tab.type("Date", "2027-01-31")
+  tab.click("Save service")
+  expect tab.is_visible(
+    "Invoices are issued through January 2027. Use a later date, or reopen that month."
+  )
+
+  tab.click("Cancel")
+  expect tab.stored(:local, "books") is none
+}

@@ -1,0 +1,40 @@
+// Why a change was refused, and what would get it through.
+import ../rules/account { Refusal }
+import ../rules/calendar { date_of }
+import ../rules/journal { Journal }
+import ../rules/stock { Shortage, Wanted }
+import ./formats { counted, full_date, month_title }
+
+// `changed` is the id of the entry that was being added, amended or removed.
+pub fn explain(refusal: Refusal, journal: Journal, changed: Int) -> Text {
+  match refusal {
+    :short(shortage) => explain_shortage(shortage, journal, changed)
+    :month_closed(latest) =>
+      "Invoices are issued through {month_title(latest)}. Use a later date, or reopen that month."
+    :lot_code_taken(code) => "There's already a lot {code}. Give this one its own code."
+    :entry_gone => "This entry has been removed in another tab."
+  }
+}
+
+fn explain_shortage(shortage: Shortage, journal: Journal, changed: Int) -> Text {
+  order = shortage.order
+  (what, day) = (name_of(order.wanted, journal), full_date(date_of(order.day)))
+  if order.id == changed {
+    return "On {day}, {what} has only {counted(shortage.available, "carton")} to give."
+  }
+
+  missing = counted(order.cartons - shortage.available, "carton")
+  "That would leave the withdrawal from {what} on {day} short by {missing}."
+}
+
+fn name_of(wanted: Wanted, journal: Journal) -> Text {
+  match wanted {
+    :goods(key) =>
+      journal.stock.lots.first_where(lot => lot.goods_key == key)?.arrival.goods else key
+    :lot(id) => if journal.stock.lot(id) is some(lot) {
+      "lot {lot.arrival.lot}"
+    } else {
+      "that lot"
+    }
+  }
+}
