@@ -1,11 +1,13 @@
 // Draws whichever form is open.
 import ../desk
 import ./service_form { ServiceForm }
+import ./withdrawal_form { WithdrawalForm }
 
 pub view OpenForm() {
   form = desk.form else return
 
   match form {
+    :new_withdrawal => <WithdrawalForm editing={none} withdrawal={none}/>
     :new_service => <ServiceForm editing={none} service={none}/>
   }
 }

@@ -41,6 +41,9 @@ pub fn Lot.cartons_on(self, day: Int) -> Int {
   @arrival.cartons - @picks.sum(pick => if pick.day < day { pick.cartons } else { 0 })
 }
 
+// The cartons that are still there once the day's withdrawals have gone.
+pub fn Lot.cartons_after(self, day: Int) -> Int { @cartons_on(day) - @withdrawn_on(day) }
+
 pub fn Lot.withdrawn_on(self, day: Int) -> Int {
   @picks.sum(pick => if pick.day == day { pick.cartons } else { 0 })
 }

@@ -40,6 +40,24 @@ pub spec fn Stock.left(self) -> Int { @lots.sum(lot => lot.left) }
 
 pub fn Stock.lot(self, id: Int) -> read Lot? { @lots.first_where(lot => lot.id == id) }
 
+pub data Goods { key: Text, name: Text, cartons: Int }
+
+// Each kind of goods, as its oldest lot spells it, with what's left of it at the end of a day.
+pub fn Stock.goods_after(self, day: Day) -> List<Goods> {
+  var by_key = Map<Text, Goods>()
+  for lot in @lots {
+    edit goods = by_key.get_or_insert(lot.goods_key, Goods {
+      key: lot.goods_key,
+      name: lot.arrival.goods,
+      cartons: 0,
+    })
+
+    goods.cartons += lot.cartons_after(day)
+  }
+
+  by_key.values()
+}
+
 pub fn Stock.receive(edit self, take lot: Lot) {
   proved require every other in @lots { other.arrived <= lot.arrived }
 

@@ -20,7 +20,8 @@ fn explain_shortage(shortage: Shortage, journal: Journal, changed: Int) -> Text 
   order = shortage.order
   (what, day) = (name_of(order.wanted, journal), full_date(date_of(order.day)))
   if order.id == changed {
-    return "On {day}, {what} has only {counted(shortage.available, "carton")} to give."
+    if shortage.available == 0 { return "On {day} there's nothing to take from {what}." }
+    return "On {day} you can take only {counted(shortage.available, "carton")} from {what}."
   }
 
   missing = counted(order.cartons - shortage.available, "carton")

@@ -1,0 +1,66 @@
+import test_tabs { BrowserTab, css, open_tab }
+
+with test_tabs
+
+fn start(day: Str, goods: Str, cartons: Str) -> BrowserTab {
+  tab = open_tab("/")
+  tab.click("Add withdrawal")
+  tab.type("Date", day)
+  tab.type("Goods", goods)
+  tab.type("Cartons", cartons)
+  tab
+}
+
+test "the form offers what's there on its date" {
+  tab = start("2027-02-15", "Ceylon tea (565)", "1")
+  expect tab.texts(css("dialog option")) == [
+    "Choose…", "Ceylon tea (565)", "Air fryers (230)", "Medjool dates (250)",
+    "Oldest first", "L-101, in 14 Dec (165)", "L-103, in 26 Jan (400)",
+  ]
+
+  tab.type("From", "L-103, in 26 Jan (400)")
+  tab.type("Goods", "Air fryers (230)")
+  expect tab.has_text(css(".effect"), "Takes 1 from L-102.")
+}
+
+test "a withdrawal takes the oldest stock, and frees its pallets from the next day" {
+  tab = start("2027-02-15", "Ceylon tea (565)", "170")
+  expect tab.has_text(css(".effect"), "Takes 165 from L-101, 5 from L-103.")
+  tab.click("Save withdrawal")
+
+  // L-101 now pays 6.50 only from the 12th to the 15th.
+  expect tab.texts(css(".part"))[1] == "20 pallet-days × 6.50"
+  expect tab.is_visible("897 cartons × 0.60")
+}
+
+test "a named lot is used in place of the oldest" {
+  tab = start("2027-02-15", "Ceylon tea (565)", "40")
+  tab.type("From", "L-103, in 26 Jan (400)")
+  expect tab.has_text(css(".effect"), "Takes 40 from L-103.")
+}
+
+test "too many cartons are refused, and so is leaving a later withdrawal short" {
+  tab = start("2027-02-15", "Air fryers (230)", "231")
+  tab.click("Save withdrawal")
+  expect tab.is_visible("On 15 Feb 2027 you can take only 230 cartons from Air fryers.")
+
+  tab.type("Cartons", "99")
+  tab.click("Save withdrawal")
+  expect tab.is_visible(
+    "That would leave the withdrawal from Air fryers on 17 Feb 2027 short by 1 carton."
+  )
+  expect tab.stored(:local, "books") is none
+
+  tab.type("Cartons", "98")
+  tab.click("Save withdrawal")
+  expect tab.count(css("dialog")) == 0 and tab.is_visible("825 cartons × 0.60")
+}
+
+test "two tabs can't both take the last cartons" {
+  first = start("2027-02-28", "Air fryers (98)", "98")
+  second = start("2027-02-28", "Air fryers (98)", "98")
+  first.click("Save withdrawal")
+  second.click("Save withdrawal")
+  expect second.is_visible("On 28 Feb 2027 there's nothing to take from Air fryers.")
+  expect second.is_visible("825 cartons × 0.60")
+}
