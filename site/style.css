@@ -39,7 +39,12 @@ body { background: var(--desk); font-variant-numeric: tabular-nums }
   background: var(--paper);
 }
 
-.form-dialog { width: 34rem }
+/* A form hangs from the top, so that its fields stay put as messages come and go. */
+@media (min-width: 40rem) {
+  .form-dialog { width: 34rem; max-height: 92dvh; margin-top: 6dvh }
+}
+
+.form-dialog .effect { white-space: pre-line }
 .form-dialog h2 { font-family: var(--font-heading); font-size: 1.4rem }
 
 .fields { display: grid; grid-template-columns: repeat(2, minmax(0, 1fr)); align-items: start; gap: 0.85rem 1rem }

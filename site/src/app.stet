@@ -33,6 +33,9 @@ view Page() {
 
 view AddButtons() {
   <div class="add-buttons">
+    <button aria-label="Add arrival" on.click={desk.open_form(:new_arrival)}>
+      <Icon name={icons.package_plus}/>"Arrival"
+    </button>
     <button aria-label="Add withdrawal" on.click={desk.open_form(:new_withdrawal)}>
       <Icon name={icons.truck}/>"Withdrawal"
     </button>

@@ -61,7 +61,7 @@ pub fn change_account<E>(make_change: pure fn(edit Account) fails E) fails E {
   @store.change(books => make_change(edit books.accounts[at]))
 }
 
-pub type Form = new_withdrawal | new_service
+pub type Form = new_arrival | new_withdrawal | new_service
 
 pub var form: Form? = none
 

@@ -46,7 +46,9 @@ pub view EntryForm(
       children()
     </div>
     match @trial {
-      :incomplete => if @was_sent { <Problem text="Something is still blank."/> }
+      :incomplete => if @was_sent {
+        <Problem text="Something above is still blank, or needs mending."/>
+      }
       :refused(why) => <Problem text={why}/>
       :accepted(effect) => <p class="alert effect" role="status">{effect}</p>
     }
@@ -73,7 +75,7 @@ fn try_out(account: Account, editing: Int?, date: Date?, movement: Movement?) ->
 
   month = day.year_month()
   (before, after) = (account.invoice(month).total(), changed.invoice(month).total())
-  taken = if moved is :withdrawal(_) { "Takes {shares(changed.journal, id)}. " } else { "" }
+  taken = if moved is :withdrawal(_) { "Takes {shares(changed.journal, id)}.\n" } else { "" }
   change = if before == after { "stays at" } else { "goes from {aed(before)} to" }
   :accepted("{taken}{month_name(month)}'s total {change} {aed(after)}.")
 }

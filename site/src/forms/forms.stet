@@ -1,5 +1,6 @@
 // Draws whichever form is open.
 import ../desk
+import ./arrival_form { ArrivalForm }
 import ./service_form { ServiceForm }
 import ./withdrawal_form { WithdrawalForm }
 
@@ -7,6 +8,7 @@ pub view OpenForm() {
   form = desk.form else return
 
   match form {
+    :new_arrival => <ArrivalForm editing={none} arrival={none}/>
     :new_withdrawal => <WithdrawalForm editing={none} withdrawal={none}/>
     :new_service => <ServiceForm editing={none} service={none}/>
   }

@@ -32,7 +32,7 @@ test "a blank name or a closed month stops the form, and Cancel saves nothing" {
   tab.type("Quantity", "1")
   tab.type("Price each, AED", "9")
   tab.click("Save service")
-  expect tab.is_visible("Something is still blank.")
+  expect tab.is_visible("Something above is still blank, or needs mending.")
 
   tab.type("Service", "Fumigation")
   tab.type("Date", "2027-01-31")

@@ -1,0 +1,72 @@
+import test_tabs { BrowserTab, css, open_tab, role }
+
+fn start(day: Str) -> BrowserTab {
+  tab = open_tab("/")
+  tab.click("Add arrival")
+  tab.type("Date", day)
+  tab.type("Goods", "Saffron")
+  tab.type("Cartons", "21")
+  tab.type("Cartons on a full pallet", "10")
+  tab
+}
+
+test "an arrival gets the next code and the usual free days" with test_tabs {
+  tab = start("2027-02-20")
+  expect (tab.value("Lot"), tab.value("Free days")) == ("L-106", "7")
+  expect tab.texts(css(".stacking")) == ["That's 3 pallets, charged from 27 Feb."]
+
+  tab.click("Save arrival")
+  expect tab.is_visible("21 pallet-days free") and tab.is_visible("6 pallet-days × 2.50")
+  expect tab.is_visible("17 pallets × 18.00")
+}
+
+test "saving an entry turns to its month" with test_tabs {
+  tab = start("2027-04-02")
+  tab.click("Save arrival")
+  expect tab.is_visible("On the floor, Fri 2 Apr")
+}
+
+test "a lot's own rates have to rise" with test_tabs {
+  tab = start("2027-02-20")
+  tab.type("Free days", "0")
+  tab.click("This lot has its own rates")
+  tab.click("Remove step 3")
+  tab.type("Rate of step 1", "10")
+  tab.type("First day of step 2", "8")
+  tab.click("Save arrival")
+  expect tab.is_visible("Each step has to start later and cost more than the one above it.")
+
+  tab.type("Rate of step 2", "12")
+  tab.click("Save arrival")
+  expect tab.is_visible("21 pallet-days × 10.00") and tab.is_visible("6 pallet-days × 12.00")
+}
+
+test "a code that's in use is refused, and so is a count of nothing" with test_tabs {
+  tab = start("2027-02-20")
+  tab.type("Lot", " l-101 ")
+  expect tab.is_visible("There's already a lot L-101. Give this one its own code.")
+
+  tab.type("Lot", "S-1")
+  for count in ["0", "-3", "2.5", "100001", ""] {
+    tab.type("Cartons on a full pallet", count)
+    tab.click("Save arrival")
+    expect tab.is_visible("New arrival") and tab.stored(:local, "books") is none
+  }
+}
+
+test "goods that have come before bring their pallet size" with test_tabs {
+  tab = start("2027-02-20")
+  tab.type("Goods", "fry")
+  tab.click(role(:option, "Air fryers"))
+  expect tab.value("Cartons on a full pallet") == "24"
+}
+
+fn code_after(codes: [Str]) -> Text {
+  unused_code(codes.map(lot => {
+    Lot(1, 0, Arrival { lot, goods: "Tea", cartons: 1, per_pallet: 1, free_days: 0 })
+  }))
+}
+
+expect code_after([]) == "L-101"
+expect code_after(["A-010", "A-009"]) == "A-011"
+expect code_after(["شاي"]) == "شاي1"
