@@ -1,24 +1,3 @@
-.top-bar {
-  display: flex;
-  align-items: center;
-  gap: 0.25rem;
-  min-height: 3.25rem;
-  padding-inline: max(1rem, (100% - 82rem) / 2 + 1.5rem);
-  background: var(--night);
-  color: #f6efdf;
-}
-
-.brand {
-  display: flex;
-  align-items: center;
-  gap: 0.6rem;
-  margin-inline-end: auto;
-  font-weight: 600;
-  white-space: nowrap;
-}
-
-.brand :global(svg) { color: #e8bd5a }
-
 main { max-width: 82rem; margin-inline: auto; padding: 1.25rem 1.5rem 4rem }
 
 .heading { display: flex; flex-wrap: wrap; align-items: center; gap: 0.75rem 1.25rem; margin-bottom: 0.75rem }
@@ -48,6 +27,6 @@ aside { position: sticky; top: 1rem; display: grid; grid-template-columns: minma
 
 @media print {
   .workspace { display: block }
-  .top-bar, .heading { display: none }
+  .heading { display: none }
   main { padding: 0 }
 }

@@ -1,29 +1,51 @@
 // A warehouse's monthly storage invoice, worked out from the goods that move in and out.
 import icons { Icon }
+import widgets/tabs
 import widgets/toasts
 import widgets/tooltips
 import ./desk
 import ./forms/forms { OpenForm }
 import ./rules/calendar { month_after }
 import ./views/floor { Floor }
+import ./views/movements { Movements }
 import ./views/sheet { Sheet }
+import ./views/top_bar { TopBar }
 import ./words/formats { month_title }
+
+table Tab   | label: Str {
+  invoice   | "Invoice"
+  movements | "Movements"
+}
+
+var tab = Tab.invoice
 
 view Page() {
   <div class="app">
-    <header class="top-bar">
-      <span class="brand"><Icon name={icons.boxes}/>"Pallet Storage Invoice"</span>
-    </header>
+    <TopBar/>
     <main>
       <div class="heading">
         <h1>{desk.account.name}</h1>
         <MonthPicker/>
         <AddButtons/>
       </div>
-      <div class="workspace">
-        <Sheet/>
-        <aside class="screen-only"><Floor/></aside>
-      </div>
+      <tabs.Tabs
+        id="views"
+        class="screen-only"
+        aria-label="Views"
+        items={Tab.all}
+        selected={@tab}
+        on.select={@tab = value}
+      >
+        view label(choice) { {choice.label} }
+      </tabs.Tabs>
+      <tabs.Panel id="views">
+        match @tab {
+          :invoice => <div class="workspace">
+            <Sheet/><aside class="screen-only"><Floor/></aside>
+          </div>
+          :movements => <Movements/>
+        }
+      </tabs.Panel>
     </main>
     <OpenForm/>
     <toasts.ToastList/>

@@ -2,9 +2,12 @@
 import locale
 import storage
 import time { Date, YearMonth }
+import extra/undo
+import widgets/toasts
 import ./rules/account { Account }
+import ./rules/books { Books }
 import ./rules/calendar { period_of }
-import ./rules/entries { is_bookable }
+import ./rules/entries { Entry, is_bookable }
 import ./sample { sample_books }
 
 fn current_date() -> Date { locale.local_date(Clock.now()) else time.date(Clock.now()) }
@@ -20,7 +23,7 @@ task follow_the_date {
 }
 
 var first_books = sample_books(current_date())
-live store = storage.slot("books", @first_books)
+live store = storage.slot("books", @first_books, on.outside_change: forget_history())
 var chosen_month: YearMonth? = none
 var chosen_day = 14
 
@@ -58,10 +61,68 @@ pub fn suggested_date() -> Date {
 
 pub fn change_account<E>(make_change: pure fn(edit Account) fails E) fails E {
   at = @position
-  @store.change(books => make_change(edit books.accounts[at]))
+  change_books(books => make_change(edit books.accounts[at]))
 }
 
-pub type Form = new_arrival | new_withdrawal | new_service
+// Undoing a change also turns back to where it was made, so that it's seen to be undone.
+data Snapshot { books: Books, month: YearMonth }
+
+var history = undo.History<Snapshot>.new(max_steps: 100)
+
+// This counts changes, so that a notice can tell whether its own is still the latest.
+var revision = 0
+
+pub live can_undo = @history.can_undo()
+pub live can_redo = @history.can_redo()
+
+pub fn change_books<E>(make_change: pure fn(edit Books) fails E) fails E {
+  // The month is pinned first, since a change can alter which one is waiting to be issued.
+  @chosen_month = @month
+  before = @store.change(books => {
+    was = copy books
+    make_change(edit books)
+    was
+  })
+
+  if before == @books { return }
+  @history.record(Snapshot { books: before, month: @month })
+  @revision += 1
+}
+
+pub fn undo_change() {
+  var shown = Snapshot { books: @books, month: @month }
+  if @history.undo(edit shown) { restore(shown) }
+}
+
+pub fn redo_change() {
+  var shown = Snapshot { books: @books, month: @month }
+  if @history.redo(edit shown) { restore(shown) }
+}
+
+fn restore(snapshot: Snapshot) {
+  @store.set(snapshot.books)
+  show_month(snapshot.month)
+  @revision += 1
+}
+
+fn forget_history() {
+  @history.clear()
+  @revision += 1
+}
+
+pub action offer_undo(notice: Text) {
+  overlap if running
+
+  offered_at = @revision
+  if not await toasts.show_with_button(notice, "Undo") { return }
+  if @revision == offered_at {
+    undo_change()
+  } else {
+    toasts.show("The books have changed since then, so nothing was undone.", kind: :warning)
+  }
+}
+
+pub type Form = new_arrival | new_withdrawal | new_service | entry(Entry)
 
 pub var form: Form? = none
 

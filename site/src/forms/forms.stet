@@ -11,5 +11,10 @@ pub view OpenForm() {
     :new_arrival => <ArrivalForm editing={none} arrival={none}/>
     :new_withdrawal => <WithdrawalForm editing={none} withdrawal={none}/>
     :new_service => <ServiceForm editing={none} service={none}/>
+    :entry(entry) => match entry.movement {
+      :arrival(arrival) => <ArrivalForm editing={entry} arrival={arrival}/>
+      :withdrawal(withdrawal) => <WithdrawalForm editing={entry} withdrawal={withdrawal}/>
+      :service(service) => <ServiceForm editing={entry} service={service}/>
+    }
   }
 }

@@ -20,6 +20,8 @@ pub view ServiceForm(editing: Entry?, service: Service?) {
     if entry.movement is :service(done) { some(done) } else { none }
   })
 
+  live names = @past.map(done => done.name) + usual_services
+
   // A service that has been done before is offered at its last price.
   fn recall(chosen: Str) {
     if @past.last_where(done => done.name == chosen) is some(done) { @price = done.price }
@@ -31,12 +33,7 @@ pub view ServiceForm(editing: Entry?, service: Service?) {
     date={edit @date}
     movement={movement_of(@name, @quantity, @price)}
   >
-    <SuggestingField
-      label="Service"
-      text={edit @name}
-      known={@past.map(done => done.name) + usual_services}
-      on.pick={recall(value)}
-    />
+    <SuggestingField label="Service" text={edit @name} known={@names} on.pick={recall(value)}/>
     <label>"Quantity" <input inputmode="numeric" required value={edit @quantity}/></label>
     <label>"Price each, AED" <input inputmode="decimal" required value={edit @price}/></label>
   </EntryForm>
