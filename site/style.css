@@ -39,6 +39,14 @@ body { background: var(--desk); font-variant-numeric: tabular-nums }
   background: var(--paper);
 }
 
+.workspace { display: grid; grid-template-columns: minmax(0, 1fr) 27rem; align-items: start; gap: 1.25rem }
+.workspace > aside { position: sticky; top: 1rem; display: grid; grid-template-columns: minmax(0, 1fr); gap: 1.25rem }
+
+@media (max-width: 64rem) {
+  .workspace { grid-template-columns: minmax(0, 1fr) }
+  .workspace > aside { position: static }
+}
+
 /* A form hangs from the top, so that its fields stay put as messages come and go. */
 @media (min-width: 40rem) {
   .form-dialog { width: 34rem; max-height: 92dvh; margin-top: 6dvh }
@@ -52,5 +60,6 @@ body { background: var(--desk); font-variant-numeric: tabular-nums }
 
 @media print {
   body { background: none }
+  .workspace { display: block }
   .screen-only { display: none !important }
 }

@@ -17,16 +17,7 @@ h1 { margin: 0; font-size: 1.9rem; overflow-wrap: anywhere }
 .add-buttons button { background: var(--primary); color: var(--primary-foreground) }
 .add-buttons button:hover { filter: brightness(1.15) }
 
-.workspace { display: grid; grid-template-columns: minmax(0, 1fr) 27rem; align-items: start; gap: 1.25rem }
-aside { position: sticky; top: 1rem; display: grid; grid-template-columns: minmax(0, 1fr); gap: 1.25rem }
-
-@media (max-width: 64rem) {
-  .workspace { grid-template-columns: minmax(0, 1fr) }
-  aside { position: static }
-}
-
 @media print {
-  .workspace { display: block }
   .heading { display: none }
   main { padding: 0 }
 }

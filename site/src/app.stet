@@ -8,6 +8,7 @@ import ./forms/forms { OpenForm }
 import ./rules/calendar { month_after }
 import ./views/floor { Floor }
 import ./views/movements { Movements }
+import ./views/outlook { Outlook, OutlookCard }
 import ./views/sheet { Sheet }
 import ./views/top_bar { TopBar }
 import ./words/formats { month_title }
@@ -15,9 +16,10 @@ import ./words/formats { month_title }
 table Tab   | label: Str {
   invoice   | "Invoice"
   movements | "Movements"
+  outlook   | "Another month"
 }
 
-var tab = Tab.invoice
+var chosen_tab = Tab.invoice
 
 view Page() {
   <div class="app">
@@ -33,17 +35,19 @@ view Page() {
         class="screen-only"
         aria-label="Views"
         items={Tab.all}
-        selected={@tab}
-        on.select={@tab = value}
+        selected={@chosen_tab}
+        on.select={@chosen_tab = value}
       >
         view label(choice) { {choice.label} }
       </tabs.Tabs>
       <tabs.Panel id="views">
-        match @tab {
+        match @chosen_tab {
           :invoice => <div class="workspace">
-            <Sheet/><aside class="screen-only"><Floor/></aside>
+            <Sheet/>
+            <aside class="screen-only"><Floor/><OutlookCard on.open={@chosen_tab = :outlook}/></aside>
           </div>
           :movements => <Movements/>
+          :outlook => <Outlook/>
         }
       </tabs.Panel>
     </main>

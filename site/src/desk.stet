@@ -25,7 +25,6 @@ task follow_the_date {
 var first_books = sample_books(current_date())
 live store = storage.slot("books", @first_books, on.outside_change: forget_history())
 var chosen_month: YearMonth? = none
-var chosen_day = 14
 
 pub live books = @store.value
 pub live position = 0
@@ -35,7 +34,8 @@ pub live account = @books.accounts[@position]
 pub live month = @chosen_month else earlier(@account.next_to_issue(), @today.year_month())
 pub live invoice = @account.invoice(@month)
 
-// The day that the strips point at, counted from 0. It's kept from one month to the next.
+// The day that the strips point at, counted from 0. A shorter month points at its last instead.
+pub var chosen_day = 14
 pub live day_index = min(@chosen_day, period_of(@month).size() - 1)
 
 pub fn show_day(index: Int) { @chosen_day = index }

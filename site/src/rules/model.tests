@@ -4,7 +4,7 @@ import time { Date }
 import ./account { Account }
 import ./entries { Arrival, Entry, Movement, Service, Withdrawal }
 import ./fixtures { date, month }
-import ./preview { months_ahead }
+import ./preview { preview_after }
 import ./tariff { Aed, Rates, Step, Tariff }
 
 type Goods = tea | rice
@@ -161,7 +161,8 @@ test "invoices, previews and refusals agree with the slow warehouse" (acts: List
   expect walk(entries) == months.map(it => account.invoice(month(it)).subtotal())
 
   left_alone = walk(entries.filter(entry => entry.date.month <= 2)) else panic("it was accepted")
-  expect left_alone[2..] == months_ahead(account, month("2028-02"), 2).map(it => it.subtotal())
+  preview = preview_after(account, month("2028-02"), 2)
+  expect left_alone[2..] == preview.invoices.map(it => it.subtotal())
 }
 
 test "nothing that's done later changes an issued invoice" (before: List<Act>, after: List<Act>) {

@@ -4,22 +4,33 @@ import ./account { Account }
 import ./calendar { Day, month_after, period_of }
 import ./invoice { Invoice, invoice_for }
 import ./journal { Journal }
-import ./lot { Lot }
+import ./lot { Lot, pallets_for }
 import ./storage { rates_for }
 import ./tariff { Price, Rates }
 
+// `journal` has the entries that the invoices were made from.
+pub data Preview { journal: Journal, invoices: List<Invoice> }
+
 // The invoices for the `count` months after this one, if nothing came or went once it had ended.
 // Later entries are ignored, and the lots keep their ages and what's left of their free days.
-pub fn months_ahead(account: Account, month: YearMonth, count: Size) -> List<Invoice> {
+pub fn preview_after(account: Account, month: YearMonth, count: Size) -> Preview {
   last_day = period_of(month).last
   standing = Journal.of(account.journal.entries.filter(entry => entry.day() <= last_day)) catch _ {
     panic("dropping the latest entries can't leave an earlier one short")
   }
 
-  List.filled_by(count, i => {
+  invoices = List.filled_by(count, i => {
     ahead = month_after(month, count: i + 1)
     invoice_for(standing, account.tariff_for(ahead), ahead)
   })
+
+  Preview { journal: standing, invoices }
+}
+
+pub fn Preview.lots_left(self) -> List<Lot> { @journal.stock.lots.filter(lot => lot.left > 0) }
+
+pub fn Preview.pallets_left(self) -> Int {
+  @journal.stock.lots.sum(lot => pallets_for(lot.left, lot.arrival.per_pallet))
 }
 
 pub data Rise { day: Day, rate: Price }

@@ -11,10 +11,11 @@ test "the preview keeps the month-end stock, with its age and its unused free da
   ])
 
   // Twenty pallets stay. April has 4 free days, 23 at 2.50 and 3 at 4.00.
-  [april, may] = months_ahead(account, month("2026-03"), 2) else panic("two were asked for")
+  [april, may] =
+    preview_after(account, month("2026-03"), 2).invoices else panic("two were asked for")
   expect april.subtotal() == 1390 and april.work.is_empty()
   expect may.subtotal() == 2680  // That's 27 days at 4.00, and 4 at 6.50.
-  expect months_ahead(account, month("2026-02"), 1)[0].is_empty()
+  expect preview_after(account, month("2026-02"), 1).invoices[0].is_empty()
 }
 
 test "the next rise is the end of the free days, and then each step" {

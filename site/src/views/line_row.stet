@@ -54,7 +54,7 @@ view LineRow(line: Line, invoice: Invoice, journal: Journal) {
       <span class="amount">{money(line.amount())}</span>
     </button>
     if @is_open {
-      index = min(desk.day_index, line.days.size - 1)
+      index = min(desk.chosen_day, line.days.size - 1)
       told = story(line, index, journal, invoice)
       <div class="days">
         <Strip

@@ -1,0 +1,49 @@
+import test_tabs { css, open_tab }
+
+with test_tabs
+
+// At the end of February there are 5 pallets of L-102, 9 of L-103, 3 of L-104 and 9 of L-105.
+test "the preview prices the month-end stock through the next month" {
+  tab = open_tab("/")
+  expect tab.texts(css(".teaser strong")) == ["AED 3,890.78"]
+  tab.click("See the cost of another month")
+  expect tab.has_text(css(".premise"), "The 26 pallets left at the end of 28 Feb")
+  expect tab.texts(css(".part")) == [
+    "50 pallet-days × 4.00", "105 pallet-days × 6.50",
+    "234 pallet-days × 4.00", "45 pallet-days × 6.50",
+    "3 pallet-days × 5.00", "90 pallet-days × 8.00",
+    "171 pallet-days × 2.50", "108 pallet-days × 4.00",
+  ]
+  expect tab.texts(css(".totals dd")) == ["3,705.50", "185.28", "AED 3,890.78"]
+  expect tab.texts(css(".rise"))
+    == ["6.50 from 11 Mar", "6.50 from 27 Mar", "8.00 from 2 Mar", "4.00 from 20 Mar"]
+
+  // February has no 31st, but the preview's strips do.
+  tab.click(css(".summary", showing: "L-102"))
+  tab.click("Wed 31 Mar")
+  expect tab.has_text(css(".story"), "Wed 31 Mar: 5 pallets × 6.50 = 32.50, day 81 of the stay")
+}
+
+test "a later month can be chosen, and the months are added up" {
+  tab = open_tab("/")
+  tab.click("Another month")
+  tab.click(css(".month", showing: "April"))
+
+  // April is 975 + 1,755 + 720 + 1,350 for the four lots, before VAT.
+  expect tab.texts(css(".cost"))[..2] == ["3,890.78", "5,040.00"]
+  expect tab.texts(css(".total dd")) == ["AED 5,040.00"]
+  expect tab.texts(css(".so-far")) == ["Staying 2 more months comes to AED 8,930.78 with VAT."]
+}
+
+test "the preview ignores what really moved afterward" {
+  tab = open_tab("/")
+  tab.click("Previous month")
+  tab.click("Another month")
+  tab.click(css(".summary", showing: "L-101"))
+  tab.click("Sun 7 Feb")
+  expect tab.texts(css(".story span")) == ["One pallet holds 30 of 40 cartons, and counts in full."]
+
+  tab.click("Previous month")
+  tab.click("Previous month")
+  expect tab.is_visible("Nothing is left at the end of November 2026")
+}
