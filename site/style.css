@@ -33,11 +33,14 @@ body { background: var(--desk); font-variant-numeric: tabular-nums }
 }
 
 .panel {
+  --background: var(--paper);
   padding: 1.25rem;
   border: 1px solid var(--rule);
   border-radius: 0.75rem;
   background: var(--paper);
 }
+
+[role="tablist"] { margin-bottom: 1rem }
 
 .workspace { display: grid; grid-template-columns: minmax(0, 1fr) 27rem; align-items: start; gap: 1.25rem }
 .workspace > aside { position: sticky; top: 1rem; display: grid; grid-template-columns: minmax(0, 1fr); gap: 1.25rem }
@@ -57,6 +60,7 @@ body { background: var(--desk); font-variant-numeric: tabular-nums }
 
 .fields { display: grid; grid-template-columns: repeat(2, minmax(0, 1fr)); align-items: start; gap: 0.85rem 1rem }
 .fields .across { grid-column: 1 / -1 }
+.fields .aside-note { align-self: end; margin: 0; font-size: 0.8rem }
 
 @media print {
   body { background: none }

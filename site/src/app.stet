@@ -28,6 +28,9 @@ view Page() {
       <div class="heading">
         <h1>{desk.account.name}</h1>
         <MonthPicker/>
+        <button class="ghost" on.click={desk.open_form(:tariff)}>
+          <Icon name={icons.sliders_horizontal}/>"Tariff"
+        </button>
         <AddButtons/>
       </div>
       <tabs.Tabs
@@ -44,7 +47,9 @@ view Page() {
         match @chosen_tab {
           :invoice => <div class="workspace">
             <Sheet/>
-            <aside class="screen-only"><Floor/><OutlookCard on.open={@chosen_tab = :outlook}/></aside>
+            <aside class="screen-only">
+              <Floor/><OutlookCard on.open={@chosen_tab = :outlook}/>
+            </aside>
           </div>
           :movements => <Movements/>
           :outlook => <Outlook/>

@@ -122,7 +122,7 @@ pub action offer_undo(notice: Text) {
   }
 }
 
-pub type Form = new_arrival | new_withdrawal | new_service | entry(Entry)
+pub type Form = new_arrival | new_withdrawal | new_service | entry(Entry) | tariff
 
 pub var form: Form? = none
 

@@ -5,7 +5,7 @@ import ../desk
 import ../rules/account { Account }
 import ../rules/entries { Entry, Movement, is_bookable }
 import ../words/days { shares }
-import ../words/formats { aed, full_date, month_name }
+import ../words/formats { full_date, total_change }
 import ../words/refusals { explain }
 import ./frame { FormDialog, Problem }
 
@@ -76,6 +76,5 @@ fn try_out(account: Account, editing: Int?, date: Date?, movement: Movement?) ->
   month = day.year_month()
   (before, after) = (account.invoice(month).total(), changed.invoice(month).total())
   taken = if moved is :withdrawal(_) { "Takes {shares(changed.journal, id)}.\n" } else { "" }
-  change = if before == after { "stays at" } else { "goes from {aed(before)} to" }
-  :accepted("{taken}{month_name(month)}'s total {change} {aed(after)}.")
+  :accepted(taken + total_change(month, before, after))
 }

@@ -2,6 +2,7 @@
 import ../desk
 import ./arrival_form { ArrivalForm }
 import ./service_form { ServiceForm }
+import ./tariff_form { TariffForm }
 import ./withdrawal_form { WithdrawalForm }
 
 pub view OpenForm() {
@@ -11,6 +12,7 @@ pub view OpenForm() {
     :new_arrival => <ArrivalForm editing={none} arrival={none}/>
     :new_withdrawal => <WithdrawalForm editing={none} withdrawal={none}/>
     :new_service => <ServiceForm editing={none} service={none}/>
+    :tariff => <TariffForm tariff={desk.account.tariff}/>
     :entry(entry) => match entry.movement {
       :arrival(arrival) => <ArrivalForm editing={entry} arrival={arrival}/>
       :withdrawal(withdrawal) => <WithdrawalForm editing={entry} withdrawal={withdrawal}/>

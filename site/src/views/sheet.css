@@ -16,7 +16,7 @@ h2 { margin: 0; font-family: var(--font-heading); font-size: 1.6rem }
 
 .empty { margin-top: 1.5rem }
 
-.totals { display: grid; gap: 0.3rem; max-width: 20rem; margin: 1rem 0 0 auto; break-inside: avoid }
+.totals { display: grid; gap: 0.3rem; max-width: 20rem; margin: 1rem 0.5rem 0 auto; break-inside: avoid }
 .totals div { display: flex; align-items: baseline; justify-content: space-between; gap: 1rem }
 .totals dt { color: var(--muted-foreground); font-weight: 400 }
 .totals dd { margin: 0 }
@@ -24,10 +24,13 @@ h2 { margin: 0; font-family: var(--font-heading); font-size: 1.6rem }
 .total dt { color: inherit; font-weight: 600 }
 .total dd { font-size: 1.35rem; font-weight: 700 }
 
+.terms { margin: 1.5rem 0 0; color: var(--muted-foreground); font-size: 0.78rem }
+
 @media (max-width: 40rem) {
   .sheet { padding: 1rem }
 }
 
 @media print {
   .sheet { padding: 0; border: 0; background: none; box-shadow: none }
+  .totals { margin-inline-end: 0 }
 }

@@ -2,6 +2,7 @@
 import ../desk
 import ../rules/invoice { Invoice }
 import ../words/formats { aed, money, month_title }
+import ../words/terms { terms }
 import ./line_row { Lines }
 
 pub view Sheet() {
@@ -26,6 +27,7 @@ pub view Sheet() {
     } else {
       <Lines invoice={@invoice} journal={desk.account.journal}/>
       <Totals invoice={@invoice}/>
+      <p class="terms">{terms(@invoice.tariff)}</p>
     }
   </article>
 }

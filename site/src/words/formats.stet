@@ -27,5 +27,10 @@ pub fn month_name(month: YearMonth) -> Text { zone.format("%B", month.first_day(
 
 pub fn month_title(month: YearMonth) -> Text { "{month_name(month)} {month.year}" }
 
+pub fn total_change(month: YearMonth, before: Aed, after: Aed) -> Text {
+  change = if before == after { "stays at" } else { "goes from {aed(before)} to" }
+  "{month_name(month)}'s total {change} {aed(after)}."
+}
+
 expect [money(0), money(0.05), money(1234.5), money(-0.4)] == ["0.00", "0.05", "1,234.50", "−0.40"]
 expect [counted(1, "pallet"), counted(1200, "carton")] == ["1 pallet", "1,200 cartons"]

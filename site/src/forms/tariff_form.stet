@@ -1,0 +1,67 @@
+import widgets/toasts
+import ../desk
+import ../rules/invoice { invoice_for }
+import ../rules/tariff { FreeDays, Percent, Price, Tariff }
+import ../words/formats { month_title, total_change }
+import ./frame { FormDialog }
+import ./rates_editor { RatesEditor, drafts_of, rates_of }
+
+pub view TariffForm(tariff: Tariff) {
+  var steps = drafts_of(tariff.rates)
+  var free_days: FreeDays? = tariff.free_days
+  var handling_in: Price? = tariff.handling_in
+  var handling_out: Price? = tariff.handling_out
+  var minimum: Price? = tariff.minimum
+  var vat_percent: Percent? = tariff.vat_percent
+
+  fn drafted() -> Tariff? {
+    Tariff {
+      free_days: try @free_days,
+      rates: try rates_of(@steps),
+      handling_in: try @handling_in,
+      handling_out: try @handling_out,
+      minimum: try @minimum,
+      vat_percent: try @vat_percent,
+    }
+  }
+
+  fn save() {
+    agreed = drafted() else return
+    desk.change_account(account => account.tariff = copy agreed)
+    desk.close_form()
+    toasts.show("Saved the tariff.", kind: :success)
+  }
+
+  <FormDialog title="Tariff for {desk.account.name}" submit="Save tariff" on.submit={save()}>
+    <div class="fields">
+      <RatesEditor drafts={edit @steps}/>
+      <label>
+        "Handling in, AED a pallet" <input inputmode="decimal" required value={edit @handling_in}/>
+      </label>
+      <label>
+        "Handling out, AED a carton"
+        <input inputmode="decimal" required value={edit @handling_out}/>
+      </label>
+      <label>
+        "Monthly minimum, AED" <input inputmode="decimal" required value={edit @minimum}/>
+      </label>
+      <label>"VAT, percent" <input inputmode="numeric" required value={edit @vat_percent}/></label>
+      <label>
+        "Free days for new arrivals" <input inputmode="numeric" required value={edit @free_days}/>
+      </label>
+      <p class="muted aside-note">"Lots that are already here keep their own free days."</p>
+    </div>
+    if drafted() is some(proposed) {
+      <p class="alert effect" role="status">{effect_of(proposed)}</p>
+    }
+  </FormDialog>
+}
+
+fn effect_of(proposed: Tariff) -> Text {
+  if desk.account.is_closed(desk.month) {
+    return "{month_title(desk.month)} is closed, so its invoice won't change. Open months will."
+  }
+
+  repriced = invoice_for(desk.account.journal, proposed, desk.month)
+  "{total_change(desk.month, desk.invoice.total(), repriced.total())}\nIssued invoices keep their prices."
+}
