@@ -1,5 +1,6 @@
 // A warehouse's monthly storage invoice, worked out from the goods that move in and out.
 import icons { Icon }
+import widgets/dialog
 import widgets/tabs
 import widgets/toasts
 import widgets/tooltips
@@ -57,6 +58,7 @@ view Page() {
       </tabs.Panel>
     </main>
     <OpenForm/>
+    <dialog.ConfirmDialog/>
     <toasts.ToastList/>
     <tooltips.Tooltips/>
   </div>

@@ -33,6 +33,7 @@ pub live account = @books.accounts[@position]
 // Until a month is chosen, it's the one that's waiting to be issued.
 pub live month = @chosen_month else earlier(@account.next_to_issue(), @today.year_month())
 pub live invoice = @account.invoice(@month)
+pub live invoice_number = "{@month}-{(@position + 1).zero_pad(3)}"
 
 // The day that the strips point at, counted from 0. A shorter month points at its last instead.
 pub var chosen_day = 14

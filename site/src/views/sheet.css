@@ -1,5 +1,6 @@
 .sheet {
-  padding: 1.5rem 1.75rem;
+  --margin: 1.75rem;
+  padding: var(--margin);
   border: 1px solid var(--rule);
   border-radius: 0.25rem;
   background: var(--paper);
@@ -9,6 +10,9 @@
 header { display: flex; flex-wrap: wrap; align-items: start; justify-content: space-between; gap: 0.75rem }
 h2 { margin: 0; font-family: var(--font-heading); font-size: 1.6rem }
 .reference { margin: 0; color: var(--muted-foreground) }
+
+.due { display: flex; flex-wrap: wrap; align-items: center; gap: 0.75rem; margin: 0 }
+.due strong { font-size: 1.6rem }
 
 .parties { display: grid; grid-template-columns: 1fr 1fr; gap: 1.5rem; margin-top: 1rem }
 .party { display: grid; align-content: start; margin: 0; font-size: 0.85rem; line-height: 1.35; overflow-wrap: anywhere }
@@ -27,7 +31,7 @@ h2 { margin: 0; font-family: var(--font-heading); font-size: 1.6rem }
 .terms { margin: 1.5rem 0 0; color: var(--muted-foreground); font-size: 0.78rem }
 
 @media (max-width: 40rem) {
-  .sheet { padding: 1rem }
+  .sheet { --margin: 1rem }
 }
 
 @media print {

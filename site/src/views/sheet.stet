@@ -3,17 +3,22 @@ import ../desk
 import ../rules/invoice { Invoice }
 import ../words/formats { aed, money, month_title }
 import ../words/terms { terms }
+import ./issuing { IssueBar, Stamp }
 import ./line_row { Lines }
 
 pub view Sheet() {
   live invoice = desk.invoice
 
   <article class="sheet" aria-label="Invoice">
+    if not @invoice.is_empty() { <IssueBar/> }
     <header>
       <div>
         <h2>"Storage invoice"</h2>
-        <p class="reference">"{month_title(@invoice.month)} · No. {invoice_number()}"</p>
+        <p class="reference">"{month_title(@invoice.month)} · No. {desk.invoice_number}"</p>
       </div>
+      if not @invoice.is_empty() {
+        <p class="due"><Stamp/><strong>{aed(@invoice.total())}</strong></p>
+      }
     </header>
     <div class="parties">
       <Party role="From" name={desk.books.warehouse.name} address={desk.books.warehouse.address}/>
@@ -31,8 +36,6 @@ pub view Sheet() {
     }
   </article>
 }
-
-pub fn invoice_number() -> Text { "{desk.month}-{(desk.position + 1).zero_pad(3)}" }
 
 view Party(role: Str, name: Str, address: Str) {
   <p class="party"><small>{role}</small><strong>{name}</strong><span>{address}</span></p>

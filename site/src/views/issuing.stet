@@ -1,0 +1,84 @@
+// Where the month's invoice stands, and what can be done with it.
+import browser
+import icons { Icon }
+import widgets/dialog
+import ../desk
+import ../words/formats { full_date, month_name, month_title }
+import ../words/statement { daily_statement }
+
+pub view IssueBar() {
+  <div class="issue-bar screen-only">
+    <p>{standing()}</p>
+    <button
+      class="ghost icon"
+      aria-label="Download the days as CSV"
+      data-tip="Download the days as CSV"
+      on.click={download_statement()}
+    >
+      <Icon name={icons.sheet}/>
+    </button>
+    <button
+      class="ghost icon"
+      aria-label="Print"
+      data-tip="Print, or save as PDF"
+      on.click={Window.print()}
+    >
+      <Icon name={icons.printer}/>
+    </button>
+    if desk.account.can_issue(desk.month, desk.today) {
+      <button class="primary small" on.click={issue()}>"Issue invoice"</button>
+    } else if desk.account.closed_through() == desk.month {
+      <button class="small" on.click={reopen()}>"Reopen"</button>
+    }
+  </div>
+}
+
+pub view Stamp() {
+  if desk.account.issue_of(desk.month) is some(issued) {
+    <span class="stamp issued">"Issued {full_date(issued.on)}"</span>
+  } else {
+    <span class="stamp">"Draft"</span>
+  }
+}
+
+fn standing() -> Text {
+  if desk.account.closed_through() is some(latest) and desk.month <= latest {
+    if desk.month == latest { return "This month is closed to changes." }
+    return "This month is closed. To change it, reopen each month from {month_name(latest)} back."
+  }
+
+  if desk.today < desk.month.last_day() {
+    return "Priced through {full_date(desk.month.last_day())}, as if nothing else moves."
+  }
+
+  if desk.account.next_to_issue() is some(due) and due < desk.month {
+    return "Issue {month_title(due)} before this one."
+  }
+
+  "Open any line to see its days."
+}
+
+fn issue() {
+  (month, today) = (desk.month, desk.today)
+  desk.change_account(account => _ = account.issue(month, today))
+  desk.offer_undo("Issued the invoice for {month_title(month)}.")
+}
+
+action reopen() {
+  skip if running
+
+  month = desk.month
+  detail = "It becomes a draft again, priced by today's tariff. If you've sent it, send the new one in its place."
+  if await dialog.confirm(
+    "Reopen {month_title(month)}?",
+    detail: detail,
+    accept: "Reopen the month",
+  ) {
+    desk.change_account(account => _ = account.reopen(month))
+  }
+}
+
+fn download_statement() {
+  text = daily_statement(desk.invoice, desk.account.journal)
+  Files.download(File([text], "invoice-{desk.invoice_number}.csv"))
+}

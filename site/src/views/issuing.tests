@@ -1,0 +1,58 @@
+import csv
+import test_tabs { css, open_tab }
+import ../rules/tariff { Aed }
+
+with test_tabs
+
+test "issuing a month closes it, and reopening it asks first" {
+  tab = open_tab("/")
+  expect tab.texts(css(".stamp")) == ["Draft"]
+  tab.click("Issue invoice")
+  expect tab.texts(css(".stamp")) == ["Issued 1 Mar 2027"]
+  expect tab.texts(css(".total dd")) == ["AED 3,613.79"]
+
+  tab.click("Add withdrawal")
+  expect tab.value("Date") == "2027-03-01"
+  tab.click("Cancel")
+
+  tab.click("Reopen")
+  tab.click("Cancel")
+  expect tab.is_visible("This month is closed to changes.")
+  tab.click("Reopen")
+  tab.click("Reopen the month")
+  expect tab.texts(css(".stamp")) == ["Draft"]
+}
+
+test "a month can't be issued early or out of turn" {
+  tab = open_tab("/")
+  tab.click("Next month")
+  expect tab.is_visible("Priced through 31 Mar 2027, as if nothing else moves.")
+  expect not tab.is_visible("Issue invoice")
+
+  tab.click("Previous month")
+  tab.click("Previous month")
+  tab.click("Reopen")
+  tab.click("Reopen the month")
+  tab.click("Next month")
+  expect tab.is_visible("Issue January 2027 before this one.")
+    and not tab.is_visible("Issue invoice")
+}
+
+test "the statement's rows add up to the subtotal" {
+  tab = open_tab("/")
+  tab.click("Download the days as CSV")
+  [file] = tab.downloads() else panic("there should be one download")
+  rows = csv.rows(file.text(), ',')
+  expect file.name == "invoice-2027-02-001.csv"
+  expect rows[1] == ["2027-02-01", "Ceylon tea", "L-101", "50", "9", "4.00", "36.00"]
+  expect rows[1..].sum(row => Aed.read(row[6]) else panic("that's not an amount")) == 3441.70
+}
+
+test "only the invoice is printed" {
+  tab = open_tab("/")
+  tab.set_printing(true)
+  expect tab.is_visible(css(".totals")) and tab.is_visible(css(".stamp"))
+  for part in [".floor", ".top-bar", ".issue-bar", ".heading"] {
+    expect not tab.is_visible(css(part))
+  }
+}
