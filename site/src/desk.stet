@@ -24,10 +24,11 @@ task follow_the_date {
 
 var first_books = sample_books(current_date())
 live store = storage.slot("books", @first_books, on.outside_change: forget_history())
+live chosen_trader = storage.slot("trader", 0, area: :session)
 var chosen_month: YearMonth? = none
 
 pub live books = @store.value
-pub live position = 0
+pub live position = @chosen_trader.value.clamp(0, @books.accounts.size - 1)
 pub live account = @books.accounts[@position]
 
 // Until a month is chosen, it's the one that's waiting to be issued.
@@ -43,6 +44,11 @@ pub fn show_day(index: Int) { @chosen_day = index }
 
 fn earlier(due: YearMonth?, current: YearMonth) -> YearMonth {
   if due is some(month) and month < current { month } else { current }
+}
+
+pub fn show_trader(at: Int) {
+  @chosen_trader.set(at)
+  @chosen_month = none
 }
 
 pub fn show_month(month: YearMonth) {
@@ -66,7 +72,7 @@ pub fn change_account<E>(make_change: pure fn(edit Account) fails E) fails E {
 }
 
 // Undoing a change also turns back to where it was made, so that it's seen to be undone.
-data Snapshot { books: Books, month: YearMonth }
+data Snapshot { books: Books, position: Int, month: YearMonth }
 
 var history = undo.History<Snapshot>.new(max_steps: 100)
 
@@ -86,22 +92,23 @@ pub fn change_books<E>(make_change: pure fn(edit Books) fails E) fails E {
   })
 
   if before == @books { return }
-  @history.record(Snapshot { books: before, month: @month })
+  @history.record(Snapshot { books: before, position: @position, month: @month })
   @revision += 1
 }
 
 pub fn undo_change() {
-  var shown = Snapshot { books: @books, month: @month }
+  var shown = Snapshot { books: @books, position: @position, month: @month }
   if @history.undo(edit shown) { restore(shown) }
 }
 
 pub fn redo_change() {
-  var shown = Snapshot { books: @books, month: @month }
+  var shown = Snapshot { books: @books, position: @position, month: @month }
   if @history.redo(edit shown) { restore(shown) }
 }
 
 fn restore(snapshot: Snapshot) {
   @store.set(snapshot.books)
+  show_trader(snapshot.position)
   show_month(snapshot.month)
   @revision += 1
 }
@@ -123,7 +130,15 @@ pub action offer_undo(notice: Text) {
   }
 }
 
-pub type Form = new_arrival | new_withdrawal | new_service | entry(Entry) | tariff
+pub type Form =
+  | new_arrival
+  | new_withdrawal
+  | new_service
+  | entry(Entry)
+  | tariff
+  | new_trader
+  | trader
+  | warehouse
 
 pub var form: Form? = none
 

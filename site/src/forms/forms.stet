@@ -1,6 +1,7 @@
 // Draws whichever form is open.
 import ../desk
 import ./arrival_form { ArrivalForm }
+import ./party_forms { NewTraderForm, TraderForm, WarehouseForm }
 import ./service_form { ServiceForm }
 import ./tariff_form { TariffForm }
 import ./withdrawal_form { WithdrawalForm }
@@ -13,6 +14,9 @@ pub view OpenForm() {
     :new_withdrawal => <WithdrawalForm editing={none} withdrawal={none}/>
     :new_service => <ServiceForm editing={none} service={none}/>
     :tariff => <TariffForm tariff={desk.account.tariff}/>
+    :new_trader => <NewTraderForm/>
+    :trader => <TraderForm/>
+    :warehouse => <WarehouseForm/>
     :entry(entry) => match entry.movement {
       :arrival(arrival) => <ArrivalForm editing={entry} arrival={arrival}/>
       :withdrawal(withdrawal) => <WithdrawalForm editing={entry} withdrawal={withdrawal}/>

@@ -1,4 +1,5 @@
 import icons { Icon }
+import widgets/menus
 import ../desk
 
 pub view TopBar() {
@@ -22,5 +23,11 @@ pub view TopBar() {
     >
       <Icon name={icons.redo_2}/>
     </button>
+    <menus.Menu class="ghost">
+      view label() { "Books" <Icon name={icons.chevron_down}/> }
+      <menus.MenuItem on.click={desk.open_form(:warehouse)}>
+        "Warehouse name and address…"
+      </menus.MenuItem>
+    </menus.Menu>
   </header>
 }

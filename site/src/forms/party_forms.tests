@@ -1,0 +1,50 @@
+import test_tabs { BrowserTab, css, open_tab }
+
+with test_tabs
+
+fn pick(tab: BrowserTab, item: Str) {
+  tab.click("Traders")
+  tab.click(item)
+}
+
+test "each trader has their own invoice, and stays open after a reload" {
+  tab = open_tab("/")
+  pick(tab, "Zanzibar Spice Company")
+  tab.reload()
+
+  // Storage is 9 days of 3 pallets and 8 days of 2. Then come handling and the shrink-wrapping.
+  expect tab.texts(css(".line .amount")) == ["107.50", "54.00", "46.80", "66.00", "475.70"]
+  expect tab.texts(css(".reference")) == ["February 2027 · No. 2027-02-002"]
+}
+
+test "a new trader starts empty, and undo turns back to the one before" {
+  tab = open_tab("/")
+  pick(tab, "New trader…")
+  tab.type("Name", " ")
+  tab.click("Save")
+  expect tab.is_visible("The name is blank.")
+
+  tab.type("Name", "Muscat Marine")
+  tab.click("Save")
+  expect tab.texts(css("h1")) == ["Muscat Marine"]
+    and tab.is_visible("Nothing to bill for March 2027")
+  tab.click("Add withdrawal")
+  expect tab.has_text(css("dialog"), "Nothing is here on that day")
+  tab.click("Cancel")
+
+  tab.click("Undo last change")
+  expect tab.texts(css("h1")) == ["Al Noor General Trading"]
+}
+
+test "names and addresses show on the invoice" {
+  tab = open_tab("/")
+  pick(tab, "Edit name and address…")
+  tab.type("Address and tax number", "TRN 100200300")
+  tab.click("Save")
+  tab.click("Books")
+  tab.click("Warehouse name and address…")
+  tab.type("Name", "Dock Nine")
+  tab.click("Save")
+  expect tab.texts(css(".party strong")) == ["Dock Nine", "Al Noor General Trading"]
+  expect tab.texts(css(".party span"))[1] == "TRN 100200300"
+}

@@ -1,0 +1,65 @@
+// Whose account and which month are open, and the buttons that add to it.
+import icons { Icon }
+import widgets/menus
+import ../desk
+import ../rules/calendar { month_after }
+import ../words/formats { month_title }
+
+pub view Heading() {
+  <div class="heading screen-only">
+    <div class="trader"><h1>{desk.account.name}</h1><TraderMenu/></div>
+    <MonthPicker/>
+    <button class="ghost" on.click={desk.open_form(:tariff)}>
+      <Icon name={icons.sliders_horizontal}/>"Tariff"
+    </button>
+    <AddButtons/>
+  </div>
+}
+
+view TraderMenu() {
+  <menus.Menu class="ghost icon" aria-label="Traders" data-tip="Traders">
+    view label() { <Icon name={icons.chevrons_up_down}/> }
+    for i, account in desk.books.accounts key i {
+      <menus.RadioItem checked={i == desk.position} on.click={desk.show_trader(i)}>
+        {account.name}
+      </menus.RadioItem>
+    }
+    <hr/>
+    <menus.MenuItem on.click={desk.open_form(:trader)}>"Edit name and address…"</menus.MenuItem>
+    <menus.MenuItem on.click={desk.open_form(:new_trader)}>"New trader…"</menus.MenuItem>
+  </menus.Menu>
+}
+
+view AddButtons() {
+  <div class="add-buttons">
+    <button aria-label="Add arrival" on.click={desk.open_form(:new_arrival)}>
+      <Icon name={icons.package_plus}/>"Arrival"
+    </button>
+    <button aria-label="Add withdrawal" on.click={desk.open_form(:new_withdrawal)}>
+      <Icon name={icons.truck}/>"Withdrawal"
+    </button>
+    <button aria-label="Add service" on.click={desk.open_form(:new_service)}>
+      <Icon name={icons.tag}/>"Service"
+    </button>
+  </div>
+}
+
+view MonthPicker() {
+  <div class="month-picker" role="group" aria-label="Month">
+    <button
+      class="ghost icon"
+      aria-label="Previous month"
+      on.click={desk.show_month(month_after(desk.month, count: -1))}
+    >
+      <Icon name={icons.chevron_left}/>
+    </button>
+    <strong aria-live="polite">{month_title(desk.month)}</strong>
+    <button
+      class="ghost icon"
+      aria-label="Next month"
+      on.click={desk.show_month(month_after(desk.month))}
+    >
+      <Icon name={icons.chevron_right}/>
+    </button>
+  </div>
+}
