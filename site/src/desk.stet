@@ -28,6 +28,8 @@ live chosen_trader = storage.slot("trader", 0, area: :session)
 var chosen_month: YearMonth? = none
 
 pub live books = @store.value
+pub live is_sample = @store.found is none
+pub live is_unreadable = @store.is_unreadable
 pub live position = @chosen_trader.value.clamp(0, @books.accounts.size - 1)
 pub live account = @books.accounts[@position]
 
@@ -139,6 +141,8 @@ pub type Form =
   | new_trader
   | trader
   | warehouse
+  | fresh_start
+  | restore
 
 pub var form: Form? = none
 

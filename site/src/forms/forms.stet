@@ -1,6 +1,7 @@
 // Draws whichever form is open.
 import ../desk
 import ./arrival_form { ArrivalForm }
+import ./books_forms { FreshStartForm, RestoreDialog }
 import ./party_forms { NewTraderForm, TraderForm, WarehouseForm }
 import ./service_form { ServiceForm }
 import ./tariff_form { TariffForm }
@@ -17,6 +18,8 @@ pub view OpenForm() {
     :new_trader => <NewTraderForm/>
     :trader => <TraderForm/>
     :warehouse => <WarehouseForm/>
+    :fresh_start => <FreshStartForm/>
+    :restore => <RestoreDialog/>
     :entry(entry) => match entry.movement {
       :arrival(arrival) => <ArrivalForm editing={entry} arrival={arrival}/>
       :withdrawal(withdrawal) => <WithdrawalForm editing={entry} withdrawal={withdrawal}/>

@@ -18,3 +18,20 @@
 }
 
 .brand :global(svg) { color: #e8bd5a }
+
+.top-bar > :global(button:enabled) { color: inherit }
+
+.notice {
+  margin: 0;
+  padding: 0.3rem 1rem;
+  background: color-mix(in srgb, #e8bd5a 28%, var(--desk));
+  font-size: 0.85rem;
+  text-align: center;
+}
+
+.notice button { font-size: inherit }
+
+@media (max-width: 40rem) {
+  .top-bar { gap: 0; padding-inline: 0.75rem 0.25rem }
+  .brand :global(svg) { display: none }
+}

@@ -1,6 +1,7 @@
 import icons { Icon }
 import widgets/menus
 import ../desk
+import ../forms/books_forms { download_backup }
 
 pub view TopBar() {
   <header class="top-bar dark screen-only">
@@ -28,6 +29,19 @@ pub view TopBar() {
       <menus.MenuItem on.click={desk.open_form(:warehouse)}>
         "Warehouse name and address…"
       </menus.MenuItem>
+      <menus.MenuItem on.click={download_backup()}>"Download a backup"</menus.MenuItem>
+      <menus.MenuItem on.click={desk.open_form(:restore)}>"Restore a backup…"</menus.MenuItem>
+      <menus.MenuItem on.click={desk.open_form(:fresh_start)}>"Start empty books…"</menus.MenuItem>
     </menus.Menu>
   </header>
+  if desk.is_sample {
+    <p class="notice screen-only">
+      if desk.is_unreadable {
+        "The books saved in this browser couldn't be read, so this is a sample. Restore a backup if you have one. "
+      } else {
+        "This is a sample warehouse, so try anything. What you enter stays in this browser. "
+      }
+      <button class="link" on.click={desk.open_form(:fresh_start)}>"Start your own books"</button>
+    </p>
+  }
 }

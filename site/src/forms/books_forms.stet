@@ -1,0 +1,91 @@
+// The two ways to replace all the books: starting afresh, and restoring a backup.
+import browser
+import json
+import unicode
+import uploads
+import widgets/dialog
+import ../desk
+import ../rules/account { Account }
+import ../rules/books { Books, Warehouse }
+import ../rules/tariff { standard_tariff }
+import ../words/formats { counted }
+import ./frame { FormDialog, Problem }
+
+pub view FreshStartForm() {
+  var warehouse = ""
+  var trader = ""
+  var was_sent = false
+  live is_complete =
+    not unicode.trim(@warehouse).is_empty() and not unicode.trim(@trader).is_empty()
+
+  fn start() {
+    @was_sent = true
+    if not @is_complete { return }
+    books = Books {
+      warehouse: Warehouse { name: unicode.trim(@warehouse), address: "" },
+      accounts: [Account(unicode.trim(@trader), standard_tariff)],
+    }
+
+    replace_books(books, "Your books are open. Check the tariff, then add an arrival.")
+  }
+
+  <FormDialog title="Start empty books" submit="Start" on.submit={start()}>
+    <label>
+      "Your warehouse" <input autofocus required maxlength="80" value={edit @warehouse}/>
+    </label>
+    <label>"Your first trader" <input required maxlength="80" value={edit @trader}/></label>
+    if not desk.is_sample {
+      <p class="alert warning">
+        "This replaces every trader and entry. Download a backup first if you want them."
+      </p>
+    }
+    if @was_sent and not @is_complete { <Problem text="Both need a name."/> }
+  </FormDialog>
+}
+
+pub view RestoreDialog() {
+  var problem: Text? = none
+
+  action restore(file: File) {
+    restart if running
+
+    text = await Files.read_text(file) else ""
+    if json.try_decode<Books>(text) is some(books) {
+      replace_books(books, "Restored the books of {counted(books.accounts.size, "trader")}.")
+    } else {
+      @problem = "That isn't a backup from this page, or it has been damaged. Nothing was changed."
+    }
+  }
+
+  <dialog.Dialog class="form-dialog" aria-label="Restore a backup" on.close={desk.close_form()}>
+    <uploads.DropZone class="stack" on.files={if value.first() is some(file) { restore(file) }}>
+      <h2>"Restore a backup"</h2>
+      <p>
+        "Choose a backup, or drop one here. It replaces every trader and entry in this browser."
+      </p>
+      if @problem is some(text) { <Problem text={text}/> }
+      <div class="row">
+        <button class="end" on.click={desk.close_form()}>"Cancel"</button>
+        <uploads.FileButton
+          class="primary"
+          accept=".json"
+          multiple={false}
+          on.files={if value.first() is some(file) { restore(file) }}
+        >
+          "Choose a file"
+        </uploads.FileButton>
+      </div>
+    </uploads.DropZone>
+  </dialog.Dialog>
+}
+
+pub fn download_backup() {
+  Files.download(File([json.encode(desk.books)], "pallet-books-{desk.today}.json"))
+}
+
+fn replace_books(replacement: Books, notice: Str) {
+  desk.change_books(books => books = copy replacement)
+  desk.show_trader(0)
+  desk.close_form()
+  desk.offer_undo(notice)
+}
