@@ -5,6 +5,7 @@ import widgets/toasts
 import widgets/tooltips
 import ./desk
 import ./forms/forms { OpenForm }
+import ./keys
 import ./views/floor { Floor }
 import ./views/heading { Heading }
 import ./views/movements { Movements }
@@ -21,7 +22,7 @@ table Tab   | label: Str {
 var chosen_tab = Tab.invoice
 
 view Page() {
-  <div class="app">
+  <div on.keydown={keys.press(event)}>
     <TopBar/>
     <main>
       <Heading/>

@@ -6,7 +6,7 @@ import extra/undo
 import widgets/toasts
 import ./rules/account { Account }
 import ./rules/books { Books }
-import ./rules/calendar { period_of }
+import ./rules/calendar { month_after, period_of }
 import ./rules/entries { Entry, is_bookable }
 import ./sample { sample_books }
 
@@ -56,6 +56,8 @@ pub fn show_trader(at: Int) {
 pub fn show_month(month: YearMonth) {
   if is_bookable(month.first_day()) { @chosen_month = month }
 }
+
+pub fn turn_month(count: Int) { show_month(month_after(@month, count: count)) }
 
 pub fn show_date(date: Date) {
   show_month(date.year_month())
@@ -143,6 +145,7 @@ pub type Form =
   | warehouse
   | fresh_start
   | restore
+  | keys
 
 pub var form: Form? = none
 

@@ -1,5 +1,8 @@
 // Draws whichever form is open.
+import widgets/dialog
+import widgets/shortcuts
 import ../desk
+import ../keys
 import ./arrival_form { ArrivalForm }
 import ./books_forms { FreshStartForm, RestoreDialog }
 import ./party_forms { NewTraderForm, TraderForm, WarehouseForm }
@@ -20,10 +23,19 @@ pub view OpenForm() {
     :warehouse => <WarehouseForm/>
     :fresh_start => <FreshStartForm/>
     :restore => <RestoreDialog/>
+    :keys => <KeysDialog/>
     :entry(entry) => match entry.movement {
       :arrival(arrival) => <ArrivalForm editing={entry} arrival={arrival}/>
       :withdrawal(withdrawal) => <WithdrawalForm editing={entry} withdrawal={withdrawal}/>
       :service(service) => <ServiceForm editing={entry} service={service}/>
     }
   }
+}
+
+view KeysDialog() {
+  <dialog.Dialog class="form-dialog" aria-label="Keyboard shortcuts" on.close={desk.close_form()}>
+    <h2>"Keyboard shortcuts"</h2>
+    <shortcuts.Sheet commands={keys.commands}/>
+    <footer><button on.click={desk.close_form()}>"Close"</button></footer>
+  </dialog.Dialog>
 }

@@ -2,7 +2,6 @@
 import icons { Icon }
 import widgets/menus
 import ../desk
-import ../rules/calendar { month_after }
 import ../words/formats { month_title }
 
 pub view Heading() {
@@ -32,13 +31,28 @@ view TraderMenu() {
 
 view AddButtons() {
   <div class="add-buttons">
-    <button aria-label="Add arrival" on.click={desk.open_form(:new_arrival)}>
+    <button
+      aria-label="Add arrival"
+      data-tip="Goods coming in"
+      data-tip-keys="A"
+      on.click={desk.open_form(:new_arrival)}
+    >
       <Icon name={icons.package_plus}/>"Arrival"
     </button>
-    <button aria-label="Add withdrawal" on.click={desk.open_form(:new_withdrawal)}>
+    <button
+      aria-label="Add withdrawal"
+      data-tip="Cartons going out"
+      data-tip-keys="W"
+      on.click={desk.open_form(:new_withdrawal)}
+    >
       <Icon name={icons.truck}/>"Withdrawal"
     </button>
-    <button aria-label="Add service" on.click={desk.open_form(:new_service)}>
+    <button
+      aria-label="Add service"
+      data-tip="Work such as relabeling"
+      data-tip-keys="S"
+      on.click={desk.open_form(:new_service)}
+    >
       <Icon name={icons.tag}/>"Service"
     </button>
   </div>
@@ -46,19 +60,11 @@ view AddButtons() {
 
 view MonthPicker() {
   <div class="month-picker" role="group" aria-label="Month">
-    <button
-      class="ghost icon"
-      aria-label="Previous month"
-      on.click={desk.show_month(month_after(desk.month, count: -1))}
-    >
+    <button class="ghost icon" aria-label="Previous month" on.click={desk.turn_month(-1)}>
       <Icon name={icons.chevron_left}/>
     </button>
     <strong aria-live="polite">{month_title(desk.month)}</strong>
-    <button
-      class="ghost icon"
-      aria-label="Next month"
-      on.click={desk.show_month(month_after(desk.month))}
-    >
+    <button class="ghost icon" aria-label="Next month" on.click={desk.turn_month(1)}>
       <Icon name={icons.chevron_right}/>
     </button>
   </div>

@@ -32,6 +32,8 @@ pub view TopBar() {
       <menus.MenuItem on.click={download_backup()}>"Download a backup"</menus.MenuItem>
       <menus.MenuItem on.click={desk.open_form(:restore)}>"Restore a backup…"</menus.MenuItem>
       <menus.MenuItem on.click={desk.open_form(:fresh_start)}>"Start empty books…"</menus.MenuItem>
+      <hr/>
+      <menus.MenuItem on.click={desk.open_form(:keys)}>"Keyboard shortcuts"</menus.MenuItem>
     </menus.Menu>
   </header>
   if desk.is_sample {

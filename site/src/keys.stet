@@ -1,0 +1,39 @@
+// Keyboard shortcuts, for a clerk with a pile of delivery notes.
+import widgets/shortcuts { Command }
+import ./desk
+
+pub type Shortcut =
+  | arrival
+  | withdrawal
+  | service
+  | previous_month
+  | next_month
+  | undo
+  | redo
+  | help
+
+pub const commands: List<Command<Shortcut>> = [
+  Command { id: Shortcut.arrival, label: "Add an arrival", keys: "a" },
+  Command { id: Shortcut.withdrawal, label: "Add a withdrawal", keys: "w" },
+  Command { id: Shortcut.service, label: "Add a service", keys: "s" },
+  Command { id: Shortcut.previous_month, label: "Previous month", keys: "[" },
+  Command { id: Shortcut.next_month, label: "Next month", keys: "]" },
+  Command { id: Shortcut.undo, label: "Undo", keys: "mod+z" },
+  Command { id: Shortcut.redo, label: "Redo", keys: "mod+shift+z" },
+  Command { id: Shortcut.help, label: "Show these keys", keys: "?" },
+]
+
+var listener = shortcuts.Listener()
+
+pub fn press(key: KeyEvent) {
+  match @listener.press(key, commands) else return {
+    :arrival => desk.open_form(:new_arrival)
+    :withdrawal => desk.open_form(:new_withdrawal)
+    :service => desk.open_form(:new_service)
+    :previous_month => desk.turn_month(-1)
+    :next_month => desk.turn_month(1)
+    :undo => desk.undo_change()
+    :redo => desk.redo_change()
+    :help => desk.open_form(:keys)
+  }
+}
