@@ -5,14 +5,14 @@
 :root {
   --radius: 0.5rem;
   --font-heading: "Iowan Old Style", "Palatino Linotype", Georgia, "Liberation Serif", serif;
-  --desk: light-dark(#f3eee4, #15171a);
-  --paper: light-dark(#fffefb, #1f2226);
-  --rule: light-dark(#e5dece, #353a40);
-  --wash: light-dark(#f8f4ea, #272b30);
+  --desk: light-dark(#f3eee4, #171614);
+  --paper: light-dark(#fffefb, #22201d);
+  --rule: light-dark(#e5dece, #3b3833);
+  --wash: light-dark(#f8f4ea, #2b2925);
   --night: #12343b;
 }
 
-body { background: var(--desk); font-variant-numeric: tabular-nums }
+html, body { background: var(--desk); font-variant-numeric: tabular-nums }
 
 /* Storage warms from green to plum as it gets dearer. */
 [data-band="free"] { --band: #5fb8a0 }
@@ -58,12 +58,12 @@ body { background: var(--desk); font-variant-numeric: tabular-nums }
 .form-dialog .effect { white-space: pre-line }
 .form-dialog h2 { font-family: var(--font-heading); font-size: 1.4rem }
 
-.fields { display: grid; grid-template-columns: repeat(2, minmax(0, 1fr)); align-items: start; gap: 0.85rem 1rem }
+.fields { display: grid; grid-template-columns: repeat(2, minmax(0, 1fr)); align-items: end; gap: 0.85rem 1rem }
 .fields .across { grid-column: 1 / -1 }
-.fields .aside-note { align-self: end; margin: 0; font-size: 0.8rem }
+.fields .aside-note { margin: 0; font-size: 0.8rem }
 
 @media print {
-  body { background: none }
+  html, body { background: none }
   .workspace { display: block }
   .screen-only { display: none !important }
 }

@@ -23,12 +23,16 @@ task follow_the_date {
 }
 
 var first_books = sample_books(current_date())
-live store = storage.slot("books", @first_books, on.outside_change: forget_history())
+
+live store =
+  storage.slot("books", @first_books, shows_notice: false, on.outside_change: forget_history())
+
 live chosen_trader = storage.slot("trader", 0, area: :session)
 var chosen_month: YearMonth? = none
 
 pub live books = @store.value
 pub live is_sample = @store.found is none
+pub live has_save_failed = @store.has_failed
 pub live is_unreadable = @store.is_unreadable
 pub live position = @chosen_trader.value.clamp(0, @books.accounts.size - 1)
 pub live account = @books.accounts[@position]

@@ -51,3 +51,11 @@ test "saved books that can't be read are reported, and not lost" {
   start_afresh(tab)
   expect tab.stored(:local, "books.unread") == "damaged"
 }
+
+test "if the browser can't save, the change can still be downloaded" {
+  tab = open_tab("/")
+  tab.set_storage_full(true)
+  start_afresh(tab)
+  tab.click("Download the books now")
+  expect tab.downloads()[0].text().contains("Muscat Marine")
+}

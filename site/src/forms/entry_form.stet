@@ -31,7 +31,7 @@ pub view EntryForm(
     desk.change_account(account => record(edit account, id, day, moved)) catch _ { return }
     desk.show_date(day)
     desk.close_form()
-    toasts.show("Saved the {noun} of {full_date(day)}.", kind: :success)
+    toasts.show("Recorded the {noun} of {full_date(day)}.", kind: :success)
   }
 
   <FormDialog

@@ -26,7 +26,7 @@ pub fn rates_of(drafts: [StepDraft]) -> Rates? {
 
 pub view RatesEditor(edit drafts: List<StepDraft>) {
   <fieldset class="across">
-    <legend>"Storage for one pallet, by its day of stay"</legend>
+    <legend>"Daily rate for a pallet, by its age"</legend>
     for i, _ in @drafts key i {
       <div class="step">
         <Swatch band={:step(i)}/>
@@ -45,7 +45,6 @@ pub view RatesEditor(edit drafts: List<StepDraft>) {
           required
           value={edit @drafts[i].rate}
         />
-        "a day"
         if i > 0 {
           <button
             type="button"

@@ -29,7 +29,7 @@ pub view TariffForm(tariff: Tariff) {
     agreed = drafted() else return
     desk.change_account(account => account.tariff = copy agreed)
     desk.close_form()
-    toasts.show("Saved the tariff.", kind: :success)
+    toasts.show("Changed the tariff.", kind: :success)
   }
 
   <FormDialog title="Tariff for {desk.account.name}" submit="Save tariff" on.submit={save()}>

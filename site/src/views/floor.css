@@ -26,7 +26,14 @@ h2 { margin: 0; font-family: var(--font-heading); font-size: 1.25rem }
 
 .axis { display: flex; justify-content: space-between; margin: 0.3rem 0 0.75rem; color: var(--muted-foreground); font-size: 0.72rem }
 
-.bays { display: grid; grid-template-columns: minmax(0, 1fr); gap: 0.7rem }
+.bays {
+  display: grid;
+  grid-template-columns: minmax(0, 1fr);
+  gap: 0.7rem;
+  max-height: max(24rem, 100dvh - 23rem);
+  overflow-y: auto;
+}
+
 .bay p { display: flex; justify-content: space-between; gap: 0.75rem; margin: 0 0 0.15rem; font-size: 0.8rem }
 .name { overflow: hidden; text-overflow: ellipsis; white-space: nowrap }
 .holding { flex: none; color: var(--muted-foreground) }

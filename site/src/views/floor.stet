@@ -15,6 +15,17 @@ import ./strip { percent }
 const max_drawn = 40
 
 pub view Floor() {
+  if desk.invoice.storage.is_empty() {
+    <section class="panel" aria-label="The floor">
+      <h2>"The floor"</h2>
+      <p class="tally">"No pallets were here this month."</p>
+    </section>
+  } else {
+    <OccupiedFloor/>
+  }
+}
+
+view OccupiedFloor() {
   var is_playing = false
   live days = daily_occupancy(desk.invoice)
   live day = desk.invoice.period().first + desk.day_index
@@ -55,7 +66,6 @@ pub view Floor() {
         desk.show_day(value)
       }
     />
-    if desk.invoice.storage.is_empty() { <p class="muted">"No pallets were here this month."</p> }
     <div class="bays">
       for line in desk.invoice.storage key line.subject {
         if lot_of(line, desk.account.journal) is some(lot) {

@@ -59,3 +59,14 @@ test "playing stops at the month's end, or when a day is picked" {
   wait(5s)
   expect tab.is_visible("On the floor, Wed 10 Feb")
 }
+
+test "the largest lot is billed in full, though only its last pallets are drawn" {
+  tab = open_tab("/")
+  tab.click("Add arrival")
+  tab.type("Goods", "Saffron")
+  tab.type("Cartons", "100000")
+  tab.type("Cartons on a full pallet", "1")
+  tab.click("Save arrival")
+  expect tab.is_visible("700,000 pallet-days × 2.50")
+  expect tab.texts(css(".more")) == ["99,960 +"] and tab.count(css(".more ~ .pallet")) == 40
+}

@@ -33,6 +33,13 @@ h3 {
 .amount { font-weight: 600; text-align: end }
 
 .days { padding: 0 0.75rem 0.75rem }
+
+/* The minimum is the strip's full height, and this marks it. */
+.toward-minimum :global(.column) {
+  background: linear-gradient(90deg, var(--muted-foreground) 50%, transparent 50%) 0 0 / 6px 1px repeat-x;
+  background-origin: content-box;
+}
+
 .story { display: grid; align-content: start; min-height: 2.6rem; margin: 0.6rem 0 0; font-size: 0.85rem }
 .story span { color: var(--muted-foreground) }
 

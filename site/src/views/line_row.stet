@@ -56,7 +56,7 @@ view LineRow(line: Line, invoice: Invoice, journal: Journal) {
     if @is_open {
       index = min(desk.chosen_day, line.days.size - 1)
       told = story(line, index, journal, invoice)
-      <div class="days">
+      <div class="days" class.toward-minimum={line.subject == :minimum}>
         <Strip
           label="Days of {title(line, journal)}"
           period={line.period}

@@ -104,22 +104,24 @@ view RowButtons(row: Row) {
   if desk.account.is_closed(row.date.year_month()) {
     <span class="muted" data-tip="Its month's invoice has been issued.">"Invoiced"</span>
   } else {
-    <button
-      class="ghost icon small"
-      aria-label="Edit {name}"
-      data-tip="Edit"
-      on.click={edit_entry(row.id)}
-    >
-      <Icon name={icons.pencil}/>
-    </button>
-    <button
-      class="ghost icon small"
-      aria-label="Remove {name}"
-      data-tip="Remove"
-      on.click={remove(row.id, name)}
-    >
-      <Icon name={icons.trash_2}/>
-    </button>
+    <span class="row-buttons">
+      <button
+        class="ghost icon small"
+        aria-label="Edit {name}"
+        data-tip="Edit"
+        on.click={edit_entry(row.id)}
+      >
+        <Icon name={icons.pencil}/>
+      </button>
+      <button
+        class="ghost icon small"
+        aria-label="Remove {name}"
+        data-tip="Remove"
+        on.click={remove(row.id, name)}
+      >
+        <Icon name={icons.trash_2}/>
+      </button>
+    </span>
   }
 }
 

@@ -28,6 +28,11 @@ pub view Sheet() {
       <div class="empty">
         <h3>"Nothing to bill for {month_title(@invoice.month)}"</h3>
         <p>"No goods were here and no work was done, so the minimum doesn't apply either."</p>
+        if not desk.account.is_closed(@invoice.month) {
+          <button class="primary screen-only" on.click={desk.open_form(:new_arrival)}>
+            "Record an arrival"
+          </button>
+        }
       </div>
     } else {
       <Lines invoice={@invoice} journal={desk.account.journal}/>

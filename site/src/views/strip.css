@@ -29,6 +29,9 @@
 
 .count { flex: none; align-self: center; line-height: 1.1rem; white-space: nowrap }
 
+/* Long numbers would run into each other, so only the day that's pointed at has one. */
+.crowded .day:not(:hover, :has(:checked)) .count { visibility: hidden }
+
 .bar {
   flex: none;
   background: linear-gradient(transparent 1px, var(--band) 1px) 0 0 / 100% calc(100% / var(--blocks));

@@ -18,7 +18,12 @@ pub fn percent(part: Int, whole: Int) -> F64 {
 pub view Strip(label: Str, period: Period, bars: List<Bar>, chosen: Int, on.choose: Int) {
   var group = page.uuid()
 
-  <div class="strip" role="radiogroup" aria-label={label}>
+  <div
+    class="strip"
+    class.crowded={bars.any(bar => bar.label.size > 3)}
+    role="radiogroup"
+    aria-label={label}
+  >
     for i, bar in bars key i {
       day = period.first + i
       <label class="day" class.weekend={date_of(day).weekday() > 5}>

@@ -3,7 +3,7 @@
   align-items: center;
   gap: 0.25rem;
   min-height: 3.25rem;
-  padding-inline: max(1rem, (100% - 82rem) / 2 + 1.5rem);
+  padding-inline: max(1.5rem, (100% - 82rem) / 2 + 1.5rem);
   background: var(--night);
   color: #f6efdf;
 }

@@ -36,7 +36,12 @@ pub view TopBar() {
       <menus.MenuItem on.click={desk.open_form(:keys)}>"Keyboard shortcuts"</menus.MenuItem>
     </menus.Menu>
   </header>
-  if desk.is_sample {
+  if desk.has_save_failed {
+    <p class="notice screen-only" role="alert">
+      "This browser couldn't save your last change, so it will be gone when the page is closed. "
+      <button class="link" on.click={download_backup()}>"Download the books now"</button>
+    </p>
+  } else if desk.is_sample {
     <p class="notice screen-only">
       if desk.is_unreadable {
         "The books saved in this browser couldn't be read, so this is a sample. Restore a backup if you have one. "

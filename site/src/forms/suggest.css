@@ -1,0 +1,1 @@
+span :global(input) { width: 100% }

@@ -1,0 +1,1 @@
+.row-buttons { display: inline-flex; gap: 0.25rem }
