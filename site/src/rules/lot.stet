@@ -35,6 +35,8 @@ pub fn Lot.age_on(self, day: Day) -> Int { day - @arrived + 1 }
 // The cartons that are in the warehouse for any part of a day, which includes those that leave on
 // it.
 pub fn Lot.cartons_on(self, day: Int) -> Int {
+  spec yet_to_leave = @picks.sum(pick => if pick.day >= day { pick.cartons } else { 0 })
+  claim result == if day < @arrived { 0 } else { @left + yet_to_leave }
   claim 0 <= result <= @arrival.cartons
 
   if day < @arrived { return 0 }
@@ -60,7 +62,9 @@ pub fn Lot.pallets_on(self, day: Int) -> Int {
   // A lot takes up room from the day that it arrives until the day that its last carton leaves.
   spec has_cartons = @left > 0 or @picks.any(pick => pick.day >= day)
   claim (result > 0) == (day >= @arrived and has_cartons)
-  claim result >= 0
+
+  // There are just enough pallets to hold those cartons.
+  claim (result - 1) * @arrival.per_pallet < @cartons_on(day) <= result * @arrival.per_pallet
 
   pallets_for(@cartons_on(day), @arrival.per_pallet)
 }
