@@ -7,22 +7,20 @@ pub view SuggestingField(label: Str, edit text: Text, known: List<Text>, on.pick
 
   <label>
     {label}
-    <span>
-      <combobox.Combobox
-        autofocus
-        required
-        maxlength="80"
-        text={@text}
-        options={@options}
-        on.input={@text = value}
-        on.pick={
-          @text = value
-          on.pick(value)
-        }
-      >
-        view row(option) { {option} }
-      </combobox.Combobox>
-    </span>
+    <combobox.Combobox
+      autofocus
+      required
+      maxlength="80"
+      text={@text}
+      options={@options}
+      on.input={@text = value}
+      on.pick={
+        @text = value
+        on.pick(value)
+      }
+    >
+      view row(option) { {option} }
+    </combobox.Combobox>
   </label>
 }
 
