@@ -21,10 +21,18 @@ test "keys open the forms, turn the month and undo" {
   expect tab.texts(css(".stamp")) == ["Draft"]
 }
 
-test "typing in the search box isn't a shortcut" {
+test "a shortcut's letter isn't typed into the form that it opens" {
+  tab = open_tab("/")
+  tab.press("a")
+  expect tab.is_focused("Goods") and tab.value("Goods") == ""
+}
+
+test "typing in the search box or a menu isn't a shortcut" {
   tab = open_tab("/")
   tab.click("Movements")
   tab.press_in("Search", "a")
+  tab.click("Books")
+  tab.press("s")
   expect tab.count(css("dialog")) == 0
 }
 

@@ -46,7 +46,9 @@ pub live invoice_number = "{@month}-{(@position + 1).zero_pad(3)}"
 pub var chosen_day = 14
 pub live day_index = min(@chosen_day, period_of(@month).size() - 1)
 
-pub fn show_day(index: Int) { @chosen_day = index }
+var has_picked_day = false
+
+pub fn show_day(index: Int) { (@chosen_day, @has_picked_day) = (index, true) }
 
 fn earlier(due: YearMonth?, current: YearMonth) -> YearMonth {
   if due is some(month) and month < current { month } else { current }
@@ -68,9 +70,9 @@ pub fn show_date(date: Date) {
   show_day(date.day - 1)
 }
 
-// A new entry is for today, unless the clerk is looking at another month that's still open.
+// A new entry is for today, unless the clerk has picked a day in a month that's still open.
 pub fn suggested_date() -> Date {
-  if @month == @today.year_month() or @account.is_closed(@month) { return @today }
+  if not @has_picked_day or @account.is_closed(@month) { return @today }
   @month.first_day().with_day(@day_index + 1)
 }
 

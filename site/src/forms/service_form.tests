@@ -4,8 +4,9 @@ with test_tabs
 
 test "a service is priced before it's saved, and is still there after a reload" {
   tab = open_tab("/")
+  tab.type("Day", "16")
   tab.click("Add service")
-  expect tab.value("Date") == "2027-02-15"
+  expect tab.value("Date") == "2027-02-16"
   tab.type("Service", "Fumigation")
   tab.type("Quantity", "4")
   tab.type("Price each, AED", "25")
@@ -20,6 +21,7 @@ test "a service is priced before it's saved, and is still there after a reload" 
 test "a service that was done before brings its price" {
   tab = open_tab("/")
   tab.click("Add service")
+  expect tab.value("Date") == "2027-03-01"
   tab.type("Service", "arabic")
   tab.click(role(:option, "Relabeling in Arabic"))
   expect tab.value("Price each, AED") == "1.25"

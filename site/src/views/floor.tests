@@ -63,6 +63,7 @@ test "playing stops at the month's end, or when a day is picked" {
 test "the largest lot is billed in full, though only its last pallets are drawn" {
   tab = open_tab("/")
   tab.click("Add arrival")
+  tab.type("Date", "2027-02-15")
   tab.type("Goods", "Saffron")
   tab.type("Cartons", "100000")
   tab.type("Cartons on a full pallet", "1")
