@@ -21,6 +21,10 @@ test "the form offers what's there on its date" {
   tab.type("From", "L-103, in 26 Jan (400)")
   tab.type("Goods", "Air fryers (230)")
   expect tab.has_text(css(".effect"), "Takes 1 from L-102.")
+
+  // What has already left that day isn't offered.
+  tab.type("Date", "2027-02-17")
+  expect tab.texts(css("dialog option")).has("Air fryers (98)")
 }
 
 test "a withdrawal takes the oldest stock, and frees its pallets from the next day" {

@@ -48,6 +48,15 @@ test "the statement's rows add up to the subtotal" {
   expect rows[1..].sum(row => Aed.read(row[6]) else panic("that's not an amount")) == 3441.70
 }
 
+test "the statement has the top-up too" {
+  tab = open_tab("/")
+  tab.click("Previous month")
+  tab.click("Previous month")
+  tab.click("Download the days as CSV")
+  expect csv.rows(tab.downloads()[0].text(), ',').last()
+    == ["2026-12-31", "Top-up to the minimum", "", "", "1", "204.00", "204.00"]
+}
+
 test "only the invoice is printed" {
   tab = open_tab("/")
   tab.set_printing(true)

@@ -57,6 +57,7 @@ test "handling, a service and the minimum open into days too" {
   open_line(tab, "Top-up")
   expect story_of(tab, "Mon 21 Dec")
     == ["Mon 21 Dec: 246.00 charged so far", "That's AED 504.00 short of the minimum."]
+  expect (tab.attribute(css(".day:nth-child(21) .bar"), "style") else "").contains("height: 32.8")
 }
 
 test "the 31st becomes the last day of a shorter month" {

@@ -32,6 +32,9 @@ test "a later month can be chosen, and the months are added up" {
   // April is 975 + 1,755 + 720 + 1,350 for the four lots, before VAT.
   expect tab.texts(css(".cost"))[..2] == ["3,890.78", "5,040.00"]
   expect tab.texts(css(".total dd")) == ["AED 5,040.00"]
+
+  // Its bar is drawn against May's 5,647.43, which is 31 days at the top rates.
+  expect (tab.attribute(css(".month:nth-child(2) i"), "style") else "").contains("width: 89.2")
   expect tab.texts(css(".so-far")) == ["Staying 2 more months comes to AED 8,930.78 with VAT."]
 }
 

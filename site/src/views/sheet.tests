@@ -22,6 +22,9 @@ test "the first visit shows last month's invoice, line by line" {
   expect tab.texts(css(".line .amount"))
     == ["689.50", "820.00", "539.00", "415.00", "90.00", "252.00", "436.20", "200.00"]
   expect tab.texts(css(".totals dd")) == ["3,441.70", "172.09", "AED 3,613.79"]
+  expect tab.texts(css(".due strong")) == ["AED 3,613.79"]
+  expect tab.texts(css(".subject small"))[2..4]
+    == ["L-103 · in 26 Jan 2027", "L-104 · in 9 Feb 2027 · own rates"]
 }
 
 test "a quiet month is topped up, and an empty one isn't billed" {
