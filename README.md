@@ -19,7 +19,8 @@ It opens on a sample warehouse, with last month ready to issue. **Books** starts
 - **Another month** prices leaving the month-end stock for up to six more, and says when each lot's
   rate next rises.
 - **Movements** lists every entry, to edit or remove. **Tariff** has a trader's rates, and the
-  button beside their name switches traders. Any change can be undone, and `?` lists the keys.
+  button beside their name switches traders. Changes can be undone until the page is reloaded, and
+  `?` lists the keys.
 - **Issue** an invoice to close its month. Print it, or download its days as CSV.
 
 The books are kept in this browser alone, so download a backup from **Books** now and then.

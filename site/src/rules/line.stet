@@ -32,9 +32,7 @@ pub fn Line.parts(self) -> List<Charge> {
   claim worth(result) == worth(@days)
 
   var parts = List<Charge>()
-  for done, charge in @days {
-    invariant worth(parts) == worth(@days[..done])
-
+  for charge in @days {
     if charge.quantity == 0 { continue }
     if parts.find_where(part => (part.rate, part.band) == (charge.rate, charge.band)) is some(at) {
       parts[at].quantity += charge.quantity

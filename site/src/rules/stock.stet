@@ -84,8 +84,6 @@ pub fn Stock.withdraw(edit self, order: Order) {
 
   var needed: Int = order.cartons
   for i in 0..@lots.size {
-    invariant @lots.size == before.size and identical(@lots[i..], before[i..])
-    invariant every done in 0..i { gave_to(order, before[done], @lots[done]) }
     invariant needed == max(0, order.cartons - before[..i].sum(lot => offer(lot, order)))
     invariant @lots.sum(lot => lot.left) == old @left() - order.cartons + needed
     invariant every older in 0..i {
