@@ -1,0 +1,130 @@
+// A slow warehouse that walks through the days and moves one carton at a time between real
+// pallets. It's written from README.md, and shares only its plain records with the rules.
+import time { Date, YearMonth }
+import ./entries { Arrival, Entry, Withdrawal }
+import ./fixtures { date }
+import ./tariff { Rates, Tariff }
+
+// Spellings on one shelf are the same goods. The second café has its accent as a separate mark.
+pub table Goods | spelling: Str  | shelf: Int {
+  tea           | "Tea"          | 1
+  loud_tea      | "TEA"          | 1
+  teak          | "Teak"         | 2
+  coffee        | "Café"         | 3
+  loud_coffee   | "CAFE\u{301}"  | 3
+}
+
+fn shelf_of(spelling: Str) -> Int {
+  Goods.all.first_where(goods => goods.spelling == spelling)?.shelf else panic("it isn't stocked")
+}
+
+pub type Item = storage(lot: Int) | pallets_in | cartons_out | service(entry: Int) | top_up
+
+// One item on one day. Money is in fils.
+pub data Row { date: Date, item: Item, quantity: Int, rate: Int }
+
+pub data Bill { rows: List<Row>, subtotal: Int, vat: Int, total: Int }
+
+// `load` is the cartons on it, and `days` is how many it has been there.
+data Pallet { lot: Int, arrival: Arrival, load: Int, days: Int }
+
+fn unload(edit pallets: List<Pallet>, lot: Int, arrival: Arrival) {
+  for carton in 0..arrival.cartons {
+    if carton % arrival.per_pallet == 0 { pallets.push(Pallet { lot, arrival, load: 0, days: 0 }) }
+    pallets[pallets.size - 1].load += 1
+  }
+}
+
+// Takes a carton from the emptiest pallet of the first matching lot.
+fn take_carton(edit pallets: List<Pallet>, withdrawal: Withdrawal) -> Bool {
+  first = pallets.first_where(
+    pallet => pallet.load > 0 and match withdrawal.source {
+      :oldest(goods) => shelf_of(pallet.arrival.goods) == shelf_of(goods)
+      :lot(id) => pallet.lot == id
+    }
+  ) else return false
+
+  lot = first.lot
+  at = pallets.find_last_where(pallet => pallet.lot == lot and pallet.load > 0) else return false
+  pallets[at].load -= 1
+  true
+}
+
+fn rent(pallet: Pallet, usual: Rates) -> Int {
+  if pallet.days <= pallet.arrival.free_days { return 0 }
+  var fils = 0
+  for step in (pallet.arrival.own_rates else usual).steps {
+    if pallet.days >= step.from_age { fils = step.rate.units }
+  }
+
+  fils
+}
+
+fn tally(edit rows: List<Row>, date: Date, item: Item, rate: Int) {
+  if rows.find_last_where(row => (row.date, row.item) == (date, item)) is some(at) {
+    rows[at].quantity += 1
+  } else {
+    rows.push(Row { date, item, quantity: 1, rate })
+  }
+}
+
+// All that's charged from January to April 2028, or none if a picker ever finds no carton to take.
+// The entries are in the order that they were made.
+pub fn walk(entries: [Entry], tariff: Tariff) -> List<Row>? {
+  var pallets = List<Pallet>(), all_rows = List<Row>()
+  (rate_in, rate_out) = (tariff.handling_in.units, tariff.handling_out.units)
+  for today in date("2028-01-01").through(date("2028-04-30")) {
+    var rows = List<Row>()
+    todays = entries.filter(entry => entry.date == today)
+    for entry in todays {
+      if entry.movement is :arrival(arrival) { unload(edit pallets, entry.id, arrival) }
+    }
+
+    for edit pallet in pallets {
+      pallet.days += 1
+      tally(edit rows, today, :storage(pallet.lot), rent(pallet, tariff.rates))
+      if pallet.days == 1 and rate_in > 0 { tally(edit rows, today, :pallets_in, rate_in) }
+    }
+
+    for entry in todays {
+      if entry.movement is :service(service) {
+        for _ in 0..service.quantity {
+          tally(edit rows, today, :service(entry.id), service.price.units)
+        }
+      }
+
+      :withdrawal(withdrawal) = entry.movement else continue
+      for _ in 0..withdrawal.cartons {
+        if not take_carton(edit pallets, withdrawal) { return none }
+        if rate_out > 0 { tally(edit rows, today, :cartons_out, rate_out) }
+      }
+    }
+
+    pallets.retain(pallet => pallet.load > 0)
+    all_rows.append(rows)
+  }
+
+  all_rows
+}
+
+pub fn bill_for(entries: [Entry], tariff: Tariff, month: YearMonth) -> Bill {
+  walked = walk(entries, tariff) else panic("these entries were accepted")
+  var rows = walked.filter(row => row.date.month == month.month)
+  shortfall = tariff.minimum.units - rows.sum(row => row.quantity * row.rate)
+  if shortfall > 0 and not rows.is_empty() {
+    rows.push(Row { date: month.last_day(), item: :top_up, quantity: 1, rate: shortfall })
+  }
+
+  subtotal = rows.sum(row => row.quantity * row.rate)
+  vat = (subtotal * tariff.vat_percent + 50) / 100
+  Bill { rows: in_order(rows), subtotal, vat, total: subtotal + vat }
+}
+
+pub fn in_order(rows: [Row]) -> List<Row> {
+  rows.sorted_by(row => (row.date.day, match row.item {
+    :storage(id) | :service(id) => id
+    :pallets_in => -1
+    :cartons_out => -2
+    :top_up => -3
+  }))
+}
