@@ -1,14 +1,16 @@
-// Compares invoices, previews and refusals with the slow warehouse's.
+// Compares invoices, previews, issuing and refusals with the slow warehouse's.
+import json
+import time { YearMonth }
 import ./account { Account }
-import ./acts { Act, Change, History, account_after, change_for, submit, tariff_of }
+import ./acts { Act, Change, History, Terms, change_for, submit, tariff_of }
 import ./calendar { date_of }
 import ./entries { Entry }
-import ./fixtures { date, month }
 import ./invoice { Invoice }
 import ./preview { preview_after }
 import ./slow_warehouse { Bill, Item, Row, bill_for, in_order, walk }
+import ./tariff { Tariff }
 
-const months: List<Text> = ["2028-01", "2028-02", "2028-03", "2028-04"]
+const months = List.filled_by(4, i => YearMonth { year: 2028, month: i + 1 })
 
 fn as_bill(invoice: Invoice) -> Bill {
   var rows = List<Row>()
@@ -54,42 +56,108 @@ fn shares_a_code(entries: [Entry]) -> Bool {
   codes.any(code => codes.count(other => other == code) > 1)
 }
 
+// `sent` has each issued invoice as it was on the day, with the earliest first.
+data Ledger { entries: List<Entry> = [], tariff: Tariff, sent: List<Invoice> = [] }
+
+fn Ledger.is_closed(self, month: YearMonth) -> Bool { @sent.any(sent => sent.month >= month) }
+
+fn Ledger.allows(self, proposed: [Entry]) -> Bool {
+  is_final = proposed.filter(entry => @is_closed(entry.date.year_month()))
+    == @entries.filter(entry => @is_closed(entry.date.year_month()))
+
+  is_final and not shares_a_code(proposed) and walk(proposed, @tariff) is not none
+}
+
 // Tries the act on both, and expects them to agree on whether it can be done.
-fn apply(act: Act, edit account: Account, edit entries: List<Entry>) {
-  change = change_for(act, entries) else return
-  proposed = changed(entries, change)
-  is_valid = walk(proposed, account.tariff) is not none and not shares_a_code(proposed)
+fn apply(act: Act, edit account: Account, edit ledger: Ledger) {
+  change = change_for(act, ledger.entries) else return
+  proposed = changed(ledger.entries, change)
+
+  // A closed month's entry can't even be saved as it is.
+  is_locked = change is :amend(entry) and ledger.is_closed(entry.date.year_month())
+  is_valid = ledger.allows(proposed) and not is_locked
   expect submit(edit account, change) == is_valid
-  if is_valid { entries = proposed }
-  expect account.journal.entries.sorted_by(entry => entry.id) == entries
+  if is_valid { ledger.entries = proposed }
+  expect account.journal.entries.sorted_by(entry => entry.id) == ledger.entries
+}
+
+fn opened(history: History) -> (Account, Ledger) {
+  tariff = tariff_of(history.terms)
+  var account = Account("Noor", tariff), ledger = Ledger { tariff }
+  for act in history.all_acts() { apply(act, edit account, edit ledger) }
+  (account, ledger)
 }
 
 test "invoices, previews and refusals agree with the slow warehouse" (history: History) {
   set_time_limit(2m)
-  tariff = tariff_of(history.terms)
-  var account = Account("Noor", tariff), entries = List<Entry>()
-  for act in history.all_acts() { apply(act, edit account, edit entries) }
-
+  (account, ledger) = opened(history)
   for it in months {
-    expect as_bill(account.invoice(month(it))) == bill_for(entries, tariff, month(it))
+    expect as_bill(account.invoice(it)) == bill_for(ledger.entries, ledger.tariff, it)
   }
 
-  left_alone = entries.filter(entry => entry.date.month <= 2)
-  expect preview_after(account, month("2028-02"), 2).invoices.map(as_bill)
-    == months[2..].map(it => bill_for(left_alone, tariff, month(it)))
+  left_alone = ledger.entries.filter(entry => entry.date.month <= 2)
+  expect preview_after(account, months[1], 2).invoices.map(as_bill)
+    == months[2..].map(it => bill_for(left_alone, ledger.tariff, it))
 }
 
-test "nothing that's done later changes an issued invoice" (before: History, after: List<Act>) {
-  set_time_limit(2m)
-  var account = account_after(before)
-  due = account.next_to_issue() else return
-  invoice = account.invoice(due)
-  expect account.issue(due, date("2029-01-01"))
+type Nth = Int where 0 <= it < 4
+type Lateness = Int where -1 <= it <= 3
 
-  account.tariff.handling_in = 99
-  for act in after {
-    if change_for(act, account.journal.entries) is some(change) { _ = submit(edit account, change) }
+type Step =
+  | act(Act)
+  | agree(Terms)
+  | issue(month: Nth, Lateness)
+  | issue_next
+  | reopen(month: Nth)
+  | reload
+
+fn Ledger.due(self) -> YearMonth? {
+  months.first_where(
+    it => not @is_closed(it) and not bill_for(@entries, @tariff, it).rows.is_empty()
+  )
+}
+
+fn issue(month: YearMonth, lateness: Lateness, edit account: Account, edit ledger: Ledger) {
+  today = month.last_day().plus_days(lateness) else panic("it's in 2028")
+  draft = account.invoice(month)
+  is_valid = ledger.due() == month and lateness >= 0
+  expect account.issue(month, today) == is_valid
+  if not is_valid { return }
+
+  expect as_bill(draft) == bill_for(ledger.entries, ledger.tariff, month)
+  ledger.sent.push(draft)
+}
+
+fn take_step(step: Step, edit account: Account, edit ledger: Ledger) {
+  match step {
+    :act(act) => apply(act, edit account, edit ledger)
+    :agree(terms) => (account.tariff, ledger.tariff) = (tariff_of(terms), tariff_of(terms))
+    :issue(nth, lateness) => issue(months[nth], lateness, edit account, edit ledger)
+    :issue_next => if ledger.due() is some(due) { issue(due, 0, edit account, edit ledger) }
+    :reopen(nth) => {
+      is_latest = ledger.sent.last()?.month == months[nth]
+      expect account.reopen(months[nth]) == is_latest
+      if is_latest { ledger.sent.pop() }
+    }
+    :reload => {
+      loaded = json.decode<Account>(json.encode(account))
+      expect loaded == account
+      account = loaded
+    }
+  }
+}
+
+test "nothing that's done later changes an issued invoice" (before: History, after: List<Step>) {
+  set_time_limit(2m)
+  (first_account, first_ledger) = opened(before)
+  var account = first_account, ledger = first_ledger
+  for step in [Step.issue_next] + after {
+    take_step(step, edit account, edit ledger)
+    expect account.issued.map(issued => account.invoice(issued.month)) == ledger.sent
   }
 
-  expect account.invoice(due) == invoice
+  // A month that has been reopened takes today's tariff, like any other that's open.
+  for it in months.filter(it => not ledger.is_closed(it)) {
+    expect as_bill(account.invoice(it)) == bill_for(ledger.entries, ledger.tariff, it)
+  }
 }
