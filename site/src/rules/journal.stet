@@ -1,7 +1,7 @@
 // A trader's entries in the order that they happened, with the stock that they leave.
 import ./entries { Entry }
 import ./lot { Lot }
-import ./stock { Order, Shortage, Stock, wanted_from }
+import ./stock { Order, Shortage, Stock }
 
 pub type Journal { pub readonly entries: List<Entry>, pub readonly stock: Stock }
   // Every carton that came in has either been withdrawn or is still there.
@@ -34,15 +34,12 @@ pub fn Journal.of(take entries: List<Entry>) -> Journal {
 
     match entry.movement {
       :arrival(arrival) => stock.receive(Lot(entry.id, entry.day(), arrival))
-      :withdrawal(withdrawal) => {
-        wanted = wanted_from(withdrawal.source)
-        stock.withdraw(Order {
-          id: entry.id,
-          day: entry.day(),
-          wanted,
-          cartons: withdrawal.cartons,
-        })
-      }
+      :withdrawal(withdrawal) => stock.withdraw(Order {
+        id: entry.id,
+        day: entry.day(),
+        source: withdrawal.source,
+        cartons: withdrawal.cartons,
+      })
       :service(_) => {}
     }
   }

@@ -17,6 +17,7 @@ pub type Lot {
   // No more cartons leave than came in, and none leaves before it has come.
   claim @left >= 0 and @left == @arrival.cartons - @picks.sum(pick => pick.cartons)
   claim every pick in @picks { pick.day >= @arrived }
+  claim @goods_key == unicode.name_key(@arrival.goods)
 
 pub fn Lot.new(id: Int, arrived: Day, arrival: Arrival) -> Lot {
   goods_key = unicode.name_key(arrival.goods)

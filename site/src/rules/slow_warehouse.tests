@@ -6,12 +6,12 @@ import ./fixtures { date }
 import ./tariff { Rates, Tariff }
 
 // Spellings on one shelf are the same goods. The second café has its accent as a separate mark.
-pub table Goods | spelling: Str  | shelf: Int {
-  tea           | "Tea"          | 1
-  loud_tea      | "TEA"          | 1
-  teak          | "Teak"         | 2
-  coffee        | "Café"         | 3
-  loud_coffee   | "CAFE\u{301}"  | 3
+pub table Goods | spelling: Str | shelf: Int {
+  tea           | "Tea"         | 1
+  loud_tea      | "TEA"         | 1
+  teak          | "Teak"        | 2
+  coffee        | "Café"        | 3
+  loud_coffee   | "CAFE\u{301}" | 3
 }
 
 fn shelf_of(spelling: Str) -> Int {
@@ -121,10 +121,15 @@ pub fn bill_for(entries: [Entry], tariff: Tariff, month: YearMonth) -> Bill {
 }
 
 pub fn in_order(rows: [Row]) -> List<Row> {
-  rows.sorted_by(row => (row.date.day, match row.item {
-    :storage(id) | :service(id) => id
-    :pallets_in => -1
-    :cartons_out => -2
-    :top_up => -3
-  }))
+  rows.sorted_by(
+    row => (
+      row.date.day,
+      match row.item {
+        :storage(id) | :service(id) => id
+        :pallets_in => -1
+        :cartons_out => -2
+        :top_up => -3
+      },
+    )
+  )
 }

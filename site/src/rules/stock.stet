@@ -1,7 +1,7 @@
 // A trader's lots, and the rule for which of them a withdrawal comes from.
 import unicode
 import ./calendar { Day }
-import ./entries { Count, Source }
+import ./entries { Arrival, Count, Source }
 import ./lot { Lot, Pick }
 
 // A withdrawal's source, with its goods spelled in the way that lots are compared by.
@@ -14,18 +14,34 @@ pub fn wanted_from(source: Source) -> Wanted {
   }
 }
 
-pub data Order { id: Int, day: Day, wanted: Wanted, cartons: Count }
+pub data Order { id: Int, day: Day, source: Source, cartons: Count }
 
 pub data Shortage { order: Order, available: Int }
 
-// The cartons that a lot could give toward an order.
-fn offer(lot: Lot, order: Order) -> Int {
-  is_match = match order.wanted {
+// Which lots match, for the claims. It reads what the clerk wrote, and none of the code's keys.
+pub spec fn is_source(source: Source, lot_id: Int, arrival: Arrival) -> Bool {
+  match source {
+    :oldest(goods) => unicode.name_key(goods) == unicode.name_key(arrival.goods)
+    :lot(named) => named == lot_id
+  }
+}
+
+pub spec fn could_give(lot: Lot, order: Order) -> Int {
+  if is_source(order.source, lot.id, lot.arrival) and lot.arrived <= order.day {
+    lot.left
+  } else {
+    0
+  }
+}
+
+// The cartons that a lot could give on a day.
+fn offer(lot: Lot, wanted: Wanted, day: Day) -> Int {
+  is_match = match wanted {
     :goods(key) => lot.goods_key == key
     :lot(id) => lot.id == id
   }
 
-  if is_match and lot.arrived <= order.day { lot.left } else { 0 }
+  if is_match and lot.arrived <= day { lot.left } else { 0 }
 }
 
 pub type Stock { pub readonly lots: List<Lot> = [] }
@@ -68,7 +84,7 @@ pub fn Stock.withdraw(edit self, order: Order) {
   spec before = old @lots
 
   // It's refused exactly when the matching lots hold too little, and then nothing is taken.
-  claim succeeds == (before.sum(lot => offer(lot, order)) >= order.cartons)
+  claim succeeds == (before.sum(lot => could_give(lot, order)) >= order.cartons)
   claim if fails { identical(self, old self) } else { @left() == old @left() - order.cartons }
 
   // Only matching lots give anything, and none gives while an older match has a carton left.
@@ -76,22 +92,23 @@ pub fn Stock.withdraw(edit self, order: Order) {
   claim every i in 0..before.size { gave_to(order, before[i], @lots[i]) }
   claim every newer in 0..before.size {
     @lots[newer].left == before[newer].left
-      or every older in 0..newer { offer(@lots[older], order) == 0 }
+      or every older in 0..newer { could_give(@lots[older], order) == 0 }
   }
 
-  available = @lots.sum(lot => offer(lot, order))
+  wanted = wanted_from(order.source)
+  available = @lots.sum(lot => offer(lot, wanted, order.day))
   if available < order.cartons { fail Shortage { order, available } }
 
   var needed: Int = order.cartons
   for i in 0..@lots.size {
-    invariant needed == max(0, order.cartons - before[..i].sum(lot => offer(lot, order)))
+    invariant needed == max(0, order.cartons - before[..i].sum(lot => could_give(lot, order)))
     invariant @lots.sum(lot => lot.left) == old @left() - order.cartons + needed
     invariant every older in 0..i {
-      offer(@lots[older], order) == 0
+      could_give(@lots[older], order) == 0
         or (needed == 0 and every newer in older + 1..i { @lots[newer].left == before[newer].left })
     }
 
-    cartons = min(needed, offer(@lots[i], order))
+    cartons = min(needed, offer(@lots[i], wanted, order.day))
     if cartons > 0 {
       @lots[i].pick(Pick { withdrawal: order.id, day: order.day, cartons })
       needed -= cartons
@@ -108,5 +125,5 @@ spec fn gave_to(order: Order, before: Lot, after: Lot) -> Bool {
     and after.arrival == before.arrival
     and after.picks == before.picks + [pick]
     and (pick.withdrawal, pick.day) == (order.id, order.day)
-    and pick.cartons <= offer(before, order)
+    and pick.cartons <= could_give(before, order)
 }

@@ -2,7 +2,7 @@
 import ../rules/account { Refusal }
 import ../rules/calendar { date_of }
 import ../rules/journal { Journal }
-import ../rules/stock { Shortage, Wanted }
+import ../rules/stock { Shortage, Wanted, wanted_from }
 import ./formats { counted, full_date, month_title }
 
 // `changed` is the id of the entry that was being added, amended or removed.
@@ -18,7 +18,7 @@ pub fn explain(refusal: Refusal, journal: Journal, changed: Int) -> Text {
 
 fn explain_shortage(shortage: Shortage, journal: Journal, changed: Int) -> Text {
   order = shortage.order
-  (what, day) = (name_of(order.wanted, journal), full_date(date_of(order.day)))
+  (what, day) = (name_of(wanted_from(order.source), journal), full_date(date_of(order.day)))
   if order.id == changed {
     if shortage.available == 0 { return "On {day} there's nothing to take from {what}." }
     return "On {day} you can take only {counted(shortage.available, "carton")} from {what}."
