@@ -1,6 +1,7 @@
 // What the clerk writes down. Everything else is worked out from these.
 import json { Json }
 import time { Date }
+import unicode
 import ./calendar { Day }
 import ./tariff { FreeDays, Price, Rates }
 
@@ -14,6 +15,12 @@ pub data Arrival {
   per_pallet: Count,
   free_days: FreeDays,
   own_rates: Rates? = none,  // Without these, the lot follows its trader's tariff.
+}
+
+// How the claims compare names. It's only none if making the key would use up the memory.
+pub spec fn key_of(name: Str) -> Text? {
+  has_key = unicode.name_key(name) returns _
+  if has_key { unicode.name_key(name) } else { none }
 }
 
 // A lot is named by its arrival's id, so correcting its code doesn't lose its withdrawals.

@@ -1,11 +1,40 @@
 // A trader's entries in the order that they happened, with the stock that they leave.
-import ./entries { Entry }
-import ./lot { Lot }
-import ./stock { Order, Shortage, Stock }
+import ./calendar { Day }
+import ./entries { Arrival, Entry, Withdrawal }
+import ./holding { Holding, drawn_on, held_after, holding_of, is_covered, share_of, spare_in }
+import ./lot { Lot, Pick }
+import ./stock { Order, Shortage, Stock, could_give, due_from, gave_to, is_source }
+
+part proofs/journal
 
 pub type Journal { pub readonly entries: List<Entry>, pub readonly stock: Stock }
   // Every carton that came in has either been withdrawn or is still there.
   claim @stock.left() == @entries.sum(cartons_gained)
+
+  // The stock is just what the plain version in holding.stet leaves, and nothing is overdrawn.
+  claim is_in_order(@entries) and is_covered(@entries)
+  claim identical(@stock.lots.map(holding_of), held_after(@entries))
+
+// Goods can leave on the day that they come, so a day's arrivals go first. Otherwise, a day's
+// entries are in the order that they were made.
+pub spec fn goes_before(a: Entry, b: Entry) -> Bool {
+  if a.day() != b.day() { return a.day() < b.day() }
+  (a_is_arrival, b_is_arrival) = (a.movement is :arrival(_), b.movement is :arrival(_))
+  if a_is_arrival != b_is_arrival { a_is_arrival } else { a.id < b.id }
+}
+
+pub spec fn is_in_order(entries: [Entry]) -> Bool {
+  every later in 0..entries.size {
+    every earlier in 0..later { not goes_before(entries[later], entries[earlier]) }
+  }
+}
+
+// Once they're put in order, some withdrawal asks for more than is there.
+pub spec fn overdraws(entries: [Entry]) -> Bool {
+  any ordered: List<Entry> {
+    is_permutation(ordered, entries) and is_in_order(ordered) and not is_covered(ordered)
+  }
+}
 
 pub fn cartons_gained(entry: Entry) -> Int {
   match entry.movement {
@@ -20,31 +49,78 @@ pub fn Journal.empty() -> Journal { Journal { entries: [], stock: Stock() } }
 // Plays the entries from the first day, so a backdated one can't use goods that hadn't come yet,
 // or leave a later withdrawal short. It fails with the first Shortage.
 pub fn Journal.of(take entries: List<Entry>) -> Journal {
-  claim if succeeds { is_permutation(result.entries, old entries) }
+  claim if succeeds { is_permutation(result.entries, old entries) } else { overdraws(old entries) }
 
-  // Goods can leave on the day that they come, so a day's arrivals go first.
   entries.sort_by(
     entry => (entry.day(), if entry.movement is :arrival(_) { 0 } else { 1 }, entry.id)
   )
 
+  prove is_in_order(entries) and is_permutation(entries, old entries)
+
   var stock = Stock()
   for at, entry in entries {
     invariant stock.left() == entries[..at].sum(cartons_gained)
+    invariant identical(stock.lots.map(holding_of), held_after(entries[..at]))
+    invariant is_covered(entries[..at])
     invariant every lot in stock.lots { at > 0 and lot.arrived <= entries[at - 1].day() }
 
     match entry.movement {
       :arrival(arrival) => stock.receive(Lot(entry.id, entry.day(), arrival))
-      :withdrawal(withdrawal) => stock.withdraw(Order {
-        id: entry.id,
-        day: entry.day(),
-        source: withdrawal.source,
-        cartons: withdrawal.cartons,
-      })
+      :withdrawal(withdrawal) => {
+        (source, cartons) = (withdrawal.source, withdrawal.cartons)
+        order = Order { id: entry.id, day: entry.day(), source, cartons }
+        spec before = stock.lots
+        proof offers_are_spare(before, order)
+        stock.withdraw(order)
+        proof withdrawing_is_drawing(before, stock.lots, entry, withdrawal, order)
+      }
       :service(_) => {}
     }
   }
 
   Journal { entries, stock }
+}
+
+// Each arrival is a lot of its own, from its own date, and there are no other lots.
+pub proof fn each_arrival_is_a_lot(journal: Journal) {
+  claim journal.stock.lots.map(lot => (lot.id, lot.arrived, lot.arrival))
+    == journal.entries.flat_map(lots_brought_by)
+
+  lots_follow_arrivals(journal.entries)
+}
+
+spec fn lots_brought_by(entry: Entry) -> List<(Int, Day, Arrival)> {
+  if entry.movement is :arrival(arrival) { [(entry.id, entry.day(), arrival)] } else { [] }
+}
+
+// No carton leaves a lot except on the date of a withdrawal that names that lot or its goods.
+pub proof fn each_pick_was_ordered(journal: Journal, at: Int, pick: Pick) {
+  require 0 <= at < journal.stock.lots.size and journal.stock.lots[at].picks.has(pick)
+  claim any entry in journal.entries { calls_for(entry, pick, holding_of(journal.stock.lots[at])) }
+
+  picks_follow_withdrawals(journal.entries, at, pick)
+}
+
+spec fn calls_for(entry: Entry, pick: Pick, from: Holding) -> Bool {
+  :withdrawal(withdrawal) = entry.movement else return false
+  (pick.withdrawal, pick.day) == (entry.id, entry.day())
+    and is_source(withdrawal.source, from.id, from.arrival)
+}
+
+// The cartons that leave under a withdrawal's id are as many as it asked for.
+pub proof fn each_withdrawal_is_met(journal: Journal, id: Int) {
+  claim journal.stock.lots.sum(lot => picked_for(id, lot.picks))
+    == journal.entries.sum(entry => asked_by(id, entry))
+
+  withdrawals_are_met(journal.entries, id)
+}
+
+spec fn picked_for(id: Int, picks: [Pick]) -> Int {
+  picks.sum(pick => if pick.withdrawal == id { pick.cartons } else { 0 })
+}
+
+spec fn asked_by(id: Int, entry: Entry) -> Int {
+  if entry.id == id and entry.movement is :withdrawal(withdrawal) { withdrawal.cartons } else { 0 }
 }
 
 pub fn Journal.entry(self, id: Int) -> read Entry? { @entries.first_where(entry => entry.id == id) }

@@ -1,7 +1,7 @@
 // One arrival's cartons, and the pallets that they stand on from day to day.
 import unicode
 import ./calendar { Day }
-import ./entries { Arrival, Count }
+import ./entries { Arrival, Count, key_of }
 
 // The cartons that one withdrawal took from one lot.
 pub data Pick { withdrawal: Int, day: Day, cartons: Count }
@@ -17,7 +17,7 @@ pub type Lot {
   // No more cartons leave than came in, and none leaves before it has come.
   claim @left >= 0 and @left == @arrival.cartons - @picks.sum(pick => pick.cartons)
   claim every pick in @picks { pick.day >= @arrived }
-  claim @goods_key == unicode.name_key(@arrival.goods)
+  claim key_of(@arrival.goods) == @goods_key
 
 pub fn Lot.new(id: Int, arrived: Day, arrival: Arrival) -> Lot {
   goods_key = unicode.name_key(arrival.goods)

@@ -1,7 +1,7 @@
 // A trader's lots, and the rule for which of them a withdrawal comes from.
 import unicode
 import ./calendar { Day }
-import ./entries { Arrival, Count, Source }
+import ./entries { Arrival, Count, Source, key_of }
 import ./lot { Lot, Pick }
 
 // A withdrawal's source, with its goods spelled in the way that lots are compared by.
@@ -21,7 +21,7 @@ pub data Shortage { order: Order, available: Int }
 // Which lots match, for the claims. It reads what the clerk wrote, and none of the code's keys.
 pub spec fn is_source(source: Source, lot_id: Int, arrival: Arrival) -> Bool {
   match source {
-    :oldest(goods) => unicode.name_key(goods) == unicode.name_key(arrival.goods)
+    :oldest(goods) => key_of(goods) == key_of(arrival.goods)
     :lot(named) => named == lot_id
   }
 }
@@ -95,6 +95,11 @@ pub fn Stock.withdraw(edit self, order: Order) {
       or every older in 0..newer { could_give(@lots[older], order) == 0 }
   }
 
+  // So each lot gives all that it can of what the older lots couldn't.
+  claim if succeeds {
+    every i in 0..before.size { before[i].left - @lots[i].left == due_from(before, i, order) }
+  }
+
   wanted = wanted_from(order.source)
   available = @lots.sum(lot => offer(lot, wanted, order.day))
   if available < order.cartons { fail Shortage { order, available } }
@@ -103,6 +108,7 @@ pub fn Stock.withdraw(edit self, order: Order) {
   for i in 0..@lots.size {
     invariant needed == max(0, order.cartons - before[..i].sum(lot => could_give(lot, order)))
     invariant @lots.sum(lot => lot.left) == old @left() - order.cartons + needed
+    invariant every j in 0..i { before[j].left - @lots[j].left == due_from(before, j, order) }
     invariant every older in 0..i {
       could_give(@lots[older], order) == 0
         or (needed == 0 and every newer in older + 1..i { @lots[newer].left == before[newer].left })
@@ -116,8 +122,13 @@ pub fn Stock.withdraw(edit self, order: Order) {
   }
 }
 
+pub spec fn due_from(lots: [Lot], at: Int, order: Order) -> Int {
+  still_needed = order.cartons - lots[..at].sum(lot => could_give(lot, order))
+  max(0, min(still_needed, could_give(lots[at], order)))
+}
+
 // The lot is as it was, apart from at most one pick, which is for this order and on its day.
-spec fn gave_to(order: Order, before: Lot, after: Lot) -> Bool {
+pub spec fn gave_to(order: Order, before: Lot, after: Lot) -> Bool {
   if identical(after, before) { return true }
   pick = after.picks.last() else return false
 

@@ -1,0 +1,101 @@
+part of journal
+
+// What the lots could give toward an order is what their holdings have to spare.
+proof fn offers_are_spare(lots: [Lot], order: Order) {
+  require every lot in lots { lot.arrived <= order.day }
+  claim every count in 0..=lots.size {
+    spare_in(lots.map(holding_of)[..count], order.source)
+      == lots[..count].sum(lot => could_give(lot, order))
+  }
+
+  claim spare_in(lots.map(holding_of), order.source) == lots.sum(lot => could_give(lot, order))
+
+  prove every i, lot in lots {
+    lots.map(holding_of)[i].spare(order.source) == could_give(lot, order)
+  }
+}
+
+// What `Stock.withdraw` claims leaves just one outcome, which is the plain version's.
+proof fn withdrawing_is_drawing(
+  before: [Lot],
+  after: [Lot],
+  entry: Entry,
+  withdrawal: Withdrawal,
+  order: Order,
+) {
+  require (order.id, order.day, order.cartons) == (entry.id, entry.day(), withdrawal.cartons)
+  require order.source == withdrawal.source
+  require every lot in before { lot.arrived <= order.day }
+  require after.size == before.size
+  require every i in 0..before.size { gave_to(order, before[i], after[i]) }
+  require every i in 0..before.size { before[i].left - after[i].left == due_from(before, i, order) }
+  claim identical(after.map(holding_of), drawn_on(before.map(holding_of), entry, withdrawal))
+
+  offers_are_spare(before, order)
+  spec held = before.map(holding_of)
+  prove every i in 0..before.size { share_of(held, i, withdrawal) == due_from(before, i, order) }
+  prove every i in 0..before.size {
+    identical(holding_of(after[i]), drawn_on(held, entry, withdrawal)[i])
+  }
+}
+
+proof fn lots_follow_arrivals(entries: [Entry]) {
+  claim held_after(entries).map(it => (it.id, it.arrived, it.arrival))
+    == entries.flat_map(lots_brought_by)
+
+  if entries.size > 0 { lots_follow_arrivals(entries[..entries.size - 1]) }
+}
+
+proof fn picks_follow_withdrawals(entries: [Entry], at: Int, pick: Pick) {
+  require 0 <= at < held_after(entries).size and held_after(entries)[at].picks.has(pick)
+  claim any entry in entries { calls_for(entry, pick, held_after(entries)[at]) }
+
+  if entries.size == 0 { return }
+  spec earlier = entries[..entries.size - 1]
+  if at < held_after(earlier).size and held_after(earlier)[at].picks.has(pick) {
+    picks_follow_withdrawals(earlier, at, pick)
+    entry = earlier.first_where(it => calls_for(it, pick, held_after(earlier)[at])) else return
+    prove calls_for(entry, pick, held_after(entries)[at])
+  } else {
+    prove calls_for(entries[entries.size - 1], pick, held_after(entries)[at])
+  }
+}
+
+proof fn nothing_is_overdrawn(entries: [Entry]) {
+  claim every it in held_after(entries) { it.picks.sum(pick => pick.cartons) <= it.arrival.cartons }
+
+  if entries.size > 0 { nothing_is_overdrawn(entries[..entries.size - 1]) }
+}
+
+proof fn shares_add_up(held: [Holding], count: Int, entry: Entry, withdrawal: Withdrawal, id: Int) {
+  require 0 <= count <= held.size
+  require every it in held { it.spare(withdrawal.source) >= 0 }
+  claim drawn_on(held, entry, withdrawal)[..count].sum(it => picked_for(id, it.picks))
+    == held[..count].sum(it => picked_for(id, it.picks))
+      + if entry.id == id {
+        min(withdrawal.cartons, spare_in(held[..count], withdrawal.source))
+      } else {
+        0
+      }
+
+  if count > 0 {
+    shares_add_up(held, count - 1, entry, withdrawal, id)
+    prove picked_for(id, drawn_on(held, entry, withdrawal)[count - 1].picks)
+      == picked_for(id, held[count - 1].picks)
+        + if entry.id == id { share_of(held, count - 1, withdrawal) } else { 0 }
+  }
+}
+
+proof fn withdrawals_are_met(entries: [Entry], id: Int) {
+  require is_covered(entries)
+  claim held_after(entries).sum(it => picked_for(id, it.picks))
+    == entries.sum(entry => asked_by(id, entry))
+
+  entry = entries.last() else return
+  spec earlier = entries[..entries.size - 1]
+  withdrawals_are_met(earlier, id)
+  if entry.movement is :withdrawal(withdrawal) {
+    nothing_is_overdrawn(earlier)
+    shares_add_up(held_after(earlier), held_after(earlier).size, entry, withdrawal, id)
+  }
+}
