@@ -5,7 +5,7 @@ import unicode
 import ./calendar { month_after }
 import ./entries { Entry, Movement, is_bookable }
 import ./invoice { Invoice, invoice_for }
-import ./journal { Journal }
+import ./journal { Journal, are_told_apart, max_id, share_a_code }
 import ./stock { Shortage }
 import ./tariff { Tariff }
 
@@ -29,6 +29,7 @@ pub type Refusal =
   | month_closed(through: YearMonth)
   | lot_code_taken(Text)
   | entry_gone
+  | out_of_ids
 
 pub fn Account.new(name: Str, tariff: Tariff) -> Account {
   Account { name, tariff, journal: Journal.empty(), issued: [] }
@@ -53,6 +54,7 @@ pub fn Account.remove(edit self, id: Int) { @rewrite(id, none) }
 
 // Every change to the entries comes through here.
 fn Account.rewrite(edit self, id: Int, replacement: Entry?) {
+  proved require if replacement is some(entry) { entry.id == id }
   claim if fails { identical(self, old self) }
   claim @issued == old @issued
 
@@ -66,13 +68,15 @@ fn Account.rewrite(edit self, id: Int, replacement: Entry?) {
   }
 
   var entries = @journal.entries.filter(entry => entry.id != id)
+  prove are_told_apart(entries)
   for entry in @journal.entries {
     if entry.id == id { @require_open(entry.date) }
   }
 
   if replacement is some(entry) {
     @require_open(entry.date)
-    if entry.movement is :arrival(arrival) { require_new_code(entries, arrival.lot) }
+    if id > max_id { fail Refusal.out_of_ids }
+    require_new_code(entries, entry)
     entries.push(entry)
   }
 
@@ -85,8 +89,11 @@ fn Account.require_open(self, date: Date) {
   }
 }
 
-fn require_new_code(entries: [Entry], code: Str) {
-  key = unicode.name_key(code)
+fn require_new_code(entries: [Entry], added: Entry) {
+  claim fails == any entry in entries { share_a_code(entry, added) }
+
+  :arrival(arrival) = added.movement else return
+  key = unicode.name_key(arrival.lot)
   for entry in entries {
     if entry.movement is :arrival(other) and unicode.name_key(other.lot) == key {
       fail Refusal.lot_code_taken(other.lot)

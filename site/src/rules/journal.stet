@@ -1,6 +1,7 @@
 // A trader's entries in the order that they happened, with the stock that they leave.
+import unicode
 import ./calendar { Day }
-import ./entries { Arrival, Entry, Withdrawal }
+import ./entries { Arrival, Entry, Withdrawal, key_of }
 import ./holding { Holding, drawn_on, held_after, holding_of, is_covered, share_of, spare_in }
 import ./lot { Lot, Pick }
 import ./stock { Order, Shortage, Stock, could_give, due_from, gave_to, is_source }
@@ -14,6 +15,24 @@ pub type Journal { pub readonly entries: List<Entry>, pub readonly stock: Stock 
   // The stock is just what the plain version in holding.stet leaves, and nothing is overdrawn.
   claim is_in_order(@entries) and is_covered(@entries)
   claim identical(@stock.lots.map(holding_of), held_after(@entries))
+  claim are_told_apart(@entries)
+
+pub const max_id = 1_000_000_000
+
+// Each entry has an id of its own, and each lot a code of its own.
+pub spec fn are_told_apart(entries: [Entry]) -> Bool {
+  every later, entry in entries {
+    entry.id <= max_id and every earlier in 0..later {
+      entries[earlier].id != entry.id and not share_a_code(entries[earlier], entry)
+    }
+  }
+}
+
+pub spec fn share_a_code(a: Entry, b: Entry) -> Bool {
+  a.movement is :arrival(first)
+    and b.movement is :arrival(second)
+    and key_of(first.lot) == key_of(second.lot)
+}
 
 // Goods can leave on the day that they come, so a day's arrivals go first. Otherwise, a day's
 // entries are in the order that they were made.
@@ -49,6 +68,7 @@ pub fn Journal.empty() -> Journal { Journal { entries: [], stock: Stock() } }
 // Plays the entries from the first day, so a backdated one can't use goods that hadn't come yet,
 // or leave a later withdrawal short. It fails with the first Shortage.
 pub fn Journal.of(take entries: List<Entry>) -> Journal {
+  proved require are_told_apart(entries)
   claim if succeeds { is_permutation(result.entries, old entries) } else { overdraws(old entries) }
 
   entries.sort_by(
@@ -135,17 +155,44 @@ pub fn Journal.shares_of(self, withdrawal: Int) -> List<Share> {
   })
 }
 
-const max_id = 1_000_000_000
+pub fn Journal.next_id(self) -> Int {
+  claim every entry in @entries { entry.id < result }
 
-pub fn Journal.next_id(self) -> Int { (@entries.map(entry => entry.id).max() else 0) + 1 }
+  (@entries.map(entry => entry.id).max() else 0) + 1
+}
 
-// Only the entries are saved. Loading plays them again, so it rejects any that overdraw the stock.
+// Only the entries are saved. Loading plays them again, and holds them to the rules that the
+// forms keep.
 pub Journal is StandIn {
   fn stand_in(self) -> List<Entry> { @entries }
 
   fn from_stand_in(take entries: List<Entry>) -> Journal? {
-    ids = entries.map(entry => entry.id)
-    if Set.of(ids).size != ids.size or ids.any(id => id > max_id) { return none }
+    if not has_own_ids_and_codes(entries) { return none }
     Journal.of(entries) catch Shortage(_) { return none }
   }
+}
+
+fn has_own_ids_and_codes(entries: [Entry]) -> Bool {
+  claim result == are_told_apart(entries)
+
+  var ids = Set<Int>(), codes = Set<Text>()
+  for at, entry in entries {
+    invariant are_told_apart(entries[..at])
+    invariant every id: Int {
+      ids.has(id) == any it in entries[..at] { it.id == id }
+    }
+
+    invariant every code: Text {
+      codes.has(code) == any it in entries[..at] {
+        it.movement is :arrival(arrival) and key_of(arrival.lot) == code
+      }
+    }
+
+    if entry.id > max_id or not ids.add(entry.id) { return false }
+    if entry.movement is :arrival(arrival) and not codes.add(unicode.name_key(arrival.lot)) {
+      return false
+    }
+  }
+
+  true
 }
