@@ -15,7 +15,11 @@ pub type Subject = storage(lot: Int) | handling_in | handling_out | service(entr
 pub data Line { subject: Subject, period: Period, days: List<Charge> }
   where days.size == period.size()
 
-pub fn Line.amount(self) -> Aed { @days.sum(charge => charge.amount()) }
+pub fn Line.amount(self) -> Aed {
+  claim result.units == worth(@days)
+
+  @days.sum(charge => charge.amount())
+}
 
 pub fn Line.quantity(self) -> Int { @days.sum(charge => charge.quantity) }
 
@@ -25,7 +29,8 @@ pub fn Line.quantity_on(self, day: Int) -> Int {
   if @period.has(day) { @days[day - @period.first].quantity } else { 0 }
 }
 
-spec fn worth(charges: [Charge]) -> Int { charges.sum(it => it.rate.units * it.quantity) }
+// What some charges come to, in fils.
+pub spec fn worth(charges: [Charge]) -> Int { charges.sum(it => it.rate.units * it.quantity) }
 
 // The days added up by their rate, as an invoice prints them.
 pub fn Line.parts(self) -> List<Charge> {
@@ -44,7 +49,13 @@ pub fn Line.parts(self) -> List<Charge> {
   parts
 }
 
-pub fn total_of(lines: [Line]) -> Aed { lines.sum(line => line.amount()) }
+pub spec fn worth_of(lines: [Line]) -> Int { lines.sum(line => worth(line.days)) }
+
+pub fn total_of(lines: [Line]) -> Aed {
+  claim result.units == worth_of(lines)
+
+  lines.sum(line => line.amount())
+}
 
 // A line at one rate, for whatever `quantity_on` counts on each day.
 pub fn flat_line(subject: Subject, period: Period, rate: Aed, quantity_on: fn(Int) -> Int) -> Line {
