@@ -2,12 +2,14 @@
 import json { Json }
 import time { Date, YearMonth }
 import unicode
-import ./calendar { month_after }
+import ./calendar { days_follow_months, month_after, period_of }
 import ./entries { Entry, Movement, is_bookable }
-import ./invoice { Invoice, invoice_for }
-import ./journal { Journal, are_told_apart, max_id, share_a_code }
+import ./invoice { Invoice, invoice_for, later_entries_change_no_invoice }
+import ./journal { Journal, agree_through, are_told_apart, max_id, goes_before, share_a_code }
 import ./stock { Shortage }
 import ./tariff { Tariff }
+
+part proofs/account
 
 // An issued invoice keeps the tariff that it was priced by.
 pub data Issued { month: YearMonth, on: Date, tariff: Tariff } where is_bookable(month.first_day())
@@ -21,6 +23,27 @@ pub type Account {
 }
   // Each issued month is later than the last, so none is issued twice.
   claim every i in 1..@issued.size { @issued[i - 1].month < @issued[i].month }
+
+  // Only reopening takes an invoice back.
+  claim every method except [reopen] {
+    every it in old @issued {
+      @issued.has(it) and agree_through(it.month, old @journal, @journal)
+    }
+  }
+
+// That's all it takes to keep an invoice as it was, whatever happens to the tariff or later
+// entries.
+pub proof fn an_issued_invoice_never_changes(issued: Issued, then: Account, now: Account) {
+  require then.issued.has(issued) and now.issued.has(issued)
+  require agree_through(issued.month, then.journal, now.journal)
+  claim now.invoice(issued.month) == then.invoice(issued.month)
+  claim now.invoice(issued.month).tariff == issued.tariff
+
+  prove then.tariff_for(issued.month) == issued.tariff
+    and now.tariff_for(issued.month) == issued.tariff
+
+  later_entries_change_no_invoice(then.journal, now.journal, issued.tariff, issued.month)
+}
 
 pub Account is Json
 
@@ -81,6 +104,10 @@ fn Account.rewrite(edit self, id: Int, replacement: Entry?) {
   }
 
   @journal = Journal.of(entries) catch shortage { fail Refusal.short(shortage) }
+  prove every it in @issued { agree_through(it.month, old @journal, @journal) } by {
+    prove @is_closed(it.month)
+    same_entries_agree(old @journal, @journal, it.month)
+  }
 }
 
 fn Account.require_open(self, date: Date) {
@@ -139,6 +166,13 @@ pub fn Account.issue(edit self, month: YearMonth, today: Date) -> Bool {
 
 // Only the latest invoice can be taken back, since later months rest on the earlier ones.
 pub fn Account.reopen(edit self, month: YearMonth) -> Bool {
+  claim result == (old @closed_through() == month)
+  claim every it in old @issued {
+    if result and it.month == month { not @is_closed(month) } else { @issued.has(it) }
+  }
+
+  claim identical(@journal, old @journal)
+
   if @closed_through() != month { return false }
   @issued.pop()
   true

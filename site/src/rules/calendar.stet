@@ -25,6 +25,11 @@ pub proof fn each_day_has_one_month(date: Date, month: YearMonth) {
   claim period_of(month).has(date.day_number()) == (date.year_month() == month)
 }
 
+pub proof fn days_follow_months(date: Date, month: YearMonth) {
+  claim (date.day_number() <= period_of(month).last) == (date.year_month() <= month)
+  claim (date.day_number() < period_of(month).first) == (date.year_month() < month)
+}
+
 test "each month starts the day after the last one ends" {
   month = month_after(YearMonth { year: 2000, month: 1 }, count: each(0..1200))
   expect period_of(month_after(month)).first == period_of(month).last + 1

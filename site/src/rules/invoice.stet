@@ -2,10 +2,11 @@
 import time { YearMonth }
 import ./calendar { Period, each_day_has_one_month, period_of }
 import ./entries { Entry }
-import ./journal { Journal }
+import ./holding { held_after }
+import ./journal { Journal, agree_through, the_past_is_settled }
 import ./line { Charge, Line, flat_line, total_of, worth, worth_of }
 import ./lot { Lot, pallets_for }
-import ./storage { storage_lines }
+import ./storage { storage_charge, storage_line, storage_lines }
 import ./tariff { Aed, Rates, Tariff }
 
 part proofs/invoice
@@ -237,4 +238,20 @@ pub data Invoicing { journal: Journal, tariff: Tariff, month: YearMonth }
 
 spec fn pallets_billed(from: Invoicing, day: Int) -> Int {
   invoice_for(from.journal, from.tariff, from.month).storage.sum(line => line.quantity_on(day))
+}
+
+// Whatever is entered, amended or removed after a month, its invoice stays the same in every part.
+pub proof fn later_entries_change_no_invoice(
+  then: Journal,
+  now: Journal,
+  tariff: Tariff,
+  month: YearMonth,
+) {
+  require agree_through(month, then, now)
+  claim invoice_for(then, tariff, month) == invoice_for(now, tariff, month)
+
+  spec period = period_of(month)
+  storage_is_settled(then, now, tariff.rates, period)
+  entries_are_settled(then.entries, period)
+  entries_are_settled(now.entries, period)
 }

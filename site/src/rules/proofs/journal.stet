@@ -99,3 +99,48 @@ proof fn withdrawals_are_met(entries: [Entry], id: Int) {
     shares_add_up(held_after(earlier), held_after(earlier).size, entry, withdrawal, id)
   }
 }
+
+proof fn nothing_is_dated_later(entries: [Entry], last: Day) {
+  require every entry in entries { entry.day() <= last }
+  claim every it in held_after(entries) {
+    every pick in it.picks { pick.day <= last }
+  }
+
+  if entries.size > 0 { nothing_is_dated_later(entries[..entries.size - 1], last) }
+}
+
+proof fn later_entries_only_add(entries: [Entry], last: Day) {
+  require is_in_order(entries)
+  claim grew_from(
+    held_after(entries.filter(entry => entry.day() <= last)),
+    held_after(entries),
+    last,
+  )
+
+  latest = entries.last() else return
+  if latest.day() <= last {
+    prove every entry in entries { entry.day() <= last }
+    filter_all(entries, entry => entry.day() <= last)
+    nothing_is_dated_later(entries, last)
+    prove every it in held_after(entries) {
+      identical(it.picks.filter(pick => pick.day <= last), it.picks)
+    } by {
+      filter_all(it.picks, pick => pick.day <= last)
+    }
+
+    return
+  }
+
+  spec earlier = entries[..entries.size - 1]
+  later_entries_only_add(earlier, last)
+  prove identical(
+    entries.filter(entry => entry.day() <= last),
+    earlier.filter(entry => entry.day() <= last),
+  )
+  prove every i, it in held_after(earlier) {
+    identical(
+      held_after(entries)[i].picks.filter(pick => pick.day <= last),
+      it.picks.filter(pick => pick.day <= last),
+    )
+  }
+}
