@@ -6,9 +6,10 @@ import uploads
 import widgets/dialog
 import ../desk
 import ../rules/account { Account }
-import ../rules/books { Books, Warehouse }
+import ../rules/books { Books, Warehouse, read_backup }
 import ../rules/tariff { standard_tariff }
 import ../words/formats { counted }
+import ../words/refusals { explain_flaw }
 import ./frame { FormDialog, Problem }
 
 pub view FreshStartForm() {
@@ -50,11 +51,12 @@ pub view RestoreDialog() {
     restart if running
 
     text = await Files.read_text(file) else ""
-    if json.try_decode<Books>(text) is some(books) {
-      replace_books(books, "Restored the books of {counted(books.accounts.size, "trader")}.")
-    } else {
-      @problem = "That isn't a backup from this page, or it has been damaged. Nothing was changed."
+    books = read_backup(text) catch flaw {
+      @problem = "{explain_flaw(flaw)} Nothing was changed."
+      return
     }
+
+    replace_books(books, "Restored the books of {counted(books.accounts.size, "trader")}.")
   }
 
   <dialog.Dialog class="form-dialog" aria-label="Restore a backup" on.close={desk.close_form()}>

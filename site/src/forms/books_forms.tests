@@ -1,4 +1,5 @@
 import test_tabs { BrowserTab, css, open_tab }
+import ../rules/tariff { standard_tariff }
 
 with test_tabs
 
@@ -42,6 +43,37 @@ test "a backup that overdraws its stock is refused" {
   restore(tab, backup_of(tab).replace(`"cartons":132`, `"cartons":231`))
   expect tab.has_text(css("dialog"), "Nothing was changed.")
   expect tab.stored(:local, "books") is none
+}
+
+test "a backup that has closed December without billing it is refused" {
+  tab = open_tab("/")
+  backup = backup_of(tab)
+  december = `{"month":"2026-12","on":"2027-01-01","tariff":` + json.encode(standard_tariff) + `},`
+  expect backup.contains(december)
+  restore(tab, backup.replace(december, ""))
+  expect tab.texts(css("dialog .danger")) == [
+    "In that backup, Al Noor General Trading's invoice for January 2027 was issued out of turn. Nothing was changed.",
+  ]
+  expect tab.stored(:local, "books") is none
+}
+
+test "a backup with two lots of one code is refused" {
+  tab = open_tab("/")
+  restore(tab, backup_of(tab).replace("L-105", "L-101"))
+  expect tab.texts(css("dialog .danger"))
+    == ["In that backup, Al Noor General Trading has two lots called L-101. Nothing was changed."]
+  expect tab.stored(:local, "books") is none
+}
+
+test "such books still open if an earlier version restored them, so that they can be mended" {
+  tab = open_tab("/")
+  tab.store(:local, "books", backup_of(tab).replace("L-105", "L-101"))
+  expect tab.count(css(".notice")) == 0
+  tab.click("Movements")
+  tab.click("Edit Solar lanterns arrival of 18 Feb 2027")
+  tab.type("Lot", "L-105")
+  tab.click("Save arrival")
+  expect read_backup(tab.stored(:local, "books") else "") succeeds
 }
 
 test "saved books that can't be read are reported, and not lost" {

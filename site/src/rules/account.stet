@@ -2,10 +2,15 @@
 import json { Json }
 import time { Date, YearMonth }
 import unicode
-import ./calendar { days_follow_months, month_after, period_of }
+import ./calendar { days_follow_months, each_day_has_one_month, month_after, period_of }
 import ./entries { Entry, Movement, is_bookable }
+import ./holding { held_after }
 import ./invoice { Invoice, invoice_for, later_entries_change_no_invoice }
-import ./journal { Journal, agree_through, are_told_apart, max_id, goes_before, share_a_code }
+import ./journal {
+  Journal, agree_through, each_lot_arrived, goes_before, have_own_codes, have_own_ids, max_id,
+  share_a_code, the_past_is_settled,
+}
+import ./lot { pallets_are_settled, pallets_never_grow }
 import ./stock { Shortage }
 import ./tariff { Tariff }
 
@@ -23,6 +28,12 @@ pub type Account {
 }
   // Each issued month is later than the last, so none is issued twice.
   claim every i in 1..@issued.size { @issued[i - 1].month < @issued[i].month }
+
+  // A new account is sound and so is a restored one, so they all stay that way. It isn't asked of
+  // the books in the browser, where an earlier version may have restored some that aren't.
+  claim every method {
+    if is_sound(old @journal, old @issued) { is_sound(@journal, @issued) }
+  }
 
   // Only reopening takes an invoice back.
   claim every method except [reopen] {
@@ -47,6 +58,18 @@ pub proof fn an_issued_invoice_never_changes(issued: Issued, then: Account, now:
 
 pub Account is Json
 
+// No two lots share a code, no invoice was issued early, and no month was skipped: a closed month
+// has been issued exactly if it has anything to bill.
+pub spec fn is_sound(journal: Journal, issued: [Issued]) -> Bool {
+  have_own_codes(journal.entries)
+    and (every it in issued { it.month.last_day() <= it.on })
+    and every month: YearMonth {
+      if issued.any(it => it.month >= month) {
+        issued.any(it => it.month == month) == journal.is_busy_in(month)
+      }
+    }
+}
+
 pub type Refusal =
   | short(Shortage)
   | month_closed(through: YearMonth)
@@ -55,6 +78,8 @@ pub type Refusal =
   | out_of_ids
 
 pub fn Account.new(name: Str, tariff: Tariff) -> Account {
+  claim is_sound(result.journal, result.issued)
+
   Account { name, tariff, journal: Journal.empty(), issued: [] }
 }
 
@@ -91,7 +116,7 @@ fn Account.rewrite(edit self, id: Int, replacement: Entry?) {
   }
 
   var entries = @journal.entries.filter(entry => entry.id != id)
-  prove are_told_apart(entries)
+  prove have_own_ids(entries)
   for entry in @journal.entries {
     if entry.id == id { @require_open(entry.date) }
   }
@@ -103,11 +128,9 @@ fn Account.rewrite(edit self, id: Int, replacement: Entry?) {
     entries.push(entry)
   }
 
-  @journal = Journal.of(entries) catch shortage { fail Refusal.short(shortage) }
-  prove every it in @issued { agree_through(it.month, old @journal, @journal) } by {
-    prove @is_closed(it.month)
-    same_entries_agree(old @journal, @journal, it.month)
-  }
+  journal = Journal.of(entries) catch shortage { fail Refusal.short(shortage) }
+  proof closed_months_are_kept(self, journal)
+  @journal = journal
 }
 
 fn Account.require_open(self, date: Date) {
@@ -142,7 +165,27 @@ pub fn Account.invoice(self, month: YearMonth) -> Invoice {
 
 // The earliest open month that has anything to bill.
 pub fn Account.next_to_issue(self) -> YearMonth? {
-  if @closed_through() is some(latest) and not @invoice(month_after(latest)).is_empty() {
+  claim if result is some(due) { not @is_closed(due) and @journal.is_busy_in(due) }
+  claim every month: YearMonth {
+    if not @is_closed(month) and @journal.is_busy_in(month) { result is some(due) and due <= month }
+  }
+
+  prove every month: YearMonth {
+    if not @is_closed(month) and @journal.is_busy_in(month) {
+      has_open_entry_by(self, month)
+        or (@closed_through() is some(latest) and @journal.is_busy_in(month_after(latest)))
+    }
+  } by {
+    business_starts_somewhere(self, month)
+  }
+
+  prove every entry in @journal.entries { @journal.is_busy_in(entry.date.year_month()) } by {
+    each_day_has_one_month(entry.date, entry.date.year_month())
+  }
+
+  proof months_are_in_order(@journal)
+
+  if @closed_through() is some(latest) and @journal.is_busy_in(month_after(latest)) {
     return month_after(latest)
   }
 
@@ -152,6 +195,13 @@ pub fn Account.next_to_issue(self) -> YearMonth? {
 
 // Months are issued in order, each once it has reached its last day.
 pub fn Account.can_issue(self, month: YearMonth, today: Date) -> Bool {
+  // The earliest open month with anything to bill can be issued, and no other can.
+  spec is_next = not @is_closed(month) and @journal.is_busy_in(month) and every earlier: YearMonth {
+    if earlier < month and not @is_closed(earlier) { not @journal.is_busy_in(earlier) }
+  }
+
+  claim result == (is_next and month.last_day() <= today and 2000 <= month.year <= 2099)
+
   not @is_closed(month)
     and @next_to_issue() == month
     and month.last_day() <= today
@@ -159,6 +209,11 @@ pub fn Account.can_issue(self, month: YearMonth, today: Date) -> Bool {
 }
 
 pub fn Account.issue(edit self, month: YearMonth, today: Date) -> Bool {
+  claim result == (old self).can_issue(month, today)
+  claim @issued
+    == old @issued + if result { [Issued { month, on: today, tariff: @tariff }] } else { [] }
+  claim identical(self, Account { ..old self, issued: @issued })
+
   if not @can_issue(month, today) { return false }
   @issued.push(Issued { month, on: today, tariff: @tariff })
   true
@@ -176,4 +231,20 @@ pub fn Account.reopen(edit self, month: YearMonth) -> Bool {
   if @closed_through() != month { return false }
   @issued.pop()
   true
+}
+
+// The first invoice that the clerk couldn't have issued, which is found by issuing them all again.
+pub fn Account.issued_out_of_turn(self) -> YearMonth? {
+  claim if have_own_codes(@journal.entries) { (result is none) == is_sound(@journal, @issued) }
+
+  var again = Account { ..self, issued: [] }
+  for at, it in @issued {
+    invariant identical(again.journal, @journal) and identical(again.issued, @issued[..at])
+    invariant if have_own_codes(@journal.entries) { is_sound(@journal, again.issued) }
+
+    if not again.can_issue(it.month, it.on) { return it.month }
+    again.issued.push(it)
+  }
+
+  none
 }

@@ -1,35 +1,81 @@
 import json
 import ./fixtures { month, serve }
+import ./tariff { standard_tariff }
 
 // The sample on 5 March 2027, as the first version of the page saved it. Never write it again.
 const first_backup: [u8] = embed "golden/first_backup.json"
 
 test "books that the first version saved are read as they were, and written back the same" {
-  books = json.decode<Books>(first_backup)
+  books = read_backup(first_backup.utf8_lossy())
   expect json.encode(books).bytes == first_backup.trim()
   expect books.accounts.map(account => account.closed_through()) == [month("2027-01"), none]
   expect books.accounts.map(account => account.invoice(month("2027-02")).total())
     == [3613.79, 787.50]
 }
 
-fn restored_with(was: Str, now: Str) -> Books? {
+fn restored_with(was: Str, now: Str) -> Books {
   expect first_backup.contains(was)
-  json.try_decode<Books>(first_backup.replace(was, now).utf8_lossy())
+  read_backup(first_backup.replace(was, now).utf8_lossy())
 }
 
 test "a backup can't have two lots with one code, or two entries with one id" {
-  expect restored_with("L-105", "L-106") is not none
-  expect restored_with("L-105", each("L-101", "l-101", " L-101")) is none
-  expect restored_with(`"id":13`, `"id":1`) is none
+  expect restored_with("L-105", "L-106") succeeds
+  expect restored_with("L-105", each("L-101", "l-101", " L-101")) fails :repeated_code(_, _)
+  expect restored_with(`"id":13`, `"id":1`) fails :unreadable
 
   // Each trader has their own codes.
-  expect restored_with("Z-1", "L-101") is not none
+  expect restored_with("Z-1", "L-101") succeeds
+}
+
+test "a backup can't leave blank what a form asks for" {
+  name = each(
+    "Gate Seven Logistics FZE",
+    "Zanzibar Spice Company",
+    "Z-1",
+    "Medjool dates",
+    "Shrink-wrapping",
+  )
+  expect restored_with(name, each("", " \u{a0}")) fails :blank_name
+  expect restored_with(each("Stone Town, Zanzibar", "Courier to Kochi"), "") succeeds
+}
+
+// The first trader's stock came on 14 December, and December and January have been issued.
+fn restored_with_issued(months: [(Str, Str)]) -> Books {
+  restored_with(listed([("2026-12", "2027-01-01"), ("2027-01", "2027-02-01")]), listed(months))
+}
+
+fn listed(months: [(Str, Str)]) -> Text {
+  tariff = json.encode(standard_tariff)
+  months.map(((it, on)) => "\{\"month\":\"{it}\",\"on\":\"{on}\",\"tariff\":{tariff}\}").join(",")
+}
+
+const december: (Str, Str) = ("2026-12", "2026-12-31")
+const january: (Str, Str) = ("2027-01", "2027-01-31")
+
+test "a backup can't have closed a month without billing it" {
+  expect restored_with_issued([december]) succeeds
+  expect restored_with_issued([january]) fails :out_of_turn(_, _)
+  expect restored_with_issued([december, ("2027-02", "2027-03-01")]) fails :out_of_turn(_, _)
+
+  // April has no entries, but its stock has to be billed before May's.
+  through_march = [december, january, ("2027-02", "2027-03-01"), ("2027-03", "2027-04-01")]
+  expect restored_with_issued(through_march[..] + [("2027-04", "2027-06-01")]) succeeds
+  expect restored_with_issued(through_march[..] + [("2027-05", "2027-06-01")]) fails :out_of_turn(
+    _, _,
+  )
+}
+
+test "nor can it have issued a month twice, out of order, early, or with nothing to bill" {
+  expect restored_with_issued([december, december]) fails :unreadable
+  expect restored_with_issued([january, december]) fails :unreadable
+  expect restored_with_issued([("2026-12", "2026-12-30")]) fails :out_of_turn(_, _)
+  expect restored_with_issued([("2026-11", "2026-12-01"), december]) fails :out_of_turn(_, _)
 }
 
 test "books that have used the last id refuse a new entry, which they couldn't read back" {
-  var books = restored_with(`"id":13`, `"id":999999999`) else panic("that id is allowed")
+  var books = restored_with(`"id":13`, `"id":999999999`)
   service = serve(0, "2027-03-04", 1, 5)
   books.accounts[0].add(service.date, service.movement)
   expect books.accounts[0].add(service.date, service.movement) fails :out_of_ids
-  expect json.try_decode<Books>(json.encode(books)) == books
+  expect read_backup(json.encode(books)) == books
 }

@@ -17,6 +17,8 @@ pub fn period_of(month: YearMonth) -> Period {
 pub fn date_of(day: Day) -> Date { Date.from_day_number(day) }
 
 pub fn month_after(month: YearMonth, count: Int = 1) -> YearMonth {
+  claim result.year * 12 + result.month == month.year * 12 + month.month + count
+
   month.plus_months(count) else panic("the books stay far from the calendar's ends")
 }
 

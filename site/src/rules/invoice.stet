@@ -3,9 +3,11 @@ import time { YearMonth }
 import ./calendar { Period, each_day_has_one_month, period_of }
 import ./entries { Entry }
 import ./holding { held_after }
-import ./journal { Journal, agree_through, the_past_is_settled }
+import ./journal {
+  Journal, agree_through, each_lot_arrived, goods_are_there_when_they_move, the_past_is_settled,
+}
 import ./line { Charge, Line, flat_line, total_of, worth, worth_of }
-import ./lot { Lot, pallets_for }
+import ./lot { Lot, pallets_are_settled, pallets_for }
 import ./storage { storage_charge, storage_line, storage_lines }
 import ./tariff { Aed, Rates, Tariff }
 
@@ -24,6 +26,14 @@ pub fn invoice_for(journal: Journal, tariff: Tariff, month: YearMonth) -> Invoic
   claim (result.month, result.tariff) == (month, tariff)
 
   claim every line in result.work { is_work(line, journal.entries, tariff, period_of(month)) }
+
+  claim every entry in journal.entries {
+    if entry.movement is :service(_) and period_of(month).has(entry.day()) {
+      any line in result.work { line.subject == :service(entry.id) }
+    }
+  }
+
+  claim result.work.is_empty() or any entry in journal.entries { period_of(month).has(entry.day()) }
 
   // Each entry's handling or service is charged once, in its own month.
   claim worth_of(result.work) == journal.entries.sum(entry => {
@@ -109,6 +119,13 @@ spec fn is_service(line: Line, entry: Entry) -> Bool {
 fn work_lines(entries: [Entry], tariff: Tariff, period: Period) -> List<Line> {
   proved require every entry in entries { period.has(entry.day()) }
   claim every line in result { is_work(line, entries, tariff, period) }
+  claim every entry in entries {
+    if entry.movement is :service(_) {
+      any line in result { line.subject == :service(entry.id) }
+    }
+  }
+
+  claim if entries.is_empty() { result.is_empty() }
   claim worth_of(result) == entries.sum(entry => fils_for_work(entry, tariff))
 
   var lines: List<Line> = [
@@ -129,6 +146,13 @@ fn work_lines(entries: [Entry], tariff: Tariff, period: Period) -> List<Line> {
 
   for at, entry in entries {
     invariant every line in lines { is_work(line, entries, tariff, period) }
+    invariant every it in entries[..at] {
+      if it.movement is :service(_) {
+        any line in lines { line.subject == :service(it.id) }
+      }
+    }
+
+    invariant if entries.is_empty() { lines.is_empty() }
     invariant worth_of(lines) == handling + entries[..at].sum(fils_for_service)
 
     :service(service) = entry.movement else continue
@@ -254,4 +278,24 @@ pub proof fn later_entries_change_no_invoice(
   storage_is_settled(then, now, tariff.rates, period)
   entries_are_settled(then.entries, period)
   entries_are_settled(now.entries, period)
+}
+
+// So the quick test of whether a month has anything to bill can stand for its invoice.
+pub proof fn busy_months_have_lines(journal: Journal, tariff: Tariff, month: YearMonth) {
+  claim journal.is_busy_in(month) == not invoice_for(journal, tariff, month).is_empty()
+
+  spec (lots, period) = (journal.stock.lots, period_of(month))
+  lines_follow_pallets(lots, tariff.rates, period)
+  each_lot_arrived(journal)
+  prove every entry in journal.entries {
+    if period.has(entry.day()) and entry.movement is not :service(_) {
+      any lot in lots { is_there_during(lot, period) }
+    }
+  } by {
+    goods_are_there_when_they_move(journal, entry)
+  }
+
+  prove every lot in lots {
+    if is_there_during(lot, period) { lot.pallets_on(period.first) > 0 or period.has(lot.arrived) }
+  }
 }

@@ -16,16 +16,19 @@ pub type Journal { pub readonly entries: List<Entry>, pub readonly stock: Stock 
   // The stock is just what the plain version in holding.stet leaves, and nothing is overdrawn.
   claim is_in_order(@entries) and is_covered(@entries)
   claim identical(@stock.lots.map(holding_of), held_after(@entries))
-  claim are_told_apart(@entries)
+  claim have_own_ids(@entries)
 
 pub const max_id = 1_000_000_000
 
-// Each entry has an id of its own, and each lot a code of its own.
-pub spec fn are_told_apart(entries: [Entry]) -> Bool {
+pub spec fn have_own_ids(entries: [Entry]) -> Bool {
   every later, entry in entries {
-    entry.id <= max_id and every earlier in 0..later {
-      entries[earlier].id != entry.id and not share_a_code(entries[earlier], entry)
-    }
+    entry.id <= max_id and every earlier in 0..later { entries[earlier].id != entry.id }
+  }
+}
+
+pub spec fn have_own_codes(entries: [Entry]) -> Bool {
+  every a in entries {
+    every b in entries { a.id == b.id or not share_a_code(a, b) }
   }
 }
 
@@ -69,7 +72,7 @@ pub fn Journal.empty() -> Journal { Journal { entries: [], stock: Stock() } }
 // Plays the entries from the first day, so a backdated one can't use goods that hadn't come yet,
 // or leave a later withdrawal short. It fails with the first Shortage.
 pub fn Journal.of(take entries: List<Entry>) -> Journal {
-  proved require are_told_apart(entries)
+  proved require have_own_ids(entries)
   claim if succeeds { is_permutation(result.entries, old entries) } else { overdraws(old entries) }
 
   entries.sort_by(
@@ -144,6 +147,13 @@ spec fn asked_by(id: Int, entry: Entry) -> Int {
   if entry.id == id and entry.movement is :withdrawal(withdrawal) { withdrawal.cartons } else { 0 }
 }
 
+// Whether anything was kept or done in a month. It's much quicker than making the invoice.
+pub fn Journal.is_busy_in(self, month: YearMonth) -> Bool {
+  period = period_of(month)
+  @stock.lots.any(lot => lot.pallets_on(period.first) > 0)
+    or @entries.any(entry => period.has(entry.day()))
+}
+
 pub fn Journal.entry(self, id: Int) -> read Entry? { @entries.first_where(entry => entry.id == id) }
 
 pub data Share { lot: Text, cartons: Int }
@@ -162,40 +172,50 @@ pub fn Journal.next_id(self) -> Int {
   (@entries.map(entry => entry.id).max() else 0) + 1
 }
 
-// Only the entries are saved. Loading plays them again, and holds them to the rules that the
-// forms keep.
+// Only the entries are saved. Loading plays them again, so it rejects any that overdraw the stock.
 pub Journal is StandIn {
   fn stand_in(self) -> List<Entry> { @entries }
 
   fn from_stand_in(take entries: List<Entry>) -> Journal? {
-    if not has_own_ids_and_codes(entries) { return none }
+    if not are_ids_usable(entries) { return none }
     Journal.of(entries) catch Shortage(_) { return none }
   }
 }
 
-fn has_own_ids_and_codes(entries: [Entry]) -> Bool {
-  claim result == are_told_apart(entries)
+fn are_ids_usable(entries: [Entry]) -> Bool {
+  claim result == have_own_ids(entries)
 
-  var ids = Set<Int>(), codes = Set<Text>()
+  var ids = Set<Int>()
   for at, entry in entries {
-    invariant are_told_apart(entries[..at])
+    invariant have_own_ids(entries[..at])
     invariant every id: Int {
       ids.has(id) == any it in entries[..at] { it.id == id }
     }
 
+    if entry.id > max_id or not ids.add(entry.id) { return false }
+  }
+
+  true
+}
+
+// A code that two lots share.
+pub fn Journal.repeated_code(self) -> Text? {
+  claim (result is none) == have_own_codes(@entries)
+
+  var codes = Set<Text>()
+  for at, entry in @entries {
+    invariant have_own_codes(@entries[..at])
     invariant every code: Text {
-      codes.has(code) == any it in entries[..at] {
+      codes.has(code) == any it in @entries[..at] {
         it.movement is :arrival(arrival) and key_of(arrival.lot) == code
       }
     }
 
-    if entry.id > max_id or not ids.add(entry.id) { return false }
-    if entry.movement is :arrival(arrival) and not codes.add(unicode.name_key(arrival.lot)) {
-      return false
-    }
+    :arrival(arrival) = entry.movement else continue
+    if not codes.add(unicode.name_key(arrival.lot)) { return arrival.lot }
   }
 
-  true
+  none
 }
 
 pub spec fn Journal.entries_through(self, last: Day) -> List<Entry> {

@@ -79,6 +79,25 @@ pub proof fn pallets_never_grow(lot: Lot, earlier: Int, later: Int) {
   claim lot.pallets_on(later) <= lot.pallets_on(earlier)
 }
 
+// Up to the `last` day, a lot's pallets don't depend on what's picked after it.
+pub proof fn pallets_are_settled(then: Lot, now: Lot, day: Int, last: Day) {
+  require day <= last and then.arrived == now.arrived and identical(then.arrival, now.arrival)
+  require identical(
+    then.picks.filter(pick => pick.day <= last),
+    now.picks.filter(pick => pick.day <= last),
+  )
+  claim then.pallets_on(day) == now.pallets_on(day)
+
+  prove then.picks.sum(pick => if pick.day < day { pick.cartons } else { 0 })
+    == then.picks
+      .filter(pick => pick.day <= last)
+      .sum(pick => if pick.day < day { pick.cartons } else { 0 })
+  prove now.picks.sum(pick => if pick.day < day { pick.cartons } else { 0 })
+    == now.picks
+      .filter(pick => pick.day <= last)
+      .sum(pick => if pick.day < day { pick.cartons } else { 0 })
+}
+
 test "a pallet is occupied through the day that its last carton leaves" {
   arrival = Arrival { lot: "A", goods: "Tea", cartons: 25, per_pallet: 10, free_days: 0 }
   var lot = Lot(1, 100, arrival)

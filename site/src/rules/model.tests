@@ -3,6 +3,7 @@ import json
 import time { YearMonth }
 import ./account { Account }
 import ./acts { Act, Change, History, Terms, change_for, submit, tariff_of }
+import ./books { Books, Warehouse, read_backup }
 import ./calendar { date_of }
 import ./entries { Entry }
 import ./invoice { Invoice }
@@ -140,9 +141,10 @@ fn take_step(step: Step, edit account: Account, edit ledger: Ledger) {
       if is_latest { ledger.sent.pop() }
     }
     :reload => {
-      loaded = json.decode<Account>(json.encode(account))
-      expect loaded == account
-      account = loaded
+      books = Books { warehouse: Warehouse { name: "Dock Nine", address: "" }, accounts: [account] }
+      loaded = read_backup(json.encode(books))
+      expect loaded == books
+      account = loaded.accounts[0]
     }
   }
 }

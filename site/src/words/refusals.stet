@@ -1,5 +1,6 @@
 // Why a change was refused, and what would get it through.
 import ../rules/account { Refusal }
+import ../rules/books { Flaw }
 import ../rules/calendar { date_of }
 import ../rules/journal { Journal }
 import ../rules/stock { Shortage, Wanted, wanted_from }
@@ -14,6 +15,16 @@ pub fn explain(refusal: Refusal, journal: Journal, changed: Int) -> Text {
     :lot_code_taken(code) => "There's already a lot {code}. Give this one its own code."
     :entry_gone => "This entry has been removed in another tab."
     :out_of_ids => "This trader's entries have used up their numbers. Add this under a new trader."
+  }
+}
+
+pub fn explain_flaw(flaw: Flaw) -> Text {
+  match flaw {
+    :unreadable => "That isn't a backup from this page, or it has been damaged."
+    :blank_name => "In that backup, a name or a lot's code is blank."
+    :repeated_code(trader, code) => "In that backup, {trader} has two lots called {code}."
+    :out_of_turn(trader, month) =>
+      "In that backup, {trader}'s invoice for {month_title(month)} was issued out of turn."
   }
 }
 

@@ -70,19 +70,10 @@ proof fn line_is_settled(then: Lot, now: Lot, usual: Rates, period: Period) {
   )
   claim storage_line(then, usual, period) == storage_line(now, usual, period)
 
-  prove every day in period.first..=period.last { then.cartons_on(day) == now.cartons_on(day) } by {
-    prove then.picks.sum(pick => if pick.day < day { pick.cartons } else { 0 })
-      == then.picks
-        .filter(pick => pick.day <= period.last)
-        .sum(pick => if pick.day < day { pick.cartons } else { 0 })
-    prove now.picks.sum(pick => if pick.day < day { pick.cartons } else { 0 })
-      == now.picks
-        .filter(pick => pick.day <= period.last)
-        .sum(pick => if pick.day < day { pick.cartons } else { 0 })
-  }
-
   prove every day in period.first..=period.last {
     storage_charge(then, usual, day) == storage_charge(now, usual, day)
+  } by {
+    pallets_are_settled(then, now, day, period.last)
   }
 }
 
@@ -113,4 +104,21 @@ proof fn storage_is_settled(then: Journal, now: Journal, usual: Rates, period: P
 
   prove then.stock.lots[..count].map(lot => storage_line(lot, usual, period))
     == now.stock.lots[..count].map(lot => storage_line(lot, usual, period))
+}
+
+spec fn is_there_during(lot: Lot, period: Period) -> Bool {
+  any day in period.first..=period.last { lot.pallets_on(day) > 0 }
+}
+
+proof fn lines_follow_pallets(lots: [Lot], usual: Rates, period: Period) {
+  claim storage_lines(lots, usual, period).is_empty()
+    == not any lot in lots { is_there_during(lot, period) }
+
+  prove every lot in lots {
+    storage_line(lot, usual, period).is_used() == is_there_during(lot, period)
+  } by {
+    prove every day in period.first..=period.last {
+      storage_line(lot, usual, period).days[day - period.first].quantity == lot.pallets_on(day)
+    }
+  }
 }

@@ -144,3 +144,41 @@ proof fn later_entries_only_add(entries: [Entry], last: Day) {
     )
   }
 }
+
+pub proof fn each_lot_arrived(journal: Journal) {
+  claim every lot in journal.stock.lots {
+    any entry in journal.entries { entry.day() == lot.arrived }
+  }
+
+  holdings_arrived(journal.entries)
+  prove every i, lot in journal.stock.lots { held_after(journal.entries)[i].arrived == lot.arrived }
+}
+
+proof fn holdings_arrived(entries: [Entry]) {
+  claim every it in held_after(entries) {
+    any entry in entries { entry.day() == it.arrived }
+  }
+
+  if entries.size > 0 { holdings_arrived(entries[..entries.size - 1]) }
+}
+
+pub proof fn goods_are_there_when_they_move(journal: Journal, entry: Entry) {
+  require journal.entries.has(entry) and entry.movement is not :service(_)
+  claim any lot in journal.stock.lots { lot.pallets_on(entry.day()) > 0 }
+
+  if entry.movement is :arrival(arrival) {
+    each_arrival_is_a_lot(journal)
+    prove lots_brought_by(entry).has((entry.id, entry.day(), arrival))
+    prove journal.entries.flat_map(lots_brought_by).has((entry.id, entry.day(), arrival))
+    lot = journal.stock.lots.first_where(it => it.arrived == entry.day()) else return
+    prove lot.cartons_on(entry.day()) > 0
+  } else {
+    each_withdrawal_is_met(journal, entry.id)
+    prove journal.entries.sum(it => asked_by(entry.id, it)) > 0
+    at = journal.stock.lots.find_where(it => picked_for(entry.id, it.picks) > 0) else return
+    pick = journal.stock.lots[at].picks.first_where(it => it.withdrawal == entry.id) else return
+    each_pick_was_ordered(journal, at, pick)
+    prove pick.day == entry.day()
+    prove journal.stock.lots[at].pallets_on(entry.day()) > 0
+  }
+}
