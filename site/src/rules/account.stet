@@ -8,7 +8,7 @@ import ./holding { held_after }
 import ./invoice { Invoice, invoice_for, later_entries_change_no_invoice }
 import ./journal {
   Journal, agree_through, each_lot_arrived, goes_before, have_own_codes, have_own_ids, max_id,
-  share_a_code, the_past_is_settled,
+  overdraws, share_a_code, the_past_is_settled,
 }
 import ./lot { pallets_are_settled, pallets_never_grow }
 import ./stock { Shortage }
@@ -90,21 +90,82 @@ pub fn Account.is_closed(self, month: YearMonth) -> Bool {
 }
 
 pub fn Account.add(edit self, date: Date, movement: Movement) {
+  require is_bookable(date)
+  spec entry = Entry { id: (old @journal).next_id(), date, movement }
+  spec proposed = old @journal.entries + [entry]
+  claim succeeds == (may_enter(old self, entry) and not overdraws(proposed))
+  claim if succeeds {
+    is_permutation(@journal.entries, proposed)
+  } else {
+    identical(self, old self)
+  }
+
+  proof filter_all(@journal.entries, it => it.id != entry.id)
   @rewrite(@journal.next_id(), Entry { id: @journal.next_id(), date, movement })
 }
 
 pub fn Account.amend(edit self, take entry: Entry) {
+  spec amended = old entry
+  spec proposed = others(old self, amended.id) + [amended]
+  claim succeeds
+    == ((old @journal.entries).any(it => it.id == amended.id)
+      and may_drop(old self, amended.id)
+      and may_enter(old self, amended)
+      and not overdraws(proposed))
+  claim if succeeds {
+    is_permutation(@journal.entries, proposed)
+  } else {
+    identical(self, old self)
+  }
+
   if @journal.entry(entry.id) is none { fail Refusal.entry_gone }
   @rewrite(entry.id, entry)
 }
 
-pub fn Account.remove(edit self, id: Int) { @rewrite(id, none) }
+pub fn Account.remove(edit self, id: Int) {
+  spec proposed = others(old self, id)
+  claim succeeds == (may_drop(old self, id) and not overdraws(proposed))
+  claim if succeeds {
+    is_permutation(@journal.entries, proposed)
+  } else {
+    identical(self, old self)
+  }
+
+  @rewrite(id, none)
+}
+
+spec fn others(account: Account, id: Int) -> List<Entry> {
+  account.journal.entries.filter(entry => entry.id != id)
+}
+
+spec fn is_open(account: Account, entry: Entry) -> Bool {
+  every it in account.issued { it.month < entry.date.year_month() }
+}
+
+spec fn may_drop(account: Account, id: Int) -> Bool {
+  every entry in account.journal.entries { entry.id != id or is_open(account, entry) }
+}
+
+spec fn may_enter(account: Account, entry: Entry) -> Bool {
+  is_open(account, entry)
+    and entry.id <= max_id
+    and not any other in others(account, entry.id) { share_a_code(other, entry) }
+}
 
 // Every change to the entries comes through here.
 fn Account.rewrite(edit self, id: Int, replacement: Entry?) {
   proved require if replacement is some(entry) { entry.id == id }
-  claim if fails { identical(self, old self) }
-  claim @issued == old @issued
+  spec proposed = others(old self, id) + if replacement is some(entry) { [entry] } else { [] }
+  spec is_allowed = may_drop(old self, id)
+    and if replacement is some(entry) { may_enter(old self, entry) } else { true }
+  claim succeeds == (is_allowed and not overdraws(proposed))
+  claim if succeeds {
+    is_permutation(@journal.entries, proposed)
+  } else {
+    identical(self, old self)
+  }
+
+  claim identical(self, Account { ..old self, journal: @journal })
 
   // A closed month neither loses an entry nor gains one.
   claim every entry in old @journal.entries {
@@ -128,6 +189,7 @@ fn Account.rewrite(edit self, id: Int, replacement: Entry?) {
     entries.push(entry)
   }
 
+  prove identical(entries, proposed)
   journal = Journal.of(entries) catch shortage { fail Refusal.short(shortage) }
   proof closed_months_are_kept(self, journal)
   @journal = journal

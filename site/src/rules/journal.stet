@@ -73,7 +73,8 @@ pub fn Journal.empty() -> Journal { Journal { entries: [], stock: Stock() } }
 // or leave a later withdrawal short. It fails with the first Shortage.
 pub fn Journal.of(take entries: List<Entry>) -> Journal {
   proved require have_own_ids(entries)
-  claim if succeeds { is_permutation(result.entries, old entries) } else { overdraws(old entries) }
+  claim fails == overdraws(old entries)
+  claim if succeeds { is_permutation(result.entries, old entries) }
 
   entries.sort_by(
     entry => (entry.day(), if entry.movement is :arrival(_) { 0 } else { 1 }, entry.id)
@@ -102,6 +103,7 @@ pub fn Journal.of(take entries: List<Entry>) -> Journal {
     }
   }
 
+  proof there_is_one_order(entries, old entries)
   Journal { entries, stock }
 }
 
@@ -168,6 +170,11 @@ pub fn Journal.shares_of(self, withdrawal: Int) -> List<Share> {
 
 pub fn Journal.next_id(self) -> Int {
   claim every entry in @entries { entry.id < result }
+  claim if @entries.is_empty() {
+    result == 1
+  } else {
+    @entries.any(entry => entry.id == result - 1)
+  }
 
   (@entries.map(entry => entry.id).max() else 0) + 1
 }

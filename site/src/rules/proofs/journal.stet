@@ -182,3 +182,14 @@ pub proof fn goods_are_there_when_they_move(journal: Journal, entry: Entry) {
     prove journal.stock.lots[at].pallets_on(entry.day()) > 0
   }
 }
+
+proof fn there_is_one_order(ordered: [Entry], entries: [Entry]) {
+  require is_permutation(ordered, entries) and is_in_order(ordered) and have_own_ids(ordered)
+  claim overdraws(entries) == not is_covered(ordered)
+
+  prove every other: List<Entry> {
+    if is_permutation(other, entries) and is_in_order(other) { identical(other[..], ordered) }
+  } by {
+    permutation_sorted(other, ordered, goes_before)
+  }
+}
