@@ -86,6 +86,8 @@ pub fn Account.new(name: Str, tariff: Tariff) -> Account {
 pub fn Account.closed_through(self) -> YearMonth? { @issued.last()?.month }
 
 pub fn Account.is_closed(self, month: YearMonth) -> Bool {
+  claim result == any it in @issued { month <= it.month }
+
   @closed_through() is some(latest) and month <= latest
 }
 
@@ -222,6 +224,9 @@ pub fn Account.tariff_for(self, month: YearMonth) -> Tariff {
 }
 
 pub fn Account.invoice(self, month: YearMonth) -> Invoice {
+  claim result == invoice_for(@journal, result.tariff, month)
+  claim result.tariff == (@issued.first_where(it => it.month == month)?.tariff else @tariff)
+
   invoice_for(@journal, @tariff_for(month), month)
 }
 

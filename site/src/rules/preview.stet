@@ -5,7 +5,7 @@ import ./calendar { Day, month_after, period_of }
 import ./invoice { Invoice, invoice_for }
 import ./journal { Journal }
 import ./lot { Lot, pallets_for }
-import ./storage { rates_for }
+import ./storage { rates_for, storage_charge }
 import ./tariff { Price, Rates }
 
 // `journal` has the entries that the invoices were made from.
@@ -14,6 +14,16 @@ pub data Preview { journal: Journal, invoices: List<Invoice> }
 // The invoices for the `count` months after this one, if nothing came or went once it had ended.
 // Later entries are ignored, and the lots keep their ages and what's left of their free days.
 pub fn preview_after(account: Account, month: YearMonth, count: Size) -> Preview {
+  claim is_permutation(
+    result.journal.entries,
+    account.journal.entries_through(period_of(month).last),
+  )
+  claim result.invoices.size == count
+  claim every i, invoice in result.invoices {
+    ahead = month_after(month, count: i + 1)
+    invoice == invoice_for(result.journal, account.tariff_for(ahead), ahead)
+  }
+
   last_day = period_of(month).last
   standing = Journal.of(account.journal.entries.filter(entry => entry.day() <= last_day)) catch _ {
     panic("dropping the latest entries can't leave an earlier one short")
@@ -37,6 +47,17 @@ pub data Rise { day: Day, rate: Price }
 
 // The first day after `day` on which a pallet of this lot costs more.
 pub fn next_rise(lot: Lot, usual: Rates, day: Day) -> Rise? {
+  spec today = storage_charge(lot, usual, day).rate
+  claim if result is some(rise) {
+    rise.day > day and rise.rate > today and rise.rate == storage_charge(lot, usual, rise.day).rate
+  }
+
+  claim every later: Day {
+    if later > day and storage_charge(lot, usual, later).rate != today {
+      result is some(rise) and rise.day <= later
+    }
+  }
+
   (rates, age) = (rates_for(lot, usual), lot.age_on(day))
   first_paid = lot.arrival.free_days + 1
   rises_at = if age < first_paid and rates.rate_at(first_paid) > 0 {

@@ -39,6 +39,12 @@ pub fn Rates.step_at(self, age: Int) -> Size {
 pub fn Rates.rate_at(self, age: Int) -> Price {
   require age >= 1
 
+  // The steps rise, so the last one that has been reached is also the dearest.
+  claim any step in @steps { step.from_age <= age and step.rate == result }
+  claim every step in @steps {
+    if step.from_age <= age { step.rate <= result }
+  }
+
   @steps[@step_at(age)].rate
 }
 
