@@ -137,3 +137,12 @@ pub data History { terms: Terms, opening: List<(Days, Delivery)>, acts: List<Act
 pub fn History.all_acts(self) -> List<Act> {
   @opening.map(((offset, delivery)) => Act.record(offset, :arrive(delivery))) + @acts
 }
+
+pub fn account_after(history: History) -> Account {
+  var account = Account("Noor", tariff_of(history.terms))
+  for act in history.all_acts() {
+    if change_for(act, account.journal.entries) is some(change) { _ = submit(edit account, change) }
+  }
+
+  account
+}
