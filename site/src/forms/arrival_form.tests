@@ -20,8 +20,12 @@ test "an arrival gets the next code and the usual free days" with test_tabs {
   expect tab.is_visible("17 pallets × 18.00")
 }
 
-test "saving an entry turns to its month" with test_tabs {
+test "an entry is priced in its own month, and saving it turns there" with test_tabs {
   tab = start("2027-04-02")
+
+  // With 20 free days, three pallets pay 2.50 for 9 days, and 18.00 each to come in.
+  tab.type("Free days", "20")
+  expect tab.texts(css(".effect")) == ["April's total goes from AED 5,040.00 to AED 5,167.58."]
   tab.click("Save arrival")
   expect tab.is_visible("On the floor, Fri 2 Apr")
 }

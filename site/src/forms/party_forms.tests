@@ -46,5 +46,25 @@ test "names and addresses show on the invoice" {
   tab.type("Name", "Dock Nine")
   tab.click("Save")
   expect tab.texts(css(".party strong")) == ["Dock Nine", "Al Noor General Trading"]
+  expect tab.texts(css(".party span"))[0].starts_with("Warehouse 14, South Zone")
   expect tab.texts(css(".party span"))[1] == "TRN 100200300"
+}
+
+test "a change is made to the trader who's open, whose tariff a new trader then copies" {
+  tab = open_tab("/")
+  pick(tab, "Zanzibar Spice Company")
+  tab.click("Tariff")
+  tab.type("Monthly minimum, AED", "4000")
+  tab.click("Save tariff")
+  expect tab.texts(css(".total dd")) == ["AED 4,200.00"]
+
+  pick(tab, "New trader…")
+  tab.type("Name", "Muscat Marine")
+  tab.click("Save")
+  tab.click("Tariff")
+  expect tab.value("Monthly minimum, AED") == "4000.00"
+  tab.click("Cancel")
+
+  pick(tab, "Al Noor General Trading")
+  expect tab.texts(css(".total dd")) == ["AED 3,613.79"]
 }

@@ -41,3 +41,11 @@ test "a step that's left blank stops the form, and Escape forgets it" {
   tab.click("Tariff")
   expect tab.count(css(".step")) == 3 and tab.is_visible("Add a step")
 }
+
+test "the form starts from the tariff, so saving it untouched changes nothing" {
+  tab = open_tab("/")
+  tab.click("Tariff")
+  expect tab.has_text(css(".effect"), "February's total stays at AED 3,613.79.")
+  tab.click("Save tariff")
+  expect tab.count(css("dialog")) == 0 and tab.is_disabled("Undo last change")
+}

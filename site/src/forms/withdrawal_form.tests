@@ -25,6 +25,7 @@ test "the form offers what's there on its date" {
   // What has already left that day isn't offered.
   tab.type("Date", "2027-02-17")
   expect tab.texts(css("dialog option")).has("Air fryers (98)")
+  expect tab.texts(css("dialog option")).last() == "L-102, in 10 Jan (98)"
 }
 
 test "a withdrawal takes the oldest stock, and frees its pallets from the next day" {

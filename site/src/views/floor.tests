@@ -17,6 +17,13 @@ test "the floor shows each lot's pallets on the chosen day" {
     "250 cartons · 5.00 a pallet", "arrives 18 Feb",
   ]
   expect loads(tab, 1) == ["40", "40", "40", "40", "5", "0", "0", "0", "0"]
+  for i, (pallets, band) in [
+    (5, "third"), (10, "second"), (10, "first"), (5, "first"), (0, "free"),
+  ] {
+    bay = css(".bay:nth-child({i + 1}) .pallets")
+    expect tab.attribute(bay, "aria-label") == "{pallets} pallets"
+    expect tab.attribute(bay, "data-band") == band
+  }
 
   tab.type("Day", "23")
   expect tab.is_visible("On the floor, Tue 23 Feb")
@@ -29,7 +36,8 @@ test "the chart stacks a day's pallets by their rate, against the busiest day" {
   tab = open_tab("/")
 
   // From the 18th to the 22nd, the lots have 5, 5, 10, 5 and 9 pallets.
-  expect tab.texts(css(".axis span"))[1] == "Drag to pick a day · peak of 34 pallets"
+  expect tab.texts(css(".axis span"))
+    == ["1 Feb", "Drag to pick a day · peak of 34 pallets", "28 Feb"]
 
   // On the 9th, 15 pallets are on the second step, 10 on the first and 5 are free.
   for i, (band, height) in [("second", "44.1"), ("first", "29.4"), ("free", "14.7")] {
@@ -70,4 +78,8 @@ test "the largest lot is billed in full, though only its last pallets are drawn"
   tab.click("Save arrival")
   expect tab.is_visible("700,000 pallet-days × 2.50")
   expect tab.texts(css(".more")) == ["99,960 +"] and tab.count(css(".more ~ .pallet")) == 40
+
+  // A strip of such long numbers shows just the chosen day's.
+  tab.click(css(".summary", showing: "Saffron"))
+  expect tab.texts(css(".count")) == ["100000"]
 }

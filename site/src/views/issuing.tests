@@ -1,5 +1,5 @@
 import csv
-import test_tabs { css, open_tab }
+import test_tabs { BrowserTab, css, open_tab }
 import ../rules/tariff { Aed }
 
 with test_tabs
@@ -21,6 +21,40 @@ test "issuing a month closes it, and reopening it asks first" {
   tab.click("Reopen")
   tab.click("Reopen the month")
   expect tab.texts(css(".stamp")) == ["Draft"]
+}
+
+fn sent_for_december(tab: BrowserTab) -> (List<Text>, Text) {
+  tab.click("Previous month")
+  tab.click("Previous month")
+  expect tab.texts(css(".stamp")) == ["Issued 1 Jan 2027"]
+  tab.click("Download the days as CSV")
+  downloads = tab.downloads()
+  (tab.texts(css(".sheet")), downloads[downloads.size - 1].text())
+}
+
+test "an issued invoice reads the same after a new tariff, a later entry and a reload" {
+  tab = open_tab("/")
+  sent = sent_for_december(tab)
+
+  tab.click("Tariff")
+  for label in [
+    "Rate of step 1",
+    "Handling in, AED a pallet",
+    "Monthly minimum, AED",
+    "VAT, percent",
+  ] {
+    tab.type(label, "1")
+  }
+
+  expect tab.texts(css(".effect"))
+    == ["December 2026 is closed, so its invoice won't change. Open months will."]
+  tab.click("Save tariff")
+  tab.click("Movements")
+  tab.click("Remove Ceylon tea withdrawal of 7 Feb 2027")
+
+  tab.reload()
+  expect tab.texts(css(".totals dt"))[1] == "VAT at 1%"
+  expect sent_for_december(tab) == sent
 }
 
 test "a month can't be issued early or out of turn" {

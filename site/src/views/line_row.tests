@@ -12,7 +12,8 @@ fn story_of(tab: BrowserTab, day: Str) -> List<Text> {
 test "a storage line opens into the pallets that were occupied on each day" {
   tab = open_tab("/")
   open_line(tab, "L-101")
-  expect tab.count(css(".day")) == 28
+  expect tab.texts(css(".day .date")) == List<Text>.filled_by(28, i => "{i + 1}")
+  expect tab.texts(css(".weekend .date")) == ["6", "7", "13", "14", "20", "21", "27", "28"]
   expect tab.texts(css(".count")).filter(it => it != "")
     == List<Text>.filled(7, "9") + List<Text>.filled(15, "5")
 
@@ -33,6 +34,21 @@ test "each day of a strip explains its charge" {
     "One pallet holds 30 of 40 cartons, and counts in full. 185 cartons left. It's the last day for 4 pallets.",
   ]
   expect story_of(tab, "Tue 23 Feb")[0] == "Tue 23 Feb: Every carton has left"
+}
+
+test "a lot's first day says what came in, and so does its handling" {
+  tab = open_tab("/")
+  open_line(tab, "L-104")
+  expect story_of(tab, "Mon 8 Feb")[0] == "Mon 8 Feb: Not here yet"
+  expect story_of(tab, "Tue 9 Feb") == [
+    "Tue 9 Feb: 5 pallets, free day 1 of 3",
+    "250 cartons came in. One pallet holds 10 of 60 cartons, and counts in full.",
+  ]
+
+  open_line(tab, "L-104")
+  open_line(tab, "Handling in")
+  expect story_of(tab, "Thu 18 Feb")
+    == ["Thu 18 Feb: 9 pallets × 18.00 = 162.00", "Lot L-105, Solar lanterns."]
 }
 
 test "free days carry on from the month before" {

@@ -14,10 +14,15 @@ fn column(tab: BrowserTab, number: Int) -> List<Text> {
 
 test "the newest entries are first, with where they came from and the stock after them" {
   tab = open_movements()
-  expect column(tab, 4)[..3] == [
+  expect column(tab, 1)[..6]
+    == ["27 Feb 2027", "22 Feb 2027", "18 Feb 2027", "17 Feb 2027", "11 Feb 2027", "9 Feb 2027"]
+  expect column(tab, 4)[..6] == [
     "70 from L-104 (named lot) · Air freight to Almaty",
     "165 from L-101, 75 from L-103 (oldest first) · Container to Umm Qasr",
     "L-105 · 9 pallets · 7 free days",
+    "132 from L-102 (oldest first) · Container to Mombasa",
+    "160 × 1.25",
+    "L-104 · 5 pallets · 3 free days",
   ]
   expect column(tab, 5)[..3] == ["−70", "−240", "+290"]
   expect column(tab, 6)

@@ -5,6 +5,7 @@ with test_tabs
 // At the end of February there are 5 pallets of L-102, 9 of L-103, 3 of L-104 and 9 of L-105.
 test "the preview prices the month-end stock through the next month" {
   tab = open_tab("/")
+  expect tab.texts(css(".teaser small")) == ["If it all stays through March"]
   expect tab.texts(css(".teaser strong")) == ["AED 3,890.78"]
   tab.click("See the cost of another month")
   expect tab.has_text(css(".premise"), "The 26 pallets left at the end of 28 Feb")
@@ -15,6 +16,8 @@ test "the preview prices the month-end stock through the next month" {
     "171 pallet-days × 2.50", "108 pallet-days × 4.00",
   ]
   expect tab.texts(css(".totals dd")) == ["3,705.50", "185.28", "AED 3,890.78"]
+  expect tab.texts(css(".list small"))
+    == ["L-102 · 98 cartons", "L-103 · 325 cartons", "L-104 · 180 cartons", "L-105 · 290 cartons"]
   expect tab.texts(css(".rise"))
     == ["6.50 from 11 Mar", "6.50 from 27 Mar", "8.00 from 2 Mar", "4.00 from 20 Mar"]
 
@@ -29,8 +32,10 @@ test "a later month can be chosen, and the months are added up" {
   tab.click("Another month")
   tab.click(css(".month", showing: "April"))
 
-  // April is 975 + 1,755 + 720 + 1,350 for the four lots, before VAT.
-  expect tab.texts(css(".cost"))[..2] == ["3,890.78", "5,040.00"]
+  // April is 975 + 1,755 + 720 + 1,350 for the four lots, before VAT. From May, a day is 173.50.
+  expect tab.texts(css(".cost"))
+    == ["3,890.78", "5,040.00", "5,647.43", "5,465.25", "5,647.43", "5,647.43"]
+  expect tab.texts(css(".preview h2")) == ["If it all stays through April 2027"]
   expect tab.texts(css(".total dd")) == ["AED 5,040.00"]
 
   // Its bar is drawn against May's 5,647.43, which is 31 days at the top rates.
@@ -49,4 +54,14 @@ test "the preview ignores what really moved afterward" {
   tab.click("Previous month")
   tab.click("Previous month")
   expect tab.is_visible("Nothing is left at the end of November 2026")
+}
+
+test "the rises after an issued month are at today's rates, and not at that month's" {
+  tab = open_tab("/")
+  tab.click("Tariff")
+  tab.type("Rate of step 3", "7.50")
+  tab.click("Save tariff")
+  tab.click("Previous month")
+  tab.click("Another month")
+  expect tab.texts(css(".rise")) == ["7.50 from 12 Feb", "4.00 from 9 Feb", "2.50 from 9 Feb"]
 }

@@ -23,8 +23,16 @@ test "the first visit shows last month's invoice, line by line" {
     == ["689.50", "820.00", "539.00", "415.00", "90.00", "252.00", "436.20", "200.00"]
   expect tab.texts(css(".totals dd")) == ["3,441.70", "172.09", "AED 3,613.79"]
   expect tab.texts(css(".due strong")) == ["AED 3,613.79"]
-  expect tab.texts(css(".subject small"))[2..4]
-    == ["L-103 · in 26 Jan 2027", "L-104 · in 9 Feb 2027 · own rates"]
+  expect tab.texts(css(".subject small")) == [
+    "L-101 · in 14 Dec 2026", "L-102 · in 10 Jan 2027", "L-103 · in 26 Jan 2027",
+    "L-104 · in 9 Feb 2027 · own rates", "L-105 · in 18 Feb 2027",
+    "For each pallet received", "For each carton withdrawn", "11 Feb 2027",
+  ]
+  expect tab.texts(css(".totals dt")) == ["Subtotal", "VAT at 5%", "Total"]
+  for i, band in ["free", "first", "second"] {
+    swatch = css(".line:nth-of-type(3) .part:nth-child({i + 1}) .swatch")
+    expect tab.attribute(swatch, "data-band") == band
+  }
 }
 
 test "a quiet month is topped up, and an empty one isn't billed" {
@@ -33,6 +41,7 @@ test "a quiet month is topped up, and an empty one isn't billed" {
   tab.click("Previous month")
   expect tab.texts(css(".line .amount")) == ["330.00", "216.00", "204.00"]
   expect tab.texts(css(".part")).last() == "750.00 − 546.00"
+  expect tab.texts(css(".subject small")).last() == "The monthly minimum is AED 750.00"
   expect tab.texts(css(".total dd")) == ["AED 787.50"]
 
   tab.click("Previous month")
