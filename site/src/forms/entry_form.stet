@@ -2,7 +2,7 @@
 import time { Date }
 import widgets/toasts
 import ../desk
-import ../rules/account { Account }
+import ../rules/account { Account, Refusal }
 import ../rules/entries { Entry, Movement, is_bookable }
 import ../words/days { shares }
 import ../words/formats { full_date, total_change }
@@ -20,15 +20,15 @@ pub view EntryForm(
   children: view(),
 ) {
   var was_sent = false
-  live trial = try_out(desk.account, editing?.id, @date, movement)
+  live trial = try_out(desk.account, editing, @date, movement)
 
   fn save() {
     @was_sent = true
     (:accepted(_), some(day), some(moved)) = (@trial, @date, movement) else return
-    id = editing?.id
+    was = editing
 
     // Another tab may have got in first. The trial then runs again, and says why it's refused.
-    desk.change_account(account => record(edit account, id, day, moved)) catch _ { return }
+    desk.change_account(account => record(edit account, was, day, moved)) catch _ { return }
     desk.show_date(day)
     desk.close_form()
     toasts.show("Recorded the {noun} of {full_date(day)}.", kind: :success)
@@ -55,19 +55,21 @@ pub view EntryForm(
   </FormDialog>
 }
 
-fn record(edit account: Account, id: Int?, date: Date, movement: Movement) {
-  if id is some(known) {
-    account.amend(Entry { id: known, date, movement })
+fn record(edit account: Account, editing: Entry?, date: Date, movement: Movement) {
+  if editing is some(was) {
+    // Its id isn't enough, since another tab may have removed it and given that id to a new entry.
+    if not account.journal.entries.has(was) { fail Refusal.entry_gone }
+    account.amend(Entry { id: was.id, date, movement })
   } else {
     account.add(date, movement)
   }
 }
 
-fn try_out(account: Account, editing: Int?, date: Date?, movement: Movement?) -> Trial {
+fn try_out(account: Account, editing: Entry?, date: Date?, movement: Movement?) -> Trial {
   (some(day), some(moved)) = (date, movement) else return :incomplete
   if not is_bookable(day) { return :refused("Enter a date from 2000 to 2099.") }
 
-  id = editing else account.journal.next_id()
+  id = editing?.id else account.journal.next_id()
   var changed = copy account
   record(edit changed, editing, day, moved) catch refusal {
     return :refused(explain(refusal, account.journal, id))

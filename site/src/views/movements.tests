@@ -93,3 +93,21 @@ test "undo can't erase what another tab has done" {
   second.click("Remove Medjool dates withdrawal of 27 Feb 2027")
   expect first.is_disabled("Undo last change") and column(first, 6)[0] == "673"
 }
+
+// An id is used again once the newest entry has been removed.
+test "an edit can't overwrite the entry that another tab has put in its place" {
+  (first, second) = (open_movements(), open_movements())
+  first.click("Edit Medjool dates withdrawal of 27 Feb 2027")
+  first.type("Cartons", "71")
+
+  second.click("Remove Medjool dates withdrawal of 27 Feb 2027")
+  second.click("Add service")
+  second.type("Service", "Fumigation")
+  second.type("Quantity", "4")
+  second.type("Price each, AED", "25")
+  second.click("Save service")
+
+  first.click("Save withdrawal")
+  expect column(second, 3)[0] == "Fumigation"
+  expect first.is_visible("This entry has been changed or removed in another tab.")
+}

@@ -13,7 +13,7 @@ pub fn explain(refusal: Refusal, journal: Journal, changed: Int) -> Text {
     :month_closed(latest) =>
       "Invoices are issued through {month_title(latest)}. Use a later date, or reopen that month."
     :lot_code_taken(code) => "There's already a lot {code}. Give this one its own code."
-    :entry_gone => "This entry has been removed in another tab."
+    :entry_gone => "This entry has been changed or removed in another tab."
     :out_of_ids => "This trader's entries have used up their numbers. Add this under a new trader."
   }
 }
