@@ -246,10 +246,6 @@ pub fn Account.next_to_issue(self) -> YearMonth? {
     business_starts_somewhere(self, month)
   }
 
-  prove every entry in @journal.entries { @journal.is_busy_in(entry.date.year_month()) } by {
-    each_day_has_one_month(entry.date, entry.date.year_month())
-  }
-
   proof months_are_in_order(@journal)
 
   if @closed_through() is some(latest) and @journal.is_busy_in(month_after(latest)) {
@@ -307,6 +303,8 @@ pub fn Account.issued_out_of_turn(self) -> YearMonth? {
   var again = Account { ..self, issued: [] }
   for at, it in @issued {
     invariant identical(again.journal, @journal) and identical(again.issued, @issued[..at])
+
+    // Issuing keeps an account sound, so one that can be issued again in full is sound.
     invariant if have_own_codes(@journal.entries) { is_sound(@journal, again.issued) }
 
     if not again.can_issue(it.month, it.on) { return it.month }

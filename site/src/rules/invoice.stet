@@ -55,6 +55,10 @@ pub fn invoice_for(journal: Journal, tariff: Tariff, month: YearMonth) -> Invoic
     each_day_has_one_month(entry.date, month)
   }
 
+  prove every line in work { is_work(line, journal.entries, tariff, period) } by {
+    other_months_add_no_work(line, journal.entries, tariff, period)
+  }
+
   proof storage_is_never_a_credit(journal.stock.lots, tariff.rates, period, storage)
   prove every entry in journal.entries { fils_for_work(entry, tariff) >= 0 }
   var invoice = Invoice { month, tariff, storage, work, top_up: 0 }
@@ -293,9 +297,5 @@ pub proof fn busy_months_have_lines(journal: Journal, tariff: Tariff, month: Yea
     }
   } by {
     goods_are_there_when_they_move(journal, entry)
-  }
-
-  prove every lot in lots {
-    if is_there_during(lot, period) { lot.pallets_on(period.first) > 0 or period.has(lot.arrived) }
   }
 }

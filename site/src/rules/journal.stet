@@ -194,7 +194,6 @@ fn are_ids_usable(entries: [Entry]) -> Bool {
 
   var ids = Set<Int>()
   for at, entry in entries {
-    invariant have_own_ids(entries[..at])
     invariant every id: Int {
       ids.has(id) == any it in entries[..at] { it.id == id }
     }

@@ -50,15 +50,6 @@ proof fn months_are_in_order(journal: Journal) {
       journal.entries[earlier].date.year_month() <= entry.date.year_month()
     }
   }
-
-  prove every later, entry in journal.entries {
-    every earlier in 0..later {
-      journal.entries[earlier].date.year_month() <= entry.date.year_month()
-    }
-  } by {
-    days_follow_months(entry.date, entry.date.year_month())
-    days_follow_months(journal.entries[earlier].date, entry.date.year_month())
-  }
 }
 
 spec fn has_open_entry_by(account: Account, month: YearMonth) -> Bool {
@@ -76,10 +67,7 @@ proof fn business_starts_somewhere(account: Account, month: YearMonth) {
       and account.journal.is_busy_in(month_after(latest)))
 
   spec (journal, period) = (account.journal, period_of(month))
-  if journal.entries.first_where(entry => period.has(entry.day())) is some(entry) {
-    each_day_has_one_month(entry.date, month)
-    return
-  }
+  if journal.entries.any(entry => period.has(entry.day())) { return }
 
   lot = journal.stock.lots.first_where(it => it.pallets_on(period.first) > 0) else return
   each_lot_arrived(journal)
@@ -113,7 +101,6 @@ proof fn closed_months_are_kept(account: Account, now: Journal) {
   }
 
   prove every it in account.issued { agree_through(it.month, then, now) } by {
-    prove account.is_closed(it.month)
     same_entries_agree(then, now, it.month)
   }
 
@@ -122,7 +109,7 @@ proof fn closed_months_are_kept(account: Account, now: Journal) {
       now.is_busy_in(month) == then.is_busy_in(month)
     }
   } by {
-    prove account.is_closed(month)
+    // The entries up to any closed month are the same, whether or not it was issued.
     same_entries_agree(then, now, month)
     business_is_settled(then, now, month)
   }

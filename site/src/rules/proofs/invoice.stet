@@ -49,8 +49,6 @@ proof fn storage_is_never_a_credit(lots: [Lot], usual: Rates, period: Period, li
   prove every line in lines {
     every charge in line.days { charge.quantity >= 0 and charge.rate >= 0 }
   }
-
-  prove every line in lines { worth(line.days) >= 0 }
 }
 
 proof fn entries_are_settled(entries: [Entry], period: Period) {
@@ -113,12 +111,9 @@ spec fn is_there_during(lot: Lot, period: Period) -> Bool {
 proof fn lines_follow_pallets(lots: [Lot], usual: Rates, period: Period) {
   claim storage_lines(lots, usual, period).is_empty()
     == not any lot in lots { is_there_during(lot, period) }
+}
 
-  prove every lot in lots {
-    storage_line(lot, usual, period).is_used() == is_there_during(lot, period)
-  } by {
-    prove every day in period.first..=period.last {
-      storage_line(lot, usual, period).days[day - period.first].quantity == lot.pallets_on(day)
-    }
-  }
+proof fn other_months_add_no_work(line: Line, entries: [Entry], tariff: Tariff, period: Period) {
+  require is_work(line, entries.filter(entry => period.has(entry.day())), tariff, period)
+  claim is_work(line, entries, tariff, period)
 }

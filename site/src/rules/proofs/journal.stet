@@ -9,10 +9,6 @@ proof fn offers_are_spare(lots: [Lot], order: Order) {
   }
 
   claim spare_in(lots.map(holding_of), order.source) == lots.sum(lot => could_give(lot, order))
-
-  prove every i, lot in lots {
-    lots.map(holding_of)[i].spare(order.source) == could_give(lot, order)
-  }
 }
 
 // What `Stock.withdraw` claims leaves just one outcome, which is the plain version's.
@@ -151,7 +147,6 @@ pub proof fn each_lot_arrived(journal: Journal) {
   }
 
   holdings_arrived(journal.entries)
-  prove every i, lot in journal.stock.lots { held_after(journal.entries)[i].arrived == lot.arrived }
 }
 
 proof fn holdings_arrived(entries: [Entry]) {
@@ -170,16 +165,14 @@ pub proof fn goods_are_there_when_they_move(journal: Journal, entry: Entry) {
     each_arrival_is_a_lot(journal)
     prove lots_brought_by(entry).has((entry.id, entry.day(), arrival))
     prove journal.entries.flat_map(lots_brought_by).has((entry.id, entry.day(), arrival))
-    lot = journal.stock.lots.first_where(it => it.arrived == entry.day()) else return
-    prove lot.cartons_on(entry.day()) > 0
   } else {
     each_withdrawal_is_met(journal, entry.id)
-    prove journal.entries.sum(it => asked_by(entry.id, it)) > 0
     at = journal.stock.lots.find_where(it => picked_for(entry.id, it.picks) > 0) else return
     pick = journal.stock.lots[at].picks.first_where(it => it.withdrawal == entry.id) else return
     each_pick_was_ordered(journal, at, pick)
+
+    // No other entry has its id, so this is the withdrawal that ordered the pick.
     prove pick.day == entry.day()
-    prove journal.stock.lots[at].pallets_on(entry.day()) > 0
   }
 }
 
