@@ -2,7 +2,7 @@
 import json { Json }
 import time { Date, YearMonth }
 import unicode
-import ./calendar { days_follow_months, each_day_has_one_month, month_after, period_of }
+import ./calendar { days_follow_months, month_after, period_of }
 import ./entries { Entry, Movement, is_bookable }
 import ./holding { held_after }
 import ./invoice { Invoice, invoice_for, later_entries_change_no_invoice }

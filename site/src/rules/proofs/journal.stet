@@ -186,3 +186,25 @@ proof fn there_is_one_order(ordered: [Entry], entries: [Entry]) {
     permutation_sorted(other, ordered, goes_before)
   }
 }
+
+// Up to a day, the stock depends only on the entries up to that day.
+pub proof fn the_past_is_settled(journal: Journal, last: Day) {
+  claim grew_from(
+    held_after(journal.entries_through(last)),
+    journal.stock.lots.map(holding_of),
+    last,
+  )
+
+  later_entries_only_add(journal.entries, last)
+}
+
+// Any lot or pick that `now` has besides those of `then` is dated after the `last` day.
+pub spec fn grew_from(then: [Holding], now: [Holding], last: Day) -> Bool {
+  then.size <= now.size and every i, it in now {
+    if i >= then.size {
+      it.arrived > last
+    } else {
+      identical(then[i], Holding { ..it, picks: it.picks.filter(pick => pick.day <= last) })
+    }
+  }
+}
