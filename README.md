@@ -47,30 +47,55 @@ Where the brief is silent, the page decides as follows.
 - Months are issued in order, from their last day on. An issued month keeps its tariff and its
   entries, but prints today's names and addresses. Only the latest can be reopened, and it then
   takes today's tariff.
+- A backup is refused if it has a blank name, two lots of one trader with the same code, or an invoice
+  that couldn't have been issued.
+- An edit is refused if another tab has changed or removed that entry since the form was opened.
 - Dates run from 2000 to 2099, counts to 100,000, and prices to AED 100,000.
 
 ## What's proved, and what's only tested
-The claims are in site/src/rules/. They hold for every input, short of a number that overflows.
+The claims are in site/src/rules/. They hold for every input, short of a number that overflows or
+memory that runs out.
 
 | Proved | Where |
 |-|-|
-| A withdrawal is refused exactly when the matching lots hold too little, and then takes nothing. Otherwise it takes just what was asked, only from matching lots, and none from a lot while an older match has a carton left. Which lots match is only tested. | stock.stet |
+| Each arrival becomes a lot of its own on its own date, and there are no other lots. Entries are played by date, with a day's arrivals first, and then in the order that they were made. | journal.stet, holding.stet |
+| A withdrawal's cartons all leave on its date, from the lot that it names or from lots of its goods, and none leaves a lot while an older match has a carton left. It's refused exactly when the matching lots hold too little. No carton leaves in any other way. | stock.stet, journal.stet |
 | No lot gives more cartons than it came with, or gives any before it arrives. The cartons in stock are those that came in, less those withdrawn. | lot.stet, journal.stet |
 | On each day from its arrival, a lot has just enough pallets for the cartons that hadn't left before that day. It costs nothing before it comes or after it's gone. | lot.stet, storage.stet |
-| A day is free exactly when it's within the lot's free days, counted from its arrival, and they never come back. Any other day has the rate of the last step that the lot's age has reached, and a ladder's rates never fall with age. | storage.stet, tariff.stet |
+| A day is free exactly when it's within the lot's free days, counted from its arrival, and they never come back. Any other day has the rate of the last step that the lot's age has reached, on its own rates if it has them. Rates never fall with age. | storage.stet, tariff.stet |
 | On each day of its month, an invoice counts as many pallets as were occupied. Invoices for two different months never count pallets on the same day, and an account never holds two issued invoices for one month. | storage.stet, invoice.stet, account.stet |
-| A line's parts, such as "83 pallet-days × 4.00", are worth the same as its days. The subtotal is the larger of the charges and the minimum, or 0 if there are no lines. | line.stet, invoice.stet |
-| An entry that's refused changes nothing, and a closed month neither gains nor loses one. | account.stet |
+| Each pallet in, carton out and service is charged once, on its own day and at the agreed price. | work.stet, invoice.stet |
+| A line's parts, such as "83 pallet-days × 4.00", are worth the same as its days, and the lines add up to the subtotal. That's the larger of the charges and the minimum, or 0 if nothing was kept or done. VAT is its share to the nearest fils, with a half rounded up, and the total is the two together. | line.stet, invoice.stet |
+| A new, amended or removed entry is accepted exactly when it touches no closed month, takes no other lot's code, leaves no withdrawal short and has an id within a billion. An amended one must also still be there. Then just that entry changes, and otherwise nothing does. | account.stet |
+| A month can be issued exactly when it's the earliest open one with anything to bill, and has reached its last day, up to 2099. Only the latest can be reopened. | account.stet |
+| Until it's reopened, an issued invoice keeps every line, day, rate and amount, whatever is done to the account's entries, tariff or other months. | account.stet, invoice.stet |
+| A new or restored account has no two lots with one code, no invoice that's early or empty, and no closed month left unbilled, and every change keeps it that way. | account.stet, books.stet |
+| The preview is the next months' invoices, made from just the entries up to this month's end. A lot's next rise is the first day on which its rate changes. | preview.stet |
 
-Everything else is only tested. That includes the order in which entries are played, handling,
-services, VAT, the preview, that an issued invoice's amounts stay the same, saving, and all that the
-page draws. rules/model.tests compares invoices, previews and refusals with a slow warehouse that
-moves one carton at a time. The page tests compare the figures on screen with ones worked by hand.
+**Where the proofs stop.**
+- They're about the rules' values. That a form sends what was typed to the right trader, and that the
+  page and the CSV show what was worked out, is only tested.
+- Goods and lot codes match when `unicode.name_key` says so. That this ignores case is only tested.
+- Undo, a restore and starting afresh replace the whole books, so they can take back an issued
+  invoice. Nothing can tell that a backup's prices or entries were edited within the rules.
+- That saved books read back the same, and that a good backup is accepted, is only tested.
+- Books that are already in the browser aren't checked for a repeated code or a skipped month, so
+  that they still open if an earlier version restored one. Their backup is refused until the lot is
+  renamed, or the months are reopened and issued in turn.
+
+**Checked as the page runs.** The limits on dates, counts and prices, and that a ladder rises, are
+checked in the forms and whenever books are read. A restore also checks for blank names.
+
+**Only tested.** rules/model.tests draws tariffs, entries, amendments, issues, reopenings and
+reloads, and compares each day of each line, the totals and the refusals with a slow warehouse that
+moves one carton at a time. words/statement.tests does that for each cell of the CSV. The page tests
+compare the figures on screen with ones worked by hand, and cover saving, undo and two tabs at once.
 
 ## The code
 In site/src, rules/ has the billing, with no vars or views, and words/ turns it into sentences.
 desk.stet has the state, views/ draws it, and forms/ changes it. Only entries, tariffs, names and
-issued months are saved, and every invoice is worked out again from those.
+issued months are saved, and every invoice is worked out again from those. In rules/, holding.stet is
+the plain version of the stock that the claims compare with, and proofs/ has the lemmas.
 
 The page uses Stet's look, data table, dialogs, menus, tabs, toasts, tooltips, combobox, shortcuts,
 uploads, undo and icons. The invoice's lines aren't an extra/data_table, because each is a button
