@@ -47,8 +47,8 @@ Where the brief is silent, the page decides as follows.
 - Months are issued in order, from their last day on. An issued month keeps its tariff and its
   entries, but prints today's names and addresses. Only the latest can be reopened, and it then
   takes today's tariff.
-- A backup is refused if it has a blank name, two lots of one trader with the same code, or an invoice
-  that couldn't have been issued.
+- A backup is refused if it has a blank name, two lots of one trader with the same code, or an
+  invoice that couldn't have been issued.
 - An edit is refused if another tab has changed or removed that entry since the form was opened.
 - Dates run from 2000 to 2099, counts to 100,000, and prices to AED 100,000.
 
@@ -73,8 +73,8 @@ memory that runs out.
 | The preview is the next months' invoices, made from just the entries up to this month's end. A lot's next rise is the first day on which its rate changes. | preview.stet |
 
 **Where the proofs stop.**
-- They're about the rules' values. That a form sends what was typed to the right trader, and that the
-  page and the CSV show what was worked out, is only tested.
+- They're about the rules' values. That a form sends what was typed to the right trader, and that
+  the page and the CSV show what was worked out, is only tested.
 - Goods and lot codes match when `unicode.name_key` says so. That this ignores case is only tested.
 - Undo, a restore and starting afresh replace the whole books, so they can take back an issued
   invoice. Nothing can tell that a backup's prices or entries were edited within the rules.
@@ -94,8 +94,9 @@ compare the figures on screen with ones worked by hand, and cover saving, undo a
 ## The code
 In site/src, rules/ has the billing, with no vars or views, and words/ turns it into sentences.
 desk.stet has the state, views/ draws it, and forms/ changes it. Only entries, tariffs, names and
-issued months are saved, and every invoice is worked out again from those. In rules/, holding.stet is
-the plain version of the stock that the claims compare with, and proofs/ has the lemmas.
+issued months are saved, and every invoice is worked out again from those.
+rules/holding.stet is the plain version of the stock that the claims compare with, and rules/proofs/
+has the lemmas.
 
 The page uses Stet's look, data table, dialogs, menus, tabs, toasts, tooltips, combobox, shortcuts,
 uploads, undo and icons. The invoice's lines aren't an extra/data_table, because each is a button
