@@ -49,7 +49,8 @@ Where the brief is silent, the page decides as follows.
   takes today's tariff.
 - A backup is refused if it has a blank name, two lots of one trader with the same code, or an
   invoice that couldn't have been issued.
-- An edit is refused if another tab has changed or removed that entry since the form was opened.
+- A form is refused if, since it was opened, another tab or an Undo has changed what it would write
+  over, or has renamed or removed its trader. A question's yes lapses if the books change first.
 - Dates run from 2000 to 2099, counts to 100,000, and prices to AED 100,000.
 
 ## What's proved, and what's only tested

@@ -3,11 +3,13 @@ import locale
 import storage
 import time { Date, YearMonth }
 import extra/undo
+import widgets/dialog
 import widgets/toasts
 import ./rules/account { Account }
-import ./rules/books { Books }
+import ./rules/books { Books, Warehouse }
 import ./rules/calendar { month_after, period_of }
 import ./rules/entries { Entry, is_bookable }
+import ./rules/tariff { Tariff }
 import ./sample { sample_books }
 
 fn current_date() -> Date { locale.local_date(Clock.now()) else time.date(Clock.now()) }
@@ -118,9 +120,12 @@ pub fn redo_change() {
 
 fn restore(snapshot: Snapshot) {
   @store.set(snapshot.books)
+  @revision += 1
+
+  // A notice's Undo can be pressed over a form, which has to stay with its trader.
+  if @form is not none { return }
   show_trader(snapshot.position)
   show_month(snapshot.month)
-  @revision += 1
 }
 
 fn forget_history() {
@@ -140,6 +145,17 @@ pub action offer_undo(notice: Text) {
   }
 }
 
+// A yes counts only if the books are still the ones that were asked about.
+pub fn confirm(question: Str, detail: Str, accept: Str) -> Bool {
+  asked_at = @revision
+  if not await dialog.confirm(question, detail: detail, accept: accept) { return false }
+  if @revision != asked_at {
+    toasts.show("The books changed while you were asked, so nothing was done.", kind: :warning)
+  }
+
+  @revision == asked_at
+}
+
 pub type Form =
   | new_arrival
   | new_withdrawal
@@ -155,6 +171,31 @@ pub type Form =
 
 pub var form: Form? = none
 
-pub fn open_form(take chosen: Form) { @form = chosen }
+// Whom a form is for, and what saving it would write over. An entry's form checks its own entry.
+type Basis =
+  | nothing
+  | entries(position: Int, name: Text)
+  | tariff(position: Int, name: Text, Tariff)
+  | trader(position: Int, name: Text, address: Text)
+  | warehouse(Warehouse)
+
+fn basis_of(chosen: Form) -> Basis {
+  match chosen {
+    :new_arrival | :new_withdrawal | :new_service | :entry(_) => :entries(@position, @account.name)
+    :tariff => :tariff(@position, @account.name, @account.tariff)
+    :trader => :trader(@position, @account.name, @account.address)
+    :warehouse => :warehouse(@books.warehouse)
+    :new_trader | :fresh_start | :restore | :keys => :nothing
+  }
+}
+
+var opened_on = Basis.nothing
+
+pub live is_form_outdated = @form is some(chosen) and basis_of(chosen) != @opened_on
+
+pub fn open_form(take chosen: Form) {
+  @opened_on = basis_of(chosen)
+  @form = chosen
+}
 
 pub fn close_form() { @form = none }

@@ -4,9 +4,12 @@ import ../desk
 
 pub view FormDialog(title: Str, submit: Str, on.submit, children: view()) {
   <dialog.AlertDialog class="form-dialog" aria-label={title} on.close={desk.close_form()}>
-    <form on.submit={on.submit()}>
+    <form on.submit={if not desk.is_form_outdated { on.submit() }}>
       <h2>{title}</h2>
       children()
+      if desk.is_form_outdated {
+        <Problem text="What this form was opened for has changed since, so it can't be saved. Cancel, and open it again."/>
+      }
       <footer>
         <button type="button" on.click={desk.close_form()}>"Cancel"</button>
         <button class="primary">{submit}</button>

@@ -1,7 +1,6 @@
 // Where the month's invoice stands, and what can be done with it.
 import browser
 import icons { Icon }
-import widgets/dialog
 import ../desk
 import ../words/formats { full_date, month_name, month_title }
 import ../words/statement { daily_statement }
@@ -69,11 +68,7 @@ action reopen() {
 
   month = desk.month
   detail = "It becomes a draft again, priced by today's tariff. If you've sent it, send the new one in its place."
-  if await dialog.confirm(
-    "Reopen {month_title(month)}?",
-    detail: detail,
-    accept: "Reopen the month",
-  ) {
+  if await desk.confirm("Reopen {month_title(month)}?", detail, "Reopen the month") {
     desk.change_account(account => _ = account.reopen(month))
   }
 }
