@@ -69,3 +69,26 @@ test "two tabs can't both take the last cartons" {
   expect second.is_visible("On 28 Feb 2027 there's nothing to take from Air fryers.")
   expect second.is_visible("825 cartons × 0.60")
 }
+
+// A lot's id is used again once the newest entry has been removed.
+test "a named lot that has gone isn't replaced by other goods that took its id" {
+  second = open_tab("/")
+  add_arrival(second, "Ceylon tea")
+  first = start("2027-03-01", "Ceylon tea (335)", "5")
+  first.type("From", "L-106, in 1 Mar (10)")
+
+  second.click("Movements")
+  second.click("Remove Ceylon tea arrival of 1 Mar 2027")
+  add_arrival(second, "Saffron")
+  first.click("Save withdrawal")
+  expect second.texts(css("tbody tr > :nth-child(5)"))[0] == "+10"
+  expect first.is_visible("Something above is still blank, or needs mending.")
+}
+
+fn add_arrival(tab: BrowserTab, goods: Str) {
+  tab.click("Add arrival")
+  tab.type("Goods", goods)
+  tab.type("Cartons", "10")
+  tab.type("Cartons on a full pallet", "10")
+  tab.click("Save arrival")
+}
