@@ -4,7 +4,7 @@ import ../desk
 import ../rules/account { Account }
 import ../rules/entries { Count, Entry, Movement, Source, Withdrawal }
 import ../rules/lot { Lot }
-import ../rules/stock { Stock }
+import ../rules/stock { Stock, is_source }
 import ../words/formats { short_day }
 import ./entry_form { EntryForm }
 
@@ -81,6 +81,11 @@ fn goods_key_of(source: Source?, stock: Stock) -> Text {
 }
 
 fn movement_of(matching: [Lot], lot_id: Int?, cartons: Count?, reference: Str) -> Movement? {
+  // It draws only on lots of the goods that were chosen.
+  claim if result is some(:withdrawal(it)) {
+    any lot in matching { is_source(it.source, lot.id, lot.arrival) }
+  }
+
   oldest = try matching.first()
   source: Source = if lot_id is some(id) { :lot(id) } else { :oldest(oldest.arrival.goods) }
   :withdrawal(Withdrawal { source, cartons: try cartons, reference: unicode.trim(reference) })
