@@ -86,7 +86,11 @@ fn movement_of(matching: [Lot], lot_id: Int?, cartons: Count?, reference: Str) -
     any lot in matching { is_source(it.source, lot.id, lot.arrival) }
   }
 
-  oldest = try matching.first()
-  source: Source = if lot_id is some(id) { :lot(id) } else { :oldest(oldest.arrival.goods) }
+  source: Source = if lot_id is some(id) {
+    :lot((try matching.first_where(lot => lot.id == id)).id)
+  } else {
+    :oldest((try matching.first()).arrival.goods)
+  }
+
   :withdrawal(Withdrawal { source, cartons: try cartons, reference: unicode.trim(reference) })
 }
