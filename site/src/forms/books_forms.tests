@@ -91,3 +91,14 @@ test "if the browser can't save, the change can still be downloaded" {
   tab.click("Download the books now")
   expect tab.downloads()[0].text().contains("Muscat Marine")
 }
+
+test "an older backup names the invoice that it would take back" {
+  tab = open_tab("/")
+  backup = backup_of(tab)
+  tab.click("Issue invoice")
+  restore(tab, backup)
+  expect tab.texts(css(".stamp")) == ["Issued 1 Mar 2027"]
+  expect tab.is_visible(
+    "This takes back Al Noor General Trading's invoice for February 2027. Days that you've already billed could then be billed again."
+  )
+}

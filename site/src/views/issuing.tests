@@ -99,3 +99,13 @@ test "only the invoice is printed" {
     expect not tab.is_visible(css(part))
   }
 }
+
+test "one stray Undo doesn't take back an invoice that has been issued" {
+  tab = open_tab("/")
+  tab.click("Issue invoice")
+  tab.click("Movements")
+  tab.press("ctrl+z")
+  tab.reload()
+  tab.click("Movements")
+  expect tab.texts(css("tbody tr > :nth-child(7)")).count(it => it == "Invoiced") == 12
+}
