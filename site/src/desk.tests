@@ -1,6 +1,7 @@
 import json
 import test_tabs { BrowserTab, css, open_tab }
 import ./rules/books { read_backup }
+import ./rules/invoice { Invoice }
 
 with test_tabs
 
@@ -152,4 +153,65 @@ test "a form is saved just as it would have been, or else says why not and chang
   } else {
     expect saved_books(tab) == after(meanwhile, saved_books(undisturbed))
   }
+}
+
+// Every way there is to lose an invoice that has been issued.
+table Retreat  | yes: Str {
+  reopen       | "Reopen the month"
+  undo_button  | "Go ahead"
+  undo_key     | "Go ahead"
+  undo_notice  | "Go ahead"
+  redo         | "Go ahead"
+  older_backup | "Go ahead"
+  other_backup | "Go ahead"
+  fresh_start  | "Go ahead"
+}
+
+fn restore_from(tab: BrowserTab, books: Books) {
+  tab.add_file("books.json", "application/json", json.encode(books).bytes)
+  tab.click("Books")
+  tab.click("Restore a backup…")
+  tab.drop_files(css(".drop-zone"), ["books.json"])
+}
+
+fn attempt(retreat: Retreat, tab: BrowserTab) {
+  match retreat {
+    :reopen => tab.click("Reopen")
+    :undo_button => tab.click("Undo last change")
+    :undo_key => tab.press("ctrl+z")
+    :undo_notice => tab.click("Undo")
+    :redo => {
+      tab.click("Reopen")
+      tab.click("Reopen the month")
+      tab.click("Undo last change")
+      tab.click("Redo")
+    }
+    :older_backup => restore_from(tab, sample_books(Date { year: 2027, month: 3, day: 1 }))
+    :other_backup =>
+      restore_from(tab, read_backup(saved_text(tab).replace(`"cartons":132`, `"cartons":32`)))
+    :fresh_start => {
+      tab.click("Books")
+      tab.click("Start empty books…")
+      tab.type("Your warehouse", "Dock Nine")
+      tab.type("Your first trader", "Muscat Marine")
+      tab.click("Start")
+    }
+  }
+}
+
+fn sent_invoices(tab: BrowserTab) -> List<Invoice> {
+  saved_books(tab).accounts.flat_map(account => account.issued.map(it => account.invoice(it.month)))
+}
+
+test "an issued invoice is taken back only once the clerk has said yes" {
+  tab = open_tab("/")
+  tab.click("Issue invoice")
+  sent = sent_invoices(tab)
+  retreat = each(Retreat.all)
+  attempt(retreat, tab)
+  expect sent_invoices(tab) == sent
+
+  is_agreed = each(false, true)
+  if is_agreed { tab.click(retreat.yes) } else { tab.press("escape") }
+  expect (sent_invoices(tab) != sent) == is_agreed
 }
