@@ -47,6 +47,8 @@ Where the brief is silent, the page decides as follows.
 - Months are issued in order, from their last day on. An issued month keeps its tariff and its
   entries, but prints today's names and addresses. Only the latest can be reopened, and it then
   takes today's tariff.
+- Undo, Redo, a restore and starting afresh ask first if they'd take back an issued invoice, unless
+  the books are the untouched sample.
 - A backup is refused if it has a blank name, two lots of one trader with the same code, or an
   invoice that couldn't have been issued.
 - A form is refused if, since it was opened, another tab or an Undo has changed what it would write

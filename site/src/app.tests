@@ -17,6 +17,7 @@ test "keys open the forms, turn the month and undo" {
   tab.press("]")
   expect tab.texts(css(".month-picker strong")) == ["March 2027"]
   tab.press("ctrl+z")
+  tab.click("Go ahead")
   expect tab.texts(css(".month-picker strong")) == ["February 2027"]
   expect tab.texts(css(".stamp")) == ["Draft"]
 }

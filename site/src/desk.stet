@@ -11,6 +11,7 @@ import ./rules/calendar { month_after, period_of }
 import ./rules/entries { Entry, is_bookable }
 import ./rules/tariff { Tariff }
 import ./sample { sample_books }
+import ./words/refusals { explain_loss }
 
 fn current_date() -> Date { locale.local_date(Clock.now()) else time.date(Clock.now()) }
 
@@ -84,7 +85,7 @@ pub fn change_account<E>(make_change: pure fn(edit Account) fails E) fails E {
 }
 
 // Undoing a change also turns back to where it was made, so that it's seen to be undone.
-data Snapshot { books: Books, position: Int, month: YearMonth }
+data Snapshot { books: Frozen<Books>, position: Int, month: YearMonth }
 
 var history = undo.History<Snapshot>.new(max_steps: 100)
 
@@ -104,18 +105,32 @@ pub fn change_books<E>(make_change: pure fn(edit Books) fails E) fails E {
   })
 
   if before == @books { return }
-  @history.record(Snapshot { books: before, position: @position, month: @month })
+  @history.record(Snapshot { books: Frozen.of(before), position: @position, month: @month })
   @revision += 1
 }
 
-pub fn undo_change() {
-  var shown = Snapshot { books: @books, position: @position, month: @month }
-  if @history.undo(edit shown) { restore(shown) }
+pub fn undo_change() { travel(:back) }
+
+pub fn redo_change() { travel(:forward) }
+
+type Direction = back | forward
+
+action travel(direction: Direction) {
+  skip if running
+
+  var moved = copy @history
+  var shown = Snapshot { books: Frozen.of(@books), position: @position, month: @month }
+  has_step = if direction == :back { moved.undo(edit shown) } else { moved.redo(edit shown) }
+  if not has_step or not await may_replace_books(shown.books) { return }
+  @history = moved
+  restore(shown)
 }
 
-pub fn redo_change() {
-  var shown = Snapshot { books: @books, position: @position, month: @month }
-  if @history.redo(edit shown) { restore(shown) }
+// Replacing the books goes around the rule that only reopening takes an invoice back, so it asks.
+pub fn may_replace_books(replacement: Books) -> Bool {
+  lost = @books.invoices_lost_in(replacement)
+  if @is_sample or lost.is_empty() { return true }
+  await confirm("Take back what's been issued?", explain_loss(lost[0], lost.size - 1), "Go ahead")
 }
 
 fn restore(snapshot: Snapshot) {

@@ -85,7 +85,10 @@ pub fn download_backup() {
   Files.download(File([json.encode(desk.books)], "pallet-books-{desk.today}.json"))
 }
 
-fn replace_books(replacement: Books, notice: Str) {
+action replace_books(replacement: Books, notice: Text) {
+  skip if running
+
+  if not await desk.may_replace_books(replacement) { return }
   desk.change_books(books => books = copy replacement)
   desk.show_trader(0)
   desk.close_form()

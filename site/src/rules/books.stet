@@ -2,14 +2,55 @@
 import json { Json }
 import time { YearMonth }
 import unicode
-import ./account { Account, is_sound }
+import ./account { Account, Issued, is_sound }
+import ./calendar { period_of }
 import ./entries { Entry }
+import ./journal { agree_through }
 
 pub data Warehouse { name: Text, address: Text }
 
 // Accounts are never removed from the middle, so an account's position is also its number.
 pub data Books { warehouse: Warehouse, accounts: List<Account> } where accounts.size >= 1
 Books is Json
+
+pub data Sent { trader: Text, month: YearMonth }
+
+// The issued invoices that wouldn't stand as they are, if `other` took the place of these books.
+pub fn Books.invoices_lost_in(self, other: Books) -> List<Sent> {
+  claim result.is_empty() == every at, account in @accounts {
+    every it in account.issued {
+      at < other.accounts.size and stands_in(other.accounts[at], account, it)
+    }
+  }
+
+  var lost = List<Sent>()
+  for at, account in @accounts {
+    invariant lost.is_empty() == every i in 0..at {
+      every it in @accounts[i].issued {
+        i < other.accounts.size and stands_in(other.accounts[i], @accounts[i], it)
+      }
+    }
+
+    gone = account.issued.filter(
+      it => at >= other.accounts.size or not keeps(other.accounts[at], account, it)
+    )
+    lost.append(gone.map(it => Sent { trader: account.name, month: it.month }))
+  }
+
+  lost
+}
+
+// This is what `an_issued_invoice_never_changes` asks for.
+spec fn stands_in(now: Account, then: Account, issued: Issued) -> Bool {
+  now.issued.has(issued) and agree_through(issued.month, then.journal, now.journal)
+}
+
+fn keeps(now: Account, then: Account, issued: Issued) -> Bool {
+  last = period_of(issued.month).last
+  now.issued.has(issued)
+    and then.journal.entries.filter(entry => entry.day() <= last)
+      == now.journal.entries.filter(entry => entry.day() <= last)
+}
 
 pub type Flaw =
   | unreadable

@@ -79,3 +79,15 @@ test "books that have used the last id refuse a new entry, which they couldn't r
   expect books.accounts[0].add(service.date, service.movement) fails :out_of_ids
   expect read_backup(json.encode(books)) == books
 }
+
+test "other books lose just the invoices that they'd drop or change" {
+  books = read_backup(first_backup.utf8_lossy())
+  sent =
+    ["2026-12", "2027-01"].map(it => Sent { trader: "Al Noor General Trading", month: month(it) })
+  expect books.invoices_lost_in(restored_with_issued([])) == sent
+  expect books.invoices_lost_in(restored_with(`"cartons":330`, `"cartons":331`)) == sent[1..]
+
+  // Neither a later entry nor a new name changes what was billed.
+  expect books.invoices_lost_in(restored_with(`"cartons":132`, `"cartons":32`)).is_empty()
+  expect books.invoices_lost_in(restored_with("Al Noor", "Al Nur")).is_empty()
+}

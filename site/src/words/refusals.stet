@@ -1,6 +1,6 @@
 // Why a change was refused, and what would get it through.
 import ../rules/account { Refusal }
-import ../rules/books { Flaw }
+import ../rules/books { Flaw, Sent }
 import ../rules/calendar { date_of }
 import ../rules/journal { Journal }
 import ../rules/stock { Shortage, Wanted, wanted_from }
@@ -26,6 +26,12 @@ pub fn explain_flaw(flaw: Flaw) -> Text {
     :out_of_turn(trader, month) =>
       "In that backup, {trader}'s invoice for {month_title(month)} was issued out of turn."
   }
+}
+
+pub fn explain_loss(first: Sent, others: Int) -> Text {
+  more = if others == 0 { "" } else { ", and {counted(others, "other")}" }
+  "This takes back {first.trader}'s invoice for {month_title(first.month)}{more}. "
+    + "Days that you've already billed could then be billed again."
 }
 
 fn explain_shortage(shortage: Shortage, journal: Journal, changed: Int) -> Text {
