@@ -215,3 +215,17 @@ test "an issued invoice is taken back only once the clerk has said yes" {
   if is_agreed { tab.click(retreat.yes) } else { tab.press("escape") }
   expect (sent_invoices(tab) != sent) == is_agreed
 }
+
+test "undo and redo turn to where the change was made, from wherever they're pressed" {
+  tab = open_tab("/")
+  tab.click("Movements")
+  tab.click("Remove Solar lanterns arrival of 18 Feb 2027")
+  for button in ["Undo last change", "Redo", "Undo last change"] {
+    pick(tab, "Zanzibar Spice Company")
+    tab.click("Next month")
+    tab.click(button)
+    expect tab.texts(css("h1")) == ["Al Noor General Trading"]
+    expect tab.texts(css(".month-picker strong")) == ["February 2027"]
+    expect tab.is_visible("Solar lanterns") == (button != "Redo")
+  }
+}
