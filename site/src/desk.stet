@@ -118,12 +118,19 @@ type Direction = back | forward
 action travel(direction: Direction) {
   skip if running
 
-  var moved = copy @history
-  var shown = Snapshot { books: Frozen.of(@books), position: @position, month: @month }
-  has_step = if direction == :back { moved.undo(edit shown) } else { moved.redo(edit shown) }
-  if not has_step or not await may_replace_books(shown.books) { return }
-  @history = moved
-  restore(shown)
+  // A trial on a copy finds where the step leads.
+  var trial = copy @history
+  var target = Snapshot { books: Frozen.of(@books), position: @position, month: @month }
+  if not step(edit trial, direction, edit target) { return }
+  if not await may_replace_books(target.books) { return }
+
+  // The way back leads to the same trader and month.
+  var shown = Snapshot { ..target, books: Frozen.of(@books) }
+  if step(edit @history, direction, edit shown) { restore(shown) }
+}
+
+fn step(edit steps: undo.History<Snapshot>, direction: Direction, edit shown: Snapshot) -> Bool {
+  if direction == :back { steps.undo(edit shown) } else { steps.redo(edit shown) }
 }
 
 // Replacing the books goes around the rule that only reopening takes an invoice back, so it asks.

@@ -226,6 +226,6 @@ test "undo and redo turn to where the change was made, from wherever they're pre
     tab.click(button)
     expect tab.texts(css("h1")) == ["Al Noor General Trading"]
     expect tab.texts(css(".month-picker strong")) == ["February 2027"]
-    expect tab.is_visible("Solar lanterns") == (button != "Redo")
+    expect tab.has_text(css("tbody"), "Solar lanterns") == (button != "Redo")
   }
 }
