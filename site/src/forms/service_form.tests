@@ -46,3 +46,16 @@ test "a blank name or a closed month stops the form, and Cancel saves nothing" {
   tab.click("Cancel")
   expect tab.stored(:local, "books") is none
 }
+
+test "an entry for today doesn't date the next trader's a month back" {
+  tab = open_tab("/")
+  tab.click("Add service")
+  tab.type("Service", "Fumigation")
+  tab.type("Quantity", "4")
+  tab.type("Price each, AED", "25")
+  tab.click("Save service")
+  tab.click("Traders")
+  tab.click("Zanzibar Spice Company")
+  tab.click("Add arrival")
+  expect tab.value("Date") == "2027-03-01"
+}
