@@ -1,5 +1,5 @@
 import json
-import test_tabs { BrowserTab, css, open_tab }
+import test_tabs { BrowserTab, css, open_tab, wait }
 import ./rules/books { read_backup }
 import ./rules/invoice { Invoice }
 
@@ -228,4 +228,54 @@ test "undo and redo turn to where the change was made, from wherever they're pre
     expect tab.texts(css(".month-picker strong")) == ["February 2027"]
     expect tab.has_text(css("tbody"), "Solar lanterns") == (button != "Redo")
   }
+}
+
+type Picking = slider | strip | saved_entry
+
+// What may come between picking 16 February and opening a form, and the date that it then offers.
+table Interlude | offered: Str {
+  nothing       | "2027-02-16"
+  same_month    | "2027-02-16"
+  next_month    | "2027-03-01"
+  playing       | "2027-03-01"
+  preview_strip | "2027-03-01"
+  issuing       | "2027-03-01"
+  a_night       | "2027-03-02"
+}
+
+test "a form offers today, or a day that was picked today and is still showing and open" {
+  tab = open_tab("/")
+  match each(Picking.all) {
+    :slider => tab.type("Day", "16")
+    :strip => {
+      tab.click(css(".summary", showing: "L-103"))
+      tab.click("Tue 16 Feb")
+    }
+    :saved_entry => {
+      fill_in_service(tab)
+      tab.type("Date", "2027-02-16")
+      tab.click("Save service")
+    }
+  }
+
+  interlude = each(Interlude.all)
+  match interlude {
+    :nothing => {}
+    :same_month => pick(tab, "Zanzibar Spice Company")
+    :next_month => tab.click("Next month")
+    :playing => {
+      tab.click("Play the month")
+      wait(1m)
+    }
+    :preview_strip => {
+      tab.click("Another month")
+      tab.click(css(".summary", showing: "L-102"))
+      tab.click("Sat 20 Mar")
+    }
+    :issuing => tab.click("Issue invoice")
+    :a_night => wait(24h)
+  }
+
+  tab.click("Add withdrawal")
+  expect tab.value("Date") == interlude.offered
 }
