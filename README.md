@@ -53,6 +53,8 @@ Where the brief is silent, the page decides as follows.
   invoice that couldn't have been issued.
 - A form is refused if, since it was opened, another tab or an Undo has changed what it would write
   over, or has renamed or removed its trader. A question's yes lapses if the books change first.
+- A new entry is dated today, unless the clerk has picked a day or saved an entry today in the open
+  month that's showing. It then starts from that date.
 - Dates run from 2000 to 2099, counts to 100,000, and prices to AED 100,000.
 
 ## What's proved, and what's only tested

@@ -49,9 +49,12 @@ pub live invoice_number = "{@month}-{(@position + 1).zero_pad(3)}"
 pub var chosen_day = 14
 pub live day_index = min(@chosen_day, period_of(@month).size() - 1)
 
-var has_picked_day = false
+// The date that the clerk pointed at, and the day on which they did.
+var picked: (Date, Date)? = none
 
-pub fn show_day(index: Int) { (@chosen_day, @has_picked_day) = (index, true) }
+pub fn show_day(index: Int) { (@chosen_day, @picked) = (index, none) }
+
+pub fn pick_date(date: Date) { (@chosen_day, @picked) = (date.day - 1, (date, @today)) }
 
 fn earlier(due: YearMonth?, current: YearMonth) -> YearMonth {
   if due is some(month) and month < current { month } else { current }
@@ -70,13 +73,14 @@ pub fn turn_month(count: Int) { show_month(month_after(@month, count: count)) }
 
 pub fn show_date(date: Date) {
   show_month(date.year_month())
-  show_day(date.day - 1)
+  pick_date(date)
 }
 
-// A new entry is for today, unless the clerk has picked a day in a month that's still open.
+// A new entry is for today, unless the clerk has picked a day today, in the open month on show.
 pub fn suggested_date() -> Date {
-  if not @has_picked_day or @account.is_closed(@month) { return @today }
-  @month.first_day().with_day(@day_index + 1)
+  (date, picked_on) = @picked else return @today
+  is_current = picked_on == @today and date.year_month() == @month
+  if is_current and not @account.is_closed(@month) { date } else { @today }
 }
 
 pub fn change_account<E>(make_change: pure fn(edit Account) fails E) fails E {

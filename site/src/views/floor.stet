@@ -1,6 +1,7 @@
 // The warehouse floor on the chosen day, under a chart of the month that chooses it.
 import icons { Icon }
 import ../desk
+import ../rules/calendar { date_of }
 import ../rules/line { Line }
 import ../rules/lot { Lot }
 import ../rules/occupancy { Occupancy, daily_occupancy }
@@ -63,7 +64,7 @@ view OccupiedFloor() {
       days={@days}
       on.choose={
         @is_playing = false
-        desk.show_day(value)
+        desk.pick_date(date_of(desk.invoice.period().first + value))
       }
     />
     <div class="bays">

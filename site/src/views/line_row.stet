@@ -1,6 +1,7 @@
 // An invoice's lines, each of which opens into its strip of days.
 import icons { Icon }
 import ../desk
+import ../rules/calendar { date_of }
 import ../rules/invoice { Invoice }
 import ../rules/journal { Journal }
 import ../rules/line { Line }
@@ -62,7 +63,7 @@ view LineRow(line: Line, invoice: Invoice, journal: Journal) {
           period={line.period}
           bars={@bars}
           chosen={index}
-          on.choose={desk.show_day(value)}
+          on.choose={desk.pick_date(date_of(line.period.first + value))}
         />
         <p class="story" aria-live="polite">
           <strong>"{long_day(line.period.first + index)}: {told.sum}"</strong>
