@@ -102,3 +102,10 @@ test "an older backup names the invoice that it would take back" {
     "This takes back Al Noor General Trading's invoice for February 2027. Days that you've already billed could then be billed again."
   )
 }
+
+// A test can't kill its browser, so this checks for the one area that outlasts that.
+test "the books are kept where a crash can't take them" {
+  tab = open_tab("/")
+  start_afresh(tab)
+  expect (tab.stored(:unsent, "books") else "").contains("Muscat Marine")
+}
