@@ -1,5 +1,6 @@
 // The clerk's desk: the saved books, and which trader and month are open.
 import locale
+import page
 import storage
 import time { Date, YearMonth }
 import extra/undo
@@ -27,8 +28,27 @@ task follow_the_date {
 
 var first_books = sample_books(current_date())
 
-live store =
-  storage.slot("books", @first_books, shows_notice: false, on.outside_change: forget_history())
+// Only :unsent outlasts a browser that's killed. Earlier versions kept the books in :local, so
+// they're moved from there, or stay if there's no room for a copy.
+fn settle_books() -> page.StorageArea {
+  text = Storage.get(:local, "books") else return :unsent
+  if Storage.get(:unsent, "books") is not none { return :unsent }
+  if not Storage.set(:unsent, "books", text) { return :local }
+
+  // The two areas share one quota.
+  _ = Storage.set(:local, "books", none)
+  :unsent
+}
+
+var area = settle_books()
+
+live store = storage.slot(
+  "books",
+  @first_books,
+  area: @area,
+  shows_notice: false,
+  on.outside_change: forget_history(),
+)
 
 live chosen_trader = storage.slot("trader", 0, area: :session)
 var chosen_month: YearMonth? = none

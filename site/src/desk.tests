@@ -51,13 +51,13 @@ test "a yes to reopening one trader's month doesn't reopen another's" {
   tab.click("Reopen")
 
   // Another tab restores a backup from before the second trader came.
-  tab.store(:local, "books", saved_text(tab).cut_text(`,{"name":"Zanzibar`).0 + "]}")
+  tab.store(:unsent, "books", saved_text(tab).cut_text(`,{"name":"Zanzibar`).0 + "]}")
   tab.click("Reopen the month")
   expect tab.texts(css("h1")) == ["Al Noor General Trading"]
   expect tab.texts(css(".stamp")) == ["Issued 1 Mar 2027"]
 }
 
-fn saved_text(tab: BrowserTab) -> Text { tab.stored(:local, "books") else "" }
+fn saved_text(tab: BrowserTab) -> Text { tab.stored(:unsent, "books") else "" }
 
 // Each form, and the field that's changed in it.
 table Job    | field: Str     | typed: Str | save: Str {
@@ -144,7 +144,7 @@ test "a form is saved just as it would have been, or else says why not and chang
   meanwhile = each(Meanwhile.all)
   tab = open_tab("/")
   begin(job, tab)
-  tab.store(:local, "books", json.encode(after(meanwhile, sample)))
+  tab.store(:unsent, "books", json.encode(after(meanwhile, sample)))
   tab.click(job.save)
 
   if gets_in_the_way(meanwhile, job) {

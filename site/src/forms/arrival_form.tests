@@ -54,7 +54,7 @@ test "a code that's in use is refused, and so is a count of nothing" with test_t
   for count in ["0", "-3", "2.5", "100001", ""] {
     tab.type("Cartons on a full pallet", count)
     tab.click("Save arrival")
-    expect tab.is_visible("New arrival") and tab.stored(:local, "books") is none
+    expect tab.is_visible("New arrival") and tab.stored(:unsent, "books") is none
   }
 }
 

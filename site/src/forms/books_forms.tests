@@ -1,4 +1,4 @@
-import test_tabs { BrowserTab, css, open_tab }
+import test_tabs { BrowserTab, css, open_blank_tab, open_tab }
 import ../rules/tariff { standard_tariff }
 
 with test_tabs
@@ -42,7 +42,7 @@ test "a backup that overdraws its stock is refused" {
   tab = open_tab("/")
   restore(tab, backup_of(tab).replace(`"cartons":132`, `"cartons":231`))
   expect tab.has_text(css("dialog"), "Nothing was changed.")
-  expect tab.stored(:local, "books") is none
+  expect tab.stored(:unsent, "books") is none
 }
 
 test "a backup that has closed December without billing it is refused" {
@@ -54,7 +54,7 @@ test "a backup that has closed December without billing it is refused" {
   expect tab.texts(css("dialog .danger")) == [
     "In that backup, Al Noor General Trading's invoice for January 2027 was issued out of turn. Nothing was changed.",
   ]
-  expect tab.stored(:local, "books") is none
+  expect tab.stored(:unsent, "books") is none
 }
 
 test "a backup with two lots of one code is refused" {
@@ -62,26 +62,26 @@ test "a backup with two lots of one code is refused" {
   restore(tab, backup_of(tab).replace("L-105", "L-101"))
   expect tab.texts(css("dialog .danger"))
     == ["In that backup, Al Noor General Trading has two lots called L-101. Nothing was changed."]
-  expect tab.stored(:local, "books") is none
+  expect tab.stored(:unsent, "books") is none
 }
 
 test "such books still open if an earlier version restored them, so that they can be mended" {
   tab = open_tab("/")
-  tab.store(:local, "books", backup_of(tab).replace("L-105", "L-101"))
+  tab.store(:unsent, "books", backup_of(tab).replace("L-105", "L-101"))
   expect tab.count(css(".notice")) == 0
   tab.click("Movements")
   tab.click("Edit Solar lanterns arrival of 18 Feb 2027")
   tab.type("Lot", "L-105")
   tab.click("Save arrival")
-  expect read_backup(tab.stored(:local, "books") else "") succeeds
+  expect read_backup(tab.stored(:unsent, "books") else "") succeeds
 }
 
 test "saved books that can't be read are reported, and not lost" {
   tab = open_tab("/")
-  tab.store(:local, "books", "damaged")
+  tab.store(:unsent, "books", "damaged")
   expect tab.has_text(css(".notice"), "couldn't be read")
   start_afresh(tab)
-  expect tab.stored(:local, "books.unread") == "damaged"
+  expect tab.stored(:unsent, "books.unread") == "damaged"
 }
 
 test "if the browser can't save, the change can still be downloaded" {
@@ -108,4 +108,30 @@ test "the books are kept where a crash can't take them" {
   tab = open_tab("/")
   start_afresh(tab)
   expect (tab.stored(:unsent, "books") else "").contains("Muscat Marine")
+}
+
+fn opened_after_an_earlier_version(is_full: Bool) -> (BrowserTab, Text) {
+  saved = backup_of(open_tab("/", browser: "another")).replace("Al Noor", "Pemba")
+  tab = open_blank_tab()
+  tab.store(:local, "books", saved)
+  tab.set_storage_full(is_full)
+  tab.visit("/")
+  (tab, saved)
+}
+
+test "books that an earlier version saved are moved there" {
+  (tab, saved) = opened_after_an_earlier_version(false)
+  expect tab.texts(css("h1")) == ["Pemba General Trading"] and tab.count(css(".notice")) == 0
+  expect (tab.stored(:unsent, "books"), tab.stored(:local, "books")) == (saved, none)
+
+  // A tab of that version may still be open, and would save its sample.
+  tab.store(:local, "books", saved.replace("Pemba", "Al Noor"))
+  tab.reload()
+  expect tab.texts(css("h1")) == ["Pemba General Trading"]
+}
+
+test "they still open if the browser won't save anything" {
+  (tab, _) = opened_after_an_earlier_version(true)
+  tab.reload()
+  expect tab.texts(css("h1")) == ["Pemba General Trading"]
 }

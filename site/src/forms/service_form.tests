@@ -44,7 +44,7 @@ test "a blank name or a closed month stops the form, and Cancel saves nothing" {
   )
 
   tab.click("Cancel")
-  expect tab.stored(:local, "books") is none
+  expect tab.stored(:unsent, "books") is none
 }
 
 test "an entry for today doesn't date the next trader's a month back" {

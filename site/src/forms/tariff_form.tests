@@ -35,7 +35,7 @@ test "a step that's left blank stops the form, and Escape forgets it" {
   tab.click("Add a step")
   expect not tab.is_visible("Add a step")
   tab.click("Save tariff")
-  expect tab.stored(:local, "books") is none
+  expect tab.stored(:unsent, "books") is none
 
   tab.press("escape")
   tab.click("Tariff")

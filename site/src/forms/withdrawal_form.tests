@@ -54,7 +54,7 @@ test "too many cartons are refused, and so is leaving a later withdrawal short" 
   expect tab.is_visible(
     "That would leave the withdrawal from Air fryers on 17 Feb 2027 short by 1 carton."
   )
-  expect tab.stored(:local, "books") is none
+  expect tab.stored(:unsent, "books") is none
 
   tab.type("Cartons", "98")
   tab.click("Save withdrawal")
