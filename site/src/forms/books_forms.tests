@@ -135,3 +135,20 @@ test "they still open if the browser won't save anything" {
   tab.reload()
   expect tab.texts(css("h1")) == ["Pemba General Trading"]
 }
+
+test "a backup is of the saved books, with a warning exactly if it couldn't be restored" {
+  good = backup_of(open_tab("/", browser: "another"))
+  saved = each(
+    copy good,
+    good.replace("L-105", "L-101"),
+    good.replace("Zanzibar Spice Company", " "),
+    good.replace(`"on":"2027-01-01"`, `"on":"2026-12-30"`),
+    good.replace(`"cartons":132`, `"cartons":231`),
+    good.first_bytes(2000),
+  )
+
+  tab = open_tab("/")
+  tab.store(:unsent, "books", saved)
+  expect backup_of(tab) == saved
+  expect tab.has_text(css("body"), "can't be restored") == (saved != good)
+}
