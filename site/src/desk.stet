@@ -1,4 +1,5 @@
 // The clerk's desk: the saved books, and which trader and month are open.
+import json
 import locale
 import page
 import storage
@@ -59,6 +60,12 @@ pub live has_save_failed = @store.has_failed
 pub live is_unreadable = @store.is_unreadable
 pub live position = @chosen_trader.value.clamp(0, @books.accounts.size - 1)
 pub live account = @books.accounts[@position]
+
+// Books that can't be read are still the ones worth keeping, and the sample that stands in isn't.
+pub fn books_as_text() -> Text {
+  if @is_sample and Storage.get(@area, "books") is some(unread) { return unread }
+  json.encode(@books)
+}
 
 // Until a month is chosen, it's the one that's waiting to be issued.
 pub live month = @chosen_month else earlier(@account.next_to_issue(), @today.year_month())

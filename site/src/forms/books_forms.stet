@@ -1,9 +1,9 @@
 // The two ways to replace all the books: starting afresh, and restoring a backup.
 import browser
-import json
 import unicode
 import uploads
 import widgets/dialog
+import widgets/toasts
 import ../desk
 import ../rules/account { Account }
 import ../rules/books { Books, Warehouse, read_backup }
@@ -82,7 +82,15 @@ pub view RestoreDialog() {
 }
 
 pub fn download_backup() {
-  Files.download(File([json.encode(desk.books)], "pallet-books-{desk.today}.json"))
+  text = desk.books_as_text()
+  Files.download(File([text], "pallet-books-{desk.today}.json"))
+  _ = read_backup(text) catch flaw {
+    toasts.show(
+      "The backup can't be restored as it is. {explain_flaw(flaw)}",
+      kind: :warning,
+      duration: 0s,
+    )
+  }
 }
 
 action replace_books(replacement: Books, notice: Text) {
