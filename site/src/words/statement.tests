@@ -1,7 +1,7 @@
 import time { YearMonth }
 import ../rules/acts { History, account_after }
-import ../rules/entries { Entry }
-import ../rules/fixtures { account_with, arrive, month }
+import ../rules/entries { Arrival, Entry }
+import ../rules/fixtures { account_with, arrive, date, month }
 import ../rules/slow_warehouse { Row, bill_for }
 
 fn in_dirhams(fils: Int) -> Text { "{fils / 100}.{(fils % 100).zero_pad(2)}" }
@@ -39,4 +39,13 @@ test "a spreadsheet gets the headings, and reads a name as text in any language"
   text = daily_statement(account.invoice(month("2026-03")), account.journal)
   expect text.starts_with("\u{feff}Date,Item,Lot,Day of stay,Quantity,Rate (AED),Amount (AED)")
   expect csv.rows(text, ',')[1] == ["2026-03-31", `'=شاي, "green"`, "L1", "1", "2", "2.50", "5.00"]
+}
+
+test "a spreadsheet doesn't turn a code or a name into a number or a date" {
+  code = each("00123", "3-4", "1E5", "362910415000000012")
+  var account = account_with([])
+  arrival = Arrival { lot: code, goods: code, cartons: 1, per_pallet: 1, free_days: 0 }
+  account.add(date("2026-03-31"), :arrival(arrival))
+  text = daily_statement(account.invoice(month("2026-03")), account.journal)
+  expect csv.rows(text, ',')[1] == ["2026-03-31", "'{code}", "'{code}", "1", "1", "2.50", "2.50"]
 }
