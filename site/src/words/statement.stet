@@ -6,7 +6,8 @@ import ../rules/journal { Journal }
 import ./lines { lot_of, title }
 
 pub fn daily_statement(invoice: Invoice, journal: Journal) -> Text {
-  var out = csv.Writer.for_people(',')
+  // As :codes, even L-101 would show with a ' before it.
+  var out = csv.Writer.for_people(',', columns: [:general, :words, :words])
   out.write_row(["Date", "Item", "Lot", "Day of stay", "Quantity", "Rate (AED)", "Amount (AED)"])
   for line in invoice.lines() {
     for i, charge in line.days {
