@@ -74,3 +74,17 @@ fn code_after(codes: [Str]) -> Text {
 expect code_after([]) == "L-101"
 expect code_after(["A-010", "A-009"]) == "A-011"
 expect code_after(["شاي"]) == "شاي1"
+
+test "a date that's far off has its year, wherever it's given" with test_tabs {
+  tab = start("2027-02-20")
+  tab.type("Free days", "365")
+  expect tab.texts(css(".stacking")) == ["That's 3 pallets, charged from 20 Feb 2028."]
+  tab.click("Save arrival")
+  tab.click("Another month")
+  expect tab.texts(css(".rise")).last() == "6.50 from 20 Feb 2028"
+
+  tab.click("Add withdrawal")
+  tab.type("Date", "2028-02-21")
+  tab.type("Goods", "Saffron (21)")
+  expect tab.texts(css("dialog option")).last() == "L-106, in 20 Feb 2027 (21)"
+}
