@@ -4,7 +4,7 @@ import ../desk
 import ../rules/entries { Arrival, Count, Entry }
 import ../rules/lot { Lot, pallets_for }
 import ../rules/tariff { FreeDays }
-import ../words/formats { counted, short_day }
+import ../words/formats { counted, day_seen_from }
 import ./entry_form { EntryForm }
 import ./rates_editor { RatesEditor, drafts_of, rates_of }
 import ./suggest { SuggestingField }
@@ -73,7 +73,7 @@ pub view ArrivalForm(editing: Entry?, arrival: Arrival?) {
 fn stacking(arrival: Arrival, date: Date) -> Text {
   pallets = counted(pallets_for(arrival.cartons, arrival.per_pallet), "pallet")
   first_paid = date.plus_days(arrival.free_days) else return "That's {pallets}."
-  "That's {pallets}, charged from {short_day(first_paid.day_number())}."
+  "That's {pallets}, charged from {day_seen_from(first_paid.day_number(), date.day_number())}."
 }
 
 // Counts on from the newest lot's code, so that L-109 is followed by L-110.

@@ -5,7 +5,7 @@ import ../rules/account { Account }
 import ../rules/entries { Count, Entry, Movement, Source, Withdrawal }
 import ../rules/lot { Lot }
 import ../rules/stock { Stock, is_source }
-import ../words/formats { short_day }
+import ../words/formats { day_seen_from }
 import ./entry_form { EntryForm }
 
 pub view WithdrawalForm(editing: Entry?, withdrawal: Withdrawal?) {
@@ -44,7 +44,7 @@ pub view WithdrawalForm(editing: Entry?, withdrawal: Withdrawal?) {
         <option value="">"Oldest first"</option>
         for lot in @lots key lot.id {
           <option value={lot.id}>
-            "{lot.arrival.lot}, in {short_day(lot.arrived)} ({lot.cartons_after(@day).with_commas()})"
+            "{lot.arrival.lot}, in {day_seen_from(lot.arrived, @day)} ({lot.cartons_after(@day).with_commas()})"
           </option>
         }
       </select>

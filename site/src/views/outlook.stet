@@ -4,7 +4,7 @@ import ../desk
 import ../rules/invoice { Invoice }
 import ../rules/lot { Lot }
 import ../rules/preview { next_rise, preview_after }
-import ../words/formats { aed, counted, money, month_name, month_title, short_day }
+import ../words/formats { aed, counted, day_seen_from, money, month_name, month_title, short_day }
 import ./line_row { Lines }
 import ./sheet { Totals }
 import ./strip { percent }
@@ -94,7 +94,7 @@ view Rises(lots: List<Lot>) {
           </div>
           <span class="rise">
             if next_rise(lot, @preview.invoices[0].tariff.rates, @last_day) is some(rise) {
-              "{money(rise.rate)} from {short_day(rise.day)}"
+              "{money(rise.rate)} from {day_seen_from(rise.day, @last_day)}"
             } else {
               "At its top rate"
             }

@@ -21,6 +21,11 @@ pub fn full_date(date: Date) -> Text { zone.format("%-d %b %Y", date.start_of_da
 
 pub fn short_day(day: Day) -> Text { zone.format("%-d %b", date_of(day).start_of_day()) }
 
+// From half a year away, a day and a month could be taken for another year's.
+pub fn day_seen_from(day: Day, from: Day) -> Text {
+  if (day - from).abs() < 183 { short_day(day) } else { full_date(date_of(day)) }
+}
+
 pub fn long_day(day: Day) -> Text { zone.format("%a %-d %b", date_of(day).start_of_day()) }
 
 pub fn month_name(month: YearMonth) -> Text { zone.format("%B", month.first_day().start_of_day()) }
