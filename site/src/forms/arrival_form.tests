@@ -74,6 +74,8 @@ fn code_after(codes: [Str]) -> Text {
 expect code_after([]) == "L-101"
 expect code_after(["A-010", "A-009"]) == "A-011"
 expect code_after(["شاي"]) == "شاي1"
+expect code_after(["l-2", "L-1"]) == "L-3"
+expect code_after(["9223372036854775807", "9223372036854775806"]) == "0000000000000000001"
 
 test "a date that's far off has its year, wherever it's given" with test_tabs {
   tab = start("2027-02-20")
@@ -87,4 +89,12 @@ test "a date that's far off has its year, wherever it's given" with test_tabs {
   tab.type("Date", "2028-02-21")
   tab.type("Goods", "Saffron (21)")
   expect tab.texts(css("dialog option")).last() == "L-106, in 20 Feb 2027 (21)"
+}
+
+type Code = Int where 0 <= it <= 5
+
+test "the code that's offered is never one that would be refused" (taken: List<(Bool, Code)>) {
+  codes = taken.map(((is_upper, number)) => "{if is_upper { "L" } else { "l" }}-{number}")
+  offered = code_after(codes.map(code => code[..]))
+  expect not codes.any(code => code.equals_no_case_ascii(offered))
 }
