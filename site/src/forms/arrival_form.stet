@@ -84,6 +84,10 @@ fn unused_code(lots: [Lot]) -> Text {
   last = digits.to_int() else 0
 
   var number = last.checked_add(1) else 1
-  while lots.any(lot => lot.arrival.lot == "{prefix}{number.zero_pad(digits.size)}") { number += 1 }
+  taken = Set.of(lots.map(lot => unicode.name_key(lot.arrival.lot)))
+  while taken.has(unicode.name_key("{prefix}{number.zero_pad(digits.size)}")) {
+    number = number.checked_add(1) else 1
+  }
+
   "{prefix}{number.zero_pad(digits.size)}"
 }
