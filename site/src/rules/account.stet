@@ -289,7 +289,7 @@ pub fn Account.reopen(edit self, month: YearMonth) -> Bool {
     if result and it.month == month { not @is_closed(month) } else { @issued.has(it) }
   }
 
-  claim identical(@journal, old @journal)
+  claim identical(self, Account { ..old self, issued: @issued })
 
   if @closed_through() != month { return false }
   @issued.pop()
