@@ -77,11 +77,13 @@ pub var chosen_day = 14
 pub live day_index = min(@chosen_day, period_of(@month).size() - 1)
 
 // The date that the clerk pointed at, and the day on which they did.
-var picked: (Date, Date)? = none
+data Picked { date: Date, on: Date }
+
+var picked: Picked? = none
 
 pub fn show_day(index: Int) { (@chosen_day, @picked) = (index, none) }
 
-pub fn pick_date(date: Date) { (@chosen_day, @picked) = (date.day - 1, (date, @today)) }
+pub fn pick_date(date: Date) { (@chosen_day, @picked) = (date.day - 1, Picked { date, on: @today }) }
 
 fn earlier(due: YearMonth?, current: YearMonth) -> YearMonth {
   if due is some(month) and month < current { month } else { current }
@@ -105,9 +107,9 @@ pub fn show_date(date: Date) {
 
 // A new entry is for today, unless the clerk has picked a day today, in the open month on show.
 pub fn suggested_date() -> Date {
-  (date, picked_on) = @picked else return @today
-  is_current = picked_on == @today and date.year_month() == @month
-  if is_current and not @account.is_closed(@month) { date } else { @today }
+  latest = @picked else return @today
+  is_current = latest.on == @today and latest.date.year_month() == @month
+  if is_current and not @account.is_closed(@month) { latest.date } else { @today }
 }
 
 pub fn change_account<E>(make_change: pure fn(edit Account) fails E) fails E {
@@ -115,7 +117,7 @@ pub fn change_account<E>(make_change: pure fn(edit Account) fails E) fails E {
   change_books(books => make_change(edit books.accounts[at]))
 }
 
-// Undoing a change also turns back to where it was made, so that it's seen to be undone.
+// Undoing or redoing a change also turns to where it was made, so that it's seen.
 data Snapshot { books: Frozen<Books>, position: Int, month: YearMonth }
 
 var history = undo.History<Snapshot>.new(max_steps: 100)
