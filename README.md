@@ -9,6 +9,20 @@ one has been tried only in Chromium.
     stet prove          # proves the claims
     stet release        # writes the site to site/dist
 
+## Questions for the owner
+The brief doesn't settle these. Please answer the first before real invoices are sent.
+1. **Should an issued invoice keep its names, addresses and tax numbers?** It prints today's, so a
+   typing slip can be mended, but a reprint can differ from what the trader was sent. The other way
+   is to save them at issue, as the tariff is.
+2. **Should a reopened month keep its prices and its number?** It takes today's tariff and keeps its
+   number, so mending one entry can reprice the whole month, and two different invoices can bear one
+   number. The other way is the old tariff and a revision number, or a credit note.
+3. **How alike must goods be to match?** Case is ignored, but "Ceylon tea" with two spaces is other
+   goods, though it looks the same in the list, and oldest-first doesn't cross between the two. A
+   looser rule has to spare the entries already made, or it would change issued invoices.
+4. **Should a month be issued on its last day?** It can be, and cartons that leave later that day
+   then need it reopened. The other way is to wait for the 1st.
+
 ## Using it
 It opens on a sample warehouse, with last month ready to issue. **Books** starts your own.
 
@@ -23,7 +37,11 @@ It opens on a sample warehouse, with last month ready to issue. **Books** starts
   `?` lists the keys.
 - **Issue** an invoice to close its month. Print it, or download its days as CSV.
 
-The books are kept in this browser alone, so download a backup from **Books** now and then.
+The books are kept in this browser alone, so download a backup from **Books** now and then. There's
+room for about 5 MB, or some 35,000 entries, and the page says so if it can't save.
+
+In the CSV, a name or code that a spreadsheet would take for a number, such as 00123, has a ' before
+it. One such as MAR12 doesn't, and may be shown as a date.
 
 ## The rules
 From the brief:
@@ -58,7 +76,7 @@ Where the brief is silent, the page decides as follows.
 - Dates run from 2000 to 2099, counts to 100,000, and prices to AED 100,000.
 
 ## What's proved, and what's only tested
-The claims are in site/src/rules/. They hold for every input, short of a number that overflows or
+All but one of the claims are in site/src/rules/. They hold for every input, short of a number that overflows or
 memory that runs out.
 
 | Proved | Where |
@@ -74,6 +92,8 @@ memory that runs out.
 | A new, amended or removed entry is accepted exactly when it touches no closed month, takes no other lot's code, leaves no withdrawal short and has an id within a billion. An amended one must also still be there. Then just that entry changes, and otherwise nothing does. | account.stet |
 | A month can be issued exactly when it's the earliest open one with anything to bill, and has reached its last day, up to 2099. Only the latest can be reopened. | account.stet |
 | Until it's reopened, an issued invoice keeps every line, day, rate and amount, whatever is done to the account's entries, tariff or other months. | account.stet, invoice.stet |
+| The list of invoices that Undo, Redo, a restore or a fresh start would take back is empty exactly when each would stay issued, with the same tariff and the same entries up to its month's end. | books.stet |
+| A withdrawal's form names a lot only if it's among those listed for the chosen goods. | ../forms/withdrawal_form.stet |
 | A new or restored account has no two lots with one code, no invoice that's early or empty, and no closed month left unbilled, and every change keeps it that way. | account.stet, books.stet |
 | The preview is the next months' invoices, made from just the entries up to this month's end. A lot's next rise is the first day on which its rate changes. | preview.stet |
 
@@ -81,12 +101,17 @@ memory that runs out.
 - They're about the rules' values. That a form sends what was typed to the right trader, and that
   the page and the CSV show what was worked out, is only tested.
 - Goods and lot codes match when `unicode.name_key` says so. That this ignores case is only tested.
-- Undo, a restore and starting afresh replace the whole books, so they can take back an issued
-  invoice. Nothing can tell that a backup's prices or entries were edited within the rules.
+- Undo, Redo, a restore and starting afresh replace the whole books, so they can take back an issued
+  invoice. That they ask first is only tested. A browser that never held an invoice can't know that
+  it was issued, and nothing can tell that a backup's prices or entries were edited within the
+  rules.
 - That saved books read back the same, and that a good backup is accepted, is only tested.
 - Books that are already in the browser aren't checked for a repeated code or a skipped month, so
-  that they still open if an earlier version restored one. Their backup is refused until the lot is
-  renamed, or the months are reopened and issued in turn.
+  that they still open if an earlier version restored one. Their backup comes with a warning, and is
+  refused until the lot is renamed, or the months are reopened and issued in turn.
+- If the saved books can't be read, the sample is shown, and a backup has the unread text. After
+  the next change, that text is kept in the browser under "books.unread", which the page doesn't
+  offer.
 
 **Checked as the page runs.** The limits on dates, counts and prices, and that a ladder rises, are
 checked in the forms and whenever books are read. A restore also checks for blank names.
@@ -95,6 +120,9 @@ checked in the forms and whenever books are read. A restore also checks for blan
 reloads, and compares each day of each line, the totals and the refusals with a slow warehouse that
 moves one carton at a time. words/statement.tests does that for each cell of the CSV. The page tests
 compare the figures on screen with ones worked by hand, and cover saving, undo and two tabs at once.
+desk.tests tries the forms against another tab's changes, and each way to take back an invoice.
+That a save outlasts a killed browser was tried by hand. Books from an earlier version get that too,
+unless they're too large to copy within the 5 MB.
 
 ## The code
 In site/src, rules/ has the billing, with no vars or views, and words/ turns it into sentences.
