@@ -83,7 +83,9 @@ var picked: Picked? = none
 
 pub fn show_day(index: Int) { (@chosen_day, @picked) = (index, none) }
 
-pub fn pick_date(date: Date) { (@chosen_day, @picked) = (date.day - 1, Picked { date, on: @today }) }
+pub fn pick_date(date: Date) {
+  (@chosen_day, @picked) = (date.day - 1, Picked { date, on: @today })
+}
 
 fn earlier(due: YearMonth?, current: YearMonth) -> YearMonth {
   if due is some(month) and month < current { month } else { current }
