@@ -1,5 +1,6 @@
 import json
 import test_tabs { BrowserTab, css, open_blank_tab, open_tab }
+import ../clerk { backup_of, restore }
 import ../rules/tariff { standard_tariff }
 
 with test_tabs
@@ -9,19 +10,6 @@ fn start_afresh(tab: BrowserTab) {
   tab.type("Your warehouse", "Dock Nine")
   tab.type("Your first trader", "Muscat Marine")
   tab.click("Start")
-}
-
-fn restore(tab: BrowserTab, contents: Str) {
-  tab.add_file("books.json", "application/json", contents.bytes)
-  tab.click("Books")
-  tab.click("Restore a backup…")
-  tab.drop_files(css(".drop-zone"), ["books.json"])
-}
-
-fn backup_of(tab: BrowserTab) -> Text {
-  tab.click("Books")
-  tab.click("Download a backup")
-  tab.downloads()[0].text()
 }
 
 test "empty books have a sentence on each tab, and a backup brings the old ones back" {

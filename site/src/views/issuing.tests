@@ -1,5 +1,6 @@
 import csv
 import test_tabs { BrowserTab, css, open_tab }
+import ../clerk { backup_of, rename_trader, rename_warehouse, restore }
 import ../rules/tariff { Aed }
 
 with test_tabs
@@ -108,4 +109,49 @@ test "one stray Undo doesn't take back an invoice that has been issued" {
   tab.reload()
   tab.click("Movements")
   expect tab.texts(css("tbody tr > :nth-child(7)")).count(it => it == "Invoiced") == 12
+}
+
+fn parties(tab: BrowserTab) -> List<Text> { tab.texts(css(".party strong, .party span")) }
+
+const gate_seven_address = "Warehouse 14, South Zone Jebel Ali Free Zone, Dubai"
+
+// Starts from the sample's February, after both parties have been renamed.
+fn expect_only_the_draft_renamed(tab: BrowserTab) {
+  expect parties(tab) == ["Dock Nine", gate_seven_address, "Al Noor FZCO", "TRN 100200300"]
+  expect tab.texts(css(".stamp, .total dd")) == ["Draft", "AED 3,613.79"]
+  tab.click("Previous month")
+  expect tab.texts(css(".reference")) == ["January 2027 · No. 2027-01-001"]
+  expect parties(tab) == [
+    "Gate Seven Logistics FZE", gate_seven_address,
+    "Al Noor General Trading", "Al Ras, Deira, Dubai",
+  ]
+}
+
+fn rename_both(tab: BrowserTab) {
+  rename_trader(tab, "Al Noor FZCO", "TRN 100200300")
+  rename_warehouse(tab, "Dock Nine")
+}
+
+test "an issued invoice keeps its names, through a reload and a backup" {
+  tab = open_tab("/")
+  rename_both(tab)
+  expect_only_the_draft_renamed(tab)
+  tab.reload()
+  expect_only_the_draft_renamed(tab)
+
+  elsewhere = open_tab("/", browser: "another")
+  restore(elsewhere, backup_of(tab))
+  expect_only_the_draft_renamed(elsewhere)
+}
+
+const first_backup: [u8] = embed "../rules/golden/first_backup.json"
+
+test "an invoice in older books keeps the names that those books hold" {
+  tab = open_tab("/")
+  older = first_backup.utf8_lossy()
+  if each(true, false) { restore(tab, older) } else { tab.store(:unsent, "books", older) }
+  expect tab.count(css(".notice")) == 0
+  rename_both(tab)
+  tab.reload()
+  expect_only_the_draft_renamed(tab)
 }

@@ -1,0 +1,31 @@
+// What a clerk does on the page, for the page's tests to share.
+import test_tabs { BrowserTab, css }
+
+pub fn choose(tab: BrowserTab, menu: Str, item: Str) {
+  tab.click(menu)
+  tab.click(item)
+}
+
+pub fn rename_trader(tab: BrowserTab, name: Str, address: Str) {
+  choose(tab, "Traders", "Edit name and address…")
+  tab.type("Name", name)
+  tab.type("Address and tax number", address)
+  tab.click("Save")
+}
+
+pub fn rename_warehouse(tab: BrowserTab, name: Str) {
+  choose(tab, "Books", "Warehouse name and address…")
+  tab.type("Name", name)
+  tab.click("Save")
+}
+
+pub fn backup_of(tab: BrowserTab) -> Text {
+  choose(tab, "Books", "Download a backup")
+  tab.downloads().last()?.text() else panic("nothing was downloaded")
+}
+
+pub fn restore(tab: BrowserTab, contents: Str) {
+  tab.add_file("books.json", "application/json", contents.bytes)
+  choose(tab, "Books", "Restore a backup…")
+  tab.drop_files(css(".drop-zone"), ["books.json"])
+}
