@@ -1,6 +1,6 @@
 import csv
 import test_tabs { BrowserTab, css, open_tab }
-import ../clerk { backup_of, rename_trader, rename_warehouse, restore }
+import ../clerk { backup_of, choose, rename_trader, rename_warehouse, restore }
 import ../rules/tariff { Aed }
 
 with test_tabs
@@ -154,4 +154,70 @@ test "an invoice in older books keeps the names that those books hold" {
   rename_both(tab)
   tab.reload()
   expect_only_the_draft_renamed(tab)
+}
+
+// Everything that a clerk can do to the books while January stays issued.
+type Later =
+  | rename_trader
+  | readdress_trader
+  | rename_warehouse
+  | readdress_warehouse
+  | add_trader
+  | change_tariff
+  | remove_entry
+  | issue_february
+  | issue_and_reopen_february
+
+fn carry_out(later: Later, tab: BrowserTab) {
+  match later {
+    :rename_trader => rename_trader(tab, "Al Noor FZCO", "Al Ras, Deira, Dubai")
+    :readdress_trader => rename_trader(tab, "Al Noor General Trading", "TRN 100200300")
+    :rename_warehouse => rename_warehouse(tab, "Dock Nine")
+    :readdress_warehouse => {
+      choose(tab, "Books", "Warehouse name and address…")
+      tab.type("Address and tax number", "TRN 100200300")
+      tab.click("Save")
+    }
+    :add_trader => {
+      choose(tab, "Traders", "New trader…")
+      tab.type("Name", "Aden Cargo")
+      tab.click("Save")
+      choose(tab, "Traders", "Al Noor General Trading")
+    }
+    :change_tariff => {
+      tab.click("Tariff")
+      tab.type("Rate of step 1", "3")
+      tab.click("Save tariff")
+    }
+    :remove_entry => {
+      tab.click("Movements")
+      tab.click("Remove Ceylon tea withdrawal of 7 Feb 2027")
+      tab.click("Invoice")
+    }
+    :issue_february => tab.click("Issue invoice")
+    :issue_and_reopen_february => {
+      tab.click("Issue invoice")
+      tab.click("Reopen")
+      tab.click("Reopen the month")
+    }
+  }
+}
+
+// Every word of January's invoice and of its CSV, and the CSV's name.
+fn reprint_of_january(tab: BrowserTab) -> (List<Text>, Text, Text) {
+  while tab.texts(css(".month-picker strong")) != ["January 2027"] { tab.click("Previous month") }
+  tab.click("Download the days as CSV")
+  file = tab.downloads().last() else panic("nothing was downloaded")
+  (tab.texts(css(".sheet > :not(.screen-only)")), file.name, file.text())
+}
+
+test "whatever is done later, an issued invoice is reprinted word for word" {
+  set_time_limit(2m)
+  tab = open_tab("/")
+  sent = reprint_of_january(tab)
+  tab.click("Next month")
+  carry_out(each(Later.all), tab)
+  expect reprint_of_january(tab) == sent
+  tab.reload()
+  expect reprint_of_january(tab) == sent
 }
