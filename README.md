@@ -10,17 +10,14 @@ one has been tried only in Chromium.
     stet release        # writes the site to site/dist
 
 ## Questions for the owner
-The brief doesn't settle these. Please answer the first before real invoices are sent.
-1. **Should an issued invoice keep its names, addresses and tax numbers?** It prints today's, so a
-   typing slip can be mended, but a reprint can differ from what the trader was sent. The other way
-   is to save them at issue, as the tariff is.
-2. **Should a reopened month keep its prices and its number?** It takes today's tariff and keeps its
+The brief doesn't settle these.
+1. **Should a reopened month keep its prices and its number?** It takes today's tariff and keeps its
    number, so mending one entry can reprice the whole month, and two different invoices can bear one
    number. The other way is the old tariff and a revision number, or a credit note.
-3. **How alike must goods be to match?** Case is ignored, but "Ceylon tea" with two spaces is other
+2. **How alike must goods be to match?** Case is ignored, but "Ceylon tea" with two spaces is other
    goods, though it looks the same in the list, and oldest-first doesn't cross between the two. A
    looser rule has to spare the entries already made, or it would change issued invoices.
-4. **Should a month be issued on its last day?** It can be, and cartons that leave later that day
+3. **Should a month be issued on its last day?** It can be, and cartons that leave later that day
    then need it reopened. The other way is to wait for the 1st.
 
 ## Using it
@@ -62,9 +59,11 @@ Where the brief is silent, the page decides as follows.
 - Handling is per pallet in and per carton out. The minimum is a floor under storage, handling and
   services together. It isn't prorated, and doesn't apply to a month with no stock and no work.
 - VAT, which may be 0, is added last and rounded half up. Nothing else is rounded.
-- Months are issued in order, from their last day on. An issued month keeps its tariff and its
-  entries, but prints today's names and addresses. Only the latest can be reopened, and it then
-  takes today's tariff.
+- Months are issued in order, from their last day on. Only the latest can be reopened, and it
+  then takes today's tariff.
+- An issued invoice keeps its tariff, its entries, and the names, addresses and tax numbers that both
+  parties had at issue. A draft shows today's, so a slip is mended by reopening and issuing again.
+  Invoices in older books and backups take the names that those books hold, and keep them.
 - Undo, Redo, a restore and starting afresh ask first if they'd take back an issued invoice, unless
   the books are the untouched sample.
 - A backup is refused if it has a blank name, two lots of one trader with the same code, or an

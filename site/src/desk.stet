@@ -7,8 +7,8 @@ import time { Date, YearMonth }
 import extra/undo
 import widgets/dialog
 import widgets/toasts
-import ./rules/account { Account }
-import ./rules/books { Books, Warehouse }
+import ./rules/account { Account, Party }
+import ./rules/books { Books }
 import ./rules/calendar { month_after, period_of }
 import ./rules/entries { Entry, is_bookable }
 import ./rules/tariff { Tariff }
@@ -234,7 +234,7 @@ type Basis =
   | entries(position: Int, name: Text)
   | tariff(position: Int, name: Text, Tariff)
   | trader(position: Int, name: Text, address: Text)
-  | warehouse(Warehouse)
+  | warehouse(Party)
 
 fn basis_of(chosen: Form) -> Basis {
   match chosen {

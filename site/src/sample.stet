@@ -1,19 +1,21 @@
 // The books that a first visit opens with. They're dated so that last month is ready to issue.
 import time { Date }
-import ./rules/account { Account }
-import ./rules/books { Books, Warehouse }
+import ./rules/account { Account, Party }
+import ./rules/books { Books }
 import ./rules/calendar { month_after }
 import ./rules/entries { Arrival, Count, Movement, Service, Source, Withdrawal }
 import ./rules/tariff { FreeDays, Price, Rates, Step, standard_tariff }
 
 data Event { months_ago: Int, day: Int, movement: Movement }
 
+const warehouse = Party {
+  name: "Gate Seven Logistics FZE",
+  address: "Warehouse 14, South Zone\nJebel Ali Free Zone, Dubai",
+}
+
 pub fn sample_books(today: Date) -> Books {
   Books {
-    warehouse: Warehouse {
-      name: "Gate Seven Logistics FZE",
-      address: "Warehouse 14, South Zone\nJebel Ali Free Zone, Dubai",
-    },
+    warehouse,
     accounts: [
       played("Al Noor General Trading", "Al Ras, Deira, Dubai", general_trader(), today),
       played("Zanzibar Spice Company", "Stone Town, Zanzibar", spice_trader(), today),
@@ -71,7 +73,7 @@ fn played(name: Str, address: Str, events: [Event], today: Date) -> Account {
 
   for months_ago in [3, 2] {
     month = month_after(today.year_month(), count: -months_ago)
-    _ = account.issue(month, month_after(month).first_day())
+    _ = account.issue(month, month_after(month).first_day(), warehouse)
   }
 
   account

@@ -5,8 +5,8 @@ import uploads
 import widgets/dialog
 import widgets/toasts
 import ../desk
-import ../rules/account { Account }
-import ../rules/books { Books, Warehouse, read_backup }
+import ../rules/account { Account, Party }
+import ../rules/books { Books, read_backup }
 import ../rules/tariff { standard_tariff }
 import ../words/formats { counted }
 import ../words/refusals { explain_flaw }
@@ -23,7 +23,7 @@ pub view FreshStartForm() {
     @was_sent = true
     if not @is_complete { return }
     books = Books {
-      warehouse: Warehouse { name: unicode.trim(@warehouse), address: "" },
+      warehouse: Party { name: unicode.trim(@warehouse), address: "" },
       accounts: [Account(unicode.trim(@trader), standard_tariff)],
     }
 

@@ -1,7 +1,5 @@
-import json
 import test_tabs { BrowserTab, css, open_blank_tab, open_tab }
 import ../clerk { backup_of, restore }
-import ../rules/tariff { standard_tariff }
 
 with test_tabs
 
@@ -37,9 +35,9 @@ test "a backup that overdraws its stock is refused" {
 test "a backup that has closed December without billing it is refused" {
   tab = open_tab("/")
   backup = backup_of(tab)
-  december = `{"month":"2026-12","on":"2027-01-01","tariff":` + json.encode(standard_tariff) + `},`
-  expect backup.contains(december)
-  restore(tab, backup.replace(december, ""))
+  (before, some(rest)) = backup.cut_text(`{"month":"2026-12"`) else panic("December was issued")
+  (_, some(after)) = rest.cut_text(`{"month":"2027-01"`) else panic("January was issued")
+  restore(tab, before + `{"month":"2027-01"` + after)
   expect tab.texts(css("dialog .danger")) == [
     "In that backup, Al Noor General Trading's invoice for January 2027 was issued out of turn. Nothing was changed.",
   ]

@@ -1,8 +1,7 @@
 // The names and addresses at the top of an invoice.
 import unicode
 import ../desk
-import ../rules/account { Account }
-import ../rules/books { Warehouse }
+import ../rules/account { Account, Party }
 import ./frame { FormDialog, Problem }
 
 pub view NewTraderForm() {
@@ -35,7 +34,7 @@ pub view WarehouseForm() {
   live warehouse = desk.books.warehouse
 
   fn rename(name: Text, address: Text) {
-    desk.change_books(books => books.warehouse = Warehouse { name, address })
+    desk.change_books(books => books.warehouse = Party { name, address })
   }
 
   <PartyForm

@@ -14,10 +14,17 @@ import ./lot { pallets_are_settled, pallets_never_grow }
 import ./stock { Shortage }
 import ./tariff { Tariff }
 
+part older_account
 part proofs/account
 
-// An issued invoice keeps the tariff that it was priced by.
-pub data Issued { month: YearMonth, on: Date, tariff: Tariff } where is_bookable(month.first_day())
+// A tax number is written in the address.
+pub data Party { name: Text, address: Text }
+
+pub data Parties { from: Party, to: Party }
+
+// An issued invoice keeps the tariff that it was priced by, and the names that it was sent with.
+pub data Issued { month: YearMonth, on: Date, tariff: Tariff, parties: Parties }
+  where is_bookable(month.first_day())
 
 pub type Account {
   pub name: Text,
@@ -42,13 +49,14 @@ pub type Account {
     }
   }
 
-// That's all it takes to keep an invoice as it was, whatever happens to the tariff or later
-// entries.
+// That's all it takes to keep an invoice as it was, whatever happens to the tariff, the names
+// or later entries.
 pub proof fn an_issued_invoice_never_changes(issued: Issued, then: Account, now: Account) {
   require then.issued.has(issued) and now.issued.has(issued)
   require agree_through(issued.month, then.journal, now.journal)
   claim now.invoice(issued.month) == then.invoice(issued.month)
   claim now.invoice(issued.month).tariff == issued.tariff
+  claim every warehouse: Party { now.parties_for(issued.month, warehouse) == issued.parties }
 
   prove then.tariff_for(issued.month) == issued.tariff
     and now.tariff_for(issued.month) == issued.tariff
@@ -223,6 +231,18 @@ pub fn Account.tariff_for(self, month: YearMonth) -> Tariff {
   @issue_of(month)?.tariff else @tariff
 }
 
+fn Account.parties_today(self, warehouse: Party) -> Parties {
+  claim result.from == warehouse and (result.to.name, result.to.address) == (@name, @address)
+
+  Parties { from: warehouse, to: Party { name: @name, address: @address } }
+}
+
+pub fn Account.parties_for(self, month: YearMonth, warehouse: Party) -> Parties {
+  claim if not @issued.any(it => it.month == month) { result == @parties_today(warehouse) }
+
+  @issue_of(month)?.parties else @parties_today(warehouse)
+}
+
 pub fn Account.invoice(self, month: YearMonth) -> Invoice {
   claim result == invoice_for(@journal, result.tariff, month)
   claim result.tariff == (@issued.first_where(it => it.month == month)?.tariff else @tariff)
@@ -271,14 +291,16 @@ pub fn Account.can_issue(self, month: YearMonth, today: Date) -> Bool {
     and is_bookable(month.first_day())
 }
 
-pub fn Account.issue(edit self, month: YearMonth, today: Date) -> Bool {
+pub fn Account.issue(edit self, month: YearMonth, today: Date, warehouse: Party) -> Bool {
+  spec parties = (old self).parties_today(warehouse)
   claim result == (old self).can_issue(month, today)
   claim @issued
-    == old @issued + if result { [Issued { month, on: today, tariff: @tariff }] } else { [] }
+    == old @issued
+      + if result { [Issued { month, on: today, tariff: @tariff, parties }] } else { [] }
   claim identical(self, Account { ..old self, issued: @issued })
 
   if not @can_issue(month, today) { return false }
-  @issued.push(Issued { month, on: today, tariff: @tariff })
+  @issued.push(Issued { month, on: today, tariff: @tariff, parties: @parties_today(warehouse) })
   true
 }
 

@@ -1,5 +1,5 @@
 import json
-import ./fixtures { account_with, arrive, date, month, serve, withdraw }
+import ./fixtures { account_with, arrive, date, dock_nine, month, serve, withdraw }
 
 fn tea_account() -> Account {
   account_with([
@@ -26,11 +26,11 @@ test "two lots can't share a code, and an entry that has gone can't be amended" 
 
 test "months are issued in order, once each, and not before their last day" {
   var account = tea_account()
-  expect not account.issue(month("2026-04"), date("2026-06-01"))
-  expect not account.issue(month("2026-03"), date("2026-03-30"))
-  expect account.issue(month("2026-03"), date("2026-03-31"))
-  expect not account.issue(month("2026-03"), date("2026-06-01"))
-  expect account.issue(month("2026-04"), date("2026-06-01"))
+  expect not account.issue(month("2026-04"), date("2026-06-01"), dock_nine)
+  expect not account.issue(month("2026-03"), date("2026-03-30"), dock_nine)
+  expect account.issue(month("2026-03"), date("2026-03-31"), dock_nine)
+  expect not account.issue(month("2026-03"), date("2026-06-01"), dock_nine)
+  expect account.issue(month("2026-04"), date("2026-06-01"), dock_nine)
 
   // May has no entries, but there's still stock to bill.
   expect account.next_to_issue() == month("2026-05")
@@ -41,14 +41,14 @@ test "months are issued in order, once each, and not before their last day" {
 
 test "months with nothing to bill are skipped" {
   var account = account_with([serve(1, "2026-01-05", 1, 10), serve(2, "2026-06-05", 1, 10)])
-  expect account.issue(month("2026-01"), date("2026-09-01"))
+  expect account.issue(month("2026-01"), date("2026-09-01"), dock_nine)
   expect account.next_to_issue() == month("2026-06")
 }
 
 test "an issued invoice outlasts a new tariff, and its entries can't be touched" {
   var account = tea_account()
   march = account.invoice(month("2026-03"))
-  expect account.issue(month("2026-03"), date("2026-04-01"))
+  expect account.issue(month("2026-03"), date("2026-04-01"), dock_nine)
 
   account.tariff.minimum = 9000
   late = serve(3, "2026-03-31", 1, 1)

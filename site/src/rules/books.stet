@@ -2,16 +2,27 @@
 import json { Json }
 import time { YearMonth }
 import unicode
-import ./account { Account, Issued, is_sound }
+import ./account { Account, AccountV1, Issued, Party, is_sound }
 import ./calendar { period_of }
 import ./entries { Entry }
 import ./journal { agree_through }
 
-pub data Warehouse { name: Text, address: Text }
-
 // Accounts are never removed from the middle, so an account's position is also its number.
-pub data Books { warehouse: Warehouse, accounts: List<Account> } where accounts.size >= 1
-Books is Json
+pub data Books { warehouse: Party, accounts: List<Account> } where accounts.size >= 1
+
+// A backup is read as saved data too, so an older one is upgraded as the browser's books are.
+pub Books is Json {
+  is_saved = true
+  version = 2
+
+  fn upgrade(take old: BooksV1) -> Books {
+    accounts = old.accounts.map(account => account.upgraded(old.warehouse))
+    Books { warehouse: old.warehouse, accounts }
+  }
+}
+
+data BooksV1 { warehouse: Party, accounts: List<AccountV1> } where accounts.size >= 1
+pub BooksV1 is Json
 
 pub data Sent { trader: Text, month: YearMonth }
 
@@ -68,6 +79,7 @@ pub fn read_backup(text: Str) -> Books {
   require_names([books.warehouse.name])
   for account in books.accounts {
     require_names([account.name] + account.journal.entries.flat_map(names_in))
+    require_names(account.issued.flat_map(it => [it.parties.from.name, it.parties.to.name]))
     require_sound(account)
   }
 

@@ -5,9 +5,14 @@ import ./tariff { standard_tariff }
 // The sample on 5 March 2027, as the first version of the page saved it. Never write it again.
 const first_backup: [u8] = embed "golden/first_backup.json"
 
-test "books that the first version saved are read as they were, and written back the same" {
+test "books that the first version saved are read as they were, and gain only their names" {
   books = read_backup(first_backup.utf8_lossy())
-  expect json.encode(books).bytes == first_backup.trim()
+  names = `,"parties":{"from":{"name":"Gate Seven Logistics FZE",`
+    + `"address":"Warehouse 14, South Zone\nJebel Ali Free Zone, Dubai"},`
+    + `"to":{"name":"Al Noor General Trading","address":"Al Ras, Deira, Dubai"}}`
+  written = json.encode(books)
+  expect written.replace(`"stet_version":2,`, "").replace(names, "").bytes == first_backup.trim()
+  expect read_backup(written) == books
   expect books.accounts.map(account => account.closed_through()) == [month("2027-01"), none]
   expect books.accounts.map(account => account.invoice(month("2027-02")).total())
     == [3613.79, 787.50]
@@ -37,6 +42,13 @@ test "a backup can't leave blank what a form asks for" {
   )
   expect restored_with(name, each("", " \u{a0}")) fails :blank_name
   expect restored_with(each("Stone Town, Zanzibar", "Courier to Kochi"), "") succeeds
+}
+
+test "nor can it leave a name blank on an issued invoice" {
+  saved = json.encode(read_backup(first_backup.utf8_lossy()))
+  party =
+    each(`"from":{"name":"Gate Seven Logistics FZE"`, `"to":{"name":"Al Noor General Trading"`)
+  expect read_backup(saved.replace(party, party.cut_last(':').0 + `:" "`)) fails :blank_name
 }
 
 // The first trader's stock came on 14 December, and December and January have been issued.
@@ -87,7 +99,13 @@ test "other books lose just the invoices that they'd drop or change" {
   expect books.invoices_lost_in(restored_with_issued([])) == sent
   expect books.invoices_lost_in(restored_with(`"cartons":330`, `"cartons":331`)) == sent[1..]
 
-  // Neither a later entry nor a new name changes what was billed.
+  // Older books give their invoices the names that they hold.
+  expect books.invoices_lost_in(restored_with(each("Al Noor", "Deira", "Gate", "South"), "X"))
+    == sent
+
+  // Neither a later entry nor a later name changes what was sent.
   expect books.invoices_lost_in(restored_with(`"cartons":132`, `"cartons":32`)).is_empty()
-  expect books.invoices_lost_in(restored_with("Al Noor", "Al Nur")).is_empty()
+  var renamed = copy books
+  (renamed.warehouse.name, renamed.accounts[0].name) = ("Dock Nine", "Al Nur")
+  expect books.invoices_lost_in(renamed).is_empty()
 }

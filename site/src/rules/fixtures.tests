@@ -1,8 +1,10 @@
 // Short ways for the rules' tests to write entries.
 import time { Date, YearMonth }
-import ./account { Account }
+import ./account { Account, Party }
 import ./entries { Arrival, Count, Entry, Service, Source, Withdrawal }
 import ./tariff { FreeDays, Price, standard_tariff }
+
+pub const dock_nine = Party { name: "Dock Nine", address: "Jebel Ali" }
 
 pub fn date(text: Str) -> Date { Date.parse(text) else panic("that's not a date") }
 

@@ -1,11 +1,12 @@
 // Compares invoices, previews, issuing and refusals with the slow warehouse's.
 import json
 import time { YearMonth }
-import ./account { Account }
+import ./account { Account, Party }
 import ./acts { Act, Change, History, Terms, change_for, submit, tariff_of }
-import ./books { Books, Warehouse, read_backup }
+import ./books { Books, read_backup }
 import ./calendar { date_of }
 import ./entries { Entry }
+import ./fixtures { dock_nine }
 import ./invoice { Invoice }
 import ./preview { preview_after }
 import ./slow_warehouse { Bill, Item, Row, bill_for, in_order, walk }
@@ -57,10 +58,29 @@ fn shares_a_code(entries: [Entry]) -> Bool {
   codes.any(code => codes.count(other => other == code) > 1)
 }
 
-// `sent` has each issued invoice as it was on the day, with the earliest first.
-data Ledger { entries: List<Entry> = [], tariff: Tariff, sent: List<Invoice> = [] }
+data Paper { invoice: Invoice, from: Party, to: Party }
 
-fn Ledger.is_closed(self, month: YearMonth) -> Bool { @sent.any(sent => sent.month >= month) }
+// `sent` has each issued invoice as it was on the day, with the earliest first.
+data Ledger {
+  entries: List<Entry> = [],
+  tariff: Tariff,
+  warehouse: Party = dock_nine,
+  trader: Party = Party { name: "Noor", address: "" },
+  sent: List<Paper> = [],
+}
+
+fn Ledger.paper(self, invoice: Invoice) -> Paper {
+  Paper { invoice, from: @warehouse, to: @trader }
+}
+
+fn printed(account: Account, month: YearMonth, warehouse: Party) -> Paper {
+  parties = account.parties_for(month, warehouse)
+  Paper { invoice: account.invoice(month), from: parties.from, to: parties.to }
+}
+
+fn Ledger.is_closed(self, month: YearMonth) -> Bool {
+  @sent.any(sent => sent.invoice.month >= month)
+}
 
 fn Ledger.allows(self, proposed: [Entry]) -> Bool {
   is_final = proposed.filter(entry => @is_closed(entry.date.year_month()))
@@ -107,6 +127,8 @@ type Lateness = Int where -1 <= it <= 3
 type Step =
   | act(Act)
   | agree(Terms)
+  | rename_trader(Nth, address: Nth)
+  | rename_warehouse(Nth, address: Nth)
   | issue(month: Nth, Lateness)
   | issue_next
   | reopen(month: Nth)
@@ -122,26 +144,34 @@ fn issue(month: YearMonth, lateness: Lateness, edit account: Account, edit ledge
   today = month.last_day().plus_days(lateness) else panic("it's in 2028")
   draft = account.invoice(month)
   is_valid = ledger.due() == month and lateness >= 0
-  expect account.issue(month, today) == is_valid
+  expect account.issue(month, today, ledger.warehouse) == is_valid
   if not is_valid { return }
 
   expect as_bill(draft) == bill_for(ledger.entries, ledger.tariff, month)
-  ledger.sent.push(draft)
+  ledger.sent.push(ledger.paper(draft))
 }
 
 fn take_step(step: Step, edit account: Account, edit ledger: Ledger) {
   match step {
     :act(act) => apply(act, edit account, edit ledger)
     :agree(terms) => (account.tariff, ledger.tariff) = (tariff_of(terms), tariff_of(terms))
+    :rename_trader(name, address) => {
+      ledger.trader = Party { name: "Noor {name}", address: "TRN {address}" }
+      (account.name, account.address) = (copy ledger.trader.name, copy ledger.trader.address)
+    }
+    :rename_warehouse(name, address) => ledger.warehouse = Party {
+      name: "Dock {name}",
+      address: "TRN {address}",
+    }
     :issue(nth, lateness) => issue(months[nth], lateness, edit account, edit ledger)
     :issue_next => if ledger.due() is some(due) { issue(due, 0, edit account, edit ledger) }
     :reopen(nth) => {
-      is_latest = ledger.sent.last()?.month == months[nth]
+      is_latest = ledger.sent.last()?.invoice.month == months[nth]
       expect account.reopen(months[nth]) == is_latest
       if is_latest { ledger.sent.pop() }
     }
     :reload => {
-      books = Books { warehouse: Warehouse { name: "Dock Nine", address: "" }, accounts: [account] }
+      books = Books { warehouse: ledger.warehouse, accounts: [account] }
       loaded = read_backup(json.encode(books))
       expect loaded == books
       account = loaded.accounts[0]
@@ -155,11 +185,12 @@ test "nothing that's done later changes an issued invoice" (before: History, aft
   var account = first_account, ledger = first_ledger
   for step in [Step.issue_next] + after {
     take_step(step, edit account, edit ledger)
-    expect account.issued.map(issued => account.invoice(issued.month)) == ledger.sent
+    expect account.issued.map(it => printed(account, it.month, ledger.warehouse)) == ledger.sent
   }
 
-  // A month that has been reopened takes today's tariff, like any other that's open.
+  // A month that has been reopened takes today's tariff and names, like any other that's open.
   for it in months.filter(it => not ledger.is_closed(it)) {
     expect as_bill(account.invoice(it)) == bill_for(ledger.entries, ledger.tariff, it)
+    expect printed(account, it, ledger.warehouse) == ledger.paper(account.invoice(it))
   }
 }

@@ -58,8 +58,8 @@ fn standing() -> Text {
 }
 
 fn issue() {
-  (month, today) = (desk.month, desk.today)
-  desk.change_account(account => _ = account.issue(month, today))
+  (at, month, today) = (desk.position, desk.month, desk.today)
+  desk.change_books(books => _ = books.accounts[at].issue(month, today, books.warehouse))
   desk.offer_undo("Issued the invoice for {month_title(month)}.")
 }
 

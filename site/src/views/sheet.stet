@@ -1,5 +1,6 @@
 // The invoice as it's sent, which is also what the page prints.
 import ../desk
+import ../rules/account { Party }
 import ../rules/invoice { Invoice }
 import ../words/formats { aed, money, month_title }
 import ../words/terms { terms }
@@ -8,6 +9,7 @@ import ./line_row { Lines }
 
 pub view Sheet() {
   live invoice = desk.invoice
+  live parties = desk.account.parties_for(desk.month, desk.books.warehouse)
 
   <article class="sheet" aria-label="Invoice">
     if not @invoice.is_empty() { <IssueBar/> }
@@ -21,8 +23,8 @@ pub view Sheet() {
       }
     </header>
     <div class="parties">
-      <Party role="From" name={desk.books.warehouse.name} address={desk.books.warehouse.address}/>
-      <Party role="To" name={desk.account.name} address={desk.account.address}/>
+      <Named role="From" party={@parties.from}/>
+      <Named role="To" party={@parties.to}/>
     </div>
     if @invoice.is_empty() {
       <div class="empty">
@@ -42,8 +44,10 @@ pub view Sheet() {
   </article>
 }
 
-view Party(role: Str, name: Str, address: Str) {
-  <p class="party"><small>{role}</small><strong>{name}</strong><span>{address}</span></p>
+view Named(role: Str, party: Party) {
+  <p class="party">
+    <small>{role}</small><strong>{party.name}</strong><span>{party.address}</span>
+  </p>
 }
 
 pub view Totals(invoice: Invoice) {
