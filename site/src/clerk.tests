@@ -29,3 +29,28 @@ pub fn restore(tab: BrowserTab, contents: Str) {
   choose(tab, "Books", "Restore a backup…")
   tab.drop_files(css(".drop-zone"), ["books.json"])
 }
+
+// Fresh books, whose one trader is on the standard tariff.
+pub fn start_afresh(tab: BrowserTab) {
+  tab.click("Start your own books")
+  tab.type("Your warehouse", "Dock Nine")
+  tab.type("Your first trader", "Muscat Marine")
+  tab.click("Start")
+}
+
+// It's 400 cartons, at 40 a pallet.
+pub fn enter_lot(tab: BrowserTab, code: Str, goods: Str, day: Str) {
+  tab.click("Add arrival")
+  tab.type("Date", day)
+  tab.type("Goods", goods)
+  tab.type("Cartons", "400")
+  tab.type("Cartons on a full pallet", "40")
+  tab.type("Lot", code)
+  tab.click("Save arrival")
+}
+
+pub fn set_first_rate(tab: BrowserTab, rate: Str) {
+  tab.click("Tariff")
+  tab.type("Rate of step 1", rate)
+  tab.click("Save tariff")
+}

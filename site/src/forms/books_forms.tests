@@ -1,14 +1,7 @@
 import test_tabs { BrowserTab, css, open_blank_tab, open_tab }
-import ../clerk { backup_of, restore }
+import ../clerk { backup_of, restore, start_afresh }
 
 with test_tabs
-
-fn start_afresh(tab: BrowserTab) {
-  tab.click("Start your own books")
-  tab.type("Your warehouse", "Dock Nine")
-  tab.type("Your first trader", "Muscat Marine")
-  tab.click("Start")
-}
 
 test "empty books have a sentence on each tab, and a backup brings the old ones back" {
   tab = open_tab("/")

@@ -1,6 +1,9 @@
 import csv
 import test_tabs { BrowserTab, css, open_tab }
-import ../clerk { backup_of, choose, rename_trader, rename_warehouse, restore }
+import ../clerk {
+  backup_of, choose, enter_lot, rename_trader, rename_warehouse, restore, set_first_rate,
+  start_afresh,
+}
 import ../rules/tariff { Aed }
 
 with test_tabs
@@ -184,11 +187,7 @@ fn carry_out(later: Later, tab: BrowserTab) {
       tab.click("Save")
       choose(tab, "Traders", "Al Noor General Trading")
     }
-    :change_tariff => {
-      tab.click("Tariff")
-      tab.type("Rate of step 1", "3")
-      tab.click("Save tariff")
-    }
+    :change_tariff => set_first_rate(tab, "3")
     :remove_entry => {
       tab.click("Movements")
       tab.click("Remove Ceylon tea withdrawal of 7 Feb 2027")
@@ -220,4 +219,80 @@ test "whatever is done later, an issued invoice is reprinted word for word" {
   expect reprint_of_january(tab) == sent
   tab.reload()
   expect reprint_of_january(tab) == sent
+}
+
+fn with_january_issued() -> BrowserTab {
+  tab = open_tab("/")
+  start_afresh(tab)
+  enter_lot(tab, "A", "Ceylon tea", "2027-01-01")
+  tab.click("Issue invoice")
+  tab
+}
+
+fn top_of_sheet(tab: BrowserTab) -> List<Text> {
+  tab.texts(css(".reference, .replaces, .stamp, .due strong"))
+}
+
+fn csv_name(tab: BrowserTab) -> Text {
+  tab.click("Download the days as CSV")
+  tab.downloads().last()?.name else panic("nothing was downloaded")
+}
+
+fn reopen_month(tab: BrowserTab) {
+  tab.click("Reopen")
+  tab.click("Reopen the month")
+}
+
+test "each reopening gives the month its next revision" {
+  tab = with_january_issued()
+  expect top_of_sheet(tab) == ["January 2027 · No. 2027-01-001", "Issued 1 Mar 2027", "AED 834.75"]
+  set_first_rate(tab, "3.00")
+  reopen_month(tab)
+  expect top_of_sheet(tab)
+    == ["January 2027 · No. 2027-01-001-R1", "Replaces No. 2027-01-001", "Draft", "AED 955.50"]
+  expect csv_name(tab) == "invoice-2027-01-001-R1.csv"
+  tab.click("Issue invoice")
+  expect top_of_sheet(tab) == [
+    "January 2027 · No. 2027-01-001-R1",
+    "Replaces No. 2027-01-001",
+    "Issued 1 Mar 2027",
+    "AED 955.50",
+  ]
+  expect csv_name(tab) == "invoice-2027-01-001-R1.csv"
+
+  tab.reload()
+  expect tab.texts(css(".reference, .replaces")) == ["February 2027 · No. 2027-02-001"]
+  rename_trader(tab, "Muscat FZCO", "")
+  tab.click("Previous month")
+  reopen_month(tab)
+  tab.click("Issue invoice")
+  second: List<Text> = [
+    "January 2027 · No. 2027-01-001-R2",
+    "Replaces No. 2027-01-001-R1",
+    "Issued 1 Mar 2027",
+    "AED 955.50",
+  ]
+  expect top_of_sheet(tab) == second and parties(tab)[2] == "Muscat FZCO"
+
+  reopen_month(tab)
+  tab.click("Undo last change")
+  expect top_of_sheet(tab) == second and parties(tab)[2] == "Muscat FZCO"
+
+  elsewhere = open_tab("/", browser: "another")
+  restore(elsewhere, backup_of(tab))
+  elsewhere.click("Previous month")
+  expect top_of_sheet(elsewhere) == second
+  elsewhere.set_printing(true)
+  expect elsewhere.is_visible("Replaces No. 2027-01-001-R1")
+}
+
+test "the question before reopening gives both totals, if they differ" {
+  tab = with_january_issued()
+  tab.click("Reopen")
+  expect not tab.has_text(css("dialog"), "AED")
+  tab.click("Cancel")
+
+  set_first_rate(tab, "3.00")
+  tab.click("Reopen")
+  expect tab.has_text(css("dialog"), "January's total goes from AED 834.75 to AED 955.50.")
 }
