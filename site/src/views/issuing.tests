@@ -296,3 +296,59 @@ test "the question before reopening gives both totals, if they differ" {
   tab.click("Reopen")
   expect tab.has_text(css("dialog"), "January's total goes from AED 834.75 to AED 955.50.")
 }
+
+// With the sample's two traders and three months, these run into one another.
+type Errand = issue_all | reopen_latest | switch_trader | reload
+type Errands = List<Errand> where it.size <= 6
+
+fn turn_to_december(tab: BrowserTab) {
+  while tab.texts(css(".month-picker strong")) != ["December 2026"] { tab.click("Previous month") }
+}
+
+// `sent` has each invoice that has gone out: whose month it was, and its number.
+fn issue_all(tab: BrowserTab, edit sent: List<(List<Text>, Text)>) {
+  turn_to_december(tab)
+  for _ in 0..3 {
+    if tab.is_visible("Issue invoice") {
+      tab.click("Issue invoice")
+      whose = tab.texts(css("h1, .month-picker strong"))
+      number = tab.texts(css(".reference"))[0].cut_last(' ').1 else panic("it has a number")
+      expect not sent.any(it => it.1 == number)
+      expect tab.texts(css(".replaces")).first()
+        == sent.last_where(it => it.0 == whose).map(it => "Replaces No. {it.1}")
+      sent.push((whose, number))
+    }
+
+    tab.click("Next month")
+  }
+}
+
+test "no number goes out twice, and each reissue names the last one sent" (errands: Errands) {
+  set_time_limit(3m)
+  tab = open_tab("/")
+  var sent: List<(List<Text>, Text)> = [
+    (["Al Noor General Trading", "December 2026"], "2026-12-001"),
+    (["Al Noor General Trading", "January 2027"], "2027-01-001"),
+  ]
+
+  for errand in errands + [Errand.issue_all] {
+    match errand {
+      :issue_all => issue_all(tab, edit sent)
+      :reopen_latest => {
+        turn_to_december(tab)
+        for _ in 0..3 {
+          if tab.is_visible("Reopen") { reopen_month(tab) } else { tab.click("Next month") }
+        }
+      }
+      :switch_trader => {
+        is_first = tab.texts(css("h1")) == ["Al Noor General Trading"]
+        choose(
+          tab,
+          "Traders",
+          if is_first { "Zanzibar Spice Company" } else { "Al Noor General Trading" },
+        )
+      }
+      :reload => tab.reload()
+    }
+  }
+}
