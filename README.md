@@ -11,13 +11,10 @@ one has been tried only in Chromium.
 
 ## Questions for the owner
 The brief doesn't settle these.
-1. **Should a reopened month keep its prices and its number?** It takes today's tariff and keeps its
-   number, so mending one entry can reprice the whole month, and two different invoices can bear one
-   number. The other way is the old tariff and a revision number, or a credit note.
-2. **How alike must goods be to match?** Case is ignored, but "Ceylon tea" with two spaces is other
+1. **How alike must goods be to match?** Case is ignored, but "Ceylon tea" with two spaces is other
    goods, though it looks the same in the list, and oldest-first doesn't cross between the two. A
    looser rule has to spare the entries already made, or it would change issued invoices.
-3. **Should a month be issued on its last day?** It can be, and cartons that leave later that day
+2. **Should a month be issued on its last day?** It can be, and cartons that leave later that day
    then need it reopened. The other way is to wait for the 1st.
 
 ## Using it
@@ -60,7 +57,10 @@ Where the brief is silent, the page decides as follows.
   services together. It isn't prorated, and doesn't apply to a month with no stock and no work.
 - VAT, which may be 0, is added last and rounded half up. Nothing else is rounded.
 - Months are issued in order, from their last day on. Only the latest can be reopened, and it
-  then takes today's tariff.
+  then takes today's tariff. If that changes its total, the question gives both totals.
+- Each reopening gives that trader's month its next revision, 2027-01-001-R1 and then -R2, even if
+  nothing else changes. The draft, the issued invoice and the CSV's file name carry it, and the
+  invoice says which number it replaces. Older books have no revisions.
 - An issued invoice keeps its tariff, its entries, and the names, addresses and tax numbers that both
   parties had at issue. A draft shows today's, so a slip is mended by reopening and issuing again.
   Invoices in older books and backups take the names that those books hold, and keep them.

@@ -13,6 +13,7 @@ import ./rules/calendar { month_after, period_of }
 import ./rules/entries { Entry, is_bookable }
 import ./rules/tariff { Tariff }
 import ./sample { sample_books }
+import ./words/formats { number_of }
 import ./words/refusals { explain_loss }
 
 fn current_date() -> Date { locale.local_date(Clock.now()) else time.date(Clock.now()) }
@@ -70,7 +71,14 @@ pub fn books_as_text() -> Text {
 // Until a month is chosen, it's the one that's waiting to be issued.
 pub live month = @chosen_month else earlier(@account.next_to_issue(), @today.year_month())
 pub live invoice = @account.invoice(@month)
-pub live invoice_number = "{@month}-{(@position + 1).zero_pad(3)}"
+live revision = @account.revision(@month)
+pub live invoice_number = number_of(@month, @position, @revision)
+
+pub live replaced_number: Text? = if @revision == 0 {
+  none
+} else {
+  number_of(@month, @position, @revision - 1)
+}
 
 // The day that the strips point at, counted from 0. A shorter month points at its last instead.
 pub var chosen_day = 14
@@ -124,8 +132,8 @@ data Snapshot { books: Frozen<Books>, position: Int, month: YearMonth }
 
 var history = undo.History<Snapshot>.new(max_steps: 100)
 
-// This counts changes, so that a notice can tell whether its own is still the latest.
-var revision = 0
+// With this, a notice can tell whether its own change is still the latest.
+var change_count = 0
 
 pub live can_undo = @history.can_undo()
 pub live can_redo = @history.can_redo()
@@ -141,7 +149,7 @@ pub fn change_books<E>(make_change: pure fn(edit Books) fails E) fails E {
 
   if before == @books { return }
   @history.record(Snapshot { books: Frozen.of(before), position: @position, month: @month })
-  @revision += 1
+  @change_count += 1
 }
 
 pub fn undo_change() { travel(:back) }
@@ -177,7 +185,7 @@ pub fn may_replace_books(replacement: Books) -> Bool {
 
 fn restore(snapshot: Snapshot) {
   @store.set(snapshot.books)
-  @revision += 1
+  @change_count += 1
 
   // A notice's Undo can be pressed over a form, which has to stay with its trader.
   if @form is not none { return }
@@ -187,15 +195,15 @@ fn restore(snapshot: Snapshot) {
 
 fn forget_history() {
   @history.clear()
-  @revision += 1
+  @change_count += 1
 }
 
 pub action offer_undo(notice: Text) {
   overlap if running
 
-  offered_at = @revision
+  offered_at = @change_count
   if not await toasts.show_with_button(notice, "Undo") { return }
-  if @revision == offered_at {
+  if @change_count == offered_at {
     undo_change()
   } else {
     toasts.show("The books have changed since then, so nothing was undone.", kind: :warning)
@@ -204,13 +212,13 @@ pub action offer_undo(notice: Text) {
 
 // A yes counts only if the books are still the ones that were asked about.
 pub fn confirm(question: Str, detail: Str, accept: Str) -> Bool {
-  asked_at = @revision
+  asked_at = @change_count
   if not await dialog.confirm(question, detail: detail, accept: accept) { return false }
-  if @revision != asked_at {
+  if @change_count != asked_at {
     toasts.show("The books changed while you were asked, so nothing was done.", kind: :warning)
   }
 
-  @revision == asked_at
+  @change_count == asked_at
 }
 
 pub type Form =

@@ -32,6 +32,7 @@ pub type Account {
   pub tariff: Tariff,
   pub readonly journal: Journal,
   pub readonly issued: List<Issued>,
+  pub readonly reopened: List<YearMonth> = [],  // A month is here once for each of its reopenings.
 }
   // Each issued month is later than the last, so none is issued twice.
   claim every i in 1..@issued.size { @issued[i - 1].month < @issued[i].month }
@@ -46,6 +47,20 @@ pub type Account {
   claim every method except [reopen] {
     every it in old @issued {
       @issued.has(it) and agree_through(it.month, old @journal, @journal)
+    }
+  }
+
+  // An invoice keeps its revision for as long as it stands, and then leaves it behind for good. So
+  // no number is issued twice.
+  claim every method {
+    every it in old @issued {
+      @issued.has(it) == (revision_in(@reopened, it.month) == revision_in(old @reopened, it.month))
+    }
+  }
+
+  claim every method {
+    every month: YearMonth {
+      revision_in(@reopened, month) >= revision_in(old @reopened, month)
     }
   }
 
@@ -76,6 +91,10 @@ pub spec fn is_sound(journal: Journal, issued: [Issued]) -> Bool {
         issued.any(it => it.month == month) == journal.is_busy_in(month)
       }
     }
+}
+
+fn revision_in(reopened: [YearMonth], month: YearMonth) -> Size {
+  reopened.count(it => it == month)
 }
 
 pub type Refusal =
@@ -227,6 +246,9 @@ pub fn Account.issue_of(self, month: YearMonth) -> read Issued? {
   @issued.first_where(issued => issued.month == month)
 }
 
+// It's 0 until the month is first reopened.
+pub fn Account.revision(self, month: YearMonth) -> Size { revision_in(@reopened, month) }
+
 pub fn Account.tariff_for(self, month: YearMonth) -> Tariff {
   @issue_of(month)?.tariff else @tariff
 }
@@ -311,10 +333,15 @@ pub fn Account.reopen(edit self, month: YearMonth) -> Bool {
     if result and it.month == month { not @is_closed(month) } else { @issued.has(it) }
   }
 
-  claim identical(self, Account { ..old self, issued: @issued })
+  claim every other: YearMonth {
+    @revision(other) == (old self).revision(other) + if result and other == month { 1 } else { 0 }
+  }
+
+  claim identical(self, Account { ..old self, issued: @issued, reopened: @reopened })
 
   if @closed_through() != month { return false }
   @issued.pop()
+  @reopened.push(month)
   true
 }
 

@@ -11,7 +11,9 @@ test "books that the first version saved are read as they were, and gain only th
     + `"address":"Warehouse 14, South Zone\nJebel Ali Free Zone, Dubai"},`
     + `"to":{"name":"Al Noor General Trading","address":"Al Ras, Deira, Dubai"}}`
   written = json.encode(books)
-  expect written.replace(`"stet_version":2,`, "").replace(names, "").bytes == first_backup.trim()
+  as_it_was =
+    written.replace(`"stet_version":2,`, "").replace(`,"reopened":[]`, "").replace(names, "")
+  expect as_it_was.bytes == first_backup.trim()
   expect read_backup(written) == books
   expect books.accounts.map(account => account.closed_through()) == [month("2027-01"), none]
   expect books.accounts.map(account => account.invoice(month("2027-02")).total())

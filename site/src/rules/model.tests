@@ -58,7 +58,7 @@ fn shares_a_code(entries: [Entry]) -> Bool {
   codes.any(code => codes.count(other => other == code) > 1)
 }
 
-data Paper { invoice: Invoice, from: Party, to: Party }
+data Paper { invoice: Invoice, revision: Int, from: Party, to: Party }
 
 // `sent` has each issued invoice as it was on the day, with the earliest first.
 data Ledger {
@@ -67,15 +67,27 @@ data Ledger {
   warehouse: Party = dock_nine,
   trader: Party = Party { name: "Noor", address: "" },
   sent: List<Paper> = [],
+  withdrawn: List<Paper> = [],
 }
 
 fn Ledger.paper(self, invoice: Invoice) -> Paper {
-  Paper { invoice, from: @warehouse, to: @trader }
+  replaced = @withdrawn.last_where(it => it.invoice.month == invoice.month)
+  Paper {
+    invoice,
+    revision: replaced.map(it => it.revision + 1) else 0,
+    from: @warehouse,
+    to: @trader,
+  }
 }
 
 fn printed(account: Account, month: YearMonth, warehouse: Party) -> Paper {
   parties = account.parties_for(month, warehouse)
-  Paper { invoice: account.invoice(month), from: parties.from, to: parties.to }
+  Paper {
+    invoice: account.invoice(month),
+    revision: account.revision(month),
+    from: parties.from,
+    to: parties.to,
+  }
 }
 
 fn Ledger.is_closed(self, month: YearMonth) -> Bool {
@@ -168,7 +180,7 @@ fn take_step(step: Step, edit account: Account, edit ledger: Ledger) {
     :reopen(nth) => {
       is_latest = ledger.sent.last()?.invoice.month == months[nth]
       expect account.reopen(months[nth]) == is_latest
-      if is_latest { ledger.sent.pop() }
+      if is_latest and ledger.sent.pop() is some(paper) { ledger.withdrawn.push(paper) }
     }
     :reload => {
       books = Books { warehouse: ledger.warehouse, accounts: [account] }

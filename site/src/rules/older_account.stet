@@ -18,6 +18,7 @@ pub AccountV1 is Json
 pub fn AccountV1.upgraded(self, warehouse: Party) -> Account {
   claim identical((result.name, result.address, result.tariff), (@name, @address, @tariff))
   claim every it in result.issued { it.parties == result.parties_today(warehouse) }
+  claim result.reopened.is_empty()
 
   // An invoice's amounts come from these alone.
   claim identical(result.journal, @journal)

@@ -2,7 +2,8 @@
 import browser
 import icons { Icon }
 import ../desk
-import ../words/formats { full_date, month_name, month_title }
+import ../rules/invoice { invoice_for }
+import ../words/formats { full_date, month_name, month_title, total_change }
 import ../words/statement { daily_statement }
 
 pub view IssueBar() {
@@ -67,7 +68,10 @@ action reopen() {
   skip if running
 
   month = desk.month
-  detail = "It becomes a draft again, priced by today's tariff. If you've sent it, send the new one in its place."
+  sent = desk.invoice.total()
+  repriced = invoice_for(desk.account.journal, desk.account.tariff, month).total()
+  change = if repriced == sent { "" } else { " {total_change(month, sent, repriced)}" }
+  detail = "It becomes a draft again, priced by today's tariff.{change} If you've sent it, send the new one in its place."
   if await desk.confirm("Reopen {month_title(month)}?", detail, "Reopen the month") {
     desk.change_account(account => _ = account.reopen(month))
   }

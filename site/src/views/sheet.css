@@ -9,7 +9,7 @@
 
 header { display: flex; flex-wrap: wrap; align-items: start; justify-content: space-between; gap: 0.75rem }
 h2 { margin: 0; font-family: var(--font-heading); font-size: 1.6rem }
-.reference { margin: 0; color: var(--muted-foreground) }
+.reference, .replaces { margin: 0; color: var(--muted-foreground) }
 
 .due { display: flex; flex-wrap: wrap; align-items: center; gap: 0.75rem; margin: 0 }
 .due strong { font-size: 1.6rem }

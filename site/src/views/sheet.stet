@@ -17,6 +17,7 @@ pub view Sheet() {
       <div>
         <h2>"Storage invoice"</h2>
         <p class="reference">"{month_title(@invoice.month)} · No. {desk.invoice_number}"</p>
+        if desk.replaced_number is some(number) { <p class="replaces">"Replaces No. {number}"</p> }
       </div>
       if not @invoice.is_empty() {
         <p class="due"><Stamp/><strong>{aed(@invoice.total())}</strong></p>

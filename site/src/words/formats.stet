@@ -32,6 +32,12 @@ pub fn month_name(month: YearMonth) -> Text { zone.format("%B", month.first_day(
 
 pub fn month_title(month: YearMonth) -> Text { "{month_name(month)} {month.year}" }
 
+// `position` is the trader's place in the books, counted from 0.
+pub fn number_of(month: YearMonth, position: Int, revision: Int) -> Text {
+  suffix = if revision == 0 { "" } else { "-R{revision}" }
+  "{month}-{(position + 1).zero_pad(3)}{suffix}"
+}
+
 pub fn total_change(month: YearMonth, before: Aed, after: Aed) -> Text {
   change = if before == after { "stays at" } else { "goes from {aed(before)} to" }
   "{month_name(month)}'s total {change} {aed(after)}."
