@@ -64,8 +64,11 @@ Where the brief is silent, the page decides as follows.
 - An issued invoice keeps its tariff, its entries, and the names, addresses and tax numbers that both
   parties had at issue. A draft shows today's, so a slip is mended by reopening and issuing again.
   Invoices in older books and backups take the names that those books hold, and keep them.
-- Undo, Redo, a restore and starting afresh ask first if they'd take back an issued invoice, unless
-  the books are the untouched sample.
+- Undo, Redo, a restore and starting afresh ask first if they'd take back an issued invoice, or change
+  its names or number, unless the books are the untouched sample. Undo of a reopening brings back the
+  invoice as it was, with its number.
+- Those four make no revision: the numbers go back with the books. So a number that one of them took
+  back can be issued again, on a different invoice. To correct one that has been sent, use Reopen.
 - A backup is refused if it has a blank name, two lots of one trader with the same code, or an
   invoice that couldn't have been issued.
 - A form is refused if, since it was opened, another tab or an Undo has changed what it would write

@@ -180,7 +180,7 @@ fn step(edit steps: undo.History<Snapshot>, direction: Direction, edit shown: Sn
 pub fn may_replace_books(replacement: Books) -> Bool {
   lost = @books.invoices_lost_in(replacement)
   if @is_sample or lost.is_empty() { return true }
-  await confirm("Take back what's been issued?", explain_loss(lost[0], lost.size - 1), "Go ahead")
+  await confirm("Take back what's been issued?", explain_loss(lost), "Go ahead")
 }
 
 fn restore(snapshot: Snapshot) {

@@ -24,7 +24,8 @@ pub Books is Json {
 data BooksV1 { warehouse: Party, accounts: List<AccountV1> } where accounts.size >= 1
 pub BooksV1 is Json
 
-pub data Sent { trader: Text, month: YearMonth }
+// It `is_relabeled` if its month would stay issued, but with other names or another number.
+pub data Sent { trader: Text, month: YearMonth, is_relabeled: Bool = false }
 
 // The issued invoices that wouldn't stand as they are, if `other` took the place of these books.
 pub fn Books.invoices_lost_in(self, other: Books) -> List<Sent> {
@@ -45,22 +46,34 @@ pub fn Books.invoices_lost_in(self, other: Books) -> List<Sent> {
     gone = account.issued.filter(
       it => at >= other.accounts.size or not keeps(other.accounts[at], account, it)
     )
-    lost.append(gone.map(it => Sent { trader: account.name, month: it.month }))
+    lost.append(gone.map(it => Sent {
+      trader: account.name,
+      month: it.month,
+      is_relabeled: other.accounts.get(at) is some(now) and relabels(now, account, it),
+    }))
   }
 
   lost
 }
 
-// This is what `an_issued_invoice_never_changes` asks for.
+// This is what `an_issued_invoice_never_changes` asks for, and the same number too.
 spec fn stands_in(now: Account, then: Account, issued: Issued) -> Bool {
-  now.issued.has(issued) and agree_through(issued.month, then.journal, now.journal)
+  now.issued.has(issued)
+    and agree_through(issued.month, then.journal, now.journal)
+    and now.revision(issued.month) == then.revision(issued.month)
 }
 
 fn keeps(now: Account, then: Account, issued: Issued) -> Bool {
   last = period_of(issued.month).last
   now.issued.has(issued)
+    and now.revision(issued.month) == then.revision(issued.month)
     and then.journal.entries.filter(entry => entry.day() <= last)
       == now.journal.entries.filter(entry => entry.day() <= last)
+}
+
+fn relabels(now: Account, then: Account, issued: Issued) -> Bool {
+  other = now.issue_of(issued.month) else return false
+  other.parties != issued.parties or now.revision(issued.month) != then.revision(issued.month)
 }
 
 pub type Flaw =

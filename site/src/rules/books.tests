@@ -103,7 +103,7 @@ test "other books lose just the invoices that they'd drop or change" {
 
   // Older books give their invoices the names that they hold.
   expect books.invoices_lost_in(restored_with(each("Al Noor", "Deira", "Gate", "South"), "X"))
-    == sent
+    == sent.map(it => Sent { ..it, is_relabeled: true })
 
   // Neither a later entry nor a later name changes what was sent.
   expect books.invoices_lost_in(restored_with(`"cartons":132`, `"cartons":32`)).is_empty()

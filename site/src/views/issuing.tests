@@ -352,3 +352,34 @@ test "no number goes out twice, and each reissue names the last one sent" (erran
     }
   }
 }
+
+test "a restore, an Undo or a Redo asks before it changes an invoice's names or number" {
+  set_time_limit(2m)
+  tab = with_january_issued()
+  backup = backup_of(tab)
+  sent = reprint_of_january(tab)
+  restore(
+    tab,
+    each(
+      backup.replace("Muscat Marine", "Muscat FZCO"),
+      backup.replace(`"Dock Nine","address":""`, `"Dock Nine","address":"TRN 100200300"`),
+      backup.replace(`"reopened":[]`, `"reopened":["2027-01"]`),
+    ),
+  )
+
+  expect tab.has_text(css("dialog"), "A reprint would then have other names or another number.")
+  expect tab.stored(:unsent, "books") == backup
+  tab.click("Go ahead")
+  other = reprint_of_january(tab)
+  expect other != sent
+
+  // Each step swaps the two invoices, and makes no revision.
+  for (button, before, after) in [("Undo last change", other, sent), ("Redo", sent, other)] {
+    tab.click(button)
+    tab.press("escape")
+    expect reprint_of_january(tab) == before
+    tab.click(button)
+    tab.click("Go ahead")
+    expect reprint_of_january(tab) == after
+  }
+}

@@ -28,10 +28,16 @@ pub fn explain_flaw(flaw: Flaw) -> Text {
   }
 }
 
-pub fn explain_loss(first: Sent, others: Int) -> Text {
-  more = if others == 0 { "" } else { ", and {counted(others, "other")}" }
-  "This takes back {first.trader}'s invoice for {month_title(first.month)}{more}. "
-    + "Days that you've already billed could then be billed again."
+pub fn explain_loss(lost: [Sent]) -> Text {
+  require not lost.is_empty()
+
+  more = if lost.size == 1 { "" } else { ", and {counted(lost.size - 1, "other")}" }
+  which = "{lost[0].trader}'s invoice for {month_title(lost[0].month)}{more}"
+  if lost.all(it => it.is_relabeled) {
+    return "This takes back {which}. A reprint would then have other names or another number."
+  }
+
+  "This takes back {which}. Days that you've already billed could then be billed again."
 }
 
 fn explain_shortage(shortage: Shortage, journal: Journal, changed: Int) -> Text {
