@@ -1,4 +1,5 @@
 import test_tabs { BrowserTab, css, open_tab, role }
+import ../clerk { enter_lot, restore, start_afresh }
 
 fn start(day: Str) -> BrowserTab {
   tab = open_tab("/")
@@ -97,4 +98,47 @@ test "the code that's offered is never one that would be refused" (taken: List<(
   codes = taken.map(((is_upper, number)) => "{if is_upper { "L" } else { "l" }}-{number}")
   offered = code_after(codes.map(code => code[..]))
   expect not codes.any(code => code.equals_no_case_ascii(offered))
+}
+
+test "a stray space doesn't make oldest-first pass over the older lot" with test_tabs {
+  tab = open_tab("/")
+  start_afresh(tab)
+  enter_lot(tab, "A", each("Ceylon  tea", "Ceylon\u{a0}tea"), "2027-01-01")
+  enter_lot(tab, "B", "ceylon tea", "2027-02-10")
+
+  tab.click("Add withdrawal")
+  tab.type("Date", "2027-02-15")
+  listed = tab.texts(css("dialog select[required] option"))[1..]
+  expect listed.map(it => unicode.words(it).join(" ")) == ["Ceylon tea (800)"]
+  tab.type("Goods", listed[0])
+  tab.type("Cartons", "400")
+  expect tab.has_text(css(".effect"), "Takes 400 from A.")
+  tab.click("Save withdrawal")
+  expect tab.texts(css(".line .amount")) == ["600.00", "300.00", "180.00", "240.00"]
+  expect tab.texts(css(".total dd")) == ["AED 1,386.00"]
+}
+
+// Version 1 of the page saved those two lots as different goods, and drew on B. Never write it
+// again.
+const two_teas: [u8] = embed "../rules/golden/two_teas.json"
+
+test "entries that are already saved keep their goods and their draws" with test_tabs {
+  tab = open_tab("/")
+  older = two_teas.utf8_lossy()
+  if each(true, false) { restore(tab, older) } else { tab.store(:unsent, "books", older) }
+  tab.click("Next month")
+  expect tab.texts(css(".total dd")) == ["AED 1,617.00"]
+
+  for (entry, field, typed, save) in [
+    ("ceylon tea arrival of 10 Feb 2027", "Lot", "B2", "Save arrival"),
+    ("ceylon tea withdrawal of 15 Feb 2027", "Reference", "Dhow", "Save withdrawal"),
+  ] {
+    tab.click("Movements")
+    tab.click("Edit {entry}")
+    tab.type(field, typed)
+    tab.click(save)
+    expect tab.count(css("dialog")) == 0 and tab.has_text(css("tbody"), "400 from B2")
+    tab.click("Invoice")
+    expect tab.texts(css(".total dd")) == ["AED 1,617.00"]
+  }
 }
