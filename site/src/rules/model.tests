@@ -9,7 +9,7 @@ import ./entries { Entry }
 import ./fixtures { dock_nine }
 import ./invoice { Invoice }
 import ./preview { preview_after }
-import ./slow_warehouse { Bill, Item, Row, bill_for, in_order, walk }
+import ./slow_warehouse { Bill, Item, Row, bill_for, in_order, walk, written_down }
 import ./tariff { Tariff }
 
 const months = List.filled_by(4, i => YearMonth { year: 2028, month: i + 1 })
@@ -44,8 +44,12 @@ fn as_bill(invoice: Invoice) -> Bill {
 // The entries stay in the order that they were made, even when one is amended.
 fn changed(entries: [Entry], change: Change) -> List<Entry> {
   match change {
-    :add(added) => entries + [added]
-    :amend(amended) => entries.map(entry => if entry.id == amended.id { amended } else { entry })
+    :add(added) => entries + [written_down(added, entries)]
+    :amend(amended) => entries.map(entry => if entry.id == amended.id {
+      written_down(amended, entries)
+    } else {
+      entry
+    })
     :remove(removed) => entries.filter(entry => entry != removed)
   }
 }
