@@ -9,14 +9,6 @@ one has been tried only in Chromium.
     stet prove          # proves the claims
     stet release        # writes the site to site/dist
 
-## Questions for the owner
-The brief doesn't settle these.
-1. **How alike must goods be to match?** Case is ignored, but "Ceylon tea" with two spaces is other
-   goods, though it looks the same in the list, and oldest-first doesn't cross between the two. A
-   looser rule has to spare the entries already made, or it would change issued invoices.
-2. **Should a month be issued on its last day?** It can be, and cartons that leave later that day
-   then need it reopened. The other way is to wait for the 1st.
-
 ## Using it
 It opens on a sample warehouse, with last month ready to issue. **Books** starts your own.
 
@@ -51,6 +43,10 @@ Where the brief is silent, the page decides as follows.
 - A pallet holds one lot, and an opened pallet is finished before another is opened.
 - Goods match by name, ignoring case. On one day, arrivals come first, and otherwise entries keep
   the order in which they were made.
+- If goods that are typed or changed in an arrival match none of the trader's other lots, they're
+  compared again with each run of spaces of any kind as one space, even a zero-width one. If they
+  then match, they're saved as the oldest such lot's goods. Entries that are already saved or are
+  restored keep their goods and their draws, even when another of their fields is edited.
 - A new, changed or removed entry is refused if it leaves any withdrawal short, even a later one.
 - Each arrival keeps its own free days. It follows the trader's rates unless it's given its own.
 - Handling is per pallet in and per carton out. The minimum is a floor under storage, handling and

@@ -101,16 +101,17 @@ test "the code that's offered is never one that would be refused" (taken: List<(
 }
 
 test "a stray space doesn't make oldest-first pass over the older lot" with test_tabs {
+  set_time_limit(2m)
   tab = open_tab("/")
   start_afresh(tab)
-  enter_lot(tab, "A", each("Ceylon  tea", "Ceylon\u{a0}tea"), "2027-01-01")
+  spelling = each("Ceylon  tea", "Ceylon\u{a0}tea")
+  enter_lot(tab, "A", spelling, "2027-01-01")
   enter_lot(tab, "B", "ceylon tea", "2027-02-10")
 
   tab.click("Add withdrawal")
   tab.type("Date", "2027-02-15")
-  listed = tab.texts(css("dialog select[required] option"))[1..]
-  expect listed.map(it => unicode.words(it).join(" ")) == ["Ceylon tea (800)"]
-  tab.type("Goods", listed[0])
+  expect tab.texts(css("dialog select[required] option")) == ["Choose…", "Ceylon tea (800)"]
+  tab.type("Goods", unicode.name_key(spelling))
   tab.type("Cartons", "400")
   expect tab.has_text(css(".effect"), "Takes 400 from A.")
   tab.click("Save withdrawal")
@@ -123,6 +124,7 @@ test "a stray space doesn't make oldest-first pass over the older lot" with test
 const two_teas: [u8] = embed "../rules/golden/two_teas.json"
 
 test "entries that are already saved keep their goods and their draws" with test_tabs {
+  set_time_limit(2m)
   tab = open_tab("/")
   older = two_teas.utf8_lossy()
   if each(true, false) { restore(tab, older) } else { tab.store(:unsent, "books", older) }

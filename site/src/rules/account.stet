@@ -11,6 +11,7 @@ import ./journal {
   overdraws, share_a_code, the_past_is_settled,
 }
 import ./lot { pallets_are_settled, pallets_never_grow }
+import ./spelling { as_saved }
 import ./stock { Shortage }
 import ./tariff { Tariff }
 
@@ -120,7 +121,7 @@ pub fn Account.is_closed(self, month: YearMonth) -> Bool {
 
 pub fn Account.add(edit self, date: Date, movement: Movement) {
   require is_bookable(date)
-  spec entry = Entry { id: (old @journal).next_id(), date, movement }
+  spec entry = as_saved(Entry { id: (old @journal).next_id(), date, movement }, old @journal.stock)
   spec proposed = old @journal.entries + [entry]
   claim succeeds == (may_enter(old self, entry) and not overdraws(proposed))
   claim if succeeds {
@@ -130,11 +131,12 @@ pub fn Account.add(edit self, date: Date, movement: Movement) {
   }
 
   proof filter_all(@journal.entries, it => it.id != entry.id)
-  @rewrite(@journal.next_id(), Entry { id: @journal.next_id(), date, movement })
+  id = @journal.next_id()
+  @rewrite(id, as_saved(Entry { id, date, movement }, @journal.stock))
 }
 
-pub fn Account.amend(edit self, take entry: Entry) {
-  spec amended = old entry
+pub fn Account.amend(edit self, entry: Entry) {
+  spec amended = as_saved(entry, old @journal.stock)
   spec proposed = others(old self, amended.id) + [amended]
   claim succeeds
     == ((old @journal.entries).any(it => it.id == amended.id)
@@ -148,7 +150,7 @@ pub fn Account.amend(edit self, take entry: Entry) {
   }
 
   if @journal.entry(entry.id) is none { fail Refusal.entry_gone }
-  @rewrite(entry.id, entry)
+  @rewrite(entry.id, as_saved(entry, @journal.stock))
 }
 
 pub fn Account.remove(edit self, id: Int) {

@@ -8,14 +8,14 @@ import ./tariff { Rates, Tariff }
 // Spellings on one shelf are the same goods, and those with one look differ at most in their spaces
 // too. The second café has its accent as a separate mark.
 pub table Goods | spelling: Str | shelf: Int | look: Int {
-  tea           | "Tea"         | 1 | 1
-  loud_tea      | "TEA"         | 1 | 1
-  teak          | "Teak"        | 2 | 2
-  coffee        | "Café"        | 3 | 3
-  loud_coffee   | "CAFE\u{301}" | 3 | 3
-  tea_k         | "Tea K"       | 4 | 4
-  wide_tea_k    | "TEA  K"      | 5 | 4
-  pasted_tea_k  | "tea\u{a0}k"  | 6 | 4
+  tea           | "Tea"         | 1          | 1
+  loud_tea      | "TEA"         | 1          | 1
+  teak          | "Teak"        | 2          | 2
+  coffee        | "Café"        | 3          | 3
+  loud_coffee   | "CAFE\u{301}" | 3          | 3
+  tea_k         | "Tea K"       | 4          | 4
+  wide_tea_k    | "TEA  K"      | 5          | 4
+  pasted_tea_k  | "tea\u{a0}k"  | 6          | 4
 }
 
 fn spelled(spelling: Str) -> Goods {
@@ -28,7 +28,8 @@ fn goods_in(entry: Entry) -> Goods? {
   if entry.movement is :arrival(arrival) { spelled(arrival.goods) } else { none }
 }
 
-// What's written down when the clerk types an entry. The entries are in the order that they were made.
+// What's written down when the clerk types an entry. The entries are in the order that they were
+// made.
 pub fn written_down(take typed: Entry, entries: [Entry]) -> Entry {
   goods = goods_in(typed) else return typed
   if entries.any(it => it.id == typed.id and goods_in(it) == goods) { return typed }

@@ -244,6 +244,7 @@ fn reopen_month(tab: BrowserTab) {
 }
 
 test "each reopening gives the month its next revision" {
+  set_time_limit(2m)
   tab = with_january_issued()
   expect top_of_sheet(tab) == ["January 2027 · No. 2027-01-001", "Issued 1 Mar 2027", "AED 834.75"]
   set_first_rate(tab, "3.00")

@@ -1,0 +1,62 @@
+// A stray space mustn't make new goods. It's mended as an arrival is entered, and not as lots are
+// matched, since that would change the draws of entries that are already saved.
+import unicode
+import ./entries { Arrival, Entry, key_of }
+import ./lot { Lot }
+import ./stock { Stock }
+
+// An entry as it's saved, when `stock` is what the trader had before it was added or amended.
+pub fn as_saved(entry: Entry, stock: Stock) -> Entry {
+  // Only an arrival's goods can differ from what was entered, and only if they're new or changed.
+  claim if entry.movement is :arrival(typed) and not keeps_goods(stock, entry.id, typed.goods) {
+    result.movement is :arrival(saved)
+      and identical(result, Entry {
+        ..entry,
+        movement: :arrival(Arrival { ..typed, goods: saved.goods }),
+      })
+      and saved.goods == goods_for(typed.goods, stock.lots.filter(lot => lot.id != entry.id))
+  } else {
+    identical(result, entry)
+  }
+
+  :arrival(typed) = entry.movement else return entry
+  if keeps_goods(stock, entry.id, typed.goods) { return entry }
+  goods = goods_for(typed.goods, stock.lots.filter(lot => lot.id != entry.id))
+  Entry { ..entry, movement: :arrival(Arrival { ..typed, goods }) }
+}
+
+// The form trims a name, which isn't a change by the clerk.
+fn keeps_goods(stock: Stock, id: Int, goods: Str) -> Bool {
+  stock.lot(id) is some(lot) and unicode.trim(lot.arrival.goods) == unicode.trim(goods)
+}
+
+// `others` are the trader's other lots, with the oldest first.
+fn goods_for(typed: Str, others: [Lot]) -> Text {
+  spec key = unicode.name_key(typed)
+
+  // A name that matches as it's typed is kept, and so is one that reads like no other.
+  claim if others.any(lot => lot.goods_key == key) { result == typed }
+  claim if not others.any(lot => look_of(lot.goods_key) == look_of(key)) { result == typed }
+
+  // Any other joins the oldest lot that it reads like.
+  claim every at, lot in others {
+    if look_of(lot.goods_key) == look_of(key) and result != typed {
+      any older in others[..at + 1] { older.arrival.goods == result }
+    }
+  }
+
+  // It never starts new goods that read like some that the trader has, or joins any that don't.
+  claim if others.any(lot => look_of(lot.goods_key) == look_of(key)) {
+    others.any(lot => key_of(lot.arrival.goods) == key_of(result))
+  }
+
+  claim key_of(result) is some(saved) and look_of(saved) == look_of(key)
+
+  typed_key = unicode.name_key(typed)
+  if others.any(lot => lot.goods_key == typed_key) { return typed }
+  look = look_of(typed_key)
+  others.first_where(lot => look_of(lot.goods_key) == look)?.arrival.goods else typed
+}
+
+// Each run of spaces of any kind becomes one. `words` doesn't count the one that has no width.
+fn look_of(key: Str) -> Text { unicode.words(key.replace("\u{200b}", " ")).join(" ") }
