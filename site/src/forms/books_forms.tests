@@ -1,4 +1,4 @@
-import test_tabs { BrowserTab, css, open_blank_tab, open_tab }
+import test_tabs { BrowserTab, TabStorageArea, css, open_blank_tab, open_tab }
 import ../clerk { backup_of, restore, start_afresh }
 
 with test_tabs
@@ -131,4 +131,33 @@ test "a backup is of the saved books, with a warning exactly if it couldn't be r
   tab.store(:unsent, "books", saved)
   expect backup_of(tab) == saved
   expect tab.has_text(css("body"), "can't be restored") == (saved != good)
+}
+
+// The files that Books gives as unreadable, or none if it has no such item.
+fn unreadable_books(tab: BrowserTab) -> List<Text>? {
+  tab.click("Books")
+  if not tab.is_visible("Download the unreadable books") {
+    expect tab.is_visible("Download a backup")
+    tab.press("escape")
+    return none
+  }
+
+  earlier = tab.downloads().size
+  tab.click("Download the unreadable books")
+  tab.downloads()[earlier..].map(file => file.text())
+}
+
+fn visit_with(area: TabStorageArea, key: Str, text: Str) -> BrowserTab {
+  tab = open_tab("/")
+  tab.store(area, key, text)
+  tab.reload()
+  tab
+}
+
+test "unreadable books can still be downloaded after a change and a reload" {
+  tab = visit_with(:unsent, "books", "damaged")
+  tab.click("Issue invoice")
+  tab.reload()
+  expect unreadable_books(tab) == ["damaged"]
+  expect unreadable_books(open_tab("/", browser: "another")) is none
 }
