@@ -161,3 +161,53 @@ test "unreadable books can still be downloaded after a change and a reload" {
   expect unreadable_books(tab) == ["damaged"]
   expect unreadable_books(open_tab("/", browser: "another")) is none
 }
+
+type Damage = before_a_visit | during_a_visit | in_the_earlier_area | set_aside_in_the_earlier_area
+
+type Sequel = nothing | change | fresh_start | change_in_another_tab | change_with_no_room
+
+// Its spaces, quotes and last line would show any tidying.
+const damaged = " \{\"warehouse\": \"شاي\\ \r\n"
+
+test "however unreadable books came, and whatever follows, they're offered unchanged" {
+  set_time_limit(2m)
+  tab = match each(Damage.all) {
+    :before_a_visit => visit_with(:unsent, "books", damaged)
+    :in_the_earlier_area => visit_with(:local, "books", damaged)
+    :set_aside_in_the_earlier_area => visit_with(:local, "books.unread", damaged)
+    :during_a_visit => {
+      open = open_tab("/")
+      open.store(:unsent, "books", damaged)
+      open
+    }
+  }
+
+  match each(Sequel.all) {
+    :nothing => {}
+    :change => tab.click("Issue invoice")
+    :fresh_start => start_afresh(tab)
+    :change_in_another_tab => open_tab("/").click("Issue invoice")
+    :change_with_no_room => {
+      tab.set_storage_full(true)
+      tab.click("Issue invoice")
+    }
+  }
+
+  expect unreadable_books(tab) == [damaged]
+  tab.reload()
+  expect unreadable_books(tab) == [damaged]
+}
+
+test "just the unreadable texts that the browser still keeps are offered" {
+  tab = open_tab("/")
+  tab.click("Issue invoice")
+  expect unreadable_books(tab) is none
+
+  tab.store(:unsent, "books.unread", "first")
+  tab.store(:unsent, "books", "second")
+  expect unreadable_books(tab) == ["second", "first"]
+  tab.store(:unsent, "books.unread", none)
+  expect unreadable_books(tab) == ["second"]
+  tab.store(:unsent, "books", none)
+  expect unreadable_books(tab) is none
+}
