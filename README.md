@@ -67,6 +67,9 @@ Where the brief is silent, the page decides as follows.
   back can be issued again, on a different invoice. To correct one that has been sent, use Reopen.
 - A backup is refused if it has a blank name, two lots of one trader with the same code, or an
   invoice that couldn't have been issued.
+- If the saved books can't be read, the sample is shown, and until the next change a backup has the
+  unread text. For as long as the browser keeps such text, **Books** offers "Download the unreadable
+  books", which gives it unchanged, in a file for each text.
 - A form is refused if, since it was opened, another tab or an Undo has changed what it would write
   over, or has renamed or removed its trader. A question's yes lapses if the books change first.
 - A new entry is dated today, unless the clerk has picked a day or saved an entry today in the open
@@ -107,9 +110,6 @@ memory that runs out.
 - Books that are already in the browser aren't checked for a repeated code or a skipped month, so
   that they still open if an earlier version restored one. Their backup comes with a warning, and is
   refused until the lot is renamed, or the months are reopened and issued in turn.
-- If the saved books can't be read, the sample is shown, and a backup has the unread text. After
-  the next change, that text is kept in the browser under "books.unread", which the page doesn't
-  offer.
 
 **Checked as the page runs.** The limits on dates, counts and prices, and that a ladder rises, are
 checked in the forms and whenever books are read. A restore also checks for blank names.

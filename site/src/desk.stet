@@ -68,6 +68,22 @@ pub fn books_as_text() -> Text {
   json.encode(@books)
 }
 
+// The next save moves unreadable text to "books.unread", which an earlier version did in :local.
+pub fn unreadable_texts() -> List<Text> {
+  kept = [
+    if @is_unreadable { Storage.get(@area, "books") } else { none },
+    Storage.get(:unsent, "books.unread"),
+    Storage.get(:local, "books.unread"),
+  ]
+
+  var texts = List<Text>()
+  for it in kept {
+    if it is some(text) and not texts.has(text) { texts.push(text) }
+  }
+
+  texts
+}
+
 // Until a month is chosen, it's the one that's waiting to be issued.
 pub live month = @chosen_month else earlier(@account.next_to_issue(), @today.year_month())
 pub live invoice = @account.invoice(@month)

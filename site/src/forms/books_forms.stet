@@ -93,6 +93,13 @@ pub fn download_backup() {
   }
 }
 
+// There's more than one text only if the books have been unreadable more than once.
+pub fn download_unreadable() {
+  for i, text in desk.unreadable_texts() {
+    Files.download(File([text], "pallet-books-unreadable-{i + 1}.json"))
+  }
+}
+
 action replace_books(replacement: Books, notice: Text) {
   skip if running
 

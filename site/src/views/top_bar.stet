@@ -1,7 +1,7 @@
 import icons { Icon }
 import widgets/menus
 import ../desk
-import ../forms/books_forms { download_backup }
+import ../forms/books_forms { download_backup, download_unreadable }
 
 pub view TopBar() {
   <header class="top-bar dark screen-only">
@@ -30,6 +30,7 @@ pub view TopBar() {
         "Warehouse name and address…"
       </menus.MenuItem>
       <menus.MenuItem on.click={download_backup()}>"Download a backup"</menus.MenuItem>
+      <UnreadableItem/>
       <menus.MenuItem on.click={desk.open_form(:restore)}>"Restore a backup…"</menus.MenuItem>
       <menus.MenuItem on.click={desk.open_form(:fresh_start)}>"Start empty books…"</menus.MenuItem>
       <hr/>
@@ -50,5 +51,16 @@ pub view TopBar() {
       }
       <button class="link" on.click={desk.open_form(:fresh_start)}>"Start your own books"</button>
     </p>
+  }
+}
+
+// It's drawn afresh each time that the menu opens, and looks in the browser then.
+view UnreadableItem() {
+  var is_offered = not desk.unreadable_texts().is_empty()
+
+  if @is_offered {
+    <menus.MenuItem on.click={download_unreadable()}>
+      "Download the unreadable books"
+    </menus.MenuItem>
   }
 }
