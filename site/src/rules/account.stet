@@ -130,8 +130,8 @@ pub fn Account.add(edit self, date: Date, movement: Movement) {
     identical(self, old self)
   }
 
-  proof filter_all(@journal.entries, it => it.id != entry.id)
   id = @journal.next_id()
+  proof filter_all(@journal.entries, it => it.id != id)
   @rewrite(id, as_saved(Entry { id, date, movement }, @journal.stock))
 }
 
