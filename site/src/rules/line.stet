@@ -32,12 +32,39 @@ pub fn Line.quantity_on(self, day: Int) -> Int {
 // What some charges come to, in fils.
 pub spec fn worth(charges: [Charge]) -> Int { charges.sum(it => it.rate.units * it.quantity) }
 
-// The days added up by their rate, as an invoice prints them.
+spec fn are_alike(a: Charge, b: Charge) -> Bool { a.rate == b.rate and a.band == b.band }
+
+spec fn quantity_like(part: Charge, days: [Charge]) -> Int {
+  days.sum(day => if are_alike(day, part) { day.quantity } else { 0 })
+}
+
+// The days added up by their rate and band, as an invoice prints them.
 pub fn Line.parts(self) -> List<Charge> {
   claim worth(result) == worth(@days)
 
+  // Each rate and band that the line uses has one part, which counts exactly its days. So free days
+  // are shown apart from charged ones, even those charged at 0.
+  claim every part in result { part.quantity == quantity_like(part, @days) }
+  claim every part in result { @days.any(day => day.quantity != 0 and are_alike(day, part)) }
+  claim every day in @days {
+    day.quantity == 0 or result.any(part => are_alike(day, part))
+  }
+
+  claim every later, part in result {
+    every earlier in 0..later { not are_alike(result[earlier], part) }
+  }
+
   var parts = List<Charge>()
-  for charge in @days {
+  for done, charge in @days {
+    invariant every part in parts { part.quantity == quantity_like(part, @days[..done]) }
+    invariant every later, part in parts {
+      every earlier in 0..later { not are_alike(parts[earlier], part) }
+    }
+
+    invariant every day in @days[..done] {
+      day.quantity == 0 or parts.any(part => are_alike(day, part))
+    }
+
     if charge.quantity == 0 { continue }
     if parts.find_where(part => (part.rate, part.band) == (charge.rate, charge.band)) is some(at) {
       parts[at].quantity += charge.quantity

@@ -1,6 +1,7 @@
 // A page test's clock starts on 1 March 2027, so the sample opens at February. Its figures here
 // were worked out by hand.
 import test_tabs { css, open_tab }
+import ../clerk { start_afresh }
 
 with test_tabs
 
@@ -46,4 +47,24 @@ test "a quiet month is topped up, and an empty one isn't billed" {
 
   tab.click("Previous month")
   expect tab.is_visible("Nothing to bill for November 2026") and tab.count(css(".totals")) == 0
+}
+
+test "free days are shown apart from days that are charged at nothing" {
+  tab = open_tab("/")
+  start_afresh(tab)
+  tab.click("Add arrival")
+  tab.click("This lot has its own rates")
+  tab.click("Remove step 3")
+  for (field, typed) in [
+    ("Date", "2027-01-01"), ("Goods", "Saffron"), ("Cartons", "80"),
+    ("Cartons on a full pallet", "40"), ("Free days", "3"),
+    ("Rate of step 1", "0.00"), ("First day of step 2", "11"), ("Rate of step 2", "2.50"),
+  ] {
+    tab.type(field, typed)
+  }
+
+  tab.click("Save arrival")
+  expect tab.texts(css(".line:nth-of-type(1) .part"))
+    == ["6 pallet-days free", "14 pallet-days × 0.00", "42 pallet-days × 2.50"]
+  expect tab.texts(css(".line .amount"))[0] == "105.00"
 }
