@@ -211,3 +211,14 @@ test "just the unreadable texts that the browser still keeps are offered" {
   tab.store(:unsent, "books", none)
   expect unreadable_books(tab) is none
 }
+
+test "books that have been unreadable several times are all offered" {
+  tab = open_tab("/")
+  for text in ["first", "second", "third", "first"] {
+    tab.store(:unsent, "books", text)
+    tab.reload()
+    tab.click("Issue invoice")
+  }
+
+  expect unreadable_books(tab) == ["third", "second", "first"]
+}
