@@ -68,17 +68,15 @@ pub fn books_as_text() -> Text {
   json.encode(@books)
 }
 
-// The next save moves unreadable text to "books.unread", which an earlier version did in :local.
+// A save sets unreadable text aside as "books.unread", then "books.unread.2" and so on. An earlier
+// version did that in :local.
 pub fn unreadable_texts() -> List<Text> {
-  kept = [
-    if @is_unreadable { Storage.get(@area, "books") } else { none },
-    Storage.get(:unsent, "books.unread"),
-    Storage.get(:local, "books.unread"),
-  ]
-
   var texts = List<Text>()
-  for it in kept {
-    if it is some(text) and not texts.has(text) { texts.push(text) }
+  if @is_unreadable and Storage.get(@area, "books") is some(text) { texts.push(text) }
+  for kept_in in [page.StorageArea.unsent, :local] {
+    for key in Storage.keys(kept_in).filter(it => it.starts_with("books.unread")).reversed() {
+      if Storage.get(kept_in, key) is some(text) and not texts.has(text) { texts.push(text) }
+    }
   }
 
   texts
