@@ -384,3 +384,19 @@ test "a restore, an Undo or a Redo asks before it changes an invoice's names or 
     expect reprint_of_january(tab) == after
   }
 }
+
+test "two tabs that reopen one month don't give it the same revision" {
+  (first, second) = (open_tab("/"), open_tab("/"))
+  for tab in [first, second] {
+    tab.click("Previous month")
+    tab.click("Reopen")
+  }
+
+  second.click("Reopen the month")
+  second.click("Issue invoice")
+  first.click("Reopen the month")
+  expect top_of_sheet(first)[..3]
+    == ["January 2027 · No. 2027-01-001-R1", "Replaces No. 2027-01-001", "Issued 1 Mar 2027"]
+  reopen_month(first)
+  expect second.texts(css(".reference")) == ["January 2027 · No. 2027-01-001-R2"]
+}
