@@ -56,6 +56,7 @@ pub fn Line.parts(self) -> List<Charge> {
 
   var parts = List<Charge>()
   for done, charge in @days {
+    invariant worth(parts) == worth(@days[..done])
     invariant every part in parts { part.quantity == quantity_like(part, @days[..done]) }
     invariant every later, part in parts {
       every earlier in 0..later { not are_alike(parts[earlier], part) }
