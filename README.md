@@ -51,9 +51,12 @@ Where the brief is silent, the page decides as follows.
 - Each arrival keeps its own free days. It follows the trader's rates unless it's given its own.
 - Handling is per pallet in and per carton out. The minimum is a floor under storage, handling and
   services together. It isn't prorated, and doesn't apply to a month with no stock and no work.
+- A line shows its free days apart from its charged ones, even those charged at 0.00.
 - VAT, which may be 0, is added last and rounded half up. Nothing else is rounded.
-- Months are issued in order, from their last day on. Only the latest can be reopened, and it
-  then takes today's tariff. If that changes its total, the question gives both totals.
+- Months are issued in order, from their last day on. If one is issued on that day, cartons that
+  leave later the same day need it reopened.
+- Only the latest month can be reopened, and it then takes today's tariff. If that changes its total,
+  the question before reopening gives both totals.
 - Each reopening gives that trader's month its next revision, 2027-01-001-R1 and then -R2, even if
   nothing else changes. The draft, the issued invoice and the CSV's file name carry it, and the
   invoice says which number it replaces. Older books have no revisions.
@@ -64,7 +67,8 @@ Where the brief is silent, the page decides as follows.
   its names or number, unless the books are the untouched sample. Undo of a reopening brings back the
   invoice as it was, with its number.
 - Those four make no revision: the numbers go back with the books. So a number that one of them took
-  back can be issued again, on a different invoice. To correct one that has been sent, use Reopen.
+  back can be issued again, on a different invoice. They don't ask about a reopened month that's
+  still a draft. To correct an invoice that has been sent, use Reopen.
 - A backup is refused if it has a blank name, two lots of one trader with the same code, or an
   invoice that couldn't have been issued.
 - If the saved books can't be read, the sample is shown, and until the next change a backup has the
@@ -89,11 +93,15 @@ memory that runs out.
 | A day is free exactly when it's within the lot's free days, counted from its arrival, and they never come back. Any other day has the rate of the last step that the lot's age has reached, on its own rates if it has them. Rates never fall with age. | storage.stet, tariff.stet |
 | On each day of its month, an invoice counts as many pallets as were occupied. Invoices for two different months never count pallets on the same day, and an account never holds two issued invoices for one month. | storage.stet, invoice.stet, account.stet |
 | Each pallet in, carton out and service is charged once, on its own day and at the agreed price. | work.stet, invoice.stet |
-| A line's parts, such as "83 pallet-days × 4.00", are worth the same as its days, and the lines add up to the subtotal. That's the larger of the charges and the minimum, or 0 if nothing was kept or done. VAT is its share to the nearest fils, with a half rounded up, and the total is the two together. | line.stet, invoice.stet |
+| A line has one part, such as "83 pallet-days × 4.00", for each rate and band that it uses, where free days are a band of their own. Each part counts exactly those days, and together they're worth the same as the line. | line.stet |
+| The lines add up to the subtotal. That's the larger of the charges and the minimum, or 0 if nothing was kept or done. VAT is its share to the nearest fils, with a half rounded up, and the total is the two together. | line.stet, invoice.stet |
 | A new, amended or removed entry is accepted exactly when it touches no closed month, takes no other lot's code, leaves no withdrawal short and has an id within a billion. An amended one must also still be there. Then just that entry changes, and otherwise nothing does. | account.stet |
+| An entry is saved as it was entered, except for an arrival's new or changed goods. Those stay as typed if they match another lot or read like none, and otherwise become the goods of the oldest lot that they read like. | spelling.stet, account.stet |
 | A month can be issued exactly when it's the earliest open one with anything to bill, and has reached its last day, up to 2099. Only the latest can be reopened. | account.stet |
-| Until it's reopened, an issued invoice keeps every line, day, rate and amount, whatever is done to the account's entries, tariff or other months. | account.stet, invoice.stet |
-| The list of invoices that Undo, Redo, a restore or a fresh start would take back is empty exactly when each would stay issued, with the same tariff and the same entries up to its month's end. | books.stet |
+| Until it's reopened, an issued invoice keeps its revision, the names and addresses that it was issued with, and every line, day, rate and amount, whatever is done to the names or to the account's entries, tariff or other months. A draft has today's names. | account.stet, invoice.stet |
+| A reopening raises that month's revision by one, and no other's. No change to an account lowers one, so it never issues a month's revision twice. | account.stet |
+| An older account is upgraded with the same entries, tariffs and issued months, which are all that its amounts come from. Its invoices take the names that it holds, and have no revision. | older_account.stet |
+| The list of invoices that Undo, Redo, a restore or a fresh start would take back is empty exactly when each would stay issued, with the same names, revision and tariff, and the same entries up to its month's end. | books.stet |
 | A withdrawal's form names a lot only if it's among those listed for the chosen goods. | ../forms/withdrawal_form.stet |
 | A new or restored account has no two lots with one code, no invoice that's early or empty, and no closed month left unbilled, and every change keeps it that way. | account.stet, books.stet |
 | The preview is the next months' invoices, made from just the entries up to this month's end. A lot's next rise is the first day on which its rate changes. | preview.stet |
@@ -101,31 +109,39 @@ memory that runs out.
 **Where the proofs stop.**
 - They're about the rules' values. That a form sends what was typed to the right trader, and that
   the page and the CSV show what was worked out, is only tested.
-- Goods and lot codes match when `unicode.name_key` says so. That this ignores case is only tested.
+- Goods and lot codes match when `unicode.name_key` says so. That this ignores case is only tested,
+  and so is which names read alike apart from their spaces.
+- Writing a month, a trader and a revision as a number is only tested. So is giving the right
+  warehouse's name to an invoice, when it's issued or upgraded.
 - Undo, Redo, a restore and starting afresh replace the whole books, so they can take back an issued
   invoice. That they ask first is only tested. A browser that never held an invoice can't know that
   it was issued, and nothing can tell that a backup's prices or entries were edited within the
   rules.
-- That saved books read back the same, and that a good backup is accepted, is only tested.
+- That saved books read back the same, that older ones still open, that a good backup is accepted,
+  and that unreadable ones are offered, is only tested. A build from before revisions can't read
+  today's books or backups.
 - Books that are already in the browser aren't checked for a repeated code or a skipped month, so
   that they still open if an earlier version restored one. Their backup comes with a warning, and is
-  refused until the lot is renamed, or the months are reopened and issued in turn.
+  refused until the lot is renamed, or the months are reopened and issued in turn. Reopening
+  also mends an invoice that took a blank name from such books.
 
 **Checked as the page runs.** The limits on dates, counts and prices, and that a ladder rises, are
 checked in the forms and whenever books are read. A restore also checks for blank names.
 
-**Only tested.** rules/model.tests draws tariffs, entries, amendments, issues, reopenings and
-reloads, and compares each day of each line, the totals and the refusals with a slow warehouse that
-moves one carton at a time. words/statement.tests does that for each cell of the CSV. The page tests
-compare the figures on screen with ones worked by hand, and cover saving, undo and two tabs at once.
+**Only tested.** rules/model.tests draws tariffs, entries, amendments, renamings, issues, reopenings
+and reloads, and compares each day of each line, the totals, names, revisions and refusals with a
+slow warehouse that moves one carton at a time. words/statement.tests does that for each cell of the
+CSV. The page tests compare the figures on screen with ones worked by hand, and cover saving, undo
+and two tabs at once. views/issuing.tests reprints an invoice after each kind of later change, and
+draws reissues to see that no number goes out twice.
 desk.tests tries the forms against another tab's changes, and each way to take back an invoice.
 That a save outlasts a killed browser was tried by hand. Books from an earlier version get that too,
 unless they're too large to copy within the 5 MB.
 
 ## The code
 In site/src, rules/ has the billing, with no vars or views, and words/ turns it into sentences.
-desk.stet has the state, views/ draws it, and forms/ changes it. Only entries, tariffs, names and
-issued months are saved, and every invoice is worked out again from those.
+desk.stet has the state, views/ draws it, and forms/ changes it. Only entries, tariffs, names,
+issued months and reopenings are saved, and every invoice is worked out again from those.
 rules/holding.stet is the plain version of the stock that the claims compare with, and rules/proofs/
 has the lemmas.
 
