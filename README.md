@@ -110,7 +110,7 @@ memory that runs out.
 - They're about the rules' values. That a form sends what was typed to the right trader, and that
   the page and the CSV show what was worked out, is only tested.
 - Goods and lot codes match when `unicode.name_key` says so. That this ignores case is only tested,
-  and so is which names read alike apart from their spaces.
+  and so are which names read alike apart from their spaces, and whether an edit changed a name.
 - Writing a month, a trader and a revision as a number is only tested. So is giving the right
   warehouse's name to an invoice, when it's issued or upgraded.
 - Undo, Redo, a restore and starting afresh replace the whole books, so they can take back an issued
