@@ -37,6 +37,12 @@ From the brief:
 3. Free days never restart with a new month.
 4. No pallet-day is billed twice.
 
+And once a month is closed:
+
+5. When no note waits, its invoice and notes add up to exactly what its corrected entries cost by its
+   tariff, so nothing is billed or credited twice.
+6. An issued invoice or note reprints the same, whatever is corrected later.
+
 Where the brief is silent, the page decides as follows.
 - The day of arrival is day 1, and the day that a pallet is emptied is charged. Free days count
   toward a lot's age, so "from day 31" means the same whatever the free period.
@@ -54,9 +60,10 @@ Where the brief is silent, the page decides as follows.
 - A line shows its free days apart from its charged ones, even those charged at 0.00.
 - VAT, which may be 0, is added last and rounded half up. Nothing else is rounded.
 - Months are issued in order, from their last day on. If one is issued on that day, cartons that
-  leave later the same day need it reopened.
-- Only the latest month can be reopened, and it then takes today's tariff. If that changes its total,
-  the question before reopening gives both totals.
+  leave later the same day are a correction.
+- Only the latest month can be reopened, and it then takes today's tariff and any corrections. If
+  that changes its total, the question before reopening gives both totals. It's refused if it would
+  open a month that has an issued note, even an earlier one that had no invoice.
 - Each reopening gives that trader's month its next revision, 2027-01-001-R1 and then -R2, even if
   nothing else changes. The draft, the issued invoice and the CSV's file name carry it, and the
   invoice says which number it replaces. Older books have no revisions.
@@ -64,11 +71,11 @@ Where the brief is silent, the page decides as follows.
   parties had at issue. A draft shows today's, so a slip is mended by reopening and issuing again.
   Invoices in older books and backups take the names that those books hold, and keep them.
 - Undo, Redo, a restore and starting afresh ask first if they'd take back an issued invoice, or change
-  its names or number, unless the books are the untouched sample. Undo of a reopening brings back the
-  invoice as it was, with its number.
+  its names or number, unless the books are the untouched sample. They do the same for an issued
+  note. Undo of a reopening brings back the invoice as it was, with its number.
 - Those four make no revision: the numbers go back with the books. So a number that one of them took
-  back can be issued again, on a different invoice. They don't ask about a reopened month that's
-  still a draft. To correct an invoice that has been sent, use Reopen.
+  back can be issued again, on a different invoice or note. They don't ask about a reopened month
+  that's still a draft. To put right what has been sent, use a correction or Reopen.
 - A backup is refused if it has a blank name, two lots of one trader with the same code, or an
   invoice that couldn't have been issued.
 - If the saved books can't be read, the sample is shown, and until the next change a backup has the
@@ -79,6 +86,23 @@ Where the brief is silent, the page decides as follows.
 - A new entry is dated today, unless the clerk has picked a day or saved an entry today in the open
   month that's showing. It then starts from that date.
 - Dates run from 2000 to 2099, counts to 100,000, and prices to AED 100,000.
+
+**Corrections and notes.**
+- Adding, editing or removing an entry in a closed month, or moving one into or out of it, is a
+  correction. It's refused only for what any change is. Saving an entry as it was isn't one.
+- Movements, the floor, drafts and Another month follow the corrected entries, and oldest-first
+  withdrawals are drawn afresh. An issued invoice stays as it was.
+- A closed month is priced again by the tariff that it was issued with. If it had no invoice, it takes
+  the tariff of the next month that did, on the floor and in Another month too.
+- One draft note waits for each closed month whose total differs from its invoice plus its issued
+  notes. The trader's next invoice waits for them. They're issued together, with a reason, today's
+  date and today's names, as 2027-01-001-N1, -N2 and so on, whatever the month's revision.
+- A month's net total is its invoice plus its issued notes, and leaves out a draft.
+- A note compares the month with its last invoice or note. It has a row for each line whose amount
+  differs, and its VAT is the difference between the two. A renamed lot keeps its row, but one that's
+  removed and entered again has two.
+- A note's CSV has each day of a line whose quantity or amount differs. That includes free days, and
+  the days of a line whose changes cancel out, so that a month's CSVs add up day by day.
 
 ## What's proved, and what's only tested
 All but one of the claims are in site/src/rules/. They hold for every input, short of a number that overflows or
