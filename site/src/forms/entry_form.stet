@@ -69,7 +69,7 @@ fn try_out(account: Account, editing: Entry?, date: Date?, movement: Movement?) 
   (some(day), some(moved)) = (date, movement) else return :incomplete
   if not is_bookable(day) { return :refused("Enter a date from 2000 to 2099.") }
 
-  id = editing?.id else account.journal.next_id()
+  id = editing?.id else account.next_id()
   var changed = copy account
   record(edit changed, editing, day, moved) catch refusal {
     return :refused(explain(refusal, account.journal, id))

@@ -27,7 +27,7 @@ test "a service that was done before brings its price" {
   expect tab.value("Price each, AED") == "1.25"
 }
 
-test "a blank name or a closed month stops the form, and Cancel saves nothing" {
+test "a blank name stops the form, and Cancel saves nothing" {
   tab = open_tab("/")
   tab.click("Add service")
   tab.type("Service", "  ")
@@ -38,11 +38,6 @@ test "a blank name or a closed month stops the form, and Cancel saves nothing" {
 
   tab.type("Service", "Fumigation")
   tab.type("Date", "2027-01-31")
-  tab.click("Save service")
-  expect tab.is_visible(
-    "Invoices are issued through January 2027. Use a later date, or reopen that month."
-  )
-
   tab.click("Cancel")
   expect tab.stored(:unsent, "books") is none
 }

@@ -64,7 +64,7 @@ pub view WithdrawalForm(editing: Entry?, withdrawal: Withdrawal?) {
 fn stock_without(account: Account, withdrawal: Int?) -> Stock {
   var others = copy account
 
-  // If another tab has closed its month, the form says so, and the stock is shown as it is.
+  // If another tab has given its id to a lot, the form says that the entry has gone.
   if withdrawal is some(id) {
     others.remove(id) catch _ {}
   }

@@ -1,8 +1,10 @@
-// One trader's business with the warehouse. Issuing an invoice closes its month to changes.
+// One trader's business with the warehouse. Issuing an invoice closes its month, and any change to
+// that month's entries is then a correction.
 import json { Json }
 import time { Date, YearMonth }
 import unicode
 import ./calendar { days_follow_months, month_after, period_of }
+import ./corrections { Correction, entries_before, stood_before }
 import ./entries { Entry, Movement, is_bookable }
 import ./holding { held_after }
 import ./invoice { Invoice, invoice_for, later_entries_change_no_invoice }
@@ -24,7 +26,8 @@ pub data Party { name: Text, address: Text }
 pub data Parties { from: Party, to: Party }
 
 // An issued invoice keeps the tariff that it was priced by, and the names that it was sent with.
-pub data Issued { month: YearMonth, on: Date, tariff: Tariff, parties: Parties }
+// `as_of` is how many corrections had been made by then.
+pub data Issued { month: YearMonth, on: Date, tariff: Tariff, parties: Parties, as_of: Size = 0 }
   where is_bookable(month.first_day())
 
 pub type Account {
@@ -34,9 +37,11 @@ pub type Account {
   pub readonly journal: Journal,
   pub readonly issued: List<Issued>,
   pub readonly reopened: List<YearMonth> = [],  // A month is here once for each of its reopenings.
+  pub readonly corrections: List<Correction> = [],
 }
   // Each issued month is later than the last, so none is issued twice.
   claim every i in 1..@issued.size { @issued[i - 1].month < @issued[i].month }
+  claim every it in @issued { it.as_of <= @corrections.size }
 
   // A new account is sound and so is a restored one, so they all stay that way. It isn't asked of
   // the books in the browser, where an earlier version may have restored some that aren't.
@@ -46,9 +51,7 @@ pub type Account {
 
   // Only reopening takes an invoice back.
   claim every method except [reopen] {
-    every it in old @issued {
-      @issued.has(it) and agree_through(it.month, old @journal, @journal)
-    }
+    every it in old @issued { @issued.has(it) }
   }
 
   // An invoice keeps its revision for as long as it stands, and then leaves it behind for good. So
@@ -98,12 +101,7 @@ fn revision_in(reopened: [YearMonth], month: YearMonth) -> Size {
   reopened.count(it => it == month)
 }
 
-pub type Refusal =
-  | short(Shortage)
-  | month_closed(through: YearMonth)
-  | lot_code_taken(Text)
-  | entry_gone
-  | out_of_ids
+pub type Refusal = short(Shortage) | lot_code_taken(Text) | entry_gone | out_of_ids
 
 pub fn Account.new(name: Str, tariff: Tariff) -> Account {
   claim is_sound(result.journal, result.issued)
@@ -119,9 +117,18 @@ pub fn Account.is_closed(self, month: YearMonth) -> Bool {
   @closed_through() is some(latest) and month <= latest
 }
 
+// A corrected entry's id isn't used again, or a new entry would be taken for one that was billed.
+pub fn Account.next_id(self) -> Int {
+  claim every entry in @journal.entries { entry.id < result }
+  claim every correction in @corrections { correction.id < result }
+
+  next = @journal.next_id()
+  if @corrections.map(it => it.id).max() is some(id) { max(next, id + 1) } else { next }
+}
+
 pub fn Account.add(edit self, date: Date, movement: Movement) {
   require is_bookable(date)
-  spec entry = as_saved(Entry { id: (old @journal).next_id(), date, movement }, old @journal.stock)
+  spec entry = as_saved(Entry { id: (old self).next_id(), date, movement }, old @journal.stock)
   spec proposed = old @journal.entries + [entry]
   claim succeeds == (may_enter(old self, entry) and not overdraws(proposed))
   claim if succeeds {
@@ -130,7 +137,7 @@ pub fn Account.add(edit self, date: Date, movement: Movement) {
     identical(self, old self)
   }
 
-  id = @journal.next_id()
+  id = @next_id()
   proof filter_all(@journal.entries, it => it.id != id)
   @rewrite(id, as_saved(Entry { id, date, movement }, @journal.stock))
 }
@@ -140,7 +147,6 @@ pub fn Account.amend(edit self, entry: Entry) {
   spec proposed = others(old self, amended.id) + [amended]
   claim succeeds
     == ((old @journal.entries).any(it => it.id == amended.id)
-      and may_drop(old self, amended.id)
       and may_enter(old self, amended)
       and not overdraws(proposed))
   claim if succeeds {
@@ -155,7 +161,7 @@ pub fn Account.amend(edit self, entry: Entry) {
 
 pub fn Account.remove(edit self, id: Int) {
   spec proposed = others(old self, id)
-  claim succeeds == (may_drop(old self, id) and not overdraws(proposed))
+  claim succeeds == not overdraws(proposed)
   claim if succeeds {
     is_permutation(@journal.entries, proposed)
   } else {
@@ -169,26 +175,15 @@ spec fn others(account: Account, id: Int) -> List<Entry> {
   account.journal.entries.filter(entry => entry.id != id)
 }
 
-spec fn is_open(account: Account, entry: Entry) -> Bool {
-  every it in account.issued { it.month < entry.date.year_month() }
-}
-
-spec fn may_drop(account: Account, id: Int) -> Bool {
-  every entry in account.journal.entries { entry.id != id or is_open(account, entry) }
-}
-
 spec fn may_enter(account: Account, entry: Entry) -> Bool {
-  is_open(account, entry)
-    and entry.id <= max_id
-    and not any other in others(account, entry.id) { share_a_code(other, entry) }
+  entry.id <= max_id and not any other in others(account, entry.id) { share_a_code(other, entry) }
 }
 
 // Every change to the entries comes through here.
 fn Account.rewrite(edit self, id: Int, replacement: Entry?) {
   proved require if replacement is some(entry) { entry.id == id }
   spec proposed = others(old self, id) + if replacement is some(entry) { [entry] } else { [] }
-  spec is_allowed = may_drop(old self, id)
-    and if replacement is some(entry) { may_enter(old self, entry) } else { true }
+  spec is_allowed = if replacement is some(entry) { may_enter(old self, entry) } else { true }
   claim succeeds == (is_allowed and not overdraws(proposed))
   claim if succeeds {
     is_permutation(@journal.entries, proposed)
@@ -196,25 +191,11 @@ fn Account.rewrite(edit self, id: Int, replacement: Entry?) {
     identical(self, old self)
   }
 
-  claim identical(self, Account { ..old self, journal: @journal })
-
-  // A closed month neither loses an entry nor gains one.
-  claim every entry in old @journal.entries {
-    if @is_closed(entry.date.year_month()) { @journal.entries.has(entry) }
-  }
-
-  claim every entry in @journal.entries {
-    if @is_closed(entry.date.year_month()) { (old @journal.entries).has(entry) }
-  }
+  claim identical(self, Account { ..old self, journal: @journal, corrections: @corrections })
 
   var entries = @journal.entries.filter(entry => entry.id != id)
   prove have_own_ids(entries)
-  for entry in @journal.entries {
-    if entry.id == id { @require_open(entry.date) }
-  }
-
   if replacement is some(entry) {
-    @require_open(entry.date)
     if id > max_id { fail Refusal.out_of_ids }
     require_new_code(entries, entry)
     entries.push(entry)
@@ -222,14 +203,18 @@ fn Account.rewrite(edit self, id: Int, replacement: Entry?) {
 
   prove identical(entries, proposed)
   journal = Journal.of(entries) catch shortage { fail Refusal.short(shortage) }
-  proof closed_months_are_kept(self, journal)
+  was: Entry? = @journal.entry(id)
+  if was != replacement and @is_correction(was?.date, replacement?.date) {
+    @corrections.push(Correction { id, was })
+  }
+
   @journal = journal
 }
 
-fn Account.require_open(self, date: Date) {
-  if @closed_through() is some(latest) and date.year_month() <= latest {
-    fail Refusal.month_closed(latest)
-  }
+// An entry that's added has no date to come `from`, and one that's removed has none to go `to`.
+pub fn Account.is_correction(self, from: Date?, to: Date?) -> Bool {
+  (from is some(left) and @is_closed(left.year_month()))
+    or (to is some(entered) and @is_closed(entered.year_month()))
 }
 
 fn require_new_code(entries: [Entry], added: Entry) {
@@ -251,8 +236,9 @@ pub fn Account.issue_of(self, month: YearMonth) -> read Issued? {
 // It's 0 until the month is first reopened.
 pub fn Account.revision(self, month: YearMonth) -> Size { revision_in(@reopened, month) }
 
+// A closed month that had no invoice takes the tariff of the next one that did.
 pub fn Account.tariff_for(self, month: YearMonth) -> Tariff {
-  @issue_of(month)?.tariff else @tariff
+  @issued.first_where(it => it.month >= month)?.tariff else @tariff
 }
 
 fn Account.parties_today(self, warehouse: Party) -> Parties {
@@ -267,10 +253,36 @@ pub fn Account.parties_for(self, month: YearMonth, warehouse: Party) -> Parties 
   @issue_of(month)?.parties else @parties_today(warehouse)
 }
 
-pub fn Account.invoice(self, month: YearMonth) -> Invoice {
-  claim result == invoice_for(@journal, result.tariff, month)
-  claim result.tariff == (@issued.first_where(it => it.month == month)?.tariff else @tariff)
+pub fn Account.entries_as_of(self, as_of: Size, through: YearMonth) -> List<Entry> {
+  entries_before(@corrections[as_of..], @journal.entries, through)
+}
 
+// The journal after that many corrections, for the months that were closed by then. It's only none
+// for books that have been edited by hand.
+fn Account.rebuilt(self, as_of: Size) -> Journal? {
+  if as_of == @corrections.size { return @journal }
+  latest = try @issued.last_where(it => it.as_of <= as_of)
+  Journal.from_stand_in(@entries_as_of(as_of, latest.month))
+}
+
+pub fn Account.journal_as_of(self, as_of: Size) -> Journal {
+  @rebuilt(as_of) else panic("those entries were accepted at the time")
+}
+
+// What a month's invoice is made from. A closed month that had none never gains one.
+pub fn Account.journal_for(self, month: YearMonth) -> Journal {
+  if @issue_of(month) is some(issued) { return @journal_as_of(issued.as_of) }
+  if @is_closed(month) { Journal.empty() } else { @journal }
+}
+
+pub fn Account.invoice(self, month: YearMonth) -> Invoice {
+  claim if not @is_closed(month) { result == invoice_for(@journal, @tariff, month) }
+
+  invoice_for(@journal_for(month), @tariff_for(month), month)
+}
+
+// What a month's entries cost as they now stand, whatever was billed.
+pub fn Account.priced(self, month: YearMonth) -> Invoice {
   invoice_for(@journal, @tariff_for(month), month)
 }
 
@@ -320,11 +332,23 @@ pub fn Account.issue(edit self, month: YearMonth, today: Date, warehouse: Party)
   claim result == (old self).can_issue(month, today)
   claim @issued
     == old @issued
-      + if result { [Issued { month, on: today, tariff: @tariff, parties }] } else { [] }
+      + if result {
+        [Issued { month, on: today, tariff: @tariff, parties, as_of: @corrections.size }]
+      } else {
+        []
+      }
+
   claim identical(self, Account { ..old self, issued: @issued })
 
   if not @can_issue(month, today) { return false }
-  @issued.push(Issued { month, on: today, tariff: @tariff, parties: @parties_today(warehouse) })
+  @issued.push(Issued {
+    month,
+    on: today,
+    tariff: @tariff,
+    parties: @parties_today(warehouse),
+    as_of: @corrections.size,
+  })
+
   true
 }
 
@@ -357,6 +381,10 @@ pub fn Account.issued_out_of_turn(self) -> YearMonth? {
 
     // Issuing keeps an account sound, so one that can be issued again in full is sound.
     invariant if have_own_codes(@journal.entries) { is_sound(@journal, again.issued) }
+
+    if at == 0 or it.as_of != @issued[at - 1].as_of {
+      again.journal = @rebuilt(it.as_of) else return it.month
+    }
 
     if not again.can_issue(it.month, it.on) { return it.month }
     again.issued.push(it)

@@ -45,18 +45,39 @@ test "months with nothing to bill are skipped" {
   expect account.next_to_issue() == month("2026-06")
 }
 
-test "an issued invoice outlasts a new tariff, and its entries can't be touched" {
+test "an issued invoice outlasts a new tariff, and any correction of its entries" {
   var account = tea_account()
   march = account.invoice(month("2026-03"))
   expect account.issue(month("2026-03"), date("2026-04-01"), dock_nine)
 
   account.tariff.minimum = 9000
   late = serve(3, "2026-03-31", 1, 1)
-  expect account.add(late.date, late.movement) fails :month_closed(_)
-  expect account.amend(withdraw(2, "2026-03-31", :lot(1), 1)) fails :month_closed(_)
-  expect account.amend(arrive(1, "2026-04-01", "Tea", 200)) fails :month_closed(_)
-  expect account.invoice(month("2026-03")) == march
+  match each(0..3) {
+    0 => account.add(late.date, late.movement)
+    1 => account.amend(withdraw(2, "2026-03-31", :lot(1), 1))
+    else => account.amend(arrive(1, "2026-04-01", "Tea", 200))
+  }
+
+  expect account.invoice(month("2026-03")) == march and account.priced(month("2026-03")) != march
   expect account.invoice(month("2026-04")).subtotal() == 9000
+}
+
+test "it outlasts its lot being moved to an open month and removed there" {
+  var account = account_with([arrive(1, "2026-03-01", "Tea", 200)])
+  march = account.invoice(month("2026-03"))
+  expect account.issue(month("2026-03"), date("2026-04-01"), dock_nine)
+  account.amend(arrive(1, "2026-04-01", "Tea", 200))
+  account.remove(1)
+  expect account.invoice(month("2026-03")) == march and account.next_id() == 2
+}
+
+test "only a change to a closed month is kept as a correction" {
+  var account = tea_account()
+  expect account.issue(month("2026-03"), date("2026-04-01"), dock_nine)
+  account.amend(arrive(1, "2026-03-01", "Tea", 200))
+  account.amend(withdraw(2, "2026-04-01", :lot(1), 199))
+  expect account.amend(arrive(1, "2026-03-01", "Tea", 198)) fails :short(_)
+  expect account.corrections.is_empty()
 }
 
 test "a saved account reads back, unless it has been made to break a rule" {

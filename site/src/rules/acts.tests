@@ -102,9 +102,8 @@ fn movement_of(move: Move, id: Int, entries: [Entry]) -> Movement? {
 
 pub type Change = add(Entry) | amend(Entry) | remove(Entry)
 
-// It's none if the act needs an entry that isn't there.
-pub fn change_for(act: Act, entries: [Entry]) -> Change? {
-  id = (entries.map(entry => entry.id).max() else 0) + 1
+// It's none if the act needs an entry that isn't there. `id` is for an entry that it adds.
+pub fn change_for(act: Act, entries: [Entry], id: Int) -> Change? {
   match act {
     :record(offset, move) =>
       :add(Entry { id, date: day_at(offset), movement: try movement_of(move, id, entries) })
@@ -141,7 +140,9 @@ pub fn History.all_acts(self) -> List<Act> {
 pub fn account_after(history: History) -> Account {
   var account = Account("Noor", tariff_of(history.terms))
   for act in history.all_acts() {
-    if change_for(act, account.journal.entries) is some(change) { _ = submit(edit account, change) }
+    if change_for(act, account.journal.entries, account.next_id()) is some(change) {
+      _ = submit(edit account, change)
+    }
   }
 
   account

@@ -3,7 +3,6 @@ import json { Json }
 import time { YearMonth }
 import unicode
 import ./account { Account, AccountV1, Issued, Party, is_sound }
-import ./calendar { period_of }
 import ./entries { Entry }
 import ./journal { agree_through }
 
@@ -13,11 +12,23 @@ pub data Books { warehouse: Party, accounts: List<Account> } where accounts.size
 // A backup is read as saved data too, so an older one is upgraded as the browser's books are.
 pub Books is Json {
   is_saved = true
+  version = 3
+
+  fn upgrade(take old: BooksV2) -> Books {
+    Books { warehouse: old.warehouse, accounts: old.accounts }
+  }
+}
+
+// Version 3 only adds fields. But an earlier build would drop them, and so change issued invoices,
+// and the new number makes it refuse such books instead.
+data BooksV2 { warehouse: Party, accounts: List<Account> } where accounts.size >= 1
+
+pub BooksV2 is Json {
   version = 2
 
-  fn upgrade(take old: BooksV1) -> Books {
+  fn upgrade(take old: BooksV1) -> BooksV2 {
     accounts = old.accounts.map(account => account.upgraded(old.warehouse))
-    Books { warehouse: old.warehouse, accounts }
+    BooksV2 { warehouse: old.warehouse, accounts }
   }
 }
 
@@ -64,11 +75,14 @@ spec fn stands_in(now: Account, then: Account, issued: Issued) -> Bool {
 }
 
 fn keeps(now: Account, then: Account, issued: Issued) -> Bool {
-  last = period_of(issued.month).last
   now.issued.has(issued)
     and now.revision(issued.month) == then.revision(issued.month)
-    and then.journal.entries.filter(entry => entry.day() <= last)
-      == now.journal.entries.filter(entry => entry.day() <= last)
+    and had_same_entries(now, then, issued.as_of, issued.month)
+}
+
+fn had_same_entries(now: Account, then: Account, as_of: Size, through: YearMonth) -> Bool {
+  (ours, theirs) = (then.entries_as_of(as_of, through), now.entries_as_of(as_of, through))
+  ours == theirs or ours.sorted_by(it => it.id) == theirs.sorted_by(it => it.id)
 }
 
 fn relabels(now: Account, then: Account, issued: Issued) -> Bool {

@@ -12,12 +12,28 @@ test "books that the first version saved are read as they were, and gain only th
     + `"to":{"name":"Al Noor General Trading","address":"Al Ras, Deira, Dubai"}}`
   written = json.encode(books)
   as_it_was =
-    written.replace(`"stet_version":2,`, "").replace(`,"reopened":[]`, "").replace(names, "")
-  expect as_it_was.bytes == first_backup.trim()
+    written.replace(`"stet_version":3,`, "").replace(`,"reopened":[]`, "").replace(names, "")
+  expect without_corrections(as_it_was).bytes == first_backup.trim()
   expect read_backup(written) == books
   expect books.accounts.map(account => account.closed_through()) == [month("2027-01"), none]
   expect books.accounts.map(account => account.invoice(month("2027-02")).total())
     == [3613.79, 787.50]
+}
+
+fn without_corrections(written: Str) -> Text {
+  written.replace(`,"as_of":0`, "").replace(`,"corrections":[]`, "")
+}
+
+// The sample on 1 March 2027, as the last version without corrections saved it.
+const second_backup: [u8] = embed "golden/second_backup.json"
+
+test "books from before corrections are read as they were, and take about as much room" {
+  books = read_backup(second_backup.utf8_lossy())
+  written = json.encode(books)
+  expect without_corrections(written).replace(`"stet_version":3`, `"stet_version":2`).bytes
+    == second_backup.trim()
+  expect ["2026-12", "2027-01", "2027-02"].map(it => books.accounts[0].invoice(month(it)).total())
+    == [787.50, 2135.70, 3613.79]
 }
 
 fn restored_with(was: Str, now: Str) -> Books {

@@ -99,20 +99,14 @@ fn Ledger.is_closed(self, month: YearMonth) -> Bool {
 }
 
 fn Ledger.allows(self, proposed: [Entry]) -> Bool {
-  is_final = proposed.filter(entry => @is_closed(entry.date.year_month()))
-    == @entries.filter(entry => @is_closed(entry.date.year_month()))
-
-  is_final and not shares_a_code(proposed) and walk(proposed, @tariff) is not none
+  not shares_a_code(proposed) and walk(proposed, @tariff) is not none
 }
 
 // Tries the act on both, and expects them to agree on whether it can be done.
 fn apply(act: Act, edit account: Account, edit ledger: Ledger) {
-  change = change_for(act, ledger.entries) else return
+  change = change_for(act, ledger.entries, account.next_id()) else return
   proposed = changed(ledger.entries, change)
-
-  // A closed month's entry can't even be saved as it is.
-  is_locked = change is :amend(entry) and ledger.is_closed(entry.date.year_month())
-  is_valid = ledger.allows(proposed) and not is_locked
+  is_valid = ledger.allows(proposed)
   expect submit(edit account, change) == is_valid
   if is_valid { ledger.entries = proposed }
   expect account.journal.entries.sorted_by(entry => entry.id) == ledger.entries

@@ -1,4 +1,4 @@
-// The floor on one day. It's read off the invoice's own lines, so it shows just what's billed.
+// The floor on one day. It's read off the month's priced lines, so it shows just what's charged.
 import ./invoice { Invoice }
 import ./line { Band }
 import ./tariff { Aed, max_steps }

@@ -78,6 +78,6 @@ action reopen() {
 }
 
 fn download_statement() {
-  text = daily_statement(desk.invoice, desk.account.journal)
+  text = daily_statement(desk.invoice, desk.invoiced_journal)
   Files.download(File([text], "invoice-{desk.invoice_number}.csv"))
 }

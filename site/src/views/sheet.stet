@@ -38,7 +38,7 @@ pub view Sheet() {
         }
       </div>
     } else {
-      <Lines invoice={@invoice} journal={desk.account.journal}/>
+      <Lines invoice={@invoice} journal={desk.invoiced_journal}/>
       <Totals invoice={@invoice}/>
       <p class="terms">{terms(@invoice.tariff)}</p>
     }

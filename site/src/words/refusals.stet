@@ -10,8 +10,6 @@ import ./formats { counted, full_date, month_title }
 pub fn explain(refusal: Refusal, journal: Journal, changed: Int) -> Text {
   match refusal {
     :short(shortage) => explain_shortage(shortage, journal, changed)
-    :month_closed(latest) =>
-      "Invoices are issued through {month_title(latest)}. Use a later date, or reopen that month."
     :lot_code_taken(code) => "There's already a lot {code}. Give this one its own code."
     :entry_gone => "This entry has been changed or removed in another tab."
     :out_of_ids => "This trader's entries have used up their numbers. Add this under a new trader."

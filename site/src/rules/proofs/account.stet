@@ -81,36 +81,3 @@ proof fn business_starts_somewhere(account: Account, month: YearMonth) {
   days_follow_months(month.first_day(), next)
   pallets_never_grow(lot, period_of(next).first, period.first)
 }
-
-proof fn closed_months_are_kept(account: Account, now: Journal) {
-  spec then = account.journal
-
-  require every entry in then.entries {
-    if account.is_closed(entry.date.year_month()) { now.entries.has(entry) }
-  }
-
-  require every entry in now.entries {
-    if account.is_closed(entry.date.year_month()) { then.entries.has(entry) }
-  }
-
-  claim every it in account.issued { agree_through(it.month, then, now) }
-  claim every month: YearMonth {
-    if account.issued.any(it => it.month >= month) {
-      now.is_busy_in(month) == then.is_busy_in(month)
-    }
-  }
-
-  prove every it in account.issued { agree_through(it.month, then, now) } by {
-    same_entries_agree(then, now, it.month)
-  }
-
-  prove every month: YearMonth {
-    if account.issued.any(it => it.month >= month) {
-      now.is_busy_in(month) == then.is_busy_in(month)
-    }
-  } by {
-    // The entries up to any closed month are the same, whether or not it was issued.
-    same_entries_agree(then, now, month)
-    business_is_settled(then, now, month)
-  }
-}

@@ -1,0 +1,37 @@
+// What corrections have written over. The entries behind an issued invoice are found again by
+// taking back the corrections that came after it, so it needs no copy of them.
+import json { Json }
+import time { YearMonth }
+import ./entries { Entry }
+import ./journal { max_id }
+
+// `was` is none if the entry was added.
+pub data Correction { id: Int, was: Entry? } where id <= max_id and (was?.id else id) == id
+
+Correction is Json
+
+// Whether an entry was there before the `later` corrections, which have left `entries`.
+pub spec fn stood_before(later: [Correction], entries: [Entry], entry: Entry) -> Bool {
+  if later.first_where(it => it.id == entry.id) is some(first) {
+    first.was == entry
+  } else {
+    entries.has(entry)
+  }
+}
+
+// Changes to open months aren't recorded, so `through` has to have been closed all along.
+pub fn entries_before(later: [Correction], entries: [Entry], through: YearMonth) -> List<Entry> {
+  claim every entry: Entry {
+    result.has(entry)
+      == (entry.date.year_month() <= through and stood_before(later, entries, entry))
+  }
+
+  var corrected = Set<Int>(), originals = List<Entry>()
+  for correction in later {
+    if corrected.add(correction.id) and correction.was is some(was) { originals.push(was) }
+  }
+
+  (entries.filter(entry => not corrected.has(entry.id)) + originals).filter(
+    entry => entry.date.year_month() <= through
+  )
+}
