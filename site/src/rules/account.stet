@@ -15,8 +15,9 @@ import ./journal {
 import ./lot { pallets_are_settled, pallets_never_grow }
 import ./spelling { as_saved }
 import ./stock { Shortage }
-import ./tariff { Tariff }
+import ./tariff { Aed, Tariff }
 
+part notes
 part older_account
 part proofs/account
 
@@ -38,10 +39,21 @@ pub type Account {
   pub readonly issued: List<Issued>,
   pub readonly reopened: List<YearMonth> = [],  // A month is here once for each of its reopenings.
   pub readonly corrections: List<Correction> = [],
+  pub readonly notes: List<Note> = [],
+
+  // The total of each issued invoice that a correction has followed. Without these, finding the
+  // notes that wait would rebuild a journal for every month.
+  totals: List<Aed> = [],
 }
   // Each issued month is later than the last, so none is issued twice.
   claim every i in 1..@issued.size { @issued[i - 1].month < @issued[i].month }
   claim every it in @issued { it.as_of <= @corrections.size }
+
+  // A month that has a note stays closed.
+  claim every note in @notes {
+    note.as_of <= @corrections.size
+      and @issued.any(it => note.month <= it.month and it.as_of <= note.as_of)
+  }
 
   // A new account is sound and so is a restored one, so they all stay that way. It isn't asked of
   // the books in the browser, where an earlier version may have restored some that aren't.
@@ -205,10 +217,15 @@ fn Account.rewrite(edit self, id: Int, replacement: Entry?) {
   journal = Journal.of(entries) catch shortage { fail Refusal.short(shortage) }
   was: Entry? = @journal.entry(id)
   if was != replacement and @is_correction(was?.date, replacement?.date) {
+    @totals = @invoice_totals()
     @corrections.push(Correction { id, was })
   }
 
   @journal = journal
+}
+
+fn Account.invoice_totals(self) -> List<Aed> {
+  List.filled_by(@issued.size, at => @totals.get(at) else @invoice(@issued[at].month).total())
 }
 
 // An entry that's added has no date to come `from`, and one that's removed has none to go `to`.
@@ -312,19 +329,24 @@ pub fn Account.next_to_issue(self) -> YearMonth? {
   first_open.date.year_month()
 }
 
-// Months are issued in order, each once it has reached its last day.
+// Months are issued in order, each once it has reached its last day, and after any notes that wait.
 pub fn Account.can_issue(self, month: YearMonth, today: Date) -> Bool {
   // The earliest open month with anything to bill can be issued, and no other can.
   spec is_next = not @is_closed(month) and @journal.is_busy_in(month) and every earlier: YearMonth {
     if earlier < month and not @is_closed(earlier) { not @journal.is_busy_in(earlier) }
   }
 
-  claim result == (is_next and month.last_day() <= today and 2000 <= month.year <= 2099)
+  claim result
+    == (is_next
+      and month.last_day() <= today
+      and 2000 <= month.year <= 2099
+      and @waiting().is_empty())
 
   not @is_closed(month)
     and @next_to_issue() == month
     and month.last_day() <= today
     and is_bookable(month.first_day())
+    and @waiting().is_empty()
 }
 
 pub fn Account.issue(edit self, month: YearMonth, today: Date, warehouse: Party) -> Bool {
@@ -354,7 +376,11 @@ pub fn Account.issue(edit self, month: YearMonth, today: Date, warehouse: Party)
 
 // Only the latest invoice can be taken back, since later months rest on the earlier ones.
 pub fn Account.reopen(edit self, month: YearMonth) -> Bool {
-  claim result == (old @closed_through() == month)
+  claim result
+    == (old @closed_through() == month and every note in @notes {
+      any it in old @issued { note.month <= it.month and it.month < month }
+    })
+
   claim every it in old @issued {
     if result and it.month == month { not @is_closed(month) } else { @issued.has(it) }
   }
@@ -365,8 +391,9 @@ pub fn Account.reopen(edit self, month: YearMonth) -> Bool {
 
   claim identical(self, Account { ..old self, issued: @issued, reopened: @reopened })
 
-  if @closed_through() != month { return false }
+  if @closed_through() != month or @note_opened_by(month) is not none { return false }
   @issued.pop()
+  @totals.truncate(@issued.size)
   @reopened.push(month)
   true
 }
@@ -375,7 +402,7 @@ pub fn Account.reopen(edit self, month: YearMonth) -> Bool {
 pub fn Account.issued_out_of_turn(self) -> YearMonth? {
   claim if have_own_codes(@journal.entries) { (result is none) == is_sound(@journal, @issued) }
 
-  var again = Account { ..self, issued: [] }
+  var again = Account { ..self, issued: [], notes: [] }
   for at, it in @issued {
     invariant identical(again.journal, @journal) and identical(again.issued, @issued[..at])
 
@@ -386,7 +413,7 @@ pub fn Account.issued_out_of_turn(self) -> YearMonth? {
       again.journal = @rebuilt(it.as_of) else return it.month
     }
 
-    if not again.can_issue(it.month, it.on) { return it.month }
+    if again.next_to_issue() != it.month or it.on < it.month.last_day() { return it.month }
     again.issued.push(it)
   }
 

@@ -86,3 +86,42 @@ test "a saved account reads back, unless it has been made to break a rule" {
   expect json.try_decode<Account>(saved.replace("150", "201")) is none
   expect json.try_decode<Account>(saved.replace(`"id":2`, `"id":1`)) is none
 }
+
+fn issue_all(edit account: Account, months: [Str]) {
+  for it in months {
+    expect account.issue(month(it), date("2026-09-01"), dock_nine)
+  }
+}
+
+fn enter(edit account: Account, entry: Entry) { account.add(entry.date, entry.movement) }
+
+test "a month with no invoice takes the next one's tariff, and its note keeps that one closed" {
+  var account = account_with([serve(1, "2026-01-05", 1, 10), serve(2, "2026-06-05", 1, 10)])
+  issue_all(edit account, ["2026-01"])
+  (account.tariff.minimum, account.tariff.vat_percent) = (200, 10)
+  issue_all(edit account, ["2026-06"])
+  account.tariff.minimum = 9000
+
+  enter(edit account, serve(3, "2026-03-05", 1, 10))
+  expect account.waiting() == [Draft { month: month("2026-03"), amount: 220 }]
+  expect account.issue_notes("Late", date("2026-09-01"), dock_nine)
+  expect not account.reopen(month("2026-06"))
+}
+
+test "a month that's left with nothing is credited in full, even before the first entry" {
+  var account = account_with([serve(1, "2026-06-05", 1, 10)])
+  issue_all(edit account, ["2026-06"])
+  enter(edit account, serve(2, "2000-01-01", 1, 10))
+  expect account.issue_notes("Late", date("2026-09-01"), dock_nine)
+  for id in [1, 2] { account.remove(id) }
+  expect account.waiting()
+    == ["2000-01", "2026-06"].map(it => Draft { month: month(it), amount: -787.50 })
+}
+
+test "reopening also opens an earlier month whose note only waits, which is then invoiced" {
+  var account = account_with([serve(1, "2026-06-05", 1, 10)])
+  issue_all(edit account, ["2026-06"])
+  enter(edit account, serve(2, "2026-03-05", 1, 10))
+  expect account.reopen(month("2026-06"))
+  expect account.waiting().is_empty() and account.next_to_issue() == month("2026-03")
+}

@@ -21,7 +21,7 @@ test "books that the first version saved are read as they were, and gain only th
 }
 
 fn without_corrections(written: Str) -> Text {
-  written.replace(`,"as_of":0`, "").replace(`,"corrections":[]`, "")
+  written.replace(`,"as_of":0`, "").replace(`,"corrections":[],"notes":[],"totals":[]`, "")
 }
 
 // The sample on 1 March 2027, as the last version without corrections saved it.

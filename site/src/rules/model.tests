@@ -1,4 +1,4 @@
-// Compares invoices, previews, issuing and refusals with the slow warehouse's.
+// Compares invoices, previews, issuing, notes and refusals with the slow warehouse's.
 import json
 import time { YearMonth }
 import ./account { Account, Party }
@@ -64,6 +64,9 @@ fn shares_a_code(entries: [Entry]) -> Bool {
 
 data Paper { invoice: Invoice, revision: Int, from: Party, to: Party }
 
+// A credit or debit note, with the month's bill before and after it.
+data Slip { month: YearMonth, billed: Bill, right: Bill, from: Party, to: Party }
+
 // `sent` has each issued invoice as it was on the day, with the earliest first.
 data Ledger {
   entries: List<Entry> = [],
@@ -72,6 +75,7 @@ data Ledger {
   trader: Party = Party { name: "Noor", address: "" },
   sent: List<Paper> = [],
   withdrawn: List<Paper> = [],
+  slips: List<Slip> = [],
 }
 
 fn Ledger.paper(self, invoice: Invoice) -> Paper {
@@ -96,6 +100,31 @@ fn printed(account: Account, month: YearMonth, warehouse: Party) -> Paper {
 
 fn Ledger.is_closed(self, month: YearMonth) -> Bool {
   @sent.any(sent => sent.invoice.month >= month)
+}
+
+// What a closed month costs, by the tariff of its invoice, or else of the next one.
+fn Ledger.right_bill(self, month: YearMonth) -> Bill {
+  paper = @sent.first_where(it => it.invoice.month >= month) else panic("the month is closed")
+  bill_for(@entries, paper.invoice.tariff, month)
+}
+
+fn Ledger.invoiced(self, month: YearMonth) -> Bill {
+  paper = @sent.first_where(it => it.invoice.month == month)
+  paper.map(it => as_bill(it.invoice)) else Bill { rows: [], subtotal: 0, vat: 0, total: 0 }
+}
+
+fn Ledger.net_total(self, month: YearMonth) -> Int {
+  @invoiced(month).total
+    + @slips.sum(it => if it.month == month { it.right.total - it.billed.total } else { 0 })
+}
+
+fn Ledger.waiting(self) -> List<Slip> {
+  months.filter(it => @is_closed(it)).filter_map(month => {
+    right = @right_bill(month)
+    if right.total == @net_total(month) { return none }
+    billed = @slips.last_where(it => it.month == month)?.right else @invoiced(month)
+    Slip { month, billed, right, from: @warehouse, to: @trader }
+  })
 }
 
 fn Ledger.allows(self, proposed: [Entry]) -> Bool {
@@ -141,6 +170,7 @@ type Step =
   | rename_warehouse(Nth, address: Nth)
   | issue(month: Nth, Lateness)
   | issue_next
+  | issue_notes(has_reason: Bool)
   | reopen(month: Nth)
   | reload
 
@@ -153,7 +183,7 @@ fn Ledger.due(self) -> YearMonth? {
 fn issue(month: YearMonth, lateness: Lateness, edit account: Account, edit ledger: Ledger) {
   today = month.last_day().plus_days(lateness) else panic("it's in 2028")
   draft = account.invoice(month)
-  is_valid = ledger.due() == month and lateness >= 0
+  is_valid = ledger.due() == month and lateness >= 0 and ledger.waiting().is_empty()
   expect account.issue(month, today, ledger.warehouse) == is_valid
   if not is_valid { return }
 
@@ -175,10 +205,19 @@ fn take_step(step: Step, edit account: Account, edit ledger: Ledger) {
     }
     :issue(nth, lateness) => issue(months[nth], lateness, edit account, edit ledger)
     :issue_next => if ledger.due() is some(due) { issue(due, 0, edit account, edit ledger) }
+    :issue_notes(has_reason) => {
+      slips = if has_reason { ledger.waiting() } else { [] }
+      reason = if has_reason { "Late" } else { " \u{a0}" }
+      expect account.issue_notes(reason, months[3].last_day(), ledger.warehouse)
+        == not slips.is_empty()
+      ledger.slips.append(slips)
+    }
     :reopen(nth) => {
       is_latest = ledger.sent.last()?.invoice.month == months[nth]
-      expect account.reopen(months[nth]) == is_latest
-      if is_latest and ledger.sent.pop() is some(paper) { ledger.withdrawn.push(paper) }
+      after = Ledger { ..ledger, sent: ledger.sent.filter(it => it.invoice.month != months[nth]) }
+      is_valid = is_latest and ledger.slips.all(it => after.is_closed(it.month))
+      expect account.reopen(months[nth]) == is_valid
+      if is_valid and ledger.sent.pop() is some(paper) { ledger.withdrawn.push(paper) }
     }
     :reload => {
       books = Books { warehouse: ledger.warehouse, accounts: [account] }
@@ -189,13 +228,21 @@ fn take_step(step: Step, edit account: Account, edit ledger: Ledger) {
   }
 }
 
-test "nothing that's done later changes an issued invoice" (before: History, after: List<Step>) {
-  set_time_limit(2m)
+fn expect_same_notes(account: Account, ledger: Ledger) {
+  expect account.waiting().map(it => (it.month, it.amount.units))
+    == ledger.waiting().map(it => (it.month, it.right.total - it.billed.total))
+  expect account.notes.map(it => (it.month, it.amount.units, it.parties.from, it.parties.to))
+    == ledger.slips.map(it => (it.month, it.right.total - it.billed.total, it.from, it.to))
+  for it in months { expect account.net_total(it).units == ledger.net_total(it) }
+}
+
+fn play(before: History, after: [Step]) {
   (first_account, first_ledger) = opened(before)
   var account = first_account, ledger = first_ledger
   for step in [Step.issue_next] + after {
     take_step(step, edit account, edit ledger)
     expect account.issued.map(it => printed(account, it.month, ledger.warehouse)) == ledger.sent
+    expect_same_notes(account, ledger)
   }
 
   // A month that has been reopened takes today's tariff and names, like any other that's open.
@@ -203,4 +250,22 @@ test "nothing that's done later changes an issued invoice" (before: History, aft
     expect as_bill(account.invoice(it)) == bill_for(ledger.entries, ledger.tariff, it)
     expect printed(account, it, ledger.warehouse) == ledger.paper(account.invoice(it))
   }
+}
+
+test "nothing that's done later changes an issued invoice" (before: History, after: List<Step>) {
+  set_time_limit(2m)
+  play(before, after)
+}
+
+// Steps that are drawn freely seldom give a month a second note, so each round makes way for one.
+type Rounds = List<(Act, Act, Step)> where it.size <= 6
+
+test "notes keep up with corrections, and never change" (before: History, rounds: Rounds) {
+  set_time_limit(2m)
+  var steps: List<Step> = [:issue_next]
+  for (first, second, step) in rounds {
+    steps.extend([Step.act(first), :act(second), :issue_notes(true), step])
+  }
+
+  play(before, steps + [Step.reload])
 }

@@ -1,0 +1,77 @@
+// Credit and debit notes, which bring what was billed for a closed month to what it now costs.
+part of account
+
+// `amount` is negative for a credit, and `as_of` is how many corrections had been made by then.
+pub data Note {
+  month: YearMonth,
+  amount: Aed,
+  on: Date,
+  reason: Text,
+  parties: Parties,
+  as_of: Size,
+} where is_bookable(month.first_day())
+
+// A note that waits to be issued.
+pub data Draft { month: YearMonth, amount: Aed }
+
+// They're in the order of their numbers, from N1.
+pub fn Account.notes_for(self, month: YearMonth) -> List<Note> {
+  @notes.filter(note => note.month == month)
+}
+
+// A month's invoice, if it had one, and its issued notes.
+pub fn Account.net_total(self, month: YearMonth) -> Aed {
+  noted = @notes_for(month).sum(note => note.amount)
+  at = @issued.find_where(it => it.month == month) else return noted
+  noted + (@totals.get(at) else @invoice(month).total())
+}
+
+pub fn Account.owed(self, month: YearMonth) -> Aed {
+  if not @is_closed(month) or @is_as_issued(month) { return 0 }
+  @priced(month).total() - @net_total(month)
+}
+
+// With this, books that have no corrections are never priced again.
+fn Account.is_as_issued(self, month: YearMonth) -> Bool {
+  @issue_of(month)?.as_of == @corrections.size and not @notes.any(note => note.month == month)
+}
+
+// The earliest month is first.
+pub fn Account.waiting(self) -> List<Draft> {
+  latest = @closed_through() else return []
+  @first_month(latest)
+    .through(latest)
+    .map(month => Draft { month, amount: @owed(month) })
+    .filter(draft => draft.amount != 0)
+}
+
+// The earliest month that has an entry, an invoice or a note.
+fn Account.first_month(self, latest: YearMonth) -> YearMonth {
+  var first = @issued.first()?.month else latest
+  if @journal.entries.first() is some(entry) and entry.date.year_month() < first {
+    first = entry.date.year_month()
+  }
+
+  for note in @notes {
+    if note.month < first { first = note.month }
+  }
+
+  first
+}
+
+pub fn Account.issue_notes(edit self, reason: Str, today: Date, warehouse: Party) -> Bool {
+  (drafts, trimmed) = (@waiting(), unicode.trim(reason))
+  if drafts.is_empty() or trimmed.is_empty() { return false }
+
+  (parties, as_of) = (@parties_today(warehouse), @corrections.size)
+  @notes.append(drafts.map(it => {
+    Note { month: it.month, amount: it.amount, on: today, reason: trimmed, parties, as_of }
+  }))
+
+  true
+}
+
+// Reopening a month also opens any just before it that had no invoice.
+pub fn Account.note_opened_by(self, month: YearMonth) -> read Note? {
+  @notes.first_where(note => not @issued.any(it => note.month <= it.month and it.month < month))
+}
