@@ -5,6 +5,7 @@ import ./account { Account, Party }
 import ./acts { Act, Change, History, Terms, change_for, submit, tariff_of }
 import ./books { Books, read_backup }
 import ./calendar { date_of }
+import ./comparison { comparison_for }
 import ./entries { Entry }
 import ./fixtures { dock_nine }
 import ./invoice { Invoice }
@@ -236,6 +237,21 @@ fn expect_same_notes(account: Account, ledger: Ledger) {
   for it in months { expect account.net_total(it).units == ledger.net_total(it) }
 }
 
+// Each note, whether it's issued or waits, still shows the two bills that it was made from.
+fn expect_same_comparisons(account: Account, ledger: Ledger) {
+  slips = ledger.slips + ledger.waiting()
+  for month in months {
+    for i, slip in slips.filter(it => it.month == month) {
+      shown = comparison_for(account, month, i + 1)
+      expect (as_bill(shown.billed.invoice), as_bill(shown.right.invoice))
+        == (slip.billed, slip.right)
+      rows = shown.rows()
+      expect rows.sum(row => row.difference()).units == slip.right.subtotal - slip.billed.subtotal
+      expect rows.all(row => rows.count(it => it.right.subject == row.billed.subject) == 1)
+    }
+  }
+}
+
 fn play(before: History, after: [Step]) {
   (first_account, first_ledger) = opened(before)
   var account = first_account, ledger = first_ledger
@@ -244,6 +260,8 @@ fn play(before: History, after: [Step]) {
     expect account.issued.map(it => printed(account, it.month, ledger.warehouse)) == ledger.sent
     expect_same_notes(account, ledger)
   }
+
+  expect_same_comparisons(account, ledger)
 
   // A month that has been reopened takes today's tariff and names, like any other that's open.
   for it in months.filter(it => not ledger.is_closed(it)) {

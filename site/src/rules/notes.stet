@@ -19,6 +19,12 @@ pub fn Account.notes_for(self, month: YearMonth) -> List<Note> {
   @notes.filter(note => note.month == month)
 }
 
+// What a month was billed from after that many of its notes. A draft's is today's journal.
+pub fn Account.journal_after(self, month: YearMonth, note_count: Size) -> Journal {
+  if note_count == 0 { return @journal_for(month) }
+  if @notes_for(month).get(note_count - 1) is some(note) { @journal_as_of(note.as_of) } else { @journal }
+}
+
 // A month's invoice, if it had one, and its issued notes.
 pub fn Account.net_total(self, month: YearMonth) -> Aed {
   noted = @notes_for(month).sum(note => note.amount)

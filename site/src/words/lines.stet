@@ -1,5 +1,6 @@
 // What an invoice says about each of its lines.
 import ../rules/calendar { date_of }
+import ../rules/comparison { Comparison, Pair, Reckoning }
 import ../rules/invoice { Invoice }
 import ../rules/journal { Journal }
 import ../rules/line { Charge, Line, Subject }
@@ -35,6 +36,11 @@ pub fn subtitle(line: Line, journal: Journal, invoice: Invoice) -> Text {
 fn lot_summary(lot: Lot) -> Text {
   own = if lot.arrival.own_rates is none { "" } else { " · own rates" }
   "{lot.arrival.lot} · in {full_date(date_of(lot.arrived))}{own}"
+}
+
+// A note names a line as it should be, unless the month no longer has it.
+pub fn naming_side(pair: Pair, comparison: Comparison) -> read Reckoning {
+  if pair.right.is_used() { comparison.right } else { comparison.billed }
 }
 
 table unit(subject: Subject) -> Str {
