@@ -1,5 +1,5 @@
 // What a clerk does on the page, for the page's tests to share.
-import test_tabs { BrowserTab, css }
+import test_tabs { BrowserTab, css, open_tab }
 
 pub fn choose(tab: BrowserTab, menu: Str, item: Str) {
   tab.click(menu)
@@ -38,14 +38,17 @@ pub fn start_afresh(tab: BrowserTab) {
   tab.click("Start")
 }
 
-// It's 400 cartons, at 40 a pallet.
-pub fn enter_lot(tab: BrowserTab, code: Str, goods: Str, day: Str) {
+pub fn fill_in_lot(tab: BrowserTab, code: Str, goods: Str, day: Str, cartons: Str) {
   tab.click("Add arrival")
   tab.type("Date", day)
   tab.type("Goods", goods)
-  tab.type("Cartons", "400")
+  tab.type("Cartons", cartons)
   tab.type("Cartons on a full pallet", "40")
   tab.type("Lot", code)
+}
+
+pub fn enter_lot(tab: BrowserTab, code: Str, goods: Str, day: Str, cartons: Str = "400") {
+  fill_in_lot(tab, code, goods, day, cartons)
   tab.click("Save arrival")
 }
 
@@ -53,4 +56,32 @@ pub fn set_first_rate(tab: BrowserTab, rate: Str) {
   tab.click("Tariff")
   tab.type("Rate of step 1", rate)
   tab.click("Save tariff")
+}
+
+// Lot A came on 1 January, and January and February are issued. February is showing.
+pub fn with_two_months_issued(cartons: Str = "400") -> BrowserTab {
+  tab = open_tab("/")
+  start_afresh(tab)
+  enter_lot(tab, "A", "Tea", "2027-01-01", cartons: cartons)
+  tab.click("Issue invoice")
+  tab.click("Next month")
+  tab.click("Issue invoice")
+  tab
+}
+
+pub fn fill_in_withdrawal(tab: BrowserTab, day: Str, goods: Str, cartons: Str) {
+  tab.click("Add withdrawal")
+  tab.type("Date", day)
+  tab.type("Goods", goods)
+  tab.type("Cartons", cartons)
+}
+
+// Edits an entry, and returns what the form said that would do.
+pub fn correct(tab: BrowserTab, entry: Str, fields: [(Str, Str)]) -> Text {
+  tab.click("Movements")
+  tab.click("Edit {entry}")
+  for (field, typed) in fields { tab.type(field, typed) }
+  effect = tab.texts(css(".effect"))[0]
+  tab.click("Save as a correction")
+  effect
 }

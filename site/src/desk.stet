@@ -62,6 +62,7 @@ pub live has_save_failed = @store.has_failed
 pub live is_unreadable = @store.is_unreadable
 pub live position = @chosen_trader.value.clamp(0, @books.accounts.size - 1)
 pub live account = @books.accounts[@position]
+pub live waiting = @account.waiting()
 
 // Books that can't be read are still the ones worth keeping, and the sample that stands in isn't.
 pub fn books_as_text() -> Text {

@@ -2,10 +2,11 @@
 import time { Date }
 import widgets/toasts
 import ../desk
-import ../rules/account { Account, Refusal }
+import ../rules/account { Account, Draft, Refusal }
 import ../rules/entries { Entry, Movement, is_bookable }
 import ../words/days { shares }
 import ../words/formats { full_date, total_change }
+import ../words/notes { correction_effect }
 import ../words/refusals { explain }
 import ./frame { FormDialog, Problem }
 
@@ -20,7 +21,8 @@ pub view EntryForm(
   children: view(),
 ) {
   var was_sent = false
-  live trial = try_out(desk.account, editing, @date, movement)
+  live trial = try_out(desk.account, desk.waiting, editing, @date, movement)
+  live is_correction = desk.account.is_correction(editing?.date, @date)
 
   fn save() {
     @was_sent = true
@@ -36,7 +38,7 @@ pub view EntryForm(
 
   <FormDialog
     title={if editing is none { "New {noun}" } else { "Edit {noun}" }}
-    submit="Save {noun}"
+    submit={if @is_correction { "Save as a correction" } else { "Save {noun}" }}
     on.submit={save()}
   >
     <div class="fields">
@@ -65,7 +67,13 @@ fn record(edit account: Account, editing: Entry?, date: Date, movement: Movement
   }
 }
 
-fn try_out(account: Account, editing: Entry?, date: Date?, movement: Movement?) -> Trial {
+fn try_out(
+  account: Account,
+  waiting: [Draft],
+  editing: Entry?,
+  date: Date?,
+  movement: Movement?,
+) -> Trial {
   (some(day), some(moved)) = (date, movement) else return :incomplete
   if not is_bookable(day) { return :refused("Enter a date from 2000 to 2099.") }
 
@@ -75,8 +83,16 @@ fn try_out(account: Account, editing: Entry?, date: Date?, movement: Movement?) 
     return :refused(explain(refusal, account.journal, id))
   }
 
+  var effects = List<Text>()
+  if moved is :withdrawal(_) { effects.push("Takes {shares(changed.journal, id)}.") }
+  if account.is_correction(editing?.date, day) {
+    effects.append(correction_effect(waiting, changed.waiting()))
+  }
+
   month = day.year_month()
-  (before, after) = (account.invoice(month).total(), changed.invoice(month).total())
-  taken = if moved is :withdrawal(_) { "Takes {shares(changed.journal, id)}.\n" } else { "" }
-  :accepted(taken + total_change(month, before, after))
+  if not account.is_closed(month) {
+    effects.push(total_change(month, account.priced(month).total(), changed.priced(month).total()))
+  }
+
+  :accepted(effects.join("\n"))
 }

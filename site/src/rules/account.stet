@@ -50,6 +50,7 @@ pub type Account {
   claim every it in @issued { it.as_of <= @corrections.size }
 
   // A month that has a note stays closed.
+  // allow(slow-guard): a century has only 1,200 months to issue.
   claim every note in @notes {
     note.as_of <= @corrections.size
       and @issued.any(it => note.month <= it.month and it.as_of <= note.as_of)

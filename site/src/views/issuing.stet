@@ -42,9 +42,8 @@ pub view Stamp() {
 }
 
 fn standing() -> Text {
-  if desk.account.closed_through() is some(latest) and desk.month <= latest {
-    if desk.month == latest { return "This month is closed to changes." }
-    return "This month is closed. To change it, reopen each month from {month_name(latest)} back."
+  if desk.account.is_closed(desk.month) {
+    return "This month is closed, so a change to it is a correction."
   }
 
   if desk.today < desk.month.last_day() {

@@ -1,7 +1,7 @@
 import csv
 import test_tabs { BrowserTab, css, open_tab }
 import ../clerk {
-  backup_of, choose, enter_lot, rename_trader, rename_warehouse, restore, set_first_rate,
+  backup_of, choose, correct, enter_lot, fill_in_withdrawal, rename_trader, rename_warehouse, restore, set_first_rate,
   start_afresh,
 }
 import ../rules/tariff { Aed }
@@ -21,7 +21,7 @@ test "issuing a month closes it, and reopening it asks first" {
 
   tab.click("Reopen")
   tab.click("Cancel")
-  expect tab.is_visible("This month is closed to changes.")
+  expect tab.is_visible("This month is closed, so a change to it is a correction.")
   tab.click("Reopen")
   tab.click("Reopen the month")
   expect tab.texts(css(".stamp")) == ["Draft"]
@@ -168,6 +168,9 @@ type Later =
   | add_trader
   | change_tariff
   | remove_entry
+  | add_late_withdrawal
+  | rename_lot
+  | remove_invoiced_entry
   | issue_february
   | issue_and_reopen_february
 
@@ -191,6 +194,20 @@ fn carry_out(later: Later, tab: BrowserTab) {
     :remove_entry => {
       tab.click("Movements")
       tab.click("Remove Ceylon tea withdrawal of 7 Feb 2027")
+      tab.click("Invoice")
+    }
+    :add_late_withdrawal => {
+      fill_in_withdrawal(tab, "2027-01-12", "Ceylon tea (350)", "150")
+      tab.click("Save as a correction")
+    }
+    :rename_lot => {
+      _ = correct(tab, "Air fryers arrival of 10 Jan 2027", [("Lot", "X"), ("Date", "2027-02-01")])
+      tab.click("Invoice")
+    }
+    :remove_invoiced_entry => {
+      tab.click("Movements")
+      tab.click("Remove Ceylon tea withdrawal of 6 Jan 2027")
+      tab.click("Remove as a correction")
       tab.click("Invoice")
     }
     :issue_february => tab.click("Issue invoice")

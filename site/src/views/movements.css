@@ -1,1 +1,1 @@
-.row-buttons { display: inline-flex; gap: 0.25rem }
+.row-buttons { display: inline-flex; align-items: center; gap: 0.25rem }

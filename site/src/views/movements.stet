@@ -5,11 +5,13 @@ import time { Date }
 import extra/data_table { DataTable }
 import widgets/toasts
 import ../desk
+import ../rules/account { Refusal }
 import ../rules/entries { Entry }
 import ../rules/journal { Journal, cartons_gained }
 import ../rules/lot { pallets_for }
 import ../words/days { shares }
 import ../words/formats { counted, full_date, money }
+import ../words/notes { correction_effect }
 import ../words/refusals { explain }
 
 type Kind = arrival | withdrawal | service
@@ -66,7 +68,7 @@ pub view Movements() {
     data_table.column("details", "Details", sortable: false, cell_class: "wrap"),
     data_table.column("cartons", "Cartons"),
     data_table.column("balance", "In stock after", sortable: false, searchable: false),
-    data_table.actions_column("Changes", width: 96),
+    data_table.actions_column("Changes", width: 160),
   ]
   live table = data_table.table(@rows, row => "{row.id}", @columns)
 
@@ -101,43 +103,61 @@ pub view Movements() {
 view RowButtons(row: Row) {
   name = "{row.what} {row.kind.name} of {full_date(row.date)}"
 
-  if desk.account.is_closed(row.date.year_month()) {
-    <span class="muted" data-tip="Its month's invoice has been issued.">"Invoiced"</span>
-  } else {
-    <span class="row-buttons">
-      <button
-        class="ghost icon small"
-        aria-label="Edit {name}"
-        data-tip="Edit"
-        on.click={edit_entry(row.id)}
-      >
-        <Icon name={icons.pencil}/>
-      </button>
-      <button
-        class="ghost icon small"
-        aria-label="Remove {name}"
-        data-tip="Remove"
-        on.click={remove(row.id, name)}
-      >
-        <Icon name={icons.trash_2}/>
-      </button>
-    </span>
-  }
+  <span class="row-buttons">
+    <button
+      class="ghost icon small"
+      aria-label="Edit {name}"
+      data-tip="Edit"
+      on.click={edit_entry(row.id)}
+    >
+      <Icon name={icons.pencil}/>
+    </button>
+    <button
+      class="ghost icon small"
+      aria-label="Remove {name}"
+      data-tip="Remove"
+      on.click={remove(row.id, name)}
+    >
+      <Icon name={icons.trash_2}/>
+    </button>
+    if desk.account.is_closed(row.date.year_month()) {
+      <small class="muted" data-tip="Its month is closed, so a change to it is a correction.">
+        if is_corrected(row) { "Corrected" } else { "Invoiced" }
+      </small>
+    }
+  </span>
+}
+
+fn is_corrected(row: Row) -> Bool {
+  issued = desk.account.issue_of(row.date.year_month()) else return true
+  desk.account.corrections[issued.as_of..].any(it => it.id == row.id)
 }
 
 fn edit_entry(id: Int) {
   if desk.account.journal.entry(id) is some(entry) { desk.open_form(:entry(entry)) }
 }
 
-fn remove(id: Int, name: Str) {
+action remove(id: Int, name: Text) {
+  skip if running
+
+  if desk.account.is_correction(desk.account.journal.entry(id)?.date, none) {
+    var changed = copy desk.account
+    changed.remove(id) catch refusal { return refuse_removal(refusal, id) }
+    effect = correction_effect(desk.waiting, changed.waiting()).join(" ")
+    if not await desk.confirm("Remove the {name}?", effect, "Remove as a correction") { return }
+  }
+
   desk.change_account(account => account.remove(id)) catch refusal {
-    toasts.show(
-      "It can't be removed. {explain(refusal, desk.account.journal, id)}",
-      kind: :error,
-      duration: 10s,
-    )
-    return
+    return refuse_removal(refusal, id)
   }
 
   desk.offer_undo("Removed the {name}.")
+}
+
+fn refuse_removal(refusal: Refusal, id: Int) {
+  toasts.show(
+    "It can't be removed. {explain(refusal, desk.account.journal, id)}",
+    kind: :error,
+    duration: 10s,
+  )
 }

@@ -1,0 +1,23 @@
+// What the page says about credit and debit notes.
+import ../rules/account { Draft }
+import ../rules/tariff { Aed }
+import ./formats { aed, month_title }
+
+// What a correction does to the notes that wait.
+pub fn correction_effect(before: [Draft], after: [Draft]) -> List<Text> {
+  var sentences = after.map(draft => {
+    earlier = before.first_where(it => it.month == draft.month)?.amount else draft.amount
+    instead = if earlier == draft.amount { "" } else { ", and not {settled(earlier)}" }
+    "{month_title(draft.month)} would be {settled(draft.amount)}{instead}."
+  })
+
+  for ended in before.filter(draft => not after.any(it => it.month == draft.month)) {
+    sentences.push("{month_title(ended.month)} would no longer be {settled(ended.amount)}.")
+  }
+
+  if sentences.is_empty() { ["No closed month would be credited or debited."] } else { sentences }
+}
+
+fn settled(amount: Aed) -> Text {
+  if amount < 0 { "credited {aed(-amount)}" } else { "debited {aed(amount)}" }
+}
