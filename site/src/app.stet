@@ -9,6 +9,7 @@ import ./keys
 import ./views/floor { Floor }
 import ./views/heading { Heading }
 import ./views/movements { Movements }
+import ./views/notes { Notes, WaitingNotice }
 import ./views/outlook { Outlook, OutlookCard }
 import ./views/sheet { Sheet }
 import ./views/top_bar { TopBar }
@@ -17,6 +18,7 @@ table Tab   | label: Str {
   invoice   | "Invoice"
   movements | "Movements"
   outlook   | "Another month"
+  notes     | "Notes"
 }
 
 var chosen_tab = Tab.invoice
@@ -26,6 +28,7 @@ view Page() {
     <TopBar/>
     <main>
       <Heading/>
+      <WaitingNotice on.open={@chosen_tab = :notes}/>
       <tabs.Tabs
         id="views"
         class="screen-only"
@@ -46,6 +49,7 @@ view Page() {
           </div>
           :movements => <Movements/>
           :outlook => <Outlook/>
+          :notes => <Notes/>
         }
       </tabs.Panel>
     </main>

@@ -85,3 +85,19 @@ pub fn correct(tab: BrowserTab, entry: Str, fields: [(Str, Str)]) -> Text {
   tab.click("Save as a correction")
   effect
 }
+
+// It's for 15 January, which has to be closed.
+pub fn add_late_service(tab: BrowserTab, quantity: Str, price: Str) {
+  tab.click("Add service")
+  tab.type("Service", "Fumigation")
+  tab.type("Date", "2027-01-15")
+  tab.type("Quantity", quantity)
+  tab.type("Price each, AED", price)
+  tab.click("Save as a correction")
+}
+
+pub fn issue_notes(tab: BrowserTab, reason: Str) {
+  tab.click("Issue the notes")
+  tab.type("Reason", reason)
+  tab.click("Issue")
+}

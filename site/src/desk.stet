@@ -7,7 +7,7 @@ import time { Date, YearMonth }
 import extra/undo
 import widgets/dialog
 import widgets/toasts
-import ./rules/account { Account, Party }
+import ./rules/account { Account, Draft, Party, numbered }
 import ./rules/books { Books }
 import ./rules/calendar { month_after, period_of }
 import ./rules/entries { Entry, is_bookable }
@@ -63,6 +63,7 @@ pub live is_unreadable = @store.is_unreadable
 pub live position = @chosen_trader.value.clamp(0, @books.accounts.size - 1)
 pub live account = @books.accounts[@position]
 pub live waiting = @account.waiting()
+pub live notes = numbered(@account.notes, @waiting)
 
 // Books that can't be read are still the ones worth keeping, and the sample that stands in isn't.
 pub fn books_as_text() -> Text {
@@ -247,6 +248,7 @@ pub type Form =
   | new_withdrawal
   | new_service
   | entry(Entry)
+  | notes
   | tariff
   | new_trader
   | trader
@@ -261,6 +263,7 @@ pub var form: Form? = none
 type Basis =
   | nothing
   | entries(position: Int, name: Text)
+  | notes(position: Int, name: Text, correction_count: Int, List<Draft>)
   | tariff(position: Int, name: Text, Tariff)
   | trader(position: Int, name: Text, address: Text)
   | warehouse(Party)
@@ -268,6 +271,7 @@ type Basis =
 fn basis_of(chosen: Form) -> Basis {
   match chosen {
     :new_arrival | :new_withdrawal | :new_service | :entry(_) => :entries(@position, @account.name)
+    :notes => :notes(@position, @account.name, @account.corrections.size, @waiting)
     :tariff => :tariff(@position, @account.name, @account.tariff)
     :trader => :trader(@position, @account.name, @account.address)
     :warehouse => :warehouse(@books.warehouse)

@@ -5,6 +5,7 @@ import ../desk
 import ../keys
 import ./arrival_form { ArrivalForm }
 import ./books_forms { FreshStartForm, RestoreDialog }
+import ./notes_form { NotesForm }
 import ./party_forms { NewTraderForm, TraderForm, WarehouseForm }
 import ./service_form { ServiceForm }
 import ./tariff_form { TariffForm }
@@ -17,6 +18,7 @@ pub view OpenForm() {
     :new_arrival => <ArrivalForm editing={none} arrival={none}/>
     :new_withdrawal => <WithdrawalForm editing={none} withdrawal={none}/>
     :new_service => <ServiceForm editing={none} service={none}/>
+    :notes => <NotesForm/>
     :tariff => <TariffForm tariff={desk.account.tariff}/>
     :new_trader => <NewTraderForm/>
     :trader => <TraderForm/>

@@ -259,7 +259,7 @@ pub fn Account.tariff_for(self, month: YearMonth) -> Tariff {
   @issued.first_where(it => it.month >= month)?.tariff else @tariff
 }
 
-fn Account.parties_today(self, warehouse: Party) -> Parties {
+pub fn Account.parties_today(self, warehouse: Party) -> Parties {
   claim result.from == warehouse and (result.to.name, result.to.address) == (@name, @address)
 
   Parties { from: warehouse, to: Party { name: @name, address: @address } }

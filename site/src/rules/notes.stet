@@ -77,6 +77,21 @@ pub fn Account.issue_notes(edit self, reason: Str, today: Date, warehouse: Party
   true
 }
 
+// A note with its number in its month. It's a draft if `issued` is none.
+pub data Numbered { month: YearMonth, number: Size, amount: Aed, issued: Note? }
+
+// The drafts are first, and then the notes that were issued last.
+pub fn numbered(notes: [Note], drafts: [Draft]) -> List<Numbered> {
+  var counts = Map<YearMonth, Size>(), sent = List<Numbered>()
+  for note in notes {
+    counts.get_or_insert(note.month, 0) += 1
+    sent.push(Numbered { month: note.month, number: counts[note.month], amount: note.amount, issued: note })
+  }
+
+  sent.sort_by(it => -(it.issued?.as_of else 0))
+  drafts.map(it => Numbered { month: it.month, number: (counts.get(it.month) else 0) + 1, amount: it.amount, issued: none }) + sent
+}
+
 // Reopening a month also opens any just before it that had no invoice.
 pub fn Account.note_opened_by(self, month: YearMonth) -> read Note? {
   @notes.first_where(note => not @issued.any(it => note.month <= it.month and it.month < month))

@@ -1,19 +1,20 @@
 // Where the month's invoice stands, and what can be done with it.
 import browser
 import icons { Icon }
+import time { Date }
 import ../desk
 import ../rules/invoice { invoice_for }
 import ../words/formats { full_date, month_name, month_title, total_change }
 import ../words/statement { daily_statement }
 
-pub view IssueBar() {
+pub view PaperBar(text: Str, on.download, children: view()) {
   <div class="issue-bar screen-only">
-    <p>{standing()}</p>
+    <p>{text}</p>
     <button
       class="ghost icon"
       aria-label="Download the days as CSV"
       data-tip="Download the days as CSV"
-      on.click={download_statement()}
+      on.click={on.download()}
     >
       <Icon name={icons.sheet}/>
     </button>
@@ -25,17 +26,23 @@ pub view IssueBar() {
     >
       <Icon name={icons.printer}/>
     </button>
+    children()
+  </div>
+}
+
+pub view IssueBar() {
+  <PaperBar text={standing()} on.download={download_statement()}>
     if desk.account.can_issue(desk.month, desk.today) {
       <button class="primary small" on.click={issue()}>"Issue invoice"</button>
     } else if desk.account.closed_through() == desk.month {
       <button class="small" on.click={reopen()}>"Reopen"</button>
     }
-  </div>
+  </PaperBar>
 }
 
-pub view Stamp() {
-  if desk.account.issue_of(desk.month) is some(issued) {
-    <span class="stamp issued">"Issued {full_date(issued.on)}"</span>
+pub view Stamp(issued_on: Date?) {
+  if issued_on is some(date) {
+    <span class="stamp issued">"Issued {full_date(date)}"</span>
   } else {
     <span class="stamp">"Draft"</span>
   }
@@ -54,6 +61,7 @@ fn standing() -> Text {
     return "Issue {month_title(due)} before this one."
   }
 
+  if not desk.waiting.is_empty() { return "The notes that wait have to be issued first." }
   "Open any line to see its days."
 }
 

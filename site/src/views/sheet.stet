@@ -1,7 +1,9 @@
 // The invoice as it's sent, which is also what the page prints.
+import time { Date }
 import ../desk
-import ../rules/account { Party }
+import ../rules/account { Parties, Party }
 import ../rules/invoice { Invoice }
+import ../rules/tariff { Aed, Tariff }
 import ../words/formats { aed, money, month_title }
 import ../words/terms { terms }
 import ./issuing { IssueBar, Stamp }
@@ -11,22 +13,16 @@ pub view Sheet() {
   live invoice = desk.invoice
   live parties = desk.account.parties_for(desk.month, desk.books.warehouse)
 
-  <article class="sheet" aria-label="Invoice">
+  <Paper label="Invoice">
     if not @invoice.is_empty() { <IssueBar/> }
-    <header>
-      <div>
-        <h2>"Storage invoice"</h2>
-        <p class="reference">"{month_title(@invoice.month)} · No. {desk.invoice_number}"</p>
-        if desk.replaced_number is some(number) { <p class="replaces">"Replaces No. {number}"</p> }
-      </div>
-      if not @invoice.is_empty() {
-        <p class="due"><Stamp/><strong>{aed(@invoice.total())}</strong></p>
-      }
-    </header>
-    <div class="parties">
-      <Named role="From" party={@parties.from}/>
-      <Named role="To" party={@parties.to}/>
-    </div>
+    <Letterhead
+      title="Storage invoice"
+      reference="{month_title(@invoice.month)} · No. {desk.invoice_number}"
+      replaces={desk.replaced_number.map(number => "Replaces No. {number}")}
+      due={if @invoice.is_empty() { none } else { @invoice.total() }}
+      issued_on={desk.account.issue_of(desk.month)?.on}
+      parties={@parties}
+    />
     if @invoice.is_empty() {
       <div class="empty">
         <h3>"Nothing to bill for {month_title(@invoice.month)}"</h3>
@@ -40,10 +36,40 @@ pub view Sheet() {
     } else {
       <Lines invoice={@invoice} journal={desk.invoiced_journal}/>
       <Totals invoice={@invoice}/>
-      <p class="terms">{terms(@invoice.tariff)}</p>
+      <Terms tariff={@invoice.tariff}/>
     }
-  </article>
+  </Paper>
 }
+
+pub view Paper(label: Str, children: view()) {
+  <article class="sheet" aria-label={label}>children()</article>
+}
+
+pub view Letterhead(
+  title: Str,
+  reference: Str,
+  replaces: Text?,
+  due: Aed?,
+  issued_on: Date?,
+  parties: Parties,
+) {
+  <header>
+    <div>
+      <h2>{title}</h2>
+      <p class="reference">{reference}</p>
+      if replaces is some(text) { <p class="replaces">{text}</p> }
+    </div>
+    if due is some(amount) {
+      <p class="due"><Stamp issued_on={issued_on}/><strong>{aed(amount)}</strong></p>
+    }
+  </header>
+  <div class="parties">
+    <Named role="From" party={parties.from}/>
+    <Named role="To" party={parties.to}/>
+  </div>
+}
+
+pub view Terms(tariff: Tariff) { <p class="terms">{terms(tariff)}</p> }
 
 view Named(role: Str, party: Party) {
   <p class="party">

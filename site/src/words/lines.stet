@@ -43,6 +43,23 @@ pub fn naming_side(pair: Pair, comparison: Comparison) -> read Reckoning {
   if pair.right.is_used() { comparison.right } else { comparison.billed }
 }
 
+// What a note says under a row's title.
+pub fn row_details(row: Pair, comparison: Comparison) -> List<Text> {
+  side = naming_side(row, comparison)
+  var details: List<Text> = [subtitle(row.right, side.journal, side.invoice)]
+  lot = lot_of(row.right, side.journal) else return details
+
+  // The trader has to be able to find a renamed lot on the invoice.
+  if row.billed.is_used() and lot_of(row.billed, comparison.billed.journal) is some(was) {
+    if (was.arrival.goods, lot_summary(was)) != (lot.arrival.goods, lot_summary(lot)) {
+      details.push("Was {was.arrival.goods}, {lot_summary(was)}")
+    }
+  }
+
+  details.push("{counted(row.billed.quantity(), "pallet-day")} to {row.right.quantity().with_commas()}")
+  details
+}
+
 table unit(subject: Subject) -> Str {
   :storage(_)   => "pallet-day"
   :handling_in  => "pallet"

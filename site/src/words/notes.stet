@@ -1,7 +1,22 @@
 // What the page says about credit and debit notes.
-import ../rules/account { Draft }
+import time { YearMonth }
+import ../rules/account { Account, Draft }
 import ../rules/tariff { Aed }
-import ./formats { aed, month_title }
+import ./formats { aed, month_title, number_of }
+
+pub fn note_kind(amount: Aed) -> Text {
+  if amount < 0 { "Credit note" } else { "Debit note" }
+}
+
+// It leaves out the month's revision.
+pub fn note_number(month: YearMonth, position: Int, number: Int) -> Text {
+  "{number_of(month, position, 0)}-N{number}"
+}
+
+pub fn what_it_corrects(account: Account, position: Int, month: YearMonth) -> Text {
+  if account.issue_of(month) is none { return "{month_title(month)} had no invoice" }
+  "Corrects invoice No. {number_of(month, position, account.revision(month))}"
+}
 
 // What a correction does to the notes that wait.
 pub fn correction_effect(before: [Draft], after: [Draft]) -> List<Text> {

@@ -1,0 +1,46 @@
+// Issues all of a trader's waiting notes, for one reason.
+import unicode
+import ../desk
+import ../words/formats { aed, counted }
+import ../words/notes { note_kind, note_number }
+import ./frame { FormDialog, Problem }
+
+pub view NotesForm() {
+  var reason = ""
+  var was_sent = false
+
+  fn issue() {
+    @was_sent = true
+    (at, typed, today, drafts) = (desk.position, @reason, desk.today, desk.waiting)
+    issued_before = desk.account.notes.size
+
+    // Another tab may have got in first. The form then says that it's out of date.
+    desk.change_books(books => {
+      if books.accounts[at].waiting() == drafts {
+        _ = books.accounts[at].issue_notes(typed, today, books.warehouse)
+      }
+    })
+
+    if desk.account.notes.size == issued_before { return }
+    desk.close_form()
+    desk.offer_undo("Issued {counted(drafts.size, "note")}.")
+  }
+
+  <FormDialog title="Notes for {desk.account.name}" submit="Issue" on.submit={issue()}>
+    <label>
+      "Reason"
+      <input autofocus required placeholder="Such as a late delivery note" value={edit @reason}/>
+    </label>
+    if @was_sent and unicode.trim(@reason).is_empty() { <Problem text="The reason is blank."/> }
+    <ul class="list">
+      for note in desk.notes.filter(it => it.issued is none) key note.month {
+        <li>
+          <div>
+            "{note_kind(note.amount)} {note_number(note.month, desk.position, note.number)}"
+          </div>
+          {aed(max(note.amount, -note.amount))}
+        </li>
+      }
+    </ul>
+  </FormDialog>
+}
