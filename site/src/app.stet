@@ -42,7 +42,7 @@ view Page() {
       <tabs.Panel id="views" key={desk.position}>
         match @chosen_tab {
           :invoice => <div class="workspace">
-            <Sheet/>
+            <Sheet on.open_note={@chosen_tab = :notes}/>
             <aside class="screen-only">
               <Floor/><OutlookCard on.open={@chosen_tab = :outlook}/>
             </aside>

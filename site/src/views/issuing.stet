@@ -2,9 +2,11 @@
 import browser
 import icons { Icon }
 import time { Date }
+import widgets/toasts
 import ../desk
 import ../rules/invoice { invoice_for }
 import ../words/formats { full_date, month_name, month_title, total_change }
+import ../words/refusals { explain_kept_closed }
 import ../words/statement { daily_statement }
 
 pub view PaperBar(text: Str, on.download, children: view()) {
@@ -75,6 +77,11 @@ action reopen() {
   skip if running
 
   month = desk.month
+  if desk.account.note_opened_by(month) is some(note) {
+    toasts.show(explain_kept_closed(month, note.month), kind: :error, duration: 10s)
+    return
+  }
+
   sent = desk.invoice.total()
   repriced = invoice_for(desk.account.journal, desk.account.tariff, month).total()
   change = if repriced == sent { "" } else { " {total_change(month, sent, repriced)}" }

@@ -21,6 +21,10 @@ h2 { margin: 0 0 0.5rem; font-size: 1.1rem }
 .listed-note small { color: var(--muted-foreground) }
 .figure { font-weight: 600 }
 
+.months-notes { margin-top: 1.5rem }
+h3 { margin: 0 0 0.35rem; font-family: var(--font-sans); font-size: 0.72rem; letter-spacing: 0.08em; text-transform: uppercase }
+.net { display: flex; justify-content: space-between; gap: 1rem; margin: 0; padding: 0.5rem 0.5rem 0; border-top: 1px solid var(--foreground) }
+
 /* Below the note, the list would change it out of sight. */
 @media (max-width: 64rem) {
   aside { order: -1 }

@@ -2,7 +2,7 @@
 import time { YearMonth }
 import ../desk
 import ../rules/account { Numbered }
-import ../words/formats { counted, full_date, money }
+import ../words/formats { aed, counted, full_date, money }
 import ../words/notes { note_kind, note_number }
 import ./note_sheet { NoteSheet }
 
@@ -19,7 +19,9 @@ pub view WaitingNotice(on.open) {
   if desk.waiting.is_empty() { return }
 
   <div class="waiting alert warning screen-only">
-    <p role="status">"{counted(desk.waiting.size, "note")} waiting, to be issued before the next invoice."</p>
+    <p role="status">
+      "{counted(desk.waiting.size, "note")} waiting, to be issued before the next invoice."
+    </p>
     <button
       class="small"
       on.click={
@@ -34,7 +36,8 @@ pub view WaitingNotice(on.open) {
 }
 
 pub view Notes() {
-  live shown: Numbered? = desk.notes.get(desk.notes.find_where(it => choice_of(it) == @choice) else 0)
+  live shown: Numbered? =
+    desk.notes.get(desk.notes.find_where(it => choice_of(it) == @choice) else 0)
 
   if @shown is some(note) {
     <div class="workspace">
@@ -49,9 +52,33 @@ pub view Notes() {
   } else {
     <div class="panel empty">
       <h2>"No credit or debit notes"</h2>
-      <p>"If a correction changes what a closed month costs, a note for the difference waits here."</p>
+      <p>
+        "If a correction changes what a closed month costs, a note for the difference waits here."
+      </p>
     </div>
   }
+}
+
+// The open month's notes, for its invoice to list on screen.
+pub view MonthsNotes(on.open) {
+  live notes = desk.notes.filter(it => it.month == desk.month).sorted_by(it => it.number)
+
+  if @notes.is_empty() { return }
+
+  <section class="months-notes screen-only" aria-label="This month's notes">
+    <h3>"Notes"</h3>
+    <NoteList notes={@notes} shown={none} on.open={on.open()}/>
+    <p class="net">
+      <span>
+        if @notes.all(it => it.issued is not none) {
+          "Net total"
+        } else {
+          "Net total, without the draft"
+        }
+      </span>
+      <strong>{aed(desk.account.net_total(desk.month))}</strong>
+    </p>
+  </section>
 }
 
 view NoteList(notes: List<Numbered>, shown: Choice?, on.open) {

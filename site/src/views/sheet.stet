@@ -8,8 +8,9 @@ import ../words/formats { aed, money, month_title }
 import ../words/terms { terms }
 import ./issuing { IssueBar, Stamp }
 import ./line_row { Lines }
+import ./notes { MonthsNotes }
 
-pub view Sheet() {
+pub view Sheet(on.open_note) {
   live invoice = desk.invoice
   live parties = desk.account.parties_for(desk.month, desk.books.warehouse)
 
@@ -23,7 +24,12 @@ pub view Sheet() {
       issued_on={desk.account.issue_of(desk.month)?.on}
       parties={@parties}
     />
-    if @invoice.is_empty() {
+    if @invoice.is_empty() and not desk.priced.is_empty() {
+      <div class="empty">
+        <h3>"{month_title(@invoice.month)} had no invoice"</h3>
+        <p>"It was closed without one, so it's billed by notes."</p>
+      </div>
+    } else if @invoice.is_empty() {
       <div class="empty">
         <h3>"Nothing to bill for {month_title(@invoice.month)}"</h3>
         <p>"No goods were here and no work was done, so the minimum doesn't apply either."</p>
@@ -38,6 +44,7 @@ pub view Sheet() {
       <Totals invoice={@invoice}/>
       <Terms tariff={@invoice.tariff}/>
     }
+    <MonthsNotes on.open={on.open_note()}/>
   </Paper>
 }
 

@@ -1,4 +1,5 @@
 // Why a change was refused, and what would get it through.
+import time { YearMonth }
 import ../rules/account { Refusal }
 import ../rules/books { Flaw, Sent }
 import ../rules/calendar { date_of }
@@ -14,6 +15,12 @@ pub fn explain(refusal: Refusal, journal: Journal, changed: Int) -> Text {
     :entry_gone => "This entry has been changed or removed in another tab."
     :out_of_ids => "This trader's entries have used up their numbers. Add this under a new trader."
   }
+}
+
+// `noted` is a month with an issued note, which reopening `month` would open.
+pub fn explain_kept_closed(month: YearMonth, noted: YearMonth) -> Text {
+  which = if noted == month { "it" } else { "that would open {month_title(noted)}, which" }
+  "{month_title(month)} can't be reopened, since {which} has an issued note. Correct its entries instead."
 }
 
 pub fn explain_flaw(flaw: Flaw) -> Text {
