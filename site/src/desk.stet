@@ -200,9 +200,9 @@ fn step(edit steps: undo.History<Snapshot>, direction: Direction, edit shown: Sn
 
 // Replacing the books goes around the rule that only reopening takes an invoice back, so it asks.
 pub fn may_replace_books(replacement: Books) -> Bool {
-  lost = @books.invoices_lost_in(replacement)
-  if @is_sample or lost.is_empty() { return true }
-  await confirm("Take back what's been issued?", explain_loss(lost), "Go ahead")
+  (lost, lost_notes) = (@books.invoices_lost_in(replacement), @books.notes_lost_in(replacement))
+  if @is_sample or (lost.is_empty() and lost_notes.is_empty()) { return true }
+  await confirm("Take back what's been issued?", explain_loss(lost, lost_notes), "Go ahead")
 }
 
 fn restore(snapshot: Snapshot) {

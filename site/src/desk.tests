@@ -1,5 +1,6 @@
 import json
 import test_tabs { BrowserTab, css, open_tab, wait }
+import ./clerk { add_late_service, issue_notes }
 import ./rules/books { read_backup }
 import ./rules/invoice { Invoice }
 
@@ -214,6 +215,48 @@ test "an issued invoice is taken back only once the clerk has said yes" {
   is_agreed = each(false, true)
   if is_agreed { tab.click(retreat.yes) } else { tab.press("escape") }
   expect (sent_invoices(tab) != sent) == is_agreed
+}
+
+// Every way there is to lose or change a note that has been issued.
+type NoteRetreat = undo | redo | older_backup | other_reason | other_entry | fresh_start
+
+test "so is an issued note" {
+  set_time_limit(2m)
+  tab = open_tab("/")
+  add_late_service(tab, "1", "10")
+  older = saved_books(tab)
+  issue_notes(tab, "Missed job")
+  sent = saved_text(tab)
+  match each(NoteRetreat.all) {
+    :undo => attempt(:undo_button, tab)
+    :redo => {
+      restore_from(tab, older)
+      for button in ["Go ahead", "Undo last change", "Redo"] { tab.click(button) }
+    }
+    :older_backup => restore_from(tab, older)
+    :other_reason => restore_from(tab, read_backup(sent.replace("Missed job", "Late")))
+    :other_entry => restore_from(tab, read_backup(sent.replace("Fumigation", "Sweeping")))
+    :fresh_start => attempt(:fresh_start, tab)
+  }
+
+  expect saved_text(tab) == sent
+  expect tab.has_text(css("body"), "takes back Al Noor General Trading's note 2027-01-001-N1.")
+  is_agreed = each(false, true)
+  if is_agreed { tab.click("Go ahead") } else { tab.press("escape") }
+  expect (saved_text(tab) != sent) == is_agreed
+}
+
+test "a correction is undone and redone without a question, since nothing issued changes" {
+  tab = open_tab("/")
+  add_late_service(tab, "1", "10")
+  issue_notes(tab, "Missed job")
+  tab.click("Movements")
+  tab.click("Remove Ceylon tea withdrawal of 6 Jan 2027")
+  tab.click("Remove as a correction")
+  for button in ["Undo last change", "Redo"] {
+    tab.click(button)
+    expect tab.count(css("dialog")) == 0 and tab.is_visible("Issue the notes") == (button == "Redo")
+  }
 }
 
 test "undo and redo turn to where the change was made, from wherever they're pressed" {

@@ -90,6 +90,28 @@ fn relabels(now: Account, then: Account, issued: Issued) -> Bool {
   other.parties != issued.parties or now.revision(issued.month) != then.revision(issued.month)
 }
 
+// `position` is its trader's place in the books, and `number` is its own among its month's notes.
+pub data SentNote { trader: Text, position: Int, month: YearMonth, number: Int }
+
+// The issued notes that wouldn't stand as they are, even if every invoice did.
+pub fn Books.notes_lost_in(self, other: Books) -> List<SentNote> {
+  var lost = List<SentNote>()
+  for position, account in @accounts {
+    for at, note in account.notes {
+      if other.accounts.get(position) is some(now) and keeps_note(now, account, at) { continue }
+      number = account.notes[..at + 1].count(it => it.month == note.month)
+      lost.push(SentNote { trader: account.name, position, month: note.month, number })
+    }
+  }
+
+  lost
+}
+
+fn keeps_note(now: Account, then: Account, at: Size) -> Bool {
+  note = then.notes[at]
+  now.notes.get(at) == note and had_same_entries(now, then, note.as_of, note.month)
+}
+
 pub type Flaw =
   | unreadable
   | blank_name

@@ -211,6 +211,11 @@ test "a note's VAT is the difference between the two, and isn't rounded afresh" 
     "Debit note 2027-01-001-N2 | 0.10 | Issued 1 Mar 2027",
     "Debit note 2027-01-001-N1 | 0.11 | Issued 1 Mar 2027",
   ]
+
+  tab.click("Undo last change")
+  expect tab.has_text(css("dialog"), "This takes back Muscat Marine's note 2027-01-001-N2.")
+  tab.click("Go ahead")
+  expect listed(tab)[0] == "Debit note 2027-01-001-N2 | 0.10 | Draft"
 }
 
 test "no note waits while a month stays under its minimum" {

@@ -1,11 +1,12 @@
 // Why a change was refused, and what would get it through.
 import time { YearMonth }
 import ../rules/account { Refusal }
-import ../rules/books { Flaw, Sent }
+import ../rules/books { Flaw, Sent, SentNote }
 import ../rules/calendar { date_of }
 import ../rules/journal { Journal }
 import ../rules/stock { Shortage, Wanted, wanted_from }
 import ./formats { counted, full_date, month_title }
+import ./notes { note_number }
 
 // `changed` is the id of the entry that was being added, amended or removed.
 pub fn explain(refusal: Refusal, journal: Journal, changed: Int) -> Text {
@@ -33,7 +34,20 @@ pub fn explain_flaw(flaw: Flaw) -> Text {
   }
 }
 
-pub fn explain_loss(lost: [Sent]) -> Text {
+pub fn explain_loss(invoices: [Sent], notes: [SentNote]) -> Text {
+  if notes.is_empty() { return explain_lost_invoices(invoices) }
+
+  first = notes[0]
+  more = if notes.size == 1 { "" } else { ", and {counted(notes.size - 1, "other")}" }
+  which = "{first.trader}'s note {note_number(first.month, first.position, first.number)}{more}"
+  if invoices.is_empty() {
+    return "This takes back {which}. The same difference could then be credited or debited twice."
+  }
+
+  "{explain_lost_invoices(invoices)} It also takes back {which}."
+}
+
+fn explain_lost_invoices(lost: [Sent]) -> Text {
   require not lost.is_empty()
 
   more = if lost.size == 1 { "" } else { ", and {counted(lost.size - 1, "other")}" }
