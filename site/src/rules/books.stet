@@ -117,6 +117,8 @@ pub type Flaw =
   | blank_name
   | repeated_code(trader: Text, code: Text)
   | out_of_turn(trader: Text, month: YearMonth)
+  | blank_reason
+  | misstated(trader: Text, month: YearMonth)
 
 // A backup may have been edited by hand, so it's held to the rules that the forms keep.
 pub fn read_backup(text: Str) -> Books {
@@ -129,7 +131,10 @@ pub fn read_backup(text: Str) -> Books {
   for account in books.accounts {
     require_names([account.name] + account.journal.entries.flat_map(names_in))
     require_names(account.issued.flat_map(it => [it.parties.from.name, it.parties.to.name]))
+    require_names(account.notes.flat_map(it => [it.parties.from.name, it.parties.to.name]))
+    if account.notes.any(it => unicode.trim(it.reason).is_empty()) { fail Flaw.blank_reason }
     require_sound(account)
+    if account.misstated() is some(month) { fail Flaw.misstated(account.name, month) }
   }
 
   books

@@ -1,5 +1,5 @@
 import json
-import ./fixtures { month, serve }
+import ./fixtures { date, dock_nine, month, serve }
 import ./tariff { standard_tariff }
 
 // The sample on 5 March 2027, as the first version of the page saved it. Never write it again.
@@ -126,4 +126,27 @@ test "other books lose just the invoices that they'd drop or change" {
   var renamed = copy books
   (renamed.warehouse.name, renamed.accounts[0].name) = ("Dock Nine", "Al Nur")
   expect books.invoices_lost_in(renamed).is_empty()
+}
+
+// January's withdrawal of 130 cartons has been removed, and a note has been issued for that.
+fn noted_with(was: Str, now: Str) -> Books {
+  var books = read_backup(second_backup.utf8_lossy())
+  books.accounts[0].remove(2)
+  expect books.accounts[0].issue_notes("Not theirs", date("2027-03-01"), dock_nine)
+  saved = json.encode(books)
+  expect saved.contains(was)
+  read_backup(saved.replace(was, now))
+}
+
+test "a backup's notes can't be blank, be for an open month, or disagree with its entries" {
+  expect noted_with("Not theirs", "Late") succeeds
+  expect noted_with("Not theirs", " ") fails :blank_reason
+  expect noted_with("Dock Nine", " ") fails :blank_name
+  expect noted_with(`"2027-01","amount"`, `"2027-02","amount"`) fails :unreadable
+  expect noted_with(`"as_of":1`, `"as_of":2`) fails :unreadable
+  expect noted_with(`"as_of":1`, `"as_of":0`) fails :misstated(_, _)
+  expect noted_with(`"amount":`, `"amount":1`) fails :misstated(_, _)
+  expect noted_with("787.50", "787.51") fails :misstated(_, _)
+  expect noted_with(`130,"reference"`, `30,"reference"`) fails :misstated(_, _)
+  expect noted_with(`130,"reference"`, `999,"reference"`) fails :out_of_turn(_, _)
 }

@@ -96,3 +96,39 @@ pub fn numbered(notes: [Note], drafts: [Draft]) -> List<Numbered> {
 pub fn Account.note_opened_by(self, month: YearMonth) -> read Note? {
   @notes.first_where(note => not @issued.any(it => note.month <= it.month and it.month < month))
 }
+
+// What a month is said to have come to, after that many corrections.
+data Stated { as_of: Size, month: YearMonth, total: i128 }
+
+fn Account.stated(self) -> List<Stated> {
+  var stated = List<Stated>()
+  for at, it in @issued {
+    if @totals.get(at) is some(total) {
+      stated.push(Stated { as_of: it.as_of, month: it.month, total: total.units })
+    }
+  }
+
+  for note in @notes {
+    billed = stated.last_where(it => it.month == note.month)?.total else 0
+    stated.push(Stated { as_of: note.as_of, month: note.month, total: billed + note.amount.units })
+  }
+
+  stated
+}
+
+// A month whose saved total, or one of whose notes, isn't what the entries of the time came to.
+pub fn Account.misstated(self) -> YearMonth? {
+  if @notes.first_where(note => note.amount == 0) is some(note) { return note.month }
+
+  var journal = copy @journal, as_of = @corrections.size
+  for it in @stated().sorted_by(it => it.as_of) {
+    if it.as_of != as_of {
+      journal = @rebuilt(it.as_of) else return it.month
+      as_of = it.as_of
+    }
+
+    if invoice_for(journal, @tariff_for(it.month), it.month).total().units != it.total { return it.month }
+  }
+
+  none
+}

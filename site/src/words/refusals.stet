@@ -31,6 +31,9 @@ pub fn explain_flaw(flaw: Flaw) -> Text {
     :repeated_code(trader, code) => "In that backup, {trader} has two lots called {code}."
     :out_of_turn(trader, month) =>
       "In that backup, {trader}'s invoice for {month_title(month)} was issued out of turn."
+    :blank_reason => "In that backup, a note's reason is blank."
+    :misstated(trader, month) =>
+      "In that backup, what {trader} was billed for {month_title(month)} doesn't match the entries."
   }
 }
 
