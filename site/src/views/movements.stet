@@ -104,6 +104,11 @@ view RowButtons(row: Row) {
   name = "{row.what} {row.kind.name} of {full_date(row.date)}"
 
   <span class="row-buttons">
+    if desk.account.is_closed(row.date.year_month()) {
+      <small class="muted" data-tip="Its month is closed, so a change to it is a correction.">
+        if is_corrected(row) { "Corrected" } else { "Invoiced" }
+      </small>
+    }
     <button
       class="ghost icon small"
       aria-label="Edit {name}"
@@ -120,11 +125,6 @@ view RowButtons(row: Row) {
     >
       <Icon name={icons.trash_2}/>
     </button>
-    if desk.account.is_closed(row.date.year_month()) {
-      <small class="muted" data-tip="Its month is closed, so a change to it is a correction.">
-        if is_corrected(row) { "Corrected" } else { "Invoiced" }
-      </small>
-    }
   </span>
 }
 

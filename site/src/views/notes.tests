@@ -81,7 +81,7 @@ test "a late withdrawal is credited at each month's own tariff, and leaves the i
     "VAT at 5% | 39.75 | 39.00 | −0.75",
     "Total, AED | 834.75 | 819.00 | −15.75",
   ]
-  expect tab.is_visible("310 pallet-days to 277")
+  expect tab.is_visible("310 pallet-days before, 277 now")
 
   (_, text, name) = reprint(tab)
   days = csv.rows(text, ',')
@@ -185,7 +185,8 @@ test "an invoice keeps a lot that's moved and renamed, and moving it back ends t
     "Credit note 2027-01-001-N1 | −834.75 | Draft",
     "Credit note 2027-02-001-N1 | −388.50 | Draft",
   ]
-  expect tab.texts(css(".differences small"))[..2] == ["A · in 1 Jan 2027", "310 pallet-days to 0"]
+  expect tab.texts(css(".differences small"))[..2]
+    == ["A · in 1 Jan 2027", "310 pallet-days before, 0 now"]
   open_note(tab, "2027-02")
   expect tab.texts(css(".differences small"))[..2]
     == ["A2 · in 1 Feb 2027", "Was Tea, A · in 1 Jan 2027"]
@@ -264,6 +265,25 @@ test "a note's number leaves out the revision of the invoice that it corrects" {
   tab.click("See the notes")
   expect tab.texts(css(".reference, .replaces"))
     == ["January 2027 · No. 2027-01-001-N1", "Corrects invoice No. 2027-01-001-R1"]
+}
+
+test "a note fits a phone, and a note and an invoice are each printed alone" {
+  tab = open_tab("/")
+  add_late_service(tab, "1000", "1000")
+  issue_notes(tab, "x".repeat(120))
+  tab.resize(360, 740)
+  for (name, beside) in [("Notes", ".listed-note"), ("Invoice", ".net")] {
+    tab.click(name)
+    expect tab.is_visible(css(beside)) and not tab.overflows_horizontally(css("html"))
+    tab.set_printing(true)
+    expect tab.count(css(".sheet")) == 1 and tab.is_visible(css(".terms"))
+    expect tab.is_visible(css(".differences")) == (name == "Notes")
+    for part in [beside, ".top-bar", ".issue-bar", ".heading"] {
+      expect not tab.is_visible(css(part))
+    }
+
+    tab.set_printing(false)
+  }
 }
 
 const second_backup: [u8] = embed "../rules/golden/second_backup.json"

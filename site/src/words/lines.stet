@@ -56,7 +56,7 @@ pub fn row_details(row: Pair, comparison: Comparison) -> List<Text> {
     }
   }
 
-  details.push("{counted(row.billed.quantity(), "pallet-day")} to {row.right.quantity().with_commas()}")
+  details.push("{counted(row.billed.quantity(), "pallet-day")} before, {row.right.quantity().with_commas()} now")
   details
 }
 
