@@ -36,7 +36,8 @@ pub view NotesForm() {
       for note in desk.notes.filter(it => it.issued is none) key note.month {
         <li>
           <div>
-            {note_kind(note.amount)}<small>{note_number(note.month, desk.position, note.number)}</small>
+            {note_kind(note.amount)}
+            <small>{note_number(note.month, desk.position, note.number)}</small>
           </div>
           {aed(max(note.amount, -note.amount))}
         </li>

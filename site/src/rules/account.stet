@@ -4,13 +4,13 @@ import json { Json }
 import time { Date, YearMonth }
 import unicode
 import ./calendar { days_follow_months, month_after, period_of }
-import ./corrections { Correction, entries_before, stood_before }
+import ./corrections { Correction, entries_before, is_past, stood_before }
 import ./entries { Entry, Movement, is_bookable }
 import ./holding { held_after }
-import ./invoice { Invoice, invoice_for, later_entries_change_no_invoice }
+import ./invoice { Invoice, busy_months_have_lines, invoice_for, later_entries_change_no_invoice }
 import ./journal {
   Journal, agree_through, each_lot_arrived, goes_before, have_own_codes, have_own_ids, max_id,
-  overdraws, share_a_code, the_past_is_settled,
+  overdraws, share_a_code, the_past_can_be_replayed, the_past_is_settled,
 }
 import ./lot { pallets_are_settled, pallets_never_grow }
 import ./spelling { as_saved }
@@ -47,7 +47,9 @@ pub type Account {
 }
   // Each issued month is later than the last, so none is issued twice.
   claim every i in 1..@issued.size { @issued[i - 1].month < @issued[i].month }
+  claim every i in 1..@issued.size { @issued[i - 1].as_of <= @issued[i].as_of }
   claim every it in @issued { it.as_of <= @corrections.size }
+  claim @totals.size <= @issued.size
 
   // A month that has a note stays closed.
   // allow(slow-guard): a century has only 1,200 months to issue.
@@ -59,7 +61,40 @@ pub type Account {
   // A new account is sound and so is a restored one, so they all stay that way. It isn't asked of
   // the books in the browser, where an earlier version may have restored some that aren't.
   claim every method {
-    if is_sound(old @journal, old @issued) { is_sound(@journal, @issued) }
+    if is_sound(old @journal, old @issued, old @corrections) {
+      is_sound(@journal, @issued, @corrections)
+    }
+  }
+
+  claim every method {
+    if are_true(old @totals, old @journal, old @issued, old @corrections) {
+      are_true(@totals, @journal, @issued, @corrections)
+    }
+  }
+
+  // Whatever a closed month's entries were at any time, they can still be found.
+  claim every method {
+    @corrections.size >= old @corrections.size and every as_of in 0..=old @corrections.size {
+      every entry: Entry {
+        if (old @issued).any(it => entry.date.year_month() <= it.month) {
+          stood_before(@corrections[as_of..], @journal.entries, entry)
+            == stood_before((old @corrections)[as_of..], old @journal.entries, entry)
+        }
+      }
+    }
+  }
+
+  // Nothing takes back a note, or changes its place, which gives it its number.
+  claim every method {
+    @notes.size >= old @notes.size and identical(@notes[..old @notes.size], old @notes[..])
+  }
+
+  // Nor does anything take back the invoice whose tariff priced it.
+  claim every method {
+    every note in old @notes {
+      @issued.first_where(it => it.month >= note.month)
+        == (old @issued).first_where(it => it.month >= note.month)
+    }
   }
 
   // Only reopening takes an invoice back.
@@ -85,7 +120,8 @@ pub type Account {
 // or later entries.
 pub proof fn an_issued_invoice_never_changes(issued: Issued, then: Account, now: Account) {
   require then.issued.has(issued) and now.issued.has(issued)
-  require agree_through(issued.month, then.journal, now.journal)
+  require agree_as_of(issued.as_of, issued.month, then, now)
+  require then.invoice(issued.month) returns _ and now.invoice(issued.month) returns _
   claim now.invoice(issued.month) == then.invoice(issued.month)
   claim now.invoice(issued.month).tariff == issued.tariff
   claim every warehouse: Party { now.parties_for(issued.month, warehouse) == issued.parties }
@@ -93,21 +129,73 @@ pub proof fn an_issued_invoice_never_changes(issued: Issued, then: Account, now:
   prove then.tariff_for(issued.month) == issued.tariff
     and now.tariff_for(issued.month) == issued.tariff
 
-  later_entries_change_no_invoice(then.journal, now.journal, issued.tariff, issued.month)
+  prove then.issue_of(issued.month) == issued and now.issue_of(issued.month) == issued
+
+  spec (first, second) = (then.journal_for(issued.month), now.journal_for(issued.month))
+  pasts_agree(first, second, then, now, issued.as_of, issued.month)
+  later_entries_change_no_invoice(first, second, issued.tariff, issued.month)
+}
+
+pub spec fn agree_as_of(as_of: Size, through: YearMonth, then: Account, now: Account) -> Bool {
+  as_of <= then.corrections.size and as_of <= now.corrections.size and every entry: Entry {
+    if entry.date.year_month() <= through {
+      stood_before(then.corrections[as_of..], then.journal.entries, entry)
+        == stood_before(now.corrections[as_of..], now.journal.entries, entry)
+    }
+  }
 }
 
 pub Account is Json
 
-// No two lots share a code, no invoice was issued early, and no month was skipped: a closed month
-// has been issued exactly if it has anything to bill.
-pub spec fn is_sound(journal: Journal, issued: [Issued]) -> Bool {
-  have_own_codes(journal.entries)
-    and (every it in issued { it.month.last_day() <= it.on })
-    and every month: YearMonth {
-      if issued.any(it => it.month >= month) {
-        issued.any(it => it.month == month) == journal.is_busy_in(month)
-      }
+// No two lots share a code, and each invoice was issued in its turn.
+pub spec fn is_sound(journal: Journal, issued: [Issued], corrections: [Correction]) -> Bool {
+  have_own_codes(journal.entries) and every at, it in issued {
+    it.month.last_day() <= it.on and it.as_of <= corrections.size and any past: Journal {
+      is_past(past, corrections[it.as_of..], journal, it.month)
+        and is_due(it.month, past, issued[..at])
     }
+  }
+}
+
+// It has something to bill, and no month since the `earlier` invoices has been skipped.
+spec fn is_due(month: YearMonth, journal: Journal, earlier: [Issued]) -> Bool {
+  journal.is_busy_in(month) and every other: YearMonth {
+    if other < month and journal.is_busy_in(other) { earlier.any(it => other <= it.month) }
+  }
+}
+
+// Each is what its invoice's entries came to.
+spec fn are_true(
+  totals: [Aed],
+  journal: Journal,
+  issued: [Issued],
+  corrections: [Correction],
+) -> Bool {
+  totals.size <= issued.size
+    and every at, total in totals { is_total_of(issued[at], total, journal, corrections) }
+}
+
+spec fn is_total_of(
+  issued: Issued,
+  total: Aed,
+  journal: Journal,
+  corrections: [Correction],
+) -> Bool {
+  issued.as_of <= corrections.size and any past: Journal {
+    is_past(past, corrections[issued.as_of..], journal, issued.month)
+      and comes_to(total, past, issued.tariff, issued.month)
+  }
+}
+
+spec fn comes_to(total: Aed, journal: Journal, tariff: Tariff, month: YearMonth) -> Bool {
+  opaque
+  invoice_for(journal, tariff, month) returns _
+    and invoice_for(journal, tariff, month).total() returns _
+    and invoice_for(journal, tariff, month).total() == total
+}
+
+pub spec fn Account.has_true_totals(self) -> Bool {
+  are_true(@totals, @journal, @issued, @corrections)
 }
 
 fn revision_in(reopened: [YearMonth], month: YearMonth) -> Size {
@@ -117,7 +205,7 @@ fn revision_in(reopened: [YearMonth], month: YearMonth) -> Size {
 pub type Refusal = short(Shortage) | lot_code_taken(Text) | entry_gone | out_of_ids
 
 pub fn Account.new(name: Str, tariff: Tariff) -> Account {
-  claim is_sound(result.journal, result.issued)
+  claim is_sound(result.journal, result.issued, result.corrections) and result.has_true_totals()
 
   Account { name, tariff, journal: Journal.empty(), issued: [] }
 }
@@ -204,7 +292,19 @@ fn Account.rewrite(edit self, id: Int, replacement: Entry?) {
     identical(self, old self)
   }
 
-  claim identical(self, Account { ..old self, journal: @journal, corrections: @corrections })
+  claim identical(self, Account {
+    ..old self,
+    journal: @journal,
+    corrections: @corrections,
+    totals: @totals,
+  })
+
+  // Only a change to a closed month takes any more room.
+  claim if @corrections != old @corrections {
+    any entry in old @journal.entries + @journal.entries {
+      entry.id == id and @is_closed(entry.date.year_month())
+    }
+  }
 
   var entries = @journal.entries.filter(entry => entry.id != id)
   prove have_own_ids(entries)
@@ -217,16 +317,42 @@ fn Account.rewrite(edit self, id: Int, replacement: Entry?) {
   prove identical(entries, proposed)
   journal = Journal.of(entries) catch shortage { fail Refusal.short(shortage) }
   was: Entry? = @journal.entry(id)
+  spec before = self
+  prove every entry: Entry {
+    journal.entries.has(entry)
+      == if entry.id == id { replacement == entry } else { @journal.entries.has(entry) }
+  }
+
+  prove every entry: Entry {
+    if entry.id == id { @journal.entries.has(entry) == (was == entry) }
+  }
+
   if was != replacement and @is_correction(was?.date, replacement?.date) {
     @totals = @invoice_totals()
     @corrections.push(Correction { id, was })
   }
 
+  proof the_past_is_kept(before, journal, @corrections, @totals)
   @journal = journal
 }
 
 fn Account.invoice_totals(self) -> List<Aed> {
-  List.filled_by(@issued.size, at => @totals.get(at) else @invoice(@issued[at].month).total())
+  claim result.size == @issued.size
+  claim if @has_true_totals() { are_true(result, @journal, @issued, @corrections) }
+
+  var totals = copy @totals
+  for at in @totals.size..@issued.size {
+    invariant totals.size == at
+    invariant if @has_true_totals() { are_true(totals, @journal, @issued, @corrections) }
+
+    issued = @issued[at]
+    past = @journal_for(issued.month)
+    total = invoice_for(past, issued.tariff, issued.month).total()
+    proof a_past_gives_the_total(self, issued, past, total)
+    totals.push(total)
+  }
+
+  totals
 }
 
 // An entry that's added has no date to come `from`, and one that's removed has none to go `to`.
@@ -272,15 +398,40 @@ pub fn Account.parties_for(self, month: YearMonth, warehouse: Party) -> Parties 
 }
 
 pub fn Account.entries_as_of(self, as_of: Size, through: YearMonth) -> List<Entry> {
+  require as_of <= @corrections.size
+  claim have_own_ids(result) and every entry: Entry {
+    result.has(entry)
+      == (entry.date.year_month() <= through
+        and stood_before(@corrections[as_of..], @journal.entries, entry))
+  }
+
   entries_before(@corrections[as_of..], @journal.entries, through)
 }
 
 // The journal after that many corrections, for the months that were closed by then. It's only none
 // for books that have been edited by hand.
 fn Account.rebuilt(self, as_of: Size) -> Journal? {
+  require as_of <= @corrections.size
+  claim every month: YearMonth {
+    if @issued.any(it => month <= it.month and it.as_of <= as_of) and result is some(past) {
+      is_past(past, @corrections[as_of..], @journal, month)
+    }
+  }
+
+  claim if is_sound(@journal, @issued, @corrections) and @issued.any(it => it.as_of == as_of) {
+    result is not none
+  }
+
   if as_of == @corrections.size { return @journal }
-  latest = try @issued.last_where(it => it.as_of <= as_of)
-  Journal.from_stand_in(@entries_as_of(as_of, latest.month))
+  at = try @issued.find_last_where(it => it.as_of <= as_of)
+  entries = @entries_as_of(as_of, @issued[at].month)
+  prove if is_sound(@journal, @issued, @corrections) and @issued[at].as_of == as_of {
+    not overdraws(entries)
+  } by {
+    an_invoices_entries_can_be_replayed(self, at, entries)
+  }
+
+  Journal.from_stand_in(entries)
 }
 
 pub fn Account.journal_as_of(self, as_of: Size) -> Journal {
@@ -289,6 +440,10 @@ pub fn Account.journal_as_of(self, as_of: Size) -> Journal {
 
 // What a month's invoice is made from. A closed month that had none never gains one.
 pub fn Account.journal_for(self, month: YearMonth) -> Journal {
+  claim every it in @issued {
+    if it.month == month { is_past(result, @corrections[it.as_of..], @journal, month) }
+  }
+
   if @issue_of(month) is some(issued) { return @journal_as_of(issued.as_of) }
   if @is_closed(month) { Journal.empty() } else { @journal }
 }
@@ -364,6 +519,7 @@ pub fn Account.issue(edit self, month: YearMonth, today: Date, warehouse: Party)
   claim identical(self, Account { ..old self, issued: @issued })
 
   if not @can_issue(month, today) { return false }
+  proof the_present_is_its_own_past(self, month)
   @issued.push(Issued {
     month,
     on: today,
@@ -390,7 +546,12 @@ pub fn Account.reopen(edit self, month: YearMonth) -> Bool {
     @revision(other) == (old self).revision(other) + if result and other == month { 1 } else { 0 }
   }
 
-  claim identical(self, Account { ..old self, issued: @issued, reopened: @reopened })
+  claim identical(self, Account {
+    ..old self,
+    issued: @issued,
+    reopened: @reopened,
+    totals: @totals,
+  })
 
   if @closed_through() != month or @note_opened_by(month) is not none { return false }
   @issued.pop()
@@ -401,19 +562,21 @@ pub fn Account.reopen(edit self, month: YearMonth) -> Bool {
 
 // The first invoice that the clerk couldn't have issued, which is found by issuing them all again.
 pub fn Account.issued_out_of_turn(self) -> YearMonth? {
-  claim if have_own_codes(@journal.entries) { (result is none) == is_sound(@journal, @issued) }
+  claim if have_own_codes(@journal.entries) {
+    (result is none) == is_sound(@journal, @issued, @corrections)
+  }
 
-  var again = Account { ..self, issued: [], notes: [] }
+  var again = Account { ..self, issued: [], notes: [], totals: [] }
   for at, it in @issued {
-    invariant identical(again.journal, @journal) and identical(again.issued, @issued[..at])
-
-    // Issuing keeps an account sound, so one that can be issued again in full is sound.
-    invariant if have_own_codes(@journal.entries) { is_sound(@journal, again.issued) }
+    invariant identical(again.issued, @issued[..at])
+    invariant at == 0 or @rebuilt(@issued[at - 1].as_of) == again.journal
+    invariant if have_own_codes(@journal.entries) { is_sound(@journal, again.issued, @corrections) }
 
     if at == 0 or it.as_of != @issued[at - 1].as_of {
       again.journal = @rebuilt(it.as_of) else return it.month
     }
 
+    proof a_turn_is_judged_by_any_past(self, at, again.journal)
     if again.next_to_issue() != it.month or it.on < it.month.last_day() { return it.month }
     again.issued.push(it)
   }

@@ -2,9 +2,9 @@
 import json { Json }
 import time { YearMonth }
 import unicode
-import ./account { Account, AccountV1, Issued, Party, is_sound }
+import ./account { Account, AccountV1, Issued, Party, agree_as_of, is_sound }
 import ./entries { Entry }
-import ./journal { agree_through }
+import ./journal { have_own_ids }
 
 // Accounts are never removed from the middle, so an account's position is also its number.
 pub data Books { warehouse: Party, accounts: List<Account> } where accounts.size >= 1
@@ -70,7 +70,7 @@ pub fn Books.invoices_lost_in(self, other: Books) -> List<Sent> {
 // This is what `an_issued_invoice_never_changes` asks for, and the same number too.
 spec fn stands_in(now: Account, then: Account, issued: Issued) -> Bool {
   now.issued.has(issued)
-    and agree_through(issued.month, then.journal, now.journal)
+    and agree_as_of(issued.as_of, issued.month, then, now)
     and now.revision(issued.month) == then.revision(issued.month)
 }
 
@@ -81,8 +81,28 @@ fn keeps(now: Account, then: Account, issued: Issued) -> Bool {
 }
 
 fn had_same_entries(now: Account, then: Account, as_of: Size, through: YearMonth) -> Bool {
+  claim result == agree_as_of(as_of, through, then, now)
+
   (ours, theirs) = (then.entries_as_of(as_of, through), now.entries_as_of(as_of, through))
-  ours == theirs or ours.sorted_by(it => it.id) == theirs.sorted_by(it => it.id)
+  ours == theirs or are_reordered(ours, theirs)
+}
+
+fn are_reordered(ours: [Entry], theirs: [Entry]) -> Bool {
+  proved require have_own_ids(ours) and have_own_ids(theirs)
+  spec are_same = every entry: Entry { ours.has(entry) == theirs.has(entry) }
+  claim result == are_same
+
+  (first, second) = (ours.sorted_by(it => it.id), theirs.sorted_by(it => it.id))
+  prove every entry: Entry {
+    first.has(entry) == ours.has(entry) and second.has(entry) == theirs.has(entry)
+  }
+
+  prove have_own_ids(first) and have_own_ids(second)
+  prove if are_same { first == second } by {
+    same_members_sorted(first, second, (a, b) => a.id < b.id)
+  }
+
+  first == second
 }
 
 fn relabels(now: Account, then: Account, issued: Issued) -> Bool {
@@ -108,6 +128,11 @@ pub fn Books.notes_lost_in(self, other: Books) -> List<SentNote> {
 }
 
 fn keeps_note(now: Account, then: Account, at: Size) -> Bool {
+  require at < then.notes.size
+  claim result
+    == (now.notes.get(at) == then.notes[at]
+      and agree_as_of(then.notes[at].as_of, then.notes[at].month, then, now))
+
   note = then.notes[at]
   now.notes.get(at) == note and had_same_entries(now, then, note.as_of, note.month)
 }
@@ -123,7 +148,9 @@ pub type Flaw =
 // A backup may have been edited by hand, so it's held to the rules that the forms keep.
 pub fn read_backup(text: Str) -> Books {
   claim if succeeds {
-    every it in result.accounts { is_sound(it.journal, it.issued) }
+    every it in result.accounts {
+      is_sound(it.journal, it.issued, it.corrections) and it.has_true_totals()
+    }
   }
 
   books = json.try_decode<Books>(text) else fail Flaw.unreadable
@@ -141,7 +168,7 @@ pub fn read_backup(text: Str) -> Books {
 }
 
 fn require_sound(account: Account) {
-  claim succeeds == is_sound(account.journal, account.issued)
+  claim succeeds == is_sound(account.journal, account.issued, account.corrections)
 
   if account.journal.repeated_code() is some(code) { fail Flaw.repeated_code(account.name, code) }
   if account.issued_out_of_turn() is some(month) { fail Flaw.out_of_turn(account.name, month) }

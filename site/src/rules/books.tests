@@ -146,6 +146,7 @@ test "a backup's notes can't be blank, be for an open month, or disagree with it
   expect noted_with(`"as_of":1`, `"as_of":2`) fails :unreadable
   expect noted_with(`"as_of":1`, `"as_of":0`) fails :misstated(_, _)
   expect noted_with(`"amount":`, `"amount":1`) fails :misstated(_, _)
+  expect noted_with("2135.70", "2135.70,1.00") fails :unreadable
   expect noted_with("787.50", "787.51") fails :misstated(_, _)
   expect noted_with(`130,"reference"`, `30,"reference"`) fails :misstated(_, _)
   expect noted_with(`130,"reference"`, `999,"reference"`) fails :out_of_turn(_, _)

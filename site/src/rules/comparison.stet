@@ -33,11 +33,23 @@ pub fn Comparison.pairs(self) -> List<Pair> {
   paired(@billed.invoice.lines(), @right.invoice.lines())
 }
 
-pub fn Comparison.rows(self) -> List<Pair> { @pairs().filter(pair => pair.difference() != 0) }
+spec fn gap(pair: Pair) -> Int { worth(pair.right.days) - worth(pair.billed.days) }
+
+pub fn Comparison.rows(self) -> List<Pair> {
+  claim result.sum(gap) == @right.invoice.subtotal().units - @billed.invoice.subtotal().units
+  claim every row in result { gap(row) != 0 }
+
+  @pairs().filter(pair => pair.difference() != 0)
+}
 
 fn paired(billed: [Line], right: [Line]) -> List<Pair> {
+  claim result.sum(gap) == worth_of(right) - worth_of(billed)
+  claim every pair in result { pair.billed.subject == pair.right.subject }
+
   var pairs = List<Pair>(), unpaired: List<Line> = copy right
-  for line in billed {
+  for done, line in billed {
+    invariant pairs.sum(gap) + worth_of(unpaired) == worth_of(right) - worth_of(billed[..done])
+
     if unpaired.find_where(it => it.subject == line.subject) is some(at) {
       pairs.push(Pair { billed: line, right: unpaired.remove(at) })
     } else {
@@ -45,7 +57,12 @@ fn paired(billed: [Line], right: [Line]) -> List<Pair> {
     }
   }
 
-  for line in unpaired { pairs.push(Pair { billed: emptied(line), right: line }) }
+  for done, line in unpaired {
+    invariant pairs.sum(gap) + worth_of(unpaired[done..]) == worth_of(right) - worth_of(billed)
+
+    pairs.push(Pair { billed: emptied(line), right: line })
+  }
+
   pairs.sorted_by(pair => place_of(pair.right.subject))
 }
 

@@ -14,6 +14,50 @@ pub data Note {
 // A note that waits to be issued.
 pub data Draft { month: YearMonth, amount: Aed }
 
+// A closed month's invoice, its notes and any draft add up to what its entries now cost. So when no
+// note waits, nothing has been billed or credited twice, and nothing has been left out.
+pub proof fn a_closed_month_adds_up(account: Account, month: YearMonth) {
+  require account.has_true_totals() and account.is_closed(month)
+  require account.waiting() returns _ and account.owed(month) returns _
+  require account.invoice(month) returns _ and account.invoice(month).total() returns _
+  require account.priced(month) returns _ and account.priced(month).total() returns _
+
+  spec draft = account.waiting().first_where(it => it.month == month)
+  claim account.invoice(month).total().units
+      + fils_noted(account.notes, month)
+      + (draft?.amount.units else 0)
+    == account.priced(month).total().units
+
+  prove (draft?.amount.units else 0) == account.owed(month).units
+  spec past = account.journal_for(month)
+  if account.issued.find_where(it => it.month == month) is some(at) {
+    spec issued = account.issued[at]
+    prove account.tariff_for(month) == issued.tariff
+    if at < account.totals.size {
+      every_past_gives_that_total(account, issued, past, account.totals[at])
+    }
+  } else {
+    a_month_before_any_entry_is_free(past, account.tariff_for(month), month)
+  }
+}
+
+spec fn fils_noted(notes: [Note], month: YearMonth) -> Int {
+  notes.sum(note => if note.month == month { note.amount.units } else { 0 })
+}
+
+// A note compares its own reckoning with the one before it, so neither side ever changes.
+pub proof fn an_issued_note_never_changes(note: Note, tariff: Tariff, then: Account, now: Account) {
+  require then.notes.has(note) and now.notes.has(note)
+  require agree_as_of(note.as_of, note.month, then, now)
+  require then.journal_as_of(note.as_of) returns _ and now.journal_as_of(note.as_of) returns _
+
+  spec (first, second) = (then.journal_as_of(note.as_of), now.journal_as_of(note.as_of))
+  claim invoice_for(first, tariff, note.month) == invoice_for(second, tariff, note.month)
+
+  pasts_agree(first, second, then, now, note.as_of, note.month)
+  later_entries_change_no_invoice(first, second, tariff, note.month)
+}
+
 // They're in the order of their numbers, from N1.
 pub fn Account.notes_for(self, month: YearMonth) -> List<Note> {
   @notes.filter(note => note.month == month)
@@ -22,7 +66,11 @@ pub fn Account.notes_for(self, month: YearMonth) -> List<Note> {
 // What a month was billed from after that many of its notes. A draft's is today's journal.
 pub fn Account.journal_after(self, month: YearMonth, note_count: Size) -> Journal {
   if note_count == 0 { return @journal_for(month) }
-  if @notes_for(month).get(note_count - 1) is some(note) { @journal_as_of(note.as_of) } else { @journal }
+  if @notes_for(month).get(note_count - 1) is some(note) {
+    @journal_as_of(note.as_of)
+  } else {
+    @journal
+  }
 }
 
 // A month's invoice, if it had one, and its issued notes.
@@ -44,15 +92,37 @@ fn Account.is_as_issued(self, month: YearMonth) -> Bool {
 
 // The earliest month is first.
 pub fn Account.waiting(self) -> List<Draft> {
+  claim every draft in result {
+    @is_closed(draft.month) and draft.amount != 0 and draft.amount == @owed(draft.month)
+  }
+
+  claim every month: YearMonth {
+    if @owed(month) returns amount { amount == 0 or result.any(draft => draft.month == month) }
+  }
+
+  claim every later, draft in result {
+    every earlier in 0..later { result[earlier].month < draft.month }
+  }
+
   latest = @closed_through() else return []
-  @first_month(latest)
-    .through(latest)
+  first = @first_month(latest)
+  prove every month: YearMonth {
+    if month < first and @owed(month) returns amount { amount == 0 }
+  } by {
+    a_month_before_any_entry_is_free(@journal, @tariff_for(month), month)
+  }
+
+  first.through(latest)
     .map(month => Draft { month, amount: @owed(month) })
     .filter(draft => draft.amount != 0)
 }
 
 // The earliest month that has an entry, an invoice or a note.
 fn Account.first_month(self, latest: YearMonth) -> YearMonth {
+  claim every entry in @journal.entries { result <= entry.date.year_month() }
+  claim every it in @issued { result <= it.month }
+  claim every note in @notes { result <= note.month }
+
   var first = @issued.first()?.month else latest
   if @journal.entries.first() is some(entry) and entry.date.year_month() < first {
     first = entry.date.year_month()
@@ -66,6 +136,17 @@ fn Account.first_month(self, latest: YearMonth) -> YearMonth {
 }
 
 pub fn Account.issue_notes(edit self, reason: Str, today: Date, warehouse: Party) -> Bool {
+  spec waited = (old self).waiting()
+  claim result == (not waited.is_empty() and not unicode.trim(reason).is_empty())
+  claim identical(self, Account { ..old self, notes: @notes })
+  claim @notes.size == old @notes.size + if result { waited.size } else { 0 }
+  claim every at, note in @notes[old @notes.size..] {
+    (note.month, note.amount, note.on, note.as_of)
+        == (waited[at].month, waited[at].amount, today, @corrections.size)
+      and note.reason == unicode.trim(reason)
+      and note.parties == @parties_today(warehouse)
+  }
+
   (drafts, trimmed) = (@waiting(), unicode.trim(reason))
   if drafts.is_empty() or trimmed.is_empty() { return false }
 
@@ -85,11 +166,21 @@ pub fn numbered(notes: [Note], drafts: [Draft]) -> List<Numbered> {
   var counts = Map<YearMonth, Size>(), sent = List<Numbered>()
   for note in notes {
     counts.get_or_insert(note.month, 0) += 1
-    sent.push(Numbered { month: note.month, number: counts[note.month], amount: note.amount, issued: note })
+    sent.push(Numbered {
+      month: note.month,
+      number: counts[note.month],
+      amount: note.amount,
+      issued: note,
+    })
   }
 
   sent.sort_by(it => -(it.issued?.as_of else 0))
-  drafts.map(it => Numbered { month: it.month, number: (counts.get(it.month) else 0) + 1, amount: it.amount, issued: none }) + sent
+  drafts.map(it => Numbered {
+    month: it.month,
+    number: (counts.get(it.month) else 0) + 1,
+    amount: it.amount,
+    issued: none,
+  }) + sent
 }
 
 // Reopening a month also opens any just before it that had no invoice.
@@ -101,12 +192,11 @@ pub fn Account.note_opened_by(self, month: YearMonth) -> read Note? {
 data Stated { as_of: Size, month: YearMonth, total: i128 }
 
 fn Account.stated(self) -> List<Stated> {
-  var stated = List<Stated>()
-  for at, it in @issued {
-    if @totals.get(at) is some(total) {
-      stated.push(Stated { as_of: it.as_of, month: it.month, total: total.units })
-    }
-  }
+  claim every at, total in @totals { result.any(it => states(it, @issued[at], total)) }
+
+  var stated = List.filled_by(@totals.size, at => {
+    Stated { as_of: @issued[at].as_of, month: @issued[at].month, total: @totals[at].units }
+  })
 
   for note in @notes {
     billed = stated.last_where(it => it.month == note.month)?.total else 0
@@ -118,17 +208,43 @@ fn Account.stated(self) -> List<Stated> {
 
 // A month whose saved total, or one of whose notes, isn't what the entries of the time came to.
 pub fn Account.misstated(self) -> YearMonth? {
+  claim if result is none { @has_true_totals() }
+
   if @notes.first_where(note => note.amount == 0) is some(note) { return note.month }
 
-  var journal = copy @journal, as_of = @corrections.size
-  for it in @stated().sorted_by(it => it.as_of) {
-    if it.as_of != as_of {
+  stated = @stated().sorted_by(it => it.as_of)
+  var journal = copy @journal
+  for at, it in stated {
+    invariant at == 0 or @rebuilt(stated[at - 1].as_of) == journal
+    invariant every done in stated[..at] { is_borne_out(done, self) }
+
+    if at == 0 or it.as_of != stated[at - 1].as_of {
       journal = @rebuilt(it.as_of) else return it.month
-      as_of = it.as_of
     }
 
-    if invoice_for(journal, @tariff_for(it.month), it.month).total().units != it.total { return it.month }
+    total = invoice_for(journal, @tariff_for(it.month), it.month).total()
+    if total.units != it.total { return it.month }
+    prove every issued in @issued {
+      if (issued.as_of, issued.month) == (it.as_of, it.month) {
+        is_total_of(issued, total, @journal, @corrections)
+      }
+    } by {
+      prove @tariff_for(it.month) == issued.tariff
+      a_past_gives_the_total(self, issued, journal, total)
+    }
   }
 
   none
+}
+
+spec fn states(stated: Stated, issued: Issued, total: Aed) -> Bool {
+  stated.as_of == issued.as_of and stated.month == issued.month and stated.total == total.units
+}
+
+spec fn is_borne_out(stated: Stated, account: Account) -> Bool {
+  every at, total in account.totals {
+    if states(stated, account.issued[at], total) {
+      is_total_of(account.issued[at], total, account.journal, account.corrections)
+    }
+  }
 }

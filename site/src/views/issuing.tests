@@ -1,8 +1,8 @@
 import csv
 import test_tabs { BrowserTab, css, open_tab }
 import ../clerk {
-  backup_of, choose, correct, enter_lot, fill_in_withdrawal, rename_trader, rename_warehouse, restore, set_first_rate,
-  start_afresh,
+  backup_of, choose, correct, enter_lot, fill_in_withdrawal, rename_trader, rename_warehouse,
+  restore, set_first_rate, start_afresh,
 }
 import ../rules/tariff { Aed }
 

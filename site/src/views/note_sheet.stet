@@ -15,11 +15,19 @@ pub view NoteSheet(note: Numbered) {
   live comparison = comparison_for(desk.account, note.month, note.number)
   live number = note_number(note.month, desk.position, note.number)
 
-  fn download() { Files.download(File([note_statement(@comparison)], "note-{@number}.csv")) }
+  fn download() {
+    Files.download(File([note_statement(@comparison)], "note-{@number}.csv"))
+  }
 
   <Paper label={note_kind(note.amount)}>
     <PaperBar
-      text={if note.issued is none { "This draft follows any further corrections." } else { "This note stays as it was issued." }}
+      text={
+        if note.issued is none {
+          "This draft follows any further corrections."
+        } else {
+          "This note stays as it was issued."
+        }
+      }
       on.download={download()}
     />
     <Letterhead
@@ -44,7 +52,9 @@ view Differences(comparison: Comparison) {
   <table class="differences">
     <thead>
       <tr>
-        for heading in ["Item", "Billed", "Correct", "Difference"] { <th scope="col">{heading}</th> }
+        for heading in ["Item", "Billed", "Correct", "Difference"] {
+          <th scope="col">{heading}</th>
+        }
       </tr>
     </thead>
     <tbody>
@@ -59,9 +69,17 @@ view Differences(comparison: Comparison) {
       }
     </tbody>
     <tbody class="sums">
-      <tr><th scope="row">"Subtotal"</th><Figures billed={billed.subtotal()} right={right.subtotal()}/></tr>
-      <tr><th scope="row">"VAT at {right.tariff.vat_percent}%"</th><Figures billed={billed.vat()} right={right.vat()}/></tr>
-      <tr class="grand"><th scope="row">"Total, AED"</th><Figures billed={billed.total()} right={right.total()}/></tr>
+      <tr>
+        <th scope="row">"Subtotal"</th>
+        <Figures billed={billed.subtotal()} right={right.subtotal()}/>
+      </tr>
+      <tr>
+        <th scope="row">"VAT at {right.tariff.vat_percent}%"</th>
+        <Figures billed={billed.vat()} right={right.vat()}/>
+      </tr>
+      <tr class="grand">
+        <th scope="row">"Total, AED"</th><Figures billed={billed.total()} right={right.total()}/>
+      </tr>
     </tbody>
   </table>
 }

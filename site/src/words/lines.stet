@@ -56,7 +56,9 @@ pub fn row_details(row: Pair, comparison: Comparison) -> List<Text> {
     }
   }
 
-  details.push("{counted(row.billed.quantity(), "pallet-day")} before, {row.right.quantity().with_commas()} now")
+  details.push(
+    "{counted(row.billed.quantity(), "pallet-day")} before, {row.right.quantity().with_commas()} now"
+  )
   details
 }
 

@@ -81,3 +81,169 @@ proof fn business_starts_somewhere(account: Account, month: YearMonth) {
   days_follow_months(month.first_day(), next)
   pallets_never_grow(lot, period_of(next).first, period.first)
 }
+
+proof fn the_present_is_its_own_past(account: Account, month: YearMonth) {
+  claim is_past(
+    account.journal,
+    account.corrections[account.corrections.size..],
+    account.journal,
+    month,
+  )
+}
+
+proof fn pasts_agree(
+  first: Journal,
+  second: Journal,
+  then: Account,
+  now: Account,
+  as_of: Size,
+  through: YearMonth,
+) {
+  require agree_as_of(as_of, through, then, now)
+  require is_past(first, then.corrections[as_of..], then.journal, through)
+  require is_past(second, now.corrections[as_of..], now.journal, through)
+  claim every month: YearMonth {
+    if month <= through { agree_through(month, first, second) }
+  }
+
+  prove every month: YearMonth {
+    if month <= through { agree_through(month, first, second) }
+  } by {
+    same_entries_agree(first, second, month)
+  }
+}
+
+proof fn the_past_is_kept(
+  then: Account,
+  journal: Journal,
+  corrections: [Correction],
+  totals: [Aed],
+) {
+  require corrections.size >= then.corrections.size
+  require every it in then.issued {
+    every entry: Entry {
+      if entry.date.year_month() <= it.month {
+        stood_before(corrections[it.as_of..], journal.entries, entry)
+          == stood_before(then.corrections[it.as_of..], then.journal.entries, entry)
+      }
+    }
+  }
+
+  claim if is_sound(then.journal, then.issued, then.corrections)
+      and have_own_codes(journal.entries) {
+    is_sound(journal, then.issued, corrections)
+  }
+
+  claim if are_true(totals, then.journal, then.issued, then.corrections) {
+    are_true(totals, journal, then.issued, corrections)
+  }
+
+  prove every it in then.issued {
+    every past: Journal {
+      is_past(past, then.corrections[it.as_of..], then.journal, it.month)
+        == is_past(past, corrections[it.as_of..], journal, it.month)
+    }
+  }
+}
+
+proof fn an_invoices_entries_can_be_replayed(account: Account, at: Size, entries: [Entry]) {
+  require at < account.issued.size
+    and is_sound(account.journal, account.issued, account.corrections)
+
+  spec month = account.issued[at].month
+  spec later = account.corrections[account.issued[at].as_of..]
+
+  require have_own_ids(entries) and every entry: Entry {
+    entries.has(entry)
+      == (entry.date.year_month() <= month and stood_before(later, account.journal.entries, entry))
+  }
+
+  claim not overdraws(entries)
+
+  prove every entry: Entry {
+    (entry.day() <= period_of(month).last) == (entry.date.year_month() <= month)
+  } by {
+    days_follow_months(entry.date, month)
+  }
+
+  prove every past: Journal {
+    if is_past(past, later, account.journal, month) { not overdraws(entries) }
+  } by {
+    the_past_can_be_replayed(past, entries, period_of(month).last)
+  }
+}
+
+proof fn a_turn_is_judged_by_any_past(account: Account, at: Size, past: Journal) {
+  require at < account.issued.size
+
+  spec (issued, earlier) = (account.issued[at], account.issued[..at])
+  spec later = account.corrections[issued.as_of..]
+
+  require is_past(past, later, account.journal, issued.month)
+
+  claim every other: Journal {
+    if is_past(other, later, account.journal, issued.month) {
+      is_due(issued.month, other, earlier) == is_due(issued.month, past, earlier)
+    }
+  }
+
+  prove every other: Journal {
+    if is_past(other, later, account.journal, issued.month) {
+      is_due(issued.month, other, earlier) == is_due(issued.month, past, earlier)
+    }
+  } by {
+    pasts_agree(past, other, account, account, issued.as_of, issued.month)
+    prove every month: YearMonth {
+      if month <= issued.month { past.is_busy_in(month) == other.is_busy_in(month) }
+    } by {
+      business_is_settled(past, other, month)
+    }
+  }
+}
+
+proof fn a_past_gives_the_total(account: Account, issued: Issued, past: Journal, total: Aed) {
+  require issued.as_of <= account.corrections.size
+  require is_past(past, account.corrections[issued.as_of..], account.journal, issued.month)
+  require invoice_for(past, issued.tariff, issued.month) returns _
+  require invoice_for(past, issued.tariff, issued.month).total() returns _
+  require invoice_for(past, issued.tariff, issued.month).total() == total
+  claim is_total_of(issued, total, account.journal, account.corrections)
+
+  prove comes_to(total, past, issued.tariff, issued.month)
+}
+
+proof fn every_past_gives_that_total(account: Account, issued: Issued, past: Journal, total: Aed) {
+  require is_total_of(issued, total, account.journal, account.corrections)
+
+  spec (tariff, month, later) = (issued.tariff, issued.month, account.corrections[issued.as_of..])
+
+  require is_past(past, later, account.journal, month)
+  require invoice_for(past, tariff, month) returns _
+    and invoice_for(past, tariff, month).total() returns _
+
+  claim invoice_for(past, tariff, month).total() == total
+
+  prove every other: Journal {
+    if is_past(other, later, account.journal, month) and comes_to(total, other, tariff, month) {
+      invoice_for(past, tariff, month).total() == total
+    }
+  } by {
+    pasts_agree(past, other, account, account, issued.as_of, month)
+    later_entries_change_no_invoice(past, other, tariff, month)
+  }
+}
+
+proof fn a_month_before_any_entry_is_free(journal: Journal, tariff: Tariff, month: YearMonth) {
+  require every entry in journal.entries { month < entry.date.year_month() }
+  require invoice_for(journal, tariff, month) returns _
+    and invoice_for(journal, tariff, month).total() returns _
+  claim invoice_for(journal, tariff, month).total() == 0
+
+  each_lot_arrived(journal)
+  prove every entry in journal.entries { entry.day() > period_of(month).last } by {
+    days_follow_months(entry.date, month)
+  }
+
+  prove not journal.is_busy_in(month)
+  busy_months_have_lines(journal, tariff, month)
+}

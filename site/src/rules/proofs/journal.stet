@@ -208,3 +208,22 @@ pub spec fn grew_from(then: [Holding], now: [Holding], last: Day) -> Bool {
     }
   }
 }
+
+// In any order, a journal's entries up to some day can be played again.
+pub proof fn the_past_can_be_replayed(journal: Journal, entries: [Entry], last: Day) {
+  require have_own_ids(entries)
+  require every entry: Entry { entries.has(entry) == (journal.entries.has(entry) and entry.day() <= last) }
+  claim not overdraws(entries)
+
+  spec count = journal.entries.find_where(entry => entry.day() > last) else journal.entries.size
+  spec early = journal.entries[..count]
+  prove every entry: Entry { early.has(entry) == entries.has(entry) }
+  prove is_covered(early)
+  prove every ordered: List<Entry> {
+    if is_permutation(ordered, entries) and is_in_order(ordered) { identical(ordered[..], early) }
+  } by {
+    prove have_own_ids(ordered)
+    prove every entry: Entry { ordered.has(entry) == early.has(entry) }
+    same_members_sorted(ordered, early, goes_before)
+  }
+}
