@@ -3,7 +3,7 @@
 import json { Json }
 import time { Date, YearMonth }
 import unicode
-import ./calendar { days_follow_months, month_after, period_of }
+import ./calendar { days_follow_months, month_after, months_from, period_of }
 import ./corrections { Correction, entries_before, is_past, stood_before }
 import ./entries { Entry, Movement, is_bookable }
 import ./holding { held_after }

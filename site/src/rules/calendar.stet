@@ -22,6 +22,27 @@ pub fn month_after(month: YearMonth, count: Int = 1) -> YearMonth {
   month.plus_months(count) else panic("the books stay far from the calendar's ends")
 }
 
+pub fn months_from(first: YearMonth, last: YearMonth) -> List<YearMonth> {
+  require first <= last
+  claim every month: YearMonth {
+    if first <= month and month <= last { result.has(month) }
+  }
+
+  claim every later, month in result {
+    every earlier in 0..later { result[earlier] < month }
+  }
+
+  count = (last.year - first.year) * 12 + last.month - first.month + 1
+  months = List.filled_by(count, i => month_after(first, count: i))
+  prove every month: YearMonth {
+    if first <= month and month <= last {
+      months[(month.year - first.year) * 12 + month.month - first.month] == month
+    }
+  }
+
+  months
+}
+
 // A day is in its own month's period and in no other, so two invoices never share one.
 pub proof fn each_day_has_one_month(date: Date, month: YearMonth) {
   claim period_of(month).has(date.day_number()) == (date.year_month() == month)

@@ -29,16 +29,17 @@ pub proof fn a_closed_month_adds_up(account: Account, month: YearMonth) {
     == account.priced(month).total().units
 
   prove (draft?.amount.units else 0) == account.owed(month).units
-  spec past = account.journal_for(month)
-  if account.issued.find_where(it => it.month == month) is some(at) {
-    spec issued = account.issued[at]
-    prove account.tariff_for(month) == issued.tariff
-    if at < account.totals.size {
-      every_past_gives_that_total(account, issued, past, account.totals[at])
-    }
-  } else {
-    a_month_before_any_entry_is_free(past, account.tariff_for(month), month)
+  if account.is_as_issued(month) {
+    prove identical(account.journal_for(month), account.journal)
+      and fils_noted(account.notes, month) == 0
+    prove identical(account.invoice(month), account.priced(month))
+    return
   }
+
+  prove account.net_total(month) returns _
+  prove account.owed(month).units
+    == account.priced(month).total().units - account.net_total(month).units
+  the_net_total_is_what_was_sent(account, month)
 }
 
 spec fn fils_noted(notes: [Note], month: YearMonth) -> Int {
@@ -52,6 +53,10 @@ pub proof fn an_issued_note_never_changes(note: Note, tariff: Tariff, then: Acco
   require then.journal_as_of(note.as_of) returns _ and now.journal_as_of(note.as_of) returns _
 
   spec (first, second) = (then.journal_as_of(note.as_of), now.journal_as_of(note.as_of))
+
+  require invoice_for(first, tariff, note.month) returns _
+    and invoice_for(second, tariff, note.month) returns _
+
   claim invoice_for(first, tariff, note.month) == invoice_for(second, tariff, note.month)
 
   pasts_agree(first, second, then, now, note.as_of, note.month)
@@ -73,9 +78,15 @@ pub fn Account.journal_after(self, month: YearMonth, note_count: Size) -> Journa
   }
 }
 
+fn Account.noted(self, month: YearMonth) -> Aed {
+  claim result.units == fils_noted(@notes, month)
+
+  @notes.sum(note => if note.month == month { note.amount } else { 0 })
+}
+
 // A month's invoice, if it had one, and its issued notes.
 pub fn Account.net_total(self, month: YearMonth) -> Aed {
-  noted = @notes_for(month).sum(note => note.amount)
+  noted = @noted(month)
   at = @issued.find_where(it => it.month == month) else return noted
   noted + (@totals.get(at) else @invoice(month).total())
 }
@@ -112,9 +123,30 @@ pub fn Account.waiting(self) -> List<Draft> {
     a_month_before_any_entry_is_free(@journal, @tariff_for(month), month)
   }
 
-  first.through(latest)
-    .map(month => Draft { month, amount: @owed(month) })
-    .filter(draft => draft.amount != 0)
+  months = months_from(first, latest)
+  var drafts = List<Draft>()
+  for at, month in months {
+    invariant every draft in drafts {
+      draft.amount != 0 and @owed(draft.month) returns _ and @owed(draft.month) == draft.amount
+    }
+
+    invariant every draft in drafts {
+      every later in at..months.size { draft.month < months[later] }
+    }
+
+    invariant every later, draft in drafts {
+      every earlier in 0..later { drafts[earlier].month < draft.month }
+    }
+
+    invariant every done in months[..at] {
+      if @owed(done) returns amount { amount == 0 or drafts.any(draft => draft.month == done) }
+    }
+
+    owed = @owed(month)
+    if owed != 0 { drafts.push(Draft { month, amount: owed }) }
+  }
+
+  drafts
 }
 
 // The earliest month that has an entry, an invoice or a note.

@@ -212,7 +212,10 @@ pub spec fn grew_from(then: [Holding], now: [Holding], last: Day) -> Bool {
 // In any order, a journal's entries up to some day can be played again.
 pub proof fn the_past_can_be_replayed(journal: Journal, entries: [Entry], last: Day) {
   require have_own_ids(entries)
-  require every entry: Entry { entries.has(entry) == (journal.entries.has(entry) and entry.day() <= last) }
+  require every entry: Entry {
+    entries.has(entry) == (journal.entries.has(entry) and entry.day() <= last)
+  }
+
   claim not overdraws(entries)
 
   spec count = journal.entries.find_where(entry => entry.day() > last) else journal.entries.size
