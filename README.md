@@ -22,6 +22,8 @@ It opens on a sample warehouse, with last month ready to issue. **Books** starts
   button beside their name switches traders. Changes can be undone until the page is reloaded, and
   `?` lists the keys.
 - **Issue** an invoice to close its month. Print it, or download its days as CSV.
+- A change to a closed month is saved **as a correction**. Its invoice stays as it was, and a credit or
+  debit note for the difference waits under **Notes**, to issue, print or download as CSV.
 
 The books are kept in this browser alone, so download a backup from **Books** now and then. There's
 room for about 5 MB, or some 35,000 entries, and the page says so if it can't save.
@@ -77,7 +79,8 @@ Where the brief is silent, the page decides as follows.
   back can be issued again, on a different invoice or note. They don't ask about a reopened month
   that's still a draft. To put right what has been sent, use a correction or Reopen.
 - A backup is refused if it has a blank name, two lots of one trader with the same code, or an
-  invoice that couldn't have been issued.
+  invoice that couldn't have been issued. So is one with a note that has no reason, or with a note
+  or a saved total that doesn't match its entries.
 - If the saved books can't be read, the sample is shown, and until the next change a backup has the
   unread text. For as long as the browser keeps such text, **Books** offers "Download the unreadable
   books", which gives it unchanged, in a file for each text.
@@ -119,15 +122,19 @@ memory that runs out.
 | Each pallet in, carton out and service is charged once, on its own day and at the agreed price. | work.stet, invoice.stet |
 | A line has one part, such as "83 pallet-days × 4.00", for each rate and band that it uses, where free days are a band of their own. Each part counts exactly those days, and together they're worth the same as the line. | line.stet |
 | The lines add up to the subtotal. That's the larger of the charges and the minimum, or 0 if nothing was kept or done. VAT is its share to the nearest fils, with a half rounded up, and the total is the two together. | line.stet, invoice.stet |
-| A new, amended or removed entry is accepted exactly when it touches no closed month, takes no other lot's code, leaves no withdrawal short and has an id within a billion. An amended one must also still be there. Then just that entry changes, and otherwise nothing does. | account.stet |
+| A new, amended or removed entry is accepted exactly when it takes no other lot's code, leaves no withdrawal short and has an id within a billion. An amended one must also still be there. Then just that entry changes, and otherwise nothing does. | account.stet |
 | An entry is saved as it was entered, except for an arrival's new or changed goods. Those stay as typed if they match another lot or read like none, and otherwise become the goods of the oldest lot that they read like. | spelling.stet, account.stet |
-| A month can be issued exactly when it's the earliest open one with anything to bill, and has reached its last day, up to 2099. Only the latest can be reopened. | account.stet |
-| Until it's reopened, an issued invoice keeps its revision, the names and addresses that it was issued with, and every line, day, rate and amount, whatever is done to the names or to the account's entries, tariff or other months. A draft has today's names. | account.stet, invoice.stet |
+| A month can be issued exactly when it's the earliest open one with anything to bill, has reached its last day, up to 2099, and no note waits. It can be reopened exactly when it's the latest, and every month that has an issued note would stay closed. | account.stet |
+| Until it's reopened, an issued invoice keeps its revision, the names and addresses that it was issued with, and every line, day, rate and amount, whatever is done to the names or to the account's entries, tariff or other months. That includes any correction. A draft has today's names, entries and tariff. | account.stet, corrections.stet, invoice.stet |
+| A closed month's invoice, its issued notes and its draft, if one waits, add up to what its entries now cost. A month has at most one draft, which is never for 0.00, and an open month has none. | notes.stet |
+| Notes are issued exactly when some wait and the reason isn't blank. Each draft becomes one note, with its amount, the reason, and that day's date and names. | notes.stet |
+| No change to an account alters an issued note, its place among the notes, the invoice whose tariff priced it, or the lines and days that it compares. | account.stet, notes.stet |
+| Each of a note's rows compares two amounts that differ, for the same lot or charge, and the rows add up to the subtotal's difference. | comparison.stet |
 | A reopening raises that month's revision by one, and no other's. No change to an account lowers one, so it never issues a month's revision twice. | account.stet |
 | An older account is upgraded with the same entries, tariffs and issued months, which are all that its amounts come from. Its invoices take the names that it holds, and have no revision. | older_account.stet |
-| The list of invoices that Undo, Redo, a restore or a fresh start would take back is empty exactly when each would stay issued, with the same names, revision and tariff, and the same entries up to its month's end. | books.stet |
+| The list of invoices that Undo, Redo, a restore or a fresh start would take back is empty exactly when each would stay issued, with the same names, revision and tariff, and made from the same entries. | books.stet |
 | A withdrawal's form names a lot only if it's among those listed for the chosen goods. | ../forms/withdrawal_form.stet |
-| A new or restored account has no two lots with one code, no invoice that's early or empty, and no closed month left unbilled, and every change keeps it that way. | account.stet, books.stet |
+| A new or restored account has no two lots with one code, no invoice that's early or empty, no month that was closed with something unbilled, and no saved total that differs from its invoice's, and every change keeps it that way. | account.stet, books.stet |
 | The preview is the next months' invoices, made from just the entries up to this month's end. A lot's next rise is the first day on which its rate changes. | preview.stet |
 
 **Where the proofs stop.**
@@ -135,41 +142,50 @@ memory that runs out.
   the page and the CSV show what was worked out, is only tested.
 - Goods and lot codes match when `unicode.name_key` says so. That this ignores case is only tested,
   and so are which names read alike apart from their spaces, and whether an edit changed a name.
+- Which tariff a closed month with no invoice takes is only tested. So are a note's number, which two
+  sets of entries it compares, that its amount is the difference that it prints, that no line has
+  two rows, and its CSV.
 - Writing a month, a trader and a revision as a number is only tested. So is giving the right
   warehouse's name to an invoice, when it's issued or upgraded.
 - Undo, Redo, a restore and starting afresh replace the whole books, so they can take back an issued
-  invoice. That they ask first is only tested. A browser that never held an invoice can't know that
+  invoice or note. That they ask first is only tested, and so is the list of such notes. A browser that never held an invoice can't know that
   it was issued, and nothing can tell that a backup's prices or entries were edited within the
   rules.
 - That saved books read back the same, that older ones still open, that a good backup is accepted,
-  and that unreadable ones are offered, is only tested. A build from before revisions can't read
+  and that unreadable ones are offered, is only tested. A build from before corrections can't read
   today's books or backups.
 - Books that are already in the browser aren't checked for a repeated code or a skipped month, so
   that they still open if an earlier version restored one. Their backup comes with a warning, and is
-  refused until the lot is renamed, or the months are reopened and issued in turn. Reopening
+  refused until the lot is renamed, or the months are reopened and issued in turn. A debit note
+  also waits for a skipped month, but reopen instead, since issuing it doesn't mend the backup. Reopening
   also mends an invoice that took a blank name from such books.
 
 **Checked as the page runs.** The limits on dates, counts and prices, and that a ladder rises, are
-checked in the forms and whenever books are read. A restore also checks for blank names.
+checked in the forms and whenever books are read. A restore also checks for blank names, and works
+out each note's amount again.
 
-**Only tested.** rules/model.tests draws tariffs, entries, amendments, renamings, issues, reopenings
-and reloads, and compares each day of each line, the totals, names, revisions and refusals with a
-slow warehouse that moves one carton at a time. words/statement.tests does that for each cell of the
+**Only tested.** rules/model.tests draws tariffs, entries, amendments, corrections, renamings, issues,
+notes, reopenings and reloads, and compares each day of each line, the totals, notes, names, revisions
+and refusals with a slow warehouse that moves one carton at a time. words/statement.tests does that for each cell of the
 CSV. The page tests compare the figures on screen with ones worked by hand, and cover saving, undo
 and two tabs at once. views/issuing.tests reprints an invoice after each kind of later change, and
 draws reissues to see that no number goes out twice.
-desk.tests tries the forms against another tab's changes, and each way to take back an invoice.
+views/notes.tests has the owner's eight cases for notes. desk.tests tries the forms against another
+tab's changes, and each way to take back an invoice or a note.
 That a save outlasts a killed browser was tried by hand. Books from an earlier version get that too,
 unless they're too large to copy within the 5 MB.
 
 ## The code
 In site/src, rules/ has the billing, with no vars or views, and words/ turns it into sentences.
 desk.stet has the state, views/ draws it, and forms/ changes it. Only entries, tariffs, names,
-issued months and reopenings are saved, and every invoice is worked out again from those.
+issued months, reopenings, notes and what each correction wrote over are saved. Every invoice's and
+note's lines are worked out again from those, by taking back the corrections that came after it. A
+correction also saves the totals of the invoices before it, so that finding what's owed stays quick.
 rules/holding.stet is the plain version of the stock that the claims compare with, and rules/proofs/
 has the lemmas.
 
 The page uses Stet's look, data table, dialogs, menus, tabs, toasts, tooltips, combobox, shortcuts,
 uploads, undo and icons. The invoice's lines aren't an extra/data_table, because each is a button
-that opens a strip, in a fixed order on a printed document. A withdrawal's goods and lot are plain
+that opens a strip, in a fixed order on a printed document. Nor are a note's rows, which are a
+plain table that's printed whole, with nothing to sort or filter. A withdrawal's goods and lot are plain
 selects and not comboboxes, since they offer only what's in stock that day.
