@@ -142,9 +142,8 @@ memory that runs out.
   the page and the CSV show what was worked out, is only tested.
 - Goods and lot codes match when `unicode.name_key` says so. That this ignores case is only tested,
   and so are which names read alike apart from their spaces, and whether an edit changed a name.
-- Which tariff a closed month with no invoice takes is only tested. So are a note's number, which two
-  sets of entries it compares, that its amount is the difference that it prints, that no line has
-  two rows, and its CSV.
+- A note's number is only tested. So are which two sets of entries it compares, that its amount is
+  the difference that it prints, that no line has two rows, and its CSV.
 - Writing a month, a trader and a revision as a number is only tested. So is giving the right
   warehouse's name to an invoice, when it's issued or upgraded.
 - Undo, Redo, a restore and starting afresh replace the whole books, so they can take back an issued

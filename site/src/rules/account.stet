@@ -449,6 +449,7 @@ pub fn Account.journal_for(self, month: YearMonth) -> Journal {
 }
 
 pub fn Account.invoice(self, month: YearMonth) -> Invoice {
+  claim result.tariff == (@issued.first_where(it => it.month >= month)?.tariff else @tariff)
   claim if not @is_closed(month) { result == invoice_for(@journal, @tariff, month) }
 
   invoice_for(@journal_for(month), @tariff_for(month), month)
@@ -456,6 +457,9 @@ pub fn Account.invoice(self, month: YearMonth) -> Invoice {
 
 // What a month's entries cost as they now stand, whatever was billed.
 pub fn Account.priced(self, month: YearMonth) -> Invoice {
+  claim result == invoice_for(@journal, result.tariff, month)
+  claim result.tariff == (@issued.first_where(it => it.month >= month)?.tariff else @tariff)
+
   invoice_for(@journal, @tariff_for(month), month)
 }
 
