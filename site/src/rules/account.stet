@@ -343,6 +343,8 @@ fn Account.invoice_totals(self) -> List<Aed> {
   var totals = copy @totals
   for at in @totals.size..@issued.size {
     invariant totals.size == at
+
+    // Each new total is true, since it's priced from the entries as its invoice had them.
     invariant if @has_true_totals() { are_true(totals, @journal, @issued, @corrections) }
 
     issued = @issued[at]

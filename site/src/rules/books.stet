@@ -93,11 +93,7 @@ fn are_reordered(ours: [Entry], theirs: [Entry]) -> Bool {
   claim result == are_same
 
   (first, second) = (ours.sorted_by(it => it.id), theirs.sorted_by(it => it.id))
-  prove every entry: Entry {
-    first.has(entry) == ours.has(entry) and second.has(entry) == theirs.has(entry)
-  }
 
-  prove have_own_ids(first) and have_own_ids(second)
   prove if are_same { first == second } by {
     same_members_sorted(first, second, (a, b) => a.id < b.id)
   }

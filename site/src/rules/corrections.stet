@@ -51,8 +51,5 @@ pub fn entries_before(later: [Correction], entries: [Entry], through: YearMonth)
 
   kept = entries.filter(entry => not corrected.has(entry.id) and entry.date.year_month() <= through)
   restored = originals.filter(entry => entry.date.year_month() <= through)
-  prove have_own_ids(restored) and if have_own_ids(entries) { have_own_ids(kept) }
-  prove every entry in restored { corrected.has(entry.id) }
-  prove every entry in kept { not corrected.has(entry.id) }
   kept + restored
 }

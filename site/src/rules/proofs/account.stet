@@ -160,12 +160,6 @@ proof fn an_invoices_entries_can_be_replayed(account: Account, at: Size, entries
 
   claim not overdraws(entries)
 
-  prove every entry: Entry {
-    (entry.day() <= period_of(month).last) == (entry.date.year_month() <= month)
-  } by {
-    days_follow_months(entry.date, month)
-  }
-
   prove every past: Journal {
     if is_past(past, later, account.journal, month) { not overdraws(entries) }
   } by {
@@ -208,8 +202,6 @@ proof fn a_past_gives_the_total(account: Account, issued: Issued, past: Journal,
   require invoice_for(past, issued.tariff, issued.month).total() returns _
   require invoice_for(past, issued.tariff, issued.month).total() == total
   claim is_total_of(issued, total, account.journal, account.corrections)
-
-  prove comes_to(total, past, issued.tariff, issued.month)
 }
 
 proof fn every_past_gives_that_total(account: Account, issued: Issued, past: Journal, total: Aed) {
@@ -240,11 +232,7 @@ proof fn a_month_before_any_entry_is_free(journal: Journal, tariff: Tariff, mont
   claim invoice_for(journal, tariff, month).total() == 0
 
   each_lot_arrived(journal)
-  prove every entry in journal.entries { entry.day() > period_of(month).last } by {
-    days_follow_months(entry.date, month)
-  }
 
-  prove not journal.is_busy_in(month)
   busy_months_have_lines(journal, tariff, month)
 }
 

@@ -225,8 +225,6 @@ pub proof fn the_past_can_be_replayed(journal: Journal, entries: [Entry], last: 
   prove every ordered: List<Entry> {
     if is_permutation(ordered, entries) and is_in_order(ordered) { identical(ordered[..], early) }
   } by {
-    prove have_own_ids(ordered)
-    prove every entry: Entry { ordered.has(entry) == early.has(entry) }
     same_members_sorted(ordered, early, goes_before)
   }
 }
