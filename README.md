@@ -102,8 +102,9 @@ Where the brief is silent, the page decides as follows.
   date and today's names, as 2027-01-001-N1, -N2 and so on, whatever the month's revision.
 - A month's net total is its invoice plus its issued notes, and leaves out a draft.
 - A note compares the month with its last invoice or note. It has a row for each line whose amount
-  differs, and its VAT is the difference between the two. A renamed lot keeps its row, but one that's
-  removed and entered again has two.
+  differs, and its VAT is the difference between the two. A renamed lot keeps its row, and has its
+  new name there and in the CSV if the month still has it. One that's removed and entered again has
+  two rows.
 - A note's CSV has each day of a line whose quantity or amount differs. That includes free days, and
   the days of a line whose changes cancel out, so that a month's CSVs add up day by day.
 

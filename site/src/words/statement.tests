@@ -60,7 +60,7 @@ test "a note's statement has just the days that differ" (history: History, corre
   expected = (gone + right.rows).filter_map(row => {
     (before, after) = (figures_like(row, billed.rows), figures_like(row, right.rows))
     if before == after { return none }
-    named = cells_of(row, if gone.has(row) { then } else { now })
+    named = cells_of(row, if right.rows.any(it => it.item == row.item) { now } else { then })
     some(named[..3] + before.0 + after.0 + ["{Aed.units(after.1 - before.1)}"])
   })
 
