@@ -45,6 +45,12 @@ And once a month is closed:
    tariff, so nothing is billed or credited twice.
 6. An issued invoice or note reprints the same, whatever is corrected later.
 
+And when goods are renamed:
+
+7. A renaming reaches every one of that trader's lots and withdrawals of those goods, or changes
+   nothing at all.
+8. No carton is gained or lost by a renaming.
+
 Where the brief is silent, the page decides as follows.
 - The day of arrival is day 1, and the day that a pallet is emptied is charged. Free days count
   toward a lot's age, so "from day 31" means the same whatever the free period.
@@ -107,6 +113,17 @@ Where the brief is silent, the page decides as follows.
   two rows.
 - A note's CSV has each day of a line whose quantity or amount differs. That includes free days, and
   the days of a line whose changes cancel out, so that a month's CSVs add up day by day.
+
+**Renaming goods.**
+- The new name is trimmed, and mustn't be blank. Only the name changes, so withdrawals keep their
+  lots and months keep their totals. It's one step to undo, or none if they all have that name already.
+- Issued invoices and notes, and their CSVs, keep the old name, by rule 6. A closed month's entries
+  take the new one as a correction that calls for no note, and its invoice takes it if it's reopened.
+- Goods that are given the name of the trader's other goods join them, and the form says so. That's
+  refused if rule 1 would then take any withdrawal from other lots, or leave one short.
+- As in an arrival, a new name that differs from other goods only in its spaces is saved as theirs.
+- The form is refused if any lot or withdrawal of the chosen goods has been added, changed or removed
+  since it was opened.
 
 ## What's proved, and what's only tested
 All but one of the claims are in site/src/rules/. They hold for every input, short of a number that overflows or
