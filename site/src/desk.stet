@@ -11,7 +11,6 @@ import ./rules/account { Account, Draft, Party, numbered }
 import ./rules/books { Books }
 import ./rules/calendar { month_after, period_of }
 import ./rules/entries { Entry, is_bookable }
-import ./rules/invoice { invoice_for }
 import ./rules/tariff { Tariff }
 import ./sample { sample_books }
 import ./words/formats { number_of }
@@ -89,8 +88,8 @@ pub fn unreadable_texts() -> List<Text> {
 pub live month = @chosen_month else earlier(@account.next_to_issue(), @today.year_month())
 
 // A closed month's invoice stays as it was issued, while `priced` follows any corrections.
-pub live invoiced_journal = @account.journal_for(@month)
-pub live invoice = invoice_for(@invoiced_journal, @account.tariff_for(@month), @month)
+pub live invoiced = @account.invoiced(@month)
+pub live invoice = @invoiced.invoice
 pub live priced = if @account.is_closed(@month) { @account.priced(@month) } else { @invoice }
 
 live revision = @account.revision(@month)

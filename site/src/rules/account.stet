@@ -7,7 +7,9 @@ import ./calendar { days_follow_months, month_after, months_from, period_of }
 import ./corrections { Correction, entries_before, is_past, stood_before }
 import ./entries { Entry, Movement, is_bookable }
 import ./holding { held_after }
-import ./invoice { Invoice, busy_months_have_lines, invoice_for, later_entries_change_no_invoice }
+import ./invoice {
+  Invoice, Reckoning, busy_months_have_lines, invoice_for, later_entries_change_no_invoice,
+}
 import ./journal {
   Journal, agree_through, each_lot_arrived, goes_before, have_own_codes, have_own_ids, max_id,
   overdraws, share_a_code, the_past_can_be_replayed, the_past_is_settled,
@@ -125,6 +127,13 @@ pub proof fn an_issued_invoice_never_changes(issued: Issued, then: Account, now:
   claim now.invoice(issued.month) == then.invoice(issued.month)
   claim now.invoice(issued.month).tariff == issued.tariff
   claim every warehouse: Party { now.parties_for(issued.month, warehouse) == issued.parties }
+
+  // Its lines get their names from the same entries, too.
+  claim agree_through(
+    issued.month,
+    then.invoiced(issued.month).journal,
+    now.invoiced(issued.month).journal,
+  )
 
   prove then.tariff_for(issued.month) == issued.tariff
     and now.tariff_for(issued.month) == issued.tariff
@@ -450,11 +459,23 @@ pub fn Account.journal_for(self, month: YearMonth) -> Journal {
   if @is_closed(month) { Journal.empty() } else { @journal }
 }
 
+// What the page shows. The entries that name the lines come too, since they're slow to rebuild.
+pub fn Account.invoiced(self, month: YearMonth) -> Reckoning {
+  claim result.invoice == invoice_for(result.journal, result.invoice.tariff, month)
+  claim if not @is_closed(month) { identical(result.journal, @journal) }
+
+  journal = @journal_for(month)
+  Reckoning { invoice: invoice_for(journal, @tariff_for(month), month), journal }
+}
+
 pub fn Account.invoice(self, month: YearMonth) -> Invoice {
   claim result.tariff == (@issued.first_where(it => it.month >= month)?.tariff else @tariff)
   claim if not @is_closed(month) { result == invoice_for(@journal, @tariff, month) }
 
-  invoice_for(@journal_for(month), @tariff_for(month), month)
+  // So whatever is proved of this invoice is proved of the one that the page shows.
+  claim result == @invoiced(month).invoice
+
+  @invoiced(month).invoice
 }
 
 // What a month's entries cost as they now stand, whatever was billed.

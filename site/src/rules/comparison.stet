@@ -1,13 +1,9 @@
 // What a note shows: a month as it had been billed, beside the same month as it should be.
 import time { YearMonth }
 import ./account { Account }
-import ./invoice { Invoice, invoice_for }
-import ./journal { Journal }
+import ./invoice { Reckoning, invoice_for }
 import ./line { Line, Subject, flat_line, worth, worth_of }
 import ./tariff { Aed }
-
-// `journal` has the entries that the invoice was made from.
-pub data Reckoning { journal: Journal, invoice: Invoice }
 
 pub data Comparison { billed: Reckoning, right: Reckoning }
 

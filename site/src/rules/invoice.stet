@@ -22,6 +22,9 @@ pub data Invoice {
   top_up: Aed,
 }
 
+// `journal` has the entries that the invoice was made from.
+pub data Reckoning { journal: Journal, invoice: Invoice }
+
 pub fn invoice_for(journal: Journal, tariff: Tariff, month: YearMonth) -> Invoice {
   claim result.storage == storage_lines(journal.stock.lots, tariff.rates, period_of(month))
   claim (result.month, result.tariff) == (month, tariff)

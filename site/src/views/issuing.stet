@@ -92,6 +92,6 @@ action reopen() {
 }
 
 fn download_statement() {
-  text = daily_statement(desk.invoice, desk.invoiced_journal)
+  text = daily_statement(desk.invoice, desk.invoiced.journal)
   Files.download(File([text], "invoice-{desk.invoice_number}.csv"))
 }

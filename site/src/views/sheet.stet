@@ -40,7 +40,7 @@ pub view Sheet(on.open_note) {
         }
       </div>
     } else {
-      <Lines invoice={@invoice} journal={desk.invoiced_journal}/>
+      <Lines invoice={@invoice} journal={desk.invoiced.journal}/>
       <Totals invoice={@invoice}/>
       <Terms tariff={@invoice.tariff}/>
     }

@@ -1,7 +1,7 @@
 // What an invoice says about each of its lines.
 import ../rules/calendar { date_of }
-import ../rules/comparison { Comparison, Pair, Reckoning }
-import ../rules/invoice { Invoice }
+import ../rules/comparison { Comparison, Pair }
+import ../rules/invoice { Invoice, Reckoning }
 import ../rules/journal { Journal }
 import ../rules/line { Charge, Line, Subject }
 import ../rules/lot { Lot }
