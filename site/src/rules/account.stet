@@ -15,7 +15,8 @@ import ./journal {
   overdraws, share_a_code, the_past_can_be_replayed, the_past_is_settled,
 }
 import ./lot { pallets_are_settled, pallets_never_grow }
-import ./spelling { as_saved }
+import ./renaming { renamed, with_goods_renamed }
+import ./spelling { as_saved, new_name }
 import ./stock { Shortage }
 import ./tariff { Aed, Tariff }
 
@@ -289,7 +290,7 @@ spec fn may_enter(account: Account, entry: Entry) -> Bool {
   entry.id <= max_id and not any other in others(account, entry.id) { share_a_code(other, entry) }
 }
 
-// Every change to the entries comes through here.
+// Every change to a single entry comes through here.
 fn Account.rewrite(edit self, id: Int, replacement: Entry?) {
   proved require if replacement is some(entry) { entry.id == id }
   spec proposed = others(old self, id) + if replacement is some(entry) { [entry] } else { [] }
@@ -342,6 +343,22 @@ fn Account.rewrite(edit self, id: Int, replacement: Entry?) {
   }
 
   proof the_past_is_kept(before, journal, @corrections, @totals)
+  @journal = journal
+}
+
+// In a closed month it's a correction, so that what has been issued keeps the old name.
+pub fn Account.rename_goods(edit self, key: Str, typed: Str) {
+  name = new_name(key, typed, @journal.stock)
+  journal = with_goods_renamed(@journal, key, name)
+  corrected = @journal.entries.filter(
+    entry => @is_closed(entry.date.year_month()) and renamed(entry, key, name) != entry
+  )
+
+  if not corrected.is_empty() {
+    @totals = @invoice_totals()
+    @corrections.append(corrected.map(entry => Correction { id: entry.id, was: entry }))
+  }
+
   @journal = journal
 }
 

@@ -1,8 +1,9 @@
 // Compares invoices, previews, issuing, notes and refusals with the slow warehouse's.
 import json
 import time { YearMonth }
+import unicode
 import ./account { Account, Party }
-import ./acts { Act, Change, History, Terms, change_for, submit, tariff_of }
+import ./acts { Act, Change, Few, History, Offset, Terms, change_for, submit, tariff_of }
 import ./books { Books, read_backup }
 import ./calendar { date_of }
 import ./comparison { comparison_for }
@@ -10,7 +11,9 @@ import ./entries { Entry }
 import ./fixtures { dock_nine }
 import ./invoice { Invoice }
 import ./preview { preview_after }
-import ./slow_warehouse { Bill, Item, Row, bill_for, in_order, walk, written_down }
+import ./slow_warehouse {
+  Bill, Goods, Item, Row, bill_for, goods_in, in_order, walk, with_new_name, written_down,
+}
 import ./tariff { Tariff }
 
 const months = List.filled_by(4, i => YearMonth { year: 2028, month: i + 1 })
@@ -63,10 +66,22 @@ fn shares_a_code(entries: [Entry]) -> Bool {
   codes.any(code => codes.count(other => other == code) > 1)
 }
 
-data Paper { invoice: Invoice, revision: Int, from: Party, to: Party }
+// `entries` are those up to the end of its month, which its lines get their names from.
+data Paper { invoice: Invoice, entries: List<Entry>, revision: Int, from: Party, to: Party }
+
+fn through(month: YearMonth, entries: [Entry]) -> List<Entry> {
+  entries.filter(it => it.date.year_month() <= month).sorted_by(it => it.id)
+}
 
 // A credit or debit note, with the month's bill before and after it.
-data Slip { month: YearMonth, billed: Bill, right: Bill, from: Party, to: Party }
+data Slip {
+  month: YearMonth,
+  billed: Bill,
+  right: Bill,
+  entries: List<Entry>,
+  from: Party,
+  to: Party,
+}
 
 // `sent` has each issued invoice as it was on the day, with the earliest first.
 data Ledger {
@@ -83,6 +98,7 @@ fn Ledger.paper(self, invoice: Invoice) -> Paper {
   replaced = @withdrawn.last_where(it => it.invoice.month == invoice.month)
   Paper {
     invoice,
+    entries: through(invoice.month, @entries),
     revision: replaced.map(it => it.revision + 1) else 0,
     from: @warehouse,
     to: @trader,
@@ -91,8 +107,10 @@ fn Ledger.paper(self, invoice: Invoice) -> Paper {
 
 fn printed(account: Account, month: YearMonth, warehouse: Party) -> Paper {
   parties = account.parties_for(month, warehouse)
+  shown = account.invoiced(month)
   Paper {
-    invoice: account.invoice(month),
+    invoice: shown.invoice,
+    entries: through(month, shown.journal.entries),
     revision: account.revision(month),
     from: parties.from,
     to: parties.to,
@@ -124,7 +142,7 @@ fn Ledger.waiting(self) -> List<Slip> {
     right = @right_bill(month)
     if right.total == @net_total(month) { return none }
     billed = @slips.last_where(it => it.month == month)?.right else @invoiced(month)
-    Slip { month, billed, right, from: @warehouse, to: @trader }
+    Slip { month, billed, right, entries: through(month, @entries), from: @warehouse, to: @trader }
   })
 }
 
@@ -167,6 +185,7 @@ type Lateness = Int where -1 <= it <= 3
 type Step =
   | act(Act)
   | agree(Terms)
+  | rename_goods(of_lot: Nth, to: Goods)
   | rename_trader(Nth, address: Nth)
   | rename_warehouse(Nth, address: Nth)
   | issue(month: Nth, Lateness)
@@ -192,10 +211,31 @@ fn issue(month: YearMonth, lateness: Lateness, edit account: Account, edit ledge
   ledger.sent.push(ledger.paper(draft))
 }
 
+// It's allowed exactly when every carton would still leave the same lot.
+fn rename_goods(nth: Nth, to: Goods, edit account: Account, edit ledger: Ledger) {
+  lots = ledger.entries.filter_map(goods_in)
+  from = lots.get(nth % max(1, lots.size)) else return
+  proposed = with_new_name(ledger.entries, from, to)
+  is_valid = walk(proposed, ledger.tariff)?.sources == walk(ledger.entries, ledger.tariff)?.sources
+
+  before = copy account
+  account.rename_goods(unicode.name_key(from.spelling), " {to.spelling} ") catch _ {
+    expect not is_valid and account == before
+    return
+  }
+
+  expect is_valid and account.waiting() == before.waiting()
+  expect (account == before) == (proposed == ledger.entries)
+  expect account.journal.entries.sorted_by(entry => entry.id) == proposed
+  for it in months { expect account.priced(it) == before.priced(it) }
+  ledger.entries = proposed
+}
+
 fn take_step(step: Step, edit account: Account, edit ledger: Ledger) {
   match step {
     :act(act) => apply(act, edit account, edit ledger)
     :agree(terms) => (account.tariff, ledger.tariff) = (tariff_of(terms), tariff_of(terms))
+    :rename_goods(nth, to) => rename_goods(nth, to, edit account, edit ledger)
     :rename_trader(name, address) => {
       ledger.trader = Party { name: "Noor {name}", address: "TRN {address}" }
       (account.name, account.address) = (copy ledger.trader.name, copy ledger.trader.address)
@@ -245,6 +285,7 @@ fn expect_same_comparisons(account: Account, ledger: Ledger) {
       shown = comparison_for(account, month, i + 1)
       expect (as_bill(shown.billed.invoice), as_bill(shown.right.invoice))
         == (slip.billed, slip.right)
+      expect through(month, shown.right.journal.entries) == slip.entries
       rows = shown.rows()
       expect rows.sum(row => row.difference()).units == slip.right.subtotal - slip.billed.subtotal
       expect rows.all(row => rows.count(it => it.right.subject == row.billed.subject) == 1)
@@ -286,4 +327,20 @@ test "notes keep up with corrections, and never change" (before: History, rounds
   }
 
   play(before, steps + [Step.reload])
+}
+
+// Freely drawn histories seldom withdraw from two kinds of goods, which is when joining them
+// matters.
+type Withdrawals = List<(Offset, Few, Few)> where it.size <= 6
+type Renamings = List<(Nth, Goods, Step)> where it.size <= 4
+
+test "a renaming moves no carton, and changes nothing that was issued" (
+  before: History,
+  withdrawals: Withdrawals,
+  renamings: Renamings,
+) {
+  set_time_limit(2m)
+  acts = withdrawals.map(((day, nth, cartons)) => Act.record(day, :take_goods_of(nth, cartons)))
+  steps = renamings.flat_map(((nth, to, step)) => [Step.rename_goods(nth, to), step])
+  play(History { ..before, acts }, steps + [Step.reload])
 }

@@ -24,7 +24,7 @@ fn spelled(spelling: Str) -> Goods {
 
 fn shelf_of(spelling: Str) -> Int { spelled(spelling).shelf }
 
-fn goods_in(entry: Entry) -> Goods? {
+pub fn goods_in(entry: Entry) -> Goods? {
   if entry.movement is :arrival(arrival) { spelled(arrival.goods) } else { none }
 }
 
@@ -40,6 +40,29 @@ pub fn written_down(take typed: Entry, entries: [Entry]) -> Entry {
   }
 
   typed
+}
+
+// The entries once the `from` goods are called `to`.
+pub fn with_new_name(entries: [Entry], from: Goods, to: Goods) -> List<Entry> {
+  lots = entries.sorted_by(it => it.day()).filter_map(goods_in)
+  others = lots.filter(it => it.shelf != from.shelf)
+  is_kept = to.shelf == from.shelf or others.any(it => it.shelf == to.shelf)
+  name = if is_kept { to } else { others.first_where(it => it.look == to.look) else to }
+
+  var written: List<Entry> = copy entries
+  for edit entry in written {
+    if edit entry.movement is :arrival(it) {
+      if shelf_of(it.goods) == from.shelf { it.goods = name.spelling }
+    }
+
+    if edit entry.movement is :withdrawal(it) {
+      if it.source is :oldest(goods) and shelf_of(goods) == from.shelf {
+        it.source = :oldest(name.spelling)
+      }
+    }
+  }
+
+  written
 }
 
 pub type Item = storage(lot: Int) | pallets_in | cartons_out | service(entry: Int) | top_up
@@ -59,19 +82,19 @@ fn unload(edit pallets: List<Pallet>, lot: Int, arrival: Arrival) {
   }
 }
 
-// Takes a carton from the emptiest pallet of the first matching lot.
-fn take_carton(edit pallets: List<Pallet>, withdrawal: Withdrawal) -> Bool {
+// Takes a carton from the emptiest pallet of the first matching lot, and returns that lot.
+fn take_carton(edit pallets: List<Pallet>, withdrawal: Withdrawal) -> Int? {
   first = pallets.first_where(
     pallet => pallet.load > 0 and match withdrawal.source {
       :oldest(goods) => shelf_of(pallet.arrival.goods) == shelf_of(goods)
       :lot(id) => pallet.lot == id
     }
-  ) else return false
+  ) else return none
 
   lot = first.lot
-  at = pallets.find_last_where(pallet => pallet.lot == lot and pallet.load > 0) else return false
+  at = pallets.find_last_where(pallet => pallet.lot == lot and pallet.load > 0) else return none
   pallets[at].load -= 1
-  true
+  lot
 }
 
 fn rent(pallet: Pallet, usual: Rates) -> Int {
@@ -92,10 +115,13 @@ fn tally(edit rows: List<Row>, date: Date, item: Item, rate: Int) {
   }
 }
 
+// `sources` has the lot of each carton that left, in turn.
+pub data Walked { rows: List<Row>, sources: List<Int> }
+
 // All that's charged from January to April 2028, or none if a picker ever finds no carton to take.
 // The entries are in the order that they were made.
-pub fn walk(entries: [Entry], tariff: Tariff) -> List<Row>? {
-  var pallets = List<Pallet>(), all_rows = List<Row>()
+pub fn walk(entries: [Entry], tariff: Tariff) -> Walked? {
+  var pallets = List<Pallet>(), all_rows = List<Row>(), sources = List<Int>()
   (rate_in, rate_out) = (tariff.handling_in.units, tariff.handling_out.units)
   for today in date("2028-01-01").through(date("2028-04-30")) {
     var rows = List<Row>()
@@ -119,7 +145,7 @@ pub fn walk(entries: [Entry], tariff: Tariff) -> List<Row>? {
 
       :withdrawal(withdrawal) = entry.movement else continue
       for _ in 0..withdrawal.cartons {
-        if not take_carton(edit pallets, withdrawal) { return none }
+        sources.push(try take_carton(edit pallets, withdrawal))
         if rate_out > 0 { tally(edit rows, today, :cartons_out, rate_out) }
       }
     }
@@ -128,12 +154,12 @@ pub fn walk(entries: [Entry], tariff: Tariff) -> List<Row>? {
     all_rows.append(rows)
   }
 
-  all_rows
+  Walked { rows: all_rows, sources }
 }
 
 pub fn bill_for(entries: [Entry], tariff: Tariff, month: YearMonth) -> Bill {
   walked = walk(entries, tariff) else panic("these entries were accepted")
-  var rows = walked.filter(row => row.date.month == month.month)
+  var rows = walked.rows.filter(row => row.date.month == month.month)
   shortfall = tariff.minimum.units - rows.sum(row => row.quantity * row.rate)
   if shortfall > 0 and not rows.is_empty() {
     rows.push(Row { date: month.last_day(), item: :top_up, quantity: 1, rate: shortfall })

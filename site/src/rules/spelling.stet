@@ -25,6 +25,15 @@ pub fn as_saved(entry: Entry, stock: Stock) -> Entry {
   Entry { ..entry, movement: :arrival(Arrival { ..typed, goods }) }
 }
 
+// The name that's saved when the goods with that key are renamed.
+pub fn new_name(key: Str, typed: Str, stock: Stock) -> Text {
+  name = unicode.trim(typed)
+
+  // Older books can have look-alikes, which a change of capitals mustn't join.
+  if unicode.name_key(name) == key { return name }
+  goods_for(name, stock.lots.filter(lot => lot.goods_key != key))
+}
+
 // The form trims a name, which isn't a change by the clerk.
 fn keeps_goods(stock: Stock, id: Int, goods: Str) -> Bool {
   stock.lot(id) is some(lot) and unicode.trim(lot.arrival.goods) == unicode.trim(goods)
