@@ -247,6 +247,7 @@ pub type Form =
   | new_withdrawal
   | new_service
   | entry(Entry)
+  | rename_goods
   | notes
   | tariff
   | new_trader
@@ -258,7 +259,7 @@ pub type Form =
 
 pub var form: Form? = none
 
-// Whom a form is for, and what saving it would write over. An entry's form checks its own entry.
+// Whom a form is for, and what saving it would write over. A form for entries checks those itself.
 type Basis =
   | nothing
   | entries(position: Int, name: Text)
@@ -269,7 +270,8 @@ type Basis =
 
 fn basis_of(chosen: Form) -> Basis {
   match chosen {
-    :new_arrival | :new_withdrawal | :new_service | :entry(_) => :entries(@position, @account.name)
+    :new_arrival | :new_withdrawal | :new_service | :entry(_) | :rename_goods =>
+      :entries(@position, @account.name)
     :notes => :notes(@position, @account.name, @account.corrections.size, @waiting)
     :tariff => :tariff(@position, @account.name, @account.tariff)
     :trader => :trader(@position, @account.name, @account.address)

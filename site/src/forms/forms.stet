@@ -7,6 +7,7 @@ import ./arrival_form { ArrivalForm }
 import ./books_forms { FreshStartForm, RestoreDialog }
 import ./notes_form { NotesForm }
 import ./party_forms { NewTraderForm, TraderForm, WarehouseForm }
+import ./rename_form { RenameForm }
 import ./service_form { ServiceForm }
 import ./tariff_form { TariffForm }
 import ./withdrawal_form { WithdrawalForm }
@@ -18,6 +19,7 @@ pub view OpenForm() {
     :new_arrival => <ArrivalForm editing={none} arrival={none}/>
     :new_withdrawal => <WithdrawalForm editing={none} withdrawal={none}/>
     :new_service => <ServiceForm editing={none} service={none}/>
+    :rename_goods => <RenameForm/>
     :notes => <NotesForm/>
     :tariff => <TariffForm tariff={desk.account.tariff}/>
     :new_trader => <NewTraderForm/>

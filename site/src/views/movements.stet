@@ -73,6 +73,11 @@ pub view Movements() {
   live table = data_table.table(@rows, row => "{row.id}", @columns)
 
   <div class="panel">
+    if not desk.account.journal.stock.lots.is_empty() {
+      <button class="rename screen-only" on.click={desk.open_form(:rename_goods)}>
+        <Icon name={icons.text_cursor_input}/>"Rename goods"
+      </button>
+    }
     <DataTable
       table={@table}
       label="Movements"

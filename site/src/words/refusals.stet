@@ -4,6 +4,7 @@ import ../rules/account { Refusal }
 import ../rules/books { Flaw, Sent, SentNote }
 import ../rules/calendar { date_of }
 import ../rules/journal { Journal }
+import ../rules/renaming { Obstacle }
 import ../rules/stock { Shortage, Wanted, wanted_from }
 import ./formats { counted, full_date, month_title }
 import ./notes { note_number }
@@ -16,6 +17,16 @@ pub fn explain(refusal: Refusal, journal: Journal, changed: Int) -> Text {
     :entry_gone => "This entry has been changed or removed in another tab."
     :out_of_ids => "This trader's entries have used up their numbers. Add this under a new trader."
   }
+}
+
+pub fn explain_obstacle(obstacle: Obstacle, name: Str, journal: Journal) -> Text {
+  harm = match obstacle {
+    :blank_name => return "The name is blank."
+    :short(shortage) => explain_left_short(shortage, journal)
+    :redrawn(day) => "That would take a withdrawal on {full_date(date_of(day))} from other lots."
+  }
+
+  "These goods would join those already called {name}, and leave oldest first with them. {harm} Choose another name, or first name the lots in the withdrawals."
 }
 
 // `noted` is a month with an issued note, which reopening `month` would open.
@@ -64,12 +75,16 @@ fn explain_lost_invoices(lost: [Sent]) -> Text {
 
 fn explain_shortage(shortage: Shortage, journal: Journal, changed: Int) -> Text {
   order = shortage.order
-  (what, day) = (name_of(wanted_from(order.source), journal), full_date(date_of(order.day)))
-  if order.id == changed {
-    if shortage.available == 0 { return "On {day} there's nothing to take from {what}." }
-    return "On {day} you can take only {counted(shortage.available, "carton")} from {what}."
-  }
+  if order.id != changed { return explain_left_short(shortage, journal) }
 
+  (what, day) = (name_of(wanted_from(order.source), journal), full_date(date_of(order.day)))
+  if shortage.available == 0 { return "On {day} there's nothing to take from {what}." }
+  "On {day} you can take only {counted(shortage.available, "carton")} from {what}."
+}
+
+fn explain_left_short(shortage: Shortage, journal: Journal) -> Text {
+  order = shortage.order
+  (what, day) = (name_of(wanted_from(order.source), journal), full_date(date_of(order.day)))
   missing = counted(order.cartons - shortage.available, "carton")
   "That would leave the withdrawal from {what} on {day} short by {missing}."
 }

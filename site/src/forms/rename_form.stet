@@ -1,0 +1,92 @@
+// Gives all of a trader's lots and withdrawals of some goods a new name.
+import unicode
+import widgets/toasts
+import ../desk
+import ../rules/account { Account }
+import ../rules/entries { Entry }
+import ../rules/renaming { entries_of, renamed, with_goods_renamed }
+import ../rules/spelling { new_name }
+import ../words/formats { counted }
+import ../words/refusals { explain_obstacle }
+import ./frame { FormDialog, Problem }
+
+type Trial = refused(why: Text) | accepted(effect: Text)
+
+type Outdated {}
+
+pub view RenameForm() {
+  var opened_on = desk.account.journal
+  live goods = @opened_on.stock.goods_after(desk.today.day_number())
+
+  var key: Text = @goods.first()?.key else ""
+  var typed = ""
+  var was_sent = false
+
+  live covered = entries_of(@opened_on, @key)
+  live name = new_name(@key, @typed, desk.account.journal.stock)
+  live trial: Trial = if entries_of(desk.account.journal, @key) != @covered {
+    :refused("These goods have changed since the form was opened. Cancel, and open it again.")
+  } else if @typed.is_empty() and not @was_sent {
+    :accepted(coverage(@covered))
+  } else {
+    try_out(desk.account, @covered, @key, @name)
+  }
+
+  fn save() {
+    @was_sent = true
+    if @trial is :refused(_) { return }
+    (seen, chosen, entered, saved) = (@covered, @key, @typed, @name)
+    if seen.all(entry => renamed(entry, chosen, saved) == entry) {
+      desk.close_form()
+      toasts.show("The goods already have that name.")
+      return
+    }
+
+    // Another tab may have got in first. The trial then runs again, and says why it's refused.
+    desk.change_account(account => {
+      if entries_of(account.journal, chosen) != seen { fail Outdated {} }
+      account.rename_goods(chosen, entered)
+    }) catch _ {
+      return
+    }
+
+    desk.close_form()
+    desk.offer_undo("Renamed the goods to {saved}.")
+  }
+
+  <FormDialog title="Rename goods" submit="Save" on.submit={save()}>
+    <label>
+      "Goods"
+      <select autofocus value={edit @key}>
+        for it in @goods key it.key { <option value={it.key}>{it.name}</option> }
+      </select>
+    </label>
+    <label>"New name" <input required dir="auto" value={edit @typed}/></label>
+    match @trial {
+      :refused(why) => <Problem text={why}/>
+      :accepted(effect) => <p class="alert effect" role="status">{effect}</p>
+    }
+  </FormDialog>
+}
+
+fn coverage(covered: [Entry]) -> Text {
+  lots = covered.count(entry => entry.movement is :arrival(_))
+  "This covers {counted(lots, "lot")} and {counted(covered.size - lots, "withdrawal")}."
+}
+
+fn try_out(account: Account, covered: [Entry], key: Str, name: Str) -> Trial {
+  journal = with_goods_renamed(account.journal, key, name) catch obstacle {
+    return :refused(explain_obstacle(obstacle, name, account.journal))
+  }
+
+  var effects: List<Text> = [coverage(covered)]
+  if entries_of(journal, unicode.name_key(name)).size > covered.size {
+    effects.push("They'll join the goods already called {name}, and keep their lots.")
+  }
+
+  if covered.any(entry => account.is_closed(entry.date.year_month())) {
+    effects.push("Issued invoices and notes keep the name that they were sent with.")
+  }
+
+  :accepted(effects.join("\n"))
+}
