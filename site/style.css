@@ -56,6 +56,7 @@ html, body { background: var(--desk); font-variant-numeric: tabular-nums }
 }
 
 .form-dialog .effect { white-space: pre-line }
+.form-dialog .alert { overflow-wrap: anywhere }
 .form-dialog h2 { font-family: var(--font-heading); font-size: 1.4rem }
 
 .fields { display: grid; grid-template-columns: repeat(2, minmax(0, 1fr)); align-items: end; gap: 0.85rem 1rem }

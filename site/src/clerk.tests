@@ -101,3 +101,10 @@ pub fn issue_notes(tab: BrowserTab, reason: Str) {
   tab.type("Reason", reason)
   tab.click("Issue")
 }
+
+// Every word of the open invoice or note and of its CSV, and the CSV's name.
+pub fn reprint(tab: BrowserTab) -> (List<Text>, Text, Text) {
+  tab.click("Download the days as CSV")
+  file = tab.downloads().last() else panic("nothing was downloaded")
+  (tab.texts(css(".sheet > :not(.screen-only)")), file.text(), file.name)
+}

@@ -51,7 +51,7 @@ pub view RenameForm() {
     }
 
     desk.close_form()
-    desk.offer_undo("Renamed the goods to {saved}.")
+    desk.offer_undo("Renamed the goods.")
   }
 
   <FormDialog title="Rename goods" submit="Save" on.submit={save()}>
@@ -81,7 +81,9 @@ fn try_out(account: Account, covered: [Entry], key: Str, name: Str) -> Trial {
 
   var effects: List<Text> = [coverage(covered)]
   if entries_of(journal, unicode.name_key(name)).size > covered.size {
-    effects.push("They'll join the goods already called {name}, and keep their lots.")
+    effects.push(
+      "These goods will join those already called {name}. Each withdrawal keeps its lots."
+    )
   }
 
   if covered.any(entry => account.is_closed(entry.date.year_month())) {

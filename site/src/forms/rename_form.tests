@@ -1,7 +1,10 @@
-// The owner's cases for renaming goods, with the figures that they gave.
+// The owner's cases for renaming goods, with the figures that they gave, and then the cases that
+// they left open.
 import csv
 import test_tabs { BrowserTab, css, open_tab }
-import ../clerk { backup_of, choose, enter_lot, fill_in_withdrawal, restore, start_afresh }
+import ../clerk {
+  backup_of, choose, enter_lot, fill_in_withdrawal, issue_notes, reprint, restore, start_afresh,
+}
 
 with test_tabs
 
@@ -47,9 +50,7 @@ fn lines(tab: BrowserTab) -> List<Text> {
 }
 
 fn items_in_csv(tab: BrowserTab, lot: Str) -> Set<Text> {
-  tab.click("Download the days as CSV")
-  file = tab.downloads().last() else panic("nothing was downloaded")
-  Set.of(csv.rows(file.text(), ',').filter(row => row[2] == lot).map(row => row[1]))
+  Set.of(csv.rows(reprint(tab).1, ',').filter(row => row[2] == lot).map(row => row[1]))
 }
 
 const first_spellings: List<Text> = ["ceylon TAE", "Ceylon tae", "ceylon TAE", "Ceylon tae"]
@@ -178,4 +179,113 @@ test "goods can be given an Arabic name on a phone, and keep their own terms" {
   expect tab.is_visible("L-104 · in 9 Feb 2027 · own rates")
   expect tab.texts(css(".due strong")) == ["AED 3,613.79"]
   expect items_in_csv(tab, "L-104") == Set.of([Text("تمر مجهول")])
+}
+
+fn january_and_its_note(tab: BrowserTab) -> List<(List<Text>, Text, Text)> {
+  tab.click("Invoice")
+  while tab.texts(css(".month-picker strong")) != ["January 2027"] { tab.click("Previous month") }
+  invoice = reprint(tab)
+  tab.click("Notes")
+  [invoice, reprint(tab)]
+}
+
+test "an issued invoice and note keep the old name, and no note or question comes of it" {
+  set_time_limit(2m)
+  tab = open_tab("/")
+  fill_in_withdrawal(tab, "2027-01-20", "Ceylon tea (350)", "40")
+  tab.click("Save as a correction")
+  issue_notes(tab, "Late delivery note")
+  sent = january_and_its_note(tab)
+  expect sent.all(paper => paper.1.contains("Ceylon tea"))
+
+  expect fill_in(tab, "Ceylon tea", "Black tea") == [
+    "This covers 2 lots and 4 withdrawals. Issued invoices and notes keep the name that they were sent with.",
+  ]
+  tab.click("Save")
+  expect named(tab).count(it => it == "Black tea") == 6 and not tab.is_visible("See the notes")
+  expect january_and_its_note(tab) == sent
+  tab.click("Undo last change")
+  expect named(tab).count(it => it == "Ceylon tea") == 6
+  tab.click("Redo")
+
+  other = open_tab("/", browser: "another")
+  restore(other, backup_of(tab))
+  expect lines(other)[0].starts_with("Black tea") and other.is_visible("Issue invoice")
+  expect january_and_its_note(other) == sent
+  other.click("Invoice")
+  expect other.texts(css(".bay .name"))[0] == "L-101 Black tea"
+}
+
+test "goods join others of the new name, unless a withdrawal would then change its lots" {
+  tab = with_mistyped_tea()
+  is_newest = each(true, false)
+  enter_lot(tab, "C", "Ceylon tea", if is_newest { "2027-02-11" } else { "2027-02-09" })
+  said = fill_in(tab, "Ceylon tae", each("Ceylon tea", "Ceylon  tea"))
+  tab.click("Save")
+
+  if is_newest {
+    expect said == [
+      "This covers 2 lots and 2 withdrawals. These goods will join those already called Ceylon tea. Each withdrawal keeps its lots.",
+    ]
+    tab.click("Rename goods")
+    expect tab.texts(css("dialog option")) == ["Ceylon tea"]
+  } else {
+    expect said == [
+      "These goods would join those already called Ceylon tea, and oldest first would draw on both. That would take a withdrawal on 20 Feb 2027 from other lots. Choose another name, or first edit the withdrawals to name their lots.",
+    ]
+  }
+
+  tab.click("Cancel")
+  expect named(tab).count(it => it == "Ceylon tea") == if is_newest { 5 } else { 1 }
+  expect tab.is_visible("400 from A, 50 from B (oldest first)")
+}
+
+test "a renaming that would leave a named lot short says which" {
+  tab = with_mistyped_tea()
+  enter_lot(tab, "C", "Rice", "2027-01-20", cartons: "40")
+  fill_in_withdrawal(tab, "2027-02-26", "Rice (40)", "5")
+  tab.type("From", "C, in 20 Jan (40)")
+  tab.click("Save withdrawal")
+  expect fill_in(tab, "Rice", "Ceylon tae")[0]
+    .contains("That would leave the withdrawal from lot C on 26 Feb 2027 short by 5 cartons.")
+}
+
+test "the sample is still untouched after goods are given the name that they have" {
+  tab = open_tab("/")
+  rename(tab, "Ceylon tea", "Ceylon tea ")
+  expect tab.is_visible("Start your own books") and tab.is_disabled("Undo last change")
+  expect tab.is_visible("The goods already have that name.")
+}
+
+type Meanwhile = rename_them | change_their_capitals | add_a_lot | rename_others
+
+test "a form doesn't write over what another tab has done to its goods" {
+  (first, second) = (open_tab("/"), open_tab("/"))
+  _ = fill_in(first, "Air fryers", "Fryers")
+  meanwhile = each(Meanwhile.all)
+  match meanwhile {
+    :rename_them => rename(second, "Air fryers", "Ovens")
+    :change_their_capitals => rename(second, "Air fryers", "AIR FRYERS")
+    :add_a_lot => enter_lot(second, "Z", "Air fryers", "2027-02-27")
+    :rename_others => rename(second, "Ceylon tea", "Tea")
+  }
+
+  before = named(second)
+  first.click("Save")
+  expect first.count(css("dialog .alert.danger")) == if meanwhile == :rename_others { 0 } else { 1 }
+  expect named(second) == before.map(it => if meanwhile == :rename_others and it == "Air fryers" {
+    Text("Fryers")
+  } else {
+    copy it
+  })
+}
+
+test "a long name is taken whole, and the form still fits a phone" {
+  tab = open_tab("/")
+  tab.resize(360, 740)
+  long = "x".repeat(120)
+  rename(tab, "Ceylon tea", long)
+  expect named(tab).count(it => it == long) == 5
+  expect fill_in(tab, "Air fryers", long)[0].contains(long)
+  expect not tab.overflows_horizontally(css("dialog"))
 }

@@ -3,7 +3,7 @@ import csv
 import test_tabs { BrowserTab, css, open_tab }
 import ../clerk {
   add_late_service, backup_of, correct, enter_lot, fill_in_lot, fill_in_withdrawal, issue_notes,
-  rename_trader, restore, set_first_rate, start_afresh, with_two_months_issued,
+  rename_trader, reprint, restore, set_first_rate, start_afresh, with_two_months_issued,
 }
 import ../rules/tariff { Aed }
 
@@ -24,13 +24,6 @@ fn rows(tab: BrowserTab) -> List<Text> {
   tab.texts(css(".differences strong, .sums th, .differences td"))
     .chunks(4)
     .map(it => it.join(" | "))
-}
-
-// Every word of the open invoice or note and of its CSV, and the CSV's name.
-fn reprint(tab: BrowserTab) -> (List<Text>, Text, Text) {
-  tab.click("Download the days as CSV")
-  file = tab.downloads().last() else panic("nothing was downloaded")
-  (tab.texts(css(".sheet > :not(.screen-only)")), file.text(), file.name)
 }
 
 fn open_invoice(tab: BrowserTab, month: Str) {

@@ -26,7 +26,7 @@ pub fn explain_obstacle(obstacle: Obstacle, name: Str, journal: Journal) -> Text
     :redrawn(day) => "That would take a withdrawal on {full_date(date_of(day))} from other lots."
   }
 
-  "These goods would join those already called {name}, and leave oldest first with them. {harm} Choose another name, or first name the lots in the withdrawals."
+  "These goods would join those already called {name}, and oldest first would draw on both. {harm} Choose another name, or first edit the withdrawals to name their lots."
 }
 
 // `noted` is a month with an issued note, which reopening `month` would open.
