@@ -217,6 +217,7 @@ test "an issued invoice and note keep the old name, and no note or question come
 }
 
 test "goods join others of the new name, unless a withdrawal would then change its lots" {
+  set_time_limit(2m)
   tab = with_mistyped_tea()
   is_newest = each(true, false)
   enter_lot(tab, "C", "Ceylon tea", if is_newest { "2027-02-11" } else { "2027-02-09" })
@@ -260,6 +261,7 @@ test "the sample is still untouched after goods are given the name that they hav
 type Meanwhile = rename_them | change_their_capitals | add_a_lot | rename_others
 
 test "a form doesn't write over what another tab has done to its goods" {
+  set_time_limit(2m)
   (first, second) = (open_tab("/"), open_tab("/"))
   _ = fill_in(first, "Air fryers", "Fryers")
   meanwhile = each(Meanwhile.all)

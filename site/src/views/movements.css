@@ -1,2 +1,1 @@
 .row-buttons { display: inline-flex; align-items: center; gap: 0.25rem }
-.rename { margin-bottom: 0.75rem }

@@ -73,16 +73,18 @@ pub view Movements() {
   live table = data_table.table(@rows, row => "{row.id}", @columns)
 
   <div class="panel">
-    if not desk.account.journal.stock.lots.is_empty() {
-      <button class="rename screen-only" on.click={desk.open_form(:rename_goods)}>
-        <Icon name={icons.text_cursor_input}/>"Rename goods"
-      </button>
-    }
     <DataTable
       table={@table}
       label="Movements"
       empty="Nothing has moved yet. Start with an arrival."
     >
+      view buttons() {
+        if not desk.account.journal.stock.lots.is_empty() {
+          <button on.click={desk.open_form(:rename_goods)}>
+            <Icon name={icons.text_cursor_input}/>"Rename goods"
+          </button>
+        }
+      }
       view cell(row, field) {
         match field {
           "date" => "{full_date(row.date)}"
