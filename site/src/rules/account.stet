@@ -6,7 +6,7 @@ import unicode
 import ./calendar { days_follow_months, month_after, months_from, period_of }
 import ./corrections { Correction, entries_before, is_past, stood_before }
 import ./entries { Entry, Movement, is_bookable }
-import ./holding { held_after }
+import ./holding { held_after, holding_of }
 import ./invoice {
   Invoice, Reckoning, busy_months_have_lines, invoice_for, later_entries_change_no_invoice,
 }
@@ -15,7 +15,7 @@ import ./journal {
   overdraws, share_a_code, the_past_can_be_replayed, the_past_is_settled,
 }
 import ./lot { pallets_are_settled, pallets_never_grow }
-import ./renaming { renamed, with_goods_renamed }
+import ./renaming { after_renaming, are_same_lots, keeps_draws, renamed, with_goods_renamed }
 import ./spelling { as_saved, new_name }
 import ./stock { Shortage }
 import ./tariff { Aed, Tariff }
@@ -348,17 +348,56 @@ fn Account.rewrite(edit self, id: Int, replacement: Entry?) {
 
 // In a closed month it's a correction, so that what has been issued keeps the old name.
 pub fn Account.rename_goods(edit self, key: Str, typed: Str) {
+  spec saved = new_name(key, typed, old @journal.stock)
+  claim succeeds == (not saved.is_empty() and keeps_draws(old @journal.entries, key, saved))
+
+  // It reaches every entry of those goods and no other, or else it changes nothing.
+  claim if succeeds {
+    identical(@journal.entries, (old @journal.entries).map(it => after_renaming(it, key, saved)))
+  } else {
+    identical(self, old self)
+  }
+
+  claim identical(self, Account {
+    ..old self,
+    journal: @journal,
+    corrections: @corrections,
+    totals: @totals,
+  })
+
+  // No carton is gained or lost, or leaves another lot or on another day.
+  claim @journal.stock.left() == old @journal.stock.left()
+  claim are_same_lots(
+    (old @journal.stock.lots).map(holding_of),
+    @journal.stock.lots.map(holding_of),
+  )
+
   name = new_name(key, typed, @journal.stock)
   journal = with_goods_renamed(@journal, key, name)
   corrected = @journal.entries.filter(
     entry => @is_closed(entry.date.year_month()) and renamed(entry, key, name) != entry
   )
 
+  spec before = self
   if not corrected.is_empty() {
     @totals = @invoice_totals()
     @corrections.append(corrected.map(entry => Correction { id: entry.id, was: entry }))
   }
 
+  spec added = @corrections[before.corrections.size..]
+  proof a_renaming_can_be_taken_back(before, journal, added, key, name)
+  prove every as_of in 0..=before.corrections.size {
+    every entry: Entry {
+      if before.is_closed(entry.date.year_month()) {
+        stood_before(@corrections[as_of..], journal.entries, entry)
+          == stood_before(before.corrections[as_of..], before.journal.entries, entry)
+      }
+    }
+  } by {
+    prove identical(@corrections[as_of..], (before.corrections[as_of..] + added)[..])
+  }
+
+  proof the_past_is_kept(before, journal, @corrections, @totals)
   @journal = journal
 }
 

@@ -1,10 +1,15 @@
 // Giving goods another name, which has to leave every withdrawal with the lots that it had.
 import unicode
 import ./calendar { Day }
-import ./entries { Arrival, Entry, Withdrawal }
-import ./journal { Journal }
+import ./entries { Arrival, Entry, Withdrawal, key_of }
+import ./holding { Holding, drawn_on, held_after, holding_of, is_covered, share_of, spare_in }
+import ./journal {
+  Journal, cartons_gained, have_own_ids, is_in_order, there_is_one_order, goes_before,
+}
 import ./lot { Lot }
 import ./stock { Shortage }
+
+part proofs/renaming
 
 // The last two come of joining other goods, whose lots are then drawn on oldest first too.
 pub type Obstacle = blank_name | short(Shortage) | redrawn(Day)
@@ -23,7 +28,34 @@ pub fn entries_of(journal: Journal, key: Str) -> List<Entry> {
 }
 
 // A withdrawal from a named lot has no name of its own, and follows its lot's.
+spec fn goods_named_by(entry: Entry) -> Text? {
+  match entry.movement {
+    :arrival(it) => it.goods
+    :withdrawal(it) => if it.source is :oldest(goods) { goods } else { none }
+    :service(_) => none
+  }
+}
+
+spec fn with_name(entry: Entry, name: Str) -> Entry {
+  match entry.movement {
+    :arrival(it) => Entry { ..entry, movement: :arrival(Arrival { ..it, goods: name }) }
+    :withdrawal(it) => Entry {
+      ..entry,
+      movement: :withdrawal(Withdrawal { ..it, source: :oldest(name) }),
+    }
+    :service(_) => entry
+  }
+}
+
+// What an entry should be once the goods with that key have that name.
+pub spec fn after_renaming(entry: Entry, key: Str, name: Str) -> Entry {
+  is_covered_by_it = goods_named_by(entry) is some(goods) and key_of(goods) == key
+  if is_covered_by_it { with_name(entry, name) } else { entry }
+}
+
 pub fn renamed(entry: Entry, key: Str, name: Str) -> Entry {
+  claim identical(result, after_renaming(entry, key, name))
+
   match entry.movement {
     :arrival(it) if unicode.name_key(it.goods) == key => Entry {
       ..entry,
@@ -37,11 +69,40 @@ pub fn renamed(entry: Entry, key: Str, name: Str) -> Entry {
   }
 }
 
+// They're the same lots, with the same cartons leaving on the same days, whatever they're called.
+pub spec fn are_same_lots(then: [Holding], now: [Holding]) -> Bool {
+  now.size == then.size and every i, it in now {
+    identical(then[i], Holding {
+      ..it,
+      arrival: Arrival { ..it.arrival, goods: then[i].arrival.goods },
+    })
+  }
+}
+
+// Played under the new name, every withdrawal would come from the lots that it does now.
+pub spec fn keeps_draws(entries: [Entry], key: Str, name: Str) -> Bool {
+  proposed = entries.map(entry => after_renaming(entry, key, name))
+  is_covered(proposed) and are_same_lots(held_after(entries), held_after(proposed))
+}
+
 pub fn with_goods_renamed(journal: Journal, key: Str, name: Str) -> Journal {
+  claim succeeds == (not name.is_empty() and keeps_draws(journal.entries, key, name))
+  claim if succeeds {
+    identical(result.entries, journal.entries.map(entry => after_renaming(entry, key, name)))
+      and are_same_lots(journal.stock.lots.map(holding_of), result.stock.lots.map(holding_of))
+      and result.stock.left() == journal.stock.left()
+  }
+
   if name.is_empty() { fail Obstacle.blank_name }
 
   entries = journal.entries.map(entry => renamed(entry, key, name))
+  spec proposed = entries
+  prove identical(proposed, journal.entries.map(entry => after_renaming(entry, key, name)))
+  proof the_order_is_kept(journal, entries, key, name)
+  proof there_is_one_order(entries, entries)
   replayed = Journal.of(entries) catch shortage { fail Obstacle.short(shortage) }
+  proof permutation_sorted(replayed.entries, proposed, goes_before)
+  proof lots_take_the_name(journal.entries, key, name)
   (before, after) = (journal.stock.lots, replayed.stock.lots)
   if before.map(lot => lot.picks) != after.map(lot => lot.picks) {
     fail Obstacle.redrawn(first_redrawn(before, after))

@@ -146,6 +146,31 @@ proof fn the_past_is_kept(
   }
 }
 
+// Corrections that were `added` together can be taken back together.
+proof fn a_renaming_can_be_taken_back(
+  then: Account,
+  journal: Journal,
+  added: [Correction],
+  key: Str,
+  name: Str,
+) {
+  spec entries = then.journal.entries
+
+  require identical(journal.entries, entries.map(it => after_renaming(it, key, name)))
+  require every it in added { it.was is some(was) and entries.has(was) }
+  require every entry in entries {
+    if then.is_closed(entry.date.year_month()) and after_renaming(entry, key, name) != entry {
+      added.any(it => it.id == entry.id)
+    }
+  }
+
+  claim every entry: Entry {
+    if then.is_closed(entry.date.year_month()) {
+      stood_before(added, journal.entries, entry) == entries.has(entry)
+    }
+  }
+}
+
 proof fn an_invoices_entries_can_be_replayed(account: Account, at: Size, entries: [Entry]) {
   require at < account.issued.size
     and is_sound(account.journal, account.issued, account.corrections)

@@ -176,7 +176,7 @@ pub proof fn goods_are_there_when_they_move(journal: Journal, entry: Entry) {
   }
 }
 
-proof fn there_is_one_order(ordered: [Entry], entries: [Entry]) {
+pub proof fn there_is_one_order(ordered: [Entry], entries: [Entry]) {
   require is_permutation(ordered, entries) and is_in_order(ordered) and have_own_ids(ordered)
   claim overdraws(entries) == not is_covered(ordered)
 
