@@ -1,13 +1,19 @@
 // Giving goods another name, which has to leave every withdrawal with the lots that it had.
+import time { YearMonth }
 import unicode
-import ./calendar { Day }
+import ./calendar { Day, Period, period_of }
 import ./entries { Arrival, Entry, Withdrawal, key_of }
 import ./holding { Holding, drawn_on, held_after, holding_of, is_covered, share_of, spare_in }
+import ./invoice { busy_months_have_lines, invoice_for }
 import ./journal {
   Journal, cartons_gained, have_own_ids, is_in_order, there_is_one_order, goes_before,
 }
+import ./line { worth_of }
 import ./lot { Lot }
-import ./stock { Shortage }
+import ./stock { Shortage, is_source }
+import ./storage { storage_charge, storage_line, storage_lines }
+import ./tariff { Rates, Tariff }
+import ./work { fils_for_work }
 
 part proofs/renaming
 
@@ -49,8 +55,8 @@ spec fn with_name(entry: Entry, name: Str) -> Entry {
 
 // What an entry should be once the goods with that key have that name.
 pub spec fn after_renaming(entry: Entry, key: Str, name: Str) -> Entry {
-  is_covered_by_it = goods_named_by(entry) is some(goods) and key_of(goods) == key
-  if is_covered_by_it { with_name(entry, name) } else { entry }
+  is_named = goods_named_by(entry) is some(goods) and key_of(goods) == key
+  if is_named { with_name(entry, name) } else { entry }
 }
 
 pub fn renamed(entry: Entry, key: Str, name: Str) -> Entry {
@@ -109,6 +115,43 @@ pub fn with_goods_renamed(journal: Journal, key: Str, name: Str) -> Journal {
   }
 
   replayed
+}
+
+// So only the name of other goods is ever refused. A new one, or new capitals, will always do.
+pub proof fn an_unused_name_keeps_draws(journal: Journal, key: Str, name: Str) {
+  require every lot in journal.stock.lots { lot.goods_key == key or lot.goods_key != key_of(name) }
+  claim keeps_draws(journal.entries, key, name)
+
+  draws_follow_the_name(journal.entries, key, name)
+}
+
+pub proof fn a_renaming_changes_no_total(
+  journal: Journal,
+  key: Str,
+  name: Str,
+  tariff: Tariff,
+  month: YearMonth,
+) {
+  require with_goods_renamed(journal, key, name) returns _
+
+  spec after = with_goods_renamed(journal, key, name)
+
+  require invoice_for(journal, tariff, month) returns _
+    and invoice_for(after, tariff, month) returns _
+
+  spec (then, now) = (invoice_for(journal, tariff, month), invoice_for(after, tariff, month))
+
+  require then.total() returns _ and now.total() returns _
+
+  claim now.storage == then.storage and now.total() == then.total()
+
+  storage_ignores_names(journal.stock.lots, after.stock.lots, tariff.rates, period_of(month))
+  work_ignores_names(journal.entries, key, name, tariff, month)
+  prove worth_of(now.work) == worth_of(then.work)
+  busy_months_have_lines(journal, tariff, month)
+  busy_months_have_lines(after, tariff, month)
+  prove after.is_busy_in(month) == journal.is_busy_in(month)
+  prove now.subtotal() == then.subtotal()
 }
 
 // The day of the earliest withdrawal whose lots differ.

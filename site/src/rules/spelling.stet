@@ -27,6 +27,13 @@ pub fn as_saved(entry: Entry, stock: Stock) -> Entry {
 
 // The name that's saved when the goods with that key are renamed.
 pub fn new_name(key: Str, typed: Str, stock: Stock) -> Text {
+  // It's what was typed, unless that reads like other goods of the trader's.
+  claim result == unicode.trim(typed) or any lot in stock.lots {
+    lot.goods_key != key
+      and result == lot.arrival.goods
+      and look_of(lot.goods_key) == look_of(unicode.name_key(unicode.trim(typed)))
+  }
+
   name = unicode.trim(typed)
 
   // Older books can have look-alikes, which a change of capitals mustn't join.
