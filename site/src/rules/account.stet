@@ -384,6 +384,7 @@ pub fn Account.rename_goods(edit self, key: Str, typed: Str) {
     @corrections.append(corrected.map(entry => Correction { id: entry.id, was: entry }))
   }
 
+  // Taking back these corrections gives the closed months' old entries, so every past is as it was.
   spec added = @corrections[before.corrections.size..]
   proof a_renaming_can_be_taken_back(before, journal, added, key, name)
   prove every as_of in 0..=before.corrections.size {
@@ -393,8 +394,6 @@ pub fn Account.rename_goods(edit self, key: Str, typed: Str) {
           == stood_before(before.corrections[as_of..], before.journal.entries, entry)
       }
     }
-  } by {
-    prove identical(@corrections[as_of..], (before.corrections[as_of..] + added)[..])
   }
 
   proof the_past_is_kept(before, journal, @corrections, @totals)

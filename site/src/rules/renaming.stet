@@ -11,7 +11,7 @@ import ./journal {
 import ./line { worth_of }
 import ./lot { Lot }
 import ./stock { Shortage, is_source }
-import ./storage { storage_charge, storage_line, storage_lines }
+import ./storage { storage_line, storage_lines }
 import ./tariff { Rates, Tariff }
 import ./work { fils_for_work }
 

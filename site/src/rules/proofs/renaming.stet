@@ -79,14 +79,7 @@ proof fn storage_ignores_names(then: [Lot], now: [Lot], usual: Rates, period: Pe
 
   prove every i, lot in then {
     storage_line(now[i], usual, period) == storage_line(lot, usual, period)
-  } by {
-    prove every day in period.first..=period.last {
-      storage_charge(now[i], usual, day) == storage_charge(lot, usual, day)
-    }
   }
-
-  prove now.map(lot => storage_line(lot, usual, period))
-    == then.map(lot => storage_line(lot, usual, period))
 }
 
 proof fn work_ignores_names(
