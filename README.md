@@ -18,15 +18,16 @@ It opens on a sample warehouse, with last month ready to issue. **Books** starts
   draws that day's pallets, and can play the month through.
 - **Another month** prices leaving the month-end stock for up to six more, and says when each lot's
   rate next rises.
-- **Movements** lists every entry, to edit or remove. **Tariff** has a trader's rates, and the
-  button beside their name switches traders. Changes can be undone until the page is reloaded, and
-  `?` lists the keys.
+- **Movements** lists every entry, to edit or remove, and **Rename goods** there mends a name in all
+  of them at once. **Tariff** has a trader's rates, and the button beside their name switches
+  traders. Changes can be undone until the page is reloaded, and `?` lists the keys.
 - **Issue** an invoice to close its month. Print it, or download its days as CSV.
 - A change to a closed month is saved **as a correction**. Its invoice stays as it was, and a credit or
   debit note for the difference waits under **Notes**, to issue, print or download as CSV.
 
 The books are kept in this browser alone, so download a backup from **Books** now and then. There's
-room for about 5 MB, or some 35,000 entries, and the page says so if it can't save.
+room for about 5 MB, or some 35,000 entries, and the page says so if it can't save. Correcting or
+renaming an entry in a closed month takes the room of one more.
 
 In the CSV, a name or code that a spreadsheet would take for a number, such as 00123, has a ' before
 it. One such as MAR12 doesn't, and may be shown as a date.
@@ -118,10 +119,12 @@ Where the brief is silent, the page decides as follows.
 - The new name is trimmed, and mustn't be blank. Only the name changes, so withdrawals keep their
   lots and months keep their totals. It's one step to undo, or none if they all have that name already.
 - Issued invoices and notes, and their CSVs, keep the old name, by rule 6. A closed month's entries
-  take the new one as a correction that calls for no note, and its invoice takes it if it's reopened.
+  take the new one as a correction that calls for no note, so Movements marks them "Corrected". Its
+  invoice takes the new name if it's reopened.
 - Goods that are given the name of the trader's other goods join them, and the form says so. That's
   refused if rule 1 would then take any withdrawal from other lots, or leave one short.
 - As in an arrival, a new name that differs from other goods only in its spaces is saved as theirs.
+  A change of capitals alone never joins other goods.
 - The form is refused if any lot or withdrawal of the chosen goods has been added, changed or removed
   since it was opened.
 
@@ -142,8 +145,10 @@ memory that runs out.
 | The lines add up to the subtotal. That's the larger of the charges and the minimum, or 0 if nothing was kept or done. VAT is its share to the nearest fils, with a half rounded up, and the total is the two together. | line.stet, invoice.stet |
 | A new, amended or removed entry is accepted exactly when it takes no other lot's code, leaves no withdrawal short and has an id within a billion. An amended one must also still be there. Then just that entry changes, and otherwise nothing does. | account.stet |
 | An entry is saved as it was entered, except for an arrival's new or changed goods. Those stay as typed if they match another lot or read like none, and otherwise become the goods of the oldest lot that they read like. | spelling.stet, account.stet |
+| A renaming gives the new name to every lot and oldest-first withdrawal of those goods, and changes nothing else in any entry. If it's refused, nothing changes. The name is what was typed, trimmed, or else that of other goods that it reads like. | account.stet, renaming.stet, spelling.stet |
+| After a renaming, the stock has as many cartons, each withdrawal has the same cartons from the same lots, and each month's entries come to the same total. That the lots are kept is checked on every call, and a renaming is refused exactly when they wouldn't be, or the name is blank. A name that no other goods have always keeps them. | account.stet, renaming.stet |
 | A month can be issued exactly when it's the earliest open one with anything to bill, has reached its last day, up to 2099, and no note waits. It can be reopened exactly when it's the latest, and every month that has an issued note would stay closed. | account.stet |
-| Until it's reopened, an issued invoice keeps its revision, the names and addresses that it was issued with, and every line, day, rate and amount, whatever is done to the names or to the account's entries, tariff or other months. That includes any correction. A draft has today's names, entries and tariff. | account.stet, corrections.stet, invoice.stet |
+| Until it's reopened, an issued invoice keeps its revision, the names and addresses that it was issued with, and every line, day, rate and amount, whatever is done to the names or to the account's entries, tariff or other months. That includes any correction or renaming, and the entries that its lines are named from stay the same too. A draft has today's names, entries and tariff. | account.stet, corrections.stet, invoice.stet |
 | A closed month's invoice, its issued notes and its draft, if one waits, add up to what its entries now cost. A month has at most one draft, which is never for 0.00, and an open month has none. | notes.stet |
 | Notes are issued exactly when some wait and the reason isn't blank. Each draft becomes one note, with its amount, the reason, and that day's date and names. | notes.stet |
 | No change to an account alters an issued note, its place among the notes, the invoice whose tariff priced it, or the lines and days that it compares. | account.stet, notes.stet |
@@ -157,9 +162,12 @@ memory that runs out.
 
 **Where the proofs stop.**
 - They're about the rules' values. That a form sends what was typed to the right trader, and that
-  the page and the CSV show what was worked out, is only tested.
+  the page and the CSV show what was worked out, is only tested. The invoice that they show is the
+  proved one, from `Account.invoiced`.
 - Goods and lot codes match when `unicode.name_key` says so. That this ignores case is only tested,
   and so are which names read alike apart from their spaces, and whether an edit changed a name.
+- The counts that the renaming form gives are only tested. So are which withdrawal a refusal names,
+  when a look-alike name is replaced, and that saving the same name adds no step to undo.
 - A note's number is only tested. So are which two sets of entries it compares, that its amount is
   the difference that it prints, that no line has two rows, and its CSV.
 - Writing a month, a trader and a revision as a number is only tested. So is giving the right
@@ -187,8 +195,9 @@ and refusals with a slow warehouse that moves one carton at a time. words/statem
 CSV. The page tests compare the figures on screen with ones worked by hand, and cover saving, undo
 and two tabs at once. views/issuing.tests reprints an invoice after each kind of later change, and
 draws reissues to see that no number goes out twice.
-views/notes.tests has the owner's eight cases for notes. desk.tests tries the forms against another
-tab's changes, and each way to take back an invoice or a note.
+views/notes.tests has the owner's eight cases for notes, and forms/rename_form.tests their seven for
+renaming goods. That and desk.tests try the forms against another tab's changes, and desk.tests each
+way to take back an invoice or a note.
 That a save outlasts a killed browser was tried by hand. Books from an earlier version get that too,
 unless they're too large to copy within the 5 MB.
 
@@ -205,4 +214,6 @@ The page uses Stet's look, data table, dialogs, menus, tabs, toasts, tooltips, c
 uploads, undo and icons. The invoice's lines aren't an extra/data_table, because each is a button
 that opens a strip, in a fixed order on a printed document. Nor are a note's rows, which are a
 plain table that's printed whole, with nothing to sort or filter. A withdrawal's goods and lot are plain
-selects and not comboboxes, since they offer only what's in stock that day.
+selects and not comboboxes, since they offer only what's in stock that day. The renaming form has a
+plain select too, since only the trader's own goods can be chosen, and a plain field for the new name,
+since suggesting the names of other goods would invite joining them.
