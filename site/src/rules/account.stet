@@ -350,6 +350,7 @@ fn Account.rewrite(edit self, id: Int, replacement: Entry?) {
 pub fn Account.rename_goods(edit self, key: Str, typed: Str) {
   spec saved = new_name(key, typed, old @journal.stock)
   claim succeeds == (not saved.is_empty() and keeps_draws(old @journal.entries, key, saved))
+  claim if unicode.trim(typed).is_empty() { fails }
 
   // It reaches every entry of those goods and no other, or else it changes nothing.
   claim if succeeds {

@@ -94,3 +94,9 @@ test "a closed month's entries are renamed as corrections, and its invoice keeps
   expect read_backup(json.encode(books)) == books
   expect account.reopen(march) and goods_in(account.invoiced(march).journal) == ["Tea"]
 }
+
+test "a blank name is refused, even beside goods whose name can't be seen" {
+  var account =
+    account_with([arrive(1, "2026-03-01", "Tae", 10), arrive(2, "2026-03-02", "\u{200b}", 10)])
+  expect account.rename_goods("tae", each("", " \u{a0}")) fails Obstacle.blank_name
+}
