@@ -129,61 +129,75 @@ Where the brief is silent, the page decides as follows.
   since it was opened.
 
 ## What's proved, and what's only tested
-All but one of the claims are in site/src/rules/. They hold for every input, short of a number that overflows or
-memory that runs out.
+These hold for every input, short of a number that overflows or memory that runs out. The files are
+in site/src/rules/. An account is one trader's entries, tariff, invoices and notes.
 
-| Proved | Where |
+| Proved of stock and prices | Where |
 |-|-|
-| Each arrival becomes a lot of its own on its own date, and there are no other lots. Entries are played by date, with a day's arrivals first, and then in the order that they were made. | journal.stet, holding.stet |
-| A withdrawal's cartons all leave on its date, from the lot that it names or from lots of its goods, and none leaves a lot while an older match has a carton left. It's refused exactly when the matching lots hold too little. No carton leaves in any other way. | stock.stet, journal.stet |
+| Each arrival becomes a lot of its own on its own date, and there are no other lots. Entries take effect by date, with a day's arrivals first, and then in the order that they were made. | journal.stet, holding.stet |
+| A withdrawal's cartons all leave on its date, from the lot that it names or else from the oldest lots of its goods. It's refused exactly when those lots hold too little. No carton leaves in any other way. | stock.stet, journal.stet |
 | No lot gives more cartons than it came with, or gives any before it arrives. The cartons in stock are those that came in, less those withdrawn. | lot.stet, journal.stet |
 | On each day from its arrival, a lot has just enough pallets for the cartons that hadn't left before that day. It costs nothing before it comes or after it's gone. | lot.stet, storage.stet |
-| A day is free exactly when it's within the lot's free days, counted from its arrival, and they never come back. Any other day has the rate of the last step that the lot's age has reached, on its own rates if it has them. Rates never fall with age. | storage.stet, tariff.stet |
-| On each day of its month, an invoice counts as many pallets as were occupied. Invoices for two different months never count pallets on the same day, and an account never holds two issued invoices for one month. | storage.stet, invoice.stet, account.stet |
+| A lot's free days count from its arrival, and never come back. Any later day has the rate for the lot's age, from its own rates if it has them. Rates never fall with age. | storage.stet, tariff.stet |
+| On each day of its month, an invoice counts as many pallets as were occupied. Invoices for different months never count the same day, and an account holds at most one issued invoice for a month. | storage.stet, invoice.stet, account.stet |
 | Each pallet in, carton out and service is charged once, on its own day and at the agreed price. | work.stet, invoice.stet |
-| A line has one part, such as "83 pallet-days × 4.00", for each rate and band that it uses, where free days are a band of their own. Each part counts exactly those days, and together they're worth the same as the line. | line.stet |
-| The lines add up to the subtotal. That's the larger of the charges and the minimum, or 0 if nothing was kept or done. VAT is its share to the nearest fils, with a half rounded up, and the total is the two together. | line.stet, invoice.stet |
-| A new, amended or removed entry is accepted exactly when it takes no other lot's code, leaves no withdrawal short and has an id within a billion. An amended one must also still be there. Then just that entry changes, and otherwise nothing does. | account.stet |
-| An entry is saved as it was entered, except for an arrival's new or changed goods. Those stay as typed if they match another lot or read like none, and otherwise become the goods of the oldest lot that they read like. | spelling.stet, account.stet |
-| A renaming gives the new name to every lot and oldest-first withdrawal of those goods, and changes nothing else in any entry. If it's refused, nothing changes. The name is what was typed, trimmed, or else that of other goods that it reads like. | account.stet, renaming.stet, spelling.stet |
-| After a renaming, the stock has as many cartons, each withdrawal has the same cartons from the same lots, and each month's entries come to the same total. That the lots are kept is checked on every call, and a renaming is refused exactly when they wouldn't be, or the name is blank. A name that no other goods have always keeps them. | account.stet, renaming.stet |
-| A month can be issued exactly when it's the earliest open one with anything to bill, has reached its last day, up to 2099, and no note waits. It can be reopened exactly when it's the latest, and every month that has an issued note would stay closed. | account.stet |
-| Until it's reopened, an issued invoice keeps its revision, the names and addresses that it was issued with, and every line, day, rate and amount, whatever is done to the names or to the account's entries, tariff or other months. That includes any correction or renaming, and the entries that its lines are named from stay the same too. A draft has today's names, entries and tariff. | account.stet, corrections.stet, invoice.stet |
-| A closed month's invoice, its issued notes and its draft, if one waits, add up to what its entries now cost. A month has at most one draft, which is never for 0.00, and an open month has none. | notes.stet |
-| Notes are issued exactly when some wait and the reason isn't blank. Each draft becomes one note, with its amount, the reason, and that day's date and names. | notes.stet |
-| No change to an account alters an issued note, its place among the notes, the invoice whose tariff priced it, or the lines and days that it compares. | account.stet, notes.stet |
-| Each of a note's rows compares two amounts that differ, for the same lot or charge, and the rows add up to the subtotal's difference. | comparison.stet |
-| A reopening raises that month's revision by one, and no other's. No change to an account lowers one, so it never issues a month's revision twice. | account.stet |
-| An older account is upgraded with the same entries, tariffs and issued months, which are all that its amounts come from. Its invoices take the names that it holds, and have no revision. | older_account.stet |
-| The list of invoices that Undo, Redo, a restore or a fresh start would take back is empty exactly when each would stay issued, with the same names, revision and tariff, and made from the same entries. | books.stet |
+| A line's parts, such as "83 pallet-days × 4.00", count exactly the days at each rate, with free days apart. They add up to the line. | line.stet |
+| The lines add up to the subtotal. That's the larger of the charges and the minimum, or 0 if nothing was kept or done. VAT is rounded to the nearest fils, with a half going up, and the total is the two together. | line.stet, invoice.stet |
+| Another month shows the next months' invoices, made from just the entries up to this month's end. A lot's next rise is the first day on which its rate changes. | preview.stet |
+
+| Proved of entering and renaming | Where |
+|-|-|
+| Adding, editing or removing an entry changes just that entry, or nothing if it's refused. It's refused exactly when it takes another lot's code, leaves a withdrawal short, edits an entry that has gone, or would be numbered past a billion. | account.stet |
+| An entry is saved as it was entered, with one exception. If an arrival's new or changed goods match no other lot but look like some, they're saved as the oldest such lot's goods. | spelling.stet, account.stet |
 | A withdrawal's form names a lot only if it's among those listed for the chosen goods. | ../forms/withdrawal_form.stet |
-| A new or restored account has no two lots with one code, no invoice that's early or empty, no month that was closed with something unbilled, and no saved total that differs from its invoice's, and every change keeps it that way. | account.stet, books.stet |
-| The preview is the next months' invoices, made from just the entries up to this month's end. A lot's next rise is the first day on which its rate changes. | preview.stet |
+| A renaming gives the new name to every lot and oldest-first withdrawal of those goods, and changes nothing else in any entry. If it's refused, nothing changes. The name is what was typed, trimmed, or else that of other goods that it looks like. | account.stet, renaming.stet, spelling.stet |
+| A renaming gains or loses no carton, and changes no month's total. | account.stet, renaming.stet |
+| A renaming is refused exactly when the name is blank, or a withdrawal wouldn't keep the same cartons from the same lots. That's checked on every call, and a name that no other goods have is proved to keep them. | account.stet, renaming.stet |
+
+| Proved of invoices and notes | Where |
+|-|-|
+| A month can be issued exactly when it's the earliest open one with anything to bill, has reached its last day, is no later than 2099, and no note waits. | account.stet |
+| A month can be reopened exactly when it's the latest one issued, and every month that has an issued note would stay closed. That raises its revision by one, and no other month's. Nothing lowers a revision, so none is issued twice. | account.stet |
+| Until it's reopened, an issued invoice keeps its revision, both parties' names and addresses, the names on its lines, and every day, rate and amount. No correction, renaming or new tariff changes them. A draft has today's names, entries and tariff. | account.stet, corrections.stet, invoice.stet |
+| A closed month's invoice, its issued notes and any draft note add up to what its entries now cost. A month has at most one draft note, which is never for 0.00, and an open month has none. | notes.stet |
+| Notes are issued exactly when some wait and the reason isn't blank. Each draft becomes one note, with its amount, the reason, and that day's date and names. | notes.stet |
+| An issued note keeps its amount, reason, date, parties and place among the notes. The tariff and the entries that it was worked out from are kept too. That a reprint's rows come from those entries is only tested. | account.stet, notes.stet |
+| Each of a note's rows compares two amounts that differ, for the same lot or charge, and the rows add up to the subtotal's difference. | comparison.stet |
+
+| Proved of saved books | Where |
+|-|-|
+| In a new or restored account, no two lots share a code, no invoice is early or empty, no month was closed with something unbilled, and each saved total matches its invoice. Every change keeps it that way. | account.stet, books.stet |
+| Books from an earlier version keep their entries, tariffs and issued months, and so their amounts. Their invoices take the names that those books hold, and have no revision. | older_account.stet |
+| The check before Undo, Redo, a restore or a fresh start finds a loss exactly when an invoice that this tab holds wouldn't stay issued, with the same names, revision, tariff and entries. | books.stet |
 
 **Where the proofs stop.**
-- They're about the rules' values. That a form sends what was typed to the right trader, and that
-  the page and the CSV show what was worked out, is only tested. The invoice that they show is the
-  proved one, from `Account.invoiced`.
-- Goods and lot codes match when `unicode.name_key` says so. That this ignores case is only tested,
-  and so are which names read alike apart from their spaces, and whether an edit changed a name.
-- The counts that the renaming form gives are only tested. So are which withdrawal a refusal names,
-  when a look-alike name is replaced, and that saving the same name adds no step to undo.
-- A note's number is only tested. So are which two sets of entries it compares, that its amount is
-  the difference that it prints, that no line has two rows, and its CSV.
-- Writing a month, a trader and a revision as a number is only tested. So is giving the right
-  warehouse's name to an invoice, when it's issued or upgraded.
-- Undo, Redo, a restore and starting afresh replace the whole books, so they can take back an issued
-  invoice or note. That they ask first is only tested, and so is the list of such notes. A browser that never held an invoice can't know that
-  it was issued, and nothing can tell that a backup's prices or entries were edited within the
-  rules.
-- That saved books read back the same, that older ones still open, that a good backup is accepted,
-  and that unreadable ones are offered, is only tested. A build from before corrections can't read
-  today's books or backups.
-- Books that are already in the browser aren't checked for a repeated code or a skipped month, so
-  that they still open if an earlier version restored one. Their backup comes with a warning, and is
-  refused until the lot is renamed, or the months are reopened and issued in turn. A debit note
-  also waits for a skipped month, but reopen instead, since issuing it doesn't mend the backup. Reopening
-  also mends an invoice that took a blank name from such books.
+- **Undo, Redo, a restore and starting afresh** replace the whole books, so the rules above don't hold
+  across them. They can take back an issued invoice or note, whose number can then go out again.
+  That they ask first is only tested, and so is finding the notes that would be lost. They can't ask
+  about an invoice that this tab never held.
+- **Saving and two tabs** are only tested, and have a known bug: after a save has failed, Undo in
+  that tab can erase what another tab has saved, even an issued invoice, without asking. REVIEWS.md
+  has the steps.
+- **The page.** The invoice that it shows is the proved one, from `Account.invoiced`. It's only tested
+  that a form sends what was typed to the right trader, and that the page and the CSVs show the right
+  figures. That includes the floor's daily totals and the stock in Movements.
+- **Names.** It's only tested that goods and lot codes match whatever their capitals, which names look
+  alike apart from their spaces, and whether an edit changed a name.
+- **Renaming.** The form's counts are only tested. So are which withdrawal a refusal names, when a
+  look-alike name is replaced, and that saving the same name adds no step to undo.
+- **A note's sheet.** It's only tested that it compares the right two versions of its month, that the
+  difference it prints is its amount, and that no line has two rows.
+- **Letterheads.** How an invoice's or a note's number is written is only tested. So is giving the
+  right warehouse's name to an invoice, when it's issued or older books are opened.
+- **Backups.** It's only tested that saved books read back the same, that older ones still open, that
+  a good backup is accepted, and that unreadable books are offered. Nothing can tell that a backup's
+  prices or entries were edited within the rules. A build from before corrections can't read today's
+  books or backups.
+- **Books that are already in the browser** aren't checked as a backup is, so that they still open if
+  an earlier version restored a repeated lot code or a skipped month. Their backup then comes with a
+  warning, and can't be restored. To mend them, give the lot another code, or reopen the months and
+  issue them in turn. Don't issue the debit note that waits for a skipped month, since that doesn't
+  mend the backup. Reopening also mends an invoice that took a blank name from such books.
 
 **Checked as the page runs.** The limits on dates, counts and prices, and that a ladder rises, are
 checked in the forms and whenever books are read. A restore also checks for blank names, and works
