@@ -171,10 +171,9 @@ in site/src/rules/. An account is one trader's entries, tariff, invoices and not
 | The check before Undo, Redo, a restore or a fresh start finds a loss exactly when an invoice that this tab holds wouldn't stay issued, with the same names, revision, tariff and entries. | books.stet |
 
 **Where the proofs stop.**
-- **Undo, Redo, a restore and starting afresh** replace the whole books, so the rules above don't hold
-  across them. They can take back an issued invoice or note, whose number can then go out again.
-  That they ask first is only tested, and so is finding the notes that would be lost. They can't ask
-  about an invoice that this tab never held.
+- **Undo, Redo, a restore and starting afresh** replace the whole books. So they can take back an
+  issued invoice or note, whose number can then go out again. That they ask first is only tested, and
+  so is finding the notes that would be lost. They can't ask about an invoice that this tab never held.
 - **Saving and two tabs** are only tested, and have a known bug: after a save has failed, Undo in
   that tab can erase what another tab has saved, even an issued invoice, without asking. REVIEWS.md
   has the steps.
