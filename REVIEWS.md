@@ -68,3 +68,74 @@ I saw each of these. They look deliberate, or README.md names the gap, but each 
 7. **A backup that was edited by hand can change an issued invoice.** With its first rate changed from
    2.50 to 3.50, it restored in a new browser, and 2026-12-001 read AED 1,381.80 and not 1,184.40.
 8. **A lot called MAR12 is unmarked in the CSV,** so a spreadsheet may show it as a date.
+
+## 9 January 2027, a second look, of fea4b43
+The code is the same as above, and I didn't try those findings again. I drove the released page in
+Chromium, where the first review hadn't: printing (in dark mode, and over four pages), shortcuts, the
+search in Movements, numbers typed in seven locales, Arabic on screen, midnight in Dubai, a tab that
+was frozen or came back by Back, a killed browser, 36 traders, and typing into large books.
+
+I also took about 2,600 random steps in two tabs, among them corrections, renamings, tariffs, issues,
+notes, reopenings and Undo. In 511 checks, a month's invoice and notes, and the sum of their CSVs,
+agreed with a model of my own. All 280 issued papers reprinted the same, and nothing panicked.
+
+Below, the date, the books and the lots are as in the first review.
+
+### Bugs, worst first
+**1. A debit note can bill a month again, and say that the month had no invoice.** This is where the
+first review's question 1 leads.
+- Input: enter lot A on 1 November, and issue November as 2026-11-001, for AED 792.75. Reopen it, move
+  the lot to 1 December, and issue December. The first date then proves right, so move the lot back to
+  1 November as a correction, and issue the notes.
+- Right answer: November's days are billed once, by rule 4. No paper ever replaced or cancelled
+  2026-11-001, so either November needs no note, or its note has to cancel that invoice.
+- What it did: it issued debit note 2026-11-001-N1 for the whole AED 792.75, headed "November 2026 had
+  no invoice". The trader now holds AED 1,585.50 of bills for November, whose net total reads 792.75.
+  November's own sheet says both "Replaces No. 2026-11-001" and that it had no invoice.
+
+**2. In large books, each key typed into a form freezes the page for one to three seconds.**
+- Input: restore one trader with 33,460 entries (4.1 MB), which README.md says there's room for. They
+  cover 60 months, all but December issued, and each has 140 lots of 60 cartons, among 20 goods, that
+  leave oldest first, 20 at a time. Add a service of 1 × 100.00 on 20 November, and type its name last,
+  "Relabeling in Arabic". Or add a withdrawal on 5 January, with the reference "Container to Dar es
+  Salaam".
+- Right answer: the letters appear as they're typed. Neither text changes a lot or an amount, and the
+  whole books open in 3 s.
+- What it did: the service's name took 42 s a key at a time, and 30 s when typed without waiting. The
+  reference took 26 to 30 s, and "Ceylon tea" in Rename goods took 12 s. With 270 lots a month that
+  each leave whole (32,130 entries), the service's name took 61 s. With 9,500 entries the reference
+  took 3 s.
+
+**3. Arabic lot codes scramble the figures beside them.** No amount changes.
+- Input: enter lot "أ-1" on 1 December and lot "ب-2" on 3 December, both of Tea. Withdraw 450, oldest
+  first, on 20 December. Look at Movements, and at that day of the invoice's Handling out.
+- Right answer: each count stays beside its own lot, 400 from the first and 50 from the second.
+- What it did: from left to right, both places read "400 from 50", a comma, the first code, "from" and
+  the second code. An arrival's row reads "10", the code, and then "pallets", so the second lot's
+  seems to say "2-ب pallets". The text is right when it's copied, so this shows only in a picture.
+
+**4. A refusal says that more cartons can be taken than can.** Nothing is overdrawn.
+- Input: enter lot A on 1 December. Withdraw 200 on 20 December and 150 on 25 December. Then try to
+  withdraw 500 on 10 December.
+- Right answer: 50 can be taken, which is the most that the form accepts.
+- What it did: it said "On 10 Dec 2026 you can take only 400 cartons from Tea". It then refused 400 as
+  leaving a withdrawal short by 200, and refused 200 as leaving another short by 150.
+
+### For the owner to decide
+I saw each of these too.
+1. **A tab that can't save still issues invoices.** With the storage full, Issue says "Issued the
+   invoice", under the warning that it couldn't save. Nothing asks before a reload, after which the
+   month is a draft again. If another tab saves meanwhile, the first neither hears of it nor saves a
+   new entry, even once there's room. So the two tabs issued 2026-12-001 for both AED 1,601.25 and
+   1,627.50, and neither used Undo or a restore.
+2. **A wrong tariff can't be put right once its month has a note.** Reopen is refused, a correction
+   keeps the issued tariff, and a service can't have a negative price. So there's no plain way to
+   credit a mistyped handling charge, minimum or VAT rate.
+3. **Another month prices goods that have already left.** Enter lot A on 1 December, and withdraw all
+   of it on 2 January. The page opens on December, quotes AED 1,354.50 for January, and says to ship
+   those 400 cartons before 30 January. It states its premise, but not that they've gone.
+4. **A Turkish capital İ makes other goods.** "İncir" and "incir" are listed apart, though goods are
+   said to match ignoring case. Oldest first on the second passes over the older lot, and renaming then
+   refuses to join them.
+5. **A trader can be entered twice, and can't be removed.** A second "Al Noor General Trading" is
+   accepted without a word, and the menu shows the two alike. Each has its own minimum.
