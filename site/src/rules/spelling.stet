@@ -36,8 +36,8 @@ pub fn new_name(key: Str, typed: Str, stock: Stock) -> Text {
 
   name = unicode.trim(typed)
 
-  // A blank name is left to be refused. Older books can have look-alikes, which a change of capitals
-  // mustn't join.
+  // A blank name is left to be refused. Older books can have look-alikes, which a change of
+  // capitals mustn't join.
   if name.is_empty() or unicode.name_key(name) == key { return name }
   goods_for(name, stock.lots.filter(lot => lot.goods_key != key))
 }
