@@ -108,3 +108,24 @@ pub fn reprint(tab: BrowserTab) -> (List<Text>, Text, Text) {
   file = tab.downloads().last() else panic("nothing was downloaded")
   (tab.texts(css(".sheet > :not(.screen-only)")), file.text(), file.name)
 }
+
+// Each note's kind and number, its amount, and whether it's issued.
+pub fn listed(tab: BrowserTab) -> List<Text> {
+  tab.click("Notes")
+  tab.texts(css(".listed-note > *")).chunks(3).map(it => it.join(" | "))
+}
+
+pub fn open_invoice(tab: BrowserTab, month: Str) {
+  tab.click("Invoice")
+  while tab.texts(css(".month-picker strong")) != ["March 2027"] { tab.click("Next month") }
+  while not tab.has_text(css(".month-picker strong"), month) { tab.click("Previous month") }
+}
+
+pub fn top_of_sheet(tab: BrowserTab) -> List<Text> {
+  tab.texts(css(".reference, .replaces, .stamp, .due strong"))
+}
+
+pub fn reopen_month(tab: BrowserTab) {
+  tab.click("Reopen")
+  tab.click("Reopen the month")
+}

@@ -2,7 +2,7 @@ import csv
 import test_tabs { BrowserTab, css, open_tab }
 import ../clerk {
   backup_of, choose, correct, enter_lot, fill_in_withdrawal, rename_trader, rename_warehouse,
-  restore, set_first_rate, start_afresh,
+  reopen_month, restore, set_first_rate, start_afresh, top_of_sheet,
 }
 import ../rules/tariff { Aed }
 
@@ -246,18 +246,9 @@ fn with_january_issued() -> BrowserTab {
   tab
 }
 
-fn top_of_sheet(tab: BrowserTab) -> List<Text> {
-  tab.texts(css(".reference, .replaces, .stamp, .due strong"))
-}
-
 fn csv_name(tab: BrowserTab) -> Text {
   tab.click("Download the days as CSV")
   tab.downloads().last()?.name else panic("nothing was downloaded")
-}
-
-fn reopen_month(tab: BrowserTab) {
-  tab.click("Reopen")
-  tab.click("Reopen the month")
 }
 
 test "each reopening gives the month its next revision" {

@@ -3,17 +3,11 @@ import csv
 import test_tabs { BrowserTab, css, open_tab }
 import ../clerk {
   add_late_service, backup_of, correct, enter_lot, fill_in_lot, fill_in_withdrawal, issue_notes,
-  rename_trader, reprint, restore, set_first_rate, start_afresh, with_two_months_issued,
+  listed, open_invoice, rename_trader, reprint, restore, set_first_rate, start_afresh, with_two_months_issued,
 }
 import ../rules/tariff { Aed }
 
 with test_tabs
-
-// Each note's kind and number, its amount, and whether it's issued.
-fn listed(tab: BrowserTab) -> List<Text> {
-  tab.click("Notes")
-  tab.texts(css(".listed-note > *")).chunks(3).map(it => it.join(" | "))
-}
 
 fn open_note(tab: BrowserTab, number: Str) {
   tab.click("Notes")
@@ -24,12 +18,6 @@ fn rows(tab: BrowserTab) -> List<Text> {
   tab.texts(css(".differences strong, .sums th, .differences td"))
     .chunks(4)
     .map(it => it.join(" | "))
-}
-
-fn open_invoice(tab: BrowserTab, month: Str) {
-  tab.click("Invoice")
-  while tab.texts(css(".month-picker strong")) != ["March 2027"] { tab.click("Next month") }
-  while not tab.has_text(css(".month-picker strong"), month) { tab.click("Previous month") }
 }
 
 fn both_invoices(tab: BrowserTab) -> List<(List<Text>, Text, Text)> {
