@@ -119,6 +119,22 @@ pub type Account {
     }
   }
 
+  // The trader still holds an invoice that's been taken back. So its month never closes without
+  // another in its place, or a note could bill those days again.
+  claim every method {
+    every month: YearMonth {
+      if is_left_unreplaced(month, @issued, @reopened) {
+        is_left_unreplaced(month, old @issued, old @reopened)
+      }
+    }
+  }
+
+spec fn is_left_unreplaced(month: YearMonth, issued: [Issued], reopened: [YearMonth]) -> Bool {
+  reopened.has(month)
+    and issued.any(it => month < it.month)
+    and not issued.any(it => it.month == month)
+}
+
 // That's all it takes to keep an invoice as it was, whatever happens to the tariff, the names
 // or later entries.
 pub proof fn an_issued_invoice_never_changes(issued: Issued, then: Account, now: Account) {

@@ -195,9 +195,11 @@ type Step =
   | reload
 
 fn Ledger.due(self) -> YearMonth? {
-  months.first_where(
-    it => not @is_closed(it) and not bill_for(@entries, @tariff, it).rows.is_empty()
-  )
+  months.first_where(month => {
+    was_reopened = @withdrawn.any(it => it.invoice.month == month)
+    not @is_closed(month)
+      and (was_reopened or not bill_for(@entries, @tariff, month).rows.is_empty())
+  })
 }
 
 fn issue(month: YearMonth, lateness: Lateness, edit account: Account, edit ledger: Ledger) {
@@ -327,6 +329,33 @@ test "notes keep up with corrections, and never change" (before: History, rounds
   }
 
   play(before, steps + [Step.reload])
+}
+
+// Nor do they often leave a reopened month with nothing in it.
+type Moves = List<(Few, Offset?)> where it.size <= 6
+
+test "a reopened month is issued again in its turn, whatever is left in it" (
+  before: History,
+  reopenings: Nth,
+  moves: Moves,
+  rounds: Rounds,
+) {
+  set_time_limit(2m)
+  var steps: List<Step> = [:issue_next, :issue_next]
+  for nth in reverse 0..3 {
+    if nth + reopenings >= 2 { steps.push(:reopen(nth)) }
+  }
+
+  for (nth, day) in moves {
+    steps.push(:act(if day is some(to) { :redate(nth, to) } else { :remove(nth) }))
+  }
+
+  for nth in reverse 0..4 { steps.push(:issue(nth, 0)) }
+  for (first, second, step) in rounds {
+    steps.extend([Step.issue_next, :act(first), :act(second), :issue_notes(true), step])
+  }
+
+  play(History { ..before, acts: [] }, steps + [Step.reload])
 }
 
 // Freely drawn histories seldom withdraw from two kinds of goods, which is when joining them

@@ -3,7 +3,8 @@ import csv
 import test_tabs { BrowserTab, css, open_tab }
 import ../clerk {
   add_late_service, backup_of, correct, enter_lot, fill_in_lot, fill_in_withdrawal, issue_notes,
-  listed, open_invoice, rename_trader, reprint, restore, set_first_rate, start_afresh, with_two_months_issued,
+  listed, open_invoice, rename_trader, reprint, restore, set_first_rate, start_afresh,
+  with_two_months_issued,
 }
 import ../rules/tariff { Aed }
 
