@@ -76,6 +76,12 @@ Where the brief is silent, the page decides as follows.
 - Each reopening gives that trader's month its next revision, 2027-01-001-R1 and then -R2, even if
   nothing else changes. The draft, the issued invoice and the CSV's file name carry it, and the
   invoice says which number it replaces. Older books have no revisions.
+- A reopened month is issued again in its turn, before any later month, even with nothing to bill.
+  It's then an invoice for 0.00, with no minimum, and is printed, reopened and corrected like any other.
+- An earlier version let such a month close without that invoice. Those books still open and restore,
+  with their papers as they are, so nothing replaces the invoice that was sent. A note for that month
+  says that it had no invoice, and can bill its days a second time. To mend that, reopen the months
+  after it, unless an issued note prevents that, and it's then issued in its turn.
 - An issued invoice keeps its tariff, its entries, and the names, addresses and tax numbers that both
   parties had at issue. A draft shows today's, so a slip is mended by reopening and issuing again.
   Invoices in older books and backups take the names that those books hold, and keep them.
@@ -156,8 +162,9 @@ in site/src/rules/. An account is one trader's entries, tariff, invoices and not
 
 | Proved of invoices and notes | Where |
 |-|-|
-| A month can be issued exactly when it's the earliest open one with anything to bill, has reached its last day, is no later than 2099, and no note waits. | account.stet |
+| A month can be issued exactly when it's the earliest open one that has anything to bill or was reopened, has reached its last day, is no later than 2099, and no note waits. | account.stet |
 | A month can be reopened exactly when it's the latest one issued, and every month that has an issued note would stay closed. That raises its revision by one, and no other month's. Nothing lowers a revision, so none is issued twice. | account.stet |
+| No change closes a reopened month without an invoice to replace the one that was taken back. | account.stet |
 | Until it's reopened, an issued invoice keeps its revision, both parties' names and addresses, the names on its lines, and every day, rate and amount. No correction, renaming or new tariff changes them. A draft has today's names, entries and tariff. | account.stet, corrections.stet, invoice.stet |
 | A closed month's invoice, its issued notes and any draft note add up to what its entries now cost. A month has at most one draft note, which is never for 0.00, and an open month has none. | notes.stet |
 | Notes are issued exactly when some wait and the reason isn't blank. Each draft becomes one note, with its amount, the reason, and that day's date and names. | notes.stet |
@@ -166,7 +173,7 @@ in site/src/rules/. An account is one trader's entries, tariff, invoices and not
 
 | Proved of saved books | Where |
 |-|-|
-| In a new or restored account, no two lots share a code, no invoice is early or empty, no month was closed with something unbilled, and each saved total matches its invoice. Every change keeps it that way. | account.stet, books.stet |
+| In a new or restored account, no two lots share a code, no invoice is early, none is empty unless its month was reopened, no month was closed with something unbilled, and each saved total matches its invoice. Every change keeps it that way. | account.stet, books.stet |
 | Books from an earlier version keep their entries, tariffs and issued months, and so their amounts. Their invoices take the names that those books hold, and have no revision. | older_account.stet |
 | The check before Undo, Redo, a restore or a fresh start finds a loss exactly when an invoice that this tab holds wouldn't stay issued, with the same names, revision, tariff and entries. | books.stet |
 
@@ -191,7 +198,7 @@ in site/src/rules/. An account is one trader's entries, tariff, invoices and not
 - **Backups.** It's only tested that saved books read back the same, that older ones still open, that
   a good backup is accepted, and that unreadable books are offered. Nothing can tell that a backup's
   prices or entries were edited within the rules. A build from before corrections can't read today's
-  books or backups.
+  books or backups, and one from before invoices for 0.00 can't restore a backup that has one.
 - **Books that are already in the browser** aren't checked as a backup is, so that they still open if
   an earlier version restored a repeated lot code or a skipped month. Their backup then comes with a
   warning, and can't be restored. To mend them, give the lot another code, or reopen the months and
@@ -208,8 +215,8 @@ and refusals with a slow warehouse that moves one carton at a time. words/statem
 CSV. The page tests compare the figures on screen with ones worked by hand, and cover saving, undo
 and two tabs at once. views/issuing.tests reprints an invoice after each kind of later change, and
 draws reissues to see that no number goes out twice.
-views/notes.tests has the owner's eight cases for notes, and forms/rename_form.tests their seven for
-renaming goods. That and desk.tests try the forms against another tab's changes, and desk.tests each
+views/notes.tests has the owner's eight cases for notes, views/replacing.tests their three for invoices
+of 0.00, and forms/rename_form.tests their seven for renaming goods. That and desk.tests try the forms against another tab's changes, and desk.tests each
 way to take back an invoice or a note.
 That a save outlasts a killed browser was tried by hand. Books from an earlier version get that too,
 unless they're too large to copy within the 5 MB.

@@ -64,8 +64,8 @@ pub type Account {
   // A new account is sound and so is a restored one, so they all stay that way. It isn't asked of
   // the books in the browser, where an earlier version may have restored some that aren't.
   claim every method {
-    if is_sound(old @journal, old @issued, old @corrections) {
-      is_sound(@journal, @issued, @corrections)
+    if is_sound(old @journal, old @issued, old @reopened, old @corrections) {
+      is_sound(@journal, @issued, @reopened, @corrections)
     }
   }
 
@@ -174,18 +174,30 @@ pub spec fn agree_as_of(as_of: Size, through: YearMonth, then: Account, now: Acc
 pub Account is Json
 
 // No two lots share a code, and each invoice was issued in its turn.
-pub spec fn is_sound(journal: Journal, issued: [Issued], corrections: [Correction]) -> Bool {
+pub spec fn is_sound(
+  journal: Journal,
+  issued: [Issued],
+  reopened: [YearMonth],
+  corrections: [Correction],
+) -> Bool {
   have_own_codes(journal.entries) and every at, it in issued {
     it.month.last_day() <= it.on and it.as_of <= corrections.size and any past: Journal {
       is_past(past, corrections[it.as_of..], journal, it.month)
-        and is_due(it.month, past, issued[..at])
+        and is_due(it.month, past, issued[..at], reopened)
     }
   }
 }
 
-// It has something to bill, and no month since the `earlier` invoices has been skipped.
-spec fn is_due(month: YearMonth, journal: Journal, earlier: [Issued]) -> Bool {
-  journal.is_busy_in(month) and every other: YearMonth {
+// It has something to bill or to replace, and nothing since the `earlier` invoices has gone
+// unbilled. An earlier version could leave an empty month unreplaced, and such books still have to
+// restore.
+spec fn is_due(
+  month: YearMonth,
+  journal: Journal,
+  earlier: [Issued],
+  reopened: [YearMonth],
+) -> Bool {
+  (journal.is_busy_in(month) or reopened.has(month)) and every other: YearMonth {
     if other < month and journal.is_busy_in(other) { earlier.any(it => other <= it.month) }
   }
 }
@@ -231,7 +243,8 @@ fn revision_in(reopened: [YearMonth], month: YearMonth) -> Size {
 pub type Refusal = short(Shortage) | lot_code_taken(Text) | entry_gone | out_of_ids
 
 pub fn Account.new(name: Str, tariff: Tariff) -> Account {
-  claim is_sound(result.journal, result.issued, result.corrections) and result.has_true_totals()
+  claim is_sound(result.journal, result.issued, result.reopened, result.corrections)
+    and result.has_true_totals()
 
   Account { name, tariff, journal: Journal.empty(), issued: [] }
 }
@@ -501,14 +514,15 @@ fn Account.rebuilt(self, as_of: Size) -> Journal? {
     }
   }
 
-  claim if is_sound(@journal, @issued, @corrections) and @issued.any(it => it.as_of == as_of) {
+  claim if is_sound(@journal, @issued, @reopened, @corrections)
+      and @issued.any(it => it.as_of == as_of) {
     result is not none
   }
 
   if as_of == @corrections.size { return @journal }
   at = try @issued.find_last_where(it => it.as_of <= as_of)
   entries = @entries_as_of(as_of, @issued[at].month)
-  prove if is_sound(@journal, @issued, @corrections) and @issued[at].as_of == as_of {
+  prove if is_sound(@journal, @issued, @reopened, @corrections) and @issued[at].as_of == as_of {
     not overdraws(entries)
   } by {
     an_invoices_entries_can_be_replayed(self, at, entries)
@@ -558,8 +572,24 @@ pub fn Account.priced(self, month: YearMonth) -> Invoice {
   invoice_for(@journal, @tariff_for(month), month)
 }
 
-// The earliest open month that has anything to bill.
+// It's open, and has either something to bill or an invoice to replace.
+spec fn Account.awaits_invoice(self, month: YearMonth) -> Bool {
+  not @is_closed(month) and (@reopened.has(month) or @journal.is_busy_in(month))
+}
+
 pub fn Account.next_to_issue(self) -> YearMonth? {
+  claim if result is some(due) { @awaits_invoice(due) }
+  claim every month: YearMonth {
+    if @awaits_invoice(month) { result is some(due) and due <= month }
+  }
+
+  var months = @reopened.filter(month => not @is_closed(month))
+  if @next_to_bill() is some(month) { months.push(month) }
+  months.min()
+}
+
+// The earliest open month that has anything to bill.
+fn Account.next_to_bill(self) -> YearMonth? {
   claim if result is some(due) { not @is_closed(due) and @journal.is_busy_in(due) }
   claim every month: YearMonth {
     if not @is_closed(month) and @journal.is_busy_in(month) { result is some(due) and due <= month }
@@ -586,9 +616,9 @@ pub fn Account.next_to_issue(self) -> YearMonth? {
 
 // Months are issued in order, each once it has reached its last day, and after any notes that wait.
 pub fn Account.can_issue(self, month: YearMonth, today: Date) -> Bool {
-  // The earliest open month with anything to bill can be issued, and no other can.
-  spec is_next = not @is_closed(month) and @journal.is_busy_in(month) and every earlier: YearMonth {
-    if earlier < month and not @is_closed(earlier) { not @journal.is_busy_in(earlier) }
+  // The earliest open month with anything to bill or to replace can be issued, and no other can.
+  spec is_next = @awaits_invoice(month) and every earlier: YearMonth {
+    if earlier < month { not @awaits_invoice(earlier) }
   }
 
   claim result
@@ -662,21 +692,26 @@ pub fn Account.reopen(edit self, month: YearMonth) -> Bool {
 // The first invoice that the clerk couldn't have issued, which is found by issuing them all again.
 pub fn Account.issued_out_of_turn(self) -> YearMonth? {
   claim if have_own_codes(@journal.entries) {
-    (result is none) == is_sound(@journal, @issued, @corrections)
+    (result is none) == is_sound(@journal, @issued, @reopened, @corrections)
   }
 
   var again = Account { ..self, issued: [], notes: [], totals: [] }
   for at, it in @issued {
     invariant identical(again.issued, @issued[..at])
     invariant at == 0 or @rebuilt(@issued[at - 1].as_of) == again.journal
-    invariant if have_own_codes(@journal.entries) { is_sound(@journal, again.issued, @corrections) }
+    invariant if have_own_codes(@journal.entries) {
+      is_sound(@journal, again.issued, @reopened, @corrections)
+    }
 
     if at == 0 or it.as_of != @issued[at - 1].as_of {
       again.journal = @rebuilt(it.as_of) else return it.month
     }
 
     proof a_turn_is_judged_by_any_past(self, at, again.journal)
-    if again.next_to_issue() != it.month or it.on < it.month.last_day() { return it.month }
+    due = again.next_to_bill()
+    is_skipping = due is some(unbilled) and unbilled < it.month
+    is_needless = due != it.month and not @reopened.has(it.month)
+    if is_skipping or is_needless or it.on < it.month.last_day() { return it.month }
     again.issued.push(it)
   }
 

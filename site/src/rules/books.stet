@@ -145,7 +145,7 @@ pub type Flaw =
 pub fn read_backup(text: Str) -> Books {
   claim if succeeds {
     every it in result.accounts {
-      is_sound(it.journal, it.issued, it.corrections) and it.has_true_totals()
+      is_sound(it.journal, it.issued, it.reopened, it.corrections) and it.has_true_totals()
     }
   }
 
@@ -164,7 +164,7 @@ pub fn read_backup(text: Str) -> Books {
 }
 
 fn require_sound(account: Account) {
-  claim succeeds == is_sound(account.journal, account.issued, account.corrections)
+  claim succeeds == is_sound(account.journal, account.issued, account.reopened, account.corrections)
 
   if account.journal.repeated_code() is some(code) { fail Flaw.repeated_code(account.name, code) }
   if account.issued_out_of_turn() is some(month) { fail Flaw.out_of_turn(account.name, month) }

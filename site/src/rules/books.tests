@@ -1,5 +1,5 @@
 import json
-import ./fixtures { date, dock_nine, month, serve }
+import ./fixtures { account_with, date, dock_nine, month, serve }
 import ./tariff { standard_tariff }
 
 // The sample on 5 March 2027, as the first version of the page saved it. Never write it again.
@@ -100,6 +100,22 @@ test "nor can it have issued a month twice, out of order, early, or with nothing
   expect restored_with_issued([january, december]) fails :unreadable
   expect restored_with_issued([("2026-12", "2026-12-30")]) fails :out_of_turn(_, _)
   expect restored_with_issued([("2026-11", "2026-12-01"), december]) fails :out_of_turn(_, _)
+}
+
+test "an empty invoice has to replace another, and can't skip a month that has something to bill" {
+  var account = account_with([serve(1, "2026-03-05", 1, 10), serve(2, "2026-06-05", 1, 10)])
+  for it in ["2026-03", "2026-06"] {
+    expect account.issue(month(it), date("2026-09-01"), dock_nine)
+  }
+
+  for it in ["2026-06", "2026-03"] { expect account.reopen(month(it)) }
+
+  account.remove(1)
+  expect account.issue(month("2026-03"), date("2026-09-01"), dock_nine)
+  saved = json.encode(Books { warehouse: dock_nine, accounts: [account] })
+  expect read_backup(saved) succeeds
+  expect read_backup(saved.replace(`,"2026-03"]`, "]")) fails :out_of_turn(_, _)
+  expect read_backup(saved.replace("2026-06-05", "2026-02-05")) fails :out_of_turn(_, _)
 }
 
 test "books that have used the last id refuse a new entry, which they couldn't read back" {

@@ -64,6 +64,10 @@ fn standing() -> Text {
   }
 
   if not desk.waiting.is_empty() { return "The notes that wait have to be issued first." }
+  if desk.invoice.is_empty() {
+    return "Issue this for 0.00, to replace the invoice that was sent."
+  }
+
   "Open any line to see its days."
 }
 

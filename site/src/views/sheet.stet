@@ -13,18 +13,26 @@ import ./notes { MonthsNotes }
 pub view Sheet(on.open_note) {
   live invoice = desk.invoice
   live parties = desk.account.parties_for(desk.month, desk.books.warehouse)
+  live issued_on = desk.account.issue_of(desk.month)?.on
+
+  // A reopened month has an invoice even if it's empty, to replace the one that was sent.
+  live has_invoice = if desk.account.is_closed(desk.month) {
+    @issued_on is not none
+  } else {
+    not @invoice.is_empty() or desk.replaced_number is not none
+  }
 
   <Paper label="Invoice">
-    if not @invoice.is_empty() { <IssueBar/> }
+    if @has_invoice { <IssueBar/> }
     <Letterhead
       title="Storage invoice"
       reference="{month_title(@invoice.month)} · No. {desk.invoice_number}"
       replaces={desk.replaced_number.map(number => "Replaces No. {number}")}
-      due={if @invoice.is_empty() { none } else { @invoice.total() }}
-      issued_on={desk.account.issue_of(desk.month)?.on}
+      due={if @has_invoice { @invoice.total() } else { none }}
+      issued_on={@issued_on}
       parties={@parties}
     />
-    if @invoice.is_empty() and not desk.priced.is_empty() {
+    if not @has_invoice and not desk.priced.is_empty() {
       <div class="empty">
         <h3>"{month_title(@invoice.month)} had no invoice"</h3>
         <p>"It was closed without one, so it's billed by notes."</p>
@@ -39,6 +47,7 @@ pub view Sheet(on.open_note) {
           </button>
         }
       </div>
+      if @has_invoice { <Totals invoice={@invoice}/> }
     } else {
       <Lines invoice={@invoice} journal={desk.invoiced.journal}/>
       <Totals invoice={@invoice}/>

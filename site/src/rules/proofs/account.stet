@@ -129,9 +129,9 @@ proof fn the_past_is_kept(
     }
   }
 
-  claim if is_sound(then.journal, then.issued, then.corrections)
+  claim if is_sound(then.journal, then.issued, then.reopened, then.corrections)
       and have_own_codes(journal.entries) {
-    is_sound(journal, then.issued, corrections)
+    is_sound(journal, then.issued, then.reopened, corrections)
   }
 
   claim if are_true(totals, then.journal, then.issued, then.corrections) {
@@ -173,7 +173,7 @@ proof fn a_renaming_can_be_taken_back(
 
 proof fn an_invoices_entries_can_be_replayed(account: Account, at: Size, entries: [Entry]) {
   require at < account.issued.size
-    and is_sound(account.journal, account.issued, account.corrections)
+    and is_sound(account.journal, account.issued, account.reopened, account.corrections)
 
   spec month = account.issued[at].month
   spec later = account.corrections[account.issued[at].as_of..]
@@ -202,13 +202,15 @@ proof fn a_turn_is_judged_by_any_past(account: Account, at: Size, past: Journal)
 
   claim every other: Journal {
     if is_past(other, later, account.journal, issued.month) {
-      is_due(issued.month, other, earlier) == is_due(issued.month, past, earlier)
+      is_due(issued.month, other, earlier, account.reopened)
+        == is_due(issued.month, past, earlier, account.reopened)
     }
   }
 
   prove every other: Journal {
     if is_past(other, later, account.journal, issued.month) {
-      is_due(issued.month, other, earlier) == is_due(issued.month, past, earlier)
+      is_due(issued.month, other, earlier, account.reopened)
+        == is_due(issued.month, past, earlier, account.reopened)
     }
   } by {
     pasts_agree(past, other, account, account, issued.as_of, issued.month)
