@@ -1,0 +1,53 @@
+// Undo and Redo in a tab whose save has failed, which then hears nothing from other tabs.
+import test_tabs { BrowserTab, css, open_tab }
+import ./clerk { enter_lot, start_afresh }
+
+with test_tabs
+
+// Lot A is saved and lot B isn't, though there's room again.
+fn with_a_failed_save() -> BrowserTab {
+  tab = open_tab("/")
+  start_afresh(tab)
+  enter_lot(tab, "A", "Tea", "2027-01-01")
+  tab.set_storage_full(true)
+  enter_lot(tab, "B", "Tea", "2027-01-02")
+  expect tab.has_text(css(".notice"), "couldn't save")
+  tab.set_storage_full(false)
+  tab
+}
+
+fn lots_on_invoice(tab: BrowserTab) -> List<Text> {
+  tab.texts(css(".subject small")).filter(it => it.contains(" · in ")).map(it => it.cut(' ').0)
+}
+
+test "after a failed save, Undo leaves what another tab has saved, and says why" {
+  set_time_limit(2m)
+  first = with_a_failed_save()
+  second = open_tab("/")
+  enter_lot(second, "C", "Tea", "2027-01-03")
+  second.click("Issue invoice")
+
+  first.click("Undo last change")
+  expect lots_on_invoice(second) == ["A", "C"]
+  expect second.texts(css(".stamp, .due strong")) == ["Issued 1 Mar 2027", "AED 1,601.25"]
+  expect first.has_text(css(".toast"), "Another tab has saved the books since")
+  expect lots_on_invoice(first) == ["A", "B"] and first.is_disabled("Redo")
+
+  for tab in [first, second] {
+    tab.reload()
+    tab.click("Previous month")
+    expect lots_on_invoice(tab) == ["A", "C"]
+    expect tab.texts(css(".stamp, .due strong")) == ["Issued 1 Mar 2027", "AED 1,601.25"]
+  }
+}
+
+test "with no other tab, they take back the unsaved change and make it again" {
+  tab = with_a_failed_save()
+  tab.click("Undo last change")
+  expect lots_on_invoice(tab) == ["A"] and tab.count(css(".notice")) == 0
+
+  is_redone = each(false, true)
+  if is_redone { tab.click("Redo") }
+  tab.reload()
+  expect lots_on_invoice(tab).has("B") == is_redone and lots_on_invoice(tab).has("A")
+}
