@@ -1,6 +1,7 @@
 // Undo and Redo in a tab whose save has failed, which then hears nothing from other tabs.
 import test_tabs { BrowserTab, css, open_tab }
-import ./clerk { enter_lot, start_afresh }
+import ./clerk { choose, enter_lot, start_afresh }
+import ./rules/books { read_backup }
 
 with test_tabs
 
@@ -50,4 +51,41 @@ test "with no other tab, they take back the unsaved change and make it again" {
   if is_redone { tab.click("Redo") }
   tab.reload()
   expect lots_on_invoice(tab).has("B") == is_redone and lots_on_invoice(tab).has("A")
+}
+
+type Move = add_trader | undo | redo
+data Turn { is_first: Bool, move: Move, has_room: Bool }
+type Turns = List<Turn> where it.size <= 7
+
+fn saved_traders(tab: BrowserTab, added_by: Str) -> List<Text> {
+  books = read_backup(tab.stored(:unsent, "books") else "")
+  books.accounts.map(it => it.name).filter(name => name.starts_with(added_by))
+}
+
+test "whichever saves fail, neither tab takes back the other's" (starts_apart: Bool, turns: Turns) {
+  set_time_limit(3m)
+  first = open_tab("/")
+  start_afresh(first)
+  first.reload()
+  second = open_tab("/")
+
+  // Free draws seldom get this far, with a failed save in one tab and a later save in the other.
+  opening =
+    [true, false].map(is_first => Turn { is_first, move: :add_trader, has_room: not is_first })
+  for at, turn in (if starts_apart { opening } else { [] }) + turns {
+    (tab, own, other) = if turn.is_first { (first, "One", "Two") } else { (second, "Two", "One") }
+    theirs = saved_traders(tab, other)
+    tab.set_storage_full(not turn.has_room)
+    match turn.move {
+      :add_trader => {
+        choose(tab, "Traders", "New trader…")
+        tab.type("Name", "{own} {at}")
+        tab.click("Save")
+      }
+      :undo => if tab.is_enabled("Undo last change") { tab.click("Undo last change") }
+      :redo => if tab.is_enabled("Redo") { tab.click("Redo") }
+    }
+
+    expect saved_traders(tab, other) == theirs
+  }
 }
