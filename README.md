@@ -91,6 +91,8 @@ Where the brief is silent, the page decides as follows.
 - Those four make no revision: the numbers go back with the books. So a number that one of them took
   back can be issued again, on a different invoice or note. They don't ask about a reopened month
   that's still a draft. To put right what has been sent, use a correction or Reopen.
+- Undo and Redo never take back what another tab has saved. Its save leaves this tab nothing to undo
+  or redo. If this tab's own save had failed, they stay on offer, but do nothing and say why.
 - A backup is refused if it has a blank name, two lots of one trader with the same code, or an
   invoice that couldn't have been issued. So is one with a note that has no reason, or with a note
   or a saved total that doesn't match its entries.
@@ -181,9 +183,9 @@ in site/src/rules/. An account is one trader's entries, tariff, invoices and not
 - **Undo, Redo, a restore and starting afresh** replace the whole books. So they can take back an
   issued invoice or note, whose number can then go out again. That they ask first is only tested, and
   so is finding the notes that would be lost. They can't ask about an invoice that this tab never held.
-- **Saving and two tabs** are only tested, and have a known bug: after a save has failed, Undo in
-  that tab can erase what another tab has saved, even an issued invoice, without asking. REVIEWS.md
-  has the steps.
+- **Saving and two tabs** are only tested, apart from a claim in app.stet that one function does all
+  the saving. undoing.tests draws changes, Undo and Redo in two tabs whose saves may fail. A browser has
+  no lock on its storage, so of two saves within a few milliseconds, one may be lost.
 - **The page.** The invoice that it shows is the proved one, from `Account.invoiced`. It's only tested
   that a form sends what was typed to the right trader, and that the page and the CSVs show the right
   figures. That includes the floor's daily totals and the stock in Movements.

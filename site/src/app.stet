@@ -15,7 +15,7 @@ import ./views/sheet { Sheet }
 import ./views/top_bar { TopBar }
 
 // The books are saved in one place, which starts from whatever another tab has saved.
-claim never uses Storage.set except [desk.show_trader, desk.settle_books, desk.change_books]
+claim never uses Storage.set except [desk.show_trader, desk.settle_books, desk.save]
 
 table Tab   | label: Str {
   invoice   | "Invoice"

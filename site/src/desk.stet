@@ -162,15 +162,31 @@ pub live can_redo = @history.can_redo()
 pub fn change_books<E>(make_change: pure fn(edit Books) fails E) fails E {
   // The month is pinned first, since a change can alter which one is waiting to be issued.
   @chosen_month = @month
+  before = save(books => make_change(edit books))
+  if before == @books { return }
+  @history.record(Snapshot { books: Frozen.of(before), position: @position, month: @month })
+  @change_count += 1
+}
+
+// What the browser held when this tab's saves began to fail.
+var last_saved: Text? = none
+
+// Returns the books as they were. It never saves over what another tab has saved.
+fn save<E>(make_change: pure fn(edit Books) fails E) -> Books fails E {
+  was_failing = @store.has_failed
   before = @store.change(books => {
     was = copy books
     make_change(edit books)
     was
   })
 
-  if before == @books { return }
-  @history.record(Snapshot { books: Frozen.of(before), position: @position, month: @month })
-  @change_count += 1
+  if @store.has_failed and not was_failing { @last_saved = Storage.get(@area, "books") }
+  before
+}
+
+// Once a save has failed, this tab hears nothing of another's, and so keeps its history.
+fn is_left_behind() -> Bool {
+  @store.has_failed and Storage.get(@area, "books") != @last_saved
 }
 
 pub fn undo_change() { travel(:back) }
@@ -186,11 +202,37 @@ action travel(direction: Direction) {
   var trial = copy @history
   var target = Snapshot { books: Frozen.of(@books), position: @position, month: @month }
   if not step(edit trial, direction, edit target) { return }
-  if not await may_replace_books(target.books) { return }
+  if not is_left_behind() and not await may_replace_books(target.books) { return }
 
   // The way back leads to the same trader and month.
   var shown = Snapshot { ..target, books: Frozen.of(@books) }
-  if step(edit @history, direction, edit shown) { restore(shown) }
+  if not put_back(target.books) {
+    done = if direction == :back { "undone" } else { "redone" }
+    toasts.show(
+      "Another tab has saved the books since, so nothing was {done}. Reload to see what it saved.",
+      kind: :warning,
+    )
+    return
+  }
+
+  if step(edit @history, direction, edit shown) { turn_to(shown) }
+}
+
+type Overtaken {}
+
+// Returns false, and does nothing, if another tab has saved books that this one hasn't seen.
+fn put_back(earlier_books: Books) -> Bool {
+  if is_left_behind() { return false }
+  seen = @books
+  _ = save(books => {
+    if books != seen { fail Overtaken {} }
+    books = copy earlier_books
+  }) catch _ {
+    return false
+  }
+
+  @change_count += 1
+  true
 }
 
 fn step(edit steps: undo.History<Snapshot>, direction: Direction, edit shown: Snapshot) -> Bool {
@@ -204,10 +246,7 @@ pub fn may_replace_books(replacement: Books) -> Bool {
   await confirm("Take back what's been issued?", explain_loss(lost, lost_notes), "Go ahead")
 }
 
-fn restore(snapshot: Snapshot) {
-  @store.set(snapshot.books)
-  @change_count += 1
-
+fn turn_to(snapshot: Snapshot) {
   // A notice's Undo can be pressed over a form, which has to stay with its trader.
   if @form is not none { return }
   show_trader(snapshot.position)

@@ -53,6 +53,21 @@ test "with no other tab, they take back the unsaved change and make it again" {
   expect lots_on_invoice(tab).has("B") == is_redone and lots_on_invoice(tab).has("A")
 }
 
+test "nor does a yes take back what another tab saves while the question is open" {
+  set_time_limit(2m)
+  first = with_a_failed_save()
+  first.set_storage_full(true)
+  first.click("Issue invoice")
+  first.set_storage_full(false)
+  first.click("Undo last change")
+
+  second = open_tab("/")
+  enter_lot(second, "C", "Tea", "2027-01-03")
+  first.click("Go ahead")
+  expect lots_on_invoice(second) == ["A", "C"]
+  expect first.has_text(css(".toast"), "so nothing was undone.")
+}
+
 type Move = add_trader | undo | redo
 data Turn { is_first: Bool, move: Move, has_room: Bool }
 type Turns = List<Turn> where it.size <= 7
