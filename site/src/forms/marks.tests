@@ -1,0 +1,57 @@
+// Marks that can't be seen, which pasted Arabic can carry. The figures are the owner's.
+import test_tabs { BrowserTab, css, open_tab }
+import ../clerk { backup_of, enter_lot, fill_in_withdrawal, restore, start_afresh }
+
+with test_tabs
+
+const dates = "تمر مجهول"
+
+test "a direction mark doesn't make oldest-first pass over the older lot" {
+  set_time_limit(2m)
+  tab = open_tab("/")
+  start_afresh(tab)
+  enter_lot(tab, "A", dates, "2027-01-01")
+  enter_lot(tab, "B", each("\u{200f}{dates}", "\u{202b}{dates}\u{202c}"), "2027-01-10")
+
+  tab.click("Add withdrawal")
+  tab.type("Date", "2027-01-20")
+  expect tab.texts(css("dialog select[required] option")) == ["Choose…", "{dates} (800)"]
+  tab.type("Goods", "{dates} (800)")
+  tab.type("Cartons", "400")
+  expect tab.has_text(css(".effect"), "Takes 400 from A.")
+  tab.click("Save withdrawal")
+  expect tab.texts(css(".total dd")) == ["AED 1,365.00"]
+}
+
+// An earlier version saved lot B with its mark, and drew on it. Never write it again.
+const marked_goods: [u8] = embed "../rules/golden/marked_goods.json"
+
+test "a backup whose goods differ by a mark keeps them apart, with their draws" {
+  tab = open_tab("/")
+  restore(tab, marked_goods.utf8_lossy())
+  expect tab.texts(css(".reference, .total dd"))
+    == ["January 2027 · No. 2027-01-001", "AED 1,380.75"]
+  tab.click("Movements")
+  expect tab.is_visible("400 from B (oldest first)")
+}
+
+test "goods can't be renamed to what can't be seen" {
+  tab = open_tab("/")
+  tab.click("Movements")
+  tab.click("Rename goods")
+  tab.type("New name", each("\u{200b}", " \u{200f}"))
+  tab.click("Save")
+  expect tab.is_visible("The name is blank.") and tab.stored(:unsent, "books") is none
+}
+
+test "a backup with such a name still restores, and its goods can be renamed" {
+  tab = open_tab("/")
+  restore(tab, backup_of(tab).replace("Solar lanterns", "\u{200b}"))
+  tab.click("Movements")
+  tab.click("Rename goods")
+  tab.type("Goods", "\u{200b}")
+  tab.type("New name", "Tea")
+  tab.click("Save")
+  tab.click("Invoice")
+  expect tab.texts(css(".subject strong"))[4] == "Tea"
+}
