@@ -1,6 +1,9 @@
 // Marks that can't be seen, which pasted Arabic can carry. The figures are the owner's.
 import test_tabs { BrowserTab, css, open_tab }
-import ../clerk { backup_of, enter_lot, fill_in_withdrawal, restore, start_afresh }
+import ../clerk {
+  add_late_service, backup_of, choose, enter_lot, fill_in_lot, restore, start_afresh,
+}
+import ../rules/fixtures { direction_marks, spaces }
 
 with test_tabs
 
@@ -54,4 +57,64 @@ test "a backup with such a name still restores, and its goods can be renamed" {
   tab.click("Save")
   tab.click("Invoice")
   expect tab.texts(css(".subject strong"))[4] == "Tea"
+}
+
+// Every field that has to have a name, a code or a reason.
+table Naming    | field: Str          | refusal: Str {
+  goods         | "Goods"             | "Something above is still blank, or needs mending."
+  lot           | "Lot"               | "Something above is still blank, or needs mending."
+  service       | "Service"           | "Something above is still blank, or needs mending."
+  new_name      | "New name"          | "The name is blank."
+  new_trader    | "Name"              | "The name is blank."
+  trader        | "Name"              | "The name is blank."
+  warehouse     | "Name"              | "The name is blank."
+  first_trader  | "Your first trader" | "Both need a name."
+  new_warehouse | "Your warehouse"    | "Both need a name."
+  reason        | "Reason"            | "The reason is blank."
+}
+
+fn begin(naming: Naming, tab: BrowserTab) {
+  match naming {
+    :goods | :lot => fill_in_lot(tab, "S", "Saffron", "2027-02-20", "40")
+    :service => {
+      tab.click("Add service")
+      tab.type("Quantity", "1")
+      tab.type("Price each, AED", "9")
+    }
+    :new_name => {
+      tab.click("Movements")
+      tab.click("Rename goods")
+    }
+    :new_trader => choose(tab, "Traders", "New trader…")
+    :trader => choose(tab, "Traders", "Edit name and address…")
+    :warehouse => choose(tab, "Books", "Warehouse name and address…")
+    :first_trader | :new_warehouse => {
+      tab.click("Start your own books")
+      tab.type("Your warehouse", "Dock Nine")
+      tab.type("Your first trader", "Muscat Marine")
+    }
+    :reason => {
+      add_late_service(tab, "1", "10")
+      tab.click("Issue the notes")
+    }
+  }
+}
+
+test "every form refuses spaces and marks as blank, and takes them with one letter" {
+  set_time_limit(3m)
+  naming = each(Naming.all)
+  tab = open_tab("/")
+  begin(naming, tab)
+  before = tab.stored(:unsent, "books")
+  unseen = (direction_marks[..6] + spaces + direction_marks[6..]).join("")
+  for typed in [unseen, "\u{200b}"] {
+    tab.type(naming.field, typed)
+    tab.press("enter")
+    expect tab.texts(css("dialog .danger")) == [naming.refusal]
+    expect tab.stored(:unsent, "books") == before
+  }
+
+  tab.type(naming.field, "{unseen}ش")
+  tab.press("enter")
+  expect tab.count(css("dialog")) == 0 and tab.stored(:unsent, "books") != before
 }

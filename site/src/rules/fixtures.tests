@@ -29,3 +29,11 @@ pub fn account_with(entries: [Entry]) -> Account {
   for entry in entries { account.add(entry.date, entry.movement) }
   account
 }
+
+// This is the owner's list.
+pub const direction_marks: List<Text> = [
+  "\u{61c}", "\u{200e}", "\u{200f}", "\u{202a}", "\u{202b}", "\u{202c}", "\u{202d}", "\u{202e}",
+  "\u{2066}", "\u{2067}", "\u{2068}", "\u{2069}",
+]
+
+pub const spaces: List<Text> = [" ", "\u{a0}", "\u{2009}", "\u{200b}", "\u{3000}", "\u{feff}"]

@@ -6,7 +6,7 @@ import ./fixtures { date }
 import ./tariff { Rates, Tariff }
 
 // Spellings on one shelf are the same goods, and those with one look differ at most in their spaces
-// too. The second café has its accent as a separate mark.
+// and direction marks too. The second café has its accent as a separate mark.
 pub table Goods | spelling: Str | shelf: Int | look: Int {
   tea           | "Tea"         | 1          | 1
   loud_tea      | "TEA"         | 1          | 1
@@ -16,6 +16,8 @@ pub table Goods | spelling: Str | shelf: Int | look: Int {
   tea_k         | "Tea K"       | 4          | 4
   wide_tea_k    | "TEA  K"      | 5          | 4
   pasted_tea_k  | "tea\u{a0}k"  | 6          | 4
+  marked_tea    | "\u{200f}Tea" | 7          | 1
+  marked_teak   | "Tea\u{61c}k" | 8          | 2
 }
 
 fn spelled(spelling: Str) -> Goods {

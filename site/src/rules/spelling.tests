@@ -1,4 +1,4 @@
-import ./fixtures { arrive }
+import ./fixtures { arrive, direction_marks, spaces }
 import ./journal { Journal }
 
 // Older books can have look-alikes side by side. Lot 2 was entered later, but is the oldest.
@@ -34,4 +34,37 @@ test saved_as {
 test "a run of spaces of any kind counts as one" {
   space = each("\t", "\u{2007}", "\u{2009}", "\u{200b}", "\u{202f}", "\u{3000}", "\u{feff}")
   expect saved_as(5, "green{space}{each("", " ", "\u{a0} ")}tea") == "Green  tea"
+}
+
+// A mark may fall anywhere, even between a letter and its accent, or among the spaces.
+fn with_marks(name: Str, marks: [(u8, u8)]) -> Text {
+  var pieces = name.chars.list().map(it => "{it}")
+  for (at, mark) in marks {
+    pieces.insert(at % (pieces.size + 1), direction_marks[mark % direction_marks.size])
+  }
+
+  pieces.join("")
+}
+
+test "no marks or spaces start new goods, in an arrival or a renaming" (
+  saved_marks: List<(u8, u8)>,
+  typed_marks: List<(u8, u8)>,
+  space: u8,
+) {
+  saved = with_marks("Café أبيض", saved_marks)
+  gap = spaces[space % spaces.size]
+  typed = with_marks("{gap}CAFE\u{301}{gap} ا\u{654}بيض{gap}", typed_marks)
+  stock =
+    Journal.of([arrive(1, "2026-03-01", saved, 10), arrive(2, "2026-03-02", "Rice", 10)]).stock
+
+  :arrival(entered) = as_saved(arrive(3, "2026-04-01", typed, 10), stock).movement else {
+    panic("it's an arrival")
+  }
+
+  expect (entered.goods, new_name("rice", typed, stock)) == (saved, saved)
+}
+
+test "a mark isn't a space, and a joiner isn't a mark" {
+  typed = each("Green\u{200f}tea", "Ri\u{200c}ce", "Ri\u{200d}ce")
+  expect saved_as(5, typed) == typed and saved_as(5, "Ri\u{200f}ce") == "Rice"
 }
