@@ -59,9 +59,12 @@ Where the brief is silent, the page decides as follows.
 - Goods match by name, ignoring case. On one day, arrivals come first, and otherwise entries keep
   the order in which they were made.
 - If goods that are typed or changed in an arrival match none of the trader's other lots, they're
-  compared again with each run of spaces of any kind as one space, even a zero-width one. If they
-  then match, they're saved as the oldest such lot's goods. Entries that are already saved or are
-  restored keep their goods and their draws, even when another of their fields is edited.
+  compared again with each run of spaces of any kind as one space, even a zero-width one, and without
+  direction marks: U+061C, U+200E, U+200F, U+202A to U+202E, and U+2066 to U+2069. If they then match,
+  they're saved as the oldest such lot's goods. Entries that are already saved or are restored keep
+  their goods and their draws, even when another of their fields is edited.
+- Every form refuses as blank a name, code or reason that has only spaces and those marks. One that an
+  earlier version saved still opens and restores, but has to be mended before its form can be saved.
 - A new, changed or removed entry is refused if it leaves any withdrawal short, even a later one.
 - Each arrival keeps its own free days. It follows the trader's rates unless it's given its own.
 - Handling is per pallet in and per carton out. The minimum is a floor under storage, handling and
@@ -131,8 +134,8 @@ Where the brief is silent, the page decides as follows.
   invoice takes the new name if it's reopened.
 - Goods that are given the name of the trader's other goods join them, and the form says so. That's
   refused if rule 1 would then take any withdrawal from other lots, or leave one short.
-- As in an arrival, a new name that differs from other goods only in its spaces is saved as theirs.
-  A change of capitals alone never joins other goods.
+- As in an arrival, a new name that differs from other goods only in its spaces or direction marks is
+  saved as theirs. A change of capitals alone never joins other goods.
 - The form is refused if any lot or withdrawal of the chosen goods has been added, changed or removed
   since it was opened.
 
@@ -190,7 +193,7 @@ in site/src/rules/. An account is one trader's entries, tariff, invoices and not
   that a form sends what was typed to the right trader, and that the page and the CSVs show the right
   figures. That includes the floor's daily totals and the stock in Movements.
 - **Names.** It's only tested that goods and lot codes match whatever their capitals, which names look
-  alike apart from their spaces, and whether an edit changed a name.
+  alike apart from their spaces and direction marks, which are blank, and whether an edit changed a name.
 - **Renaming.** The form's counts are only tested. So are which withdrawal a refusal names, when a
   look-alike name is replaced, and that saving the same name adds no step to undo.
 - **A note's sheet.** It's only tested that it compares the right two versions of its month, that the

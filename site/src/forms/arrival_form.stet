@@ -3,6 +3,7 @@ import unicode
 import ../desk
 import ../rules/entries { Arrival, Count, Entry }
 import ../rules/lot { Lot, pallets_for }
+import ../rules/spelling { is_blank }
 import ../rules/tariff { FreeDays }
 import ../words/formats { counted, day_seen_from }
 import ./entry_form { EntryForm }
@@ -23,7 +24,7 @@ pub view ArrivalForm(editing: Entry?, arrival: Arrival?) {
 
   fn drafted() -> Arrival? {
     (lot, name) = (unicode.trim(@code), unicode.trim(@goods))
-    if lot.is_empty() or name.is_empty() { return none }
+    if is_blank(lot) or is_blank(name) { return none }
     Arrival {
       lot,
       goods: name,

@@ -7,6 +7,7 @@ import widgets/toasts
 import ../desk
 import ../rules/account { Account, Party }
 import ../rules/books { Books, read_backup }
+import ../rules/spelling { is_blank }
 import ../rules/tariff { standard_tariff }
 import ../words/formats { counted }
 import ../words/refusals { explain_flaw }
@@ -16,8 +17,7 @@ pub view FreshStartForm() {
   var warehouse = ""
   var trader = ""
   var was_sent = false
-  live is_complete =
-    not unicode.trim(@warehouse).is_empty() and not unicode.trim(@trader).is_empty()
+  live is_complete = not is_blank(@warehouse) and not is_blank(@trader)
 
   fn start() {
     @was_sent = true

@@ -1,6 +1,6 @@
 // Issues all of a trader's waiting notes, for one reason.
-import unicode
 import ../desk
+import ../rules/spelling { is_blank }
 import ../words/formats { aed, counted }
 import ../words/notes { note_kind, note_number }
 import ./frame { FormDialog, Problem }
@@ -31,7 +31,7 @@ pub view NotesForm() {
       "Reason"
       <input autofocus required placeholder="Such as a late delivery note" value={edit @reason}/>
     </label>
-    if @was_sent and unicode.trim(@reason).is_empty() { <Problem text="The reason is blank."/> }
+    if @was_sent and is_blank(@reason) { <Problem text="The reason is blank."/> }
     <ul class="list">
       for note in desk.notes.filter(it => it.issued is none) key note.month {
         <li>

@@ -2,6 +2,7 @@
 import unicode
 import ../desk
 import ../rules/account { Account, Party }
+import ../rules/spelling { is_blank }
 import ./frame { FormDialog, Problem }
 
 pub view NewTraderForm() {
@@ -53,7 +54,7 @@ view PartyForm(title: Str, name: Text, address: Text, on.save: (Text, Text), chi
 
   fn save() {
     @was_sent = true
-    if @trimmed.is_empty() { return }
+    if is_blank(@trimmed) { return }
     on.save((@trimmed, unicode.trim(@typed_address)))
     desk.close_form()
   }
@@ -65,6 +66,6 @@ view PartyForm(title: Str, name: Text, address: Text, on.save: (Text, Text), chi
       <textarea rows="3" maxlength="400" value={edit @typed_address}></textarea>
     </label>
     children()
-    if @was_sent and @trimmed.is_empty() { <Problem text="The name is blank."/> }
+    if @was_sent and is_blank(@trimmed) { <Problem text="The name is blank."/> }
   </FormDialog>
 }

@@ -2,6 +2,7 @@ import time { Date }
 import unicode
 import ../desk
 import ../rules/entries { Count, Entry, Movement, Service }
+import ../rules/spelling { is_blank }
 import ../rules/tariff { Price }
 import ./entry_form { EntryForm }
 import ./suggest { SuggestingField }
@@ -41,6 +42,6 @@ pub view ServiceForm(editing: Entry?, service: Service?) {
 
 fn movement_of(typed: Str, quantity: Count?, price: Price?) -> Movement? {
   name = unicode.trim(typed)
-  if name.is_empty() { return none }
+  if is_blank(name) { return none }
   :service(Service { name, quantity: try quantity, price: try price })
 }

@@ -16,7 +16,7 @@ import ./journal {
 }
 import ./lot { pallets_are_settled, pallets_never_grow }
 import ./renaming { after_renaming, are_same_lots, keeps_draws, renamed, with_goods_renamed }
-import ./spelling { as_saved, new_name }
+import ./spelling { as_saved, is_blank, new_name }
 import ./stock { Shortage }
 import ./tariff { Aed, Tariff }
 
@@ -378,8 +378,8 @@ fn Account.rewrite(edit self, id: Int, replacement: Entry?) {
 // In a closed month it's a correction, so that what has been issued keeps the old name.
 pub fn Account.rename_goods(edit self, key: Str, typed: Str) {
   spec saved = new_name(key, typed, old @journal.stock)
-  claim succeeds == (not saved.is_empty() and keeps_draws(old @journal.entries, key, saved))
-  claim if unicode.trim(typed).is_empty() { fails }
+  claim succeeds == (not is_blank(saved) and keeps_draws(old @journal.entries, key, saved))
+  claim if is_blank(unicode.trim(typed)) { fails }
 
   // It reaches every entry of those goods and no other, or else it changes nothing.
   claim if succeeds {

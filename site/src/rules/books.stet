@@ -170,6 +170,7 @@ fn require_sound(account: Account) {
   if account.issued_out_of_turn() is some(month) { fail Flaw.out_of_turn(account.name, month) }
 }
 
+// This is looser than the forms' `is_blank`, since earlier versions saved names that can't be seen.
 fn require_names(names: [Text]) {
   if names.any(name => unicode.trim(name).is_empty()) { fail Flaw.blank_name }
 }

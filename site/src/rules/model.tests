@@ -250,7 +250,7 @@ fn take_step(step: Step, edit account: Account, edit ledger: Ledger) {
     :issue_next => if ledger.due() is some(due) { issue(due, 0, edit account, edit ledger) }
     :issue_notes(has_reason) => {
       slips = if has_reason { ledger.waiting() } else { [] }
-      reason = if has_reason { "Late" } else { " \u{a0}" }
+      reason = if has_reason { "Late" } else { " \u{a0}\u{200f}" }
       expect account.issue_notes(reason, months[3].last_day(), ledger.warehouse)
         == not slips.is_empty()
       ledger.slips.append(slips)

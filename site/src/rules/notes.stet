@@ -169,7 +169,7 @@ fn Account.first_month(self, latest: YearMonth) -> YearMonth {
 
 pub fn Account.issue_notes(edit self, reason: Str, today: Date, warehouse: Party) -> Bool {
   spec waited = (old self).waiting()
-  claim result == (not waited.is_empty() and not unicode.trim(reason).is_empty())
+  claim result == (not waited.is_empty() and not is_blank(reason))
   claim identical(self, Account { ..old self, notes: @notes })
   claim @notes.size == old @notes.size + if result { waited.size } else { 0 }
   claim every at, note in @notes[old @notes.size..] {
@@ -180,7 +180,7 @@ pub fn Account.issue_notes(edit self, reason: Str, today: Date, warehouse: Party
   }
 
   (drafts, trimmed) = (@waiting(), unicode.trim(reason))
-  if drafts.is_empty() or trimmed.is_empty() { return false }
+  if drafts.is_empty() or is_blank(reason) { return false }
 
   (parties, as_of) = (@parties_today(warehouse), @corrections.size)
   @notes.append(drafts.map(it => {

@@ -10,6 +10,7 @@ import ./journal {
 }
 import ./line { worth_of }
 import ./lot { Lot }
+import ./spelling { is_blank }
 import ./stock { Shortage, is_source }
 import ./storage { storage_line, storage_lines }
 import ./tariff { Rates, Tariff }
@@ -92,14 +93,14 @@ pub spec fn keeps_draws(entries: [Entry], key: Str, name: Str) -> Bool {
 }
 
 pub fn with_goods_renamed(journal: Journal, key: Str, name: Str) -> Journal {
-  claim succeeds == (not name.is_empty() and keeps_draws(journal.entries, key, name))
+  claim succeeds == (not is_blank(name) and keeps_draws(journal.entries, key, name))
   claim if succeeds {
     identical(result.entries, journal.entries.map(entry => after_renaming(entry, key, name)))
       and are_same_lots(journal.stock.lots.map(holding_of), result.stock.lots.map(holding_of))
       and result.stock.left() == journal.stock.left()
   }
 
-  if name.is_empty() { fail Obstacle.blank_name }
+  if is_blank(name) { fail Obstacle.blank_name }
 
   entries = journal.entries.map(entry => renamed(entry, key, name))
   spec proposed = entries

@@ -1,5 +1,5 @@
-// A stray space mustn't make new goods. It's mended as an arrival is entered, and not as lots are
-// matched, since that would change the draws of entries that are already saved.
+// A stray space or direction mark mustn't make new goods. It's mended as an arrival is entered, and
+// not as lots are matched, since that would change the draws of entries that are already saved.
 import unicode
 import ./entries { Arrival, Entry, key_of }
 import ./lot { Lot }
@@ -38,7 +38,7 @@ pub fn new_name(key: Str, typed: Str, stock: Stock) -> Text {
 
   // A blank name is left to be refused. Older books can have look-alikes, which a change of
   // capitals mustn't join.
-  if name.is_empty() or unicode.name_key(name) == key { return name }
+  if is_blank(name) or unicode.name_key(name) == key { return name }
   goods_for(name, stock.lots.filter(lot => lot.goods_key != key))
 }
 
@@ -75,5 +75,18 @@ fn goods_for(typed: Str, others: [Lot]) -> Text {
   others.first_where(lot => look_of(lot.goods_key) == look)?.arrival.goods else typed
 }
 
-// Each run of spaces of any kind becomes one. `words` doesn't count the one that has no width.
-fn look_of(key: Str) -> Text { unicode.words(key.replace("\u{200b}", " ")).join(" ") }
+// Whether it has nothing but spaces and direction marks.
+pub fn is_blank(typed: Str) -> Bool { look_of(typed).is_empty() }
+
+// Direction marks go, and each run of spaces of any kind becomes one.
+fn look_of(key: Str) -> Text {
+  // The key is made again, since a mark may have kept a letter from its accent.
+  unmarked = unicode.name_key(unicode.split_where(key, is_direction_mark).join(""))
+
+  // `words` doesn't count the space that has no width.
+  unicode.words(unmarked.replace("\u{200b}", " ")).join(" ")
+}
+
+fn is_direction_mark(char: Char) -> Bool {
+  char is '\u{61c}' | '\u{200e}' | '\u{200f}' | '\u{202a}'..='\u{202e}' | '\u{2066}'..='\u{2069}'
+}
