@@ -1,4 +1,5 @@
 import test_tabs { css, open_tab }
+import ../clerk { enter_lot, start_afresh }
 
 with test_tabs
 
@@ -48,4 +49,35 @@ test "the form starts from the tariff, so saving it untouched changes nothing" {
   expect tab.has_text(css(".effect"), "February's total stays at AED 3,613.79.")
   tab.click("Save tariff")
   expect tab.count(css("dialog")) == 0 and tab.is_disabled("Undo last change")
+}
+
+test "the form gives both totals for each open month that would change, up to today's" {
+  set_time_limit(2m)
+  tab = open_tab("/")
+  start_afresh(tab)
+  enter_lot(tab, "A", "Tea", "2027-01-01")
+  tab.click("Next month")
+  tab.click("Tariff")
+  tab.type("Rate of step 1", "3.50")
+  expect tab.texts(css(".effect")) == [
+    "January's total goes from AED 834.75 to AED 1,076.25. February's total stays at AED 1,176.00. "
+      + "Issued invoices keep their prices.",
+  ]
+
+  later = "February's total goes from AED 1,176.00 to AED 1,470.00. "
+    + "March's total goes from AED 2,089.50 to AED 2,100.00."
+  tab.click("Cancel")
+  tab.click("Previous month")
+  tab.click("Tariff")
+  tab.type("Rate of step 2", "5.00")
+  expect tab.texts(css(".effect")) == [
+    "January's total goes from AED 834.75 to AED 845.25. {later} Issued invoices keep their prices.",
+  ]
+
+  tab.click("Cancel")
+  tab.click("Issue invoice")
+  tab.click("Tariff")
+  tab.type("Rate of step 2", "5.00")
+  expect tab.texts(css(".effect"))
+    == ["January 2027 is closed, so its invoice won't change. Open months will. {later}"]
 }
