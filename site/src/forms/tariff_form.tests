@@ -1,5 +1,10 @@
+import json
 import test_tabs { css, open_tab }
 import ../clerk { enter_lot, start_afresh }
+import ../rules/books { Books, read_backup }
+import ../rules/calendar { month_after }
+import ../rules/fixtures { account_with, arrive, date, dock_nine, month, serve, withdraw }
+import ../words/formats { aed, month_name, month_title }
 
 with test_tabs
 
@@ -80,4 +85,55 @@ test "the form gives both totals for each open month that would change, up to to
   tab.type("Rate of step 2", "5.00")
   expect tab.texts(css(".effect"))
     == ["January 2027 is closed, so its invoice won't change. Open months will. {later}"]
+}
+
+type Few = Int where 0 <= it <= 4
+
+const proposals: List<(Text, Text)> = [
+  ("Rate of step 1", "3.50"), ("Rate of step 3", "7"), ("Handling out, AED a carton", "9"),
+  ("Monthly minimum, AED", "900"), ("VAT, percent", "0"),
+]
+
+// The months from September to today's have a service, nothing, an arrival, and then its storage.
+fn books_with_issued(count: Few) -> Books {
+  var account = account_with([
+    serve(1, "2026-09-10", 1, 10),
+    arrive(2, "2026-11-20", "Tea", 200),
+    withdraw(3, "2027-02-10", :oldest("Tea"), 150),
+  ])
+  for _ in 0..count {
+    expect account.next_to_issue() is some(due)
+      and account.issue(due, date("2027-03-01"), dock_nine)
+  }
+
+  Books { warehouse: dock_nine, accounts: [account] }
+}
+
+test "saving a tariff changes just the totals that its form said, whichever month is showing" (
+  issued: Few,
+  turns: Few,
+  is_backward: Bool,
+  proposal: Few,
+) {
+  set_time_limit(3m)
+  before = books_with_issued(issued)
+  tab = open_tab("/")
+  tab.store(:unsent, "books", json.encode(before))
+  for _ in 0..turns {
+    tab.click(if is_backward { "Previous month" } else { "Next month" })
+  }
+
+  shown = tab.texts(css(".month-picker strong"))[0]
+  tab.click("Tariff")
+  tab.type(proposals[proposal].0, proposals[proposal].1)
+  sentences = tab.texts(css(".effect"))[0] + " "
+  said = sentences.split_text(". ").list().filter(it => it.contains("goes from")).map(it => copy it)
+  tab.click("Save tariff")
+
+  after = read_backup(tab.stored(:unsent, "books") else "")
+  expect said == List.filled_by(12, i => month_after(month("2026-08"), count: i)).filter_map(it => {
+    (was, now) = (before.accounts[0].invoice(it).total(), after.accounts[0].invoice(it).total())
+    if was == now or (it > month("2027-03") and month_title(it) != shown) { return none }
+    "{month_name(it)}'s total goes from {aed(was)} to {aed(now)}"
+  })
 }
