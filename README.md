@@ -71,6 +71,8 @@ Where the brief is silent, the page decides as follows.
   services together. It isn't prorated, and doesn't apply to a month with no stock and no work.
 - A line shows its free days apart from its charged ones, even those charged at 0.00.
 - VAT, which may be 0, is added last and rounded half up. Nothing else is rounded.
+- A new tariff reprices every open month. Whichever month is showing, its form gives both totals for
+  each open month, up to today's, whose total would change. It also says what happens to the one showing.
 - Months are issued in order, from their last day on. If one is issued on that day, cartons that
   leave later the same day are a correction.
 - Only the latest month can be reopened, and it then takes today's tariff and any corrections. If
@@ -154,6 +156,7 @@ in site/src/rules/. An account is one trader's entries, tariff, invoices and not
 | Each pallet in, carton out and service is charged once, on its own day and at the agreed price. | work.stet, invoice.stet |
 | A line's parts, such as "83 pallet-days × 4.00", count exactly the days at each rate, with free days apart. They add up to the line. | line.stet |
 | The lines add up to the subtotal. That's the larger of the charges and the minimum, or 0 if nothing was kept or done. VAT is rounded to the nearest fils, with a half going up, and the total is the two together. | line.stet, invoice.stet |
+| The totals that a new tariff is found to change are exactly those of the open months, up to today's, that it does change. | repricing.stet |
 | Another month shows the next months' invoices, made from just the entries up to this month's end. A lot's next rise is the first day on which its rate changes. | preview.stet |
 
 | Proved of entering and renaming | Where |

@@ -1,6 +1,9 @@
+import time { YearMonth }
 import widgets/toasts
 import ../desk
-import ../rules/invoice { invoice_for }
+import ../rules/account { Account }
+import ../rules/calendar { month_after }
+import ../rules/repricing { repricing_of, repricings }
 import ../rules/tariff { FreeDays, Percent, Price, Tariff }
 import ../words/formats { month_title, total_change }
 import ./frame { FormDialog }
@@ -52,16 +55,28 @@ pub view TariffForm(tariff: Tariff) {
       <p class="muted aside-note">"Lots that are already here keep their own free days."</p>
     </div>
     if drafted() is some(proposed) {
-      <p class="alert effect" role="status">{effect_of(proposed)}</p>
+      <p class="alert effect" role="status">
+        {effect_of(desk.account, proposed, desk.month, desk.today.year_month())}
+      </p>
     }
   </FormDialog>
 }
 
-fn effect_of(proposed: Tariff) -> Text {
-  if desk.account.is_closed(desk.month) {
-    return "{month_title(desk.month)} is closed, so its invoice won't change. Open months will."
+// The month that's `shown` is mentioned even if its total stays, or it's later than today's.
+fn effect_of(account: Account, proposed: Tariff, shown: YearMonth, current: YearMonth) -> Text {
+  var months = repricings(account, proposed, current)
+  if not account.is_closed(shown) and not months.any(it => it.month == shown) {
+    months.push(repricing_of(account, proposed, shown))
+    months.sort_by(it => it.month)
   }
 
-  repriced = invoice_for(desk.account.journal, proposed, desk.month)
-  "{total_change(desk.month, desk.invoice.total(), repriced.total())}\nIssued invoices keep their prices."
+  // Months that are a year apart could be taken for one another.
+  has_years = months.any(it => it.month >= month_after(months[0].month, count: 12))
+  totals = months.map(it => total_change(it.month, it.before, it.after, has_year: has_years))
+  if account.is_closed(shown) {
+    closed = "{month_title(shown)} is closed, so its invoice won't change. Open months will."
+    return ([closed] + totals).join("\n")
+  }
+
+  "{totals.join("\n")}\nIssued invoices keep their prices."
 }

@@ -137,3 +137,12 @@ test "saving a tariff changes just the totals that its form said, whichever mont
     "{month_name(it)}'s total goes from {aed(was)} to {aed(now)}"
   })
 }
+
+test "months that are a year apart are given their years" {
+  account = account_with([serve(1, "2026-02-10", 1, 10), serve(2, "2027-02-10", 1, 10)])
+  proposed = Tariff { ..account.tariff, minimum: 0 }
+  expect effect_of(account, proposed, month("2027-02"), month("2027-03")).lines()[..2] == [
+    "February 2026's total goes from AED 787.50 to AED 10.50.",
+    "February 2027's total goes from AED 787.50 to AED 10.50.",
+  ]
+}

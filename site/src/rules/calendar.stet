@@ -28,6 +28,8 @@ pub fn months_from(first: YearMonth, last: YearMonth) -> List<YearMonth> {
     if first <= month and month <= last { result.has(month) }
   }
 
+  claim every month in result { first <= month and month <= last }
+
   claim every later, month in result {
     every earlier in 0..later { result[earlier] < month }
   }

@@ -50,8 +50,12 @@ test "an issued invoice reads the same after a new tariff, a later entry and a r
     tab.type(label, "1")
   }
 
-  expect tab.texts(css(".effect"))
-    == ["December 2026 is closed, so its invoice won't change. Open months will."]
+  // Before VAT, February's storage is 435.00 less and its handling 238.00, and March's 256.50.
+  expect tab.texts(css(".effect")) == [
+    "December 2026 is closed, so its invoice won't change. Open months will. "
+      + "February's total goes from AED 3,613.79 to AED 2,796.39. "
+      + "March's total goes from AED 3,890.78 to AED 3,483.49.",
+  ]
   tab.click("Save tariff")
   tab.click("Movements")
   tab.click("Remove Ceylon tea withdrawal of 7 Feb 2027")

@@ -38,9 +38,10 @@ pub fn number_of(month: YearMonth, position: Int, revision: Int) -> Text {
   "{month}-{(position + 1).zero_pad(3)}{suffix}"
 }
 
-pub fn total_change(month: YearMonth, before: Aed, after: Aed) -> Text {
+pub fn total_change(month: YearMonth, before: Aed, after: Aed, has_year: Bool = false) -> Text {
   change = if before == after { "stays at" } else { "goes from {aed(before)} to" }
-  "{month_name(month)}'s total {change} {aed(after)}."
+  name = if has_year { month_title(month) } else { month_name(month) }
+  "{name}'s total {change} {aed(after)}."
 }
 
 expect [money(0), money(0.05), money(1234.5), money(-0.4)] == ["0.00", "0.05", "1,234.50", "−0.40"]
