@@ -80,15 +80,21 @@ class Tab:
     def text(self, selector):
         return self.run(f"document.querySelector({selector!r})?.innerText ?? ''")
 
-    def wait_for(self, selector, text):
+    def wait_until(self, condition, what):
         deadline = time.monotonic() + 120
-        while text not in self.text(selector):
-            assert time.monotonic() < deadline, f"{selector} has {self.text(selector)!r}, not {text!r}"
+        while not condition():
+            assert time.monotonic() < deadline, f"{what!r} never came: {self.text('dialog')}"
             time.sleep(0.05)
 
+    def wait_for(self, selector, text):
+        self.wait_until(lambda: text in self.text(selector), text)
+
     def click(self, name):
-        self.run(f"""[...document.querySelectorAll('button, [role=menuitem]')]
-            .find(it => (it.ariaLabel ?? it.textContent.trim()) == {name!r}).click()""")
+        """It waits for the button, which may be in a menu that's still opening."""
+        button = f"""[...document.querySelectorAll('button, [role=menuitem]')]
+            .find(it => (it.ariaLabel ?? it.textContent.trim()) == {name!r})"""
+        self.wait_until(lambda: self.run(f"!!{button}"), name)
+        self.run(f"{button}.click()")
 
     def field(self, label):
         return f"""[...document.querySelectorAll('dialog label')]
@@ -99,19 +105,16 @@ class Tab:
             for (const kind of ['input', 'change']) it.dispatchEvent(new Event(kind, {{bubbles: true}})) }}""")
 
     def press(self, key):
+        """Returns the seconds that the page took over it."""
+        start = time.monotonic()
         details = {"key": "Enter", "windowsVirtualKeyCode": 13} if key == "\r" else {"key": key}
         self.send("Input.dispatchKeyEvent", type="keyDown", text=key, **details)
         self.send("Input.dispatchKeyEvent", type="keyUp", **details)
+        return time.monotonic() - start
 
-    def type(self, label, text, pause=0):
-        """Returns the seconds that the page took over the keys, which leaves out the pauses."""
-        self.run(f"{{ const it = {self.field(label)}; it.focus(); it.select() }}")
-        taken = 0
-        for key in text:
-            time.sleep(pause)
-            start = time.monotonic()
-            self.press(key)
-            taken += time.monotonic() - start
+    def type(self, label, text):
+        self.run(f"{self.field(label)}.focus()")
+        taken = sum(self.press(key) for key in text)
         assert self.run(f"{self.field(label)}.value") == text
         return taken
 
@@ -159,10 +162,11 @@ def open_large_books(tab, address, folder):
 
     tab.send("Page.navigate", url=address)
     tab.wait_for("h1", "Al Noor")
-    while not tab.text("dialog"):
-        tab.run("document.querySelector('[role=menuitem]') || document.querySelector('header [aria-haspopup]').click()")
-        if tab.text("[role=menuitem]"):
-            tab.click("Restore a backup…")
+    # The first screen comes as HTML, and its menus open only once the script has run.
+    tab.wait_until(lambda: tab.run("document.readyState") == "complete", "the script")
+    tab.click("Books")
+    tab.click("Restore a backup…")
+    tab.wait_for("dialog", "Choose a file")
     chooser = tab.send("Runtime.evaluate", expression="document.querySelector('input[type=file]')")
     tab.send("DOM.setFileInputFiles", files=[backup], objectId=chooser["result"]["objectId"])
     tab.wait_for("h1", "Muscat Marine")
@@ -174,20 +178,16 @@ def open_large_books(tab, address, folder):
     return time.monotonic() - start
 
 
-def try_forms(tab, opening):
-    slow = []
-
-    def type_in_time(label, text, pause=0):
-        taken = tab.type(label, text, pause)
-        print(f"{label}: {len(text)} keys, {pause} s apart, took {taken:.2f} s", flush=True)
-        if taken > opening:
-            slow.append(text)
+def try_owners_case(tab, opening):
+    def type_in_time(label, text):
+        taken = tab.type(label, text)
+        print(f"{label}: {len(text)} keys took {taken:.2f} s", flush=True)
+        assert taken <= opening, "that's longer than the books took to open"
 
     def save_and_find(text):
         tab.press("\r")
         tab.wait_for("tbody", text)
 
-    tab.click("Movements")
     tab.click("Add withdrawal")
     for label, value in [("Date", "2027-01-05"), ("Goods", "goods 0"), ("Cartons", "20")]:
         tab.fill(label, value)
@@ -203,8 +203,46 @@ def try_forms(tab, opening):
         tab.fill(label, value)
     type_in_time("Service", "Relabeling in Arabic")
     tab.wait_for("dialog .effect", "November 2026 would be debited AED 105.00.")
-    tab.click("Cancel")
-    return slow
+    tab.press("\r")
+    tab.wait_for(".waiting", "1 note waiting")
+
+
+# Each form, with what makes it complete, so that it has figures to work out.
+FORMS = [
+    (["Add arrival"], {"Date": "2026-11-20", "Goods": "Rice", "Cartons": "40", "Cartons on": "20"}),
+    (["Add withdrawal"], {"Date": "2027-01-05", "Goods": "goods 1", "Cartons": "2"}),
+    (["Add service"], {"Date": "2026-11-20", "Service": "Sweeping", "Quantity": "1", "Price": "5"}),
+    (["Rename goods"], {}),
+    (["Tariff"], {}),
+    (["Issue the notes"], {}),
+    (["Traders", "Edit name and address…"], {}),
+    (["Traders", "New trader…"], {}),
+    (["Books", "Warehouse name and address…"], {}),
+    (["Books", "Start empty books…"], {}),
+]
+
+
+def try_every_field(tab, opening):
+    """A slow typist pauses after each key, so work that's only put off would still hold one up."""
+    fields = "document.querySelectorAll('dialog :is(input:not([type], :disabled), textarea)')"
+    for clicks, values in FORMS:
+        for name in clicks:
+            tab.click(name)
+        tab.wait_for("dialog", "Cancel")
+        for label, value in values.items():
+            tab.fill(label, value)
+
+        taken = []
+        for at in range(tab.run(f"{fields}.length")):
+            was = tab.run(f"{{ const it = {fields}[{at}]; it.focus(); it.select(); it.value }}")
+            for key in was[:3] if was[:1].isdigit() else "Tea":
+                time.sleep(0.4)
+                taken.append(tab.press(key))
+
+        average = sum(taken) / len(taken)
+        print(f"{clicks[-1]}: a key took {average:.3f} s, and the slowest {max(taken):.3f} s", flush=True)
+        assert average <= opening / 20, "that's over a twentieth of what the books took to open"
+        tab.click("Cancel")
 
 
 def main():
@@ -218,10 +256,9 @@ def main():
         with open_tab(chromium, os.path.join(folder, "profile")) as tab:
             opening = open_large_books(tab, serve_site(), folder)
             print(f"The books opened in {opening:.2f} s", flush=True)
-            slow = try_forms(tab, opening)
-
-    if slow:
-        sys.exit(f"These took longer to type than the books took to open: {slow}")
+            tab.click("Movements")
+            try_owners_case(tab, opening)
+            try_every_field(tab, opening)
 
 
 if __name__ == "__main__":
