@@ -6,6 +6,7 @@ one has been tried only in Chromium.
 
     stet run --watch    # serves it at http://127.0.0.1:8080
     stet test           # runs the tests, some of which need Chromium
+    stet test --scripts # also times the typing in large books, with Python and Chromium
     stet prove          # proves the claims
     stet release        # writes the site to site/dist
 
@@ -27,7 +28,9 @@ It opens on a sample warehouse, with last month ready to issue. **Books** starts
 
 The books are kept in this browser alone, so download a backup from **Books** now and then. There's
 room for about 5 MB, or some 35,000 entries, and the page says so if it can't save. Correcting or
-renaming an entry in a closed month takes the room of one more.
+renaming an entry in a closed month takes the room of one more. For a trader with over 500 entries, a
+form's figures follow the typing, by a couple of seconds in the largest books. Save doesn't wait for
+them, and always acts on what's in the fields.
 
 In the CSV, a name or code that a spreadsheet would take for a number, such as 00123, has a ' before
 it. One such as MAR12 doesn't, and may be shown as a date.
@@ -226,12 +229,15 @@ draws reissues to see that no number goes out twice.
 views/notes.tests has the owner's eight cases for notes, views/replacing.tests their three for invoices
 of 0.00, and forms/rename_form.tests their seven for renaming goods. That and desk.tests try the forms against another tab's changes, and desk.tests each
 way to take back an invoice or a note.
+test/typing.py times the keys in every form of the built page, with 33,420 entries, and
+forms/figures.tests saves ahead of the figures.
 That a save outlasts a killed browser was tried by hand. Books from an earlier version get that too,
 unless they're too large to copy within the 5 MB.
 
 ## The code
 In site/src, rules/ has the billing, with no vars or views, and words/ turns it into sentences.
-desk.stet has the state, views/ draws it, and forms/ changes it. Only entries, tariffs, names,
+desk.stet has the state, views/ draws it, and forms/ changes it. In large books, forms/figures.stet
+tries a form's change in a worker. Only entries, tariffs, names,
 issued months, reopenings, notes and what each correction wrote over are saved. Every invoice's and
 note's lines are worked out again from those, by taking back the corrections that came after it. A
 correction also saves the totals of the invoices before it, so that finding what's owed stays quick.

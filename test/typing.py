@@ -235,7 +235,7 @@ def try_every_field(tab, opening):
         taken = []
         for at in range(tab.run(f"{fields}.length")):
             was = tab.run(f"{{ const it = {fields}[{at}]; it.focus(); it.select(); it.value }}")
-            for key in was[:3] if was[:1].isdigit() else "Tea":
+            for key in was[:2] if was[:1].isdigit() else "Go":
                 time.sleep(0.4)
                 taken.append(tab.press(key))
 

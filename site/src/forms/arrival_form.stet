@@ -12,6 +12,7 @@ import ./suggest { SuggestingField }
 
 pub view ArrivalForm(editing: Entry?, arrival: Arrival?) {
   live lots = desk.account.journal.stock.lots
+  live known_goods = @lots.map(lot => lot.arrival.goods)
 
   var date: Date? = editing?.date else desk.suggested_date()
   var goods: Text = arrival?.goods else ""
@@ -48,12 +49,7 @@ pub view ArrivalForm(editing: Entry?, arrival: Arrival?) {
     date={edit @date}
     movement={drafted().map(it => :arrival(it))}
   >
-    <SuggestingField
-      label="Goods"
-      text={edit @goods}
-      known={@lots.map(lot => lot.arrival.goods)}
-      on.pick={recall(value)}
-    />
+    <SuggestingField label="Goods" text={edit @goods} known={@known_goods} on.pick={recall(value)}/>
     <label>"Cartons" <input inputmode="numeric" required value={edit @cartons}/></label>
     <label>
       "Cartons on a full pallet" <input inputmode="numeric" required value={edit @per_pallet}/>

@@ -8,9 +8,15 @@ import ../words/days { shares }
 import ../words/formats { full_date, total_change }
 import ../words/notes { correction_effect }
 import ../words/refusals { explain }
+import ./figures { Figures, Proposal, Trial, trial_of }
 import ./frame { FormDialog, Problem }
 
-type Trial = incomplete | refused(why: Text) | accepted(effect: Text)
+// `waiting` are the notes that wait without it.
+data ProposedEntry { editing: Entry?, date: Date, movement: Movement, waiting: List<Draft> }
+
+ProposedEntry is Proposal {
+  fn try_out(self, account: Account) -> Trial { try_entry(account, self) }
+}
 
 // `movement` is none until the form's own fields are filled in.
 pub view EntryForm(
@@ -21,16 +27,21 @@ pub view EntryForm(
   children: view(),
 ) {
   var was_sent = false
-  live trial = try_out(desk.account, desk.waiting, editing, @date, movement)
+  live trial = trial_of(drafted())
   live is_correction = desk.account.is_correction(editing?.date, @date)
+
+  fn drafted() -> ProposedEntry? {
+    ProposedEntry { editing, date: try @date, movement: try movement, waiting: desk.waiting }
+  }
 
   fn save() {
     @was_sent = true
-    (:accepted(_), some(day), some(moved)) = (@trial, @date, movement) else return
-    was = editing
+    proposal = drafted() else return
+    day = proposal.date
+    if @trial.value is :refused(_) or not is_bookable(day) { return }
 
-    // Another tab may have got in first. The trial then runs again, and says why it's refused.
-    desk.change_account(account => record(edit account, was, day, moved)) catch _ { return }
+    // The trial may be behind the fields, or another tab. It says why once it has caught up.
+    desk.change_account(account => record(edit account, proposal)) catch _ { return }
     desk.show_date(day)
     desk.close_form()
     toasts.show("Recorded the {noun} of {full_date(day)}.", kind: :success)
@@ -47,17 +58,15 @@ pub view EntryForm(
       </label>
       children()
     </div>
-    match @trial {
-      :incomplete => if @was_sent {
-        <Problem text="Something above is still blank, or needs mending."/>
-      }
-      :refused(why) => <Problem text={why}/>
-      :accepted(effect) => <p class="alert effect" role="status">{effect}</p>
+    if @was_sent and @trial.value is :incomplete {
+      <Problem text="Something above is still blank, or needs mending."/>
     }
+    <Figures trial={@trial.value}/>
   </FormDialog>
 }
 
-fn record(edit account: Account, editing: Entry?, date: Date, movement: Movement) {
+fn record(edit account: Account, proposal: ProposedEntry) {
+  (editing, date, movement) = (proposal.editing, proposal.date, proposal.movement)
   if editing is some(was) {
     // Its id isn't enough, since another tab may have removed it and given that id to a new entry.
     if not account.journal.entries.has(was) { fail Refusal.entry_gone }
@@ -67,26 +76,20 @@ fn record(edit account: Account, editing: Entry?, date: Date, movement: Movement
   }
 }
 
-fn try_out(
-  account: Account,
-  waiting: [Draft],
-  editing: Entry?,
-  date: Date?,
-  movement: Movement?,
-) -> Trial {
-  (some(day), some(moved)) = (date, movement) else return :incomplete
+fn try_entry(account: Account, proposal: ProposedEntry) -> Trial {
+  (editing, day, moved) = (proposal.editing, proposal.date, proposal.movement)
   if not is_bookable(day) { return :refused("Enter a date from 2000 to 2099.") }
 
   id = editing?.id else account.next_id()
   var changed = copy account
-  record(edit changed, editing, day, moved) catch refusal {
+  record(edit changed, proposal) catch refusal {
     return :refused(explain(refusal, account.journal, id))
   }
 
   var effects = List<Text>()
   if moved is :withdrawal(_) { effects.push("Takes {shares(changed.journal, id)}.") }
   if account.is_correction(editing?.date, day) {
-    effects.append(correction_effect(waiting, changed.waiting()))
+    effects.append(correction_effect(proposal.waiting, changed.waiting()))
   }
 
   month = day.year_month()

@@ -5,12 +5,19 @@ import ../desk
 import ../rules/account { Account }
 import ../rules/entries { Entry }
 import ../rules/renaming { entries_of, renamed, with_goods_renamed }
-import ../rules/spelling { new_name }
+import ../rules/spelling { is_blank, new_name }
 import ../words/formats { counted }
 import ../words/refusals { explain_obstacle }
-import ./frame { FormDialog, Problem }
+import ./figures { Figures, Proposal, Trial, trial_of }
+import ./frame { FormDialog }
 
-type Trial = refused(why: Text) | accepted(effect: Text)
+data ProposedName { key: Text, typed: Text }
+
+ProposedName is Proposal {
+  fn try_out(self, account: Account) -> Trial {
+    try_name(account, @key, new_name(@key, @typed, account.journal.stock))
+  }
+}
 
 type Outdated {}
 
@@ -23,26 +30,30 @@ pub view RenameForm() {
   var was_sent = false
 
   live covered = entries_of(@opened_on, @key)
-  live name = new_name(@key, @typed, desk.account.journal.stock)
-  live trial: Trial = if entries_of(desk.account.journal, @key) != @covered {
+  live have_changed = entries_of(desk.account.journal, @key) != @covered
+  live is_untouched = @typed.is_empty() and not @was_sent
+  live tried =
+    trial_of(if @is_untouched { none } else { some(ProposedName { key: @key, typed: @typed }) })
+  live trial: Trial = if @have_changed {
     :refused("These goods have changed since the form was opened. Cancel, and open it again.")
-  } else if @typed.is_empty() and not @was_sent {
+  } else if @is_untouched {
     :accepted(coverage(@covered))
   } else {
-    try_out(desk.account, @covered, @key, @name)
+    @tried.value
   }
 
   fn save() {
     @was_sent = true
-    if @trial is :refused(_) { return }
-    (seen, chosen, entered, saved) = (@covered, @key, @typed, @name)
+    if @trial is :refused(_) or is_blank(@typed) { return }
+    (seen, chosen, entered) = (@covered, @key, @typed)
+    saved = new_name(chosen, entered, desk.account.journal.stock)
     if seen.all(entry => renamed(entry, chosen, saved) == entry) {
       desk.close_form()
       toasts.show("The goods already have that name.")
       return
     }
 
-    // Another tab may have got in first. The trial then runs again, and says why it's refused.
+    // The trial may be behind the fields, or another tab. It says why once it has caught up.
     desk.change_account(account => {
       if entries_of(account.journal, chosen) != seen { fail Outdated {} }
       account.rename_goods(chosen, entered)
@@ -62,10 +73,7 @@ pub view RenameForm() {
       </select>
     </label>
     <label>"New name" <input required dir="auto" value={edit @typed}/></label>
-    match @trial {
-      :refused(why) => <Problem text={why}/>
-      :accepted(effect) => <p class="alert effect" role="status">{effect}</p>
-    }
+    <Figures trial={@trial}/>
   </FormDialog>
 }
 
@@ -74,11 +82,12 @@ fn coverage(covered: [Entry]) -> Text {
   "This covers {counted(lots, "lot")} and {counted(covered.size - lots, "withdrawal")}."
 }
 
-fn try_out(account: Account, covered: [Entry], key: Str, name: Str) -> Trial {
+fn try_name(account: Account, key: Str, name: Str) -> Trial {
   journal = with_goods_renamed(account.journal, key, name) catch obstacle {
     return :refused(explain_obstacle(obstacle, name, account.journal))
   }
 
+  covered = entries_of(account.journal, key)
   var effects: List<Text> = [coverage(covered)]
   if entries_of(journal, unicode.name_key(name)).size > covered.size {
     effects.push(

@@ -3,7 +3,8 @@ import text_search
 import widgets/combobox
 
 pub view SuggestingField(label: Str, edit text: Text, known: List<Text>, on.pick: Text) {
-  live options = matching(known, @text)
+  live names = without_repeats(known)
+  live options = @names.filter(name => text_search.contains(name, @text))
 
   <label>
     {label}
@@ -24,11 +25,11 @@ pub view SuggestingField(label: Str, edit text: Text, known: List<Text>, on.pick
   </label>
 }
 
-fn matching(known: [Text], typed: Str) -> List<Text> {
-  var found = List<Text>()
-  for name in known {
-    if text_search.contains(name, typed) and not found.has(name) { found.push(name) }
+fn without_repeats(names: [Text]) -> List<Text> {
+  var seen = Set<Text>(), firsts = List<Text>()
+  for name in names {
+    if seen.add(name) { firsts.push(name) }
   }
 
-  found
+  firsts
 }

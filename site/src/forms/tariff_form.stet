@@ -6,8 +6,17 @@ import ../rules/calendar { month_after }
 import ../rules/repricing { repricing_of, repricings }
 import ../rules/tariff { FreeDays, Percent, Price, Tariff }
 import ../words/formats { month_title, total_change }
+import ./figures { Figures, Proposal, Trial, trial_of }
 import ./frame { FormDialog }
 import ./rates_editor { RatesEditor, drafts_of, rates_of }
+
+data ProposedTariff { tariff: Tariff, shown: YearMonth, current: YearMonth }
+
+ProposedTariff is Proposal {
+  fn try_out(self, account: Account) -> Trial {
+    :accepted(effect_of(account, @tariff, @shown, @current))
+  }
+}
 
 pub view TariffForm(tariff: Tariff) {
   var steps = drafts_of(tariff.rates)
@@ -16,6 +25,8 @@ pub view TariffForm(tariff: Tariff) {
   var handling_out: Price? = tariff.handling_out
   var minimum: Price? = tariff.minimum
   var vat_percent: Percent? = tariff.vat_percent
+  live trial = trial_of(drafted()
+    .map(it => ProposedTariff { tariff: it, shown: desk.month, current: desk.today.year_month() }))
 
   fn drafted() -> Tariff? {
     Tariff {
@@ -54,11 +65,7 @@ pub view TariffForm(tariff: Tariff) {
       </label>
       <p class="muted aside-note">"Lots that are already here keep their own free days."</p>
     </div>
-    if drafted() is some(proposed) {
-      <p class="alert effect" role="status">
-        {effect_of(desk.account, proposed, desk.month, desk.today.year_month())}
-      </p>
-    }
+    <Figures trial={@trial.value}/>
   </FormDialog>
 }
 

@@ -1,0 +1,63 @@
+// What a form says that saving would do. In large books that takes seconds to work out, so it's
+// done on another core, and follows the typing. Saving mustn't depend on it.
+import worker
+import ../desk
+import ../rules/account { Account }
+import ./frame { Problem }
+
+pub type Trial = incomplete | pending | refused(why: Text) | accepted(effect: Text)
+
+pub trait Proposal { try_out(self, account: Account) -> Trial uses nothing }
+
+// With up to this many entries, a trial is quick enough to make at each key.
+const few_entries = 500
+
+// `draft` is what's in the form's fields, or none while they're incomplete.
+pub helper trial_of<Draft: Proposal + Equal + Copy + Owned>(draft: Draft?) {
+  var tried: Draft? = none
+  var outcome = Trial.pending
+  live is_slow = desk.account.journal.entries.size > few_entries
+
+  pub live value: Trial = match draft {
+    none => :incomplete
+    some(it) if not @is_slow => it.try_out(desk.account)
+    else => if @tried == draft { @outcome } else { :pending }
+  }
+
+  task follow_the_fields {
+    run while @is_slow
+    restart on desk.account
+
+    @tried = none
+    account = desk.account
+    var kept = await worker.keep(() => account)
+    loop {
+      await until draft != @tried
+
+      // More keys usually follow, and a trial that has begun can't be dropped.
+      asked = draft
+      await sleep(200ms)
+      if draft != asked { continue }
+
+      if asked is some(it) {
+        // There's no worker if its script couldn't be loaded.
+        @outcome = if edit kept is some(elsewhere) {
+          await elsewhere.run(copied => it.try_out(copied))
+        } else {
+          it.try_out(account)
+        }
+      }
+
+      @tried = asked
+    }
+  }
+}
+
+pub view Figures(trial: Trial) {
+  match trial {
+    :incomplete => {}
+    :pending => <p class="alert" aria-busy="true">"Working out the figures…"</p>
+    :refused(why) => <Problem text={why}/>
+    :accepted(effect) => <p class="alert effect" role="status">{effect}</p>
+  }
+}
