@@ -1,4 +1,5 @@
 import test_tabs { css, open_tab }
+import ../clerk { choose, rename_warehouse }
 
 with test_tabs
 
@@ -64,4 +65,18 @@ test "the rises after an issued month are at today's rates, and not at that mont
   tab.click("Previous month")
   tab.click("Another month")
   expect tab.texts(css(".rise")) == ["7.50 from 12 Feb", "4.00 from 9 Feb", "2.50 from 9 Feb"]
+}
+
+test "a printed preview names the warehouse and the trader, and still bills nobody" {
+  tab = open_tab("/")
+  rename_warehouse(tab, "Dock Nine")
+  choose(tab, "Traders", "Zanzibar Spice Company")
+  is_empty = each(false, true)
+  if is_empty { tab.click("Previous month") }
+  tab.click("Another month")
+  tab.set_printing(true)
+  expect tab.texts(css(".party small, .party strong"))
+    == ["Warehouse", "Dock Nine", "Trader", "Zanzibar Spice Company"]
+  expect tab.has_text(css("main"), "This is a preview, and bills nobody.")
+  expect tab.is_visible("Nothing is left at the end of January 2027") == is_empty
 }
