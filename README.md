@@ -18,7 +18,7 @@ It opens on a sample warehouse, with last month ready to issue. **Books** starts
 - Open any invoice line for its **strip of days**, and pick a day for its working. **The floor**
   draws that day's pallets, and can play the month through.
 - **Another month** prices leaving the month-end stock for up to six more, and says when each lot's
-  rate next rises.
+  rate next rises. It names the warehouse and the trader, so it can be printed, but it bills nobody.
 - **Movements** lists every entry, to edit or remove, and **Rename goods** there mends a name in all
   of them at once. **Tariff** has a trader's rates, and the button beside their name switches
   traders. Changes can be undone until the page is reloaded, and `?` lists the keys.

@@ -6,7 +6,7 @@ import ../rules/lot { Lot }
 import ../rules/preview { next_rise, preview_after }
 import ../words/formats { aed, counted, day_seen_from, money, month_name, month_title, short_day }
 import ./line_row { Lines }
-import ./sheet { Totals }
+import ./sheet { BothParties, Totals }
 import ./strip { percent }
 
 const months_shown = 6
@@ -37,9 +37,13 @@ pub view Outlook() {
   live invoice = @preview.invoices[@ahead]
 
   if @invoice.is_empty() {
-    <div class="panel empty">
-      <h2>"Nothing is left at the end of {month_title(desk.month)}"</h2>
-      <p>"So another month would cost nothing."</p>
+    <div class="panel">
+      <div class="empty">
+        <h2>"Nothing is left at the end of {month_title(desk.month)}"</h2>
+        <p>"So another month would cost nothing."</p>
+        <p>"This is a preview, and bills nobody."</p>
+      </div>
+      <Whose/>
     </div>
   } else {
     <div class="workspace">
@@ -49,6 +53,7 @@ pub view Outlook() {
           "The {counted(@preview.pallets_left(), "pallet")} left at the end of {short_day(@last_day)}, "
           "with nothing coming or going afterward. This is a preview, and bills nobody."
         </p>
+        <Whose/>
         <Lines invoice={@invoice} journal={@preview.journal}/>
         <Totals invoice={@invoice}/>
       </article>
@@ -58,6 +63,14 @@ pub view Outlook() {
       </aside>
     </div>
   }
+}
+
+view Whose() {
+  <BothParties
+    parties={desk.account.parties_today(desk.books.warehouse)}
+    from="Warehouse"
+    to="Trader"
+  />
 }
 
 view Months(invoices: List<Invoice>, edit ahead: Int) {

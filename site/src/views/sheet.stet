@@ -79,9 +79,14 @@ pub view Letterhead(
       <p class="due"><Stamp issued_on={issued_on}/><strong>{aed(amount)}</strong></p>
     }
   </header>
+  <BothParties parties={parties} from="From" to="To"/>
+}
+
+// `from` and `to` say what each of them is on this paper.
+pub view BothParties(parties: Parties, from: Str, to: Str) {
   <div class="parties">
-    <Named role="From" party={parties.from}/>
-    <Named role="To" party={parties.to}/>
+    <Named role={from} party={parties.from}/>
+    <Named role={to} party={parties.to}/>
   </div>
 }
 
