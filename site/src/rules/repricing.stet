@@ -8,6 +8,11 @@ import ./tariff { Aed, Tariff }
 pub data Repricing { month: YearMonth, before: Aed, after: Aed }
 
 pub fn repricing_of(account: Account, proposed: Tariff, month: YearMonth) -> Repricing {
+  // These are the totals that an open month's invoice has without the new tariff, and with it.
+  claim result.month == month
+  claim if not account.is_closed(month) { result.before == account.invoice(month).total() }
+  claim result.after == invoice_for(account.journal, proposed, month).total()
+
   Repricing {
     month,
     before: invoice_for(account.journal, account.tariff, month).total(),
