@@ -4,11 +4,11 @@ A monthly storage invoice for a warehouse in a Dubai free zone, worked out from 
 in and out. It's a web page with no server, written in Stet. Stet's pages are experimental, and this
 one has been tried only in Chromium.
 
-    stet run --watch    # serves it at http://127.0.0.1:8080
-    stet test           # runs the tests, some of which need Chromium
-    stet test --scripts # also times the typing in large books, with Python and Chromium
-    stet prove          # proves the claims
-    stet release        # writes the site to site/dist
+    stet run --watch      # serves it at http://127.0.0.1:8080
+    stet test             # runs the tests, some of which need Chromium
+    stet test --scripts   # also times the typing in large books, with Python and Chromium
+    stet prove            # proves the claims
+    stet release          # writes the site to site/dist
 
 ## Using it
 It opens on a sample warehouse, with last month ready to issue. **Books** starts your own.
@@ -55,6 +55,12 @@ And when goods are renamed:
    nothing at all.
 8. No carton is gained or lost by a renaming.
 
+And at all times:
+
+9. A reopened invoice is replaced before any later month is issued, so no day is billed twice.
+10. Undo and Redo never take back what another tab has saved.
+11. A stray space or direction mark in a typed name never starts new goods.
+
 Where the brief is silent, the page decides as follows.
 - The day of arrival is day 1, and the day that a pallet is emptied is charged. Free days count
   toward a lot's age, so "from day 31" means the same whatever the free period.
@@ -75,7 +81,8 @@ Where the brief is silent, the page decides as follows.
 - A line shows its free days apart from its charged ones, even those charged at 0.00.
 - VAT, which may be 0, is added last and rounded half up. Nothing else is rounded.
 - A new tariff reprices every open month. Whichever month is showing, its form gives both totals for
-  each open month, up to today's, whose total would change. It also says what happens to the one showing.
+  each open month, up to today's, whose total would change. It also says what happens to the one
+  showing.
 - Months are issued in order, from their last day on. If one is issued on that day, cartons that
   leave later the same day are a correction.
 - Only the latest month can be reopened, and it then takes today's tariff and any corrections. If
@@ -85,7 +92,7 @@ Where the brief is silent, the page decides as follows.
   nothing else changes. The draft, the issued invoice and the CSV's file name carry it, and the
   invoice says which number it replaces. Older books have no revisions.
 - A reopened month is issued again in its turn, before any later month, even with nothing to bill.
-  It's then an invoice for 0.00, with no minimum, and is printed, reopened and corrected like any other.
+  It's then an invoice for 0.00, with no minimum, to print, reopen and correct like any other.
 - An earlier version let such a month close without that invoice. Those books still open and restore,
   with their papers as they are, so nothing replaces the invoice that was sent. A note for that month
   says that it had no invoice, and can bill its days a second time. To mend that, reopen the months
@@ -99,8 +106,8 @@ Where the brief is silent, the page decides as follows.
 - Those four make no revision: the numbers go back with the books. So a number that one of them took
   back can be issued again, on a different invoice or note. They don't ask about a reopened month
   that's still a draft. To put right what has been sent, use a correction or Reopen.
-- Undo and Redo never take back what another tab has saved. Its save leaves this tab nothing to undo
-  or redo. If this tab's own save had failed, they stay on offer, but do nothing and say why.
+- Another tab's save leaves this one nothing to undo or redo. If this tab's own save had failed, Undo
+  and Redo stay on offer, but do nothing and say why.
 - A backup is refused if it has a blank name, two lots of one trader with the same code, or an
   invoice that couldn't have been issued. So is one with a note that has no reason, or with a note
   or a saved total that doesn't match its entries.
@@ -159,7 +166,7 @@ in site/src/rules/. An account is one trader's entries, tariff, invoices and not
 | Each pallet in, carton out and service is charged once, on its own day and at the agreed price. | work.stet, invoice.stet |
 | A line's parts, such as "83 pallet-days × 4.00", count exactly the days at each rate, with free days apart. They add up to the line. | line.stet |
 | The lines add up to the subtotal. That's the larger of the charges and the minimum, or 0 if nothing was kept or done. VAT is rounded to the nearest fils, with a half going up, and the total is the two together. | line.stet, invoice.stet |
-| The totals that a new tariff is found to change are exactly those of the open months, up to today's, that it does change. | repricing.stet |
+| The list of months that a new tariff reprices has just the open ones whose totals would change, up to a given month, each with both totals. That the form asks up to today's, and shows them all, is only tested. | repricing.stet |
 | Another month shows the next months' invoices, made from just the entries up to this month's end. A lot's next rise is the first day on which its rate changes. | preview.stet |
 
 | Proved of entering and renaming | Where |
@@ -192,14 +199,16 @@ in site/src/rules/. An account is one trader's entries, tariff, invoices and not
 - **Undo, Redo, a restore and starting afresh** replace the whole books. So they can take back an
   issued invoice or note, whose number can then go out again. That they ask first is only tested, and
   so is finding the notes that would be lost. They can't ask about an invoice that this tab never held.
-- **Saving and two tabs** are only tested, apart from a claim in app.stet that one function does all
-  the saving. undoing.tests draws changes, Undo and Redo in two tabs whose saves may fail. A browser has
-  no lock on its storage, so of two saves within a few milliseconds, one may be lost.
+- **Saving and two tabs** are only tested, apart from a claim in app.stet that every change to the
+  books is saved by one function. undoing.tests draws changes, Undo and Redo in two tabs whose saves
+  may fail. A browser has no lock on its storage, so of two saves within a few milliseconds, one may
+  be lost.
 - **The page.** The invoice that it shows is the proved one, from `Account.invoiced`. It's only tested
   that a form sends what was typed to the right trader, and that the page and the CSVs show the right
   figures. That includes the floor's daily totals and the stock in Movements.
 - **Names.** It's only tested that goods and lot codes match whatever their capitals, which names look
-  alike apart from their spaces and direction marks, which are blank, and whether an edit changed a name.
+  alike apart from their spaces and direction marks, which are blank, and whether an edit changed a
+  name.
 - **Renaming.** The form's counts are only tested. So are which withdrawal a refusal names, when a
   look-alike name is replaced, and that saving the same name adds no step to undo.
 - **A note's sheet.** It's only tested that it compares the right two versions of its month, that the
@@ -222,25 +231,24 @@ out each note's amount again.
 
 **Only tested.** rules/model.tests draws tariffs, entries, amendments, corrections, renamings, issues,
 notes, reopenings and reloads, and compares each day of each line, the totals, notes, names, revisions
-and refusals with a slow warehouse that moves one carton at a time. words/statement.tests does that for each cell of the
-CSV. The page tests compare the figures on screen with ones worked by hand, and cover saving, undo
-and two tabs at once. views/issuing.tests reprints an invoice after each kind of later change, and
-draws reissues to see that no number goes out twice.
-views/notes.tests has the owner's eight cases for notes, views/replacing.tests their three for invoices
-of 0.00, and forms/rename_form.tests their seven for renaming goods. That and desk.tests try the forms against another tab's changes, and desk.tests each
-way to take back an invoice or a note.
-test/typing.py times the keys in every form of the built page, with 33,420 entries, and
-forms/figures.tests saves ahead of the figures.
-That a save outlasts a killed browser was tried by hand. Books from an earlier version get that too,
-unless they're too large to copy within the 5 MB.
+and refusals with a slow warehouse that moves one carton at a time. words/statement.tests does that
+for each cell of the CSV. The page tests compare the figures on screen with ones worked by hand, and
+cover saving, undo and two tabs at once. views/issuing.tests reprints an invoice after each kind of
+later change, and draws reissues to see that no number goes out twice. views/notes.tests has the
+owner's eight cases for notes, views/replacing.tests their three for invoices of 0.00, and
+forms/rename_form.tests their seven for renaming goods. That and desk.tests try the forms against
+another tab's changes, and desk.tests each way to take back an invoice or a note. test/typing.py times
+the keys in every form of the built page, with 33,420 entries, and forms/figures.tests saves ahead of
+the figures. That a save outlasts a killed browser was tried by hand. Books from an earlier version
+get that too, unless they're too large to copy within the 5 MB.
 
 ## The code
 In site/src, rules/ has the billing, with no vars or views, and words/ turns it into sentences.
 desk.stet has the state, views/ draws it, and forms/ changes it. In large books, forms/figures.stet
-tries a form's change in a worker. Only entries, tariffs, names,
-issued months, reopenings, notes and what each correction wrote over are saved. Every invoice's and
-note's lines are worked out again from those, by taking back the corrections that came after it. A
-correction also saves the totals of the invoices before it, so that finding what's owed stays quick.
+tries a form's change in a worker. Only entries, tariffs, names, issued months, reopenings, notes and
+what each correction wrote over are saved. Every invoice's and note's lines are worked out again from
+those, by taking back the corrections that came after it. A correction also saves the totals of the
+invoices before it, so that finding what's owed stays quick.
 rules/holding.stet is the plain version of the stock that the claims compare with, and rules/proofs/
 has the lemmas.
 
