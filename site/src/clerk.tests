@@ -1,5 +1,6 @@
 // What a clerk does on the page, for the page's tests to share.
 import test_tabs { BrowserTab, css, open_tab }
+import ./rules/books { Books, read_backup }
 
 pub fn choose(tab: BrowserTab, menu: Str, item: Str) {
   tab.click(menu)
@@ -18,6 +19,10 @@ pub fn rename_warehouse(tab: BrowserTab, name: Str) {
   tab.type("Name", name)
   tab.click("Save")
 }
+
+pub fn saved_text(tab: BrowserTab) -> Text { tab.stored(:unsent, "books") else "" }
+
+pub fn saved_books(tab: BrowserTab) -> Books { read_backup(saved_text(tab)) }
 
 pub fn backup_of(tab: BrowserTab) -> Text {
   choose(tab, "Books", "Download a backup")
@@ -58,12 +63,23 @@ pub fn set_first_rate(tab: BrowserTab, rate: Str) {
   tab.click("Save tariff")
 }
 
-// Lot A came on 1 January, and January and February are issued. February is showing.
-pub fn with_two_months_issued(cartons: Str = "400") -> BrowserTab {
+// Fresh books, in which lot A of Tea came on 1 January. January is showing.
+pub fn with_lot_a(cartons: Str = "400") -> BrowserTab {
   tab = open_tab("/")
   start_afresh(tab)
   enter_lot(tab, "A", "Tea", "2027-01-01", cartons: cartons)
+  tab
+}
+
+pub fn with_january_issued(cartons: Str = "400") -> BrowserTab {
+  tab = with_lot_a(cartons: cartons)
   tab.click("Issue invoice")
+  tab
+}
+
+// February is showing.
+pub fn with_two_months_issued(cartons: Str = "400") -> BrowserTab {
+  tab = with_january_issued(cartons: cartons)
   tab.click("Next month")
   tab.click("Issue invoice")
   tab
@@ -76,6 +92,13 @@ pub fn fill_in_withdrawal(tab: BrowserTab, day: Str, goods: Str, cartons: Str) {
   tab.type("Cartons", cartons)
 }
 
+pub fn fill_in_service(tab: BrowserTab, quantity: Str, price: Str) {
+  tab.click("Add service")
+  tab.type("Service", "Fumigation")
+  tab.type("Quantity", quantity)
+  tab.type("Price each, AED", price)
+}
+
 // Edits an entry, and returns what the form said that would do.
 pub fn correct(tab: BrowserTab, entry: Str, fields: [(Str, Str)]) -> Text {
   tab.click("Movements")
@@ -86,13 +109,10 @@ pub fn correct(tab: BrowserTab, entry: Str, fields: [(Str, Str)]) -> Text {
   effect
 }
 
-// It's for 15 January, which has to be closed.
-pub fn add_late_service(tab: BrowserTab, quantity: Str, price: Str) {
-  tab.click("Add service")
-  tab.type("Service", "Fumigation")
-  tab.type("Date", "2027-01-15")
-  tab.type("Quantity", quantity)
-  tab.type("Price each, AED", price)
+// The month of `day` has to be closed.
+pub fn add_late_service(tab: BrowserTab, quantity: Str, price: Str, day: Str = "2027-01-15") {
+  fill_in_service(tab, quantity, price)
+  tab.type("Date", day)
   tab.click("Save as a correction")
 }
 
@@ -102,11 +122,14 @@ pub fn issue_notes(tab: BrowserTab, reason: Str) {
   tab.click("Issue")
 }
 
-// Every word of the open invoice or note and of its CSV, and the CSV's name.
-pub fn reprint(tab: BrowserTab) -> (List<Text>, Text, Text) {
+// `words` are all that's printed of an invoice or a note.
+pub data Reprint { words: List<Text>, csv: Text, csv_name: Text }
+
+pub fn reprint(tab: BrowserTab) -> Reprint {
   tab.click("Download the days as CSV")
   file = tab.downloads().last() else panic("nothing was downloaded")
-  (tab.texts(css(".sheet > :not(.screen-only)")), file.text(), file.name)
+  words = tab.texts(css(".sheet > :not(.screen-only)"))
+  Reprint { words, csv: file.text(), csv_name: file.name }
 }
 
 // Each note's kind and number, its amount, and whether it's issued.
@@ -115,10 +138,29 @@ pub fn listed(tab: BrowserTab) -> List<Text> {
   tab.texts(css(".listed-note > *")).chunks(3).map(it => it.join(" | "))
 }
 
+// The months that the tests turn to, in order.
+const months: List<Text> = ["December 2026", "January 2027", "February 2027", "March 2027"]
+
+fn place_of(month: Str) -> Int {
+  months.find_where(it => it.starts_with(month)) else panic("{month} isn't among the tests' months")
+}
+
+pub fn turn_to(tab: BrowserTab, month: Str) {
+  turns = place_of(month) - place_of(tab.texts(css(".month-picker strong"))[0])
+  for _ in 0..turns.abs() {
+    tab.click(if turns > 0 { "Next month" } else { "Previous month" })
+  }
+}
+
 pub fn open_invoice(tab: BrowserTab, month: Str) {
   tab.click("Invoice")
-  while tab.texts(css(".month-picker strong")) != ["March 2027"] { tab.click("Next month") }
-  while not tab.has_text(css(".month-picker strong"), month) { tab.click("Previous month") }
+  turn_to(tab, month)
+  expect tab.has_text(css(".reference"), month)
+}
+
+pub fn reprint_invoice(tab: BrowserTab, month: Str) -> Reprint {
+  open_invoice(tab, month)
+  reprint(tab)
 }
 
 pub fn top_of_sheet(tab: BrowserTab) -> List<Text> {

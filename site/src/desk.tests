@@ -1,34 +1,24 @@
 import json
 import test_tabs { BrowserTab, css, open_tab, wait }
-import ./clerk { add_late_service, issue_notes }
-import ./rules/books { read_backup }
+import ./clerk {
+  add_late_service, choose, fill_in_service, issue_notes, reopen_month, restore, saved_books,
+  saved_text,
+}
 import ./rules/invoice { Invoice }
 
 with test_tabs
-
-fn pick(tab: BrowserTab, item: Str) {
-  tab.click("Traders")
-  tab.click(item)
-}
-
-fn fill_in_service(tab: BrowserTab) {
-  tab.click("Add service")
-  tab.type("Service", "Fumigation")
-  tab.type("Quantity", "4")
-  tab.type("Price each, AED", "25")
-}
 
 test "a notice's Undo doesn't hand the open form to another trader" {
   tab = open_tab("/")
   tab.click("Movements")
   tab.click("Remove Solar lanterns arrival of 18 Feb 2027")
-  pick(tab, "Zanzibar Spice Company")
-  fill_in_service(tab)
+  choose(tab, "Traders", "Zanzibar Spice Company")
+  fill_in_service(tab, "4", "25")
   tab.click("Undo")
   tab.click("Save service")
   expect tab.texts(css("h1")) == ["Zanzibar Spice Company"] and tab.is_visible("Fumigation")
 
-  pick(tab, "Al Noor General Trading")
+  choose(tab, "Traders", "Al Noor General Trading")
   expect tab.is_visible("Solar lanterns") and not tab.is_visible("Fumigation")
 }
 
@@ -47,7 +37,7 @@ test "a tariff that was left open doesn't put back a price that another tab has 
 test "a yes to reopening one trader's month doesn't reopen another's" {
   tab = open_tab("/")
   tab.click("Issue invoice")
-  pick(tab, "Zanzibar Spice Company")
+  choose(tab, "Traders", "Zanzibar Spice Company")
   tab.click("Issue invoice")
   tab.click("Reopen")
 
@@ -57,8 +47,6 @@ test "a yes to reopening one trader's month doesn't reopen another's" {
   expect tab.texts(css("h1")) == ["Al Noor General Trading"]
   expect tab.texts(css(".stamp")) == ["Issued 1 Mar 2027"]
 }
-
-fn saved_text(tab: BrowserTab) -> Text { tab.stored(:unsent, "books") else "" }
 
 // Each form, and the field that's changed in it.
 table Job    | field: Str     | typed: Str | save: Str {
@@ -73,7 +61,7 @@ table Job    | field: Str     | typed: Str | save: Str {
 
 // Opens the form for the second trader, and fills it in.
 fn begin(job: Job, tab: BrowserTab) {
-  pick(tab, "Zanzibar Spice Company")
+  choose(tab, "Traders", "Zanzibar Spice Company")
   match job {
     :arrival => {
       tab.click("Add arrival")
@@ -84,17 +72,14 @@ fn begin(job: Job, tab: BrowserTab) {
       tab.click("Add withdrawal")
       tab.type("Goods", "Cloves (52)")
     }
-    :service => fill_in_service(tab)
+    :service => fill_in_service(tab, "4", "25")
     :amendment => {
       tab.click("Movements")
       tab.click("Edit Shrink-wrapping service of 15 Feb 2027")
     }
     :tariff => tab.click("Tariff")
-    :trader => pick(tab, "Edit name and address…")
-    :warehouse => {
-      tab.click("Books")
-      tab.click("Warehouse name and address…")
-    }
+    :trader => choose(tab, "Traders", "Edit name and address…")
+    :warehouse => choose(tab, "Books", "Warehouse name and address…")
   }
 
   tab.type(job.field, job.typed)
@@ -131,8 +116,6 @@ table gets_in_the_way(meanwhile: Meanwhile, job: Job) -> Bool {
   _                     | _                           => false
 }
 
-fn saved_books(tab: BrowserTab) -> Books { read_backup(saved_text(tab)) }
-
 test "a form is saved just as it would have been, or else says why not and changes nothing" {
   set_time_limit(3m)
   job = each(Job.all)
@@ -168,13 +151,6 @@ table Retreat  | yes: Str {
   fresh_start  | "Go ahead"
 }
 
-fn restore_from(tab: BrowserTab, books: Books) {
-  tab.add_file("books.json", "application/json", json.encode(books).bytes)
-  tab.click("Books")
-  tab.click("Restore a backup…")
-  tab.drop_files(css(".drop-zone"), ["books.json"])
-}
-
 fn attempt(retreat: Retreat, tab: BrowserTab) {
   match retreat {
     :reopen => tab.click("Reopen")
@@ -182,17 +158,14 @@ fn attempt(retreat: Retreat, tab: BrowserTab) {
     :undo_key => tab.press("ctrl+z")
     :undo_notice => tab.click("Undo")
     :redo => {
-      tab.click("Reopen")
-      tab.click("Reopen the month")
+      reopen_month(tab)
       tab.click("Undo last change")
       tab.click("Redo")
     }
-    :older_backup => restore_from(tab, sample_books(Date { year: 2027, month: 3, day: 1 }))
-    :other_backup =>
-      restore_from(tab, read_backup(saved_text(tab).replace(`"cartons":132`, `"cartons":32`)))
+    :older_backup => restore(tab, json.encode(sample_books(Date { year: 2027, month: 3, day: 1 })))
+    :other_backup => restore(tab, saved_text(tab).replace(`"cartons":132`, `"cartons":32`))
     :fresh_start => {
-      tab.click("Books")
-      tab.click("Start empty books…")
+      choose(tab, "Books", "Start empty books…")
       tab.type("Your warehouse", "Dock Nine")
       tab.type("Your first trader", "Muscat Marine")
       tab.click("Start")
@@ -224,18 +197,18 @@ test "so is an issued note" {
   set_time_limit(2m)
   tab = open_tab("/")
   add_late_service(tab, "1", "10")
-  older = saved_books(tab)
+  older = saved_text(tab)
   issue_notes(tab, "Missed job")
   sent = saved_text(tab)
   match each(NoteRetreat.all) {
     :undo => attempt(:undo_button, tab)
     :redo => {
-      restore_from(tab, older)
+      restore(tab, older)
       for button in ["Go ahead", "Undo last change", "Redo"] { tab.click(button) }
     }
-    :older_backup => restore_from(tab, older)
-    :other_reason => restore_from(tab, read_backup(sent.replace("Missed job", "Late")))
-    :other_entry => restore_from(tab, read_backup(sent.replace("Fumigation", "Sweeping")))
+    :older_backup => restore(tab, older)
+    :other_reason => restore(tab, sent.replace("Missed job", "Late"))
+    :other_entry => restore(tab, sent.replace("Fumigation", "Sweeping"))
     :fresh_start => attempt(:fresh_start, tab)
   }
 
@@ -264,7 +237,7 @@ test "undo and redo turn to where the change was made, from wherever they're pre
   tab.click("Movements")
   tab.click("Remove Solar lanterns arrival of 18 Feb 2027")
   for button in ["Undo last change", "Redo", "Undo last change"] {
-    pick(tab, "Zanzibar Spice Company")
+    choose(tab, "Traders", "Zanzibar Spice Company")
     tab.click("Next month")
     tab.click(button)
     expect tab.texts(css("h1")) == ["Al Noor General Trading"]
@@ -295,7 +268,7 @@ test "a form offers today, or a day that was picked today and is still showing a
       tab.click("Tue 16 Feb")
     }
     :saved_entry => {
-      fill_in_service(tab)
+      fill_in_service(tab, "4", "25")
       tab.type("Date", "2027-02-16")
       tab.click("Save service")
     }
@@ -304,7 +277,7 @@ test "a form offers today, or a day that was picked today and is still showing a
   interlude = each(Interlude.all)
   match interlude {
     :nothing => {}
-    :same_month => pick(tab, "Zanzibar Spice Company")
+    :same_month => choose(tab, "Traders", "Zanzibar Spice Company")
     :next_month => tab.click("Next month")
     :playing => {
       tab.click("Play the month")

@@ -1,15 +1,12 @@
 // Undo and Redo in a tab whose save has failed, which then hears nothing from other tabs.
 import test_tabs { BrowserTab, css, open_tab }
-import ./clerk { choose, enter_lot, start_afresh }
-import ./rules/books { read_backup }
+import ./clerk { choose, enter_lot, saved_books, start_afresh, with_lot_a }
 
 with test_tabs
 
 // Lot A is saved and lot B isn't, though there's room again.
 fn with_a_failed_save() -> BrowserTab {
-  tab = open_tab("/")
-  start_afresh(tab)
-  enter_lot(tab, "A", "Tea", "2027-01-01")
+  tab = with_lot_a()
   tab.set_storage_full(true)
   enter_lot(tab, "B", "Tea", "2027-01-02")
   expect tab.has_text(css(".notice"), "couldn't save")
@@ -73,8 +70,7 @@ data Turn { is_first: Bool, move: Move, has_room: Bool }
 type Turns = List<Turn> where it.size <= 7
 
 fn saved_traders(tab: BrowserTab, added_by: Str) -> List<Text> {
-  books = read_backup(tab.stored(:unsent, "books") else "")
-  books.accounts.map(it => it.name).filter(name => name.starts_with(added_by))
+  saved_books(tab).accounts.map(it => it.name).filter(name => name.starts_with(added_by))
 }
 
 test "whichever saves fail, neither tab takes back the other's" (starts_apart: Bool, turns: Turns) {

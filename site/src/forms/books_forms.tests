@@ -1,5 +1,5 @@
 import test_tabs { BrowserTab, TabStorageArea, css, open_blank_tab, open_tab }
-import ../clerk { backup_of, restore, start_afresh }
+import ../clerk { backup_of, restore, saved_books, saved_text, start_afresh }
 
 with test_tabs
 
@@ -53,7 +53,7 @@ test "such books still open if an earlier version restored them, so that they ca
   tab.click("Edit Solar lanterns arrival of 18 Feb 2027")
   tab.type("Lot", "L-105")
   tab.click("Save arrival")
-  expect read_backup(tab.stored(:unsent, "books") else "") succeeds
+  expect saved_books(tab) succeeds
 }
 
 test "saved books that can't be read are reported, and not lost" {
@@ -87,7 +87,7 @@ test "an older backup names the invoice that it would take back" {
 test "the books are kept where a crash can't take them" {
   tab = open_tab("/")
   start_afresh(tab)
-  expect (tab.stored(:unsent, "books") else "").contains("Muscat Marine")
+  expect saved_text(tab).contains("Muscat Marine")
 }
 
 fn opened_after_an_earlier_version(is_full: Bool) -> (BrowserTab, Text) {

@@ -2,7 +2,7 @@
 // the keys.
 import json
 import test_tabs { BrowserTab, css, open_tab, wait }
-import ../clerk { enter_lot, fill_in_lot, fill_in_withdrawal }
+import ../clerk { enter_lot, fill_in_lot, fill_in_withdrawal, saved_text }
 import ../rules/books { Books }
 import ../rules/fixtures { account_with, arrive, date, dock_nine, month, withdraw }
 
@@ -28,8 +28,6 @@ fn said_soon(tab: BrowserTab) -> List<Text> {
   said(tab)
 }
 
-fn saved(tab: BrowserTab) -> Text { tab.stored(:unsent, "books") else "" }
-
 test "the figures follow the fields and another tab, and old ones are never shown" {
   set_time_limit(2m)
   tab = with_many_entries()
@@ -42,7 +40,7 @@ test "the figures follow the fields and another tab, and old ones are never show
   tab.type("Cartons", "400")
   expect said_soon(tab)[0].starts_with("Takes 400 from A.")
 
-  tab.store(:unsent, "books", saved(tab).replace(`"cartons":400`, `"cartons":399`))
+  tab.store(:unsent, "books", saved_text(tab).replace(`"cartons":400`, `"cartons":399`))
   expect said_soon(tab) == ["On 20 Jan 2027 you can take only 399 cartons from Tea."]
   tab.click("Cancel")
 
@@ -55,17 +53,17 @@ test "the figures follow the fields and another tab, and old ones are never show
 test "Save takes what's in the fields, whatever the figures last said" {
   set_time_limit(2m)
   tab = with_many_entries()
-  before = saved(tab)
+  before = saved_text(tab)
   fill_in_lot(tab, "B", "Tea", "2027-01-10", "400")
   expect said_soon(tab)[0].starts_with("January's total goes from")
   tab.type("Lot", "a")
   tab.press("enter")
   expect said_soon(tab) == ["There's already a lot A. Give this one its own code."]
-  expect saved(tab) == before
+  expect saved_text(tab) == before
 
   tab.type("Lot", "B from Kandy")
   tab.press("enter")
-  expect tab.count(css("dialog")) == 0 and saved(tab).contains(`"B from Kandy"`)
+  expect tab.count(css("dialog")) == 0 and saved_text(tab).contains(`"B from Kandy"`)
 }
 
 test "so does Rename goods" {
@@ -74,7 +72,7 @@ test "so does Rename goods" {
   enter_lot(tab, "B", "Dates", "2027-01-10")
   fill_in_withdrawal(tab, "2027-01-20", "Dates (400)", "10")
   tab.press("enter")
-  before = saved(tab)
+  before = saved_text(tab)
 
   tab.click("Movements")
   tab.click("Rename goods")
@@ -82,10 +80,10 @@ test "so does Rename goods" {
   for (typed, refusal) in [("\u{200b}", "The name is blank."), ("Tea", "from other lots.")] {
     tab.type("New name", typed)
     tab.press("enter")
-    expect said_soon(tab)[0].contains(refusal) and saved(tab) == before
+    expect said_soon(tab)[0].contains(refusal) and saved_text(tab) == before
   }
 
   tab.type("New name", "Medjool dates")
   tab.press("enter")
-  expect saved(tab) == before.replace(`"Dates"`, `"Medjool dates"`)
+  expect saved_text(tab) == before.replace(`"Dates"`, `"Medjool dates"`)
 }

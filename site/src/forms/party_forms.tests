@@ -1,15 +1,11 @@
-import test_tabs { BrowserTab, css, open_tab }
+import test_tabs { css, open_tab }
+import ../clerk { choose, rename_warehouse }
 
 with test_tabs
 
-fn pick(tab: BrowserTab, item: Str) {
-  tab.click("Traders")
-  tab.click(item)
-}
-
 test "each trader has their own invoice, and stays open after a reload" {
   tab = open_tab("/")
-  pick(tab, "Zanzibar Spice Company")
+  choose(tab, "Traders", "Zanzibar Spice Company")
   tab.reload()
 
   // Storage is 9 days of 3 pallets and 8 days of 2. Then come handling and the shrink-wrapping.
@@ -19,7 +15,7 @@ test "each trader has their own invoice, and stays open after a reload" {
 
 test "a new trader starts empty, and undo turns back to the one before" {
   tab = open_tab("/")
-  pick(tab, "New trader…")
+  choose(tab, "Traders", "New trader…")
   tab.type("Name", " ")
   tab.click("Save")
   expect tab.is_visible("The name is blank.")
@@ -38,13 +34,10 @@ test "a new trader starts empty, and undo turns back to the one before" {
 
 test "names and addresses show on the invoice" {
   tab = open_tab("/")
-  pick(tab, "Edit name and address…")
+  choose(tab, "Traders", "Edit name and address…")
   tab.type("Address and tax number", "TRN 100200300")
   tab.click("Save")
-  tab.click("Books")
-  tab.click("Warehouse name and address…")
-  tab.type("Name", "Dock Nine")
-  tab.click("Save")
+  rename_warehouse(tab, "Dock Nine")
   expect tab.texts(css(".party strong")) == ["Dock Nine", "Al Noor General Trading"]
   expect tab.texts(css(".party span"))[0].starts_with("Warehouse 14, South Zone")
   expect tab.texts(css(".party span"))[1] == "TRN 100200300"
@@ -52,19 +45,19 @@ test "names and addresses show on the invoice" {
 
 test "a change is made to the trader who's open, whose tariff a new trader then copies" {
   tab = open_tab("/")
-  pick(tab, "Zanzibar Spice Company")
+  choose(tab, "Traders", "Zanzibar Spice Company")
   tab.click("Tariff")
   tab.type("Monthly minimum, AED", "4000")
   tab.click("Save tariff")
   expect tab.texts(css(".total dd")) == ["AED 4,200.00"]
 
-  pick(tab, "New trader…")
+  choose(tab, "Traders", "New trader…")
   tab.type("Name", "Muscat Marine")
   tab.click("Save")
   tab.click("Tariff")
   expect tab.value("Monthly minimum, AED") == "4000.00"
   tab.click("Cancel")
 
-  pick(tab, "Al Noor General Trading")
+  choose(tab, "Traders", "Al Noor General Trading")
   expect tab.texts(css(".total dd")) == ["AED 3,613.79"]
 }

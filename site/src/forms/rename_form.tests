@@ -3,7 +3,8 @@
 import csv
 import test_tabs { BrowserTab, css, open_tab }
 import ../clerk {
-  backup_of, choose, enter_lot, fill_in_withdrawal, issue_notes, reprint, restore, start_afresh,
+  Reprint, backup_of, choose, enter_lot, fill_in_withdrawal, issue_notes, reprint, reprint_invoice,
+  restore, start_afresh,
 }
 
 with test_tabs
@@ -50,7 +51,7 @@ fn lines(tab: BrowserTab) -> List<Text> {
 }
 
 fn items_in_csv(tab: BrowserTab, lot: Str) -> Set<Text> {
-  Set.of(csv.rows(reprint(tab).1, ',').filter(row => row[2] == lot).map(row => row[1]))
+  Set.of(csv.rows(reprint(tab).csv, ',').filter(row => row[2] == lot).map(row => row[1]))
 }
 
 const first_spellings: List<Text> = ["ceylon TAE", "Ceylon tae", "ceylon TAE", "Ceylon tae"]
@@ -181,10 +182,8 @@ test "goods can be given an Arabic name on a phone, and keep their own terms" {
   expect items_in_csv(tab, "L-104") == Set.of([Text("تمر مجهول")])
 }
 
-fn january_and_its_note(tab: BrowserTab) -> List<(List<Text>, Text, Text)> {
-  tab.click("Invoice")
-  while tab.texts(css(".month-picker strong")) != ["January 2027"] { tab.click("Previous month") }
-  invoice = reprint(tab)
+fn january_and_its_note(tab: BrowserTab) -> List<Reprint> {
+  invoice = reprint_invoice(tab, "January")
   tab.click("Notes")
   [invoice, reprint(tab)]
 }
@@ -196,7 +195,7 @@ test "an issued invoice and note keep the old name, and no note or question come
   tab.click("Save as a correction")
   issue_notes(tab, "Late delivery note")
   sent = january_and_its_note(tab)
-  expect sent.all(paper => paper.1.contains("Ceylon tea"))
+  expect sent.all(paper => paper.csv.contains("Ceylon tea"))
 
   expect fill_in(tab, "Ceylon tea", "Black tea") == [
     "This covers 2 lots and 4 withdrawals. Issued invoices and notes keep the name that they were sent with.",

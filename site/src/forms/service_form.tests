@@ -1,4 +1,5 @@
 import test_tabs { css, open_tab, role }
+import ../clerk { choose, fill_in_service }
 
 with test_tabs
 
@@ -44,13 +45,9 @@ test "a blank name stops the form, and Cancel saves nothing" {
 
 test "an entry for today doesn't date the next trader's a month back" {
   tab = open_tab("/")
-  tab.click("Add service")
-  tab.type("Service", "Fumigation")
-  tab.type("Quantity", "4")
-  tab.type("Price each, AED", "25")
+  fill_in_service(tab, "4", "25")
   tab.click("Save service")
-  tab.click("Traders")
-  tab.click("Zanzibar Spice Company")
+  choose(tab, "Traders", "Zanzibar Spice Company")
   tab.click("Add arrival")
   expect tab.value("Date") == "2027-03-01"
 }

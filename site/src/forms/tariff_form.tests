@@ -1,7 +1,7 @@
 import json
 import test_tabs { css, open_tab }
-import ../clerk { enter_lot, start_afresh }
-import ../rules/books { Books, read_backup }
+import ../clerk { saved_books, with_lot_a }
+import ../rules/books { Books }
 import ../rules/calendar { month_after }
 import ../rules/fixtures { account_with, arrive, date, dock_nine, month, serve, withdraw }
 import ../words/formats { aed, month_name, month_title }
@@ -58,9 +58,7 @@ test "the form starts from the tariff, so saving it untouched changes nothing" {
 
 test "the form gives both totals for each open month that would change, up to today's" {
   set_time_limit(2m)
-  tab = open_tab("/")
-  start_afresh(tab)
-  enter_lot(tab, "A", "Tea", "2027-01-01")
+  tab = with_lot_a()
   tab.click("Next month")
   tab.click("Tariff")
   tab.type("Rate of step 1", "3.50")
@@ -130,7 +128,7 @@ test "saving a tariff changes just the totals that its form said, whichever mont
   said = sentences.split_text(". ").list().filter(it => it.contains("goes from")).map(it => copy it)
   tab.click("Save tariff")
 
-  after = read_backup(tab.stored(:unsent, "books") else "")
+  after = saved_books(tab)
   expect said == List.filled_by(12, i => month_after(month("2026-08"), count: i)).filter_map(it => {
     (was, now) = (before.accounts[0].invoice(it).total(), after.accounts[0].invoice(it).total())
     if was == now or (it > month("2027-03") and month_title(it) != shown) { return none }

@@ -1,18 +1,11 @@
 import test_tabs { BrowserTab, css, open_tab }
+import ../clerk { fill_in_withdrawal }
 
 with test_tabs
 
-fn start(day: Str, goods: Str, cartons: Str) -> BrowserTab {
-  tab = open_tab("/")
-  tab.click("Add withdrawal")
-  tab.type("Date", day)
-  tab.type("Goods", goods)
-  tab.type("Cartons", cartons)
-  tab
-}
-
 test "the form offers what's there on its date" {
-  tab = start("2027-02-15", "Ceylon tea (565)", "1")
+  tab = open_tab("/")
+  fill_in_withdrawal(tab, "2027-02-15", "Ceylon tea (565)", "1")
   expect tab.texts(css("dialog option")) == [
     "Choose…", "Ceylon tea (565)", "Air fryers (230)", "Medjool dates (250)",
     "Oldest first", "L-101, in 14 Dec (165)", "L-103, in 26 Jan (400)",
@@ -29,7 +22,8 @@ test "the form offers what's there on its date" {
 }
 
 test "a withdrawal takes the oldest stock, and frees its pallets from the next day" {
-  tab = start("2027-02-15", "Ceylon tea (565)", "170")
+  tab = open_tab("/")
+  fill_in_withdrawal(tab, "2027-02-15", "Ceylon tea (565)", "170")
   expect tab.has_text(css(".effect"), "Takes 165 from L-101, 5 from L-103.")
   tab.click("Save withdrawal")
 
@@ -39,13 +33,15 @@ test "a withdrawal takes the oldest stock, and frees its pallets from the next d
 }
 
 test "a named lot is used in place of the oldest" {
-  tab = start("2027-02-15", "Ceylon tea (565)", "40")
+  tab = open_tab("/")
+  fill_in_withdrawal(tab, "2027-02-15", "Ceylon tea (565)", "40")
   tab.type("From", "L-103, in 26 Jan (400)")
   expect tab.has_text(css(".effect"), "Takes 40 from L-103.")
 }
 
 test "too many cartons are refused, and so is leaving a later withdrawal short" {
-  tab = start("2027-02-15", "Air fryers (230)", "231")
+  tab = open_tab("/")
+  fill_in_withdrawal(tab, "2027-02-15", "Air fryers (230)", "231")
   tab.click("Save withdrawal")
   expect tab.is_visible("On 15 Feb 2027 you can take only 230 cartons from Air fryers.")
 
@@ -62,8 +58,10 @@ test "too many cartons are refused, and so is leaving a later withdrawal short" 
 }
 
 test "two tabs can't both take the last cartons" {
-  first = start("2027-02-28", "Air fryers (98)", "98")
-  second = start("2027-02-28", "Air fryers (98)", "98")
+  first = open_tab("/")
+  fill_in_withdrawal(first, "2027-02-28", "Air fryers (98)", "98")
+  second = open_tab("/")
+  fill_in_withdrawal(second, "2027-02-28", "Air fryers (98)", "98")
   first.click("Save withdrawal")
   second.click("Save withdrawal")
   expect second.is_visible("On 28 Feb 2027 there's nothing to take from Air fryers.")
@@ -74,7 +72,8 @@ test "two tabs can't both take the last cartons" {
 test "a named lot that has gone isn't replaced by other goods that took its id" {
   second = open_tab("/")
   add_arrival(second, "Ceylon tea")
-  first = start("2027-03-01", "Ceylon tea (335)", "5")
+  first = open_tab("/")
+  fill_in_withdrawal(first, "2027-03-01", "Ceylon tea (335)", "5")
   first.type("From", "L-106, in 1 Mar (10)")
 
   second.click("Movements")

@@ -1,8 +1,8 @@
 import csv
 import test_tabs { BrowserTab, css, open_tab }
 import ../clerk {
-  backup_of, choose, correct, enter_lot, fill_in_withdrawal, rename_trader, rename_warehouse,
-  reopen_month, restore, set_first_rate, start_afresh, top_of_sheet,
+  backup_of, choose, correct, fill_in_withdrawal, rename_trader, rename_warehouse, reopen_month,
+  reprint, reprint_invoice, restore, set_first_rate, top_of_sheet, turn_to, with_january_issued,
 }
 import ../rules/tariff { Aed }
 
@@ -27,18 +27,11 @@ test "issuing a month closes it, and reopening it asks first" {
   expect tab.texts(css(".stamp")) == ["Draft"]
 }
 
-fn sent_for_december(tab: BrowserTab) -> (List<Text>, Text) {
-  tab.click("Previous month")
-  tab.click("Previous month")
-  expect tab.texts(css(".stamp")) == ["Issued 1 Jan 2027"]
-  tab.click("Download the days as CSV")
-  downloads = tab.downloads()
-  (tab.texts(css(".sheet")), downloads[downloads.size - 1].text())
-}
-
 test "an issued invoice reads the same after a new tariff, a later entry and a reload" {
   tab = open_tab("/")
-  sent = sent_for_december(tab)
+  sent = reprint_invoice(tab, "December")
+  on_screen = tab.texts(css(".sheet"))
+  expect tab.texts(css(".stamp")) == ["Issued 1 Jan 2027"]
 
   tab.click("Tariff")
   for label in [
@@ -62,7 +55,7 @@ test "an issued invoice reads the same after a new tariff, a later entry and a r
 
   tab.reload()
   expect tab.texts(css(".totals dt"))[1] == "VAT at 1%"
-  expect sent_for_december(tab) == sent
+  expect reprint_invoice(tab, "December") == sent and tab.texts(css(".sheet")) == on_screen
 }
 
 test "a month can't be issued early or out of turn" {
@@ -217,42 +210,20 @@ fn carry_out(later: Later, tab: BrowserTab) {
     :issue_february => tab.click("Issue invoice")
     :issue_and_reopen_february => {
       tab.click("Issue invoice")
-      tab.click("Reopen")
-      tab.click("Reopen the month")
+      reopen_month(tab)
     }
   }
-}
-
-// Every word of January's invoice and of its CSV, and the CSV's name.
-fn reprint_of_january(tab: BrowserTab) -> (List<Text>, Text, Text) {
-  while tab.texts(css(".month-picker strong")) != ["January 2027"] { tab.click("Previous month") }
-  tab.click("Download the days as CSV")
-  file = tab.downloads().last() else panic("nothing was downloaded")
-  (tab.texts(css(".sheet > :not(.screen-only)")), file.name, file.text())
 }
 
 test "whatever is done later, an issued invoice is reprinted word for word" {
   set_time_limit(2m)
   tab = open_tab("/")
-  sent = reprint_of_january(tab)
+  sent = reprint_invoice(tab, "January")
   tab.click("Next month")
   carry_out(each(Later.all), tab)
-  expect reprint_of_january(tab) == sent
+  expect reprint_invoice(tab, "January") == sent
   tab.reload()
-  expect reprint_of_january(tab) == sent
-}
-
-fn with_january_issued() -> BrowserTab {
-  tab = open_tab("/")
-  start_afresh(tab)
-  enter_lot(tab, "A", "Ceylon tea", "2027-01-01")
-  tab.click("Issue invoice")
-  tab
-}
-
-fn csv_name(tab: BrowserTab) -> Text {
-  tab.click("Download the days as CSV")
-  tab.downloads().last()?.name else panic("nothing was downloaded")
+  expect reprint_invoice(tab, "January") == sent
 }
 
 test "each reopening gives the month its next revision" {
@@ -263,7 +234,7 @@ test "each reopening gives the month its next revision" {
   reopen_month(tab)
   expect top_of_sheet(tab)
     == ["January 2027 · No. 2027-01-001-R1", "Replaces No. 2027-01-001", "Draft", "AED 955.50"]
-  expect csv_name(tab) == "invoice-2027-01-001-R1.csv"
+  expect reprint(tab).csv_name == "invoice-2027-01-001-R1.csv"
   tab.click("Issue invoice")
   expect top_of_sheet(tab) == [
     "January 2027 · No. 2027-01-001-R1",
@@ -271,7 +242,7 @@ test "each reopening gives the month its next revision" {
     "Issued 1 Mar 2027",
     "AED 955.50",
   ]
-  expect csv_name(tab) == "invoice-2027-01-001-R1.csv"
+  expect reprint(tab).csv_name == "invoice-2027-01-001-R1.csv"
 
   tab.reload()
   expect tab.texts(css(".reference, .replaces")) == ["February 2027 · No. 2027-02-001"]
@@ -314,13 +285,9 @@ test "the question before reopening gives both totals, if they differ" {
 type Errand = issue_all | reopen_latest | switch_trader | reload
 type Errands = List<Errand> where it.size <= 6
 
-fn turn_to_december(tab: BrowserTab) {
-  while tab.texts(css(".month-picker strong")) != ["December 2026"] { tab.click("Previous month") }
-}
-
 // `sent` has each invoice that has gone out: whose month it was, and its number.
 fn issue_all(tab: BrowserTab, edit sent: List<(List<Text>, Text)>) {
-  turn_to_december(tab)
+  turn_to(tab, "December")
   for _ in 0..3 {
     if tab.is_visible("Issue invoice") {
       tab.click("Issue invoice")
@@ -348,7 +315,7 @@ test "no number goes out twice, and each reissue names the last one sent" (erran
     match errand {
       :issue_all => issue_all(tab, edit sent)
       :reopen_latest => {
-        turn_to_december(tab)
+        turn_to(tab, "December")
         for _ in 0..3 {
           if tab.is_visible("Reopen") { reopen_month(tab) } else { tab.click("Next month") }
         }
@@ -370,7 +337,7 @@ test "a restore, an Undo or a Redo asks before it changes an invoice's names or 
   set_time_limit(2m)
   tab = with_january_issued()
   backup = backup_of(tab)
-  sent = reprint_of_january(tab)
+  sent = reprint_invoice(tab, "January")
   restore(
     tab,
     each(
@@ -383,17 +350,17 @@ test "a restore, an Undo or a Redo asks before it changes an invoice's names or 
   expect tab.has_text(css("dialog"), "A reprint would then have other names or another number.")
   expect tab.stored(:unsent, "books") == backup
   tab.click("Go ahead")
-  other = reprint_of_january(tab)
+  other = reprint_invoice(tab, "January")
   expect other != sent
 
   // Each step swaps the two invoices, and makes no revision.
   for (button, before, after) in [("Undo last change", other, sent), ("Redo", sent, other)] {
     tab.click(button)
     tab.press("escape")
-    expect reprint_of_january(tab) == before
+    expect reprint_invoice(tab, "January") == before
     tab.click(button)
     tab.click("Go ahead")
-    expect reprint_of_january(tab) == after
+    expect reprint_invoice(tab, "January") == after
   }
 }
 

@@ -1,4 +1,5 @@
 import test_tabs { BrowserTab, css, open_tab }
+import ../clerk { fill_in_service }
 
 with test_tabs
 
@@ -101,10 +102,7 @@ test "an edit can't overwrite the entry that another tab has put in its place" {
   first.type("Cartons", "71")
 
   second.click("Remove Medjool dates withdrawal of 27 Feb 2027")
-  second.click("Add service")
-  second.type("Service", "Fumigation")
-  second.type("Quantity", "4")
-  second.type("Price each, AED", "25")
+  fill_in_service(second, "4", "25")
   second.click("Save service")
 
   first.click("Save withdrawal")

@@ -2,9 +2,9 @@
 import csv
 import test_tabs { BrowserTab, css, open_tab }
 import ../clerk {
-  add_late_service, backup_of, correct, enter_lot, fill_in_lot, fill_in_withdrawal, issue_notes,
-  listed, open_invoice, rename_trader, reprint, restore, set_first_rate, start_afresh,
-  with_two_months_issued,
+  Reprint, add_late_service, backup_of, correct, fill_in_lot, fill_in_withdrawal, issue_notes,
+  listed, open_invoice, rename_trader, reprint, reprint_invoice, restore, set_first_rate,
+  start_afresh, with_january_issued, with_two_months_issued,
 }
 import ../rules/tariff { Aed }
 
@@ -21,11 +21,8 @@ fn rows(tab: BrowserTab) -> List<Text> {
     .map(it => it.join(" | "))
 }
 
-fn both_invoices(tab: BrowserTab) -> List<(List<Text>, Text, Text)> {
-  open_invoice(tab, "January")
-  january = reprint(tab)
-  tab.click("Next month")
-  [january, reprint(tab)]
+fn both_invoices(tab: BrowserTab) -> List<Reprint> {
+  [reprint_invoice(tab, "January"), reprint_invoice(tab, "February")]
 }
 
 fn withdraw_late(tab: BrowserTab) {
@@ -65,15 +62,15 @@ test "a late withdrawal is credited at each month's own tariff, and leaves the i
   ]
   expect tab.is_visible("310 pallet-days before, 277 now")
 
-  (_, text, name) = reprint(tab)
-  days = csv.rows(text, ',')
-  expect name == "note-2027-01-001-N1.csv"
+  note = reprint(tab)
+  days = csv.rows(note.csv, ',')
+  expect note.csv_name == "note-2027-01-001-N1.csv"
   expect days[1..].map(day => day[0]).min() == "2027-01-20" and days.size == 13
   expect days[1..].sum(day => Aed.read(day[7]) else panic("that's not an amount")) == -15
 }
 
-fn reprints(tab: BrowserTab, suffixes: [Str]) -> List<(List<Text>, Text, Text)> {
-  var papers = List<(List<Text>, Text, Text)>()
+fn reprints(tab: BrowserTab, suffixes: [Str]) -> List<Reprint> {
+  var papers = List<Reprint>()
   for suffix in suffixes {
     for month in ["01", "02"] {
       open_note(tab, "2027-{month}-001-{suffix}")
@@ -111,7 +108,7 @@ test "each note starts from the last, and all of them outlast a reload and a bac
     "Credit note 2027-01-001-N2 | −10.50 | Issued 1 Mar 2027",
     "Credit note 2027-02-001-N2 | −35.70 | Issued 1 Mar 2027",
   ]
-  expect sent.map(it => it.0.join("").contains("Muscat Marine"))
+  expect sent.map(it => it.words.join("").contains("Muscat Marine"))
     == [true, true, false, false, false, false]
 
   tab.reload()
@@ -123,10 +120,7 @@ test "each note starts from the last, and all of them outlast a reload and a bac
 }
 
 test "an older lot is drawn on afresh, and its month is billed though it had no invoice" {
-  tab = open_tab("/")
-  start_afresh(tab)
-  enter_lot(tab, "A", "Tea", "2027-01-01")
-  tab.click("Issue invoice")
+  tab = with_january_issued()
   fill_in_withdrawal(tab, "2027-02-15", "Tea (400)", "400")
   tab.click("Save withdrawal")
   tab.click("Issue invoice")

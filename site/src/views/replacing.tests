@@ -2,18 +2,15 @@
 import csv
 import test_tabs { BrowserTab, css, open_tab }
 import ../clerk {
-  backup_of, correct, enter_lot, issue_notes, listed, open_invoice, reopen_month, reprint, restore,
-  start_afresh, top_of_sheet, with_two_months_issued,
+  backup_of, correct, issue_notes, listed, open_invoice, reopen_month, reprint, restore,
+  top_of_sheet, with_january_issued, with_two_months_issued,
 }
 
 with test_tabs
 
 // January was issued and reopened, and its only lot has moved to February, which is showing.
 fn with_january_emptied() -> BrowserTab {
-  tab = open_tab("/")
-  start_afresh(tab)
-  enter_lot(tab, "A", "Tea", "2027-01-01")
-  tab.click("Issue invoice")
+  tab = with_january_issued()
   expect top_of_sheet(tab) == ["January 2027 · No. 2027-01-001", "Issued 1 Mar 2027", "AED 834.75"]
   reopen_month(tab)
   tab.click("Movements")
@@ -41,8 +38,8 @@ test "a reopened month with nothing to bill is issued for 0.00, before the next"
   tab.click("Issue invoice")
   expect top_of_sheet(tab) == january_for_nothing
   expect tab.texts(css(".totals dd")) == ["0.00", "0.00", "AED 0.00"]
-  (_, days, name) = reprint(tab)
-  expect csv.rows(days, ',').size == 1 and name == "invoice-2027-01-001-R1.csv"
+  sent = reprint(tab)
+  expect csv.rows(sent.csv, ',').size == 1 and sent.csv_name == "invoice-2027-01-001-R1.csv"
 
   tab.click("Next month")
   tab.click("Issue invoice")
