@@ -1,5 +1,5 @@
 #!/usr/bin/env python3
-"""Types into the built page's forms in Chromium, with the owner's large books and a real clock.
+"""Types into the built page's forms in Chromium, with large books and a real clock.
 
 A page test's clock stands still while the page works, so it can't tell that a key was slow.
 """
@@ -178,7 +178,7 @@ def open_large_books(tab, address, folder):
     return time.monotonic() - start
 
 
-def try_owners_case(tab, opening):
+def try_three_texts(tab, opening):
     def type_in_time(label, text):
         taken = tab.type(label, text)
         print(f"{label}: {len(text)} keys took {taken:.2f} s", flush=True)
@@ -257,7 +257,7 @@ def main():
             opening = open_large_books(tab, serve_site(), folder)
             print(f"The books opened in {opening:.2f} s", flush=True)
             tab.click("Movements")
-            try_owners_case(tab, opening)
+            try_three_texts(tab, opening)
             try_every_field(tab, opening)
 
 

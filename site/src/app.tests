@@ -1,4 +1,5 @@
 import test_tabs { css, open_tab }
+import ./clerk { add_late_service }
 
 with test_tabs
 
@@ -41,10 +42,15 @@ test "every tab and the longest form fit a phone" {
   tab = open_tab("/")
   tab.resize(360, 740)
   tab.click(css(".summary", showing: "Handling out"))
-  for name in ["Invoice", "Movements", "Another month"] {
-    tab.click(name)
+  for it in Tab.all {
+    tab.click(it.label)
     expect not tab.overflows_horizontally(css("html"))
   }
+
+  // The sample has no notes of its own.
+  add_late_service(tab, "1", "10")
+  tab.click("Notes")
+  expect tab.is_visible(css(".differences")) and not tab.overflows_horizontally(css("html"))
 
   tab.click("Tariff")
   expect not tab.overflows_horizontally(css("dialog"))

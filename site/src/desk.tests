@@ -193,7 +193,7 @@ test "an issued invoice is taken back only once the clerk has said yes" {
 // Every way there is to lose or change a note that has been issued.
 type NoteRetreat = undo | redo | older_backup | other_reason | other_entry | fresh_start
 
-test "so is an issued note" {
+test "an issued note is taken back or changed only once the clerk has said yes" {
   set_time_limit(2m)
   tab = open_tab("/")
   add_late_service(tab, "1", "10")

@@ -39,7 +39,7 @@ test "after a failed save, Undo leaves what another tab has saved, and says why"
   }
 }
 
-test "with no other tab, they take back the unsaved change and make it again" {
+test "with no other tab, Undo takes back an unsaved change, and Redo makes it again" {
   tab = with_a_failed_save()
   tab.click("Undo last change")
   expect lots_on_invoice(tab) == ["A"] and tab.count(css(".notice")) == 0
@@ -50,7 +50,7 @@ test "with no other tab, they take back the unsaved change and make it again" {
   expect lots_on_invoice(tab).has("B") == is_redone and lots_on_invoice(tab).has("A")
 }
 
-test "nor does a yes take back what another tab saves while the question is open" {
+test "a yes to Undo doesn't take back what another tab saves while the question is open" {
   set_time_limit(2m)
   first = with_a_failed_save()
   first.set_storage_full(true)

@@ -45,7 +45,7 @@ test "a backup with two lots of one code is refused" {
   expect tab.stored(:unsent, "books") is none
 }
 
-test "such books still open if an earlier version restored them, so that they can be mended" {
+test "saved books with two lots of one code still open, so that they can be mended" {
   tab = open_tab("/")
   tab.store(:unsent, "books", backup_of(tab).replace("L-105", "L-101"))
   expect tab.count(css(".notice")) == 0
@@ -99,7 +99,7 @@ fn opened_after_an_earlier_version(is_full: Bool) -> (BrowserTab, Text) {
   (tab, saved)
 }
 
-test "books that an earlier version saved are moved there" {
+test "books that an earlier version saved are moved to where a crash can't take them" {
   (tab, saved) = opened_after_an_earlier_version(false)
   expect tab.texts(css("h1")) == ["Pemba General Trading"] and tab.count(css(".notice")) == 0
   expect (tab.stored(:unsent, "books"), tab.stored(:local, "books")) == (saved, none)
@@ -110,7 +110,7 @@ test "books that an earlier version saved are moved there" {
   expect tab.texts(css("h1")) == ["Pemba General Trading"]
 }
 
-test "they still open if the browser won't save anything" {
+test "books that an earlier version saved still open if the browser won't save anything" {
   (tab, _) = opened_after_an_earlier_version(true)
   tab.reload()
   expect tab.texts(css("h1")) == ["Pemba General Trading"]

@@ -66,7 +66,7 @@ test "Save takes what's in the fields, whatever the figures last said" {
   expect tab.count(css("dialog")) == 0 and saved_text(tab).contains(`"B from Kandy"`)
 }
 
-test "so does Rename goods" {
+test "Rename goods saves what's in its fields, whatever the figures last said" {
   set_time_limit(2m)
   tab = with_many_entries()
   enter_lot(tab, "B", "Dates", "2027-01-10")

@@ -1,4 +1,4 @@
-// Marks that can't be seen, which pasted Arabic can carry. The figures are the owner's.
+// Marks that can't be seen, which pasted Arabic can carry.
 import test_tabs { BrowserTab, css, open_tab }
 import ../clerk {
   add_late_service, backup_of, choose, enter_lot, fill_in_lot, restore, start_afresh,
@@ -47,7 +47,7 @@ test "goods can't be renamed to what can't be seen" {
   expect tab.is_visible("The name is blank.") and tab.stored(:unsent, "books") is none
 }
 
-test "a backup with such a name still restores, and its goods can be renamed" {
+test "a backup with a name that can't be seen still restores, and its goods can be renamed" {
   tab = open_tab("/")
   restore(tab, backup_of(tab).replace("Solar lanterns", "\u{200b}"))
   tab.click("Movements")

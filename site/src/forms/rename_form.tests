@@ -1,5 +1,4 @@
-// The owner's cases for renaming goods, with the figures that they gave, and then the cases that
-// they left open.
+// Renaming goods, as it then shows in Movements, the forms, the papers and a backup.
 import csv
 import test_tabs { BrowserTab, css, open_tab }
 import ../clerk {
@@ -259,7 +258,7 @@ test "the sample is still untouched after goods are given the name that they hav
 
 type Meanwhile = rename_them | change_their_capitals | add_a_lot | rename_others
 
-test "a form doesn't write over what another tab has done to its goods" {
+test "Rename goods doesn't write over what another tab has done to those goods" {
   set_time_limit(2m)
   (first, second) = (open_tab("/"), open_tab("/"))
   _ = fill_in(first, "Air fryers", "Fryers")

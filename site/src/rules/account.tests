@@ -62,7 +62,7 @@ test "an issued invoice outlasts a new tariff, and any correction of its entries
   expect account.invoice(month("2026-04")).subtotal() == 9000
 }
 
-test "it outlasts its lot being moved to an open month and removed there" {
+test "an issued invoice outlasts its lot being moved to an open month and removed there" {
   var account = account_with([arrive(1, "2026-03-01", "Tea", 200)])
   march = account.invoice(month("2026-03"))
   expect account.issue(month("2026-03"), date("2026-04-01"), dock_nine)

@@ -62,7 +62,7 @@ test "a backup can't leave blank what a form asks for" {
   expect restored_with(each("Stone Town, Zanzibar", "Courier to Kochi"), "") succeeds
 }
 
-test "nor can it leave a name blank on an issued invoice" {
+test "a backup can't leave a name blank on an issued invoice" {
   saved = json.encode(read_backup(first_backup.utf8_lossy()))
   party =
     each(`"from":{"name":"Gate Seven Logistics FZE"`, `"to":{"name":"Al Noor General Trading"`)
@@ -95,7 +95,7 @@ test "a backup can't have closed a month without billing it" {
   )
 }
 
-test "nor can it have issued a month twice, out of order, early, or with nothing to bill" {
+test "a backup can't have issued a month twice, out of order, early, or with nothing to bill" {
   expect restored_with_issued([december, december]) fails :unreadable
   expect restored_with_issued([january, december]) fails :unreadable
   expect restored_with_issued([("2026-12", "2026-12-30")]) fails :out_of_turn(_, _)

@@ -30,7 +30,7 @@ pub fn account_with(entries: [Entry]) -> Account {
   account
 }
 
-// This is the owner's list.
+// These are the marks that README.md lists, written out apart from the code that ignores them.
 pub const direction_marks: List<Text> = [
   "\u{61c}", "\u{200e}", "\u{200f}", "\u{202a}", "\u{202b}", "\u{202c}", "\u{202d}", "\u{202e}",
   "\u{2066}", "\u{2067}", "\u{2068}", "\u{2069}",

@@ -1,4 +1,4 @@
-// The owner's cases for corrections, with the figures that they gave.
+// Corrections to closed months, and the credit and debit notes that come of them.
 import csv
 import test_tabs { BrowserTab, css, open_tab }
 import ../clerk {

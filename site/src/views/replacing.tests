@@ -1,4 +1,4 @@
-// The owner's cases for a reopened month that ends up empty, with the figures that they gave.
+// A reopened month that ends up empty, whose invoice is replaced by one for 0.00.
 import csv
 import test_tabs { BrowserTab, css, open_tab }
 import ../clerk {
@@ -108,7 +108,7 @@ test "each reopened month is replaced in its turn, even with no entries left" {
 // note for it. Never write it again.
 const unreplaced: [u8] = embed "../rules/golden/unreplaced.json"
 
-test "books in which such a month is already closed keep their papers" {
+test "older books that closed a reopened month without replacing it keep their papers" {
   tab = open_tab("/")
   older = unreplaced.trim().utf8_lossy()
   if each(true, false) { restore(tab, older) } else { tab.store(:unsent, "books", older) }
