@@ -38,8 +38,18 @@ pub fn restore(tab: BrowserTab, contents: Str) {
 // Fresh books, whose one trader is on the standard tariff.
 pub fn start_afresh(tab: BrowserTab) {
   tab.click("Start your own books")
+  name_new_books(tab, "Muscat Marine")
+}
+
+// Once the sample has been changed, only the menu offers this.
+pub fn start_empty_books(tab: BrowserTab, trader: Str) {
+  choose(tab, "Books", "Start empty books…")
+  name_new_books(tab, trader)
+}
+
+fn name_new_books(tab: BrowserTab, trader: Str) {
   tab.type("Your warehouse", "Dock Nine")
-  tab.type("Your first trader", "Muscat Marine")
+  tab.type("Your first trader", trader)
   tab.click("Start")
 }
 

@@ -2,7 +2,7 @@ import json
 import test_tabs { BrowserTab, css, open_tab, wait }
 import ./clerk {
   add_late_service, choose, fill_in_service, issue_notes, reopen_month, restore, saved_books,
-  saved_text,
+  saved_text, start_empty_books,
 }
 import ./rules/invoice { Invoice }
 
@@ -164,12 +164,7 @@ fn attempt(retreat: Retreat, tab: BrowserTab) {
     }
     :older_backup => restore(tab, json.encode(sample_books(Date { year: 2027, month: 3, day: 1 })))
     :other_backup => restore(tab, saved_text(tab).replace(`"cartons":132`, `"cartons":32`))
-    :fresh_start => {
-      choose(tab, "Books", "Start empty books…")
-      tab.type("Your warehouse", "Dock Nine")
-      tab.type("Your first trader", "Muscat Marine")
-      tab.click("Start")
-    }
+    :fresh_start => start_empty_books(tab, "Muscat Marine")
   }
 }
 

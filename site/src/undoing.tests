@@ -1,6 +1,6 @@
 // Undo and Redo in a tab whose save has failed, which then hears nothing from other tabs.
 import test_tabs { BrowserTab, css, open_tab }
-import ./clerk { choose, enter_lot, saved_books, start_afresh, with_lot_a }
+import ./clerk { choose, enter_lot, saved_books, start_afresh, start_empty_books, with_lot_a }
 
 with test_tabs
 
@@ -63,6 +63,39 @@ test "a yes to Undo doesn't take back what another tab saves while the question 
   first.click("Go ahead")
   expect lots_on_invoice(second) == ["A", "C"]
   expect first.has_text(css(".toast"), "so nothing was undone.")
+}
+
+test "after an Undo that couldn't be saved, Redo leaves what another tab has saved, and says why" {
+  set_time_limit(2m)
+  first = with_lot_a()
+  enter_lot(first, "B", "Tea", "2027-01-02")
+  first.set_storage_full(true)
+  first.click("Undo last change")
+  first.set_storage_full(false)
+  enter_lot(open_tab("/"), "C", "Tea", "2027-01-03")
+
+  first.click("Redo")
+  expect first.is_visible(
+    "Another tab has saved the books since, so nothing was redone. Reload to see what it saved."
+  )
+  expect lots_on_invoice(first) == ["A"]
+  first.reload()
+  expect lots_on_invoice(first) == ["A", "B", "C"]
+}
+
+test "after a failed save, starting empty books leaves what another tab has saved" {
+  set_time_limit(2m)
+  first = with_a_failed_save()
+  second = open_tab("/")
+  enter_lot(second, "C", "Tea", "2027-01-03")
+
+  start_empty_books(first, "Sohar Stores")
+  expect first.texts(css("h1")) == ["Sohar Stores"]
+    and first.has_text(css(".notice"), "couldn't save")
+  first.reload()
+  for tab in [second, first] {
+    expect tab.texts(css("h1")) == ["Muscat Marine"] and lots_on_invoice(tab) == ["A", "C"]
+  }
 }
 
 type Move = add_trader | undo | redo

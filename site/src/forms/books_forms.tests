@@ -1,5 +1,8 @@
 import test_tabs { BrowserTab, TabStorageArea, css, open_blank_tab, open_tab }
-import ../clerk { backup_of, restore, saved_books, saved_text, start_afresh }
+import ../clerk {
+  add_late_service, backup_of, issue_notes, listed, restore, saved_books, saved_text, start_afresh,
+  with_january_issued, with_lot_a,
+}
 
 with test_tabs
 
@@ -45,6 +48,32 @@ test "a backup with two lots of one code is refused" {
   expect tab.stored(:unsent, "books") is none
 }
 
+test "a backup that has been edited or cut short is refused with its reason, and the sample stays" {
+  set_time_limit(2m)
+  source = with_january_issued()
+  add_late_service(source, "1", "100.00")
+  issue_notes(source, "Missed job")
+  backup = backup_of(source)
+
+  tab = open_tab("/", browser: "another")
+  for (edited, reason) in [
+    (backup.replace("Missed job", " "), "In that backup, a note's reason is blank."),
+    (
+      backup.replace("105.00", "106.00"),
+      "In that backup, what Muscat Marine was billed for January 2027 doesn't match the entries.",
+    ),
+    (backup.replace("Dock Nine", " "), "In that backup, a name or a lot's code is blank."),
+    (Text(backup.first_bytes(200)), "That isn't a backup from this page, or it has been damaged."),
+  ] {
+    restore(tab, edited)
+    expect tab.texts(css("dialog .danger")) == ["{reason} Nothing was changed."]
+    tab.click("Cancel")
+    expect tab.texts(css("h1")) == ["Al Noor General Trading"]
+      and tab.is_visible("Start your own books")
+    expect tab.stored(:unsent, "books") is none
+  }
+}
+
 test "saved books with two lots of one code still open, so that they can be mended" {
   tab = open_tab("/")
   tab.store(:unsent, "books", backup_of(tab).replace("L-105", "L-101"))
@@ -81,6 +110,23 @@ test "an older backup names the invoice that it would take back" {
   expect tab.is_visible(
     "This takes back Al Noor General Trading's invoice for February 2027. Days that you've already billed could then be billed again."
   )
+}
+
+test "an older backup counts the other invoices and names the note, and Escape keeps them" {
+  tab = with_lot_a()
+  backup = backup_of(tab)
+  for button in ["Issue invoice", "Next month", "Issue invoice"] { tab.click(button) }
+  add_late_service(tab, "1", "100.00")
+  issue_notes(tab, "Missed job")
+
+  restore(tab, backup)
+  expect tab.is_visible("Take back what's been issued?")
+  expect tab.is_visible(
+    "This takes back Muscat Marine's invoice for January 2027, and 1 other. Days that you've already billed could then be billed again. It also takes back Muscat Marine's note 2027-01-001-N1."
+  )
+  tab.press("escape")
+  tab.reload()
+  expect listed(tab) == ["Debit note 2027-01-001-N1 | 105.00 | Issued 1 Mar 2027"]
 }
 
 // A test can't kill its browser, so this checks for the one area that outlasts that.

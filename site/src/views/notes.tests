@@ -4,7 +4,7 @@ import test_tabs { BrowserTab, css, open_tab }
 import ../clerk {
   Reprint, add_late_service, backup_of, correct, fill_in_lot, fill_in_withdrawal, issue_notes,
   listed, open_invoice, rename_trader, reprint, reprint_invoice, restore, set_first_rate,
-  start_afresh, with_january_issued, with_two_months_issued,
+  start_afresh, top_of_sheet, with_january_issued, with_two_months_issued,
 }
 import ../rules/tariff { Aed }
 
@@ -229,6 +229,37 @@ test "a reopened month takes in its corrections, but one with an issued note sta
 
   expect tab.has_text(css("body"), "January 2027 can't be reopened, since it has an issued note.")
   expect tab.count(css("dialog")) == 0 and tab.texts(css(".stamp")) == ["Issued 1 Mar 2027"]
+}
+
+test "a note follows corrections until it's issued, and only then counts in the net total" {
+  tab = with_january_issued()
+  add_late_service(tab, "1", "100.00")
+  expect tab.texts(css(".net > *")) == ["Net total, without the draft", "AED 834.75"]
+  tab.click("Notes")
+  expect tab.texts(css(".issue-bar p")) == ["This draft follows any further corrections."]
+
+  issue_notes(tab, "Missed job")
+  expect tab.texts(css(".issue-bar p")) == ["This note stays as it was issued."]
+  tab.click("Invoice")
+  expect tab.texts(css(".net > *")) == ["Net total", "AED 939.75"]
+}
+
+test "a month that closed without an invoice is billed by a note, which keeps the next closed" {
+  tab = with_january_issued()
+  add_late_service(tab, "1", "100.00", day: "2026-12-20")
+  expect tab.texts(css(".sheet .empty > *"))
+    == ["December 2026 had no invoice", "It was closed without one, so it's billed by notes."]
+  expect tab.count(css(".totals, .stamp, .issue-bar")) == 0 and not tab.is_visible("Issue invoice")
+
+  issue_notes(tab, "Missed job")
+  expect listed(tab) == ["Debit note 2026-12-001-N1 | 787.50 | Issued 1 Mar 2027"]
+  open_invoice(tab, "January")
+  tab.click("Reopen")
+  expect tab.is_visible(
+    "January 2027 can't be reopened, since that would open December 2026, which has an issued note. Correct its entries instead."
+  )
+  expect tab.count(css("dialog")) == 0
+  expect top_of_sheet(tab) == ["January 2027 · No. 2027-01-001", "Issued 1 Mar 2027", "AED 834.75"]
 }
 
 test "a note's number leaves out the revision of the invoice that it corrects" {

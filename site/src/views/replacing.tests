@@ -104,6 +104,26 @@ test "each reopened month is replaced in its turn, even with no entries left" {
   expect tab.is_visible("Nothing to bill for December 2026") and not tab.is_visible("Issue invoice")
 }
 
+test "an empty month has an invoice only if it was reopened, and offers an arrival while it's open" {
+  tab = with_january_issued()
+  reopen_month(tab)
+  tab.click("Movements")
+  tab.click("Remove Tea arrival of 1 Jan 2027")
+  tab.click("Invoice")
+  expect top_of_sheet(tab) == january_for_nothing[..2] + ["Draft", "AED 0.00"]
+  expect tab.is_visible("Issue this for 0.00, to replace the invoice that was sent.")
+  expect tab.is_visible("Record an arrival")
+
+  tab.click("Issue invoice")
+  expect top_of_sheet(tab) == january_for_nothing
+  expect tab.texts(css(".totals dd")) == ["0.00", "0.00", "AED 0.00"]
+  expect not tab.is_visible("Record an arrival") and tab.count(css(".terms")) == 0
+
+  tab.click("Next month")
+  expect tab.is_visible("Nothing to bill for February 2027") and tab.is_visible("Record an arrival")
+  expect tab.count(css(".stamp, .totals, .issue-bar")) == 0 and not tab.is_visible("Issue invoice")
+}
+
 // An earlier version closed a reopened January without replacing its invoice, and then issued a
 // note for it. Never write it again.
 const unreplaced: [u8] = embed "../rules/golden/unreplaced.json"

@@ -1,7 +1,7 @@
 // A page test's clock starts on 1 March 2027, so the sample opens at February. Its figures here
 // were worked out by hand.
 import test_tabs { css, open_tab }
-import ../clerk { start_afresh }
+import ../clerk { enter_lot, fill_in_withdrawal, start_afresh, top_of_sheet, turn_to }
 
 with test_tabs
 
@@ -67,4 +67,34 @@ test "free days are shown apart from days that are charged at nothing" {
   expect tab.texts(css(".line:nth-of-type(1) .part"))
     == ["6 pallet-days free", "14 pallet-days × 0.00", "42 pallet-days × 2.50"]
   expect tab.texts(css(".line .amount"))[0] == "105.00"
+}
+
+test "a first invoice has its lines and totals, and keeps the terms that it was issued with" {
+  tab = open_tab("/")
+  start_afresh(tab)
+  enter_lot(tab, "A", "Tea", "2026-12-01")
+  fill_in_withdrawal(tab, "2026-12-20", "Tea (400)", "120")
+  tab.click("Save withdrawal")
+  expect tab.texts(css(".subject strong")) == ["Tea", "Handling in", "Handling out"]
+  expect tab.texts(css(".part")) == [
+    "70 pallet-days free", "200 pallet-days × 2.50", "7 pallet-days × 4.00",
+    "10 pallets × 18.00", "120 cartons × 0.60",
+  ]
+  expect tab.texts(css(".line .amount")) == ["528.00", "180.00", "72.00"]
+  expect tab.texts(css(".totals dd")) == ["780.00", "39.00", "AED 819.00"]
+
+  tab.click("Issue invoice")
+  expect top_of_sheet(tab) == ["December 2026 · No. 2026-12-001", "Issued 1 Mar 2027", "AED 819.00"]
+  rates = "After its free days, a pallet costs AED 2.50 a day, then 4.00 from day 31, then 6.50 from day 61, "
+    + "unless its lot has its own rates. The day of arrival is day 1, and a pallet is charged through "
+    + "the day that its last carton leaves."
+  with_minimum = "{rates} The monthly minimum is AED 750.00."
+  expect tab.texts(css(".terms")) == [with_minimum]
+
+  tab.click("Tariff")
+  tab.type("Monthly minimum, AED", "0")
+  tab.click("Save tariff")
+  expect tab.texts(css(".terms")) == [with_minimum]
+  turn_to(tab, "January")
+  expect tab.texts(css(".terms")) == [rates]
 }
