@@ -238,13 +238,13 @@ later change, and draws reissues to see that no number goes out twice. views/not
 owner's eight cases for notes, views/replacing.tests their three for invoices of 0.00, and
 forms/rename_form.tests their seven for renaming goods. That and desk.tests try the forms against
 another tab's changes, and desk.tests each way to take back an invoice or a note. test/typing.py times
-the keys in every form of the built page, with 33,420 entries, and forms/figures.tests saves ahead of
+the keys in every form of the built page, with 33,420 entries, and forms/trial.tests saves ahead of
 the figures. That a save outlasts a killed browser was tried by hand. Books from an earlier version
 get that too, unless they're too large to copy within the 5 MB.
 
 ## The code
 In site/src, rules/ has the billing, with no vars or views, and words/ turns it into sentences.
-desk.stet has the state, views/ draws it, and forms/ changes it. In large books, forms/figures.stet
+desk.stet has the state, views/ draws it, and forms/ changes it. In large books, forms/trial.stet
 tries a form's change in a worker. Only entries, tariffs, names, issued months, reopenings, notes and
 what each correction wrote over are saved. Every invoice's and note's lines are worked out again from
 those, by taking back the corrections that came after it. A correction also saves the totals of the

@@ -10,7 +10,7 @@ import ./views/floor { Floor }
 import ./views/heading { Heading }
 import ./views/movements { Movements }
 import ./views/notes { Notes, WaitingNotice }
-import ./views/outlook { Outlook, OutlookCard }
+import ./views/preview { PreviewPanel, PreviewCard }
 import ./views/sheet { Sheet }
 import ./views/top_bar { TopBar }
 
@@ -20,7 +20,7 @@ claim never uses Storage.set except [desk.show_trader, desk.settle_books, desk.s
 table Tab   | label: Str {
   invoice   | "Invoice"
   movements | "Movements"
-  outlook   | "Another month"
+  preview   | "Another month"
   notes     | "Notes"
 }
 
@@ -47,11 +47,11 @@ view Page() {
           :invoice => <div class="workspace">
             <Sheet on.open_note={@chosen_tab = :notes}/>
             <aside class="screen-only">
-              <Floor/><OutlookCard on.open={@chosen_tab = :outlook}/>
+              <Floor/><PreviewCard on.open={@chosen_tab = :preview}/>
             </aside>
           </div>
           :movements => <Movements/>
-          :outlook => <Outlook/>
+          :preview => <PreviewPanel/>
           :notes => <Notes/>
         }
       </tabs.Panel>

@@ -7,7 +7,7 @@ import time { Date, YearMonth }
 import extra/undo
 import widgets/dialog
 import widgets/toasts
-import ./rules/account { Account, Draft, Party, numbered }
+import ./rules/account { Account, DraftNote, Party, numbered }
 import ./rules/books { Books }
 import ./rules/calendar { month_after, period_of }
 import ./rules/entries { Entry, is_bookable }
@@ -302,7 +302,7 @@ pub var form: Form? = none
 type Basis =
   | nothing
   | entries(position: Int, name: Text)
-  | notes(position: Int, name: Text, correction_count: Int, List<Draft>)
+  | notes(position: Int, name: Text, correction_count: Int, List<DraftNote>)
   | tariff(position: Int, name: Text, Tariff)
   | trader(position: Int, name: Text, address: Text)
   | warehouse(Party)

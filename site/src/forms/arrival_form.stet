@@ -7,7 +7,7 @@ import ../rules/spelling { is_blank }
 import ../rules/tariff { FreeDays }
 import ../words/formats { counted, day_seen_from }
 import ./entry_form { EntryForm }
-import ./rates_editor { RatesEditor, drafts_of, rates_of }
+import ./rates_editor { RatesEditor, rows_of, rates_of }
 import ./suggest { SuggestingField }
 
 pub view ArrivalForm(editing: Entry?, arrival: Arrival?) {
@@ -21,9 +21,9 @@ pub view ArrivalForm(editing: Entry?, arrival: Arrival?) {
   var per_pallet: Count? = arrival?.per_pallet
   var free_days: FreeDays? = arrival?.free_days else desk.account.tariff.free_days
   var has_own_rates = arrival?.own_rates is not none
-  var steps = drafts_of(arrival?.own_rates else desk.account.tariff.rates)
+  var steps = rows_of(arrival?.own_rates else desk.account.tariff.rates)
 
-  fn drafted() -> Arrival? {
+  fn proposed() -> Arrival? {
     (lot, name) = (unicode.trim(@code), unicode.trim(@goods))
     if is_blank(lot) or is_blank(name) { return none }
     Arrival {
@@ -47,7 +47,7 @@ pub view ArrivalForm(editing: Entry?, arrival: Arrival?) {
     noun="arrival"
     editing={editing}
     date={edit @date}
-    movement={drafted().map(it => :arrival(it))}
+    movement={proposed().map(it => :arrival(it))}
   >
     <SuggestingField label="Goods" text={edit @goods} known={@known_goods} on.pick={recall(value)}/>
     <label>"Cartons" <input inputmode="numeric" required value={edit @cartons}/></label>
@@ -56,14 +56,14 @@ pub view ArrivalForm(editing: Entry?, arrival: Arrival?) {
     </label>
     <label>"Lot" <input required maxlength="24" value={edit @code}/></label>
     <label>"Free days" <input inputmode="numeric" required value={edit @free_days}/></label>
-    if drafted() is some(it) and @date is some(day) {
+    if proposed() is some(it) and @date is some(day) {
       <p class="across muted stacking">{stacking(it, day)}</p>
     }
     <label class="across">
       <input type="checkbox" role="switch" checked={edit @has_own_rates}/>
       "This lot has its own rates"
     </label>
-    if @has_own_rates { <RatesEditor drafts={edit @steps}/> }
+    if @has_own_rates { <RatesEditor rows={edit @steps}/> }
   </EntryForm>
 }
 

@@ -2,17 +2,17 @@
 import time { Date }
 import widgets/toasts
 import ../desk
-import ../rules/account { Account, Draft, Refusal }
+import ../rules/account { Account, DraftNote, Refusal }
 import ../rules/entries { Entry, Movement, is_bookable }
 import ../words/days { shares }
 import ../words/formats { full_date, total_change }
 import ../words/notes { correction_effect }
 import ../words/refusals { explain }
-import ./figures { Figures, Proposal, Trial, trial_of }
+import ./trial { TrialResult, Proposal, Trial, trial_of }
 import ./frame { FormDialog, Problem }
 
 // `waiting` are the notes that wait without it.
-data ProposedEntry { editing: Entry?, date: Date, movement: Movement, waiting: List<Draft> }
+data ProposedEntry { editing: Entry?, date: Date, movement: Movement, waiting: List<DraftNote> }
 
 ProposedEntry is Proposal {
   fn try_out(self, account: Account) -> Trial { try_entry(account, self) }
@@ -27,16 +27,16 @@ pub view EntryForm(
   children: view(),
 ) {
   var was_sent = false
-  live trial = trial_of(drafted())
+  live trial = trial_of(proposed())
   live is_correction = desk.account.is_correction(editing?.date, @date)
 
-  fn drafted() -> ProposedEntry? {
+  fn proposed() -> ProposedEntry? {
     ProposedEntry { editing, date: try @date, movement: try movement, waiting: desk.waiting }
   }
 
   fn save() {
     @was_sent = true
-    proposal = drafted() else return
+    proposal = proposed() else return
     day = proposal.date
     if @trial.value is :refused(_) or not is_bookable(day) { return }
 
@@ -61,7 +61,7 @@ pub view EntryForm(
     if @was_sent and @trial.value is :incomplete {
       <Problem text="Something above is still blank, or needs mending."/>
     }
-    <Figures trial={@trial.value}/>
+    <TrialResult trial={@trial.value}/>
   </FormDialog>
 }
 

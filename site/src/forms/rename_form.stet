@@ -8,7 +8,7 @@ import ../rules/renaming { entries_of, renamed, with_goods_renamed }
 import ../rules/spelling { is_blank, new_name }
 import ../words/formats { counted }
 import ../words/refusals { explain_obstacle }
-import ./figures { Figures, Proposal, Trial, trial_of }
+import ./trial { TrialResult, Proposal, Trial, trial_of }
 import ./frame { FormDialog }
 
 data ProposedName { key: Text, typed: Text }
@@ -32,19 +32,19 @@ pub view RenameForm() {
   live covered = entries_of(@opened_on, @key)
   live have_changed = entries_of(desk.account.journal, @key) != @covered
   live is_untouched = @typed.is_empty() and not @was_sent
-  live tried =
+  live name_trial =
     trial_of(if @is_untouched { none } else { some(ProposedName { key: @key, typed: @typed }) })
-  live trial: Trial = if @have_changed {
+  live said: Trial = if @have_changed {
     :refused("These goods have changed since the form was opened. Cancel, and open it again.")
   } else if @is_untouched {
     :accepted(coverage(@covered))
   } else {
-    @tried.value
+    @name_trial.value
   }
 
   fn save() {
     @was_sent = true
-    if @trial is :refused(_) or is_blank(@typed) { return }
+    if @said is :refused(_) or is_blank(@typed) { return }
     (seen, chosen, entered) = (@covered, @key, @typed)
     saved = new_name(chosen, entered, desk.account.journal.stock)
     if seen.all(entry => renamed(entry, chosen, saved) == entry) {
@@ -73,7 +73,7 @@ pub view RenameForm() {
       </select>
     </label>
     <label>"New name" <input required dir="auto" value={edit @typed}/></label>
-    <Figures trial={@trial}/>
+    <TrialResult trial={@said}/>
   </FormDialog>
 }
 

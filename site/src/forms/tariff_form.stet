@@ -6,9 +6,9 @@ import ../rules/calendar { month_after }
 import ../rules/repricing { repricing_of, repricings }
 import ../rules/tariff { FreeDays, Percent, Price, Tariff }
 import ../words/formats { month_title, total_change }
-import ./figures { Figures, Proposal, Trial, trial_of }
+import ./trial { TrialResult, Proposal, Trial, trial_of }
 import ./frame { FormDialog }
-import ./rates_editor { RatesEditor, drafts_of, rates_of }
+import ./rates_editor { RatesEditor, rows_of, rates_of }
 
 data ProposedTariff { tariff: Tariff, shown: YearMonth, current: YearMonth }
 
@@ -19,16 +19,16 @@ ProposedTariff is Proposal {
 }
 
 pub view TariffForm(tariff: Tariff) {
-  var steps = drafts_of(tariff.rates)
+  var steps = rows_of(tariff.rates)
   var free_days: FreeDays? = tariff.free_days
   var handling_in: Price? = tariff.handling_in
   var handling_out: Price? = tariff.handling_out
   var minimum: Price? = tariff.minimum
   var vat_percent: Percent? = tariff.vat_percent
-  live trial = trial_of(drafted()
+  live trial = trial_of(typed_tariff()
     .map(it => ProposedTariff { tariff: it, shown: desk.month, current: desk.today.year_month() }))
 
-  fn drafted() -> Tariff? {
+  fn typed_tariff() -> Tariff? {
     Tariff {
       free_days: try @free_days,
       rates: try rates_of(@steps),
@@ -40,7 +40,7 @@ pub view TariffForm(tariff: Tariff) {
   }
 
   fn save() {
-    agreed = drafted() else return
+    agreed = typed_tariff() else return
     desk.change_account(account => account.tariff = copy agreed)
     desk.close_form()
     toasts.show("Changed the tariff.", kind: :success)
@@ -48,7 +48,7 @@ pub view TariffForm(tariff: Tariff) {
 
   <FormDialog title="Tariff for {desk.account.name}" submit="Save tariff" on.submit={save()}>
     <div class="fields">
-      <RatesEditor drafts={edit @steps}/>
+      <RatesEditor rows={edit @steps}/>
       <label>
         "Handling in, AED a pallet" <input inputmode="decimal" required value={edit @handling_in}/>
       </label>
@@ -65,7 +65,7 @@ pub view TariffForm(tariff: Tariff) {
       </label>
       <p class="muted aside-note">"Lots that are already here keep their own free days."</p>
     </div>
-    <Figures trial={@trial.value}/>
+    <TrialResult trial={@trial.value}/>
   </FormDialog>
 }
 

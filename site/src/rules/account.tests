@@ -103,7 +103,7 @@ test "a month with no invoice takes the next one's tariff, and its note keeps th
   account.tariff.minimum = 9000
 
   enter(edit account, serve(3, "2026-03-05", 1, 10))
-  expect account.waiting() == [Draft { month: month("2026-03"), amount: 220 }]
+  expect account.waiting() == [DraftNote { month: month("2026-03"), amount: 220 }]
   expect account.issue_notes("Late", date("2026-09-01"), dock_nine)
   expect not account.reopen(month("2026-06"))
 }
@@ -115,7 +115,7 @@ test "a month that's left with nothing is credited in full, even before the firs
   expect account.issue_notes("Late", date("2026-09-01"), dock_nine)
   for id in [1, 2] { account.remove(id) }
   expect account.waiting()
-    == ["2000-01", "2026-06"].map(it => Draft { month: month(it), amount: -787.50 })
+    == ["2000-01", "2026-06"].map(it => DraftNote { month: month(it), amount: -787.50 })
 }
 
 test "reopening also opens an earlier month whose note only waits, which is then invoiced" {

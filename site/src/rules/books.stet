@@ -36,17 +36,17 @@ data BooksV1 { warehouse: Party, accounts: List<AccountV1> } where accounts.size
 pub BooksV1 is Json
 
 // It `is_relabeled` if its month would stay issued, but with other names or another number.
-pub data Sent { trader: Text, month: YearMonth, is_relabeled: Bool = false }
+pub data LostInvoice { trader: Text, month: YearMonth, is_relabeled: Bool = false }
 
 // The issued invoices that wouldn't stand as they are, if `other` took the place of these books.
-pub fn Books.invoices_lost_in(self, other: Books) -> List<Sent> {
+pub fn Books.invoices_lost_in(self, other: Books) -> List<LostInvoice> {
   claim result.is_empty() == every at, account in @accounts {
     every it in account.issued {
       at < other.accounts.size and stands_in(other.accounts[at], account, it)
     }
   }
 
-  var lost = List<Sent>()
+  var lost = List<LostInvoice>()
   for at, account in @accounts {
     invariant lost.is_empty() == every i in 0..at {
       every it in @accounts[i].issued {
@@ -57,7 +57,7 @@ pub fn Books.invoices_lost_in(self, other: Books) -> List<Sent> {
     gone = account.issued.filter(
       it => at >= other.accounts.size or not keeps(other.accounts[at], account, it)
     )
-    lost.append(gone.map(it => Sent {
+    lost.append(gone.map(it => LostInvoice {
       trader: account.name,
       month: it.month,
       is_relabeled: other.accounts.get(at) is some(now) and relabels(now, account, it),
@@ -107,16 +107,16 @@ fn relabels(now: Account, then: Account, issued: Issued) -> Bool {
 }
 
 // `position` is its trader's place in the books, and `number` is its own among its month's notes.
-pub data SentNote { trader: Text, position: Int, month: YearMonth, number: Int }
+pub data LostNote { trader: Text, position: Int, month: YearMonth, number: Int }
 
 // The issued notes that wouldn't stand as they are, even if every invoice did.
-pub fn Books.notes_lost_in(self, other: Books) -> List<SentNote> {
-  var lost = List<SentNote>()
+pub fn Books.notes_lost_in(self, other: Books) -> List<LostNote> {
+  var lost = List<LostNote>()
   for position, account in @accounts {
     for at, note in account.notes {
       if other.accounts.get(position) is some(now) and keeps_note(now, account, at) { continue }
       number = account.notes[..at + 1].count(it => it.month == note.month)
-      lost.push(SentNote { trader: account.name, position, month: note.month, number })
+      lost.push(LostNote { trader: account.name, position, month: note.month, number })
     }
   }
 

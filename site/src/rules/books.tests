@@ -128,14 +128,17 @@ test "books that have used the last id refuse a new entry, which they couldn't r
 
 test "other books lose just the invoices that they'd drop or change" {
   books = read_backup(first_backup.utf8_lossy())
-  sent =
-    ["2026-12", "2027-01"].map(it => Sent { trader: "Al Noor General Trading", month: month(it) })
+  sent = ["2026-12", "2027-01"].map(it => LostInvoice {
+    trader: "Al Noor General Trading",
+    month: month(it),
+  })
+
   expect books.invoices_lost_in(restored_with_issued([])) == sent
   expect books.invoices_lost_in(restored_with(`"cartons":330`, `"cartons":331`)) == sent[1..]
 
   // Older books give their invoices the names that they hold.
   expect books.invoices_lost_in(restored_with(each("Al Noor", "Deira", "Gate", "South"), "X"))
-    == sent.map(it => Sent { ..it, is_relabeled: true })
+    == sent.map(it => LostInvoice { ..it, is_relabeled: true })
 
   // Neither a later entry nor a later name changes what was sent.
   expect books.invoices_lost_in(restored_with(`"cartons":132`, `"cartons":32`)).is_empty()

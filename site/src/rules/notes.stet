@@ -12,7 +12,7 @@ pub data Note {
 } where is_bookable(month.first_day())
 
 // A note that waits to be issued.
-pub data Draft { month: YearMonth, amount: Aed }
+pub data DraftNote { month: YearMonth, amount: Aed }
 
 // A closed month's invoice, its notes and any draft add up to what its entries now cost. So when no
 // note waits, nothing has been billed or credited twice, and nothing has been left out.
@@ -102,7 +102,7 @@ fn Account.is_as_issued(self, month: YearMonth) -> Bool {
 }
 
 // The earliest month is first.
-pub fn Account.waiting(self) -> List<Draft> {
+pub fn Account.waiting(self) -> List<DraftNote> {
   claim every draft in result {
     @is_closed(draft.month) and draft.amount != 0 and draft.amount == @owed(draft.month)
   }
@@ -124,7 +124,7 @@ pub fn Account.waiting(self) -> List<Draft> {
   }
 
   months = months_from(first, latest)
-  var drafts = List<Draft>()
+  var drafts = List<DraftNote>()
   for at, month in months {
     invariant every draft in drafts {
       draft.amount != 0 and @owed(draft.month) returns _ and @owed(draft.month) == draft.amount
@@ -143,7 +143,7 @@ pub fn Account.waiting(self) -> List<Draft> {
     }
 
     owed = @owed(month)
-    if owed != 0 { drafts.push(Draft { month, amount: owed }) }
+    if owed != 0 { drafts.push(DraftNote { month, amount: owed }) }
   }
 
   drafts
@@ -194,11 +194,11 @@ pub fn Account.issue_notes(edit self, reason: Str, today: Date, warehouse: Party
 pub data Numbered { month: YearMonth, number: Size, amount: Aed, issued: Note? }
 
 // The drafts are first, and then the notes that were issued last.
-pub fn numbered(notes: [Note], drafts: [Draft]) -> List<Numbered> {
-  var counts = Map<YearMonth, Size>(), sent = List<Numbered>()
+pub fn numbered(notes: [Note], drafts: [DraftNote]) -> List<Numbered> {
+  var counts = Map<YearMonth, Size>(), issued = List<Numbered>()
   for note in notes {
     counts.get_or_insert(note.month, 0) += 1
-    sent.push(Numbered {
+    issued.push(Numbered {
       month: note.month,
       number: counts[note.month],
       amount: note.amount,
@@ -206,13 +206,13 @@ pub fn numbered(notes: [Note], drafts: [Draft]) -> List<Numbered> {
     })
   }
 
-  sent.sort_by(it => -(it.issued?.as_of else 0))
+  issued.sort_by(it => -(it.issued?.as_of else 0))
   drafts.map(it => Numbered {
     month: it.month,
     number: (counts.get(it.month) else 0) + 1,
     amount: it.amount,
     issued: none,
-  }) + sent
+  }) + issued
 }
 
 // Reopening a month also opens any just before it that had no invoice.

@@ -64,27 +64,28 @@ view Differences(comparison: Comparison) {
             <strong>{title(row.right, naming_side(row, comparison).journal)}</strong>
             for i, detail in row_details(row, comparison) key i { <small>{detail}</small> }
           </th>
-          <Figures billed={row.billed.amount()} right={row.right.amount()}/>
+          <AmountCells billed={row.billed.amount()} right={row.right.amount()}/>
         </tr>
       }
     </tbody>
     <tbody class="sums">
       <tr>
         <th scope="row">"Subtotal"</th>
-        <Figures billed={billed.subtotal()} right={right.subtotal()}/>
+        <AmountCells billed={billed.subtotal()} right={right.subtotal()}/>
       </tr>
       <tr>
         <th scope="row">"VAT at {right.tariff.vat_percent}%"</th>
-        <Figures billed={billed.vat()} right={right.vat()}/>
+        <AmountCells billed={billed.vat()} right={right.vat()}/>
       </tr>
       <tr class="grand">
-        <th scope="row">"Total, AED"</th><Figures billed={billed.total()} right={right.total()}/>
+        <th scope="row">"Total, AED"</th>
+        <AmountCells billed={billed.total()} right={right.total()}/>
       </tr>
     </tbody>
   </table>
 }
 
-view Figures(billed: Aed, right: Aed) {
+view AmountCells(billed: Aed, right: Aed) {
   <td>{money(billed)}</td>
   <td>{money(right)}</td>
   <td class="difference">{money(right - billed)}</td>

@@ -1,6 +1,6 @@
 // What the page says about credit and debit notes.
 import time { YearMonth }
-import ../rules/account { Account, Draft }
+import ../rules/account { Account, DraftNote }
 import ../rules/tariff { Aed }
 import ./formats { aed, month_title, number_of }
 
@@ -19,7 +19,7 @@ pub fn what_it_corrects(account: Account, position: Int, month: YearMonth) -> Te
 }
 
 // What a correction does to the notes that wait.
-pub fn correction_effect(before: [Draft], after: [Draft]) -> List<Text> {
+pub fn correction_effect(before: [DraftNote], after: [DraftNote]) -> List<Text> {
   var sentences = after.map(draft => {
     earlier = before.first_where(it => it.month == draft.month)?.amount else draft.amount
     instead = if earlier == draft.amount { "" } else { ", and not {settled(earlier)}" }

@@ -1,7 +1,7 @@
 // Why a change was refused, and what would get it through.
 import time { YearMonth }
 import ../rules/account { Refusal }
-import ../rules/books { Flaw, Sent, SentNote }
+import ../rules/books { Flaw, LostInvoice, LostNote }
 import ../rules/calendar { date_of }
 import ../rules/journal { Journal }
 import ../rules/renaming { Obstacle }
@@ -48,7 +48,7 @@ pub fn explain_flaw(flaw: Flaw) -> Text {
   }
 }
 
-pub fn explain_loss(invoices: [Sent], notes: [SentNote]) -> Text {
+pub fn explain_loss(invoices: [LostInvoice], notes: [LostNote]) -> Text {
   if notes.is_empty() { return explain_lost_invoices(invoices) }
 
   first = notes[0]
@@ -61,7 +61,7 @@ pub fn explain_loss(invoices: [Sent], notes: [SentNote]) -> Text {
   "{explain_lost_invoices(invoices)} It also takes back {which}."
 }
 
-fn explain_lost_invoices(lost: [Sent]) -> Text {
+fn explain_lost_invoices(lost: [LostInvoice]) -> Text {
   require not lost.is_empty()
 
   more = if lost.size == 1 { "" } else { ", and {counted(lost.size - 1, "other")}" }

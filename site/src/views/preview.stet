@@ -14,7 +14,7 @@ const months_shown = 6
 live preview = preview_after(desk.account, desk.month, months_shown)
 live last_day = desk.invoice.period().last
 
-pub view OutlookCard(on.open) {
+pub view PreviewCard(on.open) {
   next = @preview.invoices[0]
 
   if next.is_empty() { return }
@@ -32,7 +32,7 @@ pub view OutlookCard(on.open) {
   </button>
 }
 
-pub view Outlook() {
+pub view PreviewPanel() {
   var ahead = 0
   live invoice = @preview.invoices[@ahead]
 

@@ -12,32 +12,33 @@ pub trait Proposal { try_out(self, account: Account) -> Trial uses nothing }
 // With up to this many entries, a trial is quick enough to make at each key.
 const few_entries = 500
 
-// `draft` is what's in the form's fields, or none while they're incomplete.
-pub helper trial_of<Draft: Proposal + Equal + Copy + Owned>(draft: Draft?) {
-  var tried: Draft? = none
+// `proposal` is what's in the form's fields, or none while they're incomplete.
+pub helper trial_of<Proposed: Proposal + Equal + Copy + Owned>(proposal: Proposed?) {
+  // `outcome` is the worker's answer for `answered`, which may be behind the fields.
+  var answered: Proposed? = none
   var outcome = Trial.pending
   live is_slow = desk.account.journal.entries.size > few_entries
 
-  pub live value: Trial = match draft {
+  pub live value: Trial = match proposal {
     none => :incomplete
     some(it) if not @is_slow => it.try_out(desk.account)
-    else => if @tried == draft { @outcome } else { :pending }
+    else => if @answered == proposal { @outcome } else { :pending }
   }
 
   task follow_the_fields {
     run while @is_slow
     restart on desk.account
 
-    @tried = none
+    @answered = none
     account = desk.account
     var kept = await worker.keep(() => account)
     loop {
-      await until draft != @tried
+      await until proposal != @answered
 
       // More keys usually follow, and a trial that has begun can't be dropped.
-      asked = draft
+      asked = proposal
       await sleep(200ms)
-      if draft != asked { continue }
+      if proposal != asked { continue }
 
       if asked is some(it) {
         // There's no worker if its script couldn't be loaded.
@@ -48,12 +49,12 @@ pub helper trial_of<Draft: Proposal + Equal + Copy + Owned>(draft: Draft?) {
         }
       }
 
-      @tried = asked
+      @answered = asked
     }
   }
 }
 
-pub view Figures(trial: Trial) {
+pub view TrialResult(trial: Trial) {
   match trial {
     :incomplete => {}
     :pending => <p class="alert" aria-busy="true">"Working out the figures…"</p>
