@@ -203,7 +203,7 @@ in site/src/rules/. An account is one trader's entries, tariff, invoices and not
   books is saved by one function. undoing.tests draws changes, Undo and Redo in two tabs whose saves
   may fail. A browser has no lock on its storage, so of two saves within a few milliseconds, one may
   be lost.
-- **The page.** The invoice that it shows is the proved one, from `Account.invoiced`. It's only tested
+- **The page.** The invoice that it shows is the proved one, from `Account.reckoning_as_issued`. It's only tested
   that a form sends what was typed to the right trader, and that the page and the CSVs show the right
   figures. That includes the floor's daily totals and the stock in Movements.
 - **Names.** It's only tested that goods and lot codes match whatever their capitals, which names look

@@ -87,10 +87,15 @@ pub fn unreadable_texts() -> List<Text> {
 // Until a month is chosen, it's the one that's waiting to be issued.
 pub live month = @chosen_month else earlier(@account.next_to_issue(), @today.year_month())
 
-// A closed month's invoice stays as it was issued, while `priced` follows any corrections.
-pub live invoiced = @account.invoiced(@month)
-pub live invoice = @invoiced.invoice
-pub live priced = if @account.is_closed(@month) { @account.priced(@month) } else { @invoice }
+// A closed month's invoice stays as it was issued, whatever is corrected later.
+pub live reckoning_as_issued = @account.reckoning_as_issued(@month)
+pub live invoice_as_issued = @reckoning_as_issued.invoice
+
+pub live invoice_as_corrected = if @account.is_closed(@month) {
+  @account.invoice_as_corrected(@month)
+} else {
+  @invoice_as_issued
+}
 
 live revision = @account.revision(@month)
 pub live invoice_number = number_of(@month, @position, @revision)

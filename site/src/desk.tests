@@ -169,7 +169,8 @@ fn attempt(retreat: Retreat, tab: BrowserTab) {
 }
 
 fn sent_invoices(tab: BrowserTab) -> List<Invoice> {
-  saved_books(tab).accounts.flat_map(account => account.issued.map(it => account.invoice(it.month)))
+  saved_books(tab).accounts
+    .flat_map(account => account.issued.map(it => account.invoice_as_issued(it.month)))
 }
 
 test "an issued invoice is taken back only once the clerk has said yes" {

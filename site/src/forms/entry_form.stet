@@ -94,7 +94,13 @@ fn try_entry(account: Account, proposal: ProposedEntry) -> Trial {
 
   month = day.year_month()
   if not account.is_closed(month) {
-    effects.push(total_change(month, account.priced(month).total(), changed.priced(month).total()))
+    effects.push(
+      total_change(
+        month,
+        account.invoice_as_corrected(month).total(),
+        changed.invoice_as_corrected(month).total(),
+      )
+    )
   }
 
   :accepted(effects.join("\n"))

@@ -130,7 +130,10 @@ test "saving a tariff changes just the totals that its form said, whichever mont
 
   after = saved_books(tab)
   expect said == List.filled_by(12, i => month_after(month("2026-08"), count: i)).filter_map(it => {
-    (was, now) = (before.accounts[0].invoice(it).total(), after.accounts[0].invoice(it).total())
+    (was, now) = (
+      before.accounts[0].invoice_as_issued(it).total(),
+      after.accounts[0].invoice_as_issued(it).total(),
+    )
     if was == now or (it > month("2027-03") and month_title(it) != shown) { return none }
     "{month_name(it)}'s total goes from {aed(was)} to {aed(now)}"
   })

@@ -140,16 +140,17 @@ spec fn is_left_unreplaced(month: YearMonth, issued: [Issued], reopened: [YearMo
 pub proof fn an_issued_invoice_never_changes(issued: Issued, then: Account, now: Account) {
   require then.issued.has(issued) and now.issued.has(issued)
   require agree_as_of(issued.as_of, issued.month, then, now)
-  require then.invoice(issued.month) returns _ and now.invoice(issued.month) returns _
-  claim now.invoice(issued.month) == then.invoice(issued.month)
-  claim now.invoice(issued.month).tariff == issued.tariff
+  require then.invoice_as_issued(issued.month) returns _
+    and now.invoice_as_issued(issued.month) returns _
+  claim now.invoice_as_issued(issued.month) == then.invoice_as_issued(issued.month)
+  claim now.invoice_as_issued(issued.month).tariff == issued.tariff
   claim every warehouse: Party { now.parties_for(issued.month, warehouse) == issued.parties }
 
   // Its lines get their names from the same entries, too.
   claim agree_through(
     issued.month,
-    then.invoiced(issued.month).journal,
-    now.invoiced(issued.month).journal,
+    then.reckoning_as_issued(issued.month).journal,
+    now.reckoning_as_issued(issued.month).journal,
   )
 
   prove then.tariff_for(issued.month) == issued.tariff
@@ -157,7 +158,7 @@ pub proof fn an_issued_invoice_never_changes(issued: Issued, then: Account, now:
 
   prove then.issue_of(issued.month) == issued and now.issue_of(issued.month) == issued
 
-  spec (first, second) = (then.journal_for(issued.month), now.journal_for(issued.month))
+  spec (first, second) = (then.journal_as_issued(issued.month), now.journal_as_issued(issued.month))
   pasts_agree(first, second, then, now, issued.as_of, issued.month)
   later_entries_change_no_invoice(first, second, issued.tariff, issued.month)
 }
@@ -442,7 +443,7 @@ fn Account.invoice_totals(self) -> List<Aed> {
     invariant if @has_true_totals() { are_true(totals, @journal, @issued, @corrections) }
 
     issued = @issued[at]
-    past = @journal_for(issued.month)
+    past = @journal_as_issued(issued.month)
     total = invoice_for(past, issued.tariff, issued.month).total()
     proof a_past_gives_the_total(self, issued, past, total)
     totals.push(total)
@@ -506,7 +507,7 @@ pub fn Account.entries_as_of(self, as_of: Size, through: YearMonth) -> List<Entr
 
 // The journal after that many corrections, for the months that were closed by then. It's only none
 // for books that have been edited by hand.
-fn Account.rebuilt(self, as_of: Size) -> Journal? {
+fn Account.try_journal_after_corrections(self, as_of: Size) -> Journal? {
   require as_of <= @corrections.size
   claim every month: YearMonth {
     if @issued.any(it => month <= it.month and it.as_of <= as_of) and result is some(past) {
@@ -531,41 +532,41 @@ fn Account.rebuilt(self, as_of: Size) -> Journal? {
   Journal.from_stand_in(entries)
 }
 
-pub fn Account.journal_as_of(self, as_of: Size) -> Journal {
-  @rebuilt(as_of) else panic("those entries were accepted at the time")
+pub fn Account.journal_after_corrections(self, as_of: Size) -> Journal {
+  @try_journal_after_corrections(as_of) else panic("those entries were accepted at the time")
 }
 
 // What a month's invoice is made from. A closed month that had none never gains one.
-pub fn Account.journal_for(self, month: YearMonth) -> Journal {
+pub fn Account.journal_as_issued(self, month: YearMonth) -> Journal {
   claim every it in @issued {
     if it.month == month { is_past(result, @corrections[it.as_of..], @journal, month) }
   }
 
-  if @issue_of(month) is some(issued) { return @journal_as_of(issued.as_of) }
+  if @issue_of(month) is some(issued) { return @journal_after_corrections(issued.as_of) }
   if @is_closed(month) { Journal.empty() } else { @journal }
 }
 
 // What the page shows. The entries that name the lines come too, since they're slow to rebuild.
-pub fn Account.invoiced(self, month: YearMonth) -> Reckoning {
+pub fn Account.reckoning_as_issued(self, month: YearMonth) -> Reckoning {
   claim result.invoice == invoice_for(result.journal, result.invoice.tariff, month)
   claim if not @is_closed(month) { identical(result.journal, @journal) }
 
-  journal = @journal_for(month)
+  journal = @journal_as_issued(month)
   Reckoning { invoice: invoice_for(journal, @tariff_for(month), month), journal }
 }
 
-pub fn Account.invoice(self, month: YearMonth) -> Invoice {
+pub fn Account.invoice_as_issued(self, month: YearMonth) -> Invoice {
   claim result.tariff == (@issued.first_where(it => it.month >= month)?.tariff else @tariff)
   claim if not @is_closed(month) { result == invoice_for(@journal, @tariff, month) }
 
   // So whatever is proved of this invoice is proved of the one that the page shows.
-  claim result == @invoiced(month).invoice
+  claim result == @reckoning_as_issued(month).invoice
 
-  @invoiced(month).invoice
+  @reckoning_as_issued(month).invoice
 }
 
 // What a month's entries cost as they now stand, whatever was billed.
-pub fn Account.priced(self, month: YearMonth) -> Invoice {
+pub fn Account.invoice_as_corrected(self, month: YearMonth) -> Invoice {
   claim result == invoice_for(@journal, result.tariff, month)
   claim result.tariff == (@issued.first_where(it => it.month >= month)?.tariff else @tariff)
 
@@ -698,13 +699,13 @@ pub fn Account.issued_out_of_turn(self) -> YearMonth? {
   var again = Account { ..self, issued: [], notes: [], totals: [] }
   for at, it in @issued {
     invariant identical(again.issued, @issued[..at])
-    invariant at == 0 or @rebuilt(@issued[at - 1].as_of) == again.journal
+    invariant at == 0 or @try_journal_after_corrections(@issued[at - 1].as_of) == again.journal
     invariant if have_own_codes(@journal.entries) {
       is_sound(@journal, again.issued, @reopened, @corrections)
     }
 
     if at == 0 or it.as_of != @issued[at - 1].as_of {
-      again.journal = @rebuilt(it.as_of) else return it.month
+      again.journal = @try_journal_after_corrections(it.as_of) else return it.month
     }
 
     proof a_turn_is_judged_by_any_past(self, at, again.journal)

@@ -47,7 +47,7 @@ test "months with nothing to bill are skipped" {
 
 test "an issued invoice outlasts a new tariff, and any correction of its entries" {
   var account = tea_account()
-  march = account.invoice(month("2026-03"))
+  march = account.invoice_as_issued(month("2026-03"))
   expect account.issue(month("2026-03"), date("2026-04-01"), dock_nine)
 
   account.tariff.minimum = 9000
@@ -58,17 +58,18 @@ test "an issued invoice outlasts a new tariff, and any correction of its entries
     else => account.amend(arrive(1, "2026-04-01", "Tea", 200))
   }
 
-  expect account.invoice(month("2026-03")) == march and account.priced(month("2026-03")) != march
-  expect account.invoice(month("2026-04")).subtotal() == 9000
+  expect account.invoice_as_issued(month("2026-03")) == march
+    and account.invoice_as_corrected(month("2026-03")) != march
+  expect account.invoice_as_issued(month("2026-04")).subtotal() == 9000
 }
 
 test "an issued invoice outlasts its lot being moved to an open month and removed there" {
   var account = account_with([arrive(1, "2026-03-01", "Tea", 200)])
-  march = account.invoice(month("2026-03"))
+  march = account.invoice_as_issued(month("2026-03"))
   expect account.issue(month("2026-03"), date("2026-04-01"), dock_nine)
   account.amend(arrive(1, "2026-04-01", "Tea", 200))
   account.remove(1)
-  expect account.invoice(month("2026-03")) == march and account.next_id() == 2
+  expect account.invoice_as_issued(month("2026-03")) == march and account.next_id() == 2
 }
 
 test "only a change to a closed month is kept as a correction" {

@@ -16,7 +16,7 @@ test "books that the first version saved are read as they were, and gain only th
   expect without_corrections(as_it_was).bytes == first_backup.trim()
   expect read_backup(written) == books
   expect books.accounts.map(account => account.closed_through()) == [month("2027-01"), none]
-  expect books.accounts.map(account => account.invoice(month("2027-02")).total())
+  expect books.accounts.map(account => account.invoice_as_issued(month("2027-02")).total())
     == [3613.79, 787.50]
 }
 
@@ -32,8 +32,9 @@ test "books from before corrections are read as they were, and take about as muc
   written = json.encode(books)
   expect without_corrections(written).replace(`"stet_version":3`, `"stet_version":2`).bytes
     == second_backup.trim()
-  expect ["2026-12", "2027-01", "2027-02"].map(it => books.accounts[0].invoice(month(it)).total())
-    == [787.50, 2135.70, 3613.79]
+  expect ["2026-12", "2027-01", "2027-02"].map(
+    it => books.accounts[0].invoice_as_issued(month(it)).total()
+  ) == [787.50, 2135.70, 3613.79]
 }
 
 fn restored_with(was: Str, now: Str) -> Books {

@@ -16,7 +16,7 @@ pub fn comparison_for(account: Account, month: YearMonth, number: Size) -> Compa
 }
 
 fn reckoning_after(account: Account, month: YearMonth, note_count: Size) -> Reckoning {
-  journal = account.journal_after(month, note_count)
+  journal = account.journal_after_notes(month, note_count)
   Reckoning { invoice: invoice_for(journal, account.tariff_for(month), month), journal }
 }
 

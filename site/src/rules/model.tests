@@ -107,7 +107,7 @@ fn Ledger.paper(self, invoice: Invoice) -> Paper {
 
 fn printed(account: Account, month: YearMonth, warehouse: Party) -> Paper {
   parties = account.parties_for(month, warehouse)
-  shown = account.invoiced(month)
+  shown = account.reckoning_as_issued(month)
   Paper {
     invoice: shown.invoice,
     entries: through(month, shown.journal.entries),
@@ -171,7 +171,7 @@ test "invoices, previews and refusals agree with the slow warehouse" (history: H
   set_time_limit(2m)
   (account, ledger) = opened(history)
   for it in months {
-    expect as_bill(account.invoice(it)) == bill_for(ledger.entries, ledger.tariff, it)
+    expect as_bill(account.invoice_as_issued(it)) == bill_for(ledger.entries, ledger.tariff, it)
   }
 
   left_alone = ledger.entries.filter(entry => entry.date.month <= 2)
@@ -204,7 +204,7 @@ fn Ledger.due(self) -> YearMonth? {
 
 fn issue(month: YearMonth, lateness: Lateness, edit account: Account, edit ledger: Ledger) {
   today = month.last_day().plus_days(lateness) else panic("it's in 2028")
-  draft = account.invoice(month)
+  draft = account.invoice_as_issued(month)
   is_valid = ledger.due() == month and lateness >= 0 and ledger.waiting().is_empty()
   expect account.issue(month, today, ledger.warehouse) == is_valid
   if not is_valid { return }
@@ -229,7 +229,10 @@ fn rename_goods(nth: Nth, to: Goods, edit account: Account, edit ledger: Ledger)
   expect is_valid and account.waiting() == before.waiting()
   expect (account == before) == (proposed == ledger.entries)
   expect account.journal.entries.sorted_by(entry => entry.id) == proposed
-  for it in months { expect account.priced(it) == before.priced(it) }
+  for it in months {
+    expect account.invoice_as_corrected(it) == before.invoice_as_corrected(it)
+  }
+
   ledger.entries = proposed
 }
 
@@ -308,8 +311,8 @@ fn play(before: History, after: [Step]) {
 
   // A month that has been reopened takes today's tariff and names, like any other that's open.
   for it in months.filter(it => not ledger.is_closed(it)) {
-    expect as_bill(account.invoice(it)) == bill_for(ledger.entries, ledger.tariff, it)
-    expect printed(account, it, ledger.warehouse) == ledger.paper(account.invoice(it))
+    expect as_bill(account.invoice_as_issued(it)) == bill_for(ledger.entries, ledger.tariff, it)
+    expect printed(account, it, ledger.warehouse) == ledger.paper(account.invoice_as_issued(it))
   }
 }
 

@@ -19,26 +19,28 @@ pub data DraftNote { month: YearMonth, amount: Aed }
 pub proof fn a_closed_month_adds_up(account: Account, month: YearMonth) {
   require account.has_true_totals() and account.is_closed(month)
   require account.waiting() returns _ and account.owed(month) returns _
-  require account.invoice(month) returns _ and account.invoice(month).total() returns _
-  require account.priced(month) returns _ and account.priced(month).total() returns _
+  require account.invoice_as_issued(month) returns _
+    and account.invoice_as_issued(month).total() returns _
+  require account.invoice_as_corrected(month) returns _
+    and account.invoice_as_corrected(month).total() returns _
 
   spec draft = account.waiting().first_where(it => it.month == month)
-  claim account.invoice(month).total().units
+  claim account.invoice_as_issued(month).total().units
       + fils_noted(account.notes, month)
       + (draft?.amount.units else 0)
-    == account.priced(month).total().units
+    == account.invoice_as_corrected(month).total().units
 
   prove (draft?.amount.units else 0) == account.owed(month).units
   if account.is_as_issued(month) {
-    prove identical(account.journal_for(month), account.journal)
+    prove identical(account.journal_as_issued(month), account.journal)
       and fils_noted(account.notes, month) == 0
-    prove identical(account.invoice(month), account.priced(month))
+    prove identical(account.invoice_as_issued(month), account.invoice_as_corrected(month))
     return
   }
 
   prove account.net_total(month) returns _
   prove account.owed(month).units
-    == account.priced(month).total().units - account.net_total(month).units
+    == account.invoice_as_corrected(month).total().units - account.net_total(month).units
   the_net_total_is_what_was_sent(account, month)
 }
 
@@ -50,9 +52,11 @@ spec fn fils_noted(notes: [Note], month: YearMonth) -> Int {
 pub proof fn an_issued_note_never_changes(note: Note, tariff: Tariff, then: Account, now: Account) {
   require then.notes.has(note) and now.notes.has(note)
   require agree_as_of(note.as_of, note.month, then, now)
-  require then.journal_as_of(note.as_of) returns _ and now.journal_as_of(note.as_of) returns _
+  require then.journal_after_corrections(note.as_of) returns _
+    and now.journal_after_corrections(note.as_of) returns _
 
-  spec (first, second) = (then.journal_as_of(note.as_of), now.journal_as_of(note.as_of))
+  spec (first, second) =
+    (then.journal_after_corrections(note.as_of), now.journal_after_corrections(note.as_of))
 
   require invoice_for(first, tariff, note.month) returns _
     and invoice_for(second, tariff, note.month) returns _
@@ -69,10 +73,10 @@ pub fn Account.notes_for(self, month: YearMonth) -> List<Note> {
 }
 
 // What a month was billed from after that many of its notes. A draft's is today's journal.
-pub fn Account.journal_after(self, month: YearMonth, note_count: Size) -> Journal {
-  if note_count == 0 { return @journal_for(month) }
+pub fn Account.journal_after_notes(self, month: YearMonth, note_count: Size) -> Journal {
+  if note_count == 0 { return @journal_as_issued(month) }
   if @notes_for(month).get(note_count - 1) is some(note) {
-    @journal_as_of(note.as_of)
+    @journal_after_corrections(note.as_of)
   } else {
     @journal
   }
@@ -88,12 +92,12 @@ fn Account.noted(self, month: YearMonth) -> Aed {
 pub fn Account.net_total(self, month: YearMonth) -> Aed {
   noted = @noted(month)
   at = @issued.find_where(it => it.month == month) else return noted
-  noted + (@totals.get(at) else @invoice(month).total())
+  noted + (@totals.get(at) else @invoice_as_issued(month).total())
 }
 
 pub fn Account.owed(self, month: YearMonth) -> Aed {
   if not @is_closed(month) or @is_as_issued(month) { return 0 }
-  @priced(month).total() - @net_total(month)
+  @invoice_as_corrected(month).total() - @net_total(month)
 }
 
 // With this, books that have no corrections are never priced again.
@@ -247,11 +251,11 @@ pub fn Account.misstated(self) -> YearMonth? {
   stated = @stated().sorted_by(it => it.as_of)
   var journal = copy @journal
   for at, it in stated {
-    invariant at == 0 or @rebuilt(stated[at - 1].as_of) == journal
+    invariant at == 0 or @try_journal_after_corrections(stated[at - 1].as_of) == journal
     invariant every done in stated[..at] { is_borne_out(done, self) }
 
     if at == 0 or it.as_of != stated[at - 1].as_of {
-      journal = @rebuilt(it.as_of) else return it.month
+      journal = @try_journal_after_corrections(it.as_of) else return it.month
     }
 
     total = invoice_for(journal, @tariff_for(it.month), it.month).total()

@@ -87,12 +87,12 @@ test "a closed month's entries are renamed as corrections, and its invoice keeps
   account.rename_goods("tae", "Tea")
   expect account.corrections.map(it => it.id) == [1, 2] and account.waiting().is_empty()
   expect goods_in(account.journal) == ["Tea"]
-  expect goods_in(account.invoiced(march).journal) == ["Tae"]
-  expect account.invoice(march) == before.invoice(march)
+  expect goods_in(account.reckoning_as_issued(march).journal) == ["Tae"]
+  expect account.invoice_as_issued(march) == before.invoice_as_issued(march)
 
   books = Books { warehouse: dock_nine, accounts: [account] }
   expect read_backup(json.encode(books)) == books
-  expect account.reopen(march) and goods_in(account.invoiced(march).journal) == ["Tea"]
+  expect account.reopen(march) and goods_in(account.reckoning_as_issued(march).journal) == ["Tea"]
 }
 
 test "a blank name is refused, even beside goods whose name can't be seen" {

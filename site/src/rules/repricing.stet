@@ -10,7 +10,10 @@ pub data Repricing { month: YearMonth, before: Aed, after: Aed }
 pub fn repricing_of(account: Account, proposed: Tariff, month: YearMonth) -> Repricing {
   // These are the totals that an open month's invoice has without the new tariff, and with it.
   claim result.month == month
-  claim if not account.is_closed(month) { result.before == account.invoice(month).total() }
+  claim if not account.is_closed(month) {
+    result.before == account.invoice_as_issued(month).total()
+  }
+
   claim result.after == invoice_for(account.journal, proposed, month).total()
 
   Repricing {

@@ -16,7 +16,7 @@ import ./strip { percent }
 const max_drawn = 40
 
 pub view Floor() {
-  if desk.priced.storage.is_empty() {
+  if desk.invoice_as_corrected.storage.is_empty() {
     <section class="panel" aria-label="The floor">
       <h2>"The floor"</h2>
       <p class="tally">"No pallets were here this month."</p>
@@ -28,8 +28,8 @@ pub view Floor() {
 
 view OccupiedFloor() {
   var is_playing = false
-  live days = daily_occupancy(desk.priced)
-  live day = desk.priced.period().first + desk.day_index
+  live days = daily_occupancy(desk.invoice_as_corrected)
+  live day = desk.invoice_as_corrected.period().first + desk.day_index
 
   task play {
     run while @is_playing
@@ -64,11 +64,11 @@ view OccupiedFloor() {
       days={@days}
       on.choose={
         @is_playing = false
-        desk.pick_date(date_of(desk.priced.period().first + value))
+        desk.pick_date(date_of(desk.invoice_as_corrected.period().first + value))
       }
     />
     <div class="bays">
-      for line in desk.priced.storage key line.subject {
+      for line in desk.invoice_as_corrected.storage key line.subject {
         if lot_of(line, desk.account.journal) is some(lot) {
           <Bay lot={lot} line={line} index={desk.day_index}/>
         }
@@ -85,7 +85,7 @@ view OccupiedFloor() {
 // An unseen slider lies over the columns, so a drag, a tap or an arrow key picks the day.
 view Chart(days: List<Occupancy>, on.choose: Int) {
   live busiest = days.map(day => day.pallets).max() else 0
-  live period = desk.priced.period()
+  live period = desk.invoice_as_corrected.period()
 
   <div class="chart" style.--days={days.size}>
     for i, day in days key i {

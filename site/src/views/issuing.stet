@@ -64,7 +64,7 @@ fn standing() -> Text {
   }
 
   if not desk.waiting.is_empty() { return "The notes that wait have to be issued first." }
-  if desk.invoice.is_empty() {
+  if desk.invoice_as_issued.is_empty() {
     return "Issue this for 0.00, to replace the invoice that was sent."
   }
 
@@ -86,7 +86,7 @@ action reopen() {
     return
   }
 
-  sent = desk.invoice.total()
+  sent = desk.invoice_as_issued.total()
   repriced = invoice_for(desk.account.journal, desk.account.tariff, month).total()
   change = if repriced == sent { "" } else { " {total_change(month, sent, repriced)}" }
   detail = "It becomes a draft again, priced by today's tariff.{change} If you've sent it, send the new one in its place."
@@ -96,6 +96,6 @@ action reopen() {
 }
 
 fn download_statement() {
-  text = daily_statement(desk.invoice, desk.invoiced.journal)
+  text = daily_statement(desk.invoice_as_issued, desk.reckoning_as_issued.journal)
   Files.download(File([text], "invoice-{desk.invoice_number}.csv"))
 }

@@ -12,7 +12,7 @@ import ./strip { percent }
 const months_shown = 6
 
 live preview = preview_after(desk.account, desk.month, months_shown)
-live last_day = desk.invoice.period().last
+live last_day = desk.invoice_as_issued.period().last
 
 pub view PreviewCard(on.open) {
   next = @preview.invoices[0]

@@ -11,7 +11,7 @@ import ./line_row { Lines }
 import ./notes { MonthsNotes }
 
 pub view Sheet(on.open_note) {
-  live invoice = desk.invoice
+  live invoice = desk.invoice_as_issued
   live parties = desk.account.parties_for(desk.month, desk.books.warehouse)
   live issued_on = desk.account.issue_of(desk.month)?.on
 
@@ -32,7 +32,7 @@ pub view Sheet(on.open_note) {
       issued_on={@issued_on}
       parties={@parties}
     />
-    if not @has_invoice and not desk.priced.is_empty() {
+    if not @has_invoice and not desk.invoice_as_corrected.is_empty() {
       <div class="empty">
         <h3>"{month_title(@invoice.month)} had no invoice"</h3>
         <p>"It was closed without one, so it's billed by notes."</p>
@@ -49,7 +49,7 @@ pub view Sheet(on.open_note) {
       </div>
       if @has_invoice { <Totals invoice={@invoice}/> }
     } else {
-      <Lines invoice={@invoice} journal={desk.invoiced.journal}/>
+      <Lines invoice={@invoice} journal={desk.reckoning_as_issued.journal}/>
       <Totals invoice={@invoice}/>
       <Terms tariff={@invoice.tariff}/>
     }

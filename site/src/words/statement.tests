@@ -30,7 +30,7 @@ test "every cell of a statement agrees with the slow warehouse" (history: Histor
   entries = account.journal.entries.sorted_by(entry => entry.id)
   for number in 1..=4 {
     during = YearMonth { year: 2028, month: number }
-    rows = csv.rows(daily_statement(account.invoice(during), account.journal), ',')
+    rows = csv.rows(daily_statement(account.invoice_as_issued(during), account.journal), ',')
     expect rows[1..].sorted()
       == bill_for(entries, account.tariff, during).rows.map(row => cells_of(row, entries)).sorted()
   }
@@ -72,7 +72,7 @@ test "a note's statement has just the days that differ" (history: History, corre
 
 test "a spreadsheet gets the headings, and reads a name as text in any language" {
   account = account_with([arrive(1, "2026-03-31", `=شاي, "green"`, 11)])
-  text = daily_statement(account.invoice(month("2026-03")), account.journal)
+  text = daily_statement(account.invoice_as_issued(month("2026-03")), account.journal)
   expect text.starts_with("\u{feff}Date,Item,Lot,Day of stay,Quantity,Rate (AED),Amount (AED)")
   expect csv.rows(text, ',')[1] == ["2026-03-31", `'=شاي, "green"`, "L1", "1", "2", "2.50", "5.00"]
 }
@@ -82,6 +82,6 @@ test "a spreadsheet doesn't turn a code or a name into a number or a date" {
   var account = account_with([])
   arrival = Arrival { lot: code, goods: code, cartons: 1, per_pallet: 1, free_days: 0 }
   account.add(date("2026-03-31"), :arrival(arrival))
-  text = daily_statement(account.invoice(month("2026-03")), account.journal)
+  text = daily_statement(account.invoice_as_issued(month("2026-03")), account.journal)
   expect csv.rows(text, ',')[1] == ["2026-03-31", "'{code}", "'{code}", "1", "1", "2.50", "2.50"]
 }

@@ -266,15 +266,16 @@ proof fn a_month_before_any_entry_is_free(journal: Journal, tariff: Tariff, mont
 proof fn the_net_total_is_what_was_sent(account: Account, month: YearMonth) {
   require account.has_true_totals() and account.is_closed(month)
   require account.net_total(month) returns _
-  require account.invoice(month) returns _ and account.invoice(month).total() returns _
+  require account.invoice_as_issued(month) returns _
+    and account.invoice_as_issued(month).total() returns _
 
-  spec invoiced = account.invoice(month).total()
+  spec invoiced = account.invoice_as_issued(month).total()
   claim account.net_total(month).units == invoiced.units + fils_noted(account.notes, month)
 
-  prove account.journal_for(month) returns _
-  spec (past, tariff) = (account.journal_for(month), account.tariff_for(month))
+  prove account.journal_as_issued(month) returns _
+  spec (past, tariff) = (account.journal_as_issued(month), account.tariff_for(month))
   prove invoice_for(past, tariff, month) returns _
-  prove identical(account.invoice(month), invoice_for(past, tariff, month))
+  prove identical(account.invoice_as_issued(month), invoice_for(past, tariff, month))
   if account.issued.find_where(it => it.month == month) is some(at) {
     spec issued = account.issued[at]
     prove identical(tariff, issued.tariff) and identical(month, issued.month)
