@@ -192,7 +192,7 @@ in site/src/rules/. An account is one trader's entries, tariff, invoices and not
 | Proved of saved books | Where |
 |-|-|
 | In a new or restored account, no two lots share a code, no invoice is early, none is empty unless its month was reopened, no month was closed with something unbilled, and each saved total matches its invoice. Every change keeps it that way. | account.stet, books.stet |
-| Books from an earlier version keep their entries, tariffs and issued months, and so their amounts. Their invoices take the names that those books hold, and have no revision. | older_account.stet |
+| Books from an earlier version keep their entries, tariffs and issued months, and so their amounts. Their invoices take the names that those books hold, and have no revision. | account/older.stet |
 | The check before Undo, Redo, a restore or a fresh start finds a loss exactly when an invoice that this tab holds wouldn't stay issued, with the same names, revision, tariff and entries. | books.stet |
 
 **Where the proofs stop.**

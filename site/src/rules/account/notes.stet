@@ -72,16 +72,6 @@ pub fn Account.notes_for(self, month: YearMonth) -> List<Note> {
   @notes.filter(note => note.month == month)
 }
 
-// What a month was billed from after that many of its notes. A draft's is today's journal.
-pub fn Account.journal_after_notes(self, month: YearMonth, note_count: Size) -> Journal {
-  if note_count == 0 { return @journal_as_issued(month) }
-  if @notes_for(month).get(note_count - 1) is some(note) {
-    @journal_after_corrections(note.as_of)
-  } else {
-    @journal
-  }
-}
-
 fn Account.noted(self, month: YearMonth) -> Aed {
   claim result.units == fils_noted(@notes, month)
 
@@ -217,70 +207,4 @@ pub fn numbered(notes: [Note], drafts: [DraftNote]) -> List<Numbered> {
     amount: it.amount,
     issued: none,
   }) + issued
-}
-
-// Reopening a month also opens any just before it that had no invoice.
-pub fn Account.note_opened_by(self, month: YearMonth) -> read Note? {
-  @notes.first_where(note => not @issued.any(it => note.month <= it.month and it.month < month))
-}
-
-// What a month is said to have come to, after that many corrections.
-data Stated { as_of: Size, month: YearMonth, total: i128 }
-
-fn Account.stated(self) -> List<Stated> {
-  claim every at, total in @totals { result.any(it => states(it, @issued[at], total)) }
-
-  var stated = List.filled_by(@totals.size, at => {
-    Stated { as_of: @issued[at].as_of, month: @issued[at].month, total: @totals[at].units }
-  })
-
-  for note in @notes {
-    billed = stated.last_where(it => it.month == note.month)?.total else 0
-    stated.push(Stated { as_of: note.as_of, month: note.month, total: billed + note.amount.units })
-  }
-
-  stated
-}
-
-// A month whose saved total, or one of whose notes, isn't what the entries of the time came to.
-pub fn Account.misstated(self) -> YearMonth? {
-  claim if result is none { @has_true_totals() }
-
-  if @notes.first_where(note => note.amount == 0) is some(note) { return note.month }
-
-  stated = @stated().sorted_by(it => it.as_of)
-  var journal = copy @journal
-  for at, it in stated {
-    invariant at == 0 or @try_journal_after_corrections(stated[at - 1].as_of) == journal
-    invariant every done in stated[..at] { is_borne_out(done, self) }
-
-    if at == 0 or it.as_of != stated[at - 1].as_of {
-      journal = @try_journal_after_corrections(it.as_of) else return it.month
-    }
-
-    total = invoice_for(journal, @tariff_for(it.month), it.month).total()
-    if total.units != it.total { return it.month }
-    prove every issued in @issued {
-      if (issued.as_of, issued.month) == (it.as_of, it.month) {
-        is_total_of(issued, total, @journal, @corrections)
-      }
-    } by {
-      prove @tariff_for(it.month) == issued.tariff
-      a_past_gives_the_total(self, issued, journal, total)
-    }
-  }
-
-  none
-}
-
-spec fn states(stated: Stated, issued: Issued, total: Aed) -> Bool {
-  stated.as_of == issued.as_of and stated.month == issued.month and stated.total == total.units
-}
-
-spec fn is_borne_out(stated: Stated, account: Account) -> Bool {
-  every at, total in account.totals {
-    if states(stated, account.issued[at], total) {
-      is_total_of(account.issued[at], total, account.journal, account.corrections)
-    }
-  }
 }
