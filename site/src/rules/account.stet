@@ -69,8 +69,8 @@ pub type Account {
   // A new account is sound and so is a restored one, so they all stay that way. It isn't asked of
   // the books in the browser, where an earlier version may have restored some that aren't.
   claim every method {
-    if is_sound(old @journal, old @issued, old @reopened, old @corrections) {
-      is_sound(@journal, @issued, @reopened, @corrections)
+    if are_sound(old @journal, old @issued, old @reopened, old @corrections) {
+      are_sound(@journal, @issued, @reopened, @corrections)
     }
   }
 
@@ -143,8 +143,7 @@ pub spec fn is_left_unreplaced(month: YearMonth, issued: [Issued], reopened: [Ye
 pub Account is Json
 
 pub fn Account.new(name: Str, tariff: Tariff) -> Account {
-  claim is_sound(result.journal, result.issued, result.reopened, result.corrections)
-    and result.has_true_totals()
+  claim result.is_sound() and result.has_true_totals()
 
   Account { name, tariff, journal: Journal.empty(), issued: [] }
 }

@@ -2,7 +2,7 @@
 import json { Json }
 import time { YearMonth }
 import unicode
-import ./account { Account, AccountV1, Issued, Party, agree_as_of, is_sound }
+import ./account { Account, AccountV1, Issued, Party, agree_as_of }
 import ./entries { Entry }
 import ./journal { have_own_ids }
 
@@ -144,9 +144,7 @@ pub type Flaw =
 // A backup may have been edited by hand, so it's held to the rules that the forms keep.
 pub fn read_backup(text: Str) -> Books {
   claim if succeeds {
-    every it in result.accounts {
-      is_sound(it.journal, it.issued, it.reopened, it.corrections) and it.has_true_totals()
-    }
+    every it in result.accounts { it.is_sound() and it.has_true_totals() }
   }
 
   books = json.try_decode<Books>(text) else fail Flaw.unreadable
@@ -164,7 +162,7 @@ pub fn read_backup(text: Str) -> Books {
 }
 
 fn require_sound(account: Account) {
-  claim succeeds == is_sound(account.journal, account.issued, account.reopened, account.corrections)
+  claim succeeds == account.is_sound()
 
   if account.journal.repeated_code() is some(code) { fail Flaw.repeated_code(account.name, code) }
   if account.issued_out_of_turn() is some(month) { fail Flaw.out_of_turn(account.name, month) }

@@ -3,7 +3,10 @@
 part of account
 
 // No two lots share a code, and each invoice was issued in its turn.
-pub spec fn is_sound(
+pub spec fn Account.is_sound(self) -> Bool { are_sound(@journal, @issued, @reopened, @corrections) }
+
+// It takes the fields apart for Account's own claims, which may not use the whole of `self`.
+spec fn are_sound(
   journal: Journal,
   issued: [Issued],
   reopened: [YearMonth],
@@ -67,16 +70,14 @@ pub spec fn Account.has_true_totals(self) -> Bool {
 
 // The first invoice that the clerk couldn't have issued, which is found by issuing them all again.
 pub fn Account.issued_out_of_turn(self) -> YearMonth? {
-  claim if have_own_codes(@journal.entries) {
-    (result is none) == is_sound(@journal, @issued, @reopened, @corrections)
-  }
+  claim if have_own_codes(@journal.entries) { (result is none) == @is_sound() }
 
   var again = Account { ..self, issued: [], notes: [], totals: [] }
   for at, it in @issued {
     invariant identical(again.issued, @issued[..at])
     invariant at == 0 or @try_journal_after_corrections(@issued[at - 1].as_of) == again.journal
     invariant if have_own_codes(@journal.entries) {
-      is_sound(@journal, again.issued, @reopened, @corrections)
+      are_sound(@journal, again.issued, @reopened, @corrections)
     }
 
     if at == 0 or it.as_of != @issued[at - 1].as_of {

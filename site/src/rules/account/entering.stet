@@ -102,7 +102,6 @@ fn Account.rewrite(edit self, id: Int, replacement: Entry?) {
   prove identical(entries, proposed)
   journal = Journal.of(entries) catch shortage { fail Refusal.short(shortage) }
   was: Entry? = @journal.entry(id)
-  spec before = self
   prove every entry: Entry {
     journal.entries.has(entry)
       == if entry.id == id { replacement == entry } else { @journal.entries.has(entry) }
@@ -112,13 +111,8 @@ fn Account.rewrite(edit self, id: Int, replacement: Entry?) {
     if entry.id == id { @journal.entries.has(entry) == (was == entry) }
   }
 
-  if was != replacement and @is_correction(was?.date, replacement?.date) {
-    @totals = @invoice_totals()
-    @corrections.push(Correction { id, was })
-  }
-
-  proof the_past_is_kept(before, journal, @corrections, @totals)
-  @journal = journal
+  is_corrected = was != replacement and @is_correction(was?.date, replacement?.date)
+  @replace_journal(journal, if is_corrected { [Correction { id, was }] } else { [] })
 }
 
 // In a closed month it's a correction, so that what has been issued keeps the old name.
@@ -150,30 +144,49 @@ pub fn Account.rename_goods(edit self, key: Str, typed: Str) {
 
   name = new_name(key, typed, @journal.stock)
   journal = with_goods_renamed(@journal, key, name)
-  corrected = @journal.entries.filter(
-    entry => @is_closed(entry.date.year_month()) and renamed(entry, key, name) != entry
-  )
+  corrections = @journal.entries
+    .filter(entry => @is_closed(entry.date.year_month()) and renamed(entry, key, name) != entry)
+    .map(entry => Correction { id: entry.id, was: entry })
 
-  spec before = self
-  if not corrected.is_empty() {
-    @totals = @invoice_totals()
-    @corrections.append(corrected.map(entry => Correction { id: entry.id, was: entry }))
+  proof a_renaming_can_be_taken_back(self, journal, corrections, key, name)
+  @replace_journal(journal, corrections)
+}
+
+// Every change to the entries ends here. `corrections` have what it writes over in closed months.
+fn Account.replace_journal(edit self, take journal: Journal, take corrections: List<Correction>) {
+  proved require if have_own_codes(@journal.entries) { have_own_codes(journal.entries) }
+
+  // Taking them back gives the closed months' old entries, so every past is as it was.
+  proved require every entry: Entry {
+    if @is_closed(entry.date.year_month()) {
+      stood_before(corrections, journal.entries, entry) == @journal.entries.has(entry)
+    }
   }
 
-  // Taking back these corrections gives the closed months' old entries, so every past is as it was.
-  spec added = @corrections[before.corrections.size..]
-  proof a_renaming_can_be_taken_back(before, journal, added, key, name)
+  claim identical(self, Account {
+    ..old self,
+    journal: old journal,
+    corrections: old @corrections + old corrections,
+    totals: @totals,
+  })
+
+  spec before = self
+  if not corrections.is_empty() {
+    @totals = @invoice_totals()
+    @corrections.append(corrections)
+  }
+
+  @journal = journal
   prove every as_of in 0..=before.corrections.size {
     every entry: Entry {
       if before.is_closed(entry.date.year_month()) {
-        stood_before(@corrections[as_of..], journal.entries, entry)
+        stood_before(@corrections[as_of..], @journal.entries, entry)
           == stood_before(before.corrections[as_of..], before.journal.entries, entry)
       }
     }
   }
 
-  proof the_past_is_kept(before, journal, @corrections, @totals)
-  @journal = journal
+  proof the_past_is_kept(before, self)
 }
 
 fn Account.invoice_totals(self) -> List<Aed> {

@@ -40,17 +40,12 @@ fn Account.try_journal_after_corrections(self, as_of: Size) -> Journal? {
     }
   }
 
-  claim if is_sound(@journal, @issued, @reopened, @corrections)
-      and @issued.any(it => it.as_of == as_of) {
-    result is not none
-  }
+  claim if @is_sound() and @issued.any(it => it.as_of == as_of) { result is not none }
 
   if as_of == @corrections.size { return @journal }
   at = try @issued.find_last_where(it => it.as_of <= as_of)
   entries = @entries_as_of(as_of, @issued[at].month)
-  prove if is_sound(@journal, @issued, @reopened, @corrections) and @issued[at].as_of == as_of {
-    not overdraws(entries)
-  } by {
+  prove if @is_sound() and @issued[at].as_of == as_of { not overdraws(entries) } by {
     an_invoices_entries_can_be_replayed(self, at, entries)
   }
 

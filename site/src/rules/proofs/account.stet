@@ -113,35 +113,27 @@ proof fn pasts_agree(
   }
 }
 
-proof fn the_past_is_kept(
-  then: Account,
-  journal: Journal,
-  corrections: [Correction],
-  totals: [Aed],
-) {
-  require corrections.size >= then.corrections.size
+proof fn the_past_is_kept(then: Account, now: Account) {
+  require identical((now.issued, now.reopened), (then.issued, then.reopened))
+  require now.corrections.size >= then.corrections.size
   require every it in then.issued {
     every entry: Entry {
       if entry.date.year_month() <= it.month {
-        stood_before(corrections[it.as_of..], journal.entries, entry)
+        stood_before(now.corrections[it.as_of..], now.journal.entries, entry)
           == stood_before(then.corrections[it.as_of..], then.journal.entries, entry)
       }
     }
   }
 
-  claim if is_sound(then.journal, then.issued, then.reopened, then.corrections)
-      and have_own_codes(journal.entries) {
-    is_sound(journal, then.issued, then.reopened, corrections)
-  }
-
-  claim if are_true(totals, then.journal, then.issued, then.corrections) {
-    are_true(totals, journal, then.issued, corrections)
+  claim if then.is_sound() and have_own_codes(now.journal.entries) { now.is_sound() }
+  claim if are_true(now.totals, then.journal, then.issued, then.corrections) {
+    now.has_true_totals()
   }
 
   prove every it in then.issued {
     every past: Journal {
       is_past(past, then.corrections[it.as_of..], then.journal, it.month)
-        == is_past(past, corrections[it.as_of..], journal, it.month)
+        == is_past(past, now.corrections[it.as_of..], now.journal, it.month)
     }
   }
 }
@@ -172,8 +164,7 @@ proof fn a_renaming_can_be_taken_back(
 }
 
 proof fn an_invoices_entries_can_be_replayed(account: Account, at: Size, entries: [Entry]) {
-  require at < account.issued.size
-    and is_sound(account.journal, account.issued, account.reopened, account.corrections)
+  require at < account.issued.size and account.is_sound()
 
   spec month = account.issued[at].month
   spec later = account.corrections[account.issued[at].as_of..]
