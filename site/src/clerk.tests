@@ -174,7 +174,7 @@ pub fn reprint_invoice(tab: BrowserTab, month: Str) -> Reprint {
 }
 
 pub fn top_of_sheet(tab: BrowserTab) -> List<Text> {
-  tab.texts(css(".reference, .replaces, .stamp, .due strong"))
+  tab.texts(css(".reference, .refers-to, .stamp, .due strong"))
 }
 
 pub fn reopen_month(tab: BrowserTab) {

@@ -1,36 +1,12 @@
 // Where the month's invoice stands, and what can be done with it.
 import browser
-import icons { Icon }
-import time { Date }
 import widgets/toasts
 import ../desk
 import ../rules/invoice { invoice_for }
 import ../words/formats { full_date, month_name, month_title, total_change }
 import ../words/refusals { explain_kept_closed }
 import ../words/statement { daily_statement }
-
-pub view PaperBar(text: Str, on.download, children: view()) {
-  <div class="issue-bar screen-only">
-    <p>{text}</p>
-    <button
-      class="ghost icon"
-      aria-label="Download the days as CSV"
-      data-tip="Download the days as CSV"
-      on.click={on.download()}
-    >
-      <Icon name={icons.sheet}/>
-    </button>
-    <button
-      class="ghost icon"
-      aria-label="Print"
-      data-tip="Print, or save as PDF"
-      on.click={Window.print()}
-    >
-      <Icon name={icons.printer}/>
-    </button>
-    children()
-  </div>
-}
+import ./paper { PaperBar }
 
 pub view IssueBar() {
   <PaperBar text={standing()} on.download={download_statement()}>
@@ -40,14 +16,6 @@ pub view IssueBar() {
       <button class="small" on.click={reopen()}>"Reopen"</button>
     }
   </PaperBar>
-}
-
-pub view Stamp(issued_on: Date?) {
-  if issued_on is some(date) {
-    <span class="stamp issued">"Issued {full_date(date)}"</span>
-  } else {
-    <span class="stamp">"Draft"</span>
-  }
 }
 
 fn standing() -> Text {

@@ -245,7 +245,7 @@ test "each reopening gives the month its next revision" {
   expect reprint(tab).csv_name == "invoice-2027-01-001-R1.csv"
 
   tab.reload()
-  expect tab.texts(css(".reference, .replaces")) == ["February 2027 · No. 2027-02-001"]
+  expect tab.texts(css(".reference, .refers-to")) == ["February 2027 · No. 2027-02-001"]
   rename_trader(tab, "Muscat FZCO", "")
   tab.click("Previous month")
   reopen_month(tab)
@@ -294,7 +294,7 @@ fn issue_all(tab: BrowserTab, edit sent: List<(List<Text>, Text)>) {
       whose = tab.texts(css("h1, .month-picker strong"))
       number = tab.texts(css(".reference"))[0].cut_last(' ').1 else panic("it has a number")
       expect not sent.any(it => it.1 == number)
-      expect tab.texts(css(".replaces")).first()
+      expect tab.texts(css(".refers-to")).first()
         == sent.last_where(it => it.0 == whose).map(it => "Replaces No. {it.1}")
       sent.push((whose, number))
     }

@@ -8,8 +8,7 @@ import ../words/formats { money, month_title }
 import ../words/lines { naming_side, row_details, title }
 import ../words/notes { note_kind, note_number, what_it_corrects }
 import ../words/statement { note_statement }
-import ./issuing { PaperBar }
-import ./sheet { Letterhead, Paper, Terms }
+import ./paper { Letterhead, Paper, PaperBar, Terms }
 
 pub view NoteSheet(note: Numbered) {
   live comparison = comparison_for(desk.account, note.month, note.number)
@@ -33,7 +32,7 @@ pub view NoteSheet(note: Numbered) {
     <Letterhead
       title={note_kind(note.amount)}
       reference="{month_title(note.month)} · No. {@number}"
-      replaces={what_it_corrects(desk.account, desk.position, note.month)}
+      refers_to={what_it_corrects(desk.account, desk.position, note.month)}
       due={max(note.amount, -note.amount)}
       issued_on={note.issued?.on}
       parties={note.issued?.parties else desk.account.parties_today(desk.books.warehouse)}

@@ -46,7 +46,7 @@ test "a late withdrawal is credited at each month's own tariff, and leaves the i
   expect tab.texts(css(".net strong")) == ["AED 819.00"]
 
   tab.click(css(".listed-note"))
-  expect tab.texts(css(".sheet h2, .reference, .replaces, .due strong, .reason span")) == [
+  expect tab.texts(css(".sheet h2, .reference, .refers-to, .due strong, .reason span")) == [
     "Credit note",
     "January 2027 · No. 2027-01-001-N1",
     "Corrects invoice No. 2027-01-001",
@@ -146,7 +146,7 @@ test "an older lot is drawn on afresh, and its month is billed though it had no 
     "Debit note 2027-01-001-N1 | 203.70 | Draft",
     "Debit note 2027-02-001-N1 | 235.20 | Draft",
   ]
-  expect tab.texts(css(".replaces")) == ["December 2026 had no invoice"]
+  expect tab.texts(css(".refers-to")) == ["December 2026 had no invoice"]
 
   open_invoice(tab, "February")
   tab.click(css(".summary", showing: "Handling out"))
@@ -270,7 +270,7 @@ test "a note's number leaves out the revision of the invoice that it corrects" {
 
   add_late_service(tab, "1", "10")
   tab.click("See the notes")
-  expect tab.texts(css(".reference, .replaces"))
+  expect tab.texts(css(".reference, .refers-to"))
     == ["January 2027 · No. 2027-01-001-N1", "Corrects invoice No. 2027-01-001-R1"]
 }
 

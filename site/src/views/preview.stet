@@ -6,7 +6,7 @@ import ../rules/lot { Lot }
 import ../rules/preview { next_rise, preview_after }
 import ../words/formats { aed, counted, day_seen_from, money, month_name, month_title, short_day }
 import ./line_row { Lines }
-import ./sheet { BothParties, Totals }
+import ./paper { BothParties, Totals }
 import ./strip { percent }
 
 const months_shown = 6

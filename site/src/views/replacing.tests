@@ -59,7 +59,7 @@ test "an invoice for 0.00 is corrected like any other, and reprints the same" {
   expect listed(tab)
     == ["Debit note 2027-01-001-N1 | 834.75 | Draft", "Debit note 2027-02-001-N1 | 388.50 | Draft"]
   issue_notes(tab, "The first date was right")
-  expect tab.texts(css(".replaces")) == ["Corrects invoice No. 2027-01-001-R1"]
+  expect tab.texts(css(".refers-to")) == ["Corrects invoice No. 2027-01-001-R1"]
   expect tab.texts(css(".grand td")) == ["0.00", "834.75", "834.75"]
 
   elsewhere = open_tab("/", browser: "another")
@@ -137,7 +137,7 @@ test "older books that closed a reopened month without replacing it keep their p
     "Debit note 2027-01-001-N1 | 834.75 | Issued 1 Mar 2027",
     "Debit note 2027-02-001-N1 | 388.50 | Issued 1 Mar 2027",
   ]
-  expect tab.texts(css(".replaces")) == ["January 2027 had no invoice"]
+  expect tab.texts(css(".refers-to")) == ["January 2027 had no invoice"]
 
   open_invoice(tab, "January")
   expect top_of_sheet(tab) == january_for_nothing[..2] and not tab.is_visible("Issue invoice")

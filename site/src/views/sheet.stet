@@ -1,14 +1,10 @@
 // The invoice as it's sent, which is also what the page prints.
-import time { Date }
 import ../desk
-import ../rules/account { Parties, Party }
-import ../rules/invoice { Invoice }
-import ../rules/tariff { Aed, Tariff }
-import ../words/formats { aed, money, month_title }
-import ../words/terms { terms }
-import ./issuing { IssueBar, Stamp }
+import ../words/formats { month_title }
+import ./issuing { IssueBar }
 import ./line_row { Lines }
 import ./notes { MonthsNotes }
+import ./paper { Letterhead, Paper, Terms, Totals }
 
 pub view Sheet(on.open_note) {
   live invoice = desk.invoice_as_issued
@@ -27,7 +23,7 @@ pub view Sheet(on.open_note) {
     <Letterhead
       title="Storage invoice"
       reference="{month_title(@invoice.month)} · No. {desk.invoice_number}"
-      replaces={desk.replaced_number.map(number => "Replaces No. {number}")}
+      refers_to={desk.replaced_number.map(number => "Replaces No. {number}")}
       due={if @has_invoice { @invoice.total() } else { none }}
       issued_on={@issued_on}
       parties={@parties}
@@ -55,53 +51,4 @@ pub view Sheet(on.open_note) {
     }
     <MonthsNotes on.open={on.open_note()}/>
   </Paper>
-}
-
-pub view Paper(label: Str, children: view()) {
-  <article class="sheet" aria-label={label}>children()</article>
-}
-
-pub view Letterhead(
-  title: Str,
-  reference: Str,
-  replaces: Text?,
-  due: Aed?,
-  issued_on: Date?,
-  parties: Parties,
-) {
-  <header>
-    <div>
-      <h2>{title}</h2>
-      <p class="reference">{reference}</p>
-      if replaces is some(text) { <p class="replaces">{text}</p> }
-    </div>
-    if due is some(amount) {
-      <p class="due"><Stamp issued_on={issued_on}/><strong>{aed(amount)}</strong></p>
-    }
-  </header>
-  <BothParties parties={parties} from="From" to="To"/>
-}
-
-// `from` and `to` say what each of them is on this paper.
-pub view BothParties(parties: Parties, from: Str, to: Str) {
-  <div class="parties">
-    <Named role={from} party={parties.from}/>
-    <Named role={to} party={parties.to}/>
-  </div>
-}
-
-pub view Terms(tariff: Tariff) { <p class="terms">{terms(tariff)}</p> }
-
-view Named(role: Str, party: Party) {
-  <p class="party">
-    <small>{role}</small><strong>{party.name}</strong><span>{party.address}</span>
-  </p>
-}
-
-pub view Totals(invoice: Invoice) {
-  <dl class="totals">
-    <div><dt>"Subtotal"</dt><dd>{money(invoice.subtotal())}</dd></div>
-    <div><dt>"VAT at {invoice.tariff.vat_percent}%"</dt><dd>{money(invoice.vat())}</dd></div>
-    <div class="total"><dt>"Total"</dt><dd>{aed(invoice.total())}</dd></div>
-  </dl>
 }
