@@ -13,7 +13,6 @@ import ./rules/calendar { month_after, period_of }
 import ./rules/entries { Entry, is_bookable }
 import ./rules/tariff { Tariff }
 import ./sample { sample_books }
-import ./words/formats { number_of }
 import ./words/refusals { explain_loss }
 
 fn current_date() -> Date { locale.local_date(Clock.now()) else time.date(Clock.now()) }
@@ -97,14 +96,7 @@ pub live invoice_as_corrected = if @account.is_closed(@month) {
   @invoice_as_issued
 }
 
-live revision = @account.revision(@month)
-pub live invoice_number = number_of(@month, @position, @revision)
-
-pub live replaced_number: Text? = if @revision == 0 {
-  none
-} else {
-  number_of(@month, @position, @revision - 1)
-}
+pub live standing = @account.standing(@month)
 
 // The day that the strips point at, counted from 0. A shorter month points at its last instead.
 pub var chosen_day = 14

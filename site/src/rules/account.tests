@@ -126,3 +126,15 @@ test "reopening also opens an earlier month whose note only waits, which is then
   expect account.reopen(month("2026-06"))
   expect account.waiting().is_empty() and account.next_to_issue() == month("2026-03")
 }
+
+test "a month has an invoice if it was issued, or is open with something to bill or to replace" {
+  var account = account_with([
+    serve(1, "2026-03-05", 1, 10), serve(2, "2026-04-05", 1, 10), serve(3, "2026-05-05", 1, 10),
+  ])
+  issue_all(edit account, ["2026-03", "2026-04"])
+  expect account.reopen(month("2026-04"))
+  account.remove(2)
+  enter(edit account, serve(4, "2026-02-05", 1, 10))
+  expect List.filled_by(6, i => account.standing(month("2026-0{i + 1}")))
+    == [:closed_empty, :billed_by_notes, :issued, :empty_replacement, :draft, :nothing_to_bill]
+}

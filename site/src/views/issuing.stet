@@ -8,8 +8,8 @@ import ../words/refusals { explain_kept_closed }
 import ../words/statement { daily_statement }
 import ./paper { PaperBar }
 
-pub view IssueBar() {
-  <PaperBar text={standing()} on.download={download_statement()}>
+pub view IssueBar(number: Str) {
+  <PaperBar text={advice()} on.download={download_statement(number)}>
     if desk.account.can_issue(desk.month, desk.today) {
       <button class="primary small" on.click={issue()}>"Issue invoice"</button>
     } else if desk.account.closed_through() == desk.month {
@@ -18,8 +18,8 @@ pub view IssueBar() {
   </PaperBar>
 }
 
-fn standing() -> Text {
-  if desk.account.is_closed(desk.month) {
+fn advice() -> Text {
+  if not desk.standing.is_open {
     return "This month is closed, so a change to it is a correction."
   }
 
@@ -32,7 +32,7 @@ fn standing() -> Text {
   }
 
   if not desk.waiting.is_empty() { return "The notes that wait have to be issued first." }
-  if desk.invoice_as_issued.is_empty() {
+  if desk.standing == :empty_replacement {
     return "Issue this for 0.00, to replace the invoice that was sent."
   }
 
@@ -63,7 +63,7 @@ action reopen() {
   }
 }
 
-fn download_statement() {
+fn download_statement(number: Str) {
   text = daily_statement(desk.invoice_as_issued, desk.reckoning_as_issued.journal)
-  Files.download(File([text], "invoice-{desk.invoice_number}.csv"))
+  Files.download(File([text], "invoice-{number}.csv"))
 }

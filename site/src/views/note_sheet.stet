@@ -5,8 +5,9 @@ import ../rules/account { Numbered }
 import ../rules/comparison { Comparison, comparison_for }
 import ../rules/tariff { Aed }
 import ../words/formats { money, month_title }
+import ../words/invoices { what_it_corrects }
 import ../words/lines { naming_side, row_details, title }
-import ../words/notes { note_kind, note_number, what_it_corrects }
+import ../words/notes { note_kind, note_number }
 import ../words/statement { note_statement }
 import ./paper { Letterhead, Paper, PaperBar, Terms }
 

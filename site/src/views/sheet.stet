@@ -1,6 +1,7 @@
 // The invoice as it's sent, which is also what the page prints.
 import ../desk
 import ../words/formats { month_title }
+import ../words/invoices { had_no_invoice, invoice_number, what_it_replaces }
 import ./issuing { IssueBar }
 import ./line_row { Lines }
 import ./notes { MonthsNotes }
@@ -8,47 +9,43 @@ import ./paper { Letterhead, Paper, Terms, Totals }
 
 pub view Sheet(on.open_note) {
   live invoice = desk.invoice_as_issued
+  live number = invoice_number(desk.account, desk.position, desk.month)
   live parties = desk.account.parties_for(desk.month, desk.books.warehouse)
-  live issued_on = desk.account.issue_of(desk.month)?.on
-
-  // A reopened month has an invoice even if it's empty, to replace the one that was sent.
-  live has_invoice = if desk.account.is_closed(desk.month) {
-    @issued_on is not none
-  } else {
-    not @invoice.is_empty() or desk.replaced_number is not none
-  }
 
   <Paper label="Invoice">
-    if @has_invoice { <IssueBar/> }
+    if desk.standing.has_invoice { <IssueBar number={@number}/> }
     <Letterhead
       title="Storage invoice"
-      reference="{month_title(@invoice.month)} · No. {desk.invoice_number}"
-      refers_to={desk.replaced_number.map(number => "Replaces No. {number}")}
-      due={if @has_invoice { @invoice.total() } else { none }}
-      issued_on={@issued_on}
+      reference="{month_title(desk.month)} · No. {@number}"
+      refers_to={what_it_replaces(desk.account, desk.position, desk.month)}
+      due={if desk.standing.has_invoice { @invoice.total() } else { none }}
+      issued_on={desk.account.issue_of(desk.month)?.on}
       parties={@parties}
     />
-    if not @has_invoice and not desk.invoice_as_corrected.is_empty() {
+    if desk.standing == :billed_by_notes {
       <div class="empty">
-        <h3>"{month_title(@invoice.month)} had no invoice"</h3>
+        <h3>{had_no_invoice(desk.month)}</h3>
         <p>"It was closed without one, so it's billed by notes."</p>
       </div>
     } else if @invoice.is_empty() {
-      <div class="empty">
-        <h3>"Nothing to bill for {month_title(@invoice.month)}"</h3>
-        <p>"No goods were here and no work was done, so the minimum doesn't apply either."</p>
-        if not desk.account.is_closed(@invoice.month) {
-          <button class="primary screen-only" on.click={desk.open_form(:new_arrival)}>
-            "Record an arrival"
-          </button>
-        }
-      </div>
-      if @has_invoice { <Totals invoice={@invoice}/> }
+      <NothingToBill/>
     } else {
       <Lines invoice={@invoice} journal={desk.reckoning_as_issued.journal}/>
-      <Totals invoice={@invoice}/>
-      <Terms tariff={@invoice.tariff}/>
     }
+    if desk.standing.has_invoice { <Totals invoice={@invoice}/> }
+    if not @invoice.is_empty() { <Terms tariff={@invoice.tariff}/> }
     <MonthsNotes on.open={on.open_note()}/>
   </Paper>
+}
+
+view NothingToBill() {
+  <div class="empty">
+    <h3>"Nothing to bill for {month_title(desk.month)}"</h3>
+    <p>"No goods were here and no work was done, so the minimum doesn't apply either."</p>
+    if desk.standing.is_open {
+      <button class="primary screen-only" on.click={desk.open_form(:new_arrival)}>
+        "Record an arrival"
+      </button>
+    }
+  </div>
 }

@@ -1,6 +1,6 @@
 // What the page says about credit and debit notes.
 import time { YearMonth }
-import ../rules/account { Account, DraftNote }
+import ../rules/account { DraftNote }
 import ../rules/tariff { Aed }
 import ./formats { aed, month_title, number_of }
 
@@ -11,11 +11,6 @@ pub fn note_kind(amount: Aed) -> Text {
 // It leaves out the month's revision.
 pub fn note_number(month: YearMonth, position: Int, number: Int) -> Text {
   "{number_of(month, position, 0)}-N{number}"
-}
-
-pub fn what_it_corrects(account: Account, position: Int, month: YearMonth) -> Text {
-  if account.issue_of(month) is none { return "{month_title(month)} had no invoice" }
-  "Corrects invoice No. {number_of(month, position, account.revision(month))}"
 }
 
 // What a correction does to the notes that wait.

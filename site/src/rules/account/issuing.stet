@@ -1,5 +1,34 @@
-// Which month is due, and issuing and reopening its invoice.
+// Whether a month has an invoice, which month is due, and issuing and reopening it.
 part of account
+
+pub table Standing  | is_open: Bool | has_invoice: Bool {
+  nothing_to_bill   | true          | false
+  draft             | true          | true
+  empty_replacement | true          | true
+  issued            | false         | true
+  closed_empty      | false         | false
+  billed_by_notes   | false         | false
+}
+
+// A reopened month has an invoice even if it's empty, to replace the one that was sent. A month
+// that closed without one never gains one, so whatever is entered in it later is billed by notes.
+pub fn Account.standing(self, month: YearMonth) -> Standing {
+  claim result.is_open == not @is_closed(month)
+  claim result.has_invoice == (@awaits_invoice(month) or @issued.any(it => it.month == month))
+
+  if @issue_of(month) is not none { return :issued }
+
+  is_busy = @journal.is_busy_in(month)
+  if @is_closed(month) {
+    if is_busy { :billed_by_notes } else { :closed_empty }
+  } else if is_busy {
+    :draft
+  } else if @reopened.has(month) {
+    :empty_replacement
+  } else {
+    :nothing_to_bill
+  }
+}
 
 // It's open, and has either something to bill or an invoice to replace.
 spec fn Account.awaits_invoice(self, month: YearMonth) -> Bool {
