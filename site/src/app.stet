@@ -4,6 +4,7 @@ import widgets/tabs
 import widgets/toasts
 import widgets/tooltips
 import ./desk
+import ./desk/store
 import ./forms/forms { OpenForm }
 import ./keys
 import ./views/floor { Floor }
@@ -15,7 +16,7 @@ import ./views/sheet { Sheet }
 import ./views/top_bar { TopBar }
 
 // The books are saved in one place, which starts from whatever another tab has saved.
-claim never uses Storage.set except [desk.show_trader, desk.settle_books, desk.save]
+claim never uses Storage.set except [desk.show_trader, store.settle_books, store.save]
 
 table Tab   | label: Str {
   invoice   | "Invoice"

@@ -1,90 +1,28 @@
 // The clerk's desk: the saved books, and which trader and month are open.
-import json
-import locale
-import page
 import storage
 import time { Date, YearMonth }
 import extra/undo
 import widgets/dialog
 import widgets/toasts
+import ./desk/clock
+import ./desk/store
 import ./rules/account { Account, DraftNote, Party, numbered }
 import ./rules/books { Books }
 import ./rules/calendar { month_after, period_of }
 import ./rules/entries { Entry, is_bookable }
 import ./rules/tariff { Tariff }
-import ./sample { sample_books }
 import ./words/refusals { explain_loss }
-
-fn current_date() -> Date { locale.local_date(Clock.now()) else time.date(Clock.now()) }
-
-pub var today = current_date()
-
-// The page may be left open overnight.
-task follow_the_date {
-  loop {
-    await sleep(1m)
-    @today = current_date()
-  }
-}
-
-var first_books = sample_books(current_date())
-
-// Only :unsent outlasts a browser that's killed. Earlier versions kept the books in :local, so
-// they're moved from there, or stay if there's no room for a copy.
-fn settle_books() -> page.StorageArea {
-  text = Storage.get(:local, "books") else return :unsent
-  if Storage.get(:unsent, "books") is not none { return :unsent }
-  if not Storage.set(:unsent, "books", text) { return :local }
-
-  // The two areas share one quota.
-  _ = Storage.set(:local, "books", none)
-  :unsent
-}
-
-var area = settle_books()
-
-live store = storage.slot(
-  "books",
-  @first_books,
-  area: @area,
-  shows_notice: false,
-  on.outside_change: forget_history(),
-)
 
 live chosen_trader = storage.slot("trader", 0, area: :session)
 var chosen_month: YearMonth? = none
 
-pub live books = @store.value
-pub live is_sample = @store.found is none
-pub live has_save_failed = @store.has_failed
-pub live is_unreadable = @store.is_unreadable
-pub live position = @chosen_trader.value.clamp(0, @books.accounts.size - 1)
-pub live account = @books.accounts[@position]
+pub live position = @chosen_trader.value.clamp(0, store.books.accounts.size - 1)
+pub live account = store.books.accounts[@position]
 pub live waiting = @account.waiting()
 pub live notes = numbered(@account.notes, @waiting)
 
-// Books that can't be read are still the ones worth keeping, and the sample that stands in isn't.
-pub fn books_as_text() -> Text {
-  if @is_sample and Storage.get(@area, "books") is some(unread) { return unread }
-  json.encode(@books)
-}
-
-// A save sets unreadable text aside as "books.unread", then "books.unread.2" and so on. An earlier
-// version did that in :local.
-pub fn unreadable_texts() -> List<Text> {
-  var texts = List<Text>()
-  if @is_unreadable and Storage.get(@area, "books") is some(text) { texts.push(text) }
-  for kept_in in [page.StorageArea.unsent, :local] {
-    for key in Storage.keys(kept_in).filter(it => it.starts_with("books.unread")).reversed() {
-      if Storage.get(kept_in, key) is some(text) and not texts.has(text) { texts.push(text) }
-    }
-  }
-
-  texts
-}
-
 // Until a month is chosen, it's the one that's waiting to be issued.
-pub live month = @chosen_month else earlier(@account.next_to_issue(), @today.year_month())
+pub live month = @chosen_month else earlier(@account.next_to_issue(), clock.today.year_month())
 
 // A closed month's invoice stays as it was issued, whatever is corrected later.
 pub live reckoning_as_issued = @account.reckoning_as_issued(@month)
@@ -110,7 +48,7 @@ var picked: Picked? = none
 pub fn show_day(index: Int) { (@chosen_day, @picked) = (index, none) }
 
 pub fn pick_date(date: Date) {
-  (@chosen_day, @picked) = (date.day - 1, Picked { date, on: @today })
+  (@chosen_day, @picked) = (date.day - 1, Picked { date, on: clock.today })
 }
 
 fn earlier(due: YearMonth?, current: YearMonth) -> YearMonth {
@@ -135,9 +73,9 @@ pub fn show_date(date: Date) {
 
 // A new entry is for today, unless the clerk has picked a day today, in the open month on show.
 pub fn suggested_date() -> Date {
-  latest = @picked else return @today
-  is_current = latest.on == @today and latest.date.year_month() == @month
-  if is_current and not @account.is_closed(@month) { latest.date } else { @today }
+  latest = @picked else return clock.today
+  is_current = latest.on == clock.today and latest.date.year_month() == @month
+  if is_current and not @account.is_closed(@month) { latest.date } else { clock.today }
 }
 
 pub fn change_account<E>(make_change: pure fn(edit Account) fails E) fails E {
@@ -150,40 +88,14 @@ data Snapshot { books: Frozen<Books>, position: Int, month: YearMonth }
 
 var history = undo.History<Snapshot>.new(max_steps: 100)
 
-// With this, a notice can tell whether its own change is still the latest.
-var change_count = 0
-
 pub live can_undo = @history.can_undo()
 pub live can_redo = @history.can_redo()
 
 pub fn change_books<E>(make_change: pure fn(edit Books) fails E) fails E {
   // The month is pinned first, since a change can alter which one is waiting to be issued.
   @chosen_month = @month
-  before = save(books => make_change(edit books))
-  if before == @books { return }
+  before = store.change(books => make_change(edit books)) else return
   @history.record(Snapshot { books: Frozen.of(before), position: @position, month: @month })
-  @change_count += 1
-}
-
-// What the browser held when this tab's saves began to fail.
-var last_saved: Text? = none
-
-// Returns the books as they were. It never saves over what another tab has saved.
-fn save<E>(make_change: pure fn(edit Books) fails E) -> Books fails E {
-  was_failing = @store.has_failed
-  before = @store.change(books => {
-    was = copy books
-    make_change(edit books)
-    was
-  })
-
-  if @store.has_failed and not was_failing { @last_saved = Storage.get(@area, "books") }
-  before
-}
-
-// Once a save has failed, this tab hears nothing of another's, and so keeps its history.
-fn is_left_behind() -> Bool {
-  @store.has_failed and Storage.get(@area, "books") != @last_saved
 }
 
 pub fn undo_change() { travel(:back) }
@@ -197,39 +109,27 @@ action travel(direction: Direction) {
 
   // A trial on a copy finds where the step leads.
   var trial = copy @history
-  var target = Snapshot { books: Frozen.of(@books), position: @position, month: @month }
+  var target = Snapshot { books: Frozen.of(store.books), position: @position, month: @month }
   if not step(edit trial, direction, edit target) { return }
-  if not is_left_behind() and not await may_replace_books(target.books) { return }
+
+  // There's no point in asking about a step that would then be refused.
+  if store.is_left_behind() { return refuse(direction) }
+  if not await may_replace_books(target.books) { return }
 
   // The way back leads to the same trader and month.
-  var shown = Snapshot { ..target, books: Frozen.of(@books) }
-  if not put_back(target.books) {
-    done = if direction == :back { "undone" } else { "redone" }
-    toasts.show(
-      "Another tab has saved the books since, so nothing was {done}. Reload to see what it saved.",
-      kind: :warning,
-    )
-    return
-  }
+  var shown = Snapshot { ..target, books: Frozen.of(store.books) }
 
+  // Another tab may have saved while the question was open.
+  if not store.put_back(target.books) { return refuse(direction) }
   if step(edit @history, direction, edit shown) { turn_to(shown) }
 }
 
-type Overtaken {}
-
-// Returns false, and does nothing, if another tab has saved books that this one hasn't seen.
-fn put_back(earlier_books: Books) -> Bool {
-  if is_left_behind() { return false }
-  seen = @books
-  _ = save(books => {
-    if books != seen { fail Overtaken {} }
-    books = copy earlier_books
-  }) catch _ {
-    return false
-  }
-
-  @change_count += 1
-  true
+fn refuse(direction: Direction) {
+  done = if direction == :back { "undone" } else { "redone" }
+  toasts.show(
+    "Another tab has saved the books since, so nothing was {done}. Reload to see what it saved.",
+    kind: :warning,
+  )
 }
 
 fn step(edit steps: undo.History<Snapshot>, direction: Direction, edit shown: Snapshot) -> Bool {
@@ -238,8 +138,9 @@ fn step(edit steps: undo.History<Snapshot>, direction: Direction, edit shown: Sn
 
 // Replacing the books goes around the rule that only reopening takes an invoice back, so it asks.
 pub fn may_replace_books(replacement: Books) -> Bool {
-  (lost, lost_notes) = (@books.invoices_lost_in(replacement), @books.notes_lost_in(replacement))
-  if @is_sample or (lost.is_empty() and lost_notes.is_empty()) { return true }
+  (lost, lost_notes) =
+    (store.books.invoices_lost_in(replacement), store.books.notes_lost_in(replacement))
+  if store.is_sample or (lost.is_empty() and lost_notes.is_empty()) { return true }
   await confirm("Take back what's been issued?", explain_loss(lost, lost_notes), "Go ahead")
 }
 
@@ -250,17 +151,14 @@ fn turn_to(snapshot: Snapshot) {
   show_month(snapshot.month)
 }
 
-fn forget_history() {
-  @history.clear()
-  @change_count += 1
-}
+pub fn forget_history() { @history.clear() }
 
 pub action offer_undo(notice: Text) {
   overlap if running
 
-  offered_at = @change_count
+  offered_at = store.change_count
   if not await toasts.show_with_button(notice, "Undo") { return }
-  if @change_count == offered_at {
+  if store.change_count == offered_at {
     undo_change()
   } else {
     toasts.show("The books have changed since then, so nothing was undone.", kind: :warning)
@@ -269,13 +167,13 @@ pub action offer_undo(notice: Text) {
 
 // A yes counts only if the books are still the ones that were asked about.
 pub fn confirm(question: Str, detail: Str, accept: Str) -> Bool {
-  asked_at = @change_count
+  asked_at = store.change_count
   if not await dialog.confirm(question, detail: detail, accept: accept) { return false }
-  if @change_count != asked_at {
+  if store.change_count != asked_at {
     toasts.show("The books changed while you were asked, so nothing was done.", kind: :warning)
   }
 
-  @change_count == asked_at
+  store.change_count == asked_at
 }
 
 pub type Form =
@@ -311,7 +209,7 @@ fn basis_of(chosen: Form) -> Basis {
     :notes => :notes(@position, @account.name, @account.corrections.size, @waiting)
     :tariff => :tariff(@position, @account.name, @account.tariff)
     :trader => :trader(@position, @account.name, @account.address)
-    :warehouse => :warehouse(@books.warehouse)
+    :warehouse => :warehouse(store.books.warehouse)
     :new_trader | :fresh_start | :restore | :keys => :nothing
   }
 }

@@ -5,6 +5,7 @@ import ./clerk {
   saved_text, start_empty_books,
 }
 import ./rules/invoice { Invoice }
+import ./sample { sample_books }
 
 with test_tabs
 

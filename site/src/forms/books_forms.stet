@@ -5,6 +5,8 @@ import uploads
 import widgets/dialog
 import widgets/toasts
 import ../desk
+import ../desk/clock
+import ../desk/store
 import ../rules/account { Account, Party }
 import ../rules/books { Books, read_backup }
 import ../rules/spelling { is_blank }
@@ -35,7 +37,7 @@ pub view FreshStartForm() {
       "Your warehouse" <input autofocus required maxlength="80" value={edit @warehouse}/>
     </label>
     <label>"Your first trader" <input required maxlength="80" value={edit @trader}/></label>
-    if not desk.is_sample {
+    if not store.is_sample {
       <p class="alert warning">
         "This replaces every trader and entry. Download a backup first if you want them."
       </p>
@@ -82,8 +84,8 @@ pub view RestoreDialog() {
 }
 
 pub fn download_backup() {
-  text = desk.books_as_text()
-  Files.download(File([text], "pallet-books-{desk.today}.json"))
+  text = store.books_as_text()
+  Files.download(File([text], "pallet-books-{clock.today}.json"))
   _ = read_backup(text) catch flaw {
     toasts.show(
       "The backup can't be restored as it is. {explain_flaw(flaw)}",
@@ -95,7 +97,7 @@ pub fn download_backup() {
 
 // There's more than one text only if the books have been unreadable more than once.
 pub fn download_unreadable() {
-  for i, text in desk.unreadable_texts() {
+  for i, text in store.unreadable_texts() {
     Files.download(File([text], "pallet-books-unreadable-{i + 1}.json"))
   }
 }

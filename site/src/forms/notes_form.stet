@@ -1,5 +1,6 @@
 // Issues all of a trader's waiting notes, for one reason.
 import ../desk
+import ../desk/clock
 import ../rules/spelling { is_blank }
 import ../words/formats { aed, counted }
 import ../words/notes { note_kind, note_number }
@@ -11,7 +12,7 @@ pub view NotesForm() {
 
   fn issue() {
     @was_sent = true
-    (at, typed, today, drafts) = (desk.position, @reason, desk.today, desk.waiting)
+    (at, typed, today, drafts) = (desk.position, @reason, clock.today, desk.waiting)
     issued_before = desk.account.notes.size
 
     // Another tab may have got in first. The form then says that it's out of date.

@@ -1,6 +1,7 @@
 // The names and addresses at the top of an invoice.
 import unicode
 import ../desk
+import ../desk/store
 import ../rules/account { Account, Party }
 import ../rules/spelling { is_blank }
 import ./frame { FormDialog, Problem }
@@ -10,7 +11,7 @@ pub view NewTraderForm() {
     var account = Account(name, desk.account.tariff)
     account.address = address
     desk.change_books(books => books.accounts.push(account))
-    desk.show_trader(desk.books.accounts.size - 1)
+    desk.show_trader(store.books.accounts.size - 1)
   }
 
   <PartyForm title="New trader" name="" address="" on.save={add(value.0, value.1)}>
@@ -32,7 +33,7 @@ pub view TraderForm() {
 }
 
 pub view WarehouseForm() {
-  live warehouse = desk.books.warehouse
+  live warehouse = store.books.warehouse
 
   fn rename(name: Text, address: Text) {
     desk.change_books(books => books.warehouse = Party { name, address })

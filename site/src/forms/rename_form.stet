@@ -2,6 +2,7 @@
 import unicode
 import widgets/toasts
 import ../desk
+import ../desk/clock
 import ../rules/account { Account }
 import ../rules/entries { Entry }
 import ../rules/renaming { entries_of, renamed, with_goods_renamed }
@@ -23,7 +24,7 @@ type Outdated {}
 
 pub view RenameForm() {
   var opened_on = desk.account.journal
-  live goods = @opened_on.stock.goods_after(desk.today.day_number())
+  live goods = @opened_on.stock.goods_after(clock.today.day_number())
 
   var key: Text = @goods.first()?.key else ""
   var typed = ""

@@ -1,6 +1,7 @@
 import time { YearMonth }
 import widgets/toasts
 import ../desk
+import ../desk/clock
 import ../rules/account { Account }
 import ../rules/calendar { month_after }
 import ../rules/repricing { repricing_of, repricings }
@@ -26,7 +27,7 @@ pub view TariffForm(tariff: Tariff) {
   var minimum: Price? = tariff.minimum
   var vat_percent: Percent? = tariff.vat_percent
   live trial = trial_of(typed_tariff()
-    .map(it => ProposedTariff { tariff: it, shown: desk.month, current: desk.today.year_month() }))
+    .map(it => ProposedTariff { tariff: it, shown: desk.month, current: clock.today.year_month() }))
 
   fn typed_tariff() -> Tariff? {
     Tariff {

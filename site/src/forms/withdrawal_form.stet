@@ -1,6 +1,7 @@
 import time { Date }
 import unicode
 import ../desk
+import ../desk/clock
 import ../rules/account { Account }
 import ../rules/entries { Count, Entry, Movement, Source, Withdrawal }
 import ../rules/lot { Lot }
@@ -17,7 +18,7 @@ pub view WithdrawalForm(editing: Entry?, withdrawal: Withdrawal?) {
   var cartons: Count? = withdrawal?.cartons
   var reference: Text = withdrawal?.reference else ""
 
-  live day = (@date else desk.today).day_number()
+  live day = (@date else clock.today).day_number()
   live matching = @stock.lots.filter(lot => lot.goods_key == @goods_key)
   live movement = movement_of(@matching, @lot_id, @cartons, @reference)
 

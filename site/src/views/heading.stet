@@ -2,6 +2,7 @@
 import icons { Icon }
 import widgets/menus
 import ../desk
+import ../desk/store
 import ../words/formats { month_title }
 
 pub view Heading() {
@@ -18,7 +19,7 @@ pub view Heading() {
 view TraderMenu() {
   <menus.Menu class="ghost icon" aria-label="Traders" data-tip="Traders">
     view label() { <Icon name={icons.chevrons_up_down}/> }
-    for i, account in desk.books.accounts key i {
+    for i, account in store.books.accounts key i {
       <menus.RadioItem checked={i == desk.position} on.click={desk.show_trader(i)}>
         {account.name}
       </menus.RadioItem>

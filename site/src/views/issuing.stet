@@ -2,6 +2,7 @@
 import browser
 import widgets/toasts
 import ../desk
+import ../desk/clock
 import ../rules/invoice { invoice_for }
 import ../words/formats { full_date, month_name, month_title, total_change }
 import ../words/refusals { explain_kept_closed }
@@ -10,7 +11,7 @@ import ./paper { PaperBar }
 
 pub view IssueBar(number: Str) {
   <PaperBar text={advice()} on.download={download_statement(number)}>
-    if desk.account.can_issue(desk.month, desk.today) {
+    if desk.account.can_issue(desk.month, clock.today) {
       <button class="primary small" on.click={issue()}>"Issue invoice"</button>
     } else if desk.account.closed_through() == desk.month {
       <button class="small" on.click={reopen()}>"Reopen"</button>
@@ -23,7 +24,7 @@ fn advice() -> Text {
     return "This month is closed, so a change to it is a correction."
   }
 
-  if desk.today < desk.month.last_day() {
+  if clock.today < desk.month.last_day() {
     return "Priced through {full_date(desk.month.last_day())}, as if nothing else moves."
   }
 
@@ -40,7 +41,7 @@ fn advice() -> Text {
 }
 
 fn issue() {
-  (at, month, today) = (desk.position, desk.month, desk.today)
+  (at, month, today) = (desk.position, desk.month, clock.today)
   desk.change_books(books => _ = books.accounts[at].issue(month, today, books.warehouse))
   desk.offer_undo("Issued the invoice for {month_title(month)}.")
 }

@@ -1,6 +1,7 @@
 // A credit or debit note as it's sent, which is also what the page prints while it's open.
 import browser
 import ../desk
+import ../desk/store
 import ../rules/account { Numbered }
 import ../rules/comparison { Comparison, comparison_for }
 import ../rules/tariff { Aed }
@@ -36,7 +37,7 @@ pub view NoteSheet(note: Numbered) {
       refers_to={what_it_corrects(desk.account, desk.position, note.month)}
       due={max(note.amount, -note.amount)}
       issued_on={note.issued?.on}
-      parties={note.issued?.parties else desk.account.parties_today(desk.books.warehouse)}
+      parties={note.issued?.parties else desk.account.parties_today(store.books.warehouse)}
     />
     if note.issued is some(issued) {
       <p class="reason"><small>"Reason"</small><span>{issued.reason}</span></p>

@@ -1,6 +1,7 @@
 // What the stock would cost if it stayed: a card beside the invoice, and a tab of its own.
 import icons { Icon }
 import ../desk
+import ../desk/store
 import ../rules/invoice { Invoice }
 import ../rules/lot { Lot }
 import ../rules/preview { next_rise, preview_after }
@@ -67,7 +68,7 @@ pub view PreviewPanel() {
 
 view Whose() {
   <BothParties
-    parties={desk.account.parties_today(desk.books.warehouse)}
+    parties={desk.account.parties_today(store.books.warehouse)}
     from="Warehouse"
     to="Trader"
   />

@@ -1,5 +1,6 @@
 // The invoice as it's sent, which is also what the page prints.
 import ../desk
+import ../desk/store
 import ../words/formats { month_title }
 import ../words/invoices { had_no_invoice, invoice_number, what_it_replaces }
 import ./issuing { IssueBar }
@@ -10,7 +11,7 @@ import ./paper { Letterhead, Paper, Terms, Totals }
 pub view Sheet(on.open_note) {
   live invoice = desk.invoice_as_issued
   live number = invoice_number(desk.account, desk.position, desk.month)
-  live parties = desk.account.parties_for(desk.month, desk.books.warehouse)
+  live parties = desk.account.parties_for(desk.month, store.books.warehouse)
 
   <Paper label="Invoice">
     if desk.standing.has_invoice { <IssueBar number={@number}/> }

@@ -1,6 +1,7 @@
 import icons { Icon }
 import widgets/menus
 import ../desk
+import ../desk/store
 import ../forms/books_forms { download_backup, download_unreadable }
 
 pub view TopBar() {
@@ -37,14 +38,14 @@ pub view TopBar() {
       <menus.MenuItem on.click={desk.open_form(:keys)}>"Keyboard shortcuts"</menus.MenuItem>
     </menus.Menu>
   </header>
-  if desk.has_save_failed {
+  if store.has_save_failed {
     <p class="notice screen-only" role="alert">
       "This browser couldn't save your last change, so it will be gone when the page is closed. "
       <button class="link" on.click={download_backup()}>"Download the books now"</button>
     </p>
-  } else if desk.is_sample {
+  } else if store.is_sample {
     <p class="notice screen-only">
-      if desk.is_unreadable {
+      if store.is_unreadable {
         "The books saved in this browser couldn't be read, so this is a sample. Restore a backup if you have one. "
       } else {
         "This is a sample warehouse, so try anything. What you enter stays in this browser. "
@@ -56,7 +57,7 @@ pub view TopBar() {
 
 // It's drawn afresh each time that the menu opens, and looks in the browser then.
 view UnreadableItem() {
-  var is_offered = not desk.unreadable_texts().is_empty()
+  var is_offered = not store.unreadable_texts().is_empty()
 
   if @is_offered {
     <menus.MenuItem on.click={download_unreadable()}>
