@@ -1,6 +1,8 @@
 // Keyboard shortcuts, for a clerk with a pile of delivery notes.
 import widgets/shortcuts { Command }
 import ./desk
+import ./desk/changes
+import ./desk/open_form
 
 pub type Shortcut =
   | arrival
@@ -27,13 +29,13 @@ var listener = shortcuts.Listener()
 
 pub fn press(key: KeyEvent) {
   match @listener.press(key, commands) else return {
-    :arrival => desk.open_form(:new_arrival)
-    :withdrawal => desk.open_form(:new_withdrawal)
-    :service => desk.open_form(:new_service)
+    :arrival => open_form.show(:new_arrival)
+    :withdrawal => open_form.show(:new_withdrawal)
+    :service => open_form.show(:new_service)
     :previous_month => desk.turn_month(-1)
     :next_month => desk.turn_month(1)
-    :undo => desk.undo_change()
-    :redo => desk.redo_change()
-    :help => desk.open_form(:keys)
+    :undo => changes.undo_change()
+    :redo => changes.redo_change()
+    :help => open_form.show(:keys)
   }
 }

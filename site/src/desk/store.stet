@@ -2,9 +2,9 @@
 import json
 import page
 import storage
-import ../desk
 import ../rules/books { Books }
 import ../sample { sample_books }
+import ./changes
 import ./clock
 
 const books_key = "books"
@@ -45,7 +45,7 @@ pub live is_unreadable = @slot.is_unreadable
 pub var change_count = 0
 
 fn hear_another_tab() {
-  desk.forget_history()
+  changes.forget_history()
   @change_count += 1
 }
 

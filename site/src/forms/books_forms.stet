@@ -5,7 +5,10 @@ import uploads
 import widgets/dialog
 import widgets/toasts
 import ../desk
+import ../desk/changes
 import ../desk/clock
+import ../desk/open_form
+import ../desk/questions
 import ../desk/store
 import ../rules/account { Account, Party }
 import ../rules/books { Books, read_backup }
@@ -61,7 +64,7 @@ pub view RestoreDialog() {
     replace_books(books, "Restored the books of {counted(books.accounts.size, "trader")}.")
   }
 
-  <dialog.Dialog class="form-dialog" aria-label="Restore a backup" on.close={desk.close_form()}>
+  <dialog.Dialog class="form-dialog" aria-label="Restore a backup" on.close={open_form.close()}>
     <uploads.DropZone class="stack" on.files={if value.first() is some(file) { restore(file) }}>
       <h2>"Restore a backup"</h2>
       <p>
@@ -69,7 +72,7 @@ pub view RestoreDialog() {
       </p>
       if @problem is some(text) { <Problem text={text}/> }
       <div class="row">
-        <button class="end" on.click={desk.close_form()}>"Cancel"</button>
+        <button class="end" on.click={open_form.close()}>"Cancel"</button>
         <uploads.FileButton
           class="primary"
           accept=".json"
@@ -105,9 +108,9 @@ pub fn download_unreadable() {
 action replace_books(replacement: Books, notice: Text) {
   skip if running
 
-  if not await desk.may_replace_books(replacement) { return }
-  desk.change_books(books => books = copy replacement)
+  if not await questions.may_replace_books(replacement) { return }
+  changes.change_books(books => books = copy replacement)
   desk.show_trader(0)
-  desk.close_form()
-  desk.offer_undo(notice)
+  open_form.close()
+  changes.offer_undo(notice)
 }

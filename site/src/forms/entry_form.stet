@@ -2,6 +2,8 @@
 import time { Date }
 import widgets/toasts
 import ../desk
+import ../desk/changes
+import ../desk/open_form
 import ../rules/account { Account, DraftNote, Refusal }
 import ../rules/entries { Entry, Movement, is_bookable }
 import ../words/days { shares }
@@ -41,9 +43,9 @@ pub view EntryForm(
     if @trial.value is :refused(_) or not is_bookable(day) { return }
 
     // The trial may be behind the fields, or another tab. It says why once it has caught up.
-    desk.change_account(account => record(edit account, proposal)) catch _ { return }
+    changes.change_account(account => record(edit account, proposal)) catch _ { return }
     desk.show_date(day)
-    desk.close_form()
+    open_form.close()
     toasts.show("Recorded the {noun} of {full_date(day)}.", kind: :success)
   }
 

@@ -2,6 +2,7 @@
 import widgets/dialog
 import widgets/shortcuts
 import ../desk
+import ../desk/open_form
 import ../keys
 import ./arrival_form { ArrivalForm }
 import ./books_forms { FreshStartForm, RestoreDialog }
@@ -13,7 +14,7 @@ import ./tariff_form { TariffForm }
 import ./withdrawal_form { WithdrawalForm }
 
 pub view OpenForm() {
-  form = desk.form else return
+  form = open_form.current else return
 
   match form {
     :new_arrival => <ArrivalForm editing={none} arrival={none}/>
@@ -37,9 +38,9 @@ pub view OpenForm() {
 }
 
 view KeysDialog() {
-  <dialog.Dialog class="form-dialog" aria-label="Keyboard shortcuts" on.close={desk.close_form()}>
+  <dialog.Dialog class="form-dialog" aria-label="Keyboard shortcuts" on.close={open_form.close()}>
     <h2>"Keyboard shortcuts"</h2>
     <shortcuts.Sheet commands={keys.commands}/>
-    <footer><button on.click={desk.close_form()}>"Close"</button></footer>
+    <footer><button on.click={open_form.close()}>"Close"</button></footer>
   </dialog.Dialog>
 }

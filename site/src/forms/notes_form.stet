@@ -1,6 +1,8 @@
 // Issues all of a trader's waiting notes, for one reason.
 import ../desk
+import ../desk/changes
 import ../desk/clock
+import ../desk/open_form
 import ../rules/spelling { is_blank }
 import ../words/formats { aed, counted }
 import ../words/notes { note_kind, note_number }
@@ -16,15 +18,15 @@ pub view NotesForm() {
     issued_before = desk.account.notes.size
 
     // Another tab may have got in first. The form then says that it's out of date.
-    desk.change_books(books => {
+    changes.change_books(books => {
       if books.accounts[at].waiting() == drafts {
         _ = books.accounts[at].issue_notes(typed, today, books.warehouse)
       }
     })
 
     if desk.account.notes.size == issued_before { return }
-    desk.close_form()
-    desk.offer_undo("Issued {counted(drafts.size, "note")}.")
+    open_form.close()
+    changes.offer_undo("Issued {counted(drafts.size, "note")}.")
   }
 
   <FormDialog title="Notes for {desk.account.name}" submit="Issue" on.submit={issue()}>

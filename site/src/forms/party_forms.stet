@@ -1,6 +1,8 @@
 // The names and addresses at the top of an invoice.
 import unicode
 import ../desk
+import ../desk/changes
+import ../desk/open_form
 import ../desk/store
 import ../rules/account { Account, Party }
 import ../rules/spelling { is_blank }
@@ -10,7 +12,7 @@ pub view NewTraderForm() {
   fn add(name: Text, address: Text) {
     var account = Account(name, desk.account.tariff)
     account.address = address
-    desk.change_books(books => books.accounts.push(account))
+    changes.change_books(books => books.accounts.push(account))
     desk.show_trader(store.books.accounts.size - 1)
   }
 
@@ -21,7 +23,7 @@ pub view NewTraderForm() {
 
 pub view TraderForm() {
   fn rename(name: Text, address: Text) {
-    desk.change_account(account => (account.name, account.address) = (copy name, copy address))
+    changes.change_account(account => (account.name, account.address) = (copy name, copy address))
   }
 
   <PartyForm
@@ -36,7 +38,7 @@ pub view WarehouseForm() {
   live warehouse = store.books.warehouse
 
   fn rename(name: Text, address: Text) {
-    desk.change_books(books => books.warehouse = Party { name, address })
+    changes.change_books(books => books.warehouse = Party { name, address })
   }
 
   <PartyForm
@@ -57,7 +59,7 @@ view PartyForm(title: Str, name: Text, address: Text, on.save: (Text, Text), chi
     @was_sent = true
     if is_blank(@trimmed) { return }
     on.save((@trimmed, unicode.trim(@typed_address)))
-    desk.close_form()
+    open_form.close()
   }
 
   <FormDialog title={title} submit="Save" on.submit={save()}>

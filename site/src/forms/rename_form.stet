@@ -2,7 +2,9 @@
 import unicode
 import widgets/toasts
 import ../desk
+import ../desk/changes
 import ../desk/clock
+import ../desk/open_form
 import ../rules/account { Account }
 import ../rules/entries { Entry }
 import ../rules/renaming { entries_of, renamed, with_goods_renamed }
@@ -49,21 +51,21 @@ pub view RenameForm() {
     (seen, chosen, entered) = (@covered, @key, @typed)
     saved = new_name(chosen, entered, desk.account.journal.stock)
     if seen.all(entry => renamed(entry, chosen, saved) == entry) {
-      desk.close_form()
+      open_form.close()
       toasts.show("The goods already have that name.")
       return
     }
 
     // The trial may be behind the fields, or another tab. It says why once it has caught up.
-    desk.change_account(account => {
+    changes.change_account(account => {
       if entries_of(account.journal, chosen) != seen { fail Outdated {} }
       account.rename_goods(chosen, entered)
     }) catch _ {
       return
     }
 
-    desk.close_form()
-    desk.offer_undo("Renamed the goods.")
+    open_form.close()
+    changes.offer_undo("Renamed the goods.")
   }
 
   <FormDialog title="Rename goods" submit="Save" on.submit={save()}>

@@ -1,7 +1,9 @@
 import time { YearMonth }
 import widgets/toasts
 import ../desk
+import ../desk/changes
 import ../desk/clock
+import ../desk/open_form
 import ../rules/account { Account }
 import ../rules/calendar { month_after }
 import ../rules/repricing { repricing_of, repricings }
@@ -42,8 +44,8 @@ pub view TariffForm(tariff: Tariff) {
 
   fn save() {
     agreed = typed_tariff() else return
-    desk.change_account(account => account.tariff = copy agreed)
-    desk.close_form()
+    changes.change_account(account => account.tariff = copy agreed)
+    open_form.close()
     toasts.show("Changed the tariff.", kind: :success)
   }
 

@@ -2,6 +2,7 @@
 import icons { Icon }
 import widgets/menus
 import ../desk
+import ../desk/open_form
 import ../desk/store
 import ../words/formats { month_title }
 
@@ -9,7 +10,7 @@ pub view Heading() {
   <div class="heading screen-only">
     <div class="trader"><h1>{desk.account.name}</h1><TraderMenu/></div>
     <MonthPicker/>
-    <button class="ghost" on.click={desk.open_form(:tariff)}>
+    <button class="ghost" on.click={open_form.show(:tariff)}>
       <Icon name={icons.sliders_horizontal}/>"Tariff"
     </button>
     <AddButtons/>
@@ -25,8 +26,8 @@ view TraderMenu() {
       </menus.RadioItem>
     }
     <hr/>
-    <menus.MenuItem on.click={desk.open_form(:trader)}>"Edit name and address…"</menus.MenuItem>
-    <menus.MenuItem on.click={desk.open_form(:new_trader)}>"New trader…"</menus.MenuItem>
+    <menus.MenuItem on.click={open_form.show(:trader)}>"Edit name and address…"</menus.MenuItem>
+    <menus.MenuItem on.click={open_form.show(:new_trader)}>"New trader…"</menus.MenuItem>
   </menus.Menu>
 }
 
@@ -36,7 +37,7 @@ view AddButtons() {
       aria-label="Add arrival"
       data-tip="Goods coming in"
       data-tip-keys="A"
-      on.click={desk.open_form(:new_arrival)}
+      on.click={open_form.show(:new_arrival)}
     >
       <Icon name={icons.package_plus}/>"Arrival"
     </button>
@@ -44,7 +45,7 @@ view AddButtons() {
       aria-label="Add withdrawal"
       data-tip="Cartons going out"
       data-tip-keys="W"
-      on.click={desk.open_form(:new_withdrawal)}
+      on.click={open_form.show(:new_withdrawal)}
     >
       <Icon name={icons.truck}/>"Withdrawal"
     </button>
@@ -52,7 +53,7 @@ view AddButtons() {
       aria-label="Add service"
       data-tip="Work such as relabeling"
       data-tip-keys="S"
-      on.click={desk.open_form(:new_service)}
+      on.click={open_form.show(:new_service)}
     >
       <Icon name={icons.tag}/>"Service"
     </button>

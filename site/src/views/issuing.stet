@@ -2,7 +2,9 @@
 import browser
 import widgets/toasts
 import ../desk
+import ../desk/changes
 import ../desk/clock
+import ../desk/questions
 import ../rules/invoice { invoice_for }
 import ../words/formats { full_date, month_name, month_title, total_change }
 import ../words/refusals { explain_kept_closed }
@@ -42,8 +44,8 @@ fn advice() -> Text {
 
 fn issue() {
   (at, month, today) = (desk.position, desk.month, clock.today)
-  desk.change_books(books => _ = books.accounts[at].issue(month, today, books.warehouse))
-  desk.offer_undo("Issued the invoice for {month_title(month)}.")
+  changes.change_books(books => _ = books.accounts[at].issue(month, today, books.warehouse))
+  changes.offer_undo("Issued the invoice for {month_title(month)}.")
 }
 
 action reopen() {
@@ -59,8 +61,8 @@ action reopen() {
   repriced = invoice_for(desk.account.journal, desk.account.tariff, month).total()
   change = if repriced == sent { "" } else { " {total_change(month, sent, repriced)}" }
   detail = "It becomes a draft again, priced by today's tariff.{change} If you've sent it, send the new one in its place."
-  if await desk.confirm("Reopen {month_title(month)}?", detail, "Reopen the month") {
-    desk.change_account(account => _ = account.reopen(month))
+  if await questions.confirm("Reopen {month_title(month)}?", detail, "Reopen the month") {
+    changes.change_account(account => _ = account.reopen(month))
   }
 }
 

@@ -5,6 +5,9 @@ import time { Date }
 import extra/data_table { DataTable }
 import widgets/toasts
 import ../desk
+import ../desk/changes
+import ../desk/open_form
+import ../desk/questions
 import ../rules/account { Refusal }
 import ../rules/entries { Entry }
 import ../rules/journal { Journal, cartons_gained }
@@ -80,7 +83,7 @@ pub view Movements() {
     >
       view buttons() {
         if not desk.account.journal.stock.lots.is_empty() {
-          <button on.click={desk.open_form(:rename_goods)}>
+          <button on.click={open_form.show(:rename_goods)}>
             <Icon name={icons.text_cursor_input}/>"Rename goods"
           </button>
         }
@@ -141,7 +144,7 @@ fn is_corrected(row: Row) -> Bool {
 }
 
 fn edit_entry(id: Int) {
-  if desk.account.journal.entry(id) is some(entry) { desk.open_form(:entry(entry)) }
+  if desk.account.journal.entry(id) is some(entry) { open_form.show(:entry(entry)) }
 }
 
 action remove(id: Int, name: Text) {
@@ -151,14 +154,16 @@ action remove(id: Int, name: Text) {
     var changed = copy desk.account
     changed.remove(id) catch refusal { return refuse_removal(refusal, id) }
     effect = correction_effect(desk.waiting, changed.waiting()).join(" ")
-    if not await desk.confirm("Remove the {name}?", effect, "Remove as a correction") { return }
+    if not await questions.confirm("Remove the {name}?", effect, "Remove as a correction") {
+      return
+    }
   }
 
-  desk.change_account(account => account.remove(id)) catch refusal {
+  changes.change_account(account => account.remove(id)) catch refusal {
     return refuse_removal(refusal, id)
   }
 
-  desk.offer_undo("Removed the {name}.")
+  changes.offer_undo("Removed the {name}.")
 }
 
 fn refuse_removal(refusal: Refusal, id: Int) {

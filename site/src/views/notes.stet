@@ -1,6 +1,7 @@
 // A trader's credit and debit notes: one that's open, and a list of them all.
 import time { YearMonth }
 import ../desk
+import ../desk/open_form
 import ../rules/account { Numbered }
 import ../words/formats { aed, counted, full_date, money }
 import ../words/notes { note_kind, note_number }
@@ -31,7 +32,7 @@ pub view WaitingNotice(on.open) {
     >
       "See the notes"
     </button>
-    <button class="primary small" on.click={desk.open_form(:notes)}>"Issue the notes"</button>
+    <button class="primary small" on.click={open_form.show(:notes)}>"Issue the notes"</button>
   </div>
 }
 

@@ -1,5 +1,6 @@
 // The invoice as it's sent, which is also what the page prints.
 import ../desk
+import ../desk/open_form
 import ../desk/store
 import ../words/formats { month_title }
 import ../words/invoices { had_no_invoice, invoice_number, what_it_replaces }
@@ -44,7 +45,7 @@ view NothingToBill() {
     <h3>"Nothing to bill for {month_title(desk.month)}"</h3>
     <p>"No goods were here and no work was done, so the minimum doesn't apply either."</p>
     if desk.standing.is_open {
-      <button class="primary screen-only" on.click={desk.open_form(:new_arrival)}>
+      <button class="primary screen-only" on.click={open_form.show(:new_arrival)}>
         "Record an arrival"
       </button>
     }

@@ -1,6 +1,7 @@
 import icons { Icon }
 import widgets/menus
-import ../desk
+import ../desk/changes
+import ../desk/open_form
 import ../desk/store
 import ../forms/books_forms { download_backup, download_unreadable }
 
@@ -11,8 +12,8 @@ pub view TopBar() {
       class="ghost icon"
       aria-label="Undo last change"
       data-tip="Undo"
-      disabled={not desk.can_undo}
-      on.click={desk.undo_change()}
+      disabled={not changes.can_undo}
+      on.click={changes.undo_change()}
     >
       <Icon name={icons.undo_2}/>
     </button>
@@ -20,22 +21,22 @@ pub view TopBar() {
       class="ghost icon"
       aria-label="Redo"
       data-tip="Redo"
-      disabled={not desk.can_redo}
-      on.click={desk.redo_change()}
+      disabled={not changes.can_redo}
+      on.click={changes.redo_change()}
     >
       <Icon name={icons.redo_2}/>
     </button>
     <menus.Menu class="ghost">
       view label() { "Books" <Icon name={icons.chevron_down}/> }
-      <menus.MenuItem on.click={desk.open_form(:warehouse)}>
+      <menus.MenuItem on.click={open_form.show(:warehouse)}>
         "Warehouse name and address…"
       </menus.MenuItem>
       <menus.MenuItem on.click={download_backup()}>"Download a backup"</menus.MenuItem>
       <UnreadableItem/>
-      <menus.MenuItem on.click={desk.open_form(:restore)}>"Restore a backup…"</menus.MenuItem>
-      <menus.MenuItem on.click={desk.open_form(:fresh_start)}>"Start empty books…"</menus.MenuItem>
+      <menus.MenuItem on.click={open_form.show(:restore)}>"Restore a backup…"</menus.MenuItem>
+      <menus.MenuItem on.click={open_form.show(:fresh_start)}>"Start empty books…"</menus.MenuItem>
       <hr/>
-      <menus.MenuItem on.click={desk.open_form(:keys)}>"Keyboard shortcuts"</menus.MenuItem>
+      <menus.MenuItem on.click={open_form.show(:keys)}>"Keyboard shortcuts"</menus.MenuItem>
     </menus.Menu>
   </header>
   if store.has_save_failed {
@@ -50,7 +51,7 @@ pub view TopBar() {
       } else {
         "This is a sample warehouse, so try anything. What you enter stays in this browser. "
       }
-      <button class="link" on.click={desk.open_form(:fresh_start)}>"Start your own books"</button>
+      <button class="link" on.click={open_form.show(:fresh_start)}>"Start your own books"</button>
     </p>
   }
 }

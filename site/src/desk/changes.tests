@@ -1,10 +1,23 @@
-// Undo and Redo in a tab whose save has failed, which then hears nothing from other tabs.
 import test_tabs { BrowserTab, css, open_tab }
-import ./clerk { choose, enter_lot, saved_books, start_afresh, start_empty_books, with_lot_a }
+import ../clerk { choose, enter_lot, saved_books, start_afresh, start_empty_books, with_lot_a }
 
 with test_tabs
 
-// Lot A is saved and lot B isn't, though there's room again.
+test "undo and redo turn to where the change was made, from wherever they're pressed" {
+  tab = open_tab("/")
+  tab.click("Movements")
+  tab.click("Remove Solar lanterns arrival of 18 Feb 2027")
+  for button in ["Undo last change", "Redo", "Undo last change"] {
+    choose(tab, "Traders", "Zanzibar Spice Company")
+    tab.click("Next month")
+    tab.click(button)
+    expect tab.texts(css("h1")) == ["Al Noor General Trading"]
+    expect tab.texts(css(".month-picker strong")) == ["February 2027"]
+    expect tab.has_text(css("tbody"), "Solar lanterns") == (button != "Redo")
+  }
+}
+
+// Lot A is saved and lot B isn't, though there's room again. The tab now hears nothing from others.
 fn with_a_failed_save() -> BrowserTab {
   tab = with_lot_a()
   tab.set_storage_full(true)
