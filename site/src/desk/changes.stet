@@ -5,6 +5,8 @@ import widgets/toasts
 import ../desk
 import ../rules/account { Account }
 import ../rules/books { Books }
+import ../rules/premise { Premise, require_premises }
+import ../words/refusals { explain_overtaken }
 import ./open_form
 import ./questions { may_replace_books }
 import ./store
@@ -29,6 +31,28 @@ pub fn change_books<E>(make_change: pure fn(edit Books) fails E) fails E {
 pub fn change_account<E>(make_change: pure fn(edit Account) fails E) fails E {
   at = desk.position
   change_books(books => make_change(edit books.accounts[at]))
+}
+
+// Returns false, and changes nothing, if a premise doesn't hold or the change fails. It goes by the
+// newest saved books, which this tab may not have heard of yet, and the tab then catches up.
+pub fn try_change<E>(premises: [Premise], make_change: pure fn(edit Books) fails E) -> Bool {
+  at = desk.position
+  change_books(books => {
+    require_premises(premises, books, at)
+    make_change(edit books)
+  }) catch _ {
+    return false
+  }
+
+  true
+}
+
+// It's none while they all hold in the books that this tab has.
+pub fn why_overtaken(premises: [Premise]) -> Text? {
+  broken = try premises.first_where(
+    it => not it.holds_in(store.books, desk.position, waiting: desk.waiting)
+  )
+  explain_overtaken(broken)
 }
 
 pub fn undo_change() { travel(:back) }
@@ -58,7 +82,10 @@ action travel(direction: Direction) {
   var shown = Snapshot { ..target, books: Frozen.of(store.books) }
 
   // Another tab may have saved while the question was open.
-  if not store.put_back(target.books) { return refuse(direction) }
+  if not store.put_back(target.books, [:books(shown.books)], desk.position) {
+    return refuse(direction)
+  }
+
   if step(edit @history, direction, edit shown) { turn_to(shown) }
 }
 

@@ -1,8 +1,7 @@
 // Which form is open, and what it was opened for.
 import ../desk
-import ../rules/account { DraftNote, Party }
 import ../rules/entries { Entry }
-import ../rules/tariff { Tariff }
+import ../rules/premise { Premise }
 import ./store
 
 pub type Form =
@@ -22,34 +21,26 @@ pub type Form =
 
 pub var current: Form? = none
 
-// Whom a form is for, and what saving it would write over. A form for entries checks those itself.
-type Basis =
-  | nothing
-  | entries(position: Int, name: Text)
-  | notes(position: Int, name: Text, correction_count: Int, List<DraftNote>)
-  | tariff(position: Int, name: Text, Tariff)
-  | trader(position: Int, name: Text, address: Text)
-  | warehouse(Party)
+// The form's frame refuses to save it, and says why, while any of these doesn't hold.
+pub var premises: List<Premise> = []
 
-fn basis_of(chosen: Form) -> Basis {
-  match chosen {
-    :new_arrival | :new_withdrawal | :new_service | :entry(_) | :rename_goods =>
-      :entries(desk.position, desk.account.name)
-    :notes => :notes(desk.position, desk.account.name, desk.account.corrections.size, desk.waiting)
-    :tariff => :tariff(desk.position, desk.account.name, desk.account.tariff)
-    :trader => :trader(desk.position, desk.account.name, desk.account.address)
-    :warehouse => :warehouse(store.books.warehouse)
-    :new_trader | :fresh_start | :restore | :keys => :nothing
+// Whom a form is for, and what saving it would write over. A premise that depends on the form's
+// fields is the form's own, and it passes that to `trial_of` and `changes.try_change`.
+fn premises_of(form: Form) -> List<Premise> {
+  trader = Premise.trader(desk.position, desk.account.name)
+  match form {
+    :new_arrival | :new_withdrawal | :new_service | :entry(_) | :rename_goods => [trader]
+    :notes => [trader, :correction_count(desk.account.corrections.size), :drafts(desk.waiting)]
+    :tariff => [trader, :tariff(desk.account.tariff)]
+    :trader => [trader, :address(desk.account.address)]
+    :warehouse => [:warehouse(store.books.warehouse)]
+    :new_trader | :fresh_start | :restore | :keys => []
   }
 }
 
-var opened_on = Basis.nothing
-
-pub live is_outdated = @current is some(chosen) and basis_of(chosen) != @opened_on
-
-pub fn show(take chosen: Form) {
-  @opened_on = basis_of(chosen)
-  @current = chosen
+pub fn show(take form: Form) {
+  @premises = premises_of(form)
+  @current = form
 }
 
 pub fn close() { @current = none }

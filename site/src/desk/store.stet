@@ -3,6 +3,7 @@ import json
 import page
 import storage
 import ../rules/books { Books }
+import ../rules/premise { Premise, require_premises }
 import ../sample { sample_books }
 import ./changes
 import ./clock
@@ -57,14 +58,11 @@ pub fn change<E>(make_change: pure fn(edit Books) fails E) -> Books? fails E {
   before
 }
 
-type Overtaken {}
-
-// Returns false, and does nothing, if another tab has saved books that this one hasn't seen.
-pub fn put_back(earlier_books: Books) -> Bool {
+// Returns false, and does nothing, if a premise doesn't hold or this tab has been left behind.
+pub fn put_back(earlier_books: Books, premises: [Premise], position: Int) -> Bool {
   if is_left_behind() { return false }
-  seen = @books
   _ = save(books => {
-    if books != seen { fail Overtaken {} }
+    require_premises(premises, books, position)
     books = copy earlier_books
   }) catch _ {
     return false

@@ -4,8 +4,9 @@ import widgets/toasts
 import ../desk
 import ../desk/changes
 import ../desk/open_form
-import ../rules/account { Account, DraftNote, Refusal }
+import ../rules/account { Account, DraftNote }
 import ../rules/entries { Entry, Movement, is_bookable }
+import ../rules/premise { Premise }
 import ../words/days { shares }
 import ../words/formats { full_date, total_change }
 import ../words/notes { correction_effect }
@@ -29,7 +30,16 @@ pub view EntryForm(
   children: view(),
 ) {
   var was_sent = false
-  live trial = trial_of(proposed())
+
+  // What's wrong with the fields is said before what has happened to the entry.
+  live is_filled_in = movement is not none and @date is some(day) and is_bookable(day)
+  live premises: List<Premise> = if @is_filled_in and editing is some(was) {
+    [:entry(was)]
+  } else {
+    []
+  }
+
+  live trial = trial_of(proposed(), premises: @premises)
   live is_correction = desk.account.is_correction(editing?.date, @date)
 
   fn proposed() -> ProposedEntry? {
@@ -39,11 +49,12 @@ pub view EntryForm(
   fn save() {
     @was_sent = true
     proposal = proposed() else return
-    day = proposal.date
-    if @trial.value is :refused(_) or not is_bookable(day) { return }
+    if @trial.value is :refused(_) or not @is_filled_in { return }
 
     // The trial may be behind the fields, or another tab. It says why once it has caught up.
-    changes.change_account(account => record(edit account, proposal)) catch _ { return }
+    (at, day) = (desk.position, proposal.date)
+    is_saved = changes.try_change(@premises, books => record(edit books.accounts[at], proposal))
+    if not is_saved { return }
     desk.show_date(day)
     open_form.close()
     toasts.show("Recorded the {noun} of {full_date(day)}.", kind: :success)
@@ -70,8 +81,6 @@ pub view EntryForm(
 fn record(edit account: Account, proposal: ProposedEntry) {
   (editing, date, movement) = (proposal.editing, proposal.date, proposal.movement)
   if editing is some(was) {
-    // Its id isn't enough, since another tab may have removed it and given that id to a new entry.
-    if not account.journal.entries.has(was) { fail Refusal.entry_gone }
     account.amend(Entry { id: was.id, date, movement })
   } else {
     account.add(date, movement)

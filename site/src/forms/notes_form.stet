@@ -15,16 +15,12 @@ pub view NotesForm() {
   fn issue() {
     @was_sent = true
     (at, typed, today, drafts) = (desk.position, @reason, clock.today, desk.waiting)
-    issued_before = desk.account.notes.size
-
-    // Another tab may have got in first. The form then says that it's out of date.
-    changes.change_books(books => {
-      if books.accounts[at].waiting() == drafts {
-        _ = books.accounts[at].issue_notes(typed, today, books.warehouse)
-      }
+    is_current = changes.try_change([:drafts(drafts)], books => {
+      _ = books.accounts[at].issue_notes(typed, today, books.warehouse)
     })
 
-    if desk.account.notes.size == issued_before { return }
+    // With the drafts still waiting, only a blank reason keeps them from being issued.
+    if not is_current or is_blank(typed) { return }
     open_form.close()
     changes.offer_undo("Issued {counted(drafts.size, "note")}.")
   }

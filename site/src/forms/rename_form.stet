@@ -7,6 +7,7 @@ import ../desk/clock
 import ../desk/open_form
 import ../rules/account { Account }
 import ../rules/entries { Entry }
+import ../rules/premise { Premise }
 import ../rules/renaming { entries_of, renamed, with_goods_renamed }
 import ../rules/spelling { is_blank, new_name }
 import ../words/formats { counted }
@@ -22,48 +23,37 @@ ProposedName is Proposal {
   }
 }
 
-type Outdated {}
-
 pub view RenameForm() {
-  var opened_on = desk.account.journal
-  live goods = @opened_on.stock.goods_after(clock.today.day_number())
+  // Whichever goods are chosen, they're offered and renamed as they were when the form opened.
+  var seen = desk.account.journal
+  live goods = @seen.stock.goods_after(clock.today.day_number())
 
   var key: Text = @goods.first()?.key else ""
   var typed = ""
   var was_sent = false
 
-  live covered = entries_of(@opened_on, @key)
-  live have_changed = entries_of(desk.account.journal, @key) != @covered
+  live covered = entries_of(@seen, @key)
+  live premises = [Premise.goods(@key, @covered)]
   live is_untouched = @typed.is_empty() and not @was_sent
-  live name_trial =
-    trial_of(if @is_untouched { none } else { some(ProposedName { key: @key, typed: @typed }) })
-  live said: Trial = if @have_changed {
-    :refused("These goods have changed since the form was opened. Cancel, and open it again.")
-  } else if @is_untouched {
-    :accepted(coverage(@covered))
-  } else {
-    @name_trial.value
-  }
+  live trial = trial_of(
+    if @is_untouched { none } else { some(ProposedName { key: @key, typed: @typed }) },
+    premises: @premises,
+  )
 
   fn save() {
     @was_sent = true
-    if @said is :refused(_) or is_blank(@typed) { return }
-    (seen, chosen, entered) = (@covered, @key, @typed)
+    if @trial.value is :refused(_) or is_blank(@typed) { return }
+    (at, chosen, entered) = (desk.position, @key, @typed)
     saved = new_name(chosen, entered, desk.account.journal.stock)
-    if seen.all(entry => renamed(entry, chosen, saved) == entry) {
+    if @covered.all(entry => renamed(entry, chosen, saved) == entry) {
       open_form.close()
       toasts.show("The goods already have that name.")
       return
     }
 
     // The trial may be behind the fields, or another tab. It says why once it has caught up.
-    changes.change_account(account => {
-      if entries_of(account.journal, chosen) != seen { fail Outdated {} }
-      account.rename_goods(chosen, entered)
-    }) catch _ {
-      return
-    }
-
+    is_saved = changes.try_change(@premises, books => books.accounts[at].rename_goods(chosen, entered))
+    if not is_saved { return }
     open_form.close()
     changes.offer_undo("Renamed the goods.")
   }
@@ -76,7 +66,9 @@ pub view RenameForm() {
       </select>
     </label>
     <label>"New name" <input required dir="auto" value={edit @typed}/></label>
-    <TrialResult trial={@said}/>
+    <TrialResult
+      trial={if @trial.value is :incomplete { :accepted(coverage(@covered)) } else { @trial.value }}
+    />
   </FormDialog>
 }
 

@@ -4,18 +4,30 @@ import ../rules/account { Refusal }
 import ../rules/books { Flaw, LostInvoice, LostNote }
 import ../rules/calendar { date_of }
 import ../rules/journal { Journal }
+import ../rules/premise { Premise }
 import ../rules/renaming { Obstacle }
 import ../rules/stock { Shortage, Wanted, wanted_from }
 import ./formats { counted, full_date, month_title }
 import ./notes { note_number }
+
+const entry_gone = "This entry has been changed or removed in another tab."
 
 // `changed` is the id of the entry that was being added, amended or removed.
 pub fn explain(refusal: Refusal, journal: Journal, changed: Int) -> Text {
   match refusal {
     :short(shortage) => explain_shortage(shortage, journal, changed)
     :lot_code_taken(code) => "There's already a lot {code}. Give this one its own code."
-    :entry_gone => "This entry has been changed or removed in another tab."
+    :entry_gone => entry_gone
     :out_of_ids => "This trader's entries have used up their numbers. Add this under a new trader."
+  }
+}
+
+// What a form says once this premise no longer holds.
+pub fn explain_overtaken(premise: Premise) -> Text {
+  match premise {
+    :entry(_) => entry_gone
+    :goods(_, _) => "These goods have changed since the form was opened. Cancel, and open it again."
+    else => "What this form was opened for has changed since, so it can't be saved. Cancel, and open it again."
   }
 }
 

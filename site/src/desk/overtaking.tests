@@ -1,6 +1,6 @@
 // Another tab gets there first, and this one may not have heard, as when it was frozen.
 import test_tabs { BrowserTab, css, open_tab }
-import ./clerk { add_late_service, saved_text }
+import ../clerk { add_late_service, issue_notes, saved_text }
 
 with test_tabs
 
@@ -43,9 +43,10 @@ test "a change is refused, and says why, even if this tab missed the save that o
   other = with_a_correction("another")
   other.click("Remove Medjool dates withdrawal of 27 Feb 2027")
   add_late_service(other, "1", "10")
+  change = each(Change.all)
+  if change == :notes and each(false, true) { issue_notes(other, "Late") }
 
   tab = with_a_correction("this")
-  change = each(Change.all)
   begin(change, tab)
   tab.store(:unsent, "books", saved_text(other), is_heard: false)
   tab.click(change.button)
