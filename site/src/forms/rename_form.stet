@@ -52,7 +52,8 @@ pub view RenameForm() {
     }
 
     // The trial may be behind the fields, or another tab. It says why once it has caught up.
-    is_saved = changes.try_change(@premises, books => books.accounts[at].rename_goods(chosen, entered))
+    is_saved =
+      changes.try_change(@premises, books => books.accounts[at].rename_goods(chosen, entered))
     if not is_saved { return }
     open_form.close()
     changes.offer_undo("Renamed the goods.")

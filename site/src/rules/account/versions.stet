@@ -52,12 +52,12 @@ fn Account.try_journal_after_corrections(self, as_of: Size) -> Journal? {
   Journal.from_stand_in(entries)
 }
 
-pub fn Account.journal_after_corrections(self, as_of: Size) -> Journal {
+fn Account.journal_after_corrections(self, as_of: Size) -> Journal {
   @try_journal_after_corrections(as_of) else panic("those entries were accepted at the time")
 }
 
 // What a month's invoice is made from. A closed month that had none never gains one.
-pub fn Account.journal_as_issued(self, month: YearMonth) -> Journal {
+fn Account.journal_as_issued(self, month: YearMonth) -> Journal {
   claim every it in @issued {
     if it.month == month { is_past(result, @corrections[it.as_of..], @journal, month) }
   }
