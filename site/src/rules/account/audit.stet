@@ -76,6 +76,8 @@ pub fn Account.issued_out_of_turn(self) -> YearMonth? {
   for at, it in @issued {
     invariant identical(again.issued, @issued[..at])
     invariant at == 0 or @try_journal_after_corrections(@issued[at - 1].as_of) == again.journal
+
+    // The invoices that have been issued again so far each came in their turn.
     invariant if have_own_codes(@journal.entries) {
       are_sound(@journal, again.issued, @reopened, @corrections)
     }

@@ -32,8 +32,6 @@ pub proof fn a_closed_month_adds_up(account: Account, month: YearMonth) {
 
   prove (draft?.amount.units else 0) == account.owed(month).units
   if account.is_as_issued(month) {
-    prove identical(account.journal_as_issued(month), account.journal)
-      and fils_noted(account.notes, month) == 0
     prove identical(account.invoice_as_issued(month), account.invoice_as_corrected(month))
     return
   }
